@@ -1,0 +1,41 @@
+# Notes
+
+## Open questions
+- **May the seller see waiting promises?** The brief hides them only from shoppers, and the seller
+  has to know what's spoken for. So the seller sees how many are waiting on an item, and the day and
+  price at which it would go, but no names or figures.
+- **Is moving day itself a day of the sale?** Here it is. The sale closes when that day ends.
+- **May the seller take down an item that has promises waiting?** Here they may, since things break,
+  but only until one comes due.
+- **What if a buyer never turns up?** The brief lets nobody undo a deal, so the seller has to list
+  the thing again as a new item.
+
+## Rules that must always hold
+Who may see and do what:
+- A visitor may look at every sale and its prices, and do nothing else.
+- Anyone who has signed in may hold a sale, and shop at anyone's but their own.
+- Only its seller changes a sale, or what's listed in it.
+- Nobody buys, promises or withdraws in someone else's name.
+- A shopper can't tell whether anyone else's promise is waiting. Nor can staff.
+- Only the seller and the buyer learn who got an item.
+- Only the seller and their buyers see the pickup address.
+
+Prices and promises:
+- A price falls by its daily drop each day, and never goes below its lowest price.
+- Whoever buys an item pays today's price.
+- The promise that's reached on the earliest day wins, at that day's price. Of those reached on the
+  same day, the one made first wins, even if a later one named more.
+- Nobody pays more than they promised.
+- Nobody can buy an item or withdraw a promise once a promise on it has come due.
+- Nothing is sold twice: once an item has gone, its buyer and its price never change.
+- Nobody loses their promise, or their place in line, through another shopper's promise or withdrawal.
+- An item's wording and prices don't change once someone has promised or bought it.
+- Nothing is bought, promised or won after moving day.
+
+## Other rules
+- Days change at midnight in the sale's time zone. Its zone and its currency never change.
+- A promise has to be below today's price, and one that the price will reach by moving day.
+- A shopper has one promise on an item. To change it they withdraw it, and go to the back of the line.
+- Moving day is from today to a year ahead, and can be changed until it has passed. If it's brought
+  forward, promises that it cuts off don't come due, unless it's put back in time.
+- No money goes through the app. Buyers pay at pickup.
