@@ -1,0 +1,30 @@
+// The rows that the server saves. A form shows the message that follows each `where`.
+import time { Date }
+import tzdata
+import ../share/money { Currency }
+
+pub type UserName = Text
+  where not it.is_blank() and it.char_count() <= 100, "Enter a name of up to 100 characters."
+
+pub type Title = Text
+  where not it.is_blank() and it.char_count() <= 80, "Enter a name of up to 80 characters."
+
+pub type Description = Text where it.char_count() <= 1_000, "Keep this to 1,000 characters."
+
+pub data Sale {
+  seller_id: Text,
+  title: Title,
+  neighborhood: Title,
+  description: Description,
+  moving_day: Date,
+  zone_name: Text,
+  currency: Currency,
+}
+
+// The date where the sale is, which is the same for every shopper wherever they are.
+pub fn Sale.today(self, now: Moment) -> Date { local_date(@zone_name, now) }
+
+fn local_date(zone_name: Str, now: Moment) -> Date {
+  zone = tzdata.load(zone_name) else panic("a sale's zone is checked when it starts")
+  zone.to_local(now).date
+}
