@@ -18,6 +18,8 @@ h1, h2, h3 { overflow-wrap: anywhere }
 .brand svg { color: var(--primary-text) }
 main > .brand { justify-content: center }
 
+.field-row { display: grid; grid-template-columns: repeat(auto-fit, minmax(9rem, 1fr)); align-items: start; gap: 1rem }
+
 .sign-in { width: 100%; max-width: 24rem; margin-inline: auto }
 .signed-out { visibility: hidden }
 .sign-in-again { width: 26rem; border: 0; background: none; box-shadow: none }

@@ -4,6 +4,7 @@ import server/two_worlds
 import ./account { joined, signed_in }
 import ./main { play }
 import ./people { invited }
+import ./sales { start_sale }
 
 // This fails if a user can see or change what's another's, or use what's only for staff. It finds
 // each export by itself. Those that are meant for everyone are listed here.
@@ -44,6 +45,7 @@ fn set_up_users(name: Str) -> Customer {
   expect signed_out.post("/_calls/sign_out", "").status() == 204
   ((clerk, _), (leaver, leaver_id)) =
     (invited("clerk-{name}", :staff), invited("left-{name}", :staff))
+  _ = start_sale(user, "{name}'s sale")
   Customer {
     people: [user],
     staff: [copy admin, copy clerk],  // They may see every user's data.

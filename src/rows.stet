@@ -11,6 +11,10 @@ pub type Title = Text
 
 pub type Description = Text where it.char_count() <= 1_000, "Keep this to 1,000 characters."
 
+// Where and when buyers pick things up.
+pub type Directions = Text
+  where not it.is_blank() and it.char_count() <= 500, "Say where to come, in up to 500 characters."
+
 pub data Sale {
   seller_id: Text,
   title: Title,

@@ -7,6 +7,9 @@ fn only_seller_changes_sale(before: State, after: State, user_id: Str) -> Bool {
   after.sales.all_changes(before.sales, (_, old_sale, new_sale) => {
     new_sale?.seller_id == user_id and (old_sale is none or old_sale?.seller_id == user_id)
   })
+    and after.directions.all_changes(before.directions, (sale_id, _, _) => {
+      after.sales.get(sale_id)?.seller_id == user_id
+    })
 }
 
 fn zone_and_currency_stay(before: State, after: State) -> Bool {

@@ -3,12 +3,14 @@
 part access
 part rules
 
+import calls
 import time { Date }
+import server/backend { User }
 import server/members
 import server/saved_state { Tx }
 import server/store
 import ./roles { Role }
-import ./rows { Sale, UserName }
+import ./rows { Directions, Sale, UserName }
 
 pub data SaleIndexes { seller: store.Index<Text>, moving_day: store.Index<Date> }
 
@@ -22,9 +24,22 @@ pub SaleIndexes is store.Indexes<Text, Sale> {
 pub type State {
   pub names: store.Table<Text, UserName> = store.Table(),  // by user id
   pub sales: store.Table<Text, Sale, store.InMemory, SaleIndexes> = store.Table(),
+
+  // What follows is private, so other modules can only read it through access.stet.
+  directions: store.Table<Text, Directions> = store.Table(),  // by sale id
 }
 
 pub State is store.Tables
+
+pub fn State.add_sale(edit self, id: Str, take sale: Sale, take directions: Directions) {
+  @sales.insert(id, sale)
+  @directions.insert(id, directions)
+}
+
+pub fn State.put_sale(edit self, id: Str, take sale: Sale, take directions: Directions) {
+  @sales.put(id, sale)
+  @directions.put(id, directions)
+}
 
 pub const database = saved_state.Database<State>.new()
 
@@ -48,7 +63,7 @@ pub State is saved_state.Stored {
   // is saved. A `proved require` shows that no mutation or job ever breaks it.
   fn rules(before: State, after: State, edit tx: Tx) {
     // A new table won't compile until it's listed here, as a reminder to give it rules.
-    State { names: _, sales: _ } = after
+    State { names: _, sales: _, directions: _ } = after
 
     only_own_name = after.names.all_changes(before.names, (id, _, _) => id == tx.user_id)
     tx.guard_rule(

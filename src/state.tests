@@ -48,6 +48,7 @@ test "only its seller changes a sale, and nobody removes one" {
   expect broken_rule("bo", db => db.sales.put(each("sale", "another"), renamed)) == rule
   expect broken_rule("bo", db => db.sales.put("sale", Sale { ..renamed, seller_id: "bo" })) == rule
   expect broken_rule("ann", db => db.sales.remove("sale")) == rule
+  expect broken_rule("bo", db => db.directions.put("sale", "Bo's garage")) == rule
 }
 
 test "a sale's time zone and currency never change" {

@@ -2,11 +2,12 @@
 // import that file here.
 import calls { CallError }
 import site
-import ./layout { Brand, Layout }
 import ./account_screen
 import ./home_screen
+import ./layout { Brand, Layout }
 import ./people_screen
 import ./reset_screens
+import ./sale_forms
 import ./sign_in { SignInForm }
 
 // The page's settings, which an ordinary app leaves as they are.

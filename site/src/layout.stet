@@ -56,6 +56,9 @@ view Sections() {
     <a href="/" aria-current={if @section is "" | "sales" | "items" { "page" }}>
       <Icon name={icons.tag}/>"Sales"
     </a>
+    <a href="/selling" aria-current={if @section is "selling" | "new-sale" { "page" }}>
+      <Icon name={icons.package_open}/>"Selling"
+    </a>
   </nav>
 }
 
@@ -71,12 +74,14 @@ view AccountMenu(name: Str) {
 
 // An input and its label. If what's typed is refused, Stet puts the reason after the label, inside
 // the div.
-pub view Field(label: Str, hint: Str = "", ...input) {
+pub view Field(label: Str, ...input) {<div><label>{label} <input .../></label></div>}
+
+pub view LongField(label: Str, hint: Str, ...textarea) {
   <div>
     <label>
       {label}
-      <input .../>
-      if not hint.is_empty() { <small>{hint}</small> }
+      <textarea rows="3" aria-label={label} aria-description={hint} ...></textarea>
+      <small>{hint}</small>
     </label>
   </div>
 }

@@ -1,0 +1,95 @@
+// Starting a sale, and changing one.
+import calls { Edit }
+import time { Date }
+import tzdata
+import server/backend { Now, Tx, User }
+import ../share/money { Currency }
+import ./browsing { SaleHeading }
+import ./rows { Description, Directions, Sale, Title }
+import ./state { State }
+
+const max_days_ahead = 365
+
+// What a seller may change.
+pub data SaleDetails {
+  title: Title,
+  neighborhood: Title,
+  description: Description,
+  moving_day: Date,
+  directions: Directions,
+}
+
+export query zone_names(_user: User) -> List<Text> { tzdata.names() }
+
+// The latest moving day is first.
+export query mine(user: User, db: State, now: Now) -> List<SaleHeading> {
+  headings = db.own_sales(user).map(((id, sale)) => browsing.heading(db, id, sale, now))
+  headings.sorted_by(sale => sale.moving_day).reversed()
+}
+
+export query details_of(user: User, db: State, id: Text) -> SaleDetails {
+  Sale { title, neighborhood, description, moving_day, .. } = db.own_sale(user, id)
+  directions = db.own_directions(user, id)
+  SaleDetails { title, neighborhood, description, moving_day, directions }
+}
+
+export mutation start(
+  user: User,
+  edit db: State,
+  edit tx: Tx,
+  details: SaleDetails,
+  zone_name: Text,
+  currency: Currency,
+) -> Text {
+  if tzdata.load(zone_name) is none {
+    fail calls.invalid("Choose a time zone from the list.", field: "zone_name")
+  }
+
+  SaleDetails { title, neighborhood, description, moving_day, directions } = details
+  sale = Sale {
+    seller_id: user.id,
+    title,
+    neighborhood,
+    description,
+    moving_day,
+    zone_name,
+    currency,
+  }
+
+  check_moving_day(moving_day, sale.today(tx.now))
+  id = tx.new_id()
+  db.add_sale(id, sale, directions)
+  id
+}
+
+export mutation change(
+  user: User,
+  edit db: State,
+  now: Now,
+  id: Text,
+  edited: Edit<SaleDetails>,
+) -> SaleDetails {
+  sale = db.own_sale(user, id)
+  details = edited.over(details_of(user, db, id))
+  SaleDetails { title, neighborhood, description, moving_day, directions } = details
+  if moving_day != sale.moving_day {
+    if sale.moving_day < sale.today(now) {
+      fail calls.invalid("This sale is over, so its day can't change.", field: "moving_day")
+    }
+
+    check_moving_day(moving_day, sale.today(now))
+  }
+
+  db.put_sale(id, Sale { ..sale, title, neighborhood, description, moving_day }, directions)
+  details
+}
+
+fn check_moving_day(day: Date, today: Date) {
+  if day < today {
+    fail calls.invalid("That day has already passed.", field: "moving_day")
+  }
+
+  if time.days_between(today, day) > max_days_ahead {
+    fail calls.invalid("Choose a day within the next year.", field: "moving_day")
+  }
+}

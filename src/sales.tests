@@ -1,0 +1,110 @@
+import test_tabs { css, open_blank_tab, open_tab }
+import server/scenarios { TestClient, anonymous }
+import ./account { joined, sign_in_by_form }
+import ./main { pass_days, play, refusal }
+import ./rows { march }
+
+fn sale_details(title: Str, day: Int) -> SaleDetails {
+  SaleDetails {
+    title,
+    neighborhood: "Elmwood",
+    description: "",
+    moving_day: march(day),
+    directions: "12 Elm Street",
+  }
+}
+
+// Starts a sale in UTC, and returns its id. The truck comes on Friday, unless `day` says otherwise.
+pub fn start_sale(seller: TestClient, title: Str = "Ann's sale", day: Int = 5) -> Text {
+  seller.send(Server.sales.start(sale_details(title, day), "UTC", :usd))
+}
+
+pub fn move_truck(seller: TestClient, sale: Str, day: Int) {
+  was = seller.send(Server.sales.details_of(sale))
+  _ = seller.send(Server.sales.change(sale, Edit.of(was, SaleDetails {
+    ..was,
+    moving_day: march(day),
+  })))
+}
+
+test "a seller starts a sale in their own time zone, and changes its day"
+    with scenarios, test_tabs {
+  play(() => {
+    (ann, tab) = (joined("ann"), open_blank_tab())
+    tab.set_time_zone("Europe/Lisbon")
+    tab.visit("/selling")
+    sign_in_by_form(tab, "ann", "a-password")
+    tab.click("Start a sale")
+    tab.type("Name of the sale", "Off to Oslo")
+    tab.type("Neighborhood or town", "Alfama")
+    tab.type("Pickup address and times", "Rua do Sol 3")
+    tab.type("Currency", "Euros")
+    tab.type("Moving day", "2027-02-28")
+    tab.click("Start the sale")
+    expect tab.is_visible("That day has already passed.")
+    tab.type("Moving day", "2027-03-05")
+    tab.click("Start the sale")
+
+    sale = copy ann.send(Server.sales.mine())[0]
+    expect sale.zone_name == "Europe/Lisbon" and sale.currency == :eur
+    tab.visit("/selling/{sale.id}/edit")
+    expect tab.value("Pickup address and times") == "Rua do Sol 3"
+    tab.type("Moving day", "2027-03-02")
+    tab.click("Save")
+    expect tab.has_text(css("main"), "The truck comes tomorrow")
+  })
+}
+
+test "the first screen lists the sales that are on, soonest first" with scenarios, test_tabs {
+  play(() => {
+    ann = joined("ann")
+    for (title, day) in [("Later", 12), ("Over", 1), ("Friday", 5), ("Last day", 2)] {
+      _ = start_sale(ann, title, day)
+    }
+
+    pass_days(1)
+    expect open_tab("/").texts(css(".sales h3")) == ["Last day", "Friday", "Later"]
+    expect ann.open_tab("/selling").texts(css(".list small")) == [
+      "The truck comes on Mar 12",
+      "The truck comes on Friday",
+      "The truck comes today",
+      "The truck came yesterday",
+    ]
+  })
+}
+
+test "the second page of sales starts where the first one ends" with scenarios, test_tabs {
+  play(() => {
+    ann = joined("ann")
+    for day in 1..=26 { _ = start_sale(ann, "Sale {day}", day) }
+    tab = open_tab("/")
+    expect tab.count(css(".sales h3")) == 24
+    tab.click("Later sales")
+    expect tab.texts(css(".sales h3")) == ["Sale 25", "Sale 26"]
+  })
+}
+
+test "a sale needs an account, a real time zone and a day within a year" with scenarios {
+  play(() => {
+    (ann, details) = (joined("ann"), sale_details("Sale", 5))
+    expect anonymous().send(Server.sales.start(details, "UTC", :usd)) fails e
+      and e.kind is :signed_out
+    expect refusal(ann, Server.sales.start(details, "Mars/Olympus", :usd)).contains("time zone")
+    distant = SaleDetails { ..details, moving_day: Date { year: 9999, month: 12, day: 31 } }
+    expect refusal(ann, Server.sales.start(distant, "UTC", :usd)).contains("within the next year")
+  })
+}
+
+test "only its seller can change a sale, and its day only until that has passed" with scenarios {
+  play(() => {
+    (ann, bo) = (joined("ann"), joined("bo"))
+    sale = start_sale(ann)
+    renaming = Edit.of(sale_details("Ann's sale", 5), sale_details("Bo's sale", 5))
+    expect refusal(bo, Server.sales.details_of(sale)) == "You have no such sale."
+    expect refusal(bo, Server.sales.change(sale, renaming)) == "You have no such sale."
+    pass_days(2)
+    expect move_truck(ann, sale, 2) fails e and e.message == "That day has already passed."
+    pass_days(3)
+    expect move_truck(ann, sale, 9) fails e and e.message.contains("This sale is over")
+  })
+}
