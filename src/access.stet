@@ -15,6 +15,10 @@ pub fn State.recent_sales(
   @sales.all_by(it => it.moving_day).from(time.date(now - 24h))
 }
 
+pub fn State.sale(self, id: Str) -> Sale {
+  @sales.get(id) else fail calls.not_found("There's no such sale.")
+}
+
 pub fn State.own_sales(self, user: User) -> List<(Text, Sale)> {
   @sales.all_with_key(it => it.seller, user.id).to_list()
 }

@@ -51,7 +51,7 @@ pub fn winning_deal(schedule: Schedule, promises: [Promise], last_day: Date) -> 
   best
 }
 
-spec fn is_due(schedule: Schedule, promise: Promise, day: Date) -> Bool {
+pub spec fn is_due(schedule: Schedule, promise: Promise, day: Date) -> Bool {
   schedule.first_day <= day and schedule.price_on(day) <= promise.figure
 }
 

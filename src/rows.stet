@@ -1,7 +1,10 @@
 // The rows that the server saves. A form shows the message that follows each `where`.
 import time { Date }
 import tzdata
+import ../share/categories { Category }
 import ../share/money { Currency }
+import ../share/schedule { Schedule }
+import ./deals { Deal }
 
 pub type UserName = Text
   where not it.is_blank() and it.char_count() <= 100, "Enter a name of up to 100 characters."
@@ -32,3 +35,10 @@ fn local_date(zone_name: Str, now: Moment) -> Date {
   zone = tzdata.load(zone_name) else panic("a sale's zone is checked when it starts")
   zone.to_local(now).date
 }
+
+pub data ItemDetails { title: Title, description: Description, category: Category = :furniture }
+
+// An item that a promise has won is still `listed` here, so ask `Lot.outcome` what became of one.
+pub type Status = listed | bought(Deal) | taken_down
+
+pub data Item { sale_id: Text, details: ItemDetails, schedule: Schedule, status: Status = :listed }

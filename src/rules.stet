@@ -27,3 +27,74 @@ fn moving_day_stays_ahead(before: State, after: State, now: Moment) -> Bool {
     sale.moving_day == was.moving_day or (today <= was.moving_day and today <= sale.moving_day)
   })
 }
+
+// ## Items
+
+// All that anyone else can do to an item is buy it or, if they're staff, take it down.
+fn only_seller_changes_item(before: State, after: State, user_id: Str, role: Int) -> Bool {
+  after.items.all_changes(before.items, (_, old_item, new_item) => {
+    item = new_item else return false
+    is_seller = after.sales.get(item.sale_id)?.seller_id == user_id
+    was = old_item else return is_seller
+    if is_seller { return item.sale_id == was.sale_id }
+
+    item == Item { ..was, status: item.status }
+      and (item.status is :bought(_) or (item.status is :taken_down and role >= Role.staff.rank()))
+  })
+}
+
+fn purchases_are_fair(before: State, after: State, user_id: Str, now: Moment) -> Bool {
+  after.items.all_changes(before.items, (id, old_item, new_item) => {
+    some(:bought(deal)) = new_item?.status else return true
+    if old_item?.status == new_item?.status { return true }
+
+    before.find_lot(id, now) is some(lot)
+      and lot.is_for_sale()
+      and lot.seller_id != user_id
+      and deal
+        == Deal { buyer_id: user_id, day: lot.today, price: lot.item.schedule.price_on(lot.today) }
+  })
+}
+
+fn outcomes_are_final(before: State, after: State, now: Moment) -> Bool {
+  after.items.all_changes(before.items, (id, _, _) => {
+    was = before.find_lot(id, now) else return true
+    was.is_for_sale() or after.find_lot(id, now)?.outcome() == was.outcome()
+  })
+}
+
+fn terms_stay_once_accepted(before: State, after: State, now: Moment) -> Bool {
+  after.items.all_changes(before.items, (id, _, new_item) => {
+    (some(was), some(item)) = (before.find_lot(id, now), new_item) else return true
+    (item.details == was.item.details and item.schedule == was.item.schedule)
+      or (was.is_for_sale() and was.promises.is_empty())
+  })
+}
+
+// ## Promises
+
+fn promises_close_with_item(before: State, after: State, now: Moment) -> Bool {
+  after.promises.all_changes(before.promises, (id, _, _) => {
+    before.find_lot(id, now) is some(lot) and lot.is_for_sale()
+  })
+}
+
+// A shopper can join the back of an item's line or leave it, and everyone else keeps their place.
+fn nobody_jumps_the_line(before: State, after: State, user_id: Str) -> Bool {
+  after.promises.all_changes(before.promises, (_, old_line, new_line) => {
+    (was, line) = (old_line else [], new_line else [])
+    has_joined = line.last()?.shopper_id == user_id and line[..line.size - 1] == was
+    has_joined or line == was.filter(promise => promise.shopper_id != user_id)
+  })
+}
+
+// A promise at or above today's price would win on a day that has passed, at a higher price.
+fn new_promises_wait(before: State, after: State, now: Moment) -> Bool {
+  after.promises.all_changes(before.promises, (id, old_line, new_line) => {
+    line = new_line else []
+    if line.size <= (old_line?.size else 0) { return true }
+
+    (some(lot), some(promise)) = (before.find_lot(id, now), line.last()) else return false
+    promise.shopper_id != lot.seller_id and lot.last_price() <= promise.figure < lot.price_today()
+  })
+}

@@ -1,6 +1,7 @@
 // The server's tables, and the rules that every change to them follows. access.stet says
 // who may see and do what.
 part access
+part lots
 part rules
 
 import calls
@@ -9,24 +10,23 @@ import server/backend { User }
 import server/members
 import server/saved_state { Tx }
 import server/store
+import ../share/money { Price }
+import ./deals { Deal, Promise }
+import ./indexes { ItemIndexes, PromiseIndexes, SaleIndexes }
 import ./roles { Role }
-import ./rows { Directions, Sale, UserName }
-
-pub data SaleIndexes { seller: store.Index<Text>, moving_day: store.Index<Date> }
-
-pub SaleIndexes is store.Indexes<Text, Sale> {
-  fn add_keys(edit self, _id: Text, sale: Sale) {
-    @seller.add(sale.seller_id)
-    @moving_day.add(sale.moving_day)
-  }
-}
+import ./rows { Directions, Item, Sale, UserName }
 
 pub type State {
   pub names: store.Table<Text, UserName> = store.Table(),  // by user id
   pub sales: store.Table<Text, Sale, store.InMemory, SaleIndexes> = store.Table(),
+  pub items: store.Table<Text, Item, store.InMemory, ItemIndexes> = store.Table(),
 
   // What follows is private, so other modules can only read it through access.stet.
   directions: store.Table<Text, Directions> = store.Table(),  // by sale id
+
+  // Each item's line of promises, in the order they were made. They have no ids, since a gap in
+  // the ids that people do see would give one away.
+  promises: store.Table<Text, List<Promise>, store.InMemory, PromiseIndexes> = store.Table(),
 }
 
 pub State is store.Tables
@@ -63,7 +63,7 @@ pub State is saved_state.Stored {
   // is saved. A `proved require` shows that no mutation or job ever breaks it.
   fn rules(before: State, after: State, edit tx: Tx) {
     // A new table won't compile until it's listed here, as a reminder to give it rules.
-    State { names: _, sales: _, directions: _ } = after
+    State { names: _, sales: _, items: _, directions: _, promises: _ } = after
 
     only_own_name = after.names.all_changes(before.names, (id, _, _) => id == tx.user_id)
     tx.guard_rule(
@@ -88,5 +88,47 @@ pub State is saved_state.Stored {
       moving_day_stays_ahead(before, after, tx.now),
     )
     proved require kept_past
+
+    kept_item_owner = tx.keeps_rule(
+      "only its seller lists or changes an item",
+      only_seller_changes_item(before, after, tx.user_id, tx.role),
+    )
+    proved require kept_item_owner
+
+    kept_purchases = tx.keeps_rule(
+      "a shopper buys what's still for sale, in their own name, at today's price",
+      purchases_are_fair(before, after, tx.user_id, tx.now),
+    )
+    proved require kept_purchases
+
+    kept_outcomes = tx.keeps_rule(
+      "once an item has gone, its buyer and its price never change",
+      outcomes_are_final(before, after, tx.now),
+    )
+    proved require kept_outcomes
+
+    kept_terms = tx.keeps_rule(
+      "wording and prices don't change once someone has promised or bought",
+      terms_stay_once_accepted(before, after, tx.now),
+    )
+    proved require kept_terms
+
+    kept_due_promises = tx.keeps_rule(
+      "promises aren't made or withdrawn once an item has gone",
+      promises_close_with_item(before, after, tx.now),
+    )
+    proved require kept_due_promises
+
+    kept_line = tx.keeps_rule(
+      "nobody jumps the line, or touches another's promise",
+      nobody_jumps_the_line(before, after, tx.user_id),
+    )
+    proved require kept_line
+
+    kept_figures = tx.keeps_rule(
+      "a shopper promises a figure that's still to be reached",
+      new_promises_wait(before, after, tx.now),
+    )
+    proved require kept_figures
   }
 }

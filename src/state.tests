@@ -1,6 +1,7 @@
 // These tests break each rule on purpose. The mutations never do, so nothing else would notice if
 // a rule were weakened or removed.
-import ./rows { march }
+import ../share/schedule { Schedule }
+import ./rows { ItemDetails, Status, march }
 
 // Ann's truck comes on Friday, March 5.
 fn anns_sale() -> Sale {
@@ -15,9 +16,25 @@ fn anns_sale() -> Sale {
   }
 }
 
+// From Monday to Friday it costs 100, 85, 70, 55 and 50.
+fn anns_item() -> Item {
+  Item {
+    sale_id: "sale",
+    details: ItemDetails { title: "Thing", description: "", category: :other },
+    schedule: Schedule { first_day: march(1), start: 100, drop: 15, lowest: 50 },
+  }
+}
+
+const bo_at_70 = Promise { shopper_id: "bo", figure: 70 }
+const cy_at_55 = Promise { shopper_id: "cy", figure: 55 }
+
+// Nobody wants the lamp, Cy has bought the desk, and Bo's promise on the sofa is due on Wednesday.
 fn sample_state() -> State {
   var sample = State {}
   sample.sales.insert("sale", anns_sale())
+  for id in ["lamp", "desk", "sofa"] { sample.items.insert(id, anns_item()) }
+  set_status(edit sample, "desk", bought("cy", 1, 100))
+  sample.promises.insert("sofa", [bo_at_70, cy_at_55])
   sample
 }
 
@@ -66,4 +83,76 @@ test "moving day isn't moved into the past, or out of it" {
 
 fn move_to(edit db: State, day: Int) {
   db.sales.put("sale", Sale { ..anns_sale(), moving_day: march(day) })
+}
+
+fn set_status(edit db: State, id: Str, status: Status) {
+  _ = db.items.update(id, item => { item.status = status })
+}
+
+fn bought(buyer_id: Str, day: Int, price: Price) -> Status {
+  :bought(Deal { buyer_id, day: march(day), price })
+}
+
+test "only its seller lists or changes an item" {
+  rule = "only its seller lists or changes an item"
+  expect broken_rule("ann", db => db.items.put("rug", anns_item())) == ""
+  expect broken_rule("bo", db => db.items.put("rug", anns_item())) == rule
+  expect broken_rule("ann", db => db.items.remove("lamp")) == rule
+  expect broken_rule("bo", db => set_status(edit db, "lamp", :taken_down)) == rule
+  expect broken_rule("bo", role: :staff, db => set_status(edit db, "lamp", :taken_down)) == ""
+  expect broken_rule("bo", role: :staff, db => db.items.put("lamp", cheaper_item())) == rule
+}
+
+test "a shopper buys what's still for sale, in their own name, at today's price" {
+  rule = "a shopper buys what's still for sale, in their own name, at today's price"
+  expect broken_rule("di", day: 2, db => set_status(edit db, "sofa", bought("di", 2, 85))) == ""
+  wrong = each(bought("di", 2, 70), bought("di", 3, 70), bought("cy", 2, 85))
+  expect broken_rule("di", day: 2, db => set_status(edit db, "sofa", wrong)) == rule
+  expect broken_rule("ann", day: 2, db => set_status(edit db, "sofa", bought("ann", 2, 85))) == rule
+  expect broken_rule("di", day: 3, db => set_status(edit db, "sofa", bought("di", 3, 70))) == rule
+  expect broken_rule("di", day: 6, db => set_status(edit db, "lamp", bought("di", 6, 50))) == rule
+}
+
+test "once an item has gone, its buyer and its price never change" {
+  rule = "once an item has gone, its buyer and its price never change"
+  expect broken_rule("ann", day: 2, db => set_status(edit db, "sofa", :taken_down)) == ""
+  expect broken_rule("ann", day: 3, db => set_status(edit db, "sofa", :taken_down)) == rule
+  expect broken_rule("ann", db => set_status(edit db, "desk", each(:listed, :taken_down))) == rule
+}
+
+fn cheaper_item() -> Item {
+  Item { ..anns_item(), schedule: Schedule { ..anns_item().schedule, lowest: 10 } }
+}
+
+test "wording and prices don't change once someone has promised or bought" {
+  rule = "wording and prices don't change once someone has promised or bought"
+  expect broken_rule("ann", db => db.items.put("lamp", cheaper_item())) == ""
+  expect broken_rule("ann", db => db.items.put("sofa", cheaper_item())) == rule
+  id = each("sofa", "desk")
+  expect broken_rule("ann", db => _ = db.items.update(id, it => { it.details.title = "Box" }))
+    == rule
+}
+
+test "promises aren't made or withdrawn once an item has gone" {
+  rule = "promises aren't made or withdrawn once an item has gone"
+  expect broken_rule("bo", day: 2, db => db.promises.put("sofa", [cy_at_55])) == ""
+  expect broken_rule("bo", day: 3, db => db.promises.put("sofa", [cy_at_55])) == rule
+  expect broken_rule("bo", db => db.promises.put("desk", [bo_at_70])) == rule
+}
+
+test "nobody jumps the line, or touches another's promise" {
+  rule = "nobody jumps the line, or touches another's promise"
+  di_at_70 = Promise { shopper_id: "di", figure: 70 }
+  expect broken_rule("di", db => db.promises.put("sofa", [bo_at_70, cy_at_55, di_at_70])) == ""
+  expect broken_rule("di", db => db.promises.put("sofa", [di_at_70, bo_at_70, cy_at_55])) == rule
+  expect broken_rule("di", db => db.promises.put("sofa", [cy_at_55, bo_at_70, di_at_70])) == rule
+  expect broken_rule("di", db => db.promises.put("lamp", [bo_at_70])) == rule
+  expect broken_rule(each("ann", "bo"), db => db.promises.remove("sofa")) == rule
+}
+
+test "a shopper promises a figure that's still to be reached" {
+  rule = "a shopper promises a figure that's still to be reached"
+  (shopper_id, figure) = each(("bo", Price(85)), ("bo", Price(49.99)), ("ann", Price(70)))
+  expect broken_rule(shopper_id, db => db.promises.put("lamp", [Promise { shopper_id, figure }]))
+    == rule
 }

@@ -1,0 +1,31 @@
+// The ways to find rows other than by their ids.
+import time { Date }
+import server/store
+import ./deals { Promise }
+import ./rows { Item, Sale }
+
+pub data SaleIndexes { seller: store.Index<Text>, moving_day: store.Index<Date> }
+
+pub SaleIndexes is store.Indexes<Text, Sale> {
+  fn add_keys(edit self, _id: Text, sale: Sale) {
+    @seller.add(sale.seller_id)
+    @moving_day.add(sale.moving_day)
+  }
+}
+
+pub data ItemIndexes { sale: store.Index<Text>, buyer: store.Index<Text> }
+
+pub ItemIndexes is store.Indexes<Text, Item> {
+  fn add_keys(edit self, _id: Text, item: Item) {
+    if item.status is not :taken_down { @sale.add(item.sale_id) }
+    if item.status is :bought(deal) { @buyer.add(deal.buyer_id) }
+  }
+}
+
+pub data PromiseIndexes { shopper: store.Index<Text> }
+
+pub PromiseIndexes is store.Indexes<Text, List<Promise>> {
+  fn add_keys(edit self, _item_id: Text, line: List<Promise>) {
+    for promise in line { @shopper.add(promise.shopper_id) }
+  }
+}

@@ -1,0 +1,76 @@
+// A lot is an item together with all that decides its fate: its promises and its sale's dates.
+part of state
+
+pub type Lot {
+  pub readonly id: Text,
+  pub readonly item: Item,
+  pub readonly seller_id: Text,
+  pub readonly today: Date,
+  pub readonly moving_day: Date,
+  promises: List<Promise>,
+}
+
+// An item is `unsold` once moving day has ended with no buyer.
+pub type Outcome = for_sale | sold(Deal) | unsold | taken_down
+
+pub fn State.find_lot(self, id: Str, now: Moment) -> Lot? {
+  item = try @items.get(id)
+  sale = try @sales.get(item.sale_id)
+  @lot_of(id, item, sale, sale.today(now))
+}
+
+pub fn State.lot(self, id: Str, now: Moment) -> Lot {
+  @find_lot(id, now) else fail calls.not_found("There's no such item.")
+}
+
+// A sale's items in the order they were listed, without those that were taken down.
+pub fn State.lots_in(self, sale_id: Str, now: Moment) -> List<Lot> {
+  sale = @sale(sale_id)
+  today = sale.today(now)
+  listed = @items.all_with_key(it => it.sale, sale_id).to_list()
+  listed.map(((id, item)) => @lot_of(id, item, sale, today))
+}
+
+fn State.lot_of(self, id: Str, item: Item, sale: Sale, today: Date) -> Lot {
+  promises = @promises.get(id) else []
+  Lot { id, item, seller_id: sale.seller_id, today, moving_day: sale.moving_day, promises }
+}
+
+pub fn Lot.outcome(self) -> Outcome {
+  // The rules and the mutations both call this, so only its claims would notice a mistake in it.
+  claim (result is :for_sale)
+    == (@item.status is :listed
+      and @today <= @moving_day
+      and every promise in @promises { not deals.is_due(@item.schedule, promise, @today) })
+  claim if @item.status is :bought(deal) { result == :sold(deal) }
+  claim if @item.status is :listed {
+    result.deal() == deals.winning_deal(@item.schedule, @promises, min(@today, @moving_day))
+  }
+
+  match @item.status {
+    :taken_down => :taken_down
+    :bought(deal) => :sold(deal)
+    :listed => match deals.winning_deal(@item.schedule, @promises, min(@today, @moving_day)) {
+      some(deal) => :sold(deal)
+      none => if @today <= @moving_day { :for_sale } else { :unsold }
+    }
+  }
+}
+
+pub fn Outcome.deal(self) -> Deal? {
+  if self is :sold(deal) { deal } else { none }
+}
+
+pub fn Lot.is_for_sale(self) -> Bool { @outcome() is :for_sale }
+pub fn Lot.price_today(self) -> Price { @item.schedule.price_on(@today) }
+pub fn Lot.last_price(self) -> Price { @item.schedule.price_on(@moving_day) }
+
+// The rules say what a change to an item or its promises may do to a deal. This covers the rest:
+// time goes by, or the seller changes moving day as those rules allow.
+pub proof fn deals_outlast_dates(lot: Lot, later: Date, new_moving_day: Date) {
+  require lot.today <= later
+  require new_moving_day == lot.moving_day or lot.today <= min(lot.moving_day, new_moving_day)
+  claim if lot.outcome() is :sold(deal) {
+    Lot { ..lot, today: later, moving_day: new_moving_day }.outcome() == :sold(deal)
+  }
+}
