@@ -30,6 +30,19 @@ pub fn Schedule.day_reaching(self, figure: Price, last_day: Date) -> Date? {
   @first_day.plus_days((@start.units - figure.units).ceil_div(@drop.units))
 }
 
+// The day on which the price reaches what it will be on `last_day`.
+pub fn Schedule.last_drop_day(self, last_day: Date) -> Date {
+  @day_reaching(@price_on(last_day), last_day) else @first_day
+}
+
+// The smallest daily drop that would reach the lowest price by `last_day`.
+pub fn Schedule.drop_to_finish_by(self, last_day: Date) -> Price? {
+  claim if result is some(drop) { Schedule { ..self, drop }.price_on(last_day) == @lowest }
+
+  days = time.days_between(@first_day, last_day)
+  if days > 0 { Money.units((@start.units - @lowest.units).ceil_div(days)) } else { none }
+}
+
 pub proof fn waiting_never_costs_more(schedule: Schedule, day: Date, later: Date) {
   claim if day <= later { schedule.price_on(later) <= schedule.price_on(day) }
 }

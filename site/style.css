@@ -19,6 +19,27 @@ h1, h2, h3 { overflow-wrap: anywhere }
 main > .brand { justify-content: center }
 
 .field-row { display: grid; grid-template-columns: repeat(auto-fit, minmax(9rem, 1fr)); align-items: start; gap: 1rem }
+.as-typed { white-space: pre-line; overflow-wrap: anywhere }
+
+/* A tile's link covers all of it. */
+.tile { position: relative }
+.tile h3 a { color: inherit; text-decoration: none }
+.tile h3 a::after { content: ""; position: absolute; inset: 0 }
+.tile:hover h3 a { color: var(--primary-text) }
+
+.price-tag {
+  display: inline-block;
+  padding: .2em .6em .2em 1.25em;
+  border-radius: 0 .25em .25em 0;
+  clip-path: polygon(.7em 0, 100% 0, 100% 100%, .7em 100%, 0 50%);
+  background: radial-gradient(circle at .7em 50%, var(--tag-ink) .11em, var(--tag) .14em);
+  color: var(--tag-ink);
+  font-size: 1.15rem;
+  font-weight: 700;
+  line-height: 1.3;
+}
+.stamp { padding: .2em .7em; border-radius: .25em; background: var(--foreground); color: var(--background); font-size: .85rem; font-weight: 700; letter-spacing: .06em; text-transform: uppercase; rotate: -4deg }
+.stamp.yours { background: #166534; color: white }
 
 .sign-in { width: 100%; max-width: 24rem; margin-inline: auto }
 .signed-out { visibility: hidden }

@@ -1,12 +1,14 @@
 // What anyone may look at, without signing in.
 import time { Date }
-import server/backend { Now }
-import ../share/money { Currency }
+import server/backend { Now, User }
+import ../share/money { Currency, Price }
+import ../share/schedule { Schedule }
 import ./account
-import ./rows { Sale }
-import ./state { State }
+import ./rows { ItemDetails, Sale }
+import ./state { Lot, State }
 
 const sales_per_page = 24
+const samples_per_sale = 3
 
 // `today` is the date where the sale is.
 pub data SaleHeading {
@@ -21,8 +23,20 @@ pub data SaleHeading {
   moving_day: Date,
 }
 
+// What a shopper agrees to. `price` is today's.
+pub data Offer { id: Text, details: ItemDetails, schedule: Schedule, price: Price }
+
+pub data Sold { day: Date, price: Price }
+
+// An item's outcome as one person may see it, which doesn't say who else got it.
+pub type Standing = for_sale | yours(Sold) | sold(Sold) | unsold | taken_down
+
+pub data ShownItem { offer: Offer, standing: Standing }
+pub data SalePage { sale: SaleHeading, items: List<ShownItem>, is_mine: Bool }
+pub data SalePreview { sale: SaleHeading, left: Int, cheapest: Price?, samples: List<ShownItem> }
+
 // `next` is what to pass as `after` for the following page, if there is one.
-pub data OpenSales { sales: List<SaleHeading>, next: Text? }
+pub data OpenSales { sales: List<SalePreview>, next: Text? }
 
 pub fn heading(db: State, id: Str, sale: Sale, now: Moment) -> SaleHeading {
   SaleHeading {
@@ -38,11 +52,51 @@ pub fn heading(db: State, id: Str, sale: Sale, now: Moment) -> SaleHeading {
   }
 }
 
+pub fn offer(lot: Lot) -> Offer {
+  Offer {
+    id: lot.id,
+    details: lot.item.details,
+    schedule: lot.item.schedule,
+    price: lot.price_today(),
+  }
+}
+
+pub fn shown_item(lot: Lot, user: User?) -> ShownItem {
+  standing: Standing = match lot.outcome() {
+    :for_sale => :for_sale
+    :sold(deal) if user?.id == deal.buyer_id => :yours(Sold { day: deal.day, price: deal.price })
+    :sold(deal) => :sold(Sold { day: deal.day, price: deal.price })
+    :unsold => :unsold
+    :taken_down => :taken_down
+  }
+
+  ShownItem { offer: offer(lot), standing }
+}
+
+fn preview(db: State, id: Str, sale: Sale, now: Moment) -> SalePreview {
+  left = db.lots_in(id, now).filter(lot => lot.is_for_sale())
+  SalePreview {
+    sale: heading(db, id, sale, now),
+    left: left.size,
+    cheapest: left.map(lot => lot.price_today()).min(),
+    samples: left[..min(left.size, samples_per_sale)].map(lot => shown_item(lot, none)),
+  }
+}
+
 // The sales whose truck comes soonest are first.
 export query open_sales(db: State, now: Now, after: Text?) -> OpenSales by anyone {
   page = db.recent_sales(now).page(after else "", sales_per_page, (id, sale) => {
-    if sale.today(now) <= sale.moving_day { some(heading(db, id, sale, now)) } else { none }
+    if sale.today(now) <= sale.moving_day { some(preview(db, id, sale, now)) } else { none }
   })
 
   OpenSales { sales: page.items, next: page.next }
+}
+
+export query sale_page(user: User?, db: State, now: Now, id: Text) -> SalePage by anyone {
+  sale = db.sale(id)
+  SalePage {
+    sale: heading(db, id, sale, now),
+    items: db.lots_in(id, now).map(lot => shown_item(lot, user)),
+    is_mine: user?.id == sale.seller_id,
+  }
 }

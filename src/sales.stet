@@ -27,6 +27,10 @@ export query mine(user: User, db: State, now: Now) -> List<SaleHeading> {
   headings.sorted_by(sale => sale.moving_day).reversed()
 }
 
+export query heading_of(user: User, db: State, now: Now, id: Text) -> SaleHeading {
+  browsing.heading(db, id, db.own_sale(user, id), now)
+}
+
 export query details_of(user: User, db: State, id: Text) -> SaleDetails {
   Sale { title, neighborhood, description, moving_day, .. } = db.own_sale(user, id)
   directions = db.own_directions(user, id)

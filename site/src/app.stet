@@ -5,9 +5,11 @@ import site
 import ./account_screen
 import ./home_screen
 import ./layout { Brand, Layout }
+import ./listing_forms
 import ./people_screen
 import ./reset_screens
 import ./sale_forms
+import ./sale_screen
 import ./sign_in { SignInForm }
 
 // The page's settings, which an ordinary app leaves as they are.

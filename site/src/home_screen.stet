@@ -1,6 +1,7 @@
 // The first screen says how it works, and lists the sales that are on.
 import icons { Icon }
-import ../../src/browsing { SaleHeading }
+import ../../src/browsing { SalePreview }
+import ./item_picture { ItemPicture }
 import ./layout { Wide }
 import ./words
 
@@ -11,7 +12,7 @@ view Home(after: Text? = none) at "/" in Wide {
   <h2>"Sales on now"</h2>
   if @page.sales.is_empty() { <p class="empty">"Nobody is moving just now."</p> }
   <ul class="sales">
-    for sale in @page.sales key sale.id { <SaleCard sale={sale}/> }
+    for preview in @page.sales key preview.sale.id { <SaleCard preview={preview}/> }
   </ul>
   if @page.next is some(next) {
     <p><a class="button" href="/?after={next}">"Later sales"</a></p>
@@ -40,10 +41,22 @@ view Step(icon: icons.Drawing, title: Str, children: view()) {
   </li>
 }
 
-view SaleCard(sale: SaleHeading) {
-  <li class="card stack">
-    <h3>{sale.title}</h3>
+view SaleCard(preview: SalePreview) {
+  sale = preview.sale
+
+  <li class="card tile">
+    <div class="samples">
+      for item in preview.samples key item.offer.id { <ItemPicture item={item}/> }
+    </div>
+    <h3><a href="/sales/{sale.id}">{sale.title}</a></h3>
     <p class="muted">"{sale.seller} · {sale.neighborhood}"</p>
-    <p>{words.truck(sale)}</p>
+    <p>
+      if preview.cheapest is some(price) {
+        "{preview.left.with_noun("thing", "things")} left, from {words.money(price, sale.currency)}"
+      } else {
+        "Nothing for sale just now"
+      }
+    </p>
+    <p class="deadline"><Icon name={icons.truck}/>{words.truck(sale)}</p>
   </li>
 }

@@ -1,7 +1,13 @@
 // How days and amounts are written.
 import locale
 import time { Date }
-import ../../src/browsing { SaleHeading }
+import ../../share/money { Currency, Money }
+import ../../src/browsing { SaleHeading, ShownItem }
+
+// Whole amounts have no cents, as on a tag.
+pub fn money(amount: Money, currency: Currency) -> Text {
+  locale.money(amount, currency.code, decimals: if amount.units % 100 == 0 { 0 } else { 2 })
+}
 
 // A day as it fits in a sentence: "today", "tomorrow", "on Friday" or "on Mar 12".
 pub fn on_day(day: Date, today: Date) -> Text {
@@ -17,4 +23,34 @@ pub fn on_day(day: Date, today: Date) -> Text {
 pub fn truck(sale: SaleHeading) -> Text {
   verb = if sale.moving_day < sale.today { "came" } else { "comes" }
   "The truck {verb} {on_day(sale.moving_day, sale.today)}"
+}
+
+pub fn drop_time(sale: SaleHeading) -> Text {
+  place = sale.zone_name.cut_last('/').1 else sale.zone_name
+  "Prices drop at midnight, {place.replace("_", " ")} time"
+}
+
+// For example, "$50 on Friday".
+pub fn price_and_day(price: Money, day: Date, sale: SaleHeading) -> Text {
+  "{money(price, sale.currency)} {on_day(day, sale.today)}"
+}
+
+// Where an item's price goes from here, or else how it ended.
+pub fn outlook(item: ShownItem, sale: SaleHeading) -> Text {
+  match item.standing {
+    :for_sale => coming_prices(item, sale)
+    :yours(sold) | :sold(sold) => "Went for {price_and_day(sold.price, sold.day, sale)}"
+    :unsold => "The sale ended before it went"
+    :taken_down => "It was taken off the sale"
+  }
+}
+
+fn coming_prices(item: ShownItem, sale: SaleHeading) -> Text {
+  schedule = item.offer.schedule
+  last_drop = schedule.last_drop_day(sale.moving_day)
+  if last_drop <= sale.today { return "As low as it goes" }
+
+  tomorrow = sale.today.plus_days(1) else panic("the last drop is on a later day")
+  days: List<Date> = if tomorrow == last_drop { [tomorrow] } else { [tomorrow, last_drop] }
+  days.map(day => price_and_day(schedule.price_on(day), day, sale)).join(" · ")
 }

@@ -1,0 +1,60 @@
+import test_tabs { css, open_tab }
+import server/scenarios { becomes_true }
+import ./account { joined }
+import ./listing { list_item }
+import ./main { pass_days, play }
+import ./sales { start_sale }
+
+test "a visitor sees the prices fall each day, without reloading" with scenarios, test_tabs {
+  play(() => {
+    ann = joined("ann")
+    sale = start_sale(ann)
+    tab = open_tab("/")
+    tab.click("Ann's sale")
+    expect tab.is_visible("Nothing has been listed yet.")
+
+    _ = list_item(ann, sale, "Sofa")
+    pass_days(1)
+    _ = list_item(ann, sale, "Kettle", prices: (5, 2.50, 0))
+    expect becomes_true(10s, () => tab.texts(css(".price-tag")) == ["$85", "$5"])
+    expect tab.texts(css(".items small"))
+      == ["$70 tomorrow · $50 on Friday", "$2.50 tomorrow · $0 on Thursday"]
+
+    pass_days(2)
+    expect becomes_true(10s, () => tab.texts(css(".price-tag")) == ["$55", "$0"])
+    expect tab.texts(css(".items small")) == ["$50 tomorrow", "As low as it goes"]
+
+    pass_days(2)
+    expect becomes_true(10s, () => tab.is_visible("The truck came yesterday"))
+    expect tab.count(css(".price-tag")) == 0
+  })
+}
+
+test "a shopper narrows a sale by a word or a category" with scenarios, test_tabs {
+  play(() => {
+    ann = joined("ann")
+    sale = start_sale(ann)
+    _ = list_item(ann, sale, "Blue sofa")
+    _ = list_item(ann, sale, "Blue kettle", category: :kitchen)
+    _ = list_item(ann, sale, "Wok", category: :kitchen)
+    tab = open_tab("/sales/{sale}")
+    tab.type("Search", "blue")
+    expect tab.texts(css(".items h3")) == ["Blue sofa", "Blue kettle"]
+    tab.click("Kitchen")
+    expect tab.texts(css(".items h3")) == ["Blue kettle"]
+    tab.type("Search", "piano")
+    expect tab.is_visible("Nothing here matches that.")
+  })
+}
+
+test "the first screen says how much a sale has left, and from what price"
+    with scenarios, test_tabs {
+  play(() => {
+    ann = joined("ann")
+    sale = start_sale(ann)
+    _ = list_item(ann, sale, "Desk", prices: (90, 1, 50))
+    _ = list_item(ann, sale, "Sofa")
+    pass_days(1)
+    expect open_tab("/").is_visible("2 things left, from $85")
+  })
+}
