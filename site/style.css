@@ -20,6 +20,8 @@ main > .brand { justify-content: center }
 
 .field-row { display: grid; grid-template-columns: repeat(auto-fit, minmax(9rem, 1fr)); align-items: start; gap: 1rem }
 .as-typed { white-space: pre-line; overflow-wrap: anywhere }
+.directions { display: flex; gap: .6rem; font-weight: 500 }
+.directions svg { flex: none; margin-top: .2em; color: var(--primary-text) }
 
 /* A tile's link covers all of it. */
 .tile { position: relative }

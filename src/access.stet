@@ -34,3 +34,42 @@ pub fn State.own_directions(self, user: User, sale_id: Str) -> Directions {
   _ = @own_sale(user, sale_id)
   @directions.get(sale_id) else panic("a sale is saved with its directions")
 }
+
+// ## Shopping
+
+// What someone is to a sale.
+pub type Viewer = visitor | shopper | seller
+
+pub fn viewer(user: User?, seller_id: Str) -> Viewer {
+  person = user else return :visitor
+  if person.id == seller_id { :seller } else { :shopper }
+}
+
+// Returns the lot if `user` may buy it or make a promise on it.
+pub fn State.lot_to_shop(self, user: User, id: Str, now: Moment) -> Lot {
+  // The rules would all hold if every shopper were refused, so this says exactly who is let
+  // through.
+  claim succeeds
+    == (@find_lot(id, now) is some(found) and found.is_for_sale() and found.seller_id != user.id)
+
+  lot = @lot(id, now)
+  if lot.seller_id == user.id { fail calls.forbidden("You can't shop at your own sale.") }
+  match lot.outcome() {
+    :for_sale => lot
+    :sold(deal) if deal.buyer_id == user.id => fail calls.invalid("It's already yours.")
+    :sold(_) => fail calls.invalid("Someone else got it first.")
+    :unsold => fail calls.invalid("This sale is over.")
+    :taken_down => fail calls.invalid("It has been taken off the sale.")
+  }
+}
+
+pub fn Lot.went_to(self, user: User?) -> Bool {
+  @outcome() is :sold(deal) and user?.id == deal.buyer_id
+}
+
+pub fn State.directions_for(self, user: User?, lot: Lot) -> Text? {
+  claim if result is not none { lot.outcome() is :sold(deal) and user?.id == deal.buyer_id }
+
+  if not lot.went_to(user) { return none }
+  try @directions.get(lot.item.sale_id)
+}

@@ -14,6 +14,7 @@ test "each route keeps users apart" with scenarios {
     :shared("/_calls/account/join"),
     :shared("/_calls/reset/*"),
     :shared("/_calls/browsing/*"),
+    :shared("/_calls/buying/*"),
     :shared("/_calls/sales/zone_names"),
   ])
 }

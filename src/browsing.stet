@@ -1,11 +1,12 @@
 // What anyone may look at, without signing in.
+import calls
 import time { Date }
 import server/backend { Now, User }
 import ../share/money { Currency, Price }
 import ../share/schedule { Schedule }
 import ./account
 import ./rows { ItemDetails, Sale }
-import ./state { Lot, State }
+import ./state { Lot, State, Viewer }
 
 const sales_per_page = 24
 const samples_per_sale = 3
@@ -32,7 +33,8 @@ pub data Sold { day: Date, price: Price }
 pub type Standing = for_sale | yours(Sold) | sold(Sold) | unsold | taken_down
 
 pub data ShownItem { offer: Offer, standing: Standing }
-pub data SalePage { sale: SaleHeading, items: List<ShownItem>, is_mine: Bool }
+pub data SalePage { sale: SaleHeading, items: List<ShownItem>, viewer: Viewer }
+pub data ItemPage { sale: SaleHeading, item: ShownItem, viewer: Viewer, directions: Text? }
 pub data SalePreview { sale: SaleHeading, left: Int, cheapest: Price?, samples: List<ShownItem> }
 
 // `next` is what to pass as `after` for the following page, if there is one.
@@ -64,7 +66,7 @@ pub fn offer(lot: Lot) -> Offer {
 pub fn shown_item(lot: Lot, user: User?) -> ShownItem {
   standing: Standing = match lot.outcome() {
     :for_sale => :for_sale
-    :sold(deal) if user?.id == deal.buyer_id => :yours(Sold { day: deal.day, price: deal.price })
+    :sold(deal) if lot.went_to(user) => :yours(Sold { day: deal.day, price: deal.price })
     :sold(deal) => :sold(Sold { day: deal.day, price: deal.price })
     :unsold => :unsold
     :taken_down => :taken_down
@@ -97,6 +99,17 @@ export query sale_page(user: User?, db: State, now: Now, id: Text) -> SalePage b
   SalePage {
     sale: heading(db, id, sale, now),
     items: db.lots_in(id, now).map(lot => shown_item(lot, user)),
-    is_mine: user?.id == sale.seller_id,
+    viewer: state.viewer(user, sale.seller_id),
+  }
+}
+
+export query item_page(user: User?, db: State, now: Now, id: Text) -> ItemPage by anyone {
+  lot = db.lot(id, now)
+  if lot.outcome() is :taken_down { fail calls.not_found("That has been taken off the sale.") }
+  ItemPage {
+    sale: heading(db, lot.item.sale_id, db.sale(lot.item.sale_id), now),
+    item: shown_item(lot, user),
+    viewer: state.viewer(user, lot.seller_id),
+    directions: db.directions_for(user, lot),
   }
 }

@@ -4,6 +4,7 @@ import server/http
 import ./account
 import ./account_mail
 import ./browsing
+import ./buying
 import ./listing
 import ./people
 import ./reset
@@ -21,6 +22,7 @@ pub fn config() -> http.Config {
 pub fn add(edit router: backend.Router) {
   account.add_routes(edit router)
   browsing.add_routes(edit router)
+  buying.add_routes(edit router)
   listing.add_routes(edit router)
   people.add_routes(edit router)
   reset.add_routes(edit router)

@@ -4,6 +4,7 @@ import calls { CallError }
 import site
 import ./account_screen
 import ./home_screen
+import ./item_screen
 import ./layout { Brand, Layout }
 import ./listing_forms
 import ./people_screen

@@ -22,7 +22,7 @@ view SaleScreen(
 
   <title>{@page.sale.title}</title>
   <SaleBanner sale={@page.sale}>
-    if @page.is_mine {
+    if @page.viewer is :seller {
       <p><a class="button" href="/selling/{id}/add">"List an item"</a></p>
     }
   </SaleBanner>
@@ -82,7 +82,7 @@ view ItemCard(item: ShownItem, sale: SaleHeading) {
       :sold(_) => <span class="stamp corner">"Sold"</span>
       :unsold | :taken_down => <span class="stamp corner">"Gone"</span>
     }
-    <h3>{item.offer.details.title}</h3>
+    <h3><a href="/items/{item.offer.id}">{item.offer.details.title}</a></h3>
     <small class="muted">{words.outlook(item, sale)}</small>
   </li>
 }

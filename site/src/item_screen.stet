@@ -1,0 +1,92 @@
+// One item, and what the person who is looking can do about it.
+import calls
+import icons { Icon }
+import widgets/dialog
+import ../../src/browsing { ItemPage, Offer, SaleHeading }
+import ../../src/buying
+import ./item_picture { ItemPicture }
+import ./layout { Wide }
+import ./price_steps { PriceSteps }
+import ./sign_in { SignInButton }
+import ./words
+
+view ItemScreen(id: Text) at "/items/{id}" in Wide {
+  live page = await Server.browsing.item_page(id)
+  live details = @page.item.offer.details
+
+  <title>{@details.title}</title>
+  <p>
+    <a class="back" href="/sales/{@page.sale.id}">
+      <Icon name={icons.arrow_left}/>{@page.sale.title}
+    </a>
+  </p>
+  <div class="item">
+    <hgroup>
+      <h1>{@details.title}</h1>
+      <p>"{@page.sale.seller} · {@page.sale.neighborhood} · {words.truck(@page.sale)}"</p>
+    </hgroup>
+    <div class="stack about">
+      <ItemPicture item={@page.item}/>
+      <p class="as-typed">{@details.description}</p>
+    </div>
+    <div class="stack">
+      if @page.item.standing is :for_sale {
+        <ForSale page={@page}/>
+      } else {
+        <Ending page={@page}/>
+      }
+    </div>
+  </div>
+}
+
+view ForSale(page: ItemPage) {
+  (offer, sale) = (page.item.offer, page.sale)
+
+  <div class="row today">
+    <p><span class="price-tag">{words.money(offer.price, sale.currency)}</span> " today"</p>
+    match page.viewer {
+      :visitor => <SignInButton class="primary">"Sign in to shop"</SignInButton>
+      :shopper => <BuyButton offer={offer} sale={sale}/>
+      :seller => <span class="badge">"You're selling this"</span>
+    }
+  </div>
+  <div class="card stack">
+    <h2>"The price each day"</h2>
+    <PriceSteps schedule={offer.schedule} sale={sale}/>
+    <small class="muted">"{words.drop_time(sale)}."</small>
+  </div>
+}
+
+view BuyButton(offer: Offer, sale: SaleHeading) {
+  live decision = calls.deciding_on(offer)
+  live price = words.money(offer.price, sale.currency)
+
+  <button
+    class="primary"
+    on.click={
+      question = "Buy {offer.details.title} for {@price}?"
+      detail = "You can't undo this. {sale.seller} gets your name and email, and you pay at pickup."
+      if await dialog.confirm(question, detail: detail, accept: "Buy it") {
+        await Server.buying.buy(@decision.seen)
+      }
+    }
+  >
+    "Buy it now for {@price}"
+  </button>
+}
+
+view Ending(page: ItemPage) {
+  <div class="card stack ending" class.won={page.item.standing is :yours(_)}>
+    match page.item.standing {
+      :yours(sold) => <h2>"It's yours for {words.money(sold.price, page.sale.currency)}"</h2>
+      :sold(_) => <h2>"Sold"</h2>
+      else => <h2>"No longer for sale"</h2>
+    }
+    if page.directions is some(directions) {
+      <p>"Pay {page.sale.seller} when you pick it up. {words.truck(page.sale)}."</p>
+      <p class="directions as-typed"><Icon name={icons.map_pin}/>{directions}</p>
+    } else {
+      <p>"{words.outlook(page.item, page.sale)}."</p>
+    }
+  </div>
+}

@@ -1,0 +1,101 @@
+import calls { ExportCall }
+import test_tabs { css, open_tab }
+import server/scenarios { TestClient, anonymous }
+import ../share/money { Price }
+import ./account { joined, sign_in_by_form }
+import ./browsing { ShownItem, Sold, Standing }
+import ./listing { list_item }
+import ./main { pass_days, play, refusal }
+import ./rows { march }
+import ./sales { start_sale }
+
+// In most scenes Ann is selling a sofa, which costs 100, 85, 70, 55 and 50 from Monday to Friday.
+pub data Cast { ann: TestClient, bo: TestClient, cy: TestClient, sale: Text, sofa: Text }
+
+pub fn sofa_for_sale() -> Cast {
+  ann = joined("ann")
+  sale = start_sale(ann)
+  sofa = list_item(ann, sale, "Sofa")
+  Cast { ann, bo: joined("bo"), cy: joined("cy"), sale, sofa }
+}
+
+pub fn look_at(shopper: TestClient, id: Str) -> ShownItem {
+  shopper.send(Server.browsing.item_page(id)).item
+}
+
+// The call that a page which was opened just now would make.
+pub fn purchase_of(id: Str) -> ExportCall<()> {
+  Server.buying.buy(Seen.of(look_at(anonymous(), id).offer))
+}
+
+pub fn yours(day: Int, price: Price) -> Standing { :yours(Sold { day: march(day), price }) }
+
+test "a visitor signs in where they are, and buys at today's price" with scenarios, test_tabs {
+  play(() => {
+    Cast { bo, cy, sale, sofa, .. } = sofa_for_sale()
+    pass_days(1)
+    tab = open_tab("/sales/{sale}")
+    tab.click("Sofa")
+    expect tab.texts(css(".steps .amount")) == ["$85", "$70", "$55", "$50"]
+    expect tab.texts(css(".steps .day")) == ["Today", "Wed", "Thu", "Fri"]
+    expect tab.attribute(css(".steps li:last-child .bar"), "style") is some(style)
+      and style.contains("58px")
+    tab.click("Sign in to shop")
+    sign_in_by_form(tab, "bo", "a-password")
+
+    tab.click("Buy it now for $85")
+    tab.click("Cancel")
+    expect look_at(bo, sofa).standing is :for_sale
+    tab.click("Buy it now for $85")
+    tab.click("Buy it")
+    expect tab.is_visible("It's yours for $85")
+    expect look_at(cy, sofa).standing == :sold(Sold { day: march(2), price: 85 })
+    expect open_tab("/").is_visible("Nothing for sale just now")
+  })
+}
+
+test "nobody buys what has been sold, or what's their own" with scenarios {
+  play(() => {
+    Cast { ann, bo, cy, sofa, .. } = sofa_for_sale()
+    purchase = purchase_of(sofa)
+    expect anonymous().send(purchase) fails e and e.kind is :signed_out
+    expect refusal(ann, purchase) == "You can't shop at your own sale."
+    bo.send(purchase)
+    expect refusal(bo, purchase) == "It's already yours."
+    expect refusal(cy, purchase) == "Someone else got it first."
+    pass_days(9)
+    expect look_at(bo, sofa).standing == yours(1, 100)
+  })
+}
+
+test "a purchase is refused at any price but today's" with scenarios {
+  play(() => {
+    Cast { bo, sofa, .. } = sofa_for_sale()
+    made_up = Server.buying.buy(Seen.of(Offer { ..look_at(bo, sofa).offer, price: 1 }))
+    from_monday = purchase_of(sofa)
+    pass_days(1)
+    for call in [made_up, from_monday] { expect refusal(bo, call).contains("has changed") }
+  })
+}
+
+test "things can be bought on moving day, but not after it" with scenarios {
+  play(() => {
+    Cast { ann, bo, sale, sofa, .. } = sofa_for_sale()
+    lamp = list_item(ann, sale, "Lamp")
+    pass_days(4)
+    bo.send(purchase_of(sofa))
+    pass_days(1)
+    expect refusal(bo, purchase_of(lamp)) == "This sale is over."
+  })
+}
+
+test "only the buyer is told where to pick it up" with scenarios {
+  play(() => {
+    Cast { bo, cy, sofa, .. } = sofa_for_sale()
+    looking = Server.browsing.item_page(sofa)
+    expect bo.send(looking).directions is none
+    bo.send(purchase_of(sofa))
+    expect bo.send(looking).directions == "12 Elm Street"
+    expect cy.send(looking).directions is none and anonymous().send(looking).directions is none
+  })
+}
