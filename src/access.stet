@@ -54,8 +54,13 @@ pub fn State.lot_to_shop(self, user: User, id: Str, now: Moment) -> Lot {
 
   lot = @lot(id, now)
   if lot.seller_id == user.id { fail calls.forbidden("You can't shop at your own sale.") }
-  match lot.outcome() {
-    :for_sale => lot
+  lot.check_for_sale(user)
+  lot
+}
+
+pub fn Lot.check_for_sale(self, user: User) {
+  match @outcome() {
+    :for_sale => return
     :sold(deal) if deal.buyer_id == user.id => fail calls.invalid("It's already yours.")
     :sold(_) => fail calls.invalid("Someone else got it first.")
     :unsold => fail calls.invalid("This sale is over.")
@@ -72,4 +77,23 @@ pub fn State.directions_for(self, user: User?, lot: Lot) -> Text? {
 
   if not lot.went_to(user) { return none }
   try @directions.get(lot.item.sale_id)
+}
+
+// ## Promises
+
+// The figure of the user's own promise, which is all that a shopper may know of an item's line.
+pub fn Lot.figure_of(self, user: User?) -> Price? {
+  claim if result is some(figure) {
+    any promise in @promises { user?.id == promise.shopper_id and figure == promise.figure }
+  }
+
+  @promises.first_where(promise => user?.id == promise.shopper_id)?.figure
+}
+
+pub fn State.add_promise(edit self, user: User, lot: Lot, figure: Price) {
+  @promises.put(lot.id, lot.promises + [Promise { shopper_id: user.id, figure }])
+}
+
+pub fn State.remove_promise(edit self, user: User, lot: Lot) {
+  @promises.put(lot.id, lot.promises.filter(promise => promise.shopper_id != user.id))
 }

@@ -2,8 +2,11 @@ import server/access_test { Customer }
 import server/scenarios { anonymous }
 import server/two_worlds
 import ./account { joined, signed_in }
-import ./main { play }
+import ./buying { Cast, purchase_of, sofa_for_sale }
+import ./listing { list_item }
+import ./main { pass_days, play }
 import ./people { invited }
+import ./promises { promise_on, withdrawal_of }
 import ./sales { start_sale }
 
 // This fails if a user can see or change what's another's, or use what's only for staff. It finds
@@ -15,6 +18,7 @@ test "each route keeps users apart" with scenarios {
     :shared("/_calls/reset/*"),
     :shared("/_calls/browsing/*"),
     :shared("/_calls/buying/*"),
+    :shared("/_calls/promises/*"),
     :shared("/_calls/sales/zone_names"),
   ])
 }
@@ -31,6 +35,23 @@ test "only staff can tell what a member's email address is" with scenarios {
       () => admin.post_call(Server.people.invite("Ann", "ann@example.com", :member)),
       () => admin.post_call(Server.people.invite("Ann", "amy@example.com", :member)),
     )
+  })
+}
+
+test "no shopper, visitor or admin can tell that another's promise is waiting" with scenarios {
+  set_time_limit(5m)
+  two_worlds.run(play, worlds => {
+    Cast { ann, bo, cy, sale, sofa } = sofa_for_sale()
+    outsiders = [copy cy, anonymous(), signed_in("admin")]
+    promise = promise_on(sofa, 70)
+    _ = worlds.secretly(owner: bo, outsiders: outsiders, () => bo.post_call(promise))
+
+    // Neither the next id nor a rival promise for the same day may give it away.
+    _ = list_item(ann, sale, "Lamp")
+    pass_days(1)
+    cy.send(promise_on(sofa, 70))
+    cy.send(withdrawal_of(sofa, 70))
+    cy.send(promise_on(sofa, 55))
   })
 }
 

@@ -1,4 +1,4 @@
-// What shoppers do.
+// Buying at today's price.
 import calls { Seen }
 import server/backend { Now, User }
 import ./browsing { Offer }
@@ -13,7 +13,7 @@ export mutation buy(user: User, edit db: State, now: Now, seen: Seen<Offer>) {
 }
 
 // A screen may be out of date, so nobody is held to wording or prices that they haven't seen.
-fn accepted_lot(db: State, user: User, now: Moment, seen: Seen<Offer>) -> Lot {
+pub fn accepted_lot(db: State, user: User, now: Moment, seen: Seen<Offer>) -> Lot {
   lot = db.lot_to_shop(user, seen.value.id, now)
   seen.check_unchanged(
     browsing.offer(lot),

@@ -7,6 +7,7 @@ import ./browsing
 import ./buying
 import ./listing
 import ./people
+import ./promises
 import ./reset
 import ./sales
 import ./state { database }
@@ -25,6 +26,7 @@ pub fn add(edit router: backend.Router) {
   buying.add_routes(edit router)
   listing.add_routes(edit router)
   people.add_routes(edit router)
+  promises.add_routes(edit router)
   reset.add_routes(edit router)
   sales.add_routes(edit router)
   backend.add_sign_out(edit router, database)

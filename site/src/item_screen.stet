@@ -7,6 +7,7 @@ import ../../src/buying
 import ./item_picture { ItemPicture }
 import ./layout { Wide }
 import ./price_steps { PriceSteps }
+import ./promise_forms { PromiseForm, WaitingPromise }
 import ./sign_in { SignInButton }
 import ./words
 
@@ -51,9 +52,20 @@ view ForSale(page: ItemPage) {
     }
   </div>
   <div class="card stack">
-    <h2>"The price each day"</h2>
-    <PriceSteps schedule={offer.schedule} sale={sale}/>
-    <small class="muted">"{words.drop_time(sale)}."</small>
+    if page.item.my_figure is some(figure) {
+      <WaitingPromise offer={offer} sale={sale} figure={figure}/>
+    } else if offer.price == offer.schedule.price_on(sale.moving_day) {
+      <h2>"This is as low as it goes"</h2>
+    } else if page.viewer is :shopper {
+      <PromiseForm offer={offer} sale={sale}/>
+    } else {
+      <h2>"The price each day"</h2>
+      <PriceSteps schedule={offer.schedule} sale={sale}/>
+    }
+    <small class="muted">
+      "{words.drop_time(sale)}. Shoppers can't see each other's promises. "
+      "The first one reached wins, and a tie goes to whoever promised first."
+    </small>
   </div>
 }
 

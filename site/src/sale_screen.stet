@@ -84,5 +84,8 @@ view ItemCard(item: ShownItem, sale: SaleHeading) {
     }
     <h3><a href="/items/{item.offer.id}">{item.offer.details.title}</a></h3>
     <small class="muted">{words.outlook(item, sale)}</small>
+    if item.standing is :for_sale and item.my_figure is some(figure) {
+      <p><span class="badge primary">"You promised {words.money(figure, sale.currency)}"</span></p>
+    }
   </li>
 }

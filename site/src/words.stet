@@ -1,8 +1,8 @@
 // How days and amounts are written.
 import locale
 import time { Date }
-import ../../share/money { Currency, Money }
-import ../../src/browsing { SaleHeading, ShownItem }
+import ../../share/money { Currency, Money, Price }
+import ../../src/browsing { Offer, SaleHeading, ShownItem }
 
 // Whole amounts have no cents, as on a tag.
 pub fn money(amount: Money, currency: Currency) -> Text {
@@ -53,4 +53,11 @@ fn coming_prices(item: ShownItem, sale: SaleHeading) -> Text {
   tomorrow = sale.today.plus_days(1) else panic("the last drop is on a later day")
   days: List<Date> = if tomorrow == last_drop { [tomorrow] } else { [tomorrow, last_drop] }
   days.map(day => price_and_day(schedule.price_on(day), day, sale)).join(" · ")
+}
+
+// What will come of a promise that's waiting.
+pub fn prospect(offer: Offer, sale: SaleHeading, figure: Price) -> Text {
+  day = offer.schedule.day_reaching(figure, sale.moving_day)
+    else return "The truck now comes before it gets that low."
+  "It's yours for {price_and_day(offer.schedule.price_on(day), day, sale)}, unless someone gets it first."
 }

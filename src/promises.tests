@@ -1,0 +1,129 @@
+import calls { ExportCall }
+import test_tabs { css }
+import server/scenarios { anonymous, becomes_true }
+import ./buying { Cast, look_at, purchase_of, sofa_for_sale, yours }
+import ./main { pass_days, play, refusal }
+import ./sales { move_truck }
+
+// The call that a page which was opened just now would make.
+pub fn promise_on(id: Str, figure: Price) -> ExportCall<()> {
+  Server.promises.make(Seen.of(look_at(anonymous(), id).offer), figure)
+}
+
+pub fn withdrawal_of(id: Str, figure: Price) -> ExportCall<()> {
+  Server.promises.withdraw(Seen.of(OwnPromise { item_id: id, figure }))
+}
+
+test "a shopper types a figure, and wins at the price on the day it's reached"
+    with scenarios, test_tabs {
+  play(() => {
+    Cast { bo, sofa, .. } = sofa_for_sale()
+    tab = bo.open_tab("/items/{sofa}")
+    tab.type("I'll buy it when it falls to", "80")
+    expect tab.is_visible("That's reached on Wednesday, when you'd pay $70.")
+    tab.click("Make a promise")
+    tab.click("Promise")
+    expect tab.is_visible("You've promised to buy it at $80")
+    expect tab.texts(css(".steps [aria-pressed=true] .day")) == ["Wed"]
+
+    pass_days(3)
+    expect becomes_true(10s, () => tab.is_visible("It's yours for $70"))
+    expect tab.is_visible("12 Elm Street") and not tab.is_visible("Withdraw my promise on Sofa")
+  })
+}
+
+test "a shopper picks a day's price, and then withdraws" with scenarios, test_tabs {
+  play(() => {
+    Cast { bo, sale, sofa, .. } = sofa_for_sale()
+    tab = bo.open_tab("/items/{sofa}")
+    tab.click("$55 on Thursday")
+    tab.click("Make a promise")
+    tab.click("Promise")
+    expect bo.open_tab("/sales/{sale}").is_visible("You promised $55")
+    tab.click("Withdraw my promise on Sofa")
+    tab.click("Withdraw it")
+    pass_days(4)
+    expect look_at(bo, sofa).standing is :for_sale and look_at(bo, sofa).my_figure is none
+  })
+}
+
+test "nobody buys, promises or withdraws once a promise has come due" with scenarios {
+  play(() => {
+    Cast { bo, cy, sofa, .. } = sofa_for_sale()
+    cy.send(promise_on(sofa, 55))
+    bo.send(promise_on(sofa, 85))
+    pass_days(1)
+    expect refusal(bo, withdrawal_of(sofa, 85))
+      == "Your promise has come due, so it can't be withdrawn."
+    for call in [purchase_of(sofa), promise_on(sofa, 70), withdrawal_of(sofa, 55)] {
+      expect refusal(cy, call) == "Someone else got it first."
+    }
+
+    pass_days(9)
+    expect look_at(bo, sofa).standing == yours(2, 85)
+  })
+}
+
+test "a purchase beats a promise that's still waiting" with scenarios {
+  play(() => {
+    Cast { bo, cy, sofa, .. } = sofa_for_sale()
+    bo.send(promise_on(sofa, 70))
+    pass_days(1)
+    cy.send(purchase_of(sofa))
+    pass_days(1)
+    expect look_at(cy, sofa).standing == yours(2, 85)
+  })
+}
+
+test "a tie goes to whoever promised first, unless they withdrew and promised again"
+    with scenarios {
+  play(() => {
+    Cast { bo, cy, sofa, .. } = sofa_for_sale()
+    bo.send(promise_on(sofa, 70))
+    cy.send(promise_on(sofa, 84))
+    starts_over = each(false, true)
+    if starts_over {
+      bo.send(withdrawal_of(sofa, 70))
+      bo.send(promise_on(sofa, 70))
+    }
+
+    pass_days(2)
+    expect look_at(if starts_over { cy } else { bo }, sofa).standing == yours(3, 70)
+  })
+}
+
+test "a promise has to be a shopper's only one, for a figure that's still to come" with scenarios {
+  play(() => {
+    Cast { ann, bo, sofa, .. } = sofa_for_sale()
+    pass_days(1)
+    expect refusal(bo, promise_on(sofa, 85)) == "It's already down to that, so you can buy it now."
+    expect refusal(bo, promise_on(sofa, 49.99)) == "It won't get that low before the truck comes."
+    expect refusal(ann, promise_on(sofa, 70)) == "You can't shop at your own sale."
+    expect anonymous().send(promise_on(sofa, 70)) fails e and e.kind is :signed_out
+    bo.send(promise_on(sofa, 50))
+    expect refusal(bo, promise_on(sofa, 70)).contains("You already have a promise")
+  })
+}
+
+test "a shopper withdraws only their own promise, as they last saw it" with scenarios {
+  play(() => {
+    Cast { bo, cy, sofa, .. } = sofa_for_sale()
+    bo.send(promise_on(sofa, 70))
+    expect refusal(cy, withdrawal_of(sofa, 70)) == "You have no promise on that."
+    expect bo.send(withdrawal_of(sofa, 55)) fails e and e.code == "changed_elsewhere"
+    expect look_at(bo, sofa).my_figure == 70
+  })
+}
+
+test "an earlier truck cuts a promise off, unless it's put back in time" with scenarios, test_tabs {
+  play(() => {
+    Cast { ann, bo, sale, sofa, .. } = sofa_for_sale()
+    bo.send(promise_on(sofa, 55))
+    move_truck(ann, sale, 3)
+    expect bo.open_tab("/items/{sofa}").is_visible("The truck now comes before it gets that low.")
+    is_put_back = each(false, true)
+    if is_put_back { move_truck(ann, sale, 4) }
+    pass_days(5)
+    expect look_at(bo, sofa).standing == if is_put_back { yours(4, 55) } else { :unsold }
+  })
+}
