@@ -15,16 +15,19 @@ h1 { font-size: 2rem }
 h2 { font-size: 1.35rem }
 h1, h2, h3 { overflow-wrap: anywhere }
 .brand { display: flex; align-items: center; gap: .5rem; font: 700 1.15rem var(--font-heading); color: inherit; text-decoration: none }
-.brand svg { color: var(--primary-text) }
 main > .brand { justify-content: center }
+main.narrow { max-width: 44rem }
+main > form { max-width: none }
 
 .field-row { display: grid; grid-template-columns: repeat(auto-fit, minmax(9rem, 1fr)); align-items: start; gap: 1rem }
+.field-row input { width: 100% }
 .as-typed { white-space: pre-line; overflow-wrap: anywhere }
 .directions { display: flex; gap: .6rem; font-weight: 500 }
 .directions svg { flex: none; margin-top: .2em; color: var(--primary-text) }
 
 /* A tile's link covers all of it. */
 .tile { position: relative }
+.tile > * { margin: 0 }
 .tile h3 a { color: inherit; text-decoration: none }
 .tile h3 a::after { content: ""; position: absolute; inset: 0 }
 .tile:hover h3 a { color: var(--primary-text) }

@@ -8,7 +8,7 @@
   color: light-dark(oklch(.52 .08 var(--hue)), oklch(.75 .07 var(--hue)));
 }
 .picture :global(svg) { width: 38%; height: auto; stroke-width: 1 }
-.tint-0 { --hue: 70 }
-.tint-1 { --hue: 150 }
-.tint-2 { --hue: 30 }
-.tint-3 { --hue: 240 }
+.sand { --hue: 70 }
+.leaf { --hue: 150 }
+.rose { --hue: 30 }
+.sky { --hue: 240 }

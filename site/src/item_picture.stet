@@ -3,21 +3,21 @@ import ../../share/categories { Category }
 import ../../src/browsing { ShownItem }
 
 pub view ItemPicture(item: ShownItem) {
-  live category = item.offer.details.category
+  (icon, tint) = drawing_for(item.offer.details.category)
 
-  <div class="picture tint-{Int(@category) % 4}"><Icon name={icon_for(@category)}/></div>
+  <div class="picture {tint}"><Icon name={icon}/></div>
 }
 
-table icon_for(category: Category) -> icons.Drawing {
-  :furniture   => icons.armchair
-  :kitchen     => icons.cooking_pot
-  :decor       => icons.lamp
-  :electronics => icons.tv
-  :books       => icons.book_open
-  :clothes     => icons.shirt
-  :kids        => icons.toy_brick
-  :sports      => icons.bike
-  :garden      => icons.sprout
-  :tools       => icons.hammer
-  :other       => icons.package_open
+table drawing_for(category: Category) -> (icons.Drawing, Literal) {
+  :furniture   => (icons.armchair, "sand")
+  :kitchen     => (icons.cooking_pot, "rose")
+  :decor       => (icons.lamp, "sand")
+  :electronics => (icons.tv, "sky")
+  :books       => (icons.book_open, "sky")
+  :clothes     => (icons.shirt, "rose")
+  :kids        => (icons.toy_brick, "rose")
+  :sports      => (icons.bike, "sky")
+  :garden      => (icons.sprout, "leaf")
+  :tools       => (icons.hammer, "leaf")
+  :other       => (icons.package_open, "sand")
 }

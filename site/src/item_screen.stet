@@ -28,7 +28,7 @@ view ItemScreen(id: Text) at "/items/{id}" in Wide {
     </hgroup>
     <div class="stack about">
       <ItemPicture item={@page.item}/>
-      <p class="as-typed">{@details.description}</p>
+      if not @details.description.is_blank() { <p class="as-typed">{@details.description}</p> }
     </div>
     <div class="stack">
       if @page.item.standing is :for_sale {

@@ -1,7 +1,7 @@
 /* A long sale's stairs scroll sideways, and don't widen the page. */
 .steps { display: flex; align-items: end; gap: 4px; margin: 0; padding: 4px 2px; overflow-x: auto; contain: inline-size; list-style: none }
-li { flex: 1 0 3.1rem; max-width: 8rem; margin: 0 }
-button { display: grid; gap: 4px; width: 100%; text-align: center; white-space: nowrap }
+li { flex: 1 0 3.1rem; max-width: 12rem; margin: 0 }
+button { display: grid; grid-template-columns: 1fr; gap: 4px; width: 100%; text-align: center; white-space: nowrap }
 button:disabled { opacity: 1; cursor: default }
 .amount { font-weight: 600; font-variant-numeric: tabular-nums }
 .day { color: var(--muted-foreground); font-size: .8rem }
@@ -9,3 +9,6 @@ button:disabled { opacity: 1; cursor: default }
 .today .bar { background: var(--tag) }
 button:enabled:hover .bar { background: color-mix(in srgb, var(--primary) 55%, transparent) }
 .steps button[aria-pressed=true] .bar { background: var(--primary) }
+
+/* With this width, a phone cuts a step in two, which shows that there are more. */
+.steps:has(li:nth-child(6)) li { flex-basis: 3.9rem }
