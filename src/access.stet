@@ -90,6 +90,18 @@ pub fn Lot.figure_of(self, user: User?) -> Price? {
   @promises.first_where(promise => user?.id == promise.shopper_id)?.figure
 }
 
+// When an item will go and for how much, if nothing changes, and how many promises are waiting.
+pub data Forecast { day: Date, price: Price, promises: Int }
+
+// It's none if no promise will be reached in time.
+pub fn Lot.forecast(self, user: User) -> Forecast? {
+  claim if result is not none { user.id == @seller_id }
+
+  if user.id != @seller_id or not @is_for_sale() { return none }
+  deal = try deals.winning_deal(@item.schedule, @promises, @moving_day)
+  Forecast { day: deal.day, price: deal.price, promises: @promises.size }
+}
+
 pub fn State.add_promise(edit self, user: User, lot: Lot, figure: Price) {
   @promises.put(lot.id, lot.promises + [Promise { shopper_id: user.id, figure }])
 }

@@ -68,7 +68,8 @@ fn set_up_users(name: Str) -> Customer {
   expect signed_out.post("/_calls/sign_out", "").status() == 204
   ((clerk, _), (leaver, leaver_id)) =
     (invited("clerk-{name}", :staff), invited("left-{name}", :staff))
-  _ = start_sale(user, "{name}'s sale")
+  sale = start_sale(user, "{name}'s sale")
+  _ = list_item(user, sale, "{name}'s lamp")
   Customer {
     people: [user],
     staff: [copy admin, copy clerk],  // They may see every user's data.

@@ -6,6 +6,7 @@ import ./account_mail
 import ./browsing
 import ./buying
 import ./listing
+import ./overview
 import ./people
 import ./promises
 import ./reset
@@ -25,6 +26,7 @@ pub fn add(edit router: backend.Router) {
   browsing.add_routes(edit router)
   buying.add_routes(edit router)
   listing.add_routes(edit router)
+  overview.add_routes(edit router)
   people.add_routes(edit router)
   promises.add_routes(edit router)
   reset.add_routes(edit router)

@@ -7,6 +7,7 @@ import ./home_screen
 import ./item_screen
 import ./layout { Brand, Layout }
 import ./listing_forms
+import ./overview_screen
 import ./people_screen
 import ./reset_screens
 import ./sale_forms

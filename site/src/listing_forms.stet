@@ -23,13 +23,13 @@ view NewItem(sale_id: Text) at "/selling/{sale_id}/add" in Narrow {
     key={sale_id}
     on.submit={
       _ = await Server.listing.add(sale_id, form)
-      router.push("/sales/{sale_id}")
+      router.push("/selling/{sale_id}")
     }
   >
     <ListingFields listing={edit @draft} sale={@sale}/>
     <footer>
       <button class="primary">"List it"</button>
-      <button type="button" on.click={router.push("/sales/{sale_id}")}>"Cancel"</button>
+      <button type="button" on.click={router.push("/selling/{sale_id}")}>"Cancel"</button>
     </footer>
   </form>
 }

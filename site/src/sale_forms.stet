@@ -25,7 +25,7 @@ view MySales() at "/selling" in Narrow {
     for sale in @my_sales key sale.id {
       <li>
         <div>
-          <a href="/selling/{sale.id}/edit">{sale.title}</a> <small>{words.truck(sale)}</small>
+          <a href="/selling/{sale.id}">{sale.title}</a> <small>{words.truck(sale)}</small>
         </div>
       </li>
     }
@@ -44,7 +44,7 @@ view NewSale() at "/new-sale" in Narrow {
     key={1}
     on.submit={
       id = await Server.sales.start(form)
-      router.push("/selling/{id}/edit")
+      router.push("/selling/{id}")
     }
   >
     <SaleFields sale={edit @draft}/>
@@ -76,7 +76,7 @@ view EditSale(id: Text) at "/selling/{id}/edit" in Narrow {
     key={id}
     on.submit={
       await Server.sales.change(id, form)
-      router.push("/selling")
+      router.push("/selling/{id}")
     }
   >
     <SaleFields sale={edit @draft}/>
@@ -85,7 +85,7 @@ view EditSale(id: Text) at "/selling/{id}/edit" in Narrow {
     }
     <footer>
       <button class="primary">"Save"</button>
-      <button type="button" on.click={router.push("/selling")}>"Cancel"</button>
+      <button type="button" on.click={router.push("/selling/{id}")}>"Cancel"</button>
     </footer>
   </form>
 }

@@ -23,7 +23,7 @@ view SaleScreen(
   <title>{@page.sale.title}</title>
   <SaleBanner sale={@page.sale}>
     if @page.viewer is :seller {
-      <p><a class="button" href="/selling/{id}/add">"List an item"</a></p>
+      <p><a class="button" href="/selling/{id}">"Manage your sale"</a></p>
     }
   </SaleBanner>
   if @page.items.is_empty() {

@@ -1,0 +1,90 @@
+import test_tabs { BrowserTab, css }
+import server/scenarios { becomes_true }
+import ./account { joined }
+import ./buying { Cast, purchase_of, sofa_for_sale }
+import ./listing { list_item }
+import ./main { pass_days, play, refusal }
+import ./promises { promise_on, withdrawal_of }
+import ./sales { move_truck, start_sale }
+
+// It's Tuesday. Cy has bought the desk for 40 and won the kettle for 7.50, and Bo has bought the
+// mirror for 18. Two promises are waiting on the sofa, and nobody wants the lamp or the rug.
+pub fn busy_sale() -> Cast {
+  cast = sofa_for_sale()
+  Cast { ann, bo, cy, sale, sofa } = cast
+  cy.send(promise_on(sofa, 55))
+  bo.send(promise_on(sofa, 80))
+  desk = list_item(ann, sale, "Desk", prices: (40, 5, 10))
+  bo.send(promise_on(desk, 30))
+  cy.send(purchase_of(desk))
+  cy.send(promise_on(list_item(ann, sale, "Kettle", prices: (10, 2.50, 1)), 9))
+  mirror = list_item(ann, sale, "Mirror", prices: (20, 2, 5))
+  _ = list_item(ann, sale, "Lamp", prices: (30, 1, 5))
+  _ = list_item(ann, sale, "Rug", prices: (60, 20, 15))
+  pass_days(1)
+  bo.send(purchase_of(mirror))
+  cast
+}
+
+fn column(tab: BrowserTab, number: Int) -> List<Text> {
+  tab.texts(css("tbody tr > :nth-child({number})"))
+}
+
+test "the seller sees what's sold, what's promised and what may remain" with scenarios, test_tabs {
+  play(() => {
+    Cast { ann, sale, .. } = busy_sale()
+    tab = ann.open_tab("/selling/{sale}")
+    expect tab.is_visible("4 of 6 things are spoken for")
+    expect tab.texts(css(".stats dd"))
+      == ["3", "$65.50 in all", "1", "$70 if promises hold", "2", "$41 at moving day's prices"]
+    expect ["sold", "promised", "may_remain"].map(it => tab.count(css(".boxes .{it}"))) == [3, 1, 2]
+    expect column(tab, 1) == ["Lamp", "Rug", "Sofa", "Desk", "Kettle", "Mirror"]
+    expect column(tab, 2) == ["May remain", "May remain", "Promised", "Sold", "Sold", "Sold"]
+    expect column(tab, 3) == ["$29", "$40", "$85", "", "", ""]
+    expect column(tab, 4) == ["$26", "$15", "$70", "$40", "$7.50", "$18"]
+    expect column(tab, 5) == [
+      "No takers yet",
+      "No takers yet",
+      "Goes tomorrow · 2 promises",
+      "Went to cy yesterday",
+      "Went to cy today",
+      "Went to bo today",
+    ]
+  })
+}
+
+test "the forecast follows a withdrawal, an earlier truck and the end of the sale"
+    with scenarios, test_tabs {
+  play(() => {
+    Cast { ann, bo, sale, sofa, .. } = busy_sale()
+    tab = ann.open_tab("/selling/{sale}")
+    bo.send(withdrawal_of(sofa, 80))
+    expect becomes_true(10s, () => tab.is_visible("Goes on Thursday · 1 promise"))
+    move_truck(ann, sale, 3)
+    expect becomes_true(10s, () => tab.is_visible("3 of 6 things are spoken for"))
+    pass_days(5)
+    expect becomes_true(10s, () => tab.texts(css(".stats dt")) == ["Sold", "Promised", "Left over"])
+    expect tab.is_visible("$118 at moving day's prices")
+  })
+}
+
+test "a new sale has a link to share, and nothing to add up" with scenarios, test_tabs {
+  play(() => {
+    ann = joined("ann")
+    sale = start_sale(ann)
+    tab = ann.open_tab("/selling")
+    tab.click("Ann's sale")
+    expect tab.count(css(".stats")) == 0
+    tab.click("Copy link")
+    expect tab.copied() is some(link)
+      and link.starts_with("http")
+      and link.ends_with("/sales/{sale}")
+  })
+}
+
+test "only the seller sees the overview" with scenarios {
+  play(() => {
+    Cast { bo, sale, .. } = sofa_for_sale()
+    expect refusal(bo, Server.overview.of_sale(sale)) == "You have no such sale."
+  })
+}
