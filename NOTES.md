@@ -14,7 +14,7 @@
 Who may see and do what:
 - A visitor may look at every sale and its prices, and do nothing else.
 - Anyone who has signed in may hold a sale, and shop at anyone's but their own.
-- Only its seller changes a sale, or what's listed in it.
+- Only its seller changes a sale, or what's listed in it. Staff may take an item down too.
 - Nobody buys, promises or withdraws in someone else's name.
 - A shopper can't tell whether anyone else's promise is waiting. Nor can staff.
 - Only the seller and the buyer learn who got an item.
@@ -38,4 +38,6 @@ Prices and promises:
 - A shopper has one promise on an item. To change it they withdraw it, and go to the back of the line.
 - Moving day is from today to a year ahead, and can be changed until it has passed. If it's brought
   forward, promises that it cuts off don't come due, unless it's put back in time.
+- A sale holds up to 300 items. An item's price starts to fall from the day it's listed or edited.
+- Taking an item down is final, and cancels its waiting promises.
 - No money goes through the app. Buyers pay at pickup.

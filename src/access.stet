@@ -35,6 +35,36 @@ pub fn State.own_directions(self, user: User, sale_id: Str) -> Directions {
   @directions.get(sale_id) else panic("a sale is saved with its directions")
 }
 
+// ## Items
+
+pub fn State.own_lot(self, user: User, id: Str, now: Moment) -> Lot {
+  if @find_lot(id, now) is some(lot) and lot.seller_id == user.id { return lot }
+  fail calls.not_found("You have no such item.")
+}
+
+// This depends on the promises, so it's false for everyone but the seller.
+pub fn Lot.may_edit(self, user: User?) -> Bool {
+  user?.id == @seller_id and @is_for_sale() and @promises.is_empty()
+}
+
+pub fn State.lot_to_edit(self, user: User, id: Str, now: Moment) -> Lot {
+  lot = @own_lot(user, id, now)
+  if not lot.is_for_sale() {
+    fail calls.invalid("It's no longer for sale, so it can't be changed.")
+  }
+
+  if not lot.may_edit(user) {
+    fail calls.invalid("Someone has promised to buy it, so it can't be changed.")
+  }
+
+  lot
+}
+
+// Staff may too, since anyone can join and list anything.
+pub fn Lot.may_take_down(self, user: User?) -> Bool {
+  user is some(person) and (person.id == @seller_id or person.role >= Role.staff.rank())
+}
+
 // ## Shopping
 
 // What someone is to a sale.
@@ -94,10 +124,10 @@ pub fn Lot.figure_of(self, user: User?) -> Price? {
 pub data Forecast { day: Date, price: Price, promises: Int }
 
 // It's none if no promise will be reached in time.
-pub fn Lot.forecast(self, user: User) -> Forecast? {
-  claim if result is not none { user.id == @seller_id }
+pub fn Lot.forecast(self, user: User?) -> Forecast? {
+  claim if result is not none { user?.id == @seller_id }
 
-  if user.id != @seller_id or not @is_for_sale() { return none }
+  if user?.id != @seller_id or not @is_for_sale() { return none }
   deal = try deals.winning_deal(@item.schedule, @promises, @moving_day)
   Forecast { day: deal.day, price: deal.price, promises: @promises.size }
 }

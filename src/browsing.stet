@@ -6,7 +6,7 @@ import ../share/money { Currency, Price }
 import ../share/schedule { Schedule }
 import ./account
 import ./rows { ItemDetails, Sale }
-import ./state { Lot, State, Viewer }
+import ./state { Forecast, Lot, State, Viewer }
 
 const sales_per_page = 24
 const samples_per_sale = 3
@@ -34,7 +34,17 @@ pub type Standing = for_sale | yours(Sold) | sold(Sold) | unsold | taken_down
 
 pub data ShownItem { offer: Offer, standing: Standing, my_figure: Price? }
 pub data SalePage { sale: SaleHeading, items: List<ShownItem>, viewer: Viewer }
-pub data ItemPage { sale: SaleHeading, item: ShownItem, viewer: Viewer, directions: Text? }
+
+pub data ItemPage {
+  sale: SaleHeading,
+  item: ShownItem,
+  viewer: Viewer,
+  directions: Text?,
+  forecast: Forecast?,
+  may_edit: Bool,
+  may_take_down: Bool,
+}
+
 pub data SalePreview { sale: SaleHeading, left: Int, cheapest: Price?, samples: List<ShownItem> }
 
 // `next` is what to pass as `after` for the following page, if there is one.
@@ -52,6 +62,10 @@ pub fn heading(db: State, id: Str, sale: Sale, now: Moment) -> SaleHeading {
     today: sale.today(now),
     moving_day: sale.moving_day,
   }
+}
+
+pub fn heading_for(db: State, lot: Lot, now: Moment) -> SaleHeading {
+  heading(db, lot.item.sale_id, db.sale(lot.item.sale_id), now)
 }
 
 pub fn offer(lot: Lot) -> Offer {
@@ -107,9 +121,12 @@ export query item_page(user: User?, db: State, now: Now, id: Text) -> ItemPage b
   lot = db.lot(id, now)
   if lot.outcome() is :taken_down { fail calls.not_found("That has been taken off the sale.") }
   ItemPage {
-    sale: heading(db, lot.item.sale_id, db.sale(lot.item.sale_id), now),
+    sale: heading_for(db, lot, now),
     item: shown_item(lot, user),
     viewer: state.viewer(user, lot.seller_id),
     directions: db.directions_for(user, lot),
+    forecast: lot.forecast(user),
+    may_edit: lot.may_edit(user),
+    may_take_down: lot.may_take_down(user),
   }
 }

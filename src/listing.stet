@@ -1,17 +1,25 @@
 // A seller's items.
-import calls
+import calls { Edit, Seen }
 import time { Date }
-import server/backend { Tx, User }
+import server/backend { Now, Tx, User }
 import ../share/money { Price }
 import ../share/schedule { Schedule }
+import ./browsing { Offer, SaleHeading }
 import ./rows { Item, ItemDetails }
-import ./state { State }
+import ./state { Lot, State }
 
 // A sale is sent to the page whole, so its size needs a limit.
 const max_items = 300
 
 // `start` is the price today.
 pub data Listing { details: ItemDetails, start: Price, drop: Price, lowest: Price }
+
+pub data ListingPage { sale: SaleHeading, listing: Listing }
+
+fn Listing.new(lot: Lot) -> Listing {
+  Schedule { drop, lowest, .. } = lot.item.schedule
+  Listing { details: lot.item.details, start: lot.price_today(), drop, lowest }
+}
 
 fn Listing.schedule_from(self, first_day: Date) -> Schedule {
   if @lowest > @start {
@@ -46,4 +54,34 @@ export mutation add(
   })
 
   id
+}
+
+export query to_edit(user: User, db: State, now: Now, id: Text) -> ListingPage {
+  lot = db.own_lot(user, id, now)
+  ListingPage { sale: browsing.heading_for(db, lot, now), listing: Listing(lot) }
+}
+
+export mutation change(
+  user: User,
+  edit db: State,
+  now: Now,
+  id: Text,
+  edited: Edit<Listing>,
+) -> Listing {
+  lot = db.lot_to_edit(user, id, now)
+  listing = edited.over(Listing(lot))
+  schedule = listing.schedule_from(lot.today)
+  db.items.put(id, Item { ..lot.item, details: listing.details, schedule })
+  listing
+}
+
+export mutation take_down(user: User, edit db: State, now: Now, seen: Seen<Offer>) {
+  lot = db.lot(seen.value.id, now)
+  if not lot.may_take_down(user) { fail calls.forbidden("Only its seller can take it down.") }
+  if not lot.is_for_sale() {
+    fail calls.invalid("It's no longer for sale, so it can't be taken down.")
+  }
+
+  seen.check_unchanged(browsing.offer(lot))
+  db.items.put(lot.id, Item { ..lot.item, status: :taken_down })
 }

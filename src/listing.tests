@@ -1,10 +1,13 @@
+import calls { ExportCall }
 import test_tabs { css }
-import server/scenarios { TestClient }
+import server/scenarios { TestClient, anonymous }
 import ../share/categories { Category }
 import ./account { joined }
+import ./buying { Cast, look_at, purchase_of, sofa_for_sale }
 import ./main { pass_days, play, refusal }
+import ./people { invited }
+import ./promises { promise_on }
 import ./sales { start_sale }
-import ./browsing
 
 // From Monday to Friday it costs 100, 85, 70, 55 and 50.
 fn usual_listing(title: Str) -> Listing {
@@ -22,6 +25,10 @@ pub fn list_item(
   (start, drop, lowest) = prices
   details = ItemDetails { title, description: "", category }
   seller.send(Server.listing.add(sale, Listing { details, start, drop, lowest }))
+}
+
+pub fn take_down_of(id: Str) -> ExportCall<()> {
+  Server.listing.take_down(Seen.of(look_at(anonymous(), id).offer))
 }
 
 test "a seller sees each day's price as they list an item" with scenarios, test_tabs {
@@ -66,5 +73,72 @@ test "a sale holds 300 items, and no more" with scenarios {
     for number in 1..=300 { _ = list_item(ann, sale, "Box {number}") }
     expect refusal(ann, Server.listing.add(sale, usual_listing("Sofa"))).contains("up to 300 items")
     expect ann.send(Server.browsing.sale_page(sale)).items.size == 300
+  })
+}
+
+test "a new lowest price carries on from today's price" with scenarios, test_tabs {
+  play(() => {
+    Cast { ann, sofa, .. } = sofa_for_sale()
+    pass_days(2)
+    tab = ann.open_tab("/items/{sofa}")
+    tab.click("Edit or reprice")
+    tab.type("Lowest price", "0")
+    tab.click("Save")
+    expect tab.address() == "/items/{sofa}"
+    expect tab.texts(css(".steps .amount")) == ["$70", "$55", "$40"]
+  })
+}
+
+test "an item can't be changed by a shopper, or once it's promised" with scenarios, test_tabs {
+  play(() => {
+    Cast { ann, bo, sofa, .. } = sofa_for_sale()
+    switch = Server.listing.change(sofa, Edit.of(usual_listing("Sofa"), usual_listing("Cushion")))
+    expect refusal(bo, switch) == "You have no such item."
+    bo.send(promise_on(sofa, 80))
+    expect refusal(ann, switch) == "Someone has promised to buy it, so it can't be changed."
+    tab = ann.open_tab("/items/{sofa}")
+    expect tab.has_text(css(".alert"), "$70 on Wednesday") and not tab.is_visible("Edit or reprice")
+    pass_days(2)
+    expect refusal(ann, switch) == "It's no longer for sale, so it can't be changed."
+  })
+}
+
+test "nobody buys or promises an item that has changed since they saw it" with scenarios {
+  play(() => {
+    Cast { ann, bo, sofa, .. } = sofa_for_sale()
+    stale_calls = [purchase_of(sofa), promise_on(sofa, 70)]
+    _ = ann.send(
+      Server.listing.change(sofa, Edit.of(usual_listing("Sofa"), usual_listing("Cushion")))
+    )
+    for call in stale_calls {
+      expect refusal(bo, call).contains("has changed since you saw it")
+    }
+  })
+}
+
+test "the seller or staff take an item down, and then nobody gets it" with scenarios, test_tabs {
+  play(() => {
+    Cast { ann, bo, cy, sofa, .. } = sofa_for_sale()
+    bo.send(promise_on(sofa, 85))
+    purchase = purchase_of(sofa)
+    remover = if each(true, false) { ann } else { invited("di", :staff).0 }
+    tab = remover.open_tab("/items/{sofa}")
+    tab.click("Take down")
+    tab.click("Take it down")
+    expect tab.is_visible("Nothing has been listed yet.")
+    pass_days(1)
+    expect refusal(cy, purchase) == "It has been taken off the sale."
+    expect refusal(bo, Server.browsing.item_page(sofa)) == "That has been taken off the sale."
+  })
+}
+
+test "a shopper can't take an item down, and nor can its seller once a promise is due"
+    with scenarios {
+  play(() => {
+    Cast { ann, bo, sofa, .. } = sofa_for_sale()
+    bo.send(promise_on(sofa, 85))
+    expect refusal(bo, take_down_of(sofa)) == "Only its seller can take it down."
+    pass_days(1)
+    expect refusal(ann, take_down_of(sofa)) == "It's no longer for sale, so it can't be taken down."
   })
 }

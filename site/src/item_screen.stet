@@ -8,6 +8,7 @@ import ./item_picture { ItemPicture }
 import ./layout { Wide }
 import ./price_steps { PriceSteps }
 import ./promise_forms { PromiseForm, WaitingPromise }
+import ./seller_tools { SellerTools }
 import ./sign_in { SignInButton }
 import ./words
 
@@ -67,6 +68,7 @@ view ForSale(page: ItemPage) {
       "The first one reached wins, and a tie goes to whoever promised first."
     </small>
   </div>
+  if page.may_take_down { <SellerTools page={page}/> }
 }
 
 view BuyButton(offer: Offer, sale: SaleHeading) {

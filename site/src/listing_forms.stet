@@ -34,6 +34,29 @@ view NewItem(sale_id: Text) at "/selling/{sale_id}/add" in Narrow {
   </form>
 }
 
+view EditItem(id: Text) at "/items/{id}/edit" in Narrow {
+  live page = await Server.listing.to_edit(id)
+  var draft = Draft.of(@page.listing)
+
+  <title>"Edit an item"</title>
+  <hgroup><h1>"Edit an item"</h1><p>"{@page.sale.title} · {words.truck(@page.sale)}"</p></hgroup>
+  <form
+    class="card"
+    edits={edit @draft}
+    key={id}
+    on.submit={
+      await Server.listing.change(id, form)
+      router.push("/items/{id}")
+    }
+  >
+    <ListingFields listing={edit @draft} sale={@page.sale}/>
+    <footer>
+      <button class="primary">"Save"</button>
+      <button type="button" on.click={router.push("/items/{id}")}>"Cancel"</button>
+    </footer>
+  </form>
+}
+
 view ListingFields(edit listing: Draft<Listing>, sale: SaleHeading) {
   <div class="field-row">
     <Field label="What is it?" value={edit @listing.details.title} required autofocus/>
