@@ -40,4 +40,4 @@ Prices and promises:
   forward, promises that it cuts off don't come due, unless it's put back in time.
 - A sale holds up to 300 items. An item's price starts to fall from the day it's listed or edited.
 - Taking an item down is final, and cancels its waiting promises.
-- No money goes through the app. Buyers pay at pickup.
+- No money goes through the app. Buyers pay at pickup, and the seller gets their name and email.

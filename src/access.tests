@@ -1,9 +1,9 @@
 import server/access_test { Customer }
-import server/scenarios { anonymous }
+import server/scenarios { TestClient, anonymous }
 import server/two_worlds
 import ./account { joined, signed_in }
 import ./buying { Cast, purchase_of, sofa_for_sale }
-import ./listing { list_item }
+import ./listing { list_item, take_down_of }
 import ./main { pass_days, play }
 import ./people { invited }
 import ./promises { promise_on, withdrawal_of }
@@ -55,6 +55,20 @@ test "no shopper, visitor or admin can tell that another's promise is waiting" w
   })
 }
 
+test "nobody else can tell who bought an item" with scenarios {
+  set_time_limit(5m)
+  two_worlds.run(play, worlds => {
+    Cast { ann, bo, cy, sofa, .. } = sofa_for_sale()
+    purchase = purchase_of(sofa)
+    _ = worlds.secretly_either(
+      owner: ann,
+      outsiders: [joined("di"), anonymous()],
+      () => bo.post_call(purchase),
+      () => cy.post_call(purchase),
+    )
+  })
+}
+
 // List what a lower role may use after `except`, so that a route that's added later is refused too.
 const only_for_admins = """
   /_calls/people/* except /_calls/people/list /_calls/people/invite /_calls/people/withdraw
@@ -68,8 +82,7 @@ fn set_up_users(name: Str) -> Customer {
   expect signed_out.post("/_calls/sign_out", "").status() == 204
   ((clerk, _), (leaver, leaver_id)) =
     (invited("clerk-{name}", :staff), invited("left-{name}", :staff))
-  sale = start_sale(user, "{name}'s sale")
-  _ = list_item(user, sale, "{name}'s lamp")
+  hold_sale(user, name)
   Customer {
     people: [user],
     staff: [copy admin, copy clerk],  // They may see every user's data.
@@ -77,4 +90,11 @@ fn set_up_users(name: Str) -> Customer {
     refused: [(signed_out, "/_calls/account/is_staff"), (clerk, only_for_admins)],
     leavers: [(leaver, admin.new_call(Server.people.set_disabled(leaver_id, true)))],
   }
+}
+
+fn hold_sale(seller: TestClient, name: Str) {
+  sale = start_sale(seller, "{name}'s sale")
+  _ = list_item(seller, sale, "{name}'s lamp")
+  joined("buyer-{name}").send(purchase_of(list_item(seller, sale, "{name}'s desk")))
+  seller.send(take_down_of(list_item(seller, sale, "{name}'s vase")))
 }

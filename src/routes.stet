@@ -8,6 +8,7 @@ import ./buying
 import ./listing
 import ./overview
 import ./people
+import ./pickups
 import ./promises
 import ./reset
 import ./sales
@@ -28,6 +29,7 @@ pub fn add(edit router: backend.Router) {
   listing.add_routes(edit router)
   overview.add_routes(edit router)
   people.add_routes(edit router)
+  pickups.add_routes(edit router)
   promises.add_routes(edit router)
   reset.add_routes(edit router)
   sales.add_routes(edit router)

@@ -41,4 +41,10 @@ pub data ItemDetails { title: Title, description: Description, category: Categor
 // An item that a promise has won is still `listed` here, so ask `Lot.outcome` what became of one.
 pub type Status = listed | bought(Deal) | taken_down
 
-pub data Item { sale_id: Text, details: ItemDetails, schedule: Schedule, status: Status = :listed }
+pub data Item {
+  sale_id: Text,
+  details: ItemDetails,
+  schedule: Schedule,
+  status: Status = :listed,
+  is_picked_up: Bool = false,
+}

@@ -1,14 +1,23 @@
 // A sale as its seller sees it.
 import browser
 import icons { Icon }
+import widgets/tabs
 import widgets/toasts
 import ../../src/overview { Overview, Prospect }
+import ../../src/pickups
 import ./item_table { ItemTable }
 import ./layout { Wide }
+import ./pickup_list { PickupList }
 import ./words
 
-view OverviewScreen(id: Text) at "/selling/{id}" in Wide {
+table Tab | label: Str {
+  items   | "Items"
+  pickups | "Pickups"
+}
+
+view OverviewScreen(id: Text, edit show: Tab = :items) at "/selling/{id}" in Wide {
   live page = await Server.overview.of_sale(id)
+  live buyers = await Server.pickups.of_sale(id)
 
   <title>{@page.sale.title}</title>
   <header>
@@ -34,7 +43,21 @@ view OverviewScreen(id: Text) at "/selling/{id}" in Wide {
     </p>
   } else {
     <Summary page={@page}/>
-    <ItemTable page={@page}/>
+    <tabs.Tabs
+      id="lists"
+      aria-label="Lists"
+      items={Tab.all}
+      selected={@show}
+      on.select={@show = value}
+    >
+      view label(choice) { {choice.label} }
+    </tabs.Tabs>
+    <tabs.Panel id="lists">
+      match @show {
+        :items => <ItemTable page={@page}/>
+        :pickups => <PickupList buyers={@buyers} sale={@page.sale}/>
+      }
+    </tabs.Panel>
   }
 }
 

@@ -1,0 +1,3 @@
+.buyers { display: grid; grid-template-columns: repeat(auto-fill, minmax(min(22rem, 100%), 1fr)); align-items: start; gap: 1.25rem; margin-top: 1rem }
+h3 { margin: 0 }
+a { overflow-wrap: anywhere }

@@ -1,0 +1,61 @@
+// Each buyer, with their things for the seller to tick off at the door.
+import avatar { Avatar }
+import locale
+import ../../share/money { Currency }
+import ../../src/browsing { SaleHeading }
+import ../../src/pickups { Buyer, Parcel }
+import ./words
+
+pub view PickupList(buyers: List<Buyer>, sale: SaleHeading) {
+  if buyers.is_empty() {
+    <p class="empty">"When something sells, you'll see here who is coming for it."</p>
+  } else {
+    <p class="muted">"Tick each thing when it has been paid for and picked up."</p>
+    <div class="buyers">
+      for buyer in by_name(buyers) { <BuyerCard buyer={buyer} currency={sale.currency}/> }
+    </div>
+  }
+}
+
+fn by_name(take buyers: List<Buyer>) -> List<Buyer> {
+  locale.sort_by(edit buyers, buyer => buyer.name)
+  buyers
+}
+
+view BuyerCard(buyer: Buyer, currency: Currency) {
+  live waiting = buyer.parcels.filter(parcel => not parcel.is_picked_up)
+
+  <article class="card stack">
+    <header class="row">
+      <Avatar name={buyer.name}/>
+      <div><h3>{buyer.name}</h3><a href="mailto:{buyer.email}">{buyer.email}</a></div>
+      if @waiting.is_empty() {
+        <span class="badge success end">"All picked up"</span>
+      } else {
+        <span class="badge warning end">
+          "Owes {words.money(@waiting.sum(it => it.price), currency)}"
+        </span>
+      }
+    </header>
+    <ul class="list">
+      for parcel in buyer.parcels { <ParcelRow parcel={parcel} currency={currency}/> }
+    </ul>
+  </article>
+}
+
+view ParcelRow(parcel: Parcel, currency: Currency) {
+  // The tick shows at once, and goes back if it can't be saved.
+  live saving = Server.pickups.set_picked_up.pending_for(parcel.id)
+
+  <li>
+    <label>
+      <input
+        type="checkbox"
+        checked={@saving?.is_picked_up else parcel.is_picked_up}
+        on.change={Server.pickups.set_picked_up(parcel.id, checked)}
+      />
+      {parcel.title}
+    </label>
+    <span class="number end">{words.money(parcel.price, currency)}</span>
+  </li>
+}
