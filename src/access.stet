@@ -65,6 +65,13 @@ pub fn Lot.may_take_down(self, user: User?) -> Bool {
   user is some(person) and (person.id == @seller_id or person.role >= Role.staff.rank())
 }
 
+// Anyone may see a photo, unless its item has been taken down.
+pub fn State.photo(self, item_id: Str, version: Str) -> SavedFile? {
+  item = try @items.get(item_id)
+  photo = try item.photo
+  if item.status is :taken_down or photo.version != version { none } else { photo.file }
+}
+
 // ## Shopping
 
 // What someone is to a sale.
@@ -96,6 +103,13 @@ pub fn Lot.check_for_sale(self, user: User) {
     :unsold => fail calls.invalid("This sale is over.")
     :taken_down => fail calls.invalid("It has been taken off the sale.")
   }
+}
+
+// What the user has bought or has a promise on, in the order it was listed.
+pub fn State.lots_wanted_by(self, user: User, now: Moment) -> List<Lot> {
+  bought = @items.all_with_key(it => it.buyer, user.id).keys()
+  promised = @promises.all_with_key(it => it.shopper, user.id).keys()
+  (bought + promised.filter(id => not bought.has(id))).sorted().map(id => @lot(id, now))
 }
 
 pub fn Lot.went_to(self, user: User?) -> Bool {

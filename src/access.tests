@@ -6,6 +6,7 @@ import ./buying { Cast, purchase_of, sofa_for_sale }
 import ./listing { list_item, take_down_of }
 import ./main { pass_days, play }
 import ./people { invited }
+import ./photos { add_photo }
 import ./promises { promise_on, withdrawal_of }
 import ./sales { start_sale }
 
@@ -20,6 +21,7 @@ test "each route keeps users apart" with scenarios {
     :shared("/_calls/buying/*"),
     :shared("/_calls/promises/*"),
     :shared("/_calls/sales/zone_names"),
+    :shared("/photos/*"),
   ])
 }
 
@@ -94,7 +96,7 @@ fn set_up_users(name: Str) -> Customer {
 
 fn hold_sale(seller: TestClient, name: Str) {
   sale = start_sale(seller, "{name}'s sale")
-  _ = list_item(seller, sale, "{name}'s lamp")
+  add_photo(seller, list_item(seller, sale, "{name}'s lamp"))
   joined("buyer-{name}").send(purchase_of(list_item(seller, sale, "{name}'s desk")))
   seller.send(take_down_of(list_item(seller, sale, "{name}'s vase")))
 }

@@ -32,7 +32,7 @@ pub data Sold { day: Date, price: Price }
 // An item's outcome as one person may see it, which doesn't say who else got it.
 pub type Standing = for_sale | yours(Sold) | sold(Sold) | unsold | taken_down
 
-pub data ShownItem { offer: Offer, standing: Standing, my_figure: Price? }
+pub data ShownItem { offer: Offer, standing: Standing, my_figure: Price?, photo_version: Text? }
 pub data SalePage { sale: SaleHeading, items: List<ShownItem>, viewer: Viewer }
 
 pub data ItemPage {
@@ -86,7 +86,12 @@ pub fn shown_item(lot: Lot, user: User?) -> ShownItem {
     :taken_down => :taken_down
   }
 
-  ShownItem { offer: offer(lot), standing, my_figure: lot.figure_of(user) }
+  ShownItem {
+    offer: offer(lot),
+    standing,
+    my_figure: lot.figure_of(user),
+    photo_version: lot.item.photo?.version,
+  }
 }
 
 fn preview(db: State, id: Str, sale: Sale, now: Moment) -> SalePreview {

@@ -1,13 +1,16 @@
 // The server's routes.
 import server/backend
 import server/http
+import server/verbs { Verbs }
 import ./account
 import ./account_mail
 import ./browsing
 import ./buying
+import ./finds
 import ./listing
 import ./overview
 import ./people
+import ./photos
 import ./pickups
 import ./promises
 import ./reset
@@ -26,13 +29,16 @@ pub fn add(edit router: backend.Router) {
   account.add_routes(edit router)
   browsing.add_routes(edit router)
   buying.add_routes(edit router)
+  finds.add_routes(edit router)
   listing.add_routes(edit router)
   overview.add_routes(edit router)
   people.add_routes(edit router)
+  photos.add_routes(edit router)
   pickups.add_routes(edit router)
   promises.add_routes(edit router)
   reset.add_routes(edit router)
   sales.add_routes(edit router)
+  router.stream("GET /photos/:id/:version", photos.send)
   backend.add_sign_out(edit router, database)
   router.background(() => account_mail.send_codes(database))
   router.background(() => account_mail.send_links(database))

@@ -1,6 +1,7 @@
 // The rows that the server saves. A form shows the message that follows each `where`.
 import time { Date }
 import tzdata
+import server/backend_uploads { SavedFile }
 import ../share/categories { Category }
 import ../share/money { Currency }
 import ../share/schedule { Schedule }
@@ -41,10 +42,14 @@ pub data ItemDetails { title: Title, description: Description, category: Categor
 // An item that a promise has won is still `listed` here, so ask `Lot.outcome` what became of one.
 pub type Status = listed | bought(Deal) | taken_down
 
+// `version` is in the photo's address, so that a page notices a new one.
+pub data Photo { version: Text, file: SavedFile }
+
 pub data Item {
   sale_id: Text,
   details: ItemDetails,
   schedule: Schedule,
+  photo: Photo? = none,
   status: Status = :listed,
   is_picked_up: Bool = false,
 }

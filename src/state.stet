@@ -6,7 +6,9 @@ part rules
 
 import calls
 import time { Date }
+import server/attachments
 import server/backend { User }
+import server/backend_uploads { SavedFile }
 import server/members
 import server/saved_state { Tx }
 import server/store
@@ -52,11 +54,14 @@ pub const store_options: saved_state.Options = saved_state.Options {
     // the rest.
     top_role: Role.admin.rank(),
   },
+  // Anyone can join, so nobody may fill the disk with photos.
+  files: attachments.Options { max_bytes_per_owner: 300_000_000, max_files_per_owner: 1_000 },
 }
 
 pub State is saved_state.Stored {
   keeps_members = true
   keeps_jobs = true
+  keeps_files = true
   staff_role = Role.staff.rank()  // The lowest rank for an export that takes `Staff`.
 
   // This runs after every change, whichever mutation or job made it. If a rule is broken, nothing

@@ -3,6 +3,7 @@
 import calls { CallError }
 import site
 import ./account_screen
+import ./finds_screen
 import ./home_screen
 import ./item_screen
 import ./layout { Brand, Layout }

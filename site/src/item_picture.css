@@ -7,6 +7,9 @@
   background: light-dark(oklch(.94 .035 var(--hue)), oklch(.3 .035 var(--hue)));
   color: light-dark(oklch(.52 .08 var(--hue)), oklch(.75 .07 var(--hue)));
 }
+.picture img { width: 100%; aspect-ratio: inherit; object-fit: cover }
+.large { overflow: hidden; border-radius: .6rem; background: var(--cardboard) }
+.large img { width: 100%; max-height: 70vh; object-fit: contain }
 .picture :global(svg) { width: 38%; height: auto; stroke-width: 1 }
 .sand { --hue: 70 }
 .leaf { --hue: 150 }

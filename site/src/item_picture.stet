@@ -1,11 +1,30 @@
+// An item's photo, or else a drawing for its category.
 import icons { Icon }
+import extra/zoomable { Zoomable }
 import ../../share/categories { Category }
 import ../../src/browsing { ShownItem }
 
 pub view ItemPicture(item: ShownItem) {
   (icon, tint) = drawing_for(item.offer.details.category)
 
-  <div class="picture {tint}"><Icon name={icon}/></div>
+  <div class="picture {tint}">
+    if item.photo_version is some(version) {
+      <img src="/photos/{item.offer.id}/{version}" alt="" loading="lazy"/>
+    } else {
+      <Icon name={icon}/>
+    }
+  </div>
+}
+
+// The whole photo, which a shopper can zoom in on to look for scratches.
+pub view LargePicture(item: ShownItem) {
+  if item.photo_version is some(version) {
+    <Zoomable label="Photo" class="large">
+      <img src="/photos/{item.offer.id}/{version}" alt={item.offer.details.title}/>
+    </Zoomable>
+  } else {
+    <ItemPicture item={item}/>
+  }
 }
 
 table drawing_for(category: Category) -> (icons.Drawing, Literal) {

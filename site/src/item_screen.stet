@@ -4,8 +4,9 @@ import icons { Icon }
 import widgets/dialog
 import ../../src/browsing { ItemPage, Offer, SaleHeading }
 import ../../src/buying
-import ./item_picture { ItemPicture }
+import ./item_picture { LargePicture }
 import ./layout { Wide }
+import ./photo_tools { PhotoTools }
 import ./price_steps { PriceSteps }
 import ./promise_forms { PromiseForm, WaitingPromise }
 import ./seller_tools { SellerTools }
@@ -28,7 +29,8 @@ view ItemScreen(id: Text) at "/items/{id}" in Wide {
       <p>"{@page.sale.seller} · {@page.sale.neighborhood} · {words.truck(@page.sale)}"</p>
     </hgroup>
     <div class="stack about">
-      <ItemPicture item={@page.item}/>
+      <LargePicture item={@page.item}/>
+      if @page.viewer is :seller { <PhotoTools item={@page.item}/> }
       if not @details.description.is_blank() { <p class="as-typed">{@details.description}</p> }
     </div>
     <div class="stack">

@@ -56,6 +56,9 @@ view Sections() {
     <a href="/" aria-current={if @section is "" | "sales" | "items" { "page" }}>
       <Icon name={icons.tag}/>"Sales"
     </a>
+    <a href="/finds" aria-current={if @section == "finds" { "page" }}>
+      <Icon name={icons.shopping_bag}/>"Your finds"
+    </a>
     <a href="/selling" aria-current={if @section is "selling" | "new-sale" { "page" }}>
       <Icon name={icons.package_open}/>"Selling"
     </a>

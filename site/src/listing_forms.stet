@@ -8,12 +8,14 @@ import ../../src/browsing { SaleHeading }
 import ../../src/listing { Listing }
 import ../../src/sales
 import ./layout { Field, LongField, Narrow }
+import ./photo_tools { PhotoChooser }
 import ./price_steps { PriceSteps }
 import ./words
 
 view NewItem(sale_id: Text) at "/selling/{sale_id}/add" in Narrow {
   live sale = await Server.sales.heading_of(sale_id)
   var draft = Draft<Listing>.blank()
+  var photo: File? = none
 
   <title>"List an item"</title>
   <hgroup><h1>"List an item"</h1><p>"{@sale.title} · {words.truck(@sale)}"</p></hgroup>
@@ -22,10 +24,12 @@ view NewItem(sale_id: Text) at "/selling/{sale_id}/add" in Narrow {
     edits={edit @draft}
     key={sale_id}
     on.submit={
-      _ = await Server.listing.add(sale_id, form)
+      id = await Server.listing.add(sale_id, form)
+      if @photo is some(file) { photo_tools.send_photo(id, file) }
       router.push("/selling/{sale_id}")
     }
   >
+    <PhotoChooser photo={edit @photo}/>
     <ListingFields listing={edit @draft} sale={@sale}/>
     <footer>
       <button class="primary">"List it"</button>

@@ -1,6 +1,7 @@
 // A sale as its seller sees it.
 import browser
 import icons { Icon }
+import uploads
 import widgets/tabs
 import widgets/toasts
 import ../../src/overview { Overview, Prospect }
@@ -37,6 +38,7 @@ view OverviewScreen(id: Text, edit show: Tab = :items) at "/selling/{id}" in Wid
       }
     </div>
   </header>
+  <uploads.UploadList/>
   if @page.lines.is_empty() {
     <p class="empty">
       "List the things that aren't going with you, and then send people the link."

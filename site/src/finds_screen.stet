@@ -1,0 +1,109 @@
+// A shopper's purchases and promises, sale by sale.
+import icons { Icon }
+import ../../share/money { Money }
+import ../../src/browsing { SaleHeading, ShownItem, Standing }
+import ../../src/finds { Find, SaleFinds }
+import ./item_picture { ItemPicture }
+import ./layout { Narrow }
+import ./promise_forms { WithdrawButton }
+import ./words
+
+view FindsScreen() at "/finds" in Narrow {
+  live groups = await Server.finds.mine()
+
+  <title>"Your finds"</title>
+  <h1>"Your finds"</h1>
+  if @groups.is_empty() {
+    <div class="empty">
+      <p>"What you buy, or promise to buy, will be listed here."</p>
+      <a class="button" href="/">"See the sales"</a>
+    </div>
+  }
+  for group in @groups key group.sale.id { <SaleCard group={group}/> }
+}
+
+view SaleCard(group: SaleFinds) {
+  sale = group.sale
+
+  <article class="card stack">
+    <hgroup>
+      <h2><a href="/sales/{sale.id}">{sale.title}</a></h2>
+      <p>"{sale.seller} · {words.truck(sale)}"</p>
+    </hgroup>
+    <ul class="list">
+      for find in group.finds.sorted_by(it => place(it.item.standing)) key find.item.offer.id {
+        <FindRow find={find} sale={sale}/>
+      }
+    </ul>
+    <Totals group={group}/>
+    if group.directions is some(directions) {
+      <p class="directions as-typed"><Icon name={icons.map_pin}/>{directions}</p>
+    }
+  </article>
+}
+
+table place(standing: Standing) -> Int {
+  :yours(_) => 0
+  :for_sale => 1
+  else      => 2
+}
+
+view FindRow(find: Find, sale: SaleHeading) {
+  ShownItem { offer, standing, my_figure, .. } = find.item
+  waiting_figure = if standing is :for_sale { my_figure } else { none }
+
+  <li>
+    <div class="thumbnail"><ItemPicture item={find.item}/></div>
+    <div class="about">
+      <p>
+        if standing is :taken_down {
+          {offer.details.title}
+        } else {
+          <a href="/items/{offer.id}">{offer.details.title}</a>
+        }
+        if waiting_figure is some(figure) {
+          <span class="badge primary">"Promised at {words.money(figure, sale.currency)}"</span>
+        } else if standing is :yours(_) {
+          <span class="badge success">
+            if find.is_picked_up { "Picked up" } else { "Yours" }
+          </span>
+        } else {
+          <span class="badge">"Missed"</span>
+        }
+      </p>
+      <small class="muted">
+        match waiting_figure {
+          some(figure) => "{words.prospect(offer, sale, figure)}"
+          none => "{words.outlook(find.item, sale)}"
+        }
+      </small>
+    </div>
+    if waiting_figure is some(figure) { <WithdrawButton offer={offer} figure={figure}/> }
+  </li>
+}
+
+view Totals(group: SaleFinds) {
+  owed = group.finds.filter_map(amount_owed)
+  promised = group.finds.filter_map(find => amount_promised(find.item, group.sale))
+
+  <dl class="totals">
+    if not owed.is_empty() {
+      <dt>"To pay at pickup"</dt>
+      <dd>{words.money(owed.sum(it => it), group.sale.currency)}</dd>
+    }
+    if not promised.is_empty() {
+      <dt>"Your promises, if they all win"</dt>
+      <dd>{words.money(promised.sum(it => it), group.sale.currency)}</dd>
+    }
+  </dl>
+}
+
+fn amount_owed(find: Find) -> Money? {
+  if find.item.standing is :yours(sold) and not find.is_picked_up { sold.price } else { none }
+}
+
+fn amount_promised(item: ShownItem, sale: SaleHeading) -> Money? {
+  if item.standing is not :for_sale { return none }
+  schedule = item.offer.schedule
+  schedule.price_on(try schedule.day_reaching(try item.my_figure, sale.moving_day))
+}

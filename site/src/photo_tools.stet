@@ -1,0 +1,83 @@
+// Choosing a photo, and sending it.
+import browser
+import calls
+import icons { Icon }
+import uploads
+import ../../src/browsing { ShownItem }
+import ../../src/photos
+
+const longest_side = 1280
+
+// For an item that hasn't been listed yet. The photo is ready for `send_photo`.
+pub view PhotoChooser(edit photo: File?) {
+  action choose(files: List<File>) {
+    restart if running
+
+    @photo = await shrink(files.first() else return)
+  }
+
+  <uploads.DropZone class="empty" on.files={choose(value)}>
+    if @photo is some(file) { <img file={file} alt="The photo that you chose"/> }
+    <PhotoButton has_photo={@photo is not none} on.files={choose(value)}/>
+  </uploads.DropZone>
+}
+
+// For an item that's listed.
+pub view PhotoTools(item: ShownItem) {
+  action choose(files: List<File>) {
+    restart if running
+
+    send_photo(item.offer.id, await shrink(files.first() else return))
+  }
+
+  <div class="row">
+    if item.standing is :for_sale {
+      <PhotoButton has_photo={item.photo_version is not none} on.files={choose(value)}/>
+    }
+    if item.photo_version is not none {
+      <button class="ghost" on.click={await Server.photos.remove(item.offer.id)}>
+        "Remove photo"
+      </button>
+    }
+  </div>
+  <uploads.UploadList/>
+}
+
+view PhotoButton(has_photo: Bool, on.files: List<File>) {
+  <uploads.FileButton accept="image/*" multiple={false} on.files={on.files(value)}>
+    <Icon name={icons.camera}/>
+    if has_photo { "Change photo" } else { "Add a photo" }
+  </uploads.FileButton>
+}
+
+// This isn't in a view, so it carries on while the seller lists their next item.
+pub action send_photo(item_id: Text, photo: File) {
+  queue if running
+
+  _ = await uploads.send(photo, () => await Server.photos.set(item_id, photo))
+}
+
+// Redrawing a photo also drops the place where it was taken, which would give away the address.
+fn shrink(file: File) -> File {
+  unreadable = calls.invalid("That file can't be read as a picture. Try a JPEG or a PNG.")
+  bytes = await Files.read_bytes(file) else fail unreadable
+  jpeg = await small_jpeg(bytes) catch _ { fail unreadable }
+  Files.from_bytes("photo.jpg", "image/jpeg", jpeg)
+}
+
+fn small_jpeg(picture: [u8]) -> List<u8> {
+  bitmap = await window.create_image_bitmap(Blob([Uint8Array(picture)]))
+  longest = max(longest_side, max(bitmap.width, bitmap.height))
+  width = max(1, bitmap.width * longest_side / longest)
+  height = max(1, bitmap.height * longest_side / longest)
+  canvas = OffscreenCanvas(width, height)
+  pen = canvas.get_context("2d") else panic("a new canvas has a 2D context")
+
+  // What's transparent would be black in a JPEG.
+  pen.fill_style = "white"
+  pen.fill_rect(0, 0, width, height)
+  pen.image_smoothing_quality = :high
+  pen.draw_image(bitmap, 0, 0, width, height)
+  blob = await canvas.convert_to_blob(type: "image/jpeg", quality: 0.85)
+  (await blob.array_buffer()).list()
+}

@@ -1,0 +1,78 @@
+import calls { ExportCall }
+import codec
+import test_tabs { css }
+import server/scenarios { TestClient, anonymous, becomes_true }
+import ./buying { Cast, look_at, purchase_of, sofa_for_sale }
+import ./listing { take_down_of }
+import ./main { play, refusal }
+
+// A GIF of one pixel.
+fn tiny_picture() -> List<u8> {
+  codec.from_base64("R0lGODlhAQABAIAAAAAAAP///yH5BAEAAAAALAAAAAABAAEAAAIBRAA7")
+    else panic("that's base64")
+}
+
+fn upload_of(id: Str, bytes: [u8]) -> ExportCall<()> {
+  Server.photos.set(id, calls.Upload {
+    client_file_name: "a.gif",
+    client_content_type: "image/gif",
+    bytes,
+  })
+}
+
+pub fn add_photo(seller: TestClient, id: Str) { seller.send(upload_of(id, tiny_picture())) }
+
+fn photo_address(id: Str) -> Text {
+  "/photos/{id}/{look_at(anonymous(), id).photo_version else panic("it has no photo")}"
+}
+
+test "a photo goes up with a new item, without what the camera wrote in it"
+    with scenarios, test_tabs {
+  play(() => {
+    Cast { ann, sale, .. } = sofa_for_sale()
+    tab = ann.open_tab("/selling/{sale}/add")
+    tab.add_file("notes.txt", "text/plain", "not a picture")
+    tab.drop_files(css(".drop-zone"), ["notes.txt"])
+    expect becomes_true(10s, () => tab.has_text(css("body"), "can't be read as a picture"))
+
+    tab.add_file("lamp.gif", "image/gif", concat([tiny_picture(), "GPS 40.67 N"]))
+    tab.drop_files(css(".drop-zone"), ["lamp.gif"])
+    expect becomes_true(10s, () => tab.count(css("form img")) == 1)
+    tab.type("What is it?", "Lamp")
+    for field in ["Price today", "Daily drop", "Lowest price"] { tab.type(field, "5") }
+    tab.click("List it")
+
+    shop = anonymous().open_tab("/sales/{sale}")
+    expect becomes_true(10s, () => shop.count(css(".items img")) == 1)
+    reply = anonymous().get(shop.attribute(css(".items img"), "src") else "")
+    expect reply.header("content-type") == "image/jpeg" and not reply.bytes().contains("GPS")
+  })
+}
+
+test "only its seller changes a photo, and once it's sold they can only remove it"
+    with scenarios, test_tabs {
+  play(() => {
+    Cast { ann, bo, sofa, .. } = sofa_for_sale()
+    expect refusal(ann, upload_of(sofa, "<script>")) == "That file isn't a picture."
+    expect refusal(bo, upload_of(sofa, tiny_picture())) == "You have no such item."
+    add_photo(ann, sofa)
+    expect refusal(bo, Server.photos.remove(sofa)) == "You have no such item."
+
+    bo.send(purchase_of(sofa))
+    expect refusal(ann, upload_of(sofa, tiny_picture())).contains("no longer for sale")
+    address = photo_address(sofa)
+    ann.open_tab("/items/{sofa}").click("Remove photo")
+    expect anonymous().get(address).status() == 404
+  })
+}
+
+test "a photo goes when its item is taken down" with scenarios {
+  play(() => {
+    Cast { ann, sofa, .. } = sofa_for_sale()
+    add_photo(ann, sofa)
+    address = photo_address(sofa)
+    expect anonymous().get(address).bytes() == tiny_picture()
+    ann.send(take_down_of(sofa))
+    expect anonymous().get(address).status() == 404
+  })
+}
