@@ -35,12 +35,14 @@ pub fn Schedule.last_drop_day(self, last_day: Date) -> Date {
   @day_reaching(@price_on(last_day), last_day) else @first_day
 }
 
-// The smallest daily drop that would reach the lowest price by `last_day`.
+// A daily drop that would reach the lowest price by `last_day`. From 1 up, it's a whole amount.
 pub fn Schedule.drop_to_finish_by(self, last_day: Date) -> Price? {
   claim if result is some(drop) { Schedule { ..self, drop }.price_on(last_day) == @lowest }
 
   days = time.days_between(@first_day, last_day)
-  if days > 0 { Money.units((@start.units - @lowest.units).ceil_div(days)) } else { none }
+  if days <= 0 { return none }
+  cents = (@start.units - @lowest.units).ceil_div(days)
+  Money.units(if cents < 100 { cents } else { 100 * cents.ceil_div(100) })
 }
 
 pub proof fn waiting_never_costs_more(schedule: Schedule, day: Date, later: Date) {

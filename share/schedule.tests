@@ -20,6 +20,12 @@ test "a price with no drop stays where it is" {
   expect Schedule { ..sofa, drop: 0 }.day_reaching(99, february(29)) is none
 }
 
+test "a suggested drop is rounded up, and there's none on the last day" {
+  expect sofa.drop_to_finish_by(february(5)) == 17
+  expect Schedule { ..sofa, start: 51 }.drop_to_finish_by(february(5)) == 0.34
+  expect sofa.drop_to_finish_by(february(2)) is none
+}
+
 test "the day is the one that's found by marking the tag down each morning" (
   above_lowest: u8,
   drop: u8,

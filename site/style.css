@@ -21,6 +21,7 @@ main > form { max-width: none }
 
 .field-row { display: grid; grid-template-columns: repeat(auto-fit, minmax(9rem, 1fr)); align-items: start; gap: 1rem }
 .field-row input { width: 100% }
+.card.stack > * { margin-block: 0 }
 .as-typed { white-space: pre-line; overflow-wrap: anywhere }
 .directions { display: flex; gap: .6rem; font-weight: 500 }
 .directions svg { flex: none; margin-top: .2em; color: var(--primary-text) }

@@ -9,7 +9,10 @@ view Home(after: Text? = none) at "/" in Wide {
   live page = await Server.browsing.open_sales(after)
 
   <Welcome/>
-  <h2>"Sales on now"</h2>
+  <header>
+    <h2>"Sales on now"</h2>
+    <a class="button" href="/new-sale">"Moving? Start a sale"</a>
+  </header>
   if @page.sales.is_empty() { <p class="empty">"Nobody is moving just now."</p> }
   <ul class="sales">
     for preview in @page.sales key preview.sale.id { <SaleCard preview={preview}/> }

@@ -51,7 +51,7 @@ view ForSale(page: ItemPage) {
     match page.viewer {
       :visitor => <SignInButton class="primary">"Sign in to shop"</SignInButton>
       :shopper => <BuyButton offer={offer} sale={sale}/>
-      :seller => <span class="badge">"You're selling this"</span>
+      :seller => <a class="button" href="/selling/{sale.id}">"Manage your sale"</a>
     }
   </div>
   <div class="card stack">
