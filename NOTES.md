@@ -43,3 +43,4 @@ Prices and promises:
   the item is for sale, and removed at any time. A seller may keep 1,000 photos, or 300 MB.
 - Taking an item down is final, and cancels its waiting promises.
 - No money goes through the app. Buyers pay at pickup, and the seller gets their name and email.
+- The buyer and the seller are mailed when an item goes. Those who missed it aren't.

@@ -145,11 +145,3 @@ pub fn Lot.forecast(self, user: User?) -> Forecast? {
   deal = try deals.winning_deal(@item.schedule, @promises, @moving_day)
   Forecast { day: deal.day, price: deal.price, promises: @promises.size }
 }
-
-pub fn State.add_promise(edit self, user: User, lot: Lot, figure: Price) {
-  @promises.put(lot.id, lot.promises + [Promise { shopper_id: user.id, figure }])
-}
-
-pub fn State.remove_promise(edit self, user: User, lot: Lot) {
-  @promises.put(lot.id, lot.promises.filter(promise => promise.shopper_id != user.id))
-}

@@ -10,6 +10,7 @@ export mutation buy(user: User, edit db: State, now: Now, seen: Seen<Offer>) {
   lot = accepted_lot(db, user, now, seen)
   deal = Deal { buyer_id: user.id, day: lot.today, price: lot.price_today() }
   db.items.put(lot.id, Item { ..lot.item, status: :bought(deal) })
+  db.add_reminder(lot, lot.today)
 }
 
 // A screen may be out of date, so nobody is held to wording or prices that they haven't seen.

@@ -29,3 +29,9 @@ pub PromiseIndexes is store.Indexes<Text, List<Promise>> {
     for promise in line { @shopper.add(promise.shopper_id) }
   }
 }
+
+pub data ReminderIndexes { due: store.Due }
+
+pub ReminderIndexes is store.Indexes<(Text, Date), Moment> {
+  fn add_keys(edit self, _key: (Text, Date), due: Moment) { @due.add(due) }
+}

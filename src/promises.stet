@@ -5,7 +5,7 @@ import server/backend { Now, User }
 import ../share/money { Price }
 import ./browsing { Offer }
 import ./buying
-import ./state { Lot, State }
+import ./state { State }
 
 pub data OwnPromise { item_id: Text, figure: Price }
 
@@ -15,18 +15,14 @@ export mutation make(user: User, edit db: State, now: Now, seen: Seen<Offer>, fi
     fail calls.invalid("You already have a promise on this. Withdraw it to make another.")
   }
 
-  check_figure(lot, figure)
-  db.add_promise(user, lot, figure)
-}
-
-fn check_figure(lot: Lot, figure: Price) {
   if figure >= lot.price_today() {
     fail calls.invalid("It's already down to that, so you can buy it now.", field: "figure")
   }
 
-  if figure < lot.last_price() {
-    fail calls.invalid("It won't get that low before the truck comes.", field: "figure")
-  }
+  due_day = lot.item.schedule.day_reaching(figure, lot.moving_day)
+    else fail calls.invalid("It won't get that low before the truck comes.", field: "figure")
+  db.add_promise(user, lot, figure)
+  db.add_reminder(lot, due_day)
 }
 
 export mutation withdraw(user: User, edit db: State, now: Now, seen: Seen<OwnPromise>) {

@@ -6,6 +6,7 @@ import ./account
 import ./account_mail
 import ./browsing
 import ./buying
+import ./deal_mail
 import ./finds
 import ./listing
 import ./overview
@@ -42,6 +43,7 @@ pub fn add(edit router: backend.Router) {
   backend.add_sign_out(edit router, database)
   router.background(() => account_mail.send_codes(database))
   router.background(() => account_mail.send_links(database))
+  deal_mail.add_jobs(edit router)
 }
 
 // Says who sent each request.

@@ -1,6 +1,7 @@
 // The rows that the server saves. A form shows the message that follows each `where`.
 import time { Date }
 import tzdata
+import zone
 import server/backend_uploads { SavedFile }
 import ../share/categories { Category }
 import ../share/money { Currency }
@@ -32,9 +33,12 @@ pub data Sale {
 // The date where the sale is, which is the same for every shopper wherever they are.
 pub fn Sale.today(self, now: Moment) -> Date { local_date(@zone_name, now) }
 
-fn local_date(zone_name: Str, now: Moment) -> Date {
-  zone = tzdata.load(zone_name) else panic("a sale's zone is checked when it starts")
-  zone.to_local(now).date
+pub fn Sale.start_of(self, day: Date) -> Moment { load_zone(@zone_name).start_of_day(day) }
+
+fn local_date(zone_name: Str, now: Moment) -> Date { load_zone(zone_name).to_local(now).date }
+
+fn load_zone(name: Str) -> zone.Zone {
+  tzdata.load(name) else panic("a sale's zone is checked when it starts")
 }
 
 pub data ItemDetails { title: Title, description: Description, category: Category = :furniture }

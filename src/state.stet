@@ -3,6 +3,7 @@
 part access
 part lots
 part rules
+part writes
 
 import calls
 import time { Date }
@@ -14,7 +15,7 @@ import server/saved_state { Tx }
 import server/store
 import ../share/money { Price }
 import ./deals { Deal, Promise }
-import ./indexes { ItemIndexes, PromiseIndexes, SaleIndexes }
+import ./indexes { ItemIndexes, PromiseIndexes, ReminderIndexes, SaleIndexes }
 import ./roles { Role }
 import ./rows { Directions, Item, Sale, UserName }
 
@@ -29,19 +30,12 @@ pub type State {
   // Each item's line of promises, in the order they were made. They have no ids, since a gap in
   // the ids that people do see would give one away.
   promises: store.Table<Text, List<Promise>, store.InMemory, PromiseIndexes> = store.Table(),
+
+  // When to see whether an item has gone, so as to mail its buyer. The key is its id and the day.
+  reminders: store.Table<(Text, Date), Moment, store.InMemory, ReminderIndexes> = store.Table(),
 }
 
 pub State is store.Tables
-
-pub fn State.add_sale(edit self, id: Str, take sale: Sale, take directions: Directions) {
-  @sales.insert(id, sale)
-  @directions.insert(id, directions)
-}
-
-pub fn State.put_sale(edit self, id: Str, take sale: Sale, take directions: Directions) {
-  @sales.put(id, sale)
-  @directions.put(id, directions)
-}
 
 pub const database = saved_state.Database<State>.new()
 
@@ -68,7 +62,7 @@ pub State is saved_state.Stored {
   // is saved. A `proved require` shows that no mutation or job ever breaks it.
   fn rules(before: State, after: State, edit tx: Tx) {
     // A new table won't compile until it's listed here, as a reminder to give it rules.
-    State { names: _, sales: _, items: _, directions: _, promises: _ } = after
+    State { names: _, sales: _, items: _, directions: _, promises: _, reminders: _ } = after
 
     only_own_name = after.names.all_changes(before.names, (id, _, _) => id == tx.user_id)
     tx.guard_rule(

@@ -108,7 +108,7 @@ view SaleFields(edit sale: Draft<SaleDetails>) {
   />
   <LongField
     label="Pickup address and times"
-    hint="Only people who have bought something see this. Say how you'd like to be paid, too."
+    hint="Only people who have bought something see this. Say how to reach you and how to pay, too."
     value={edit @sale.directions}
     required
   />

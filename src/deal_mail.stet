@@ -1,0 +1,85 @@
+// Mails the buyer and the seller when an item goes. A promise comes due at midnight, when nobody is
+// looking, so each one leaves a reminder to look then. Who wins never depends on any of this.
+import error
+import json { Json }
+import smtp
+import time { Date }
+import server/backend { Tx }
+import server/jobs
+import server/mail
+import ./account
+import ./deals { Deal }
+import ./mail_settings { Mailer }
+import ./state { database, Lot, State }
+
+data Letter { item_id: Text, reader_id: Text }
+Letter is Json { is_saved = true }
+
+data Letters {}
+
+Letters is jobs.Queue {
+  name = "deal_letters"
+  Value = Letter
+}
+
+pub fn add_jobs(edit router: backend.Router) {
+  router.background(() => jobs.when_due(database, db => db.reminder_times(), look_for_deal))
+  router.background(() => send_letters())
+}
+
+// An item may have reminders for several days, so only the one for the deal's own day counts.
+fn look_for_deal(edit db: State, edit tx: Tx, reminder: (Text, Date)) {
+  (item_id, day) = reminder
+  db.remove_reminder(item_id, day)
+  lot = db.find_lot(item_id, tx.now) else panic("an item is never removed")
+  if lot.outcome() is :sold(deal) and deal.day == day {
+    for reader_id in [deal.buyer_id, lot.seller_id] {
+      Letters {}.add(edit tx, reader_id, Letter { item_id, reader_id })
+    }
+  }
+}
+
+// If the settings are wrong, account_mail.stet logs why, and the letters wait.
+fn send_letters() {
+  mailer = mail_settings.mailer() catch _ { return }
+  site_url = mail_settings.site_url() catch _ { return }
+  Letters {}.run_calls(database, :one_peer, job => send(mailer, site_url, job.value))
+}
+
+fn send(mailer: Mailer, site_url: Href, letter: Letter) {
+  db = database.state()
+  lot = db.find_lot(letter.item_id, Clock.now()) else panic("an item is never removed")
+  deal = lot.outcome().deal() else fail error.other("the clock has been set back since the deal")
+  (subject, text) = wording(db, lot, deal, letter.reader_id, site_url)
+  email = database.members().get(letter.reader_id)?.name else panic("an account is never removed")
+  address =
+    smtp.Address.parse_international(email) else fail jobs.give_up(error.other("bad address"))
+  message = smtp.Mail {
+    sender: smtp.Mailbox { name: "Everything Goes by Friday", address: mailer.sender },
+    to: [smtp.Mailbox { name: "", address }],
+    subject,
+    text,
+  }
+
+  jobs.require_sent(mail.try_send_smtp(mailer.relay, "", message))
+}
+
+// Returns a letter's subject and its text.
+fn wording(db: State, lot: Lot, deal: Deal, reader_id: Str, site_url: Href) -> (Text, Text) {
+  sale = db.sales.get(lot.item.sale_id) else panic("a sale is never removed")
+  terms: Text = "{lot.item.details.title} for {deal.price} {sale.currency.code}"
+  if reader_id == lot.seller_id {
+    link: Href = "{site_url}/selling/{lot.item.sale_id}?show=pickups"
+    buyer = account.name_of(db, deal.buyer_id)
+    return (
+      "You've sold something",
+      "{buyer} gets {terms}.\n\nSee who is coming for what:\n{link}\n",
+    )
+  }
+
+  link: Href = "{site_url}/items/{lot.id}"
+  (
+    "It's yours",
+    "You get {terms}.\n\nThe truck comes on {sale.moving_day}. See where to pick it up:\n{link}\n",
+  )
+}

@@ -1,0 +1,60 @@
+import server/scenarios { Checkpoint, checkpoint, kill, start, wait }
+import ./buying { Cast, purchase_of, sofa_for_sale }
+import ./main { pass_days, play }
+import ./promises { promise_on, withdrawal_of }
+
+// The first line of each mail that they've been sent.
+fn mail_to(name: Str, since: Checkpoint) -> List<Text> {
+  since.outgoing_calls("MAIL {name}@example.com").map(it => Text(it.body.lines()[0]))
+}
+
+fn sleep_through(nights: Int) {
+  for _ in 0..nights {
+    pass_days(1)
+    wait(2m)
+  }
+}
+
+test "the winner and the seller are mailed once, when the promise comes due" with scenarios {
+  play(() => {
+    Cast { bo, cy, sofa, .. } = sofa_for_sale()
+    since = checkpoint()
+    cy.send(promise_on(sofa, 55))
+    bo.send(promise_on(sofa, 80))
+    sleep_through(1)
+    expect since.outgoing_calls("MAIL").is_empty()
+    sleep_through(each(1, 4))
+    expect mail_to("bo", since) == ["You get Sofa for 70.00 USD."]
+    expect mail_to("ann", since) == ["bo gets Sofa for 70.00 USD."]
+    expect mail_to("cy", since).is_empty()
+  })
+}
+
+test "a purchase is mailed, even on the day that a withdrawn promise was for" with scenarios {
+  play(() => {
+    Cast { bo, cy, sofa, .. } = sofa_for_sale()
+    since = checkpoint()
+    bo.send(promise_on(sofa, 85))
+    bo.send(withdrawal_of(sofa, 85))
+    sleep_through(1)
+    cy.send(purchase_of(sofa))
+    wait(1m)
+    expect mail_to("cy", since) == ["You get Sofa for 85.00 USD."]
+    expect mail_to("ann", since) == ["cy gets Sofa for 85.00 USD."]
+    expect mail_to("bo", since).is_empty()
+  })
+}
+
+test "a promise that came due while the server was down wins at its own day's price"
+    with scenarios {
+  play(() => {
+    Cast { bo, sofa, .. } = sofa_for_sale()
+    since = checkpoint()
+    bo.send(promise_on(sofa, 85))
+    kill()
+    pass_days(3)
+    start([])
+    wait(1m)
+    expect mail_to("bo", since) == ["You get Sofa for 85.00 USD."]
+  })
+}
