@@ -1,6 +1,7 @@
 import calls { ExportCall }
+import tasks
 import test_tabs { css, open_tab }
-import server/scenarios { TestClient, anonymous }
+import server/scenarios { TestClient, anonymous, becomes_true, wait }
 import ../share/money { Price }
 import ./account { joined, sign_in_by_form }
 import ./browsing { ShownItem, Sold, Standing }
@@ -97,5 +98,46 @@ test "only the buyer is told where to pick it up" with scenarios {
     bo.send(purchase_of(sofa))
     expect bo.send(looking).directions == "12 Elm Street"
     expect cy.send(looking).directions is none and anonymous().send(looking).directions is none
+  })
+}
+
+// ## Between people, and on a bad day
+
+test "five people race to buy, and only the one who's told so has it" with scenarios {
+  set_time_limit(2m)
+  play(() => {
+    Cast { bo, cy, sofa, .. } = sofa_for_sale()
+    (shoppers, purchase) = ([bo, cy, joined("di"), joined("ed"), joined("flo")], purchase_of(sofa))
+    replies = simulate(only: [], () => tasks.map_index(5, i => shoppers[i].post_call(purchase)))
+    expect replies.count(reply => reply.contains("Someone else got it first.")) == 4
+    expect replies.count(reply => reply.status() == 200) == 1
+    for i, shopper in shoppers {
+      expect (look_at(shopper, sofa).standing == yours(1, 100)) == (replies[i].status() == 200)
+    }
+  })
+}
+
+test "a shopper whose click is overtaken is told what happened" with scenarios, test_tabs {
+  play(() => {
+    Cast { bo, cy, sofa, .. } = sofa_for_sale()
+    tab = cy.open_tab("/items/{sofa}")
+    tab.click("Buy it now for $100")
+    tab.set_network(:late_request(2s))
+    tab.click("Buy it")
+    bo.send(purchase_of(sofa))
+    expect becomes_true(10s, () => tab.has_text(css("body"), "Someone else got it first."))
+    expect becomes_true(10s, () => tab.is_visible("Sold"))
+  })
+}
+
+test "a buyer whose reply is lost isn't told that they were too late" with scenarios, test_tabs {
+  play(() => {
+    Cast { bo, sofa, .. } = sofa_for_sale()
+    tab = bo.open_tab("/items/{sofa}")
+    tab.click("Buy it now for $100")
+    tab.set_network(each(:lost_request(1), :lost_reply(1), :repeat(5s)), only: "/_calls/buying/buy")
+    tab.click("Buy it")
+    wait(20s)
+    expect tab.is_visible("It's yours for $100") and not tab.has_text(css("body"), "already")
   })
 }

@@ -1,9 +1,12 @@
 import calls { ExportCall }
+import tasks
 import test_tabs { css }
-import server/scenarios { anonymous, becomes_true }
+import server/scenarios { anonymous, becomes_true, move_clock }
+import ./account { joined }
 import ./buying { Cast, look_at, purchase_of, sofa_for_sale, yours }
+import ./listing { list_item }
 import ./main { pass_days, play, refusal }
-import ./sales { move_truck }
+import ./sales { move_truck, start_sale }
 
 // The call that a page which was opened just now would make.
 pub fn promise_on(id: Str, figure: Price) -> ExportCall<()> {
@@ -125,5 +128,59 @@ test "an earlier truck cuts a promise off, unless it's put back in time" with sc
     if is_put_back { move_truck(ann, sale, 4) }
     pass_days(5)
     expect look_at(bo, sofa).standing == if is_put_back { yours(4, 55) } else { :unsold }
+  })
+}
+
+// ## Between people, and on a bad day
+
+test "a withdrawal that's sent before midnight but arrives after it is too late"
+    with scenarios, test_tabs {
+  play(() => {
+    Cast { bo, sofa, .. } = sofa_for_sale()
+    bo.send(promise_on(sofa, 85))
+    move_clock(15h - 15s)
+    tab = bo.open_tab("/items/{sofa}")
+    tab.click("Withdraw my promise on Sofa")
+    tab.set_network(:late_request(2s))
+    tab.click("Withdraw it")
+    move_clock(15s)
+    expect becomes_true(10s, () => tab.has_text(css("body"), "Your promise has come due"))
+    expect look_at(bo, sofa).standing == yours(2, 85)
+  })
+}
+
+test "a promise comes due at midnight where the sale is" with scenarios {
+  play(() => {
+    Cast { ann, bo, .. } = sofa_for_sale()
+    futon = list_item(ann, start_sale(ann, zone_name: "Asia/Tokyo"), "Futon")
+    bo.send(promise_on(futon, 85))
+    move_clock(6h - 1m)
+    expect look_at(bo, futon).standing is :for_sale
+    move_clock(1m)
+    expect look_at(bo, futon).standing == yours(2, 85)
+  })
+}
+
+test "promises that are made at once are all kept, and just one wins" with scenarios {
+  set_time_limit(2m)
+  play(() => {
+    Cast { bo, cy, sofa, .. } = sofa_for_sale()
+    (shoppers, promise) = ([bo, cy, joined("di")], promise_on(sofa, 85))
+    _ = simulate(only: [], () => tasks.map_index(3, i => shoppers[i].post_call(promise)))
+    pass_days(1)
+    seen = shoppers.map(shopper => look_at(shopper, sofa))
+    expect seen.all(item => item.my_figure == 85)
+    expect seen.count(item => item.standing == yours(2, 85)) == 1
+  })
+}
+
+test "a promise is saved once, even if the server crashes or its disk fails" with scenarios {
+  set_time_limit(5m)
+  play(() => {
+    Cast { ann, bo, sofa, .. } = sofa_for_sale()
+    (same_call, promise) = (bo.with_header("idempotency-key", "sofa"), promise_on(sofa, 85))
+    _ = simulate(() => same_call.post_call(promise))
+    same_call.send(promise)
+    expect ann.send(Server.browsing.item_page(sofa)).forecast?.promises == 1
   })
 }
