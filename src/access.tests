@@ -1,3 +1,4 @@
+import calls { Edit }
 import server/access_test { Customer }
 import server/scenarios { TestClient, anonymous }
 import server/two_worlds
@@ -8,7 +9,7 @@ import ./main { pass_days, play }
 import ./people { invited }
 import ./photos { add_photo }
 import ./promises { promise_on, withdrawal_of }
-import ./sales { start_sale }
+import ./sales { SaleDetails, start_sale }
 
 // This fails if a user can see or change what's another's, or use what's only for staff. It finds
 // each export by itself. Those that are meant for everyone are listed here.
@@ -71,6 +72,17 @@ test "nobody else can tell who bought an item" with scenarios {
   })
 }
 
+test "someone who hasn't bought anything can't learn the pickup address" with scenarios {
+  set_time_limit(5m)
+  two_worlds.run(play, worlds => {
+    Cast { ann, bo, sale, sofa, .. } = sofa_for_sale()
+    bo.send(promise_on(sofa, 70))
+    was = ann.send(Server.sales.details_of(sale))
+    moved = Server.sales.change(sale, Edit.of(was, SaleDetails { ..was, directions: "9 Oak Lane" }))
+    _ = worlds.secretly(owner: ann, outsiders: [bo, anonymous()], () => ann.post_call(moved))
+  })
+}
+
 // List what a lower role may use after `except`, so that a route that's added later is refused too.
 const only_for_admins = """
   /_calls/people/* except /_calls/people/list /_calls/people/invite /_calls/people/withdraw
@@ -85,6 +97,7 @@ fn set_up_users(name: Str) -> Customer {
   ((clerk, _), (leaver, leaver_id)) =
     (invited("clerk-{name}", :staff), invited("left-{name}", :staff))
   hold_sale(user, name)
+  go_shopping(user, name)
   Customer {
     people: [user],
     staff: [copy admin, copy clerk],  // They may see every user's data.
@@ -99,4 +112,9 @@ fn hold_sale(seller: TestClient, name: Str) {
   add_photo(seller, list_item(seller, sale, "{name}'s lamp"))
   joined("buyer-{name}").send(purchase_of(list_item(seller, sale, "{name}'s desk")))
   seller.send(take_down_of(list_item(seller, sale, "{name}'s vase")))
+}
+
+fn go_shopping(shopper: TestClient, name: Str) {
+  neighbor = joined("neighbor-{name}")
+  shopper.send(promise_on(list_item(neighbor, start_sale(neighbor), "Rug for {name}"), 70))
 }

@@ -15,7 +15,12 @@ fn sale_details(title: Str, day: Int) -> SaleDetails {
 }
 
 // Starts a sale, and returns its id. The truck comes on Friday, unless `day` says otherwise.
-pub fn start_sale(seller: TestClient, title: Str = "Ann's sale", day: Int = 5, zone_name: Str = "UTC") -> Text {
+pub fn start_sale(
+  seller: TestClient,
+  title: Str = "Ann's sale",
+  day: Int = 5,
+  zone_name: Str = "UTC",
+) -> Text {
   seller.send(Server.sales.start(sale_details(title, day), zone_name, :usd))
 }
 

@@ -3,6 +3,7 @@
 part access
 part lots
 part rules
+part secrecy
 part writes
 
 import calls
@@ -14,6 +15,7 @@ import server/members
 import server/saved_state { Tx }
 import server/store
 import ../share/money { Price }
+import ./browsing
 import ./deals { Deal, Promise }
 import ./indexes { ItemIndexes, PromiseIndexes, ReminderIndexes, SaleIndexes }
 import ./roles { Role }
