@@ -38,6 +38,7 @@ Prices and promises:
 - A shopper has one promise on an item. To change it they withdraw it, and go to the back of the line.
 - Moving day is from today to a year ahead, and can be changed until it has passed. If it's brought
   forward, promises that it cuts off don't come due, unless it's put back in time.
+- The first screen lists a sale while it has an item, until moving day ends. Its link always works.
 - A sale holds up to 300 items. An item's price starts to fall from the day it's listed or edited.
 - An item has one photo, which the page shrinks and strips of its location. It can be changed while
   the item is for sale, and removed at any time. A seller may keep 1,000 photos, or 300 MB.

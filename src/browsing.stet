@@ -104,10 +104,16 @@ fn preview(db: State, id: Str, sale: Sale, now: Moment) -> SalePreview {
   }
 }
 
-// The sales whose truck comes soonest are first.
+// The sales whose truck comes soonest are first. One with nothing listed may have been a mistake,
+// or have been emptied by staff, so it's left out.
 export query open_sales(db: State, now: Now, after: Text?) -> OpenSales by anyone {
   page = db.recent_sales(now).page(after else "", sales_per_page, (id, sale) => {
-    if sale.today(now) <= sale.moving_day { some(preview(db, id, sale, now)) } else { none }
+    has_items = db.items.count_by(it => it.sale, id) > 0
+    if has_items and sale.today(now) <= sale.moving_day {
+      some(preview(db, id, sale, now))
+    } else {
+      none
+    }
   })
 
   OpenSales { sales: page.items, next: page.next }

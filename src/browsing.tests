@@ -9,8 +9,7 @@ test "a visitor sees the prices fall each day, without reloading" with scenarios
   play(() => {
     ann = joined("ann")
     sale = start_sale(ann)
-    tab = open_tab("/")
-    tab.click("Ann's sale")
+    tab = open_tab("/sales/{sale}")
     expect tab.is_visible("Nothing has been listed yet.")
 
     _ = list_item(ann, sale, "Sofa")
@@ -55,6 +54,9 @@ test "the first screen says how much a sale has left, and from what price"
     _ = list_item(ann, sale, "Desk", prices: (90, 1, 50))
     _ = list_item(ann, sale, "Sofa")
     pass_days(1)
-    expect open_tab("/").is_visible("2 things left, from $85")
+    tab = open_tab("/")
+    expect tab.is_visible("2 things left, from $85")
+    tab.click("Ann's sale")
+    expect tab.address() == "/sales/{sale}"
   })
 }

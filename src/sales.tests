@@ -1,6 +1,7 @@
 import test_tabs { css, open_blank_tab, open_tab }
 import server/scenarios { TestClient, anonymous }
 import ./account { joined, sign_in_by_form }
+import ./listing { list_item }
 import ./main { pass_days, play, refusal }
 import ./rows { march }
 
@@ -64,9 +65,10 @@ test "the first screen lists the sales that are on, soonest first" with scenario
   play(() => {
     ann = joined("ann")
     for (title, day) in [("Later", 12), ("Over", 1), ("Friday", 5), ("Last day", 2)] {
-      _ = start_sale(ann, title, day)
+      _ = list_item(ann, start_sale(ann, title, day), "Box")
     }
 
+    _ = start_sale(joined("bo"), "Nothing listed")
     pass_days(1)
     expect open_tab("/").texts(css(".sales h3")) == ["Last day", "Friday", "Later"]
     expect ann.open_tab("/selling").texts(css(".list small")) == [
@@ -81,7 +83,10 @@ test "the first screen lists the sales that are on, soonest first" with scenario
 test "the second page of sales starts where the first one ends" with scenarios, test_tabs {
   play(() => {
     ann = joined("ann")
-    for day in 1..=26 { _ = start_sale(ann, "Sale {day}", day) }
+    for day in 1..=26 {
+      _ = list_item(ann, start_sale(ann, "Sale {day}", day), "Box")
+    }
+
     tab = open_tab("/")
     expect tab.count(css(".sales h3")) == 24
     tab.click("Later sales")
