@@ -14,14 +14,14 @@
 h1 { font-size: 2rem }
 h2 { font-size: 1.35rem }
 h1, h2, h3 { overflow-wrap: anywhere }
-.brand { display: flex; align-items: center; gap: .5rem; font: 700 1.15rem var(--font-heading); color: inherit; text-decoration: none }
-main > .brand { justify-content: center }
+.brand { font: 700 clamp(.95rem, 4.2vw, 1.15rem) var(--font-heading) }
 main.narrow { max-width: 44rem }
 main > form { max-width: none }
 
 .field-row { display: grid; grid-template-columns: repeat(auto-fit, minmax(9rem, 1fr)); align-items: start; gap: 1rem }
 .field-row input { width: 100% }
 .card.stack > * { margin-block: 0 }
+.sales { display: grid; grid-template-columns: repeat(auto-fill, minmax(min(19rem, 100%), 1fr)); gap: 1.25rem; padding: 0; list-style: none }
 .as-typed { white-space: pre-line; overflow-wrap: anywhere }
 .directions { display: flex; gap: .6rem; font-weight: 500 }
 .directions svg { flex: none; margin-top: .2em; color: var(--primary-text) }

@@ -94,7 +94,7 @@ pub fn shown_item(lot: Lot, user: User?) -> ShownItem {
   }
 }
 
-fn preview(db: State, id: Str, sale: Sale, now: Moment) -> SalePreview {
+pub fn preview(db: State, id: Str, sale: Sale, now: Moment) -> SalePreview {
   left = db.lots_in(id, now).filter(lot => lot.is_for_sale())
   SalePreview {
     sale: heading(db, id, sale, now),

@@ -4,7 +4,7 @@ import time { Date }
 import tzdata
 import server/backend { Now, Tx, User }
 import ../share/money { Currency }
-import ./browsing { SaleHeading }
+import ./browsing { SaleHeading, SalePreview }
 import ./rows { Description, Directions, Sale, Title }
 import ./state { State }
 
@@ -22,9 +22,9 @@ pub data SaleDetails {
 export query zone_names(_user: User) -> List<Text> { tzdata.names() }
 
 // The latest moving day is first.
-export query mine(user: User, db: State, now: Now) -> List<SaleHeading> {
-  headings = db.own_sales(user).map(((id, sale)) => browsing.heading(db, id, sale, now))
-  headings.sorted_by(sale => sale.moving_day).reversed()
+export query mine(user: User, db: State, now: Now) -> List<SalePreview> {
+  previews = db.own_sales(user).map(((id, sale)) => browsing.preview(db, id, sale, now))
+  previews.sorted_by(preview => preview.sale.moving_day).reversed()
 }
 
 export query heading_of(user: User, db: State, now: Now, id: Text) -> SaleHeading {

@@ -51,7 +51,7 @@ test "a seller starts a sale in their own time zone, and changes its day"
     tab.type("Moving day", "2027-03-05")
     tab.click("Start the sale")
 
-    sale = copy ann.send(Server.sales.mine())[0]
+    sale = copy ann.send(Server.sales.mine())[0].sale
     expect sale.zone_name == "Europe/Lisbon" and sale.currency == :eur
     tab.visit("/selling/{sale.id}/edit")
     expect tab.value("Pickup address and times") == "Rua do Sol 3"
@@ -71,7 +71,7 @@ test "the first screen lists the sales that are on, soonest first" with scenario
     _ = start_sale(joined("bo"), "Nothing listed")
     pass_days(1)
     expect open_tab("/").texts(css(".sales h3")) == ["Last day", "Friday", "Later"]
-    expect ann.open_tab("/selling").texts(css(".list small")) == [
+    expect ann.open_tab("/selling").texts(css(".deadline")) == [
       "The truck comes on Mar 12",
       "The truck comes on Friday",
       "The truck comes today",

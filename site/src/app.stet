@@ -6,7 +6,7 @@ import ./account_screen
 import ./finds_screen
 import ./home_screen
 import ./item_screen
-import ./layout { Brand, Layout }
+import ./layout { Narrow }
 import ./listing_forms
 import ./overview_screen
 import ./people_screen
@@ -20,17 +20,14 @@ const config = site.Config {}
 
 // This takes a screen's place if there's no such address, or if a query that the screen awaits is
 // refused.
-view ErrorPage(error: CallError) at else in Layout {
-  <main class="flow narrow">
-    <Brand/>
-    // If a session has just ended, the layout is already offering a sign-in.
-    if error.kind is :signed_out and not Server.session_ended {
-      <SignInForm/>
-    } else {
-      <div class="empty">
-        <h1>{error.message}</h1>
-        <a class="button" href="/">"See the sales"</a>
-      </div>
-    }
-  </main>
+view ErrorPage(error: CallError) at else in Narrow {
+  // If a session has just ended, the layout is already offering a sign-in.
+  if error.kind is :signed_out and not Server.session_ended {
+    <SignInForm/>
+  } else {
+    <div class="empty">
+      <h1>{error.message}</h1>
+      <a class="button" href="/">"See the sales"</a>
+    </div>
+  }
 }

@@ -12,9 +12,3 @@
 .welcome li { display: flex; align-items: start; gap: .9rem; margin: 0 }
 .welcome strong { display: block }
 .step-icon { display: grid; flex: none; place-items: center; width: 2.5rem; height: 2.5rem; border-radius: 50%; background: var(--tag); color: var(--tag-ink) }
-
-.sales { display: grid; grid-template-columns: repeat(auto-fill, minmax(min(19rem, 100%), 1fr)); gap: 1.25rem; padding: 0; list-style: none }
-.sales li { display: flex; flex-direction: column; gap: .2rem; margin: 0 }
-.sales h3 { font-size: 1.25rem }
-.samples { display: grid; grid-template-columns: repeat(3, 1fr); gap: .4rem; margin-bottom: .7rem }
-.deadline { display: flex; align-items: center; gap: .5rem; margin-top: auto; padding-top: .6rem; color: var(--primary-text); font-weight: 600 }

@@ -1,9 +1,8 @@
 // The first screen says how it works, and lists the sales that are on.
 import icons { Icon }
-import ../../src/browsing { SalePreview }
-import ./item_picture { ItemPicture }
+import ../../src/browsing
 import ./layout { Wide }
-import ./words
+import ./sale_card { SaleCard }
 
 view Home(after: Text? = none) at "/" in Wide {
   live page = await Server.browsing.open_sales(after)
@@ -15,7 +14,9 @@ view Home(after: Text? = none) at "/" in Wide {
   </header>
   if @page.sales.is_empty() { <p class="empty">"Nobody is moving just now."</p> }
   <ul class="sales">
-    for preview in @page.sales key preview.sale.id { <SaleCard preview={preview}/> }
+    for preview in @page.sales key preview.sale.id {
+      <SaleCard preview={preview} href="/sales/{preview.sale.id}"/>
+    }
   </ul>
   if @page.next is some(next) {
     <p><a class="button" href="/?after={next}">"Later sales"</a></p>
@@ -41,25 +42,5 @@ view Step(icon: icons.Drawing, title: Str, children: view()) {
   <li>
     <span class="step-icon"><Icon name={icon}/></span>
     <p><strong>{title}</strong> children()</p>
-  </li>
-}
-
-view SaleCard(preview: SalePreview) {
-  sale = preview.sale
-
-  <li class="card tile">
-    <div class="samples">
-      for item in preview.samples key item.offer.id { <ItemPicture item={item}/> }
-    </div>
-    <h3><a href="/sales/{sale.id}">{sale.title}</a></h3>
-    <p class="muted">"{sale.seller} · {sale.neighborhood}"</p>
-    <p>
-      if preview.cheapest is some(price) {
-        "{preview.left.with_noun("thing", "things")} left, from {words.money(price, sale.currency)}"
-      } else {
-        "Nothing for sale just now"
-      }
-    </p>
-    <p class="deadline"><Icon name={icons.truck}/>{words.truck(sale)}</p>
   </li>
 }

@@ -9,7 +9,7 @@
 }
 .picture img { width: 100%; aspect-ratio: inherit; object-fit: cover }
 .large { overflow: hidden; border-radius: .6rem; background: var(--cardboard) }
-.large img { width: 100%; max-height: 70vh; object-fit: contain }
+.large img { width: 100%; aspect-ratio: 1; max-height: 70vh; object-fit: contain }
 .picture :global(svg) { width: 38%; height: auto; stroke-width: 1 }
 .sand { --hue: 70 }
 .leaf { --hue: 150 }

@@ -45,7 +45,7 @@ pub view Shell(children: view()) in Layout {
 pub view Wide(children: view()) in Shell { <main class="flow">children()</main> }
 pub view Narrow(children: view()) in Shell { <main class="flow narrow">children()</main> }
 
-pub view Brand() {
+view Brand() {
   <a class="brand" href="/"><Icon name={icons.truck}/>"Everything Goes by Friday"</a>
 }
 

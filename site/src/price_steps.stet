@@ -34,8 +34,8 @@ pub view PriceSteps(
           <span class="amount">{amount}</span>
           <span class="bar" style.height="{100 * price.units / @tallest}px"></span>
           <span class="day">
+            if day == @last_step and sale.today < day < sale.moving_day { "From " }
             {day_label(day, sale.today)}
-            if day == @last_step and day < sale.moving_day { " on" }
           </span>
         </button>
       </li>

@@ -7,10 +7,10 @@ import text_search
 import widgets/combobox { Option }
 import ../../share/money { Currency }
 import ../../src/sales { SaleDetails }
-import ./layout { Field, LongField, Narrow }
-import ./words
+import ./layout { Field, LongField, Narrow, Wide }
+import ./sale_card { SaleCard }
 
-view MySales() at "/selling" in Narrow {
+view MySales() at "/selling" in Wide {
   live my_sales = await Server.sales.mine()
 
   <title>"Selling"</title>
@@ -21,13 +21,9 @@ view MySales() at "/selling" in Narrow {
   if @my_sales.is_empty() {
     <p class="empty">"Moving? Say when the truck comes, and list what isn't going with you."</p>
   }
-  <ul class="list">
-    for sale in @my_sales key sale.id {
-      <li>
-        <div>
-          <a href="/selling/{sale.id}">{sale.title}</a> <small>{words.truck(sale)}</small>
-        </div>
-      </li>
+  <ul class="sales">
+    for preview in @my_sales key preview.sale.id {
+      <SaleCard preview={preview} href="/selling/{preview.sale.id}"/>
     }
   </ul>
 }
