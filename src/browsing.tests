@@ -60,3 +60,13 @@ test "the first screen says how much a sale has left, and from what price"
     expect tab.address() == "/sales/{sale}"
   })
 }
+
+test "a long sale's steps end where the price stops falling" with scenarios, test_tabs {
+  play(() => {
+    ann = joined("ann")
+    piano = list_item(ann, start_sale(ann, day: 31), "Piano", prices: (1_200, 100, 350))
+    tab = open_tab("/items/{piano}")
+    expect tab.texts(css(".steps .day"))[6..] == ["Sun", "Mar 8", "Mar 9", "From Mar 10"]
+    expect tab.is_visible("Its last drop is to $350 on Mar 10.")
+  })
+}

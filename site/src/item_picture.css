@@ -8,8 +8,7 @@
   color: light-dark(oklch(.52 .08 var(--hue)), oklch(.75 .07 var(--hue)));
 }
 .picture img { width: 100%; aspect-ratio: inherit; object-fit: cover }
-.large { overflow: hidden; border-radius: .6rem; background: var(--cardboard) }
-.large img { width: 100%; aspect-ratio: 1; max-height: 70vh; object-fit: contain }
+.large { position: relative; height: min(30rem, 90vw); overflow: hidden; border-radius: .6rem; background: var(--cardboard) }
 .picture :global(svg) { width: 38%; height: auto; stroke-width: 1 }
 .sand { --hue: 70 }
 .leaf { --hue: 150 }

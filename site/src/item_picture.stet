@@ -19,9 +19,11 @@ pub view ItemPicture(item: ShownItem) {
 // The whole photo, which a shopper can zoom in on to look for scratches.
 pub view LargePicture(item: ShownItem) {
   if item.photo_version is some(version) {
-    <Zoomable label="Photo" class="large">
-      <img src="/photos/{item.offer.id}/{version}" alt={item.offer.details.title}/>
-    </Zoomable>
+    <div class="large">
+      <Zoomable label="Photo" fills={true}>
+        <img src="/photos/{item.offer.id}/{version}" alt={item.offer.details.title}/>
+      </Zoomable>
+    </div>
   } else {
     <ItemPicture item={item}/>
   }

@@ -9,6 +9,4 @@ button:disabled { opacity: 1; cursor: default }
 .today .bar { background: var(--tag) }
 button:enabled:hover .bar { background: color-mix(in srgb, var(--primary) 55%, transparent) }
 .steps button[aria-pressed=true] .bar { background: var(--primary) }
-
-/* With this width, a phone cuts a step in two, which shows that there are more. */
 .steps:has(li:nth-child(6)) li { flex-basis: 3.9rem }

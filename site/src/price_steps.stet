@@ -41,6 +41,11 @@ pub view PriceSteps(
       </li>
     }
   </ol>
+
+  // Long stairs scroll, so their end may be out of sight.
+  if time.days_between(sale.today, @last_step) >= 5 {
+    <p>"Its last drop is to {words.price_and_day(schedule.price_on(@last_step), @last_step, sale)}."</p>
+  }
 }
 
 fn day_label(day: Date, today: Date) -> Text {
