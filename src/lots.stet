@@ -14,6 +14,16 @@ pub type Lot {
 pub type Outcome = for_sale | sold(Deal) | unsold | taken_down
 
 pub fn State.find_lot(self, id: Str, now: Moment) -> Lot? {
+  // The rules and the mutations both call this, so only its claim would notice a mistake in it.
+  claim if @items.row(id) is some(saved) and @sales.row(saved.sale_id) is some(its_sale) {
+    result is some(lot)
+      and lot.item == saved
+      and lot.promises == (@promises.row(id) else [])
+      and lot.seller_id == its_sale.seller_id
+      and lot.today == its_sale.today(now)
+      and lot.moving_day == its_sale.moving_day
+  }
+
   item = try @items.get(id)
   sale = try @sales.get(item.sale_id)
   @lot_of(id, item, sale, sale.today(now))
@@ -37,11 +47,6 @@ fn State.lot_of(self, id: Str, item: Item, sale: Sale, today: Date) -> Lot {
 }
 
 pub fn Lot.outcome(self) -> Outcome {
-  // The rules and the mutations both call this, so only its claims would notice a mistake in it.
-  claim (result is :for_sale)
-    == (@item.status is :listed
-      and @today <= @moving_day
-      and every promise in @promises { not deals.is_due(@item.schedule, promise, @today) })
   claim if @item.status is :bought(deal) { result == :sold(deal) }
   claim if @item.status is :listed {
     result.deal() == deals.winning_deal(@item.schedule, @promises, min(@today, @moving_day))
@@ -61,7 +66,15 @@ pub fn Outcome.deal(self) -> Deal? {
   if self is :sold(deal) { deal } else { none }
 }
 
-pub fn Lot.is_for_sale(self) -> Bool { @outcome() is :for_sale }
+pub fn Lot.is_for_sale(self) -> Bool {
+  claim result
+    == (@item.status is :listed
+      and @today <= @moving_day
+      and every promise in @promises { not deals.is_due(@item.schedule, promise, @today) })
+
+  @outcome() is :for_sale
+}
+
 pub fn Lot.price_today(self) -> Price { @item.schedule.price_on(@today) }
 pub fn Lot.last_price(self) -> Price { @item.schedule.price_on(@moving_day) }
 
