@@ -4,6 +4,8 @@
 - **May the seller see waiting promises?** The brief hides them only from shoppers, and the seller
   has to know what's spoken for. So the seller sees how many are waiting on an item, and the day and
   price at which it would go, but no names or figures.
+- **May the seller change a price?** Only while nobody has a promise on the item, so that nobody's
+  terms move under them. A shopper who spots a change learns that no promise was waiting just then.
 - **Is moving day itself a day of the sale?** Here it is. The sale closes when that day ends.
 - **May the seller take down an item that has promises waiting?** Here they may, since things break,
   but only until one comes due.
@@ -29,7 +31,7 @@ Prices and promises:
 - Nobody can buy an item or withdraw a promise once a promise on it has come due.
 - Nothing is sold twice: once an item has gone, its buyer and its price never change.
 - Nobody loses their promise, or their place in line, through another shopper's promise or withdrawal.
-- An item's wording and prices don't change once someone has promised or bought it.
+- An item's wording and prices don't change while it has a promise, or once it has gone.
 - Nothing is bought, promised or won after moving day.
 
 ## Other rules
@@ -43,5 +45,6 @@ Prices and promises:
 - An item has one photo, which the page shrinks and strips of its location. It can be changed while
   the item is for sale, and removed at any time. A seller may keep 1,000 photos, or 300 MB.
 - Taking an item down is final, and cancels its waiting promises.
+- Disabling an account leaves its sales, purchases and promises standing.
 - No money goes through the app. Buyers pay at pickup, and the seller gets their name and email.
 - The buyer and the seller are mailed when an item goes. Those who missed it aren't.
