@@ -3,6 +3,7 @@ import server/scenarios { becomes_true }
 import ./account { joined }
 import ./listing { list_item }
 import ./main { pass_days, play }
+import ./overview { busy_sale }
 import ./sales { start_sale }
 
 test "a visitor sees the prices fall each day, without reloading" with scenarios, test_tabs {
@@ -68,5 +69,27 @@ test "a long sale's steps end where the price stops falling" with scenarios, tes
     tab = open_tab("/items/{piano}")
     expect tab.texts(css(".steps .day"))[6..] == ["Sun", "Mar 8", "Mar 9", "From Mar 10"]
     expect tab.is_visible("Its last drop is to $350 on Mar 10.")
+  })
+}
+
+test "what's for sale comes first, and the rest says whether it's yours" with scenarios, test_tabs {
+  play(() => {
+    cast = busy_sale()
+    tab = cast.bo.open_tab("/sales/{cast.sale}")
+    expect tab.texts(css(".items h3")) == ["Sofa", "Lamp", "Rug", "Desk", "Kettle", "Mirror"]
+    expect tab.texts(css(".corner")).map(it => it.lower_ascii())
+      == ["$85", "$29", "$40", "sold", "sold", "yours"]
+    expect tab.texts(css(".items .badge")) == ["You promised $80"]
+  })
+}
+
+test "a sale stays on the first screen until its own moving day ends" with scenarios {
+  play(() => {
+    ann = joined("ann")
+    _ = list_item(ann, start_sale(ann, day: 1, zone_name: "America/Los_Angeles"), "Sofa")
+    scenarios.move_clock(22h)
+    expect ann.send(Server.browsing.open_sales(none)).sales.size == 1
+    scenarios.move_clock(1h)
+    expect ann.send(Server.browsing.open_sales(none)).sales.is_empty()
   })
 }

@@ -25,6 +25,7 @@ test "a shopper types a figure, and wins at the price on the day it's reached"
     tab.type("I'll buy it when it falls to", "80")
     expect tab.is_visible("That's reached on Wednesday, when you'd pay $70.")
     tab.click("Make a promise")
+    expect tab.is_visible("Promise to pay $70 on Wednesday?")
     tab.click("Promise")
     expect tab.is_visible("You've promised to buy it at $80")
     expect tab.texts(css(".steps [aria-pressed=true] .day")) == ["Wed"]
