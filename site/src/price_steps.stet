@@ -44,7 +44,9 @@ pub view PriceSteps(
 
   // Long stairs scroll, so their end may be out of sight.
   if time.days_between(sale.today, @last_step) >= 5 {
-    <p>"Its last drop is to {words.price_and_day(schedule.price_on(@last_step), @last_step, sale)}."</p>
+    <p>
+      "Its last drop is to {words.price_and_day(schedule.price_on(@last_step), @last_step, sale)}."
+    </p>
   }
 }
 
