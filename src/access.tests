@@ -1,15 +1,16 @@
-import calls { Edit }
+import calls { Edit, ExportCall }
 import server/access_test { Customer }
 import server/scenarios { TestClient, anonymous }
-import server/two_worlds
+import server/two_worlds { Worlds }
 import ./account { joined, signed_in }
-import ./buying { Cast, purchase_of, sofa_for_sale }
+import ./buying { Cast, look_at, purchase_of, sofa_for_sale }
 import ./listing { list_item, take_down_of }
 import ./main { pass_days, play }
 import ./people { invited }
-import ./photos { add_photo }
+import ./photos { add_photo, photo_for }
 import ./promises { promise_on, withdrawal_of }
 import ./sales { SaleDetails, start_sale }
+import ./pickups
 
 // This fails if a user can see or change what's another's, or use what's only for staff. It finds
 // each export by itself. Those that are meant for everyone are listed here.
@@ -38,16 +39,31 @@ test "only staff can tell what a member's email address is" with scenarios {
       () => admin.post_call(Server.people.invite("Ann", "ann@example.com", :member)),
       () => admin.post_call(Server.people.invite("Ann", "amy@example.com", :member)),
     )
+
+    lamp = list_item(admin, start_sale(admin), "Lamp")
+    add_photo(admin, lamp)
+    pry_into(lamp, [bo, anonymous()])
   })
 }
 
-test "no shopper, visitor or admin can tell that another's promise is waiting" with scenarios {
+test "no shopper, visitor, staff or admin can tell that another's promise is waiting"
+    with scenarios {
   set_time_limit(5m)
   two_worlds.run(play, worlds => {
     Cast { ann, bo, cy, sale, sofa } = sofa_for_sale()
-    outsiders = [copy cy, anonymous(), signed_in("admin")]
-    promise = promise_on(sofa, 70)
-    _ = worlds.secretly(owner: bo, outsiders: outsiders, () => bo.post_call(promise))
+    (desk, vase) = (list_item(ann, sale, "Desk"), list_item(ann, sale, "Vase"))
+    add_photo(ann, desk)
+    outsiders = with_onlookers([cy])
+    (on_desk, on_vase, on_sofa) = (promise_on(desk, 70), promise_on(vase, 70), promise_on(sofa, 70))
+    _ = worlds.secretly(owner: bo, outsiders: outsiders, () => {
+      bo.send(on_desk)
+      bo.send(on_vase)
+      bo.post_call(on_sofa)
+    })
+
+    // Cy ends up buying the desk, and staff take the vase down.
+    pry_into(desk, outsiders)
+    pry_into(vase, outsiders[1..])
 
     // Neither the next id nor a rival promise for the same day may give it away.
     _ = list_item(ann, sale, "Lamp")
@@ -60,27 +76,79 @@ test "no shopper, visitor or admin can tell that another's promise is waiting" w
 
 test "nobody else can tell who bought an item" with scenarios {
   set_time_limit(5m)
+  two_worlds.run(play, worlds => either_gets_sofa(edit worlds, sofa => purchase_of(sofa)))
+}
+
+test "nobody else can tell whose promise won an item" with scenarios {
+  set_time_limit(5m)
+  two_worlds.run(play, worlds => either_gets_sofa(edit worlds, sofa => promise_on(sofa, 85)))
+}
+
+// Bo gets the sofa in one world, and Cy in the other. Di's promise on it loses in both.
+fn either_gets_sofa(edit worlds: Worlds, way_to_get: fn(Str) -> ExportCall<()>) {
+  Cast { ann, bo, cy, sale, sofa } = sofa_for_sale()
+  add_photo(ann, sofa)
+  di = joined("di")
+  di.send(promise_on(sofa, 70))
+  outsiders = with_onlookers([di, joined("ed")])
+  call = way_to_get(sofa)
+  _ = worlds.secretly_either(
+    owner: ann,
+    outsiders: outsiders,
+    () => bo.post_call(call),
+    () => cy.post_call(call),
+  )
+
+  pass_days(1)
+  ann.send(Server.pickups.set_picked_up(sofa, true))
+  pry_into(sofa, outsiders)
+  pry_into(list_item(ann, sale, "Lamp"), outsiders)
+}
+
+test "someone who has bought nothing at a sale can't learn its pickup address" with scenarios {
+  set_time_limit(5m)
   two_worlds.run(play, worlds => {
-    Cast { ann, bo, cy, sofa, .. } = sofa_for_sale()
-    purchase = purchase_of(sofa)
-    _ = worlds.secretly_either(
-      owner: ann,
-      outsiders: [joined("di"), anonymous()],
-      () => bo.post_call(purchase),
-      () => cy.post_call(purchase),
-    )
+    Cast { ann, bo, cy, sale, sofa } = sofa_for_sale()
+    desk = list_item(ann, sale, "Desk")
+    add_photo(ann, desk)
+    for id in [sofa, desk] { bo.send(promise_on(id, 70)) }
+    cy.send(promise_on(desk, 85))
+    outsiders = with_onlookers([bo])
+    was = ann.send(Server.sales.details_of(sale))
+    moved = Server.sales.change(sale, Edit.of(was, SaleDetails { ..was, directions: "9 Oak Lane" }))
+    _ = worlds.secretly(owner: ann, outsiders: outsiders, () => ann.post_call(moved))
+
+    // Bo has one promise waiting here, loses another, and buys something at a different sale.
+    pass_days(1)
+    pry_into(desk, outsiders)
+    pry_into(list_item(cy, start_sale(cy, "Cy's sale"), "Lamp"), outsiders)
   })
 }
 
-test "someone who hasn't bought anything can't learn the pickup address" with scenarios {
-  set_time_limit(5m)
-  two_worlds.run(play, worlds => {
-    Cast { ann, bo, sale, sofa, .. } = sofa_for_sale()
-    bo.send(promise_on(sofa, 70))
-    was = ann.send(Server.sales.details_of(sale))
-    moved = Server.sales.change(sale, Edit.of(was, SaleDetails { ..was, directions: "9 Oak Lane" }))
-    _ = worlds.secretly(owner: ann, outsiders: [bo, anonymous()], () => ann.post_call(moved))
-  })
+fn with_onlookers(shoppers: [TestClient]) -> List<TestClient> {
+  shoppers + [anonymous(), invited("clerk", :staff).0, signed_in("admin")]
+}
+
+// Each outsider tries these on an item, and two_worlds compares the answers and the refusals. It
+// makes up calls of its own too, but their arguments seldom get as far.
+fn pry_into(id: Str, outsiders: [TestClient]) {
+  if look_at(anonymous(), id).photo_version is some(version) {
+    for outsider in outsiders { _ = outsider.get("/photos/{id}/{version}") }
+  }
+
+  attempts = [
+    photo_for(id),
+    Server.photos.remove(id),
+    Server.pickups.set_picked_up(id, false),
+    promise_on(id, 70),
+    withdrawal_of(id, 70),
+    purchase_of(id),
+    take_down_of(id),
+  ]
+
+  for attempt in attempts {
+    for outsider in outsiders { _ = outsider.post_call(attempt) }
+  }
 }
 
 // List what a lower role may use after `except`, so that a route that's added later is refused too.

@@ -20,7 +20,9 @@ fn upload_of(id: Str, bytes: [u8]) -> ExportCall<()> {
   })
 }
 
-pub fn add_photo(seller: TestClient, id: Str) { seller.send(upload_of(id, tiny_picture())) }
+pub fn photo_for(id: Str) -> ExportCall<()> { upload_of(id, tiny_picture()) }
+
+pub fn add_photo(seller: TestClient, id: Str) { seller.send(photo_for(id)) }
 
 fn photo_address(id: Str) -> Text {
   "/photos/{id}/{look_at(anonymous(), id).photo_version else panic("it has no photo")}"
