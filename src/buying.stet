@@ -7,6 +7,22 @@ import ./rows { Item }
 import ./state { Lot, State }
 
 export mutation buy(user: User, edit db: State, now: Now, seen: Seen<Offer>) {
+  spec id = seen.value.id
+  spec found = (old db).find_lot(id, now)
+  claim succeeds == (found is some(wanted) and may_accept(user, seen.value, wanted))
+
+  // It's theirs at the price that they saw, and no other item or promise changes.
+  claim if succeeds and found is some(was) {
+    db.find_lot(id, now)?.outcome()
+      == :sold(Deal { buyer_id: user.id, day: was.today, price: seen.value.price })
+  }
+
+  claim every other: Text {
+    other == id or db.items.row(other) == (old db).items.row(other)
+  }
+
+  claim every other: Text { db.promises_on(other) == (old db).promises_on(other) }
+
   lot = accepted_lot(db, user, now, seen)
   deal = Deal { buyer_id: user.id, day: lot.today, price: lot.price_today() }
   db.items.put(lot.id, Item { ..lot.item, status: :bought(deal) })
@@ -21,4 +37,13 @@ pub fn accepted_lot(db: State, user: User, now: Moment, seen: Seen<Offer>) -> Lo
     message: "Its price or description has changed since you saw it. Take another look.",
   )
   lot
+}
+
+// It's someone else's, it's still for sale, and the shopper saw its wording and today's price.
+pub spec fn may_accept(user: User, offer: Offer, lot: Lot) -> Bool {
+  lot.seller_id != user.id
+    and lot.is_for_sale()
+    and offer.details == lot.item.details
+    and offer.schedule == lot.item.schedule
+    and offer.price == lot.item.schedule.price_on(lot.today)
 }

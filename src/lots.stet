@@ -17,11 +17,14 @@ pub fn State.find_lot(self, id: Str, now: Moment) -> Lot? {
   // The rules and the mutations both call this, so only its claim would notice a mistake in it.
   claim if @items.row(id) is some(saved) and @sales.row(saved.sale_id) is some(its_sale) {
     result is some(lot)
+      and lot.id == id
       and lot.item == saved
       and lot.promises == (@promises.row(id) else [])
       and lot.seller_id == its_sale.seller_id
       and lot.today == its_sale.today(now)
       and lot.moving_day == its_sale.moving_day
+  } else {
+    result is none
   }
 
   item = try @items.get(id)
