@@ -38,10 +38,22 @@ pub fn State.lot(self, id: Str, now: Moment) -> Lot {
 
 // A sale's items in the order they were listed, without those that were taken down.
 pub fn State.lots_in(self, sale_id: Str, now: Moment) -> List<Lot> {
+  claim if succeeds {
+    every lot in result { @is_listed_in(lot.id, sale_id) and identical(@find_lot(lot.id, now), some(lot)) }
+  }
+  claim if succeeds {
+    every id: Text { if @is_listed_in(id, sale_id) { any lot in result { lot.id == id } } }
+  }
+  claim if succeeds { every i, lot in result { every j in 0..i { result[j].id != lot.id } } }
+
   sale = @sale(sale_id)
   today = sale.today(now)
   listed = @items.all_with_key(it => it.sale, sale_id).to_list()
   listed.map(((id, item)) => @lot_of(id, item, sale, today))
+}
+
+pub spec fn State.is_listed_in(self, item_id: Str, sale_id: Str) -> Bool {
+  @items.row(item_id) is some(item) and item.sale_id == sale_id and item.status is not :taken_down
 }
 
 fn State.lot_of(self, id: Str, item: Item, sale: Sale, today: Date) -> Lot {
@@ -64,6 +76,9 @@ pub fn Lot.outcome(self) -> Outcome {
     }
   }
 }
+
+// What will have become of it by `day`, if nobody acts.
+pub spec fn Lot.outcome_on(self, day: Date) -> Outcome { Lot { ..self, today: day }.outcome() }
 
 pub fn Outcome.deal(self) -> Deal? {
   if self is :sold(deal) { deal } else { none }

@@ -5,7 +5,7 @@ import server/backend { Now, User }
 import ../share/money { Money }
 import ./account
 import ./browsing { SaleHeading }
-import ./state { Lot, State }
+import ./state { Lot, Outcome, State }
 
 // An item is `promised` if a waiting promise will come due by moving day.
 pub type Prospect = may_remain | promised | sold
@@ -28,6 +28,28 @@ pub Line is fields.Fields
 pub data Overview { sale: SaleHeading, lines: List<Line> }
 
 export query of_sale(user: User, db: State, now: Now, id: Text) -> Overview {
+  claim succeeds == (db.sales.row(id)?.seller_id == user.id)
+  claim if succeeds {
+    every line in result.lines {
+      db.find_lot(line.id, now) is some(lot) and lot.item.sale_id == id and comes_true(line, lot)
+    }
+  }
+
+  // Nothing is left out or counted twice.
+  claim if succeeds {
+    every item_id: Text {
+      if db.is_listed_in(item_id, id) {
+        any line in result.lines { line.id == item_id }
+      }
+    }
+  }
+
+  claim if succeeds {
+    every i, line in result.lines {
+      every j in 0..i { result.lines[j].id != line.id }
+    }
+  }
+
   Overview {
     sale: browsing.heading(db, id, db.own_sale(user, id), now),
     lines: db.lots_in(id, now).map(lot => line_for(db, user, lot)),
@@ -35,6 +57,9 @@ export query of_sale(user: User, db: State, now: Now, id: Text) -> Overview {
 }
 
 fn line_for(db: State, user: User, lot: Lot) -> Line {
+  proved require lot.seller_id == user.id and lot.item.status is not :taken_down
+  claim result.id == lot.id and comes_true(result, lot)
+
   line = Line {
     id: lot.id,
     title: lot.item.details.title,
@@ -51,4 +76,25 @@ fn line_for(db: State, user: User, lot: Lot) -> Line {
 
   state.Forecast { day, price, promises } = lot.forecast(user) else return line
   Line { ..line, prospect: :promised, day, price, promises }
+}
+
+// If nobody acts, the line is right about what has become of the item today and on every later day.
+spec fn comes_true(line: Line, lot: Lot) -> Bool {
+  has_right_dates = match line.prospect {
+    :sold => true
+    :promised => lot.today < line.day <= lot.moving_day
+    :may_remain => line.day == lot.moving_day and line.price == lot.item.schedule.price_on(line.day)
+  }
+
+  has_right_dates
+    and every day: Date { day < lot.today or foretells(line, day, lot.outcome_on(day)) }
+}
+
+spec fn foretells(line: Line, day: Date, outcome: Outcome) -> Bool {
+  went_as_shown = outcome is :sold(deal) and deal.day == line.day and deal.price == line.price
+  match line.prospect {
+    :sold => went_as_shown
+    :promised => if day < line.day { outcome is :for_sale } else { went_as_shown }
+    :may_remain => if day <= line.day { outcome is :for_sale } else { outcome is :unsold }
+  }
 }
