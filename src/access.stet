@@ -126,7 +126,9 @@ pub fn State.directions_for(self, user: User?, lot: Lot) -> Text? {
 // ## Promises
 
 // An item's whole line. Only a claim can call this, so it gives nothing away.
-pub spec fn State.promises_on(self, item_id: Str) -> List<Promise> { @promises.row(item_id) else [] }
+pub spec fn State.promises_on(self, item_id: Str) -> List<Promise> {
+  @promises.row(item_id) else []
+}
 
 // The figure of the user's own promise, which is all that a shopper may know of an item's line.
 pub fn Lot.figure_of(self, user: User?) -> Price? {

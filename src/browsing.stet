@@ -129,6 +129,10 @@ export query sale_page(user: User?, db: State, now: Now, id: Text) -> SalePage b
 }
 
 export query item_page(user: User?, db: State, now: Now, id: Text) -> ItemPage by anyone {
+  spec found = db.find_lot(id, now)
+  claim succeeds == (found is some(listed) and listed.item.status is not :taken_down)
+  claim if succeeds and found is some(shown) { is_true_of(result.item, shown, user) }
+
   lot = db.lot(id, now)
   if lot.outcome() is :taken_down { fail calls.not_found("That has been taken off the sale.") }
   ItemPage {
@@ -140,4 +144,16 @@ export query item_page(user: User?, db: State, now: Now, id: Text) -> ItemPage b
     may_edit: lot.may_edit(user),
     may_take_down: lot.may_take_down(user),
   }
+}
+
+// The price is today's, and the standing is what has become of the item.
+spec fn is_true_of(shown: ShownItem, lot: Lot, user: User?) -> Bool {
+  shown.offer.price == lot.item.schedule.price_on(lot.today)
+    and match (lot.outcome(), shown.standing) {
+      (:sold(deal), :yours(sold) | :sold(sold)) => sold.day == deal.day
+        and sold.price == deal.price
+        and (shown.standing is :yours(_)) == (user?.id == deal.buyer_id)
+      (:for_sale, :for_sale) | (:unsold, :unsold) => true
+      else => false
+    }
 }

@@ -38,13 +38,18 @@ pub fn State.lot(self, id: Str, now: Moment) -> Lot {
 
 // A sale's items in the order they were listed, without those that were taken down.
 pub fn State.lots_in(self, sale_id: Str, now: Moment) -> List<Lot> {
+  claim if succeeds { @has_in_order(result, now) }
   claim if succeeds {
-    every lot in result { @is_listed_in(lot.id, sale_id) and identical(@find_lot(lot.id, now), some(lot)) }
+    every lot in result { @is_listed_in(lot.id, sale_id) }
   }
+
   claim if succeeds {
-    every id: Text { if @is_listed_in(id, sale_id) { any lot in result { lot.id == id } } }
+    every id: Text {
+      if @is_listed_in(id, sale_id) {
+        any lot in result { lot.id == id }
+      }
+    }
   }
-  claim if succeeds { every i, lot in result { every j in 0..i { result[j].id != lot.id } } }
 
   sale = @sale(sale_id)
   today = sale.today(now)
@@ -54,6 +59,13 @@ pub fn State.lots_in(self, sale_id: Str, now: Moment) -> List<Lot> {
 
 pub spec fn State.is_listed_in(self, item_id: Str, sale_id: Str) -> Bool {
   @items.row(item_id) is some(item) and item.sale_id == sale_id and item.status is not :taken_down
+}
+
+// Each is a lot as it's saved now, and they're in the order of their ids, with none twice.
+spec fn State.has_in_order(self, lots: [Lot], now: Moment) -> Bool {
+  every i, lot in lots {
+    identical(@find_lot(lot.id, now), some(lot)) and every j in 0..i { lots[j].id < lot.id }
+  }
 }
 
 fn State.lot_of(self, id: Str, item: Item, sale: Sale, today: Date) -> Lot {

@@ -1,25 +1,97 @@
-// A proof that shoppers can't see each other's waiting promises. Nothing calls it. It covers the
-// query behind an item's page, and access.tests tries every other route.
+// Proofs that a user is sent the same answer, or the same refusal, from any two states that look
+// alike to them (secrets.stet). Nothing calls these. Add one for each new query or mutation.
 part of state
 
-// Replaces an item's promises with any others, so long as the user's own stays and none is due.
-// Unless the user is the seller, they're sent just the same page as before.
-pub fn hides_waiting_promises(
-  edit db: State,
-  user: User?,
-  now: backend.Now,
-  id: Text,
-  other_line: List<Promise>,
-) -> Bool fails nothing {
+type Reply<T, E> = answer(T) | refusal(E)
+
+fn reply<T, E>(call: fn() -> T fails E) -> Reply<T, E> {
+  :answer(call() catch error { return :refusal(error) })
+}
+
+// ## Queries
+
+fn same_reply<T, E>(one: State, other: State, ask: fn(State) -> T fails E) -> Fact {
+  first = reply(() => ask(one))
+  second = reply(() => ask(other))
+  proof_only(identical(first, second))
+}
+
+pub fn item_page_is_discreet(one: State, other: State, user: User?, now: Now, id: Text) -> Fact
+    fails nothing {
+  proved require look_alike(one, other, user, now)
   claim result
 
-  lot = db.find_lot(id, now) else return true
-  other_lot = Lot { ..lot, promises: other_line }
-  if user?.id == lot.seller_id or lot.figure_of(user) != other_lot.figure_of(user) { return true }
-  if not (lot.is_for_sale() and other_lot.is_for_sale()) { return true }
+  prove item_looks_alike(one, other, user, now, id)
+  if one.find_lot(id, now) is some(lot) and other.find_lot(id, now) is some(twin) {
+    proof twins_are_shown_alike(lot, twin, user)
+    prove identical(one.directions_for(user, lot), other.directions_for(user, twin))
+    prove identical(browsing.heading_for(one, lot, now), browsing.heading_for(other, twin, now))
+  }
 
-  before = browsing.item_page(user, db, now, id) catch _ { return false }
-  db.promises.put(id, other_line)
-  after = browsing.item_page(user, db, now, id) catch _ { return false }
-  before == after
+  same_reply(one, other, db => browsing.item_page(user, db, now, id))
+}
+
+pub fn sale_page_is_discreet(one: State, other: State, user: User?, now: Now, id: Text) -> Fact
+    fails nothing {
+  proved require look_alike(one, other, user, now)
+  claim result
+
+  proof same_items_are_listed(one, other, user, now, id)
+  if reply(() => (one.lots_in(id, now), other.lots_in(id, now))) is :answer((lots, twins)) {
+    proof lots_pair_up(one, other, user, now, lots, twins)
+  }
+
+  same_reply(one, other, db => browsing.sale_page(user, db, now, id))
+}
+
+// ## Lemmas
+
+proof fn twins_are_shown_alike(lot: Lot, twin: Lot, user: User?) {
+  require lots_look_alike(lot, twin, user)
+  claim identical(browsing.shown_item(lot, user), browsing.shown_item(twin, user))
+  claim identical(lot.forecast(user), twin.forecast(user))
+  claim lot.may_edit(user) == twin.may_edit(user)
+  claim (lot.outcome() is :taken_down) == (twin.outcome() is :taken_down)
+  claim lot.seller_id == twin.seller_id and lot.item.sale_id == twin.item.sale_id
+}
+
+proof fn same_items_are_listed(one: State, other: State, user: User?, now: Moment, sale_id: Str) {
+  require look_alike(one, other, user, now)
+  claim every id: Text {
+    one.is_listed_in(id, sale_id) == other.is_listed_in(id, sale_id)
+  } by {
+    prove item_looks_alike(one, other, user, now, id)
+  }
+}
+
+// Both lists are sorted and have the same ids, so each lot is at the same place as its twin.
+proof fn lots_pair_up(
+  one: State,
+  other: State,
+  user: User?,
+  now: Moment,
+  lots: [Lot],
+  twins: [Lot],
+) {
+  require look_alike(one, other, user, now)
+  require one.has_in_order(lots, now) and other.has_in_order(twins, now)
+  require every lot in lots {
+    any twin in twins { twin.id == lot.id }
+  }
+
+  require every twin in twins {
+    any lot in lots { twin.id == lot.id }
+  }
+
+  claim lots.size == twins.size
+  claim every i, lot in lots { lots_look_alike(lot, twins[i], user) }
+  claim every i, lot in lots {
+    identical(browsing.shown_item(lot, user), browsing.shown_item(twins[i], user))
+  } by {
+    twins_are_shown_alike(lot, twins[i], user)
+  }
+
+  same_members_sorted(lots.map(lot => lot.id), twins.map(lot => lot.id), (a, b) => a < b)
+  prove every i, lot in lots { lot.id == twins[i].id }
+  prove every lot in lots { item_looks_alike(one, other, user, now, lot.id) }
 }

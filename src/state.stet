@@ -4,12 +4,13 @@ part access
 part lots
 part rules
 part secrecy
+part secrets
 part writes
 
 import calls
 import time { Date }
 import server/attachments
-import server/backend { User }
+import server/backend { Now, User }
 import server/backend_uploads { SavedFile }
 import server/members
 import server/saved_state { Tx }
@@ -19,7 +20,7 @@ import ./browsing
 import ./deals { Deal, Promise }
 import ./indexes { ItemIndexes, PromiseIndexes, ReminderIndexes, SaleIndexes }
 import ./roles { Role }
-import ./rows { Directions, Item, Sale, UserName }
+import ./rows { Directions, Item, Sale, Status, UserName }
 
 pub type State {
   pub names: store.Table<Text, UserName> = store.Table(),  // by user id
