@@ -4,20 +4,20 @@ part of state
 
 type Reply<T, E> = answer(T) | refusal(E)
 
-fn reply<T, E>(call: fn() -> T fails E) -> Reply<T, E> {
-  :answer(call() catch error { return :refusal(error) })
+fn reply<T, E>(take db: State, call: fn(edit State) -> T fails E) -> Reply<T, E> {
+  // allow(lost-edit): only the reply is wanted
+  :answer(call(edit db) catch error { return :refusal(error) })
 }
 
-// ## Queries
-
-fn same_reply<T, E>(one: State, other: State, ask: fn(State) -> T fails E) -> Fact {
-  first = reply(() => ask(one))
-  second = reply(() => ask(other))
+fn same_reply<T, E>(one: State, other: State, call: fn(edit State) -> T fails E) -> Fact
+    fails nothing {
+  (first, second) = (reply(copy one, call), reply(copy other, call))
   proof_only(identical(first, second))
 }
 
-pub fn item_page_is_discreet(one: State, other: State, user: User?, now: Now, id: Text) -> Fact
-    fails nothing {
+// ## Looking
+
+pub fn item_page_is_discreet(one: State, other: State, user: User?, now: Now, id: Text) -> Fact {
   proved require look_alike(one, other, user, now)
   claim result
 
@@ -31,17 +31,107 @@ pub fn item_page_is_discreet(one: State, other: State, user: User?, now: Now, id
   same_reply(one, other, db => browsing.item_page(user, db, now, id))
 }
 
-pub fn sale_page_is_discreet(one: State, other: State, user: User?, now: Now, id: Text) -> Fact
-    fails nothing {
+pub fn sale_page_is_discreet(one: State, other: State, user: User?, now: Now, id: Text) -> Fact {
   proved require look_alike(one, other, user, now)
   claim result
 
   proof same_items_are_listed(one, other, user, now, id)
-  if reply(() => (one.lots_in(id, now), other.lots_in(id, now))) is :answer((lots, twins)) {
+  if reply(copy one, db => db.lots_in(id, now)) is :answer(lots)
+      and reply(copy other, db => db.lots_in(id, now)) is :answer(twins) {
     proof lots_pair_up(one, other, user, now, lots, twins)
   }
 
   same_reply(one, other, db => browsing.sale_page(user, db, now, id))
+}
+
+// ## Acting on an item
+
+pub fn buying_is_discreet(
+  one: State,
+  other: State,
+  user: User,
+  now: Now,
+  seen: Seen<Offer>,
+) -> Fact {
+  proved require look_alike(one, other, user, now)
+  claim result
+
+  prove item_looks_alike(one, other, user, now, seen.value.id)
+  same_reply(one, other, db => buying.buy(user, edit db, now, seen))
+}
+
+pub fn promising_is_discreet(
+  one: State,
+  other: State,
+  user: User,
+  now: Now,
+  seen: Seen<Offer>,
+  figure: Price,
+) -> Fact {
+  proved require look_alike(one, other, user, now)
+  claim result
+
+  prove item_looks_alike(one, other, user, now, seen.value.id)
+  if one.find_lot(seen.value.id, now) is some(lot)
+      and other.find_lot(seen.value.id, now) is some(twin) {
+    proof twins_are_shown_alike(lot, twin, user)
+    prove lot.figure_of(user) == twin.figure_of(user)
+    prove identical(lot.item.schedule, twin.item.schedule)
+      and lot.today == twin.today
+      and lot.moving_day == twin.moving_day
+  }
+
+  same_reply(one, other, db => promises.make(user, edit db, now, seen, figure))
+}
+
+pub fn withdrawing_is_discreet(
+  one: State,
+  other: State,
+  user: User,
+  now: Now,
+  seen: Seen<OwnPromise>,
+) -> Fact {
+  proved require look_alike(one, other, user, now)
+  claim result
+
+  prove item_looks_alike(one, other, user, now, seen.value.item_id)
+  same_reply(one, other, db => promises.withdraw(user, edit db, now, seen))
+}
+
+// These are meant for its seller or for staff, but anyone can send them.
+pub type Managing =
+  | open_editor
+  | change(Edit<Listing>)
+  | take_down(Seen<Offer>)
+  | remove_photo
+  | tick_off(Bool)
+
+pub fn managing_is_discreet(
+  one: State,
+  other: State,
+  user: User,
+  now: Now,
+  id: Text,
+  call: Managing,
+) -> Fact {
+  proved require look_alike(one, other, user, now)
+  claim result
+
+  prove item_looks_alike(
+    one,
+    other,
+    user,
+    now,
+    if call is :take_down(seen) { seen.value.id } else { id },
+  )
+  match call {
+    :open_editor => same_reply(one, other, db => listing.to_edit(user, db, now, id))
+    :change(edited) => same_reply(one, other, db => listing.change(user, edit db, now, id, edited))
+    :take_down(seen) => same_reply(one, other, db => listing.take_down(user, edit db, now, seen))
+    :remove_photo => same_reply(one, other, db => photos.remove(user, edit db, now, id))
+    :tick_off(is_done) =>
+      same_reply(one, other, db => pickups.set_picked_up(user, edit db, now, id, is_done))
+  }
 }
 
 // ## Lemmas

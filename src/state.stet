@@ -7,7 +7,7 @@ part secrecy
 part secrets
 part writes
 
-import calls
+import calls { Edit, Seen }
 import time { Date }
 import server/attachments
 import server/backend { Now, User }
@@ -16,9 +16,14 @@ import server/members
 import server/saved_state { Tx }
 import server/store
 import ../share/money { Price }
-import ./browsing
+import ./browsing { Offer }
+import ./buying
 import ./deals { Deal, Promise }
 import ./indexes { ItemIndexes, PromiseIndexes, ReminderIndexes, SaleIndexes }
+import ./listing { Listing }
+import ./photos
+import ./pickups
+import ./promises { OwnPromise }
 import ./roles { Role }
 import ./rows { Directions, Item, Sale, Status, UserName }
 
