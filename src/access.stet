@@ -4,17 +4,7 @@ part of state
 
 // ## Sales
 
-// Anyone may look at a sale. This walk starts a day early, since it's still yesterday in some
-// zones.
-pub fn State.recent_sales(
-  self,
-  now: Moment,
-) -> store.Iter<Text, Sale, store.InMemory, store.ByIndex<Date>> {
-  from self
-
-  @sales.all_by(it => it.moving_day).from(time.date(now - 24h))
-}
-
+// Anyone may look at a sale.
 pub fn State.sale(self, id: Str) -> Sale {
   @sales.get(id) else fail calls.not_found("There's no such sale.")
 }

@@ -2,10 +2,12 @@
 import calls
 import time { Date }
 import server/backend { Now, User }
+import server/store
 import ../share/money { Currency, Price }
 import ../share/schedule { Schedule }
 import ./account
-import ./rows { ItemDetails, Sale }
+import ./indexes { ItemIndexes, SaleIndexes }
+import ./rows { Item, ItemDetails, Sale }
 import ./state { Forecast, Lot, State, Viewer }
 
 const sales_per_page = 24
@@ -94,36 +96,48 @@ pub fn shown_item(lot: Lot, user: User?) -> ShownItem {
   }
 }
 
+pub fn shown_items(db: State, sale_id: Str, user: User?, now: Moment) -> List<ShownItem> {
+  db.lots_in(sale_id, now).map(lot => shown_item(lot, user))
+}
+
 pub fn preview(db: State, id: Str, sale: Sale, now: Moment) -> SalePreview {
-  left = db.lots_in(id, now).filter(lot => lot.is_for_sale())
+  var left = shown_items(db, id, none, now)
+  left.retain(item => item.standing is :for_sale)
   SalePreview {
     sale: heading(db, id, sale, now),
     left: left.size,
-    cheapest: left.map(lot => lot.price_today()).min(),
-    samples: left[..min(left.size, samples_per_sale)].map(lot => shown_item(lot, none)),
+    cheapest: left.map(item => item.offer.price).min(),
+    samples: left[..min(left.size, samples_per_sale)],
   }
 }
 
 // The sales whose truck comes soonest are first. One with nothing listed may have been a mistake,
 // or have been emptied by staff, so it's left out.
 export query open_sales(db: State, now: Now, after: Text?) -> OpenSales by anyone {
-  page = db.recent_sales(now).page(after else "", sales_per_page, (id, sale) => {
-    has_items = db.items.count_by(it => it.sale, id) > 0
-    if has_items and sale.today(now) <= sale.moving_day {
-      some(preview(db, id, sale, now))
-    } else {
-      none
-    }
-  })
+  page = sales_on(db.sales, db.items, now, after else "")
+  OpenSales { sales: page.items.map(((id, sale)) => preview(db, id, sale, now)), next: page.next }
+}
 
-  OpenSales { sales: page.items, next: page.next }
+// This takes only the tables that it needs, so no promise can affect which sales are listed.
+pub fn sales_on(
+  sales: store.Table<Text, Sale, store.InMemory, SaleIndexes>,
+  items: store.Table<Text, Item, store.InMemory, ItemIndexes>,
+  now: Moment,
+  cursor: Str,
+) -> store.Page<(Text, Sale)> {
+  // The walk starts a day early, since it's still yesterday in some zones.
+  recent = sales.all_by(it => it.moving_day).from(time.date(now - 24h))
+  recent.page(cursor, sales_per_page, (id, sale) => {
+    has_items = items.count_by(it => it.sale, id) > 0
+    if has_items and sale.today(now) <= sale.moving_day { some((copy id, copy sale)) } else { none }
+  })
 }
 
 export query sale_page(user: User?, db: State, now: Now, id: Text) -> SalePage by anyone {
   sale = db.sale(id)
   SalePage {
     sale: heading(db, id, sale, now),
-    items: db.lots_in(id, now).map(lot => shown_item(lot, user)),
+    items: shown_items(db, id, user, now),
     viewer: state.viewer(user, sale.seller_id),
   }
 }

@@ -93,3 +93,25 @@ test "a sale stays on the first screen until its own moving day ends" with scena
     expect ann.send(Server.browsing.open_sales(none)).sales.is_empty()
   })
 }
+
+test "the first screen's pages have each sale once, with the soonest truck first" with scenarios {
+  play(() => {
+    ann = joined("ann")
+    for day in reverse 1..=25 { _ = list_item(ann, start_sale(ann, day: day), "Box") }
+    first = ann.send(Server.browsing.open_sales(none))
+    second = ann.send(Server.browsing.open_sales(first.next))
+    expect first.sales.map(it => Int(it.sale.moving_day.day)) == List.filled_by(24, i => i + 1)
+    expect second.sales.map(it => Int(it.sale.moving_day.day)) == [25] and second.next is none
+  })
+}
+
+test "a sale's card shows the first three things that are left, and no promise" with scenarios {
+  play(() => {
+    cast = busy_sale()
+    _ = list_item(cast.ann, cast.sale, "Wok", prices: (20, 1, 5))
+    card = copy cast.bo.send(Server.browsing.open_sales(none)).sales[0]
+    expect card.left == 4 and card.cheapest == 20
+    expect card.samples.map(it => it.offer.details.title) == ["Sofa", "Lamp", "Rug"]
+    expect card.samples.all(it => it.my_figure is none)
+  })
+}

@@ -38,20 +38,13 @@ pub fn State.lot(self, id: Str, now: Moment) -> Lot {
 
 // A sale's items in the order they were listed, without those that were taken down.
 pub fn State.lots_in(self, sale_id: Str, now: Moment) -> List<Lot> {
-  claim if succeeds { @has_in_order(result, now) }
-  claim if succeeds {
-    every lot in result { @is_listed_in(lot.id, sale_id) }
+  claim @has_in_order(result, now)
+  claim every lot in result { @is_listed_in(lot.id, sale_id) }
+  claim every id: Text {
+    not @is_listed_in(id, sale_id) or any lot in result { lot.id == id }
   }
 
-  claim if succeeds {
-    every id: Text {
-      if @is_listed_in(id, sale_id) {
-        any lot in result { lot.id == id }
-      }
-    }
-  }
-
-  sale = @sale(sale_id)
+  sale = @sales.get(sale_id) else panic("every caller has found the sale")
   today = sale.today(now)
   listed = @items.all_with_key(it => it.sale, sale_id).to_list()
   listed.map(((id, item)) => @lot_of(id, item, sale, today))

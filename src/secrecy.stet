@@ -35,13 +35,36 @@ pub fn sale_page_is_discreet(one: State, other: State, user: User?, now: Now, id
   proved require look_alike(one, other, user, now)
   claim result
 
-  proof same_items_are_listed(one, other, user, now, id)
-  if reply(copy one, db => db.lots_in(id, now)) is :answer(lots)
-      and reply(copy other, db => db.lots_in(id, now)) is :answer(twins) {
-    proof lots_pair_up(one, other, user, now, lots, twins)
+  proof items_are_shown_alike(one, other, user, now, id)
+  same_reply(one, other, db => browsing.sale_page(user, db, now, id))
+}
+
+// Everyone gets the same first screen, so it has to keep what's secret from a visitor. A proof
+// doesn't know how a changed table is cut into pages, so this leaves the items alone.
+pub fn first_screen_is_discreet(one: State, other: State, now: Now, after: Text?) -> Fact {
+  proved require look_alike(one, other, none, now) and identical(one.items, other.items)
+  claim result
+
+  page = browsing.sales_on(one.sales, one.items, now, after else "")
+  prove every (id, sale) in page.items { has_same_preview(one, other, now, id, sale) } by {
+    previews_are_discreet(one, other, now, id, sale)
   }
 
-  same_reply(one, other, db => browsing.sale_page(user, db, now, id))
+  same_reply(one, other, db => browsing.open_sales(db, now, after))
+}
+
+pub proof fn previews_are_discreet(one: State, other: State, now: Moment, id: Str, sale: Sale) {
+  require look_alike(one, other, none, now) and id.size <= Size.max_items()
+  claim has_same_preview(one, other, now, id, sale)
+
+  items_are_shown_alike(one, other, none, now, id)
+}
+
+spec fn has_same_preview(one: State, other: State, now: Moment, id: Str, sale: Sale) -> Bool {
+  if browsing.preview(one, id, sale, now) returns first
+      and browsing.preview(other, id, sale, now) returns second {
+    identical(first, second)
+  }
 }
 
 // ## Acting on an item
@@ -184,4 +207,17 @@ proof fn lots_pair_up(
   same_members_sorted(lots.map(lot => lot.id), twins.map(lot => lot.id), (a, b) => a < b)
   prove every i, lot in lots { lot.id == twins[i].id }
   prove every lot in lots { item_looks_alike(one, other, user, now, lot.id) }
+}
+
+proof fn items_are_shown_alike(one: State, other: State, user: User?, now: Moment, sale_id: Str) {
+  require look_alike(one, other, user, now) and sale_id.size <= Size.max_items()
+  claim if browsing.shown_items(one, sale_id, user, now) returns first
+      and browsing.shown_items(other, sale_id, user, now) returns second {
+    identical(first, second)
+  }
+
+  same_items_are_listed(one, other, user, now, sale_id)
+  if one.lots_in(sale_id, now) returns lots and other.lots_in(sale_id, now) returns twins {
+    lots_pair_up(one, other, user, now, lots, twins)
+  }
 }
