@@ -97,9 +97,27 @@ pub fn Lot.check_for_sale(self, user: User) {
 
 // What the user has bought or has a promise on, in the order it was listed.
 pub fn State.lots_wanted_by(self, user: User, now: Moment) -> List<Lot> {
+  claim @has_in_order(result, now)
+  claim every lot in result { @is_wanted_by(user, lot.id) }
+  claim every id: Text {
+    not @is_wanted_by(user, id) or any lot in result { lot.id == id }
+  }
+
   bought = @items.all_with_key(it => it.buyer, user.id).keys()
   promised = @promises.all_with_key(it => it.shopper, user.id).keys()
-  (bought + promised.filter(id => not bought.has(id))).sorted().map(id => @lot(id, now))
+  ids = (bought + promised.filter(id => not bought.has(id))).sorted()
+  prove every id in ids { @is_wanted_by(user, id) }
+  prove every id: Text { not @is_wanted_by(user, id) or ids.has(id) }
+  prove every i, id in ids {
+    every j in 0..i { ids[j] < id }
+  }
+
+  ids.map(id => @find_lot(id, now) else panic("an item is never removed"))
+}
+
+spec fn State.is_wanted_by(self, user: User, id: Str) -> Bool {
+  (@items.row(id)?.status is some(:bought(deal)) and deal.buyer_id == user.id)
+    or any promise in @promises_on(id) { promise.shopper_id == user.id }
 }
 
 pub fn Lot.went_to(self, user: User?) -> Bool {

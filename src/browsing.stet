@@ -67,7 +67,8 @@ pub fn heading(db: State, id: Str, sale: Sale, now: Moment) -> SaleHeading {
 }
 
 pub fn heading_for(db: State, lot: Lot, now: Moment) -> SaleHeading {
-  heading(db, lot.item.sale_id, db.sale(lot.item.sale_id), now)
+  sale = db.sales.get(lot.item.sale_id) else panic("a sale is never removed")
+  heading(db, lot.item.sale_id, sale, now)
 }
 
 pub fn offer(lot: Lot) -> Offer {

@@ -2,25 +2,34 @@
 import time
 import server/backend { Now, User }
 import ./browsing { SaleHeading, ShownItem }
-import ./state { State }
+import ./state { Lot, State }
 
 pub data Find { item: ShownItem, is_picked_up: Bool }
 
 // `directions` is none until they've bought something there.
 pub data SaleFinds { sale: SaleHeading, finds: List<Find> = [], directions: Text? = none }
 
-// The sales that are on come first, by moving day, and then those that are over, latest first.
 export query mine(user: User, db: State, now: Now) -> List<SaleFinds> {
-  var groups = Map<Text, SaleFinds>()
-  for lot in db.lots_wanted_by(user, now) {
-    edit group =
-      groups.get_or_insert(lot.item.sale_id, SaleFinds { sale: browsing.heading_for(db, lot, now) })
-    group.finds.push(Find {
-      item: browsing.shown_item(lot, user),
-      is_picked_up: lot.went_to(user) and lot.item.is_picked_up,
-    })
+  merged(db.lots_wanted_by(user, now).map(lot => single_find(db, user, now, lot)))
+}
 
-    if group.directions is none { group.directions = db.directions_for(user, lot) }
+pub fn single_find(db: State, user: User, now: Moment, lot: Lot) -> SaleFinds {
+  is_picked_up = lot.went_to(user) and lot.item.is_picked_up
+  SaleFinds {
+    sale: browsing.heading_for(db, lot, now),
+    finds: [Find { item: browsing.shown_item(lot, user), is_picked_up }],
+    directions: db.directions_for(user, lot),
+  }
+}
+
+// The sales that are on come first, by moving day, and then those that are over, latest first.
+fn merged(take singles: List<SaleFinds>) -> List<SaleFinds> {
+  var groups = Map<Text, SaleFinds>()
+  for single in take singles {
+    SaleFinds { sale, finds, directions } = take single
+    edit group = groups.get_or_insert(sale.id, SaleFinds { sale })
+    group.finds.append(finds)
+    if group.directions is none { group.directions = directions }
   }
 
   groups.values().sorted_by(group => {

@@ -26,6 +26,11 @@ pub data PromiseIndexes { shopper: store.Index<Text> }
 
 pub PromiseIndexes is store.Indexes<Text, List<Promise>> {
   fn add_keys(edit self, _item_id: Text, line: List<Promise>) {
+    claim every id: Text {
+      @shopper.has(id)
+        == ((old @shopper).has(id) or any promise in line { promise.shopper_id == id })
+    }
+
     for promise in line { @shopper.add(promise.shopper_id) }
   }
 }

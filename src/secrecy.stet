@@ -67,6 +67,20 @@ spec fn has_same_preview(one: State, other: State, now: Moment, id: Str, sale: S
   }
 }
 
+pub fn finds_are_discreet(one: State, other: State, user: User, now: Now) -> Fact {
+  proved require look_alike(one, other, user, now)
+  claim result
+
+  proof same_items_are_wanted(one, other, user, now)
+  (lots, twins) = (one.lots_wanted_by(user, now), other.lots_wanted_by(user, now))
+  proof lots_pair_up(one, other, user, now, lots, twins)
+  prove every i, lot in lots { is_same_find(one, other, user, now, lot, twins[i]) } by {
+    twins_are_found_alike(one, other, user, now, lot, twins[i])
+  }
+
+  same_reply(one, other, db => finds.mine(user, db, now))
+}
+
 // ## Acting on an item
 
 pub fn buying_is_discreet(
@@ -220,4 +234,42 @@ proof fn items_are_shown_alike(one: State, other: State, user: User?, now: Momen
   if one.lots_in(sale_id, now) returns lots and other.lots_in(sale_id, now) returns twins {
     lots_pair_up(one, other, user, now, lots, twins)
   }
+}
+
+proof fn same_items_are_wanted(one: State, other: State, user: User, now: Moment) {
+  require look_alike(one, other, user, now)
+  claim every id: Text { one.is_wanted_by(user, id) == other.is_wanted_by(user, id) } by {
+    prove item_looks_alike(one, other, user, now, id)
+  }
+}
+
+spec fn is_same_find(
+  one: State,
+  other: State,
+  user: User,
+  now: Moment,
+  lot: Lot,
+  twin: Lot,
+) -> Bool {
+  if finds.single_find(one, user, now, lot) returns first
+      and finds.single_find(other, user, now, twin) returns second {
+    identical(first, second)
+  }
+}
+
+proof fn twins_are_found_alike(
+  one: State,
+  other: State,
+  user: User,
+  now: Moment,
+  lot: Lot,
+  twin: Lot,
+) {
+  require look_alike(one, other, user, now) and lots_look_alike(lot, twin, user)
+  require identical(one.find_lot(lot.id, now), some(lot))
+  claim is_same_find(one, other, user, now, lot, twin)
+
+  twins_are_shown_alike(lot, twin, user)
+  prove lot.went_to(user) == twin.went_to(user)
+  prove identical(one.directions_for(user, lot), other.directions_for(user, twin))
 }

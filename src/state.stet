@@ -19,6 +19,7 @@ import ../share/money { Price }
 import ./browsing { Offer }
 import ./buying
 import ./deals { Deal, Promise }
+import ./finds
 import ./indexes { ItemIndexes, PromiseIndexes, ReminderIndexes, SaleIndexes }
 import ./listing { Listing }
 import ./photos
