@@ -1,0 +1,253 @@
+// Plays generated weeks against the real server and against a plain model of NOTES.md. The model
+// shares no code with the server: it counts whole dollars, and hands things over at each midnight.
+import calls { Edit }
+import server/scenarios { TestClient, kill, start }
+import ../share/money { Money, Price }
+import ./account { joined }
+import ./browsing { Sold, Standing }
+import ./buying { purchase_of }
+import ./finds
+import ./listing { Listing, list_item, take_down_of }
+import ./main { pass_days, play, refusal }
+import ./overview { Prospect }
+import ./pickups
+import ./promises { promise_on, withdrawal_of }
+import ./rows { march }
+import ./sales { move_truck, start_sale }
+
+type Shopper = bo | cy | di
+type Thing = sofa | lamp
+
+// Each thing costs 100, 85, 70, 55 and then 50, so some of these tie and some are refused.
+table Figure      | dollars: Int {
+  tuesday         | 85
+  above_wednesday | 80
+  wednesday       | 70
+  thursday        | 55
+  lowest          | 50
+  too_low         | 49
+}
+
+type Action =
+  | promise(Shopper, Thing, Figure)
+  | all_promise(Thing, Figure, Figure, Figure)
+  | withdraw(Shopper, Thing)
+  | buy(Shopper, Thing)
+  | halve_drop(Thing)
+  | take_down_lamp
+  | move_truck(is_sooner: Bool)
+  | next_day
+  | night_with_server_down
+
+type Actions = List<Action> where it.size <= 12
+
+// ## The model
+
+data Waiting { shopper: Shopper, figure: Int }
+data Gone { shopper: Shopper, day: Int, price: Int }
+
+data ModelItem {
+  id: Text,
+  price: Int = 100,
+  drop: Int = 15,
+  line: List<Waiting> = [],
+  gone: Gone? = none,
+  is_down: Bool = false,
+}
+
+data Model { items: List<ModelItem>, today: Int = 1, moving_day: Int = 5 }
+
+fn ModelItem.figure_of(self, shopper: Shopper) -> Int? {
+  @line.first_where(it => it.shopper == shopper)?.figure
+}
+
+fn Model.is_open(self, thing: Thing) -> Bool {
+  @items[Int(thing)].gone is none and not @items[Int(thing)].is_down and @today <= @moving_day
+}
+
+fn Model.pass_midnight(edit self) {
+  @today += 1
+  today = @today
+  if today > @moving_day { return }
+  for edit item in @items {
+    if item.gone is not none or item.is_down { continue }
+    price = max(50, item.price - item.drop)
+    item.price = price
+    shopper = item.line.first_where(it => it.figure >= price)?.shopper else continue
+    item.gone = Gone { shopper, day: today, price }
+  }
+}
+
+fn Model.left_alone(self) -> Model {
+  var future = self
+  while future.today <= future.moving_day { future.pass_midnight() }
+  future
+}
+
+// ## The server beside it
+
+data Stage { ann: TestClient, shoppers: List<TestClient>, sale: Text }
+
+fn dollars(count: Int) -> Price { Money.units(100 * count) }
+
+fn Stage.act(self, edit model: Model, action: Action) {
+  match action {
+    :promise(_, thing, _) | :withdraw(_, thing) | :buy(_, thing)
+      if model.items[Int(thing)].is_down => return
+    :promise(shopper, thing, figure) => {
+      (is_open, days_left) = (model.is_open(thing), model.moving_day - model.today)
+      edit item = model.items[Int(thing)]
+      is_fair = is_open
+        and item.figure_of(shopper) is none
+        and max(50, item.price - days_left * item.drop) <= figure.dollars < item.price
+      call = promise_on(item.id, dollars(figure.dollars))
+      expect (refusal(@shoppers[Int(shopper)], call) == "") == is_fair
+      if is_fair { item.line.push(Waiting { shopper, figure: figure.dollars }) }
+    }
+    :all_promise(thing, first, second, third) => {
+      for i, figure in [first, second, third] {
+        @act(edit model, :promise(Shopper.all[i], thing, figure))
+      }
+    }
+    :withdraw(shopper, thing) => {
+      is_open = model.is_open(thing)
+      edit item = model.items[Int(thing)]
+      is_fair = is_open and item.figure_of(shopper) is not none
+      call = withdrawal_of(item.id, dollars(item.figure_of(shopper) else 70))
+      expect (refusal(@shoppers[Int(shopper)], call) == "") == is_fair
+      if is_fair { item.line.retain(it => it.shopper != shopper) }
+    }
+    :buy(shopper, thing) => {
+      (is_fair, day) = (model.is_open(thing), model.today)
+      edit item = model.items[Int(thing)]
+      expect (refusal(@shoppers[Int(shopper)], purchase_of(item.id)) == "") == is_fair
+      if is_fair { item.gone = Gone { shopper, day, price: item.price } }
+    }
+    :halve_drop(thing) => {
+      is_open = model.is_open(thing)
+      edit item = model.items[Int(thing)]
+      is_fair = is_open and item.line.is_empty()
+      was = @ann.send(Server.listing.to_edit(item.id)).listing
+      edited = Edit.of(was, Listing { ..was, drop: dollars(item.drop / 2) })
+      expect (refusal(@ann, Server.listing.change(item.id, edited)) == "") == is_fair
+      if is_fair { item.drop /= 2 }
+    }
+    :take_down_lamp => {
+      is_fair = model.is_open(:lamp)
+      edit item = model.items[Int(Thing.lamp)]
+      if item.is_down { return }
+      expect (refusal(@ann, take_down_of(item.id)) == "") == is_fair
+      item.is_down = is_fair
+    }
+    :move_truck(is_sooner) => {
+      day = if is_sooner { max(1, model.moving_day - 2) } else { model.moving_day + 1 }
+      move_truck(@ann, @sale, day) catch error { expect error.field == "moving_day" }
+      if model.today <= min(day, model.moving_day) { model.moving_day = day }
+    }
+    :next_day => {
+      pass_days(1)
+      model.pass_midnight()
+    }
+    :night_with_server_down => {
+      kill()
+      @act(edit model, :next_day)
+      start([])
+    }
+  }
+}
+
+fn Stage.check_shopper(self, model: Model, shopper: Shopper) {
+  expected = model.items.map(item => {
+    standing: Standing = if item.gone is some(gone) {
+      sold = Sold { day: march(gone.day), price: dollars(gone.price) }
+      if gone.shopper == shopper { :yours(sold) } else { :sold(sold) }
+    } else if item.is_down {
+      :taken_down
+    } else if model.today > model.moving_day {
+      :unsold
+    } else {
+      :for_sale
+    }
+
+    (item.id, standing, item.figure_of(shopper).map(dollars))
+  })
+
+  client = @shoppers[Int(shopper)]
+  page = client.send(Server.browsing.sale_page(@sale))
+  expect page.sale.moving_day == march(model.moving_day)
+  expect page.items.map(it => (it.offer.id, it.standing, it.my_figure))
+    == expected.filter(((_, standing, _)) => standing is not :taken_down)
+
+  groups = client.send(Server.finds.mine())
+  expect groups
+      .flat_map(it => it.finds)
+      .map(it => (it.item.offer.id, it.item.standing, it.item.my_figure))
+    == expected.filter(((_, standing, figure)) => standing is :yours(_) or figure is not none)
+  expect groups.any(it => it.directions is not none)
+    == model.items.any(it => it.gone?.shopper == shopper)
+}
+
+fn Stage.check_seller(self, model: Model) {
+  expected = model.left_alone().items.filter(it => not it.is_down).map(item => {
+    gone = item.gone
+      else return (Prospect.may_remain, march(model.moving_day), dollars(item.price), Text(""), 0)
+    (day, price) = (march(gone.day), dollars(gone.price))
+    if gone.day > model.today {
+      return (Prospect.promised, day, price, Text(""), Int(item.line.size))
+    }
+
+    (Prospect.sold, day, price, Text(gone.shopper.name), 0)
+  })
+
+  lines = @ann.send(Server.overview.of_sale(@sale)).lines
+  expect lines.map(it => (it.prospect, it.day, Price(it.price), it.buyer, it.promises)) == expected
+
+  parcels = @ann.send(Server.pickups.of_sale(@sale))
+    .flat_map(buyer => buyer.parcels.map(it => (it.id, buyer.name, Price(it.price))))
+  expect parcels.sorted() == model.items.filter_map(
+    item => item.gone.map(it => (item.id, Text(it.shopper.name), dollars(it.price)))
+  )
+}
+
+// After the actions, nobody does anything until the truck has gone.
+fn compare(actions: [Action]) {
+  play(() => {
+    ann = joined("ann")
+    sale = start_sale(ann)
+    var model = Model {
+      items: Thing.all.map(it => ModelItem { id: list_item(ann, sale, it.name) }),
+    }
+
+    stage = Stage { ann, shoppers: Shopper.all.map(it => joined(it.name)), sale }
+    var step = 0
+    while step < actions.size or model.today <= model.moving_day {
+      stage.act(edit model, actions.get(step) else :next_day)
+      for shopper in Shopper.all { stage.check_shopper(model, shopper) }
+      stage.check_seller(model)
+      step += 1
+    }
+  })
+}
+
+test "the server agrees with a plain model" (actions: Actions) with scenarios {
+  set_time_limit(5m)
+  compare(actions)
+}
+
+test "the server agrees with the model through a busy week" with scenarios {
+  compare([
+    :all_promise(:sofa, :thursday, :wednesday, :above_wednesday),
+    :halve_drop(:sofa),
+    :next_day,
+    :halve_drop(:lamp),
+    :all_promise(:lamp, :tuesday, :wednesday, :thursday),
+    :withdraw(:cy, :sofa),
+    :promise(:cy, :sofa, :wednesday),
+    :move_truck(is_sooner: true),
+    :night_with_server_down,
+    :withdraw(:di, :sofa),
+    :buy(:bo, :sofa),
+    :move_truck(is_sooner: false),
+    each(Action.take_down_lamp, :buy(:bo, :lamp), :move_truck(is_sooner: false), :next_day),
+  ])
+}
