@@ -1,7 +1,9 @@
-import server/scenarios { Checkpoint, checkpoint, kill, start, wait }
+import server/scenarios { Checkpoint, checkpoint, kill, move_clock, start, wait }
 import ./buying { Cast, purchase_of, sofa_for_sale }
+import ./listing { list_item }
 import ./main { pass_days, play }
 import ./promises { promise_on, withdrawal_of }
+import ./sales { start_sale }
 
 // The first line of each mail that they've been sent.
 fn mail_to(name: Str, since: Checkpoint) -> List<Text> {
@@ -56,5 +58,22 @@ test "a promise that came due while the server was down wins at its own day's pr
     start([])
     wait(1m)
     expect mail_to("bo", since) == ["You get Sofa for 85.00 USD."]
+  })
+}
+
+test "a win is mailed at midnight where the sale is, and to nobody else" with scenarios {
+  (zone_name, until_midnight) = each(("Asia/Tokyo", 6h), ("America/Los_Angeles", 23h))
+  play(() => {
+    Cast { ann, bo, cy, .. } = sofa_for_sale()
+    futon = list_item(ann, start_sale(ann, zone_name: zone_name), "Futon")
+    since = checkpoint()
+    for shopper in [bo, cy] { shopper.send(promise_on(futon, 85)) }
+    move_clock(until_midnight - 5m)
+    wait(2m)
+    expect since.outgoing_calls("MAIL").is_empty()
+    wait(5m)
+    expect mail_to("bo", since) == ["You get Futon for 85.00 USD."]
+    expect mail_to("ann", since) == ["bo gets Futon for 85.00 USD."]
+    expect since.outgoing_calls("MAIL").size == 2
   })
 }

@@ -1,4 +1,5 @@
 import calls { ExportCall }
+import tasks
 import test_tabs { css }
 import server/scenarios { TestClient, anonymous }
 import ../share/categories { Category }
@@ -113,6 +114,27 @@ test "nobody buys or promises an item that has changed since they saw it" with s
     for call in stale_calls {
       expect refusal(bo, call).contains("has changed since you saw it")
     }
+  })
+}
+
+test "if an edit races a promise or a purchase, just one of them goes through" with scenarios {
+  set_time_limit(2m)
+  play(() => {
+    Cast { ann, bo, sofa, .. } = sofa_for_sale()
+    switch = Server.listing.change(sofa, Edit.of(usual_listing("Sofa"), usual_listing("Cushion")))
+    shopping = if each(true, false) { promise_on(sofa, 70) } else { purchase_of(sofa) }
+    replies = simulate(only: [], () => tasks.map_index(2, i => if i == 0 {
+      ann.post_call(switch)
+    } else {
+      bo.post_call(shopping)
+    }))
+
+    (is_edited, is_accepted) = (replies[0].status() == 200, replies[1].status() == 200)
+    expect is_edited != is_accepted
+    pass_days(2)
+    seen = look_at(bo, sofa)
+    expect seen.offer.details.title == if is_edited { "Cushion" } else { "Sofa" }
+    expect (seen.standing is :yours(_)) == is_accepted
   })
 }
 
