@@ -67,6 +67,7 @@ fn State.lot_of(self, id: Str, item: Item, sale: Sale, today: Date) -> Lot {
 }
 
 pub fn Lot.outcome(self) -> Outcome {
+  claim (result is :taken_down) == (@item.status is :taken_down)
   claim if @item.status is :bought(deal) { result == :sold(deal) }
   claim if @item.status is :listed {
     result.deal() == deals.winning_deal(@item.schedule, @promises, min(@today, @moving_day))
