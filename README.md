@@ -16,14 +16,34 @@ A moving sale where prices fall each day until the truck comes. A seller lists t
   - An item's wording and prices don't change while it has a promise, or once it has gone.
   - Only its seller changes a sale or an item, except that a shopper can buy an item and staff can take one down.
 - Once an item has gone, no edit, new moving day or later date changes its buyer or its price (those rules, and src/lots.stet).
-- What the server sends for an item's page is the same whatever promises other shoppers have waiting on it, unless it's sent to the seller (src/secrecy.stet).
+- No promise wins an item that has been taken down (src/lots.stet).
+- A fair purchase, promise or withdrawal is accepted, and no other is (src/buying.stet and src/promises.stet):
+  - A purchase is fair if the item is someone else's and still for sale, and the shopper saw its wording and prices as they are today. It's then theirs at the price that they saw.
+  - A promise also has to be their only one on that item, for a figure that's below today's price and is reached by moving day. It joins the back of the line with that figure.
+  - A withdrawal is fair if the item is still for sale, and they have the promise that they name. It removes only theirs.
+- An item's page is sent today's price and what has really become of the item (src/browsing.stet).
+- Only its seller gets a sale's overview, which has one line for each item that hasn't been taken down. If nobody acts, every line comes true: what's sold stays sold on that day at that price, what's promised goes on the day and at the price shown, and what may remain is left unsold (src/overview.stet).
+- Three things are kept from visitors, shoppers, staff and admins alike (src/secrets.stet): other people's promises on someone else's item, who else got such an item, and the pickup address of someone else's sale where they've got nothing. These answers and refusals are the same whatever those are (src/secrecy.stet):
+  - an item's page, a sale's page and a shopper's finds;
+  - buying, promising and withdrawing;
+  - editing an item, taking it down, removing its photo and ticking it off;
+  - the first screen, with one gap. That an outright buyer's identity doesn't affect it is proved for each sale's card, and only tested for the screen as a whole.
 
-The proofs take the sale's date as given. Finding it from the clock and the time zone is only tested. Wins are worked out and not saved, so setting the server's clock back past midnight reopens those that came due then.
+## Where the proofs stop
+- They take the sale's date as given. Wins are worked out and not saved, so setting the server's clock back past midnight reopens those that came due then.
+- They trust Stet's store and its sign-in, and say nothing of a call that panics or of how long one takes. They end at the server's answer, and don't cover the page.
+- The ones about secrets compare one reply at a time, from just the calls that are listed above. They wouldn't notice a change that copied a secret to somewhere public, such as a user's name.
+- The rules in src/state.stet are about changes, so they don't vouch for rows that another release saved.
+
+## What's checked as it runs
+Every change is checked against the rules in src/state.stet before it's saved. One of them is only checked, and not proved: that only staff can set someone else's name.
 
 ## What's only tested
-- That no other reply gives away a waiting promise, and that none gives away a buyer or a pickup address.
-- That a fair purchase, promise or withdrawal goes through, and is saved as it was asked for.
-- Every list, total and drawing on the screens, including the seller's forecast.
+- That no other route gives away one of the three secrets, and that no write passes one on. src/access.tests plays each scene twice, and compares what's sent to a visitor, other shoppers, staff and an admin.
+- Who may call what, including that a visitor can only look, and that only the seller gets the pickup list.
+- Finding the date from the clock and the time zone, which is tried for a year in every zone.
+- That a fair edit, take-down or new moving day goes through, and that a sale's page, a shopper's finds, the pickup list and the overview's names and counts are right. src/model.tests compares those with a plain model, over generated weeks.
+- Starting a sale, listing an item, which sales the first screen lists, and every total and drawing on the screens.
 - Races, screens that are out of date, lost replies, crashes, photos and mail.
 
 A photo's location is removed by the page, so one that's sent to the server some other way keeps it.
