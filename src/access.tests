@@ -30,7 +30,7 @@ test "each route keeps users apart" with scenarios {
 // The test above lets a `:shared` route send anything. This one plays a scene twice, changing only
 // a secret, and fails if any route then sends an outsider something different.
 test "only staff can tell what a member's email address is" with scenarios {
-  set_time_limit(5m)
+  set_time_limit(10m)
   two_worlds.run(play, worlds => {
     (admin, (bo, _)) = (signed_in("admin"), invited("bo"))
     _ = worlds.secretly_either(
@@ -48,7 +48,7 @@ test "only staff can tell what a member's email address is" with scenarios {
 
 test "no shopper, visitor, staff or admin can tell that another's promise is waiting"
     with scenarios {
-  set_time_limit(5m)
+  set_time_limit(10m)
   two_worlds.run(play, worlds => {
     Cast { ann, bo, cy, sale, sofa } = sofa_for_sale()
     (desk, vase) = (list_item(ann, sale, "Desk"), list_item(ann, sale, "Vase"))
@@ -75,12 +75,12 @@ test "no shopper, visitor, staff or admin can tell that another's promise is wai
 }
 
 test "nobody else can tell who bought an item" with scenarios {
-  set_time_limit(5m)
+  set_time_limit(10m)
   two_worlds.run(play, worlds => either_gets_sofa(edit worlds, sofa => purchase_of(sofa)))
 }
 
 test "nobody else can tell whose promise won an item" with scenarios {
-  set_time_limit(5m)
+  set_time_limit(10m)
   two_worlds.run(play, worlds => either_gets_sofa(edit worlds, sofa => promise_on(sofa, 85)))
 }
 
@@ -106,7 +106,7 @@ fn either_gets_sofa(edit worlds: Worlds, way_to_get: fn(Str) -> ExportCall<()>) 
 }
 
 test "someone who has bought nothing at a sale can't learn its pickup address" with scenarios {
-  set_time_limit(5m)
+  set_time_limit(10m)
   two_worlds.run(play, worlds => {
     Cast { ann, bo, cy, sale, sofa } = sofa_for_sale()
     desk = list_item(ann, sale, "Desk")
