@@ -1,7 +1,7 @@
 import calls { ExportCall }
 import tasks
 import test_tabs { css }
-import server/scenarios { anonymous, becomes_true, move_clock }
+import server/scenarios { anonymous, becomes_true, kill, move_clock, start, wait }
 import ./account { joined }
 import ./buying { Cast, look_at, purchase_of, sofa_for_sale, yours }
 import ./listing { list_item }
@@ -159,6 +159,23 @@ test "a promise comes due at midnight where the sale is" with scenarios {
     expect look_at(bo, futon).standing is :for_sale
     move_clock(1m)
     expect look_at(bo, futon).standing == yours(2, 85)
+  })
+}
+
+test "a win stands if the server's clock is then set back past midnight" with scenarios {
+  play(() => {
+    Cast { bo, cy, sofa, .. } = sofa_for_sale()
+    bo.send(promise_on(sofa, 85))
+    move_clock(15h)
+    wait(5s)
+
+    restarts = each(false, true)
+    if restarts { kill() }
+    move_clock(-5m)
+    if restarts { start([]) }
+    expect refusal(cy, purchase_of(sofa)) == "Someone else got it first."
+    expect refusal(bo, withdrawal_of(sofa, 85)).contains("Your promise has come due")
+    expect look_at(bo, sofa).standing == yours(2, 85)
   })
 }
 
