@@ -29,6 +29,12 @@ pub fn add_jobs(edit router: backend.Router) {
 
 // An item may have reminders for several days, so only the one for the deal's own day counts.
 fn look_for_deal(edit db: State, edit tx: Tx, reminder: (Text, Date)) {
+  // A deal that people are told of no longer depends on the date, so no clock can undo it.
+  claim if (old db).find_lot(reminder.0, tx.now)?.outcome() is some(:sold(made)) {
+    db.find_lot(reminder.0, tx.now) is some(after)
+      and every date: Date { after.outcome_on(date) == :sold(made) }
+  }
+
   (item_id, day) = reminder
   db.remove_reminder(item_id, day)
   lot = db.find_lot(item_id, tx.now) else panic("an item is never removed")

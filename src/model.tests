@@ -1,11 +1,11 @@
 // Plays generated weeks against the real server and against a plain model of NOTES.md. The model
 // shares no code with the server: it counts whole dollars, and hands things over at each midnight.
 import calls { Edit }
-import server/scenarios { TestClient, kill, start }
+import server/scenarios { TestClient, kill, start, wait }
 import ../share/money { Money, Price }
 import ./account { joined }
 import ./browsing { Sold, Standing }
-import ./buying { purchase_of }
+import ./buying { look_at, purchase_of, yours }
 import ./finds
 import ./listing { Listing, list_item, take_down_of }
 import ./main { pass_days, play, refusal }
@@ -38,6 +38,7 @@ type Action =
   | move_truck(is_sooner: Bool)
   | next_day
   | night_with_server_down
+  | clock_slips_back
 
 type Actions = List<Action> where it.size <= 12
 
@@ -153,6 +154,22 @@ fn Stage.act(self, edit model: Model, action: Action) {
       @act(edit model, :next_day)
       start([])
     }
+    :clock_slips_back => {
+      wait(3s)  // The server takes up to two seconds to notice midnight.
+      pass_days(-1)
+      for thing in Thing.all { @try_to_undo_deal(edit model, thing) }
+      pass_days(1)
+    }
+  }
+}
+
+fn Stage.try_to_undo_deal(self, edit model: Model, thing: Thing) {
+  item = copy model.items[Int(thing)]
+  Gone { shopper, day, price } = item.gone else return
+  expect look_at(@shoppers[Int(shopper)], item.id).standing == yours(day, dollars(price))
+  for anyone in Shopper.all {
+    @act(edit model, :buy(anyone, thing))
+    @act(edit model, :withdraw(anyone, thing))
   }
 }
 
@@ -245,6 +262,7 @@ test "the server agrees with the model through a busy week" with scenarios {
     :promise(:cy, :sofa, :wednesday),
     :move_truck(is_sooner: true),
     :night_with_server_down,
+    :clock_slips_back,
     :withdraw(:di, :sofa),
     :buy(:bo, :sofa),
     :move_truck(is_sooner: false),
