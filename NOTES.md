@@ -29,7 +29,8 @@ Prices and promises:
   same day, the one made first wins, even if a later one named more.
 - Nobody pays more than they promised.
 - Nobody can buy an item or withdraw a promise once a promise on it has come due.
-- Nothing is sold twice: once an item has gone, its buyer and its price never change.
+- Nothing is sold twice: once an item has gone, its buyer and its price never change, even if the
+  server's clock is later set back.
 - Nobody loses their promise, or their place in line, through another shopper's promise or withdrawal.
 - An item's wording and prices don't change while it has a promise, or once it has gone.
 - Nothing is bought, promised or won after moving day.

@@ -16,6 +16,7 @@ A moving sale where prices fall each day until the truck comes. A seller lists t
   - An item's wording and prices don't change while it has a promise, or once it has gone.
   - Only its seller changes a sale or an item, except that a shopper can buy an item and staff can take one down.
 - Once an item has gone, no edit, new moving day or later date changes its buyer or its price (those rules, and src/lots.stet).
+- The job that mails a win also saves it, and after that no date changes it, even an earlier one (src/deal_mail.stet).
 - No promise wins an item that has been taken down (src/lots.stet).
 - A fair purchase, promise or withdrawal is accepted, and no other is (src/buying.stet and src/promises.stet):
   - A purchase is fair if the item is someone else's and still for sale, and the shopper saw its wording and prices as they are today. It's then theirs at the price that they saw.
@@ -27,10 +28,10 @@ A moving sale where prices fall each day until the truck comes. A seller lists t
   - an item's page, a sale's page and a shopper's finds;
   - buying, promising and withdrawing;
   - editing an item, taking it down, removing its photo and ticking it off;
-  - the first screen, with one gap. That an outright buyer's identity doesn't affect it is proved for each sale's card, and only tested for the screen as a whole.
+  - the first screen, with one gap. That a buyer's identity doesn't affect it is proved for each sale's card, and only tested for the screen as a whole.
 
 ## Where the proofs stop
-- They take the sale's date as given. Wins are worked out and not saved, so setting the server's clock back past midnight reopens those that came due then.
+- They take the sale's date as given. A running server saves a win about two seconds after it comes due, and until then, setting its clock back past midnight would reopen it. Setting it back also reopens a sale that has just ended, and a clock that runs fast makes early wins that stand.
 - They trust Stet's store and its sign-in, and say nothing of a call that panics or of how long one takes. They end at the server's answer, and don't cover the page.
 - The ones about secrets compare one reply at a time, from just the calls that are listed above. They wouldn't notice a change that copied a secret to somewhere public, such as a user's name.
 - The rules in src/state.stet are about changes, so they don't vouch for rows that another release saved.
@@ -41,6 +42,7 @@ Every change is checked against the rules in src/state.stet before it's saved. O
 ## What's only tested
 - That no other route gives away one of the three secrets, and that no write passes one on. src/access.tests plays each scene twice, and compares what's sent to a visitor, other shoppers, staff and an admin.
 - Who may call what, including that a visitor can only look, and that only the seller gets the pickup list.
+- That the job runs for each win, at the sale's midnight or when the server next starts.
 - Finding the date from the clock and the time zone, which is tried for a year in every zone.
 - That a fair edit, take-down or new moving day goes through, and that a sale's page, a shopper's finds, the pickup list and the overview's names and counts are right. src/model.tests compares those with a plain model, over generated weeks.
 - Starting a sale, listing an item, which sales the first screen lists, and every total and drawing on the screens.

@@ -1,5 +1,6 @@
 // Mails the buyer and the seller when an item goes. A promise comes due at midnight, when nobody is
-// looking, so each one leaves a reminder to look then. Who wins never depends on any of this.
+// looking, so each one leaves a reminder to look then. That also saves the win, so that it stands
+// even if the clock is set back.
 import error
 import json { Json }
 import smtp
@@ -10,6 +11,7 @@ import server/mail
 import ./account
 import ./deals { Deal }
 import ./mail_settings { Mailer }
+import ./rows { Item }
 import ./state { database, Lot, State }
 
 data Letter { item_id: Text, reader_id: Text }
@@ -27,7 +29,7 @@ pub fn add_jobs(edit router: backend.Router) {
   router.background(() => send_letters())
 }
 
-// An item may have reminders for several days, so only the one for the deal's own day counts.
+// An item may have reminders for several days, so only the one for the deal's own day mails.
 fn look_for_deal(edit db: State, edit tx: Tx, reminder: (Text, Date)) {
   // A deal that people are told of no longer depends on the date, so no clock can undo it.
   claim if (old db).find_lot(reminder.0, tx.now)?.outcome() is some(:sold(made)) {
@@ -38,7 +40,9 @@ fn look_for_deal(edit db: State, edit tx: Tx, reminder: (Text, Date)) {
   (item_id, day) = reminder
   db.remove_reminder(item_id, day)
   lot = db.find_lot(item_id, tx.now) else panic("an item is never removed")
-  if lot.outcome() is :sold(deal) and deal.day == day {
+  :sold(deal) = lot.outcome() else return
+  db.items.put(item_id, Item { ..lot.item, status: :bought(deal) })
+  if deal.day == day {
     for reader_id in [deal.buyer_id, lot.seller_id] {
       Letters {}.add(edit tx, reader_id, Letter { item_id, reader_id })
     }
@@ -55,7 +59,7 @@ fn send_letters() {
 fn send(mailer: Mailer, site_url: Href, letter: Letter) {
   db = database.state()
   lot = db.find_lot(letter.item_id, Clock.now()) else panic("an item is never removed")
-  deal = lot.outcome().deal() else fail error.other("the clock has been set back since the deal")
+  deal = lot.outcome().deal() else panic("a deal is saved along with its letters")
   (subject, text) = wording(db, lot, deal, letter.reader_id, site_url)
   email = database.members().get(letter.reader_id)?.name else panic("an account is never removed")
   address =

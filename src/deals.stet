@@ -1,5 +1,5 @@
-// Which promise wins an item. A win is never saved. It's worked out from the promises and the date
-// whenever someone looks, so it doesn't depend on the server's being up at midnight.
+// Which promise wins an item. That's worked out from the promises and the date whenever someone
+// looks, so it doesn't depend on the server's being up at midnight.
 import time { Date }
 import ../share/money { Price }
 import ../share/schedule { Schedule }

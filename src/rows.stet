@@ -43,7 +43,8 @@ fn load_zone(name: Str) -> zone.Zone {
 
 pub data ItemDetails { title: Title, description: Description, category: Category = :furniture }
 
-// An item that a promise has won is still `listed` here, so ask `Lot.outcome` what became of one.
+// An item that a promise has won stays `listed` until a job saves it as `bought`, so ask
+// `Lot.outcome` what became of one.
 pub type Status = listed | bought(Deal) | taken_down
 
 // `version` is in the photo's address, so that a page notices a new one.

@@ -48,8 +48,10 @@ fn purchases_are_fair(before: State, after: State, user_id: Str, now: Moment) ->
     some(:bought(deal)) = new_item?.status else return true
     if old_item?.status == new_item?.status { return true }
 
-    before.find_lot(id, now) is some(lot)
-      and lot.is_for_sale()
+    lot = before.find_lot(id, now) else return false
+    if lot.outcome() == :sold(deal) { return true }  // This only saves what a promise has won.
+
+    lot.is_for_sale()
       and lot.seller_id != user_id
       and deal
         == Deal { buyer_id: user_id, day: lot.today, price: lot.item.schedule.price_on(lot.today) }

@@ -113,6 +113,15 @@ test "a shopper buys what's still for sale, in their own name, at today's price"
   expect broken_rule("di", day: 6, db => set_status(edit db, "lamp", bought("di", 6, 50))) == rule
 }
 
+test "a job can save a promise's win, but only as it fell out, and once it's due" {
+  rule = "a shopper buys what's still for sale, in their own name, at today's price"
+  win = bought("bo", 3, 70)
+  expect broken_rule("", day: each(3, 9), db => set_status(edit db, "sofa", win)) == ""
+  expect broken_rule("", day: 2, db => set_status(edit db, "sofa", win)) == rule
+  wrong = each(bought("cy", 3, 70), bought("bo", 4, 70), bought("bo", 3, 55))
+  expect broken_rule("", day: 4, db => set_status(edit db, "sofa", wrong)) == rule
+}
+
 test "once an item has gone, its buyer and its price never change" {
   rule = "once an item has gone, its buyer and its price never change"
   expect broken_rule("ann", day: 2, db => set_status(edit db, "sofa", :taken_down)) == ""
