@@ -1,10 +1,12 @@
 import calls { ExportCall }
 import codec
 import test_tabs { css }
-import server/scenarios { TestClient, anonymous, becomes_true }
+import server/scenarios { TestClient, anonymous, becomes_true, stored_rows }
 import ./buying { Cast, look_at, purchase_of, sofa_for_sale }
 import ./listing { take_down_of }
 import ./main { play, refusal }
+import ./people { invited }
+import ./promises { promise_on }
 
 // A GIF of one pixel.
 fn tiny_picture() -> List<u8> {
@@ -76,5 +78,19 @@ test "a photo goes when its item is taken down" with scenarios {
     expect anonymous().get(address).bytes() == tiny_picture()
     ann.send(take_down_of(sofa))
     expect anonymous().get(address).status() == 404
+  })
+}
+
+test "taking an item down frees its photo's space, and leaves no broken picture"
+    with scenarios, test_tabs {
+  play(() => {
+    Cast { ann, bo, sofa, .. } = sofa_for_sale()
+    add_photo(ann, sofa)
+    bo.send(promise_on(sofa, 70))
+    expect stored_rows("kit_files").size == 1
+    remover = if each(true, false) { ann } else { invited("di", :staff).0 }
+    remover.send(take_down_of(sofa))
+    expect stored_rows("kit_files").size == 0
+    expect bo.open_tab("/finds").count(css("main img")) == 0
   })
 }
