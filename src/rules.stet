@@ -73,6 +73,13 @@ fn terms_stay_once_accepted(before: State, after: State, now: Moment) -> Bool {
   })
 }
 
+// Nobody could see such a photo or remove it, but it would still count against its seller.
+fn photos_go_with_items(before: State, after: State) -> Bool {
+  after.items.all_changes(before.items, (_, _, new_item) => {
+    new_item?.status != :taken_down or new_item?.photo is none
+  })
+}
+
 // ## Promises
 
 fn promises_close_with_item(before: State, after: State, now: Moment) -> Bool {

@@ -121,6 +121,12 @@ pub State is saved_state.Stored {
     )
     proved require kept_terms
 
+    kept_no_photo = tx.keeps_rule(
+      "an item that's taken down keeps no photo",
+      photos_go_with_items(before, after),
+    )
+    proved require kept_no_photo
+
     kept_due_promises = tx.keeps_rule(
       "promises aren't made or withdrawn once an item has gone",
       promises_close_with_item(before, after, tx.now),
