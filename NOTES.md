@@ -45,7 +45,7 @@ Prices and promises:
 - A sale holds up to 300 items. An item's price starts to fall from the day it's listed or edited.
 - An item has one photo, which the page shrinks and strips of its location. It can be changed while
   the item is for sale, and removed at any time. A seller may keep 1,000 photos, or 300 MB.
-- Taking an item down is final, and cancels its waiting promises.
+- Taking an item down is final. It cancels its waiting promises, and deletes its photo.
 - Disabling an account leaves its sales, purchases and promises standing.
 - No money goes through the app. Buyers pay at pickup, and the seller gets their name and email.
 - The buyer and the seller are mailed when an item goes. Those who missed it aren't.

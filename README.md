@@ -15,6 +15,7 @@ A moving sale where prices fall each day until the truck comes. A seller lists t
   - A shopper can only join the back of an item's line of promises, or leave it.
   - An item's wording and prices don't change while it has a promise, or once it has gone.
   - Only its seller changes a sale or an item, except that a shopper can buy an item and staff can take one down.
+  - An item that's taken down keeps no photo.
 - Once an item has gone, no edit, new moving day or later date changes its buyer or its price (those rules, and src/lots.stet).
 - The job that mails a win also saves it, and after that no date changes it, even an earlier one (src/deal_mail.stet).
 - No promise wins an item that has been taken down (src/lots.stet).

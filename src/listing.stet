@@ -83,5 +83,5 @@ export mutation take_down(user: User, edit db: State, now: Now, seen: Seen<Offer
   }
 
   seen.check_unchanged(browsing.offer(lot))
-  db.items.put(lot.id, Item { ..lot.item, status: :taken_down })
+  db.items.put(lot.id, Item { ..lot.item, status: :taken_down, photo: none })
 }

@@ -38,8 +38,12 @@ fn only_seller_changes_item(before: State, after: State, user_id: Str, role: Int
     was = old_item else return is_seller
     if is_seller { return item.sale_id == was.sale_id }
 
-    item == Item { ..was, status: item.status }
-      and (item.status is :bought(_) or (item.status is :taken_down and role >= Role.staff.rank()))
+    match item.status {
+      :bought(deal) => item == Item { ..was, status: :bought(deal) }
+      :taken_down => role >= Role.staff.rank()
+        and item == Item { ..was, status: :taken_down, photo: none }
+      :listed => false
+    }
   })
 }
 

@@ -121,10 +121,8 @@ pub State is saved_state.Stored {
     )
     proved require kept_terms
 
-    kept_no_photo = tx.keeps_rule(
-      "an item that's taken down keeps no photo",
-      photos_go_with_items(before, after),
-    )
+    kept_no_photo =
+      tx.keeps_rule("an item that's taken down keeps no photo", photos_go_with_items(before, after))
     proved require kept_no_photo
 
     kept_due_promises = tx.keeps_rule(

@@ -1,7 +1,7 @@
 // These tests break each rule on purpose. The mutations never do, so nothing else would notice if
 // a rule were weakened or removed.
 import ../share/schedule { Schedule }
-import ./rows { ItemDetails, Status, march }
+import ./rows { ItemDetails, Photo, Status, march }
 
 // Ann's truck comes on Friday, March 5.
 fn anns_sale() -> Sale {
@@ -140,6 +140,12 @@ test "wording and prices don't change once someone has promised or bought" {
   id = each("sofa", "desk")
   expect broken_rule("ann", db => _ = db.items.update(id, it => { it.details.title = "Box" }))
     == rule
+}
+
+test "an item that's taken down keeps no photo" {
+  file = SavedFile { file: attachments.fake_file(), name: "lamp.gif", media_type: "image/gif" }
+  item = Item { ..anns_item(), status: :taken_down, photo: Photo { version: "1", file } }
+  expect broken_rule("ann", db => db.items.put("lamp", item)).contains("keeps no photo")
 }
 
 test "promises aren't made or withdrawn once an item has gone" {
