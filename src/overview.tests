@@ -1,6 +1,6 @@
 import test_tabs { BrowserTab, css }
 import server/scenarios { becomes_true }
-import ./account { joined }
+import ./account { joined, signed_in }
 import ./buying { Cast, purchase_of, sofa_for_sale }
 import ./listing { list_item }
 import ./main { pass_days, play, refusal }
@@ -65,6 +65,21 @@ test "the forecast follows a withdrawal, an earlier truck and the end of the sal
     pass_days(5)
     expect becomes_true(10s, () => tab.texts(css(".stats dt")) == ["Sold", "Promised", "Left over"])
     expect tab.is_visible("$118 at moving day's prices")
+  })
+}
+
+test "the seller is told of promises that an earlier truck has cut off" with scenarios, test_tabs {
+  play(() => {
+    Cast { ann, bo, sale, sofa, .. } = sofa_for_sale()
+    bo.send(promise_on(sofa, 55))
+    move_truck(ann, sale, 3)
+    tab = ann.open_tab("/selling/{sale}")
+    expect column(tab, 2) == ["May remain"]
+    expect column(tab, 5) == ["1 promise that the truck cuts off"]
+    tab.click("Sofa")
+    expect tab.has_text(css(".alert"), "The truck now comes before any promise on it is reached.")
+    expect not tab.is_visible("Edit or reprice")
+    expect signed_in("admin").open_tab("/items/{sofa}").count(css(".alert")) == 0
   })
 }
 
