@@ -206,12 +206,18 @@ fn Stage.check_shopper(self, model: Model, shopper: Shopper) {
 
 fn Stage.check_seller(self, model: Model) {
   expected = model.left_alone().items.filter(it => not it.is_down).map(item => {
+    waiting = if model.today <= model.moving_day { Int(item.line.size) } else { 0 }
     gone = item.gone
-      else return (Prospect.may_remain, march(model.moving_day), dollars(item.price), Text(""), 0)
+      else return (
+        Prospect.may_remain,
+        march(model.moving_day),
+        dollars(item.price),
+        Text(""),
+        waiting,
+      )
+
     (day, price) = (march(gone.day), dollars(gone.price))
-    if gone.day > model.today {
-      return (Prospect.promised, day, price, Text(""), Int(item.line.size))
-    }
+    if gone.day > model.today { return (Prospect.promised, day, price, Text(""), waiting) }
 
     (Prospect.sold, day, price, Text(gone.shopper.name), 0)
   })

@@ -35,6 +35,14 @@ export query of_sale(user: User, db: State, now: Now, id: Text) -> Overview {
     }
   }
 
+  // A line counts every promise that's waiting, whether or not it will be reached.
+  claim if succeeds {
+    every line in result.lines {
+      db.find_lot(line.id, now) is some(lot)
+        and line.promises == if lot.is_for_sale() { db.promises_on(line.id).size } else { 0 }
+    }
+  }
+
   // Nothing is left out or counted twice.
   claim if succeeds {
     every item_id: Text {
