@@ -24,7 +24,7 @@ A moving sale where prices fall each day until the truck comes. A seller lists t
   - A promise also has to be their only one on that item, for a figure that's below today's price and is reached by moving day. It joins the back of the line with that figure.
   - A withdrawal is fair if the item is still for sale, and they have the promise that they name. It removes only theirs.
 - An item's page is sent today's price and what has really become of the item (src/browsing.stet).
-- Only its seller gets a sale's overview, which has one line for each item that hasn't been taken down. If nobody acts, every line comes true: what's sold stays sold on that day at that price, what's promised goes on the day and at the price shown, and what may remain is left unsold (src/overview.stet).
+- Only its seller gets a sale's overview, which has one line for each item that hasn't been taken down. If nobody acts, every line comes true: what's sold stays sold on that day at that price, what's promised goes on the day and at the price shown, and what may remain is left unsold. Each line counts all of its item's waiting promises (src/overview.stet).
 - Three things are kept from visitors, shoppers, staff and admins alike (src/secrets.stet): other people's promises on someone else's item, who else got such an item, and the pickup address of someone else's sale where they've got nothing. These answers and refusals are the same whatever those are (src/secrecy.stet):
   - an item's page, a sale's page and a shopper's finds;
   - buying, promising and withdrawing;
@@ -45,7 +45,7 @@ Every change is checked against the rules in src/state.stet before it's saved. O
 - Who may call what, including that a visitor can only look, and that only the seller gets the pickup list.
 - That the job runs for each win, at the sale's midnight or when the server next starts.
 - Finding the date from the clock and the time zone, which is tried for a year in every zone.
-- That a fair edit, take-down or new moving day goes through, and that a sale's page, a shopper's finds, the pickup list and the overview's names and counts are right. src/model.tests compares those with a plain model, over generated weeks.
+- That a fair edit, take-down or new moving day goes through, and that a sale's page, a shopper's finds, the pickup list and the overview's names and today's prices are right. src/model.tests compares those with a plain model, over generated weeks.
 - Starting a sale, listing an item, which sales the first screen lists, and every total and drawing on the screens.
 - Races, screens that are out of date, lost replies, crashes, photos and mail.
 

@@ -147,8 +147,13 @@ pub fn Lot.figure_of(self, user: User?) -> Price? {
   @promises.first_where(promise => user?.id == promise.shopper_id)?.figure
 }
 
-// When an item will go and for how much, if nothing changes, and how many promises are waiting.
-pub data Forecast { day: Date, price: Price, promises: Int }
+// It's 0 for everyone but the seller.
+pub fn Lot.waiting_count(self, user: User) -> Int {
+  if user.id == @seller_id and @is_for_sale() { @promises.size } else { 0 }
+}
+
+// When an item will go and for how much, if nothing changes.
+pub data Forecast { day: Date, price: Price }
 
 // It's none if no promise will be reached in time.
 pub fn Lot.forecast(self, user: User?) -> Forecast? {
@@ -156,5 +161,5 @@ pub fn Lot.forecast(self, user: User?) -> Forecast? {
 
   if user?.id != @seller_id or not @is_for_sale() { return none }
   deal = try deals.winning_deal(@item.schedule, @promises, @moving_day)
-  Forecast { day: deal.day, price: deal.price, promises: @promises.size }
+  Forecast { day: deal.day, price: deal.price }
 }

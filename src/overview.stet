@@ -67,6 +67,7 @@ export query of_sale(user: User, db: State, now: Now, id: Text) -> Overview {
 fn line_for(db: State, user: User, lot: Lot) -> Line {
   proved require lot.seller_id == user.id and lot.item.status is not :taken_down
   claim result.id == lot.id and comes_true(result, lot)
+  claim result.promises == lot.waiting_count(user)
 
   line = Line {
     id: lot.id,
@@ -75,6 +76,7 @@ fn line_for(db: State, user: User, lot: Lot) -> Line {
     day: lot.moving_day,
     price: lot.last_price(),
     price_today: if lot.is_for_sale() { lot.price_today() } else { none },
+    promises: lot.waiting_count(user),
   }
 
   if lot.outcome() is :sold(deal) {
@@ -82,8 +84,8 @@ fn line_for(db: State, user: User, lot: Lot) -> Line {
     return Line { ..line, prospect: :sold, day: deal.day, price: deal.price, buyer }
   }
 
-  state.Forecast { day, price, promises } = lot.forecast(user) else return line
-  Line { ..line, prospect: :promised, day, price, promises }
+  state.Forecast { day, price } = lot.forecast(user) else return line
+  Line { ..line, prospect: :promised, day, price }
 }
 
 // If nobody acts, the line is right about what has become of the item today and on every later day.

@@ -6,6 +6,7 @@ import ./account { joined }
 import ./buying { Cast, look_at, purchase_of, sofa_for_sale, yours }
 import ./listing { list_item }
 import ./main { pass_days, play, refusal }
+import ./overview
 import ./sales { move_truck, start_sale }
 
 // The call that a page which was opened just now would make.
@@ -195,10 +196,10 @@ test "promises that are made at once are all kept, and just one wins" with scena
 test "a promise is saved once, even if the server crashes or its disk fails" with scenarios {
   set_time_limit(5m)
   play(() => {
-    Cast { ann, bo, sofa, .. } = sofa_for_sale()
+    Cast { ann, bo, sale, sofa, .. } = sofa_for_sale()
     (same_call, promise) = (bo.with_header("idempotency-key", "sofa"), promise_on(sofa, 85))
     _ = simulate(() => same_call.post_call(promise))
     same_call.send(promise)
-    expect ann.send(Server.browsing.item_page(sofa)).forecast?.promises == 1
+    expect ann.send(Server.overview.of_sale(sale)).lines[0].promises == 1
   })
 }

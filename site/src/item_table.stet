@@ -54,9 +54,11 @@ pub fn label(prospect: Prospect, sale: SaleHeading) -> Text {
 
 fn outlook(line: Line, sale: SaleHeading) -> Text {
   day = words.on_day(line.day, sale.today)
+  promises = line.promises.with_noun("promise", "promises")
   match line.prospect {
     :sold => "Went to {line.buyer} {day}"
-    :promised => "Goes {day} · {line.promises.with_noun("promise", "promises")}"
+    :promised => "Goes {day} · {promises}"
+    :may_remain if line.promises > 0 => "{promises} that the truck cuts off"
     :may_remain => if sale.today <= sale.moving_day { "No takers yet" } else { "No takers" }
   }
 }

@@ -1,4 +1,4 @@
-// What an item's page offers its seller. Staff get the button that takes it down.
+// What an item's page offers its seller while it's for sale. Staff get the button that takes it down.
 import calls
 import icons { Icon }
 import router
@@ -8,9 +8,13 @@ import ../../src/listing
 import ./words
 
 pub view SellerTools(page: ItemPage) {
-  if page.forecast is some(forecast) {
+  if page.viewer is :seller and not page.may_edit {
     <p class="alert">
-      "It's promised, and should go for {words.price_and_day(forecast.price, forecast.day, page.sale)}. "
+      if page.forecast is some(forecast) {
+        "It's promised, and should go for {words.price_and_day(forecast.price, forecast.day, page.sale)}. "
+      } else {
+        "The truck now comes before any promise on it is reached. "
+      }
       "Its wording and prices are fixed while anyone is waiting."
     </p>
   }
