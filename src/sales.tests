@@ -118,3 +118,14 @@ test "only its seller can change a sale, and its day only until that has passed"
     expect move_truck(ann, sale, 9) fails e and e.message.contains("This sale is over")
   })
 }
+
+test "an account starts 50 sales and no more, even once they're over" with scenarios {
+  play(() => {
+    (ann, bo) = (joined("ann"), joined("bo"))
+    for _ in 0..50 { _ = start_sale(ann, day: 1) }
+    pass_days(1)
+    another = Server.sales.start(sale_details("One more", 5), "UTC", :usd)
+    expect refusal(ann, another) == "An account can start up to 50 sales."
+    expect refusal(bo, another) == ""
+  })
+}

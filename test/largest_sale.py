@@ -1,10 +1,12 @@
 #!/usr/bin/env python3
-"""Has the built server hold the largest sale that it allows: 300 of the longest items, for a year."""
+"""Has the built server hold the largest sale that it allows: 300 of the longest items, for a year.
+Its seller then lists all that an account may, which is ten such sales."""
 import datetime
 import json
 import os
 import subprocess
 import time
+import urllib.error
 import urllib.request
 import uuid
 
@@ -29,7 +31,7 @@ def wait_for_server():
     raise SystemExit("The server didn't start.")
 
 
-def start_largest_sale():
+def start_sale():
     details = {
         "title": "The whole house",
         "neighborhood": "Elmwood",
@@ -37,12 +39,28 @@ def start_largest_sale():
         "moving_day": str(datetime.date.today() + datetime.timedelta(days=364)),
         "directions": "12 Elm Street",
     }
-    sale = call("sales/start", details=details, zone_name="UTC", currency="usd")
+    return call("sales/start", details=details, zone_name="UTC", currency="usd")
+
+
+def list_longest_item(sale):
     item = {"title": "📦" * 80, "description": "📦" * 1000, "category": "other"}
     listing = {"details": item, "start": 1_000_000, "drop": 5_000, "lowest": 0.01}
+    call("listing/add", sale_id=sale, listing=listing)
+
+
+def start_largest_sale():
+    sale = start_sale()
     for _ in range(300):
-        call("listing/add", sale_id=sale, listing=listing)
+        list_longest_item(sale)
     return sale
+
+
+def refusal_to_list(sale):
+    try:
+        list_longest_item(sale)
+    except urllib.error.HTTPError as error:
+        return json.load(error)["message"]
+    return ""
 
 
 def main():
@@ -52,6 +70,16 @@ def main():
     assert len(call("browsing/sale_page", id=sale)["items"]) == 300
     assert [line["price"] for line in call("overview/of_sale", id=sale)["lines"]] == [0.01] * 300
     assert call("browsing/open_sales", after=None)["sales"][0]["left"] == 300
+
+    for _ in range(9):
+        start_largest_sale()
+    assert [card["left"] for card in call("sales/mine")] == [300] * 10
+
+    # What's taken down is still saved, so it makes no room.
+    offer = call("browsing/sale_page", id=sale)["items"][0]["offer"]
+    call("listing/take_down", seen=offer)
+    assert "up to 3000 items" in refusal_to_list(sale)
+    assert "up to 3000 items" in refusal_to_list(start_sale())
 
 
 if __name__ == "__main__":
