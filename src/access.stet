@@ -27,6 +27,12 @@ pub fn State.own_directions(self, user: User, sale_id: Str) -> Directions {
 
 // ## Items
 
+// This includes what's sold or taken down, and the sales that are over.
+pub fn State.count_ever_listed(self, seller_id: Str) -> Int {
+  sale_ids = @sales.all_with_key(it => it.seller, seller_id).keys()
+  sale_ids.sum(id => @items.count_by(it => it.ever_in_sale, id))
+}
+
 pub fn State.own_lot(self, user: User, id: Str, now: Moment) -> Lot {
   if @find_lot(id, now) is some(lot) and lot.seller_id == user.id { return lot }
   fail calls.not_found("You have no such item.")

@@ -111,3 +111,26 @@ fn new_promises_wait(before: State, after: State, now: Moment) -> Bool {
     promise.shopper_id != lot.seller_id and lot.last_price() <= promise.figure < lot.price_today()
   })
 }
+
+// ## Limits
+
+fn sales_are_limited(before: State, after: State) -> Bool {
+  after.sales.all_new_values(
+    before.sales,
+    sale => sale.seller_id,
+    seller_id => {
+      after.sales.count_by(it => it.seller, seller_id) <= max_sales_per_seller
+    },
+  )
+}
+
+fn items_are_limited(before: State, after: State) -> Bool {
+  after.items.all_new_values(
+    before.items,
+    item => item.sale_id,
+    sale_id => {
+      after.sales.get(sale_id) is some(sale)
+        and after.count_ever_listed(sale.seller_id) <= max_items_per_seller
+    },
+  )
+}

@@ -48,6 +48,11 @@ pub State is store.Tables
 
 pub const database = saved_state.Database<State>.new()
 
+// Anyone can join, and no sale or item is ever removed, so these bound the memory that one account
+// can take. They're enough for ten full sales.
+pub const max_sales_per_seller = 50
+pub const max_items_per_seller = 3_000
+
 // Users sign in with an email address that they've shown is theirs. Their session is in a cookie.
 pub const store_options: saved_state.Options = saved_state.Options {
   members: members.Options {
@@ -142,5 +147,11 @@ pub State is saved_state.Stored {
       new_promises_wait(before, after, tx.now),
     )
     proved require kept_figures
+
+    kept_sale_limit =
+      tx.keeps_rule("nobody starts too many sales", sales_are_limited(before, after))
+    proved require kept_sale_limit
+
+    tx.guard_rule("nobody lists too many items", items_are_limited(before, after))
   }
 }

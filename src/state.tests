@@ -171,3 +171,19 @@ test "a shopper promises a figure that's still to be reached" {
   expect broken_rule(shopper_id, db => db.promises.put("lamp", [Promise { shopper_id, figure }]))
     == rule
 }
+
+test "nobody starts too many sales" {
+  (more, rule) = each((49, ""), (50, "nobody starts too many sales"))
+  expect broken_rule("ann", db => {
+    for number in 0..more { db.sales.insert("{number}", anns_sale()) }
+  }) == rule
+}
+
+test "nobody lists too many items, counting other sales and what's taken down" {
+  (more, rule) = each((2_997, ""), (2_998, "nobody lists too many items"))
+  item = Item { ..anns_item(), sale_id: "another", status: :taken_down }
+  expect broken_rule("ann", db => {
+    db.sales.insert("another", anns_sale())
+    for number in 0..more { db.items.insert("{number}", item) }
+  }) == rule
+}

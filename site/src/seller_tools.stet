@@ -1,4 +1,5 @@
-// What an item's page offers its seller while it's for sale. Staff get the button that takes it down.
+// What an item's page offers its seller while it's for sale. Staff get the button that takes it
+// down.
 import calls
 import icons { Icon }
 import router
