@@ -43,6 +43,7 @@ Prices and promises:
   forward, promises that it cuts off don't come due, unless it's put back in time.
 - The first screen lists a sale while it has an item, until moving day ends. Its link always works.
 - A sale holds up to 300 items. An item's price starts to fall from the day it's listed or edited.
+- An account can ever start 50 sales and list 3,000 items, counting those that are over or taken down.
 - An item has one photo, which the page shrinks and strips of its location. It can be changed while
   the item is for sale, and removed at any time. A seller may keep 1,000 photos, or 300 MB.
 - Taking an item down is final. It cancels its waiting promises, and deletes its photo.

@@ -16,6 +16,7 @@ A moving sale where prices fall each day until the truck comes. A seller lists t
   - An item's wording and prices don't change while it has a promise, or once it has gone.
   - Only its seller changes a sale or an item, except that a shopper can buy an item and staff can take one down.
   - An item that's taken down keeps no photo.
+  - Nobody starts more than 50 sales.
 - Once an item has gone, no edit, new moving day or later date changes its buyer or its price (those rules, and src/lots.stet).
 - The job that mails a win also saves it, and after that no date changes it, even an earlier one (src/deal_mail.stet).
 - No promise wins an item that has been taken down (src/lots.stet).
@@ -38,7 +39,7 @@ A moving sale where prices fall each day until the truck comes. A seller lists t
 - The rules in src/state.stet are about changes, so they don't vouch for rows that another release saved.
 
 ## What's checked as it runs
-Every change is checked against the rules in src/state.stet before it's saved. One of them is only checked, and not proved: that only staff can set someone else's name.
+Every change is checked against the rules in src/state.stet before it's saved. Two of them are only checked, and not proved: that only staff can set someone else's name, and that nobody lists more than 3,000 items.
 
 ## What's only tested
 - That no other route gives away one of the three secrets, and that no write passes one on. src/access.tests plays each scene twice, and compares what's sent to a visitor, other shoppers, staff and an admin.

@@ -6,7 +6,7 @@ import ../share/money { Price }
 import ../share/schedule { Schedule }
 import ./browsing { Offer, SaleHeading }
 import ./rows { Item, ItemDetails }
-import ./state { Lot, State }
+import ./state { Lot, max_items_per_seller, State }
 
 // A sale is sent to the page whole, so its size needs a limit.
 const max_items = 300
@@ -40,6 +40,10 @@ export mutation add(
   today = sale.today(tx.now)
   if sale.moving_day < today {
     fail calls.invalid("This sale is over. Start another to list more.")
+  }
+
+  if db.count_ever_listed(user.id) >= max_items_per_seller {
+    fail calls.invalid("An account can list up to {max_items_per_seller} items in all.")
   }
 
   if db.items.count_by(it => it.sale, sale_id) >= max_items {

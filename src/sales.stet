@@ -6,7 +6,7 @@ import server/backend { Now, Tx, User }
 import ../share/money { Currency }
 import ./browsing { SaleHeading, SalePreview }
 import ./rows { Description, Directions, Sale, Title }
-import ./state { State }
+import ./state { max_sales_per_seller, State }
 
 const max_days_ahead = 365
 
@@ -45,6 +45,10 @@ export mutation start(
   zone_name: Text,
   currency: Currency,
 ) -> Text {
+  if db.sales.count_by(it => it.seller, user.id) >= max_sales_per_seller {
+    fail calls.invalid("An account can start up to {max_sales_per_seller} sales.")
+  }
+
   if tzdata.load(zone_name) is none {
     fail calls.invalid("Choose a time zone from the list.", field: "zone_name")
   }
