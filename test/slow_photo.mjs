@@ -1,6 +1,6 @@
 #!/usr/bin/env node
-// Presses "List it" while the page is still shrinking the photo, as someone on a slow phone would.
-// A scene can't, since each of its steps waits for the browser to finish.
+// Leaves each screen that takes a photo while it's still being shrunk, as someone on a slow phone
+// would. A scene can't, since each of its steps waits for the browser to finish.
 import assert from "node:assert";
 import { spawn } from "node:child_process";
 import { once } from "node:events";
@@ -59,7 +59,7 @@ function typeListing() {
 }
 
 // Returns once the page has asked to decode the photo, which then waits for `finishDecoding`.
-async function dropSlowPhoto() {
+async function chooseSlowPhoto() {
   const canvas = new OffscreenCanvas(1, 1);
   canvas.getContext("2d");
   const dataTransfer = new DataTransfer();
@@ -71,8 +71,9 @@ async function dropSlowPhoto() {
     asked.resolve();
     return new Promise((resolve) => (window.finishDecoding = () => resolve(decode(picture))));
   };
-  const drop = new DragEvent("drop", { dataTransfer, bubbles: true, cancelable: true });
-  document.querySelector(".drop-zone").dispatchEvent(drop);
+  const input = document.querySelector("input[type=file]");
+  input.files = dataTransfer.files;
+  input.dispatchEvent(new Event("change", { bubbles: true }));
   await asked.promise;
 }
 
@@ -82,7 +83,7 @@ async function main() {
   await waitFor("the server", () => fetch(`${URL}/healthz`));
   const inPage = await connect();
   const has = (selector) => inPage((it) => document.querySelector(it) !== null, selector);
-  const pressList = () => inPage(() => document.querySelector("form button.primary")?.click());
+  const click = (selector) => inPage((it) => document.querySelector(it).click(), selector);
 
   await inPage(visit, URL);
   await waitFor("the first screen", () => has(".welcome"));
@@ -90,21 +91,27 @@ async function main() {
   const moving_day = new Date(Date.now() + 7 * 86_400_000).toISOString().slice(0, 10);
   const details = { title: "Sale", neighborhood: "Elm", description: "", moving_day, directions: "12" };
   const id = await inPage(call, "sales/start", { details, zone_name: "UTC", currency: "usd" });
+  const item = async () => (await inPage(call, "browsing/sale_page", { id })).items[0];
+
+  async function keepsPhotoAfter(control, nextScreen) {
+    const before = (await item())?.photo_version;
+    await inPage(chooseSlowPhoto);
+    await click(control);
+    await waitFor("the next screen", () => has(nextScreen));
+    await inPage(() => finishDecoding());
+    const hasNewPhoto = async () => (await item()).photo_version !== before;
+    return waitFor("the photo", hasNewPhoto).catch(() => false);
+  }
+
   await inPage(visit, `/selling/${id}/add`);
   await waitFor("the form", () => has(".drop-zone"));
-
   await inPage(typeListing);
-  await inPage(dropSlowPhoto);
-  await pressList();
-  await sleep(1000); // time for a listing with no photo to be saved
-  await inPage(() => finishDecoding());
+  const newItem = await keepsPhotoAfter("form button.primary", ".stats");
 
-  const items = async () => (await inPage(call, "browsing/sale_page", { id })).items;
-  await waitFor("the listing", async () => {
-    await pressList();
-    return (await items()).length > 0;
-  });
-  await waitFor("its photo", async () => (await items())[0].photo_version);
+  await inPage(visit, `/items/${(await item()).offer.id}`);
+  await waitFor("the item's page", () => has("a.back"));
+  const listedItem = await keepsPhotoAfter("a.back", ".banner");
+  assert.deepStrictEqual({ newItem, listedItem }, { newItem: true, listedItem: true });
 }
 
 const browser = spawn(
