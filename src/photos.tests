@@ -38,6 +38,7 @@ test "a photo goes up with a new item, without what the camera wrote in it"
     tab.add_file("notes.txt", "text/plain", "not a picture")
     tab.drop_files(css(".drop-zone"), ["notes.txt"])
     expect becomes_true(10s, () => tab.has_text(css("body"), "can't be read as a picture"))
+    expect tab.count(css("form img")) == 0
 
     tab.add_file("lamp.gif", "image/gif", concat([tiny_picture(), "GPS 40.67 N"]))
     tab.drop_files(css(".drop-zone"), ["lamp.gif"])

@@ -8,12 +8,19 @@ import ../../src/photos
 
 const longest_side = 1280
 
-// For an item that hasn't been listed yet. The photo is ready for `send_photo`.
+// For an item that hasn't been listed yet. The photo is set at once, since the form may be sent
+// before it has been read, and is taken back if it can't be.
 pub view PhotoChooser(edit photo: File?) {
   action choose(files: List<File>) {
     restart if running
 
-    @photo = await shrink(files.first() else return)
+    file = files.first() else return
+    previous = copy @photo
+    @photo = file
+    _ = await shrink(file) catch error {
+      @photo = previous
+      fail error
+    }
   }
 
   <uploads.DropZone class="empty" on.files={choose(value)}>
@@ -24,11 +31,7 @@ pub view PhotoChooser(edit photo: File?) {
 
 // For an item that's listed.
 pub view PhotoTools(item: ShownItem) {
-  action choose(files: List<File>) {
-    restart if running
-
-    send_photo(item.offer.id, await shrink(files.first() else return))
-  }
+  fn choose(files: List<File>) { send_photo(item.offer.id, files.first() else return) }
 
   <div class="row">
     if item.standing is :for_sale {
@@ -51,9 +54,10 @@ view PhotoButton(has_photo: Bool, on.files: List<File>) {
 }
 
 // This isn't in a view, so it carries on while the seller lists their next item.
-pub action send_photo(item_id: Text, photo: File) {
+pub action send_photo(item_id: Text, original: File) {
   queue if running
 
+  photo = await shrink(original)
   _ = await uploads.send(photo, () => await Server.photos.set(item_id, photo))
 }
 
