@@ -83,6 +83,13 @@ test "the seller is told of promises that an earlier truck has cut off" with sce
   })
 }
 
+test "a sale of one thing is summed up in the singular" with scenarios, test_tabs {
+  play(() => {
+    Cast { ann, sale, .. } = sofa_for_sale()
+    expect ann.open_tab("/selling/{sale}").is_visible("0 of 1 thing is spoken for")
+  })
+}
+
 test "a new sale has a link to share, and nothing to add up" with scenarios, test_tabs {
   play(() => {
     ann = joined("ann")
