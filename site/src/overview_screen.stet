@@ -78,7 +78,7 @@ view Summary(page: Overview) {
   <div class="card stack">
     <h2>
       "{@spoken_for} of {page.lines.size.with_noun("thing", "things")} "
-      if @spoken_for == 1 { "is spoken for" } else { "are spoken for" }
+      if @spoken_for == 1 or page.lines.size == 1 { "is spoken for" } else { "are spoken for" }
     </h2>
     <div class="boxes" aria-hidden="true">
       for line in page.lines.sorted_by(it => -Int(it.prospect)) key line.id {
