@@ -30,7 +30,7 @@ A moving sale where prices fall each day until the truck comes. A seller lists t
   - an item's page, a sale's page and a shopper's finds;
   - buying, promising and withdrawing;
   - editing an item, taking it down, removing its photo and ticking it off;
-  - the first screen, with one gap. That a buyer's identity doesn't affect it is proved for each sale's card, and only tested for the screen as a whole.
+  - the first screen, with one gap. That a buyer's identity doesn't affect the step that finds its sales is only tested.
 
 ## Where the proofs stop
 - They take the sale's date as given. A running server saves a win about two seconds after it comes due, and until then, setting its clock back past midnight would reopen it. Setting it back also reopens a sale that has just ended, and a clock that runs fast makes early wins that stand.
