@@ -11,6 +11,20 @@
   but only until one comes due.
 - **What if a buyer never turns up?** The brief lets nobody undo a deal, so the seller has to list
   the thing again as a new item.
+- **Should one stranger be able to buy a whole sale?** Joining and buying cost nothing, so here they
+  can, for good, and one purchase gives them the pickup address. Disabling them undoes nothing, and
+  their waiting promises still win. The alternative is to let the seller or staff cancel a deal.
+- **Should staff be able to hide an abusive item that has gone?** Here they can only take down what's
+  for sale. So if a second account buys it, its words and photo stay public, and its sale stays on
+  the first screen until moving day. The alternative is to hide it and leave the deal standing.
+- **May the photo change under a promise?** Here it may, and a purchase from a screen that shows the
+  old photo goes through. So a seller can picture one sofa and then another. The alternative is to
+  fix the photo along with the wording, so that a bad one could only be removed.
+- **May moving day or the address change once people have committed?** Here they may, and nobody is
+  mailed, though a buyer's mail named the old day. A later day also revives a promise that its maker
+  was told had been cut off. The alternative is to mail them, or to refuse the change.
+- **Are 50 sales and 3,000 items enough for an account's whole life?** The brief sets no limit. These
+  keep one account from filling the server, since nothing is ever removed.
 
 ## Rules that must always hold
 Who may see and do what:

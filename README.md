@@ -34,6 +34,7 @@ A moving sale where prices fall each day until the truck comes. A seller lists t
 
 ## Where the proofs stop
 - They take the sale's date as given. A running server saves a win about two seconds after it comes due, and until then, setting its clock back past midnight would reopen it. Setting it back also reopens a sale that has just ended, and a clock that runs fast makes early wins that stand.
+- The terms that they hold still are an item's wording and prices. Its photo, moving day and the pickup address can all change after someone has promised (NOTES.md).
 - They trust Stet's store and its sign-in, and say nothing of a call that panics or of how long one takes. They end at the server's answer, and don't cover the page.
 - The ones about secrets compare one reply at a time, from just the calls that are listed above. They wouldn't notice a change that copied a secret to somewhere public, such as a user's name.
 - The rules in src/state.stet are about changes, so they don't vouch for rows that another release saved.
