@@ -1,19 +1,6 @@
 # Notes
 
 ## Open questions
-- **May the seller see waiting promises?** The brief hides them only from shoppers, and the seller
-  has to know what's spoken for. So the seller sees how many are waiting on an item, and the day and
-  price at which it would go, but no names or figures.
-- **May the seller change a price?** Only while nobody has a promise on the item, so that nobody's
-  terms move under them. A shopper who spots a change learns that no promise was waiting just then.
-- **Is moving day itself a day of the sale?** Here it is. The sale closes when that day ends.
-- **May the seller take down an item that has promises waiting?** Here they may, since things break,
-  but only until one comes due.
-- **What if a buyer never turns up?** The brief lets nobody undo a deal, so the seller has to list
-  the thing again as a new item.
-- **Should one stranger be able to buy a whole sale?** Joining and buying cost nothing, so here they
-  can, for good, and one purchase gives them the pickup address. Disabling them undoes nothing, and
-  their waiting promises still win. The alternative is to let the seller or staff cancel a deal.
 - **Should staff be able to hide an abusive item that has gone?** Here they can only take down what's
   for sale. So if a second account buys it, its words and photo stay public, and its sale stays on
   the first screen until moving day. The alternative is to hide it and leave the deal standing.
@@ -23,8 +10,6 @@
 - **May moving day or the address change once people have committed?** Here they may, and nobody is
   mailed, though a buyer's mail named the old day. A later day also revives a promise that its maker
   was told had been cut off. The alternative is to mail them, or to refuse the change.
-- **Are 50 sales and 3,000 items enough for an account's whole life?** The brief sets no limit. These
-  keep one account from filling the server, since nothing is ever removed.
 
 ## Rules that must always hold
 Who may see and do what:
@@ -51,6 +36,9 @@ Prices and promises:
 
 ## Other rules
 - Days change at midnight in the sale's time zone. Its zone and its currency never change.
+- Moving day is itself a day of the sale, which closes when that day ends.
+- The seller sees how many promises are waiting on an item, and the day and price at which it would
+  go, but no names or figures. A shopper who spots an edit learns that none was waiting just then.
 - A promise has to be below today's price, and one that the price will reach by moving day.
 - A shopper has one promise on an item. To change it they withdraw it, and go to the back of the line.
 - Moving day is from today to a year ahead, and can be changed until it has passed. If it's brought
@@ -60,7 +48,9 @@ Prices and promises:
 - An account can ever start 50 sales and list 3,000 items, counting those that are over or taken down.
 - An item has one photo, which the page shrinks and strips of its location. It can be changed while
   the item is for sale, and removed at any time. A seller may keep 1,000 photos, or 300 MB.
-- Taking an item down is final. It cancels its waiting promises, and deletes its photo.
+- An item can be taken down until it's bought, a promise on it is due, or its sale ends. That's final.
+  It cancels its waiting promises, and deletes its photo.
+- Nobody can undo a deal, even a no-show's or a stranger's. The seller can list the thing again.
 - Disabling an account leaves its sales, purchases and promises standing.
 - No money goes through the app. Buyers pay at pickup, and the seller gets their name and email.
 - The buyer and the seller are mailed when an item goes. Those who missed it aren't.
