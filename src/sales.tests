@@ -25,12 +25,13 @@ pub fn start_sale(
   seller.send(Server.sales.start(sale_details(title, day), zone_name, :usd))
 }
 
-pub fn move_truck(seller: TestClient, sale: Str, day: Int) {
+pub fn change_sale(seller: TestClient, sale: Str, changed: fn(SaleDetails) -> SaleDetails) {
   was = seller.send(Server.sales.details_of(sale))
-  _ = seller.send(Server.sales.change(sale, Edit.of(was, SaleDetails {
-    ..was,
-    moving_day: march(day),
-  })))
+  _ = seller.send(Server.sales.change(sale, Edit.of(was, changed(was))))
+}
+
+pub fn move_truck(seller: TestClient, sale: Str, day: Int) {
+  change_sale(seller, sale, it => SaleDetails { ..it, moving_day: march(day) })
 }
 
 test "a seller starts a sale in their own time zone, and changes its day"

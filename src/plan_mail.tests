@@ -1,0 +1,102 @@
+import test_tabs
+import server/scenarios { Checkpoint, checkpoint, wait }
+import ./account { joined }
+import ./buying { Cast, look_at, purchase_of, sofa_for_sale, yours }
+import ./listing { list_item }
+import ./main { pass_days, play }
+import ./pickups
+import ./promises { promise_on }
+import ./rows { march }
+import ./sales { SaleDetails, change_sale, move_truck }
+
+// Bo has bought the lamp and the desk, Di has picked up the vase, and Cy promises 55 for the sofa.
+fn sale_with_commitments() -> Cast {
+  cast = sofa_for_sale()
+  Cast { ann, bo, cy, sale, sofa } = cast
+  for title in ["Lamp", "Desk"] { bo.send(purchase_of(list_item(ann, sale, title))) }
+  vase = list_item(ann, sale, "Vase")
+  joined("di").send(purchase_of(vase))
+  ann.send(Server.pickups.set_picked_up(vase, true))
+  cy.send(promise_on(sofa, 55))
+  wait(10s)
+  cast
+}
+
+// The paragraphs of each mail that they've been sent, with no line breaks.
+pub fn letters_to(name: Str, since: Checkpoint) -> List<List<Text>> {
+  since.outgoing_calls("MAIL {name}@example.com").map(it => {
+    text = it.body.replace("\r", "")
+    text.trim().split_text("\n\n").list().map(paragraph => paragraph.replace("\n", " "))
+  })
+}
+
+const to_wednesday: Text = "The truck for Ann's sale now comes on Wednesday, March 3."
+const to_thursday: Text = "The truck for Ann's sale now comes on Thursday, March 4."
+const to_friday: Text = "The truck for Ann's sale now comes on Friday, March 5."
+
+const cut_off: Text =
+  "Your promise on Sofa is cut off, since the truck now comes before it gets that low."
+
+const revived: Text = "Your promise on Sofa now comes due on Thursday, March 4, at 55.00 USD, unless someone gets it first."
+const new_address: Text = "The pickup address or times for Ann's sale have changed."
+const finds_link: Text = "See your finds: https://app.example/finds"
+const address_link: Text = "See where to pick your things up: https://app.example/finds"
+
+test "a new moving day is mailed, with each promise that it cuts off or revives" with scenarios {
+  play(() => {
+    Cast { ann, cy, sale, sofa, .. } = sale_with_commitments()
+    monday = checkpoint()
+    move_truck(ann, sale, 3)
+    wait(10s)
+    expect letters_to("bo", monday) == [[to_wednesday, finds_link]]
+    expect letters_to("cy", monday) == [[to_wednesday, cut_off, finds_link]]
+    expect monday.outgoing_calls("MAIL").size == 2
+
+    pass_days(1)
+    tuesday = checkpoint()
+    move_truck(ann, sale, 5)
+    wait(10s)
+    expect letters_to("bo", tuesday) == [[to_friday, finds_link]]
+    expect letters_to("cy", tuesday) == [[to_friday, revived, finds_link]]
+    expect tuesday.outgoing_calls("MAIL").size == 2
+
+    pass_days(2)
+    expect look_at(cy, sofa).standing == yours(4, 55)
+  })
+}
+
+test "a new address is mailed only to buyers, and a new name to nobody" with scenarios, test_tabs {
+  play(() => {
+    Cast { ann, bo, sale, .. } = sale_with_commitments()
+    first = checkpoint()
+    for title in ["Off to Oslo", "Ann's sale"] {
+      change_sale(ann, sale, it => SaleDetails {
+        ..it,
+        title,
+        neighborhood: title,
+        description: title,
+      })
+    }
+
+    wait(10s)
+    expect first.outgoing_calls("MAIL").is_empty()
+
+    change_sale(ann, sale, it => SaleDetails { ..it, directions: "9 Oak Lane" })
+    wait(10s)
+    expect letters_to("bo", first) == [[new_address, address_link]]
+    expect first.outgoing_calls("MAIL").size == 1
+    expect bo.open_tab("/finds").is_visible("9 Oak Lane")
+
+    second = checkpoint()
+    change_sale(ann, sale, it => SaleDetails {
+      ..it,
+      directions: "3 Ash Road",
+      moving_day: march(4),
+    })
+
+    wait(10s)
+    expect letters_to("bo", second) == [[to_thursday, new_address, address_link]]
+    expect letters_to("cy", second) == [[to_thursday, finds_link]]
+    expect second.outgoing_calls("MAIL").size == 2
+  })
+}
