@@ -1,7 +1,7 @@
 // Plays generated weeks against the real server and against a plain model of NOTES.md. The model
 // shares no code with the server: it counts whole dollars, and hands things over at each midnight.
 import calls { Edit }
-import server/scenarios { TestClient, kill, start, wait }
+import server/scenarios { Checkpoint, TestClient, checkpoint, kill, start, wait }
 import ../share/money { Money, Price }
 import ./account { joined }
 import ./browsing { Sold, Standing }
@@ -11,12 +11,14 @@ import ./listing { Listing, list_item, take_down_of }
 import ./main { pass_days, play, refusal }
 import ./overview { Prospect }
 import ./pickups
+import ./plan_mail { letters_to }
 import ./promises { promise_on, withdrawal_of }
 import ./rows { march }
-import ./sales { move_truck, start_sale }
+import ./sales { SaleDetails, change_sale, start_sale }
 
 type Shopper = bo | cy | di
 type Thing = sofa | lamp
+type Truck = sooner | later | same_day
 
 // Each thing costs 100, 85, 70, 55 and then 50, so some of these tie and some are refused.
 table Figure      | dollars: Int {
@@ -35,7 +37,8 @@ type Action =
   | buy(Shopper, Thing)
   | halve_drop(Thing)
   | take_down_lamp
-  | move_truck(is_sooner: Bool)
+  | pick_up(Thing)
+  | change_plans(Truck, has_new_address: Bool)
   | next_day
   | night_with_server_down
   | clock_slips_back
@@ -54,9 +57,16 @@ data ModelItem {
   line: List<Waiting> = [],
   gone: Gone? = none,
   is_down: Bool = false,
+  is_picked_up: Bool = false,
 }
 
-data Model { items: List<ModelItem>, today: Int = 1, moving_day: Int = 5 }
+// `mail` is what has been sent about changes of plan.
+data Model {
+  items: List<ModelItem>,
+  today: Int = 1,
+  moving_day: Int = 5,
+  mail: List<(Shopper, List<Text>)> = [],
+}
 
 fn ModelItem.figure_of(self, shopper: Shopper) -> Int? {
   @line.first_where(it => it.shopper == shopper)?.figure
@@ -85,9 +95,57 @@ fn Model.left_alone(self) -> Model {
   future
 }
 
+// The day and the price at which a figure is reached, if that's by `last_day`.
+fn Model.due(self, item: ModelItem, figure: Int, last_day: Int) -> (Int, Int)? {
+  var price = item.price
+  for day in @today + 1..=last_day {
+    price = max(50, price - item.drop)
+    if price <= figure { return (day, price) }
+  }
+
+  none
+}
+
+fn day_name(day: Int) -> Text {
+  weekdays = ["Sunday", "Monday", "Tuesday", "Wednesday", "Thursday", "Friday", "Saturday"]
+  "{weekdays[day % 7]}, March {day}"
+}
+
+fn Model.letter(self, reader: Shopper, new_day: Int, has_new_address: Bool) -> List<Text>? {
+  is_coming = @items.any(it => it.gone?.shopper == reader and not it.is_picked_up)
+  is_waiting = Thing.all.any(it => @is_open(it) and @items[Int(it)].figure_of(reader) is not none)
+  var letter = List<Text>()
+  if new_day != @moving_day and (is_coming or is_waiting) {
+    letter.push("The truck for Ann's sale now comes on {day_name(new_day)}.")
+  }
+
+  for thing in Thing.all.filter(it => @is_open(it)) {
+    item = @items[Int(thing)]
+    figure = item.figure_of(reader) else continue
+    match (@due(item, figure, @moving_day), @due(item, figure, new_day)) {
+      (some(_), none) => letter.push(
+        "Your promise on {thing.name} is cut off, since the truck now comes before it gets that low."
+      )
+      (none, some((day, price))) => letter.push(
+        "Your promise on {thing.name} now comes due on {day_name(day)}, at {price}.00 USD, unless someone gets it first."
+      )
+      else => continue
+    }
+  }
+
+  if has_new_address and is_coming {
+    letter.push("The pickup address or times for Ann's sale have changed.")
+    letter.push("See where to pick your things up: https://app.example/finds")
+  } else if not letter.is_empty() {
+    letter.push("See your finds: https://app.example/finds")
+  }
+
+  if letter.is_empty() { none } else { letter }
+}
+
 // ## The server beside it
 
-data Stage { ann: TestClient, shoppers: List<TestClient>, sale: Text }
+data Stage { ann: TestClient, shoppers: List<TestClient>, sale: Text, since: Checkpoint }
 
 fn dollars(count: Int) -> Price { Money.units(100 * count) }
 
@@ -140,11 +198,13 @@ fn Stage.act(self, edit model: Model, action: Action) {
       expect (refusal(@ann, take_down_of(item.id)) == "") == is_fair
       item.is_down = is_fair
     }
-    :move_truck(is_sooner) => {
-      day = if is_sooner { max(1, model.moving_day - 2) } else { model.moving_day + 1 }
-      move_truck(@ann, @sale, day) catch error { expect error.field == "moving_day" }
-      if model.today <= min(day, model.moving_day) { model.moving_day = day }
+    :pick_up(thing) => {
+      edit item = model.items[Int(thing)]
+      is_fair = item.gone is not none
+      expect (refusal(@ann, Server.pickups.set_picked_up(item.id, true)) == "") == is_fair
+      item.is_picked_up = is_fair
     }
+    :change_plans(truck, has_new_address) => @change_plans(edit model, truck, has_new_address)
     :next_day => {
       pass_days(1)
       model.pass_midnight()
@@ -161,6 +221,31 @@ fn Stage.act(self, edit model: Model, action: Action) {
       pass_days(1)
     }
   }
+}
+
+fn Stage.change_plans(self, edit model: Model, truck: Truck, has_new_address: Bool) {
+  day = match truck {
+    :sooner => max(1, model.moving_day - 2)
+    :later => model.moving_day + 1
+    :same_day => model.moving_day
+  }
+
+  change_sale(@ann, @sale, it => SaleDetails {
+    ..it,
+    moving_day: march(day),
+    directions: if has_new_address { "{it.directions}A" } else { it.directions },
+  }) catch error {
+    expect error.field == "moving_day"
+  }
+
+  wait(10s)
+  if day != model.moving_day and model.today > min(day, model.moving_day) { return }
+  for reader in Shopper.all {
+    letter = model.letter(reader, day, has_new_address) else continue
+    model.mail.push((reader, letter))
+  }
+
+  model.moving_day = day
 }
 
 fn Stage.try_to_undo_deal(self, edit model: Model, thing: Thing) {
@@ -188,6 +273,9 @@ fn Stage.check_shopper(self, model: Model, shopper: Shopper) {
 
     (item.id, standing, item.figure_of(shopper).map(dollars))
   })
+
+  expect letters_to(shopper.name, @since).filter(it => not it[0].starts_with("You get"))
+    == model.mail.filter(it => it.0 == shopper).map(it => copy it.1)
 
   client = @shoppers[Int(shopper)]
   page = client.send(Server.browsing.sale_page(@sale))
@@ -222,6 +310,7 @@ fn Stage.check_seller(self, model: Model) {
     (Prospect.sold, day, price, Text(gone.shopper.name), 0)
   })
 
+  expect letters_to("ann", @since).all(it => it[0].contains(" gets "))
   lines = @ann.send(Server.overview.of_sale(@sale)).lines
   expect lines.map(it => (it.prospect, it.day, Price(it.price), it.buyer, it.promises)) == expected
 
@@ -241,7 +330,8 @@ fn compare(actions: [Action]) {
       items: Thing.all.map(it => ModelItem { id: list_item(ann, sale, it.name) }),
     }
 
-    stage = Stage { ann, shoppers: Shopper.all.map(it => joined(it.name)), sale }
+    shoppers = Shopper.all.map(it => joined(it.name))
+    stage = Stage { ann, shoppers, sale, since: checkpoint() }
     var step = 0
     while step < actions.size or model.today <= model.moving_day {
       stage.act(edit model, actions.get(step) else :next_day)
@@ -266,12 +356,33 @@ test "the server agrees with the model through a busy week" with scenarios {
     :all_promise(:lamp, :tuesday, :wednesday, :thursday),
     :withdraw(:cy, :sofa),
     :promise(:cy, :sofa, :wednesday),
-    :move_truck(is_sooner: true),
+    :change_plans(:sooner, has_new_address: false),
     :night_with_server_down,
     :clock_slips_back,
     :withdraw(:di, :sofa),
     :buy(:bo, :sofa),
-    :move_truck(is_sooner: false),
-    each(Action.take_down_lamp, :buy(:bo, :lamp), :move_truck(is_sooner: false), :next_day),
+    :change_plans(:later, has_new_address: false),
+    each(
+      Action.take_down_lamp,
+      :buy(:bo, :lamp),
+      :change_plans(:later, has_new_address: false),
+      :next_day,
+    ),
+  ])
+}
+
+test "the server agrees with the model as plans change around buyers and promises" with scenarios {
+  compare([
+    :all_promise(:sofa, :lowest, :thursday, :thursday),
+    :promise(:cy, :lamp, each(Figure.tuesday, :lowest)),
+    :change_plans(:sooner, has_new_address: true),
+    :next_day,
+    each(Action.buy(:bo, :lamp), :take_down_lamp),
+    :change_plans(:later, has_new_address: true),
+    :pick_up(:lamp),
+    :change_plans(:later, has_new_address: false),
+    :next_day,
+    :next_day,
+    :change_plans(:same_day, has_new_address: true),
   ])
 }
