@@ -7,9 +7,6 @@
 - **May the photo change under a promise?** Here it may, and a purchase from a screen that shows the
   old photo goes through. So a seller can picture one sofa and then another. The alternative is to
   fix the photo along with the wording, so that a bad one could only be removed.
-- **May moving day or the address change once people have committed?** Here they may, and nobody is
-  mailed, though a buyer's mail named the old day. A later day also revives a promise that its maker
-  was told had been cut off. The alternative is to mail them, or to refuse the change.
 
 ## Rules that must always hold
 Who may see and do what:
@@ -20,6 +17,7 @@ Who may see and do what:
 - A shopper can't tell whether anyone else's promise is waiting. Nor can staff.
 - Only the seller and the buyer learn who got an item.
 - Only the seller and their buyers see the pickup address.
+- No mail gives away one of those three secrets.
 
 Prices and promises:
 - A price falls by its daily drop each day, and never goes below its lowest price.
@@ -54,3 +52,9 @@ Prices and promises:
 - Disabling an account leaves its sales, purchases and promises standing.
 - No money goes through the app. Buyers pay at pickup, and the seller gets their name and email.
 - The buyer and the seller are mailed when an item goes. Those who missed it aren't.
+- A new moving day is mailed to the sale's buyers who have something still to pick up, and to the
+  shoppers with a promise on something still for sale. The mail names each of the reader's own
+  promises that the change cuts off or revives, with a revived one's day and price.
+- A change to the pickup address or times is mailed to just those buyers, as a link to their finds.
+- One saved change sends a person one mail at most, and other changes to a sale send none. A mail
+  that's held up until moving day has changed again says so, and gives the latest day.

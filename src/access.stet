@@ -153,6 +153,19 @@ pub fn Lot.figure_of(self, user: User?) -> Price? {
   @promises.first_where(promise => user?.id == promise.shopper_id)?.figure
 }
 
+// Why someone needs to hear of a change to a sale's plans.
+pub type Stake = pickup | promise(figure: Price)
+
+// Everyone who is counting on the item, by their id. These are secrets, so main.stet lets only the
+// mail about plans ask.
+pub fn Lot.stakes(self) -> List<(Text, Stake)> {
+  match @outcome() {
+    :for_sale => @promises.map(it => (it.shopper_id, Stake.promise(it.figure)))
+    :sold(deal) if not @item.is_picked_up => [(deal.buyer_id, :pickup)]
+    else => []
+  }
+}
+
 // It's 0 for everyone but the seller.
 pub fn Lot.waiting_count(self, user: User) -> Int {
   if user.id == @seller_id and @is_for_sale() { @promises.size } else { 0 }

@@ -9,7 +9,7 @@ import ./main { pass_days, play }
 import ./people { invited }
 import ./photos { add_photo, photo_for }
 import ./promises { promise_on, withdrawal_of }
-import ./sales { SaleDetails, start_sale }
+import ./sales { SaleDetails, move_truck, start_sale }
 import ./pickups
 
 // This fails if a user can see or change what's another's, or use what's only for staff. It finds
@@ -65,7 +65,8 @@ test "no shopper, visitor, staff or admin can tell that another's promise is wai
     pry_into(desk, outsiders)
     pry_into(vase, outsiders[1..])
 
-    // Neither the next id nor a rival promise for the same day may give it away.
+    // Neither the next id, even after a mail to Bo, nor a rival promise may give it away.
+    move_truck(ann, sale, 6)
     _ = list_item(ann, sale, "Lamp")
     pass_days(1)
     cy.send(promise_on(sofa, 70))

@@ -1,16 +1,14 @@
 // Mails the buyer and the seller when an item goes. A promise comes due at midnight, when nobody is
 // looking, so each one leaves a reminder to look then. That also saves the win, so that it stands
 // even if the clock is set back.
-import error
 import json { Json }
-import smtp
 import time { Date }
 import server/backend { Tx }
 import server/jobs
-import server/mail
 import ./account
 import ./deals { Deal }
 import ./mail_settings { Mailer }
+import ./member_mail
 import ./rows { Item }
 import ./state { database, Lot, State }
 
@@ -61,17 +59,7 @@ fn send(mailer: Mailer, site_url: Href, letter: Letter) {
   lot = db.find_lot(letter.item_id, Clock.now()) else panic("an item is never removed")
   deal = lot.outcome().deal() else panic("a deal is saved along with its letters")
   (subject, text) = wording(db, lot, deal, letter.reader_id, site_url)
-  email = database.members().get(letter.reader_id)?.name else panic("an account is never removed")
-  address =
-    smtp.Address.parse_international(email) else fail jobs.give_up(error.other("bad address"))
-  message = smtp.Mail {
-    sender: smtp.Mailbox { name: "Everything Goes by Friday", address: mailer.sender },
-    to: [smtp.Mailbox { name: "", address }],
-    subject,
-    text,
-  }
-
-  jobs.require_sent(mail.try_send_smtp(mailer.relay, "", message))
+  member_mail.send(mailer, letter.reader_id, subject, text)
 }
 
 // Returns a letter's subject and its text.

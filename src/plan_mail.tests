@@ -1,5 +1,6 @@
+import tasks
 import test_tabs
-import server/scenarios { Checkpoint, checkpoint, wait }
+import server/scenarios { Checkpoint, checkpoint, kill, set_peer, start, wait }
 import ./account { joined }
 import ./buying { Cast, look_at, purchase_of, sofa_for_sale, yours }
 import ./listing { list_item }
@@ -98,5 +99,56 @@ test "a new address is mailed only to buyers, and a new name to nobody" with sce
     expect letters_to("bo", second) == [[to_thursday, new_address, address_link]]
     expect letters_to("cy", second) == [[to_thursday, finds_link]]
     expect second.outgoing_calls("MAIL").size == 2
+  })
+}
+
+test "a mail that's held up outlasts a restart, and says if the day has changed again"
+    with scenarios {
+  play(() => {
+    Cast { ann, sale, .. } = sale_with_commitments()
+    set_peer("smtp", :down)
+    since = checkpoint()
+    for day in [3, 5] { move_truck(ann, sale, day) }
+    wait(10s)
+    kill()
+    set_peer("smtp", :ok)
+    start([])
+    wait(2m)
+    warning: Text =
+      "This mail was held up, and the truck has since moved again, to Friday, March 5."
+    expect letters_to("cy", since).sorted()
+      == [[to_friday, revived, finds_link], [warning, to_wednesday, cut_off, finds_link]]
+  })
+}
+
+test "a save whose reply is lost is mailed once" with scenarios, test_tabs {
+  play(() => {
+    Cast { ann, sale, .. } = sale_with_commitments()
+    (tab, since) = (ann.open_tab("/selling/{sale}/edit"), checkpoint())
+    tab.type("Moving day", "2027-03-04")
+    tab.set_network(each(:lost_reply(1), :repeat(5s)), only: "/_calls/sales/change")
+    tab.click("Save")
+    wait(20s)
+    expect letters_to("bo", since) == [[to_thursday, finds_link]]
+  })
+}
+
+test "whoever commits as the truck is moved is mailed, if they were first" with scenarios {
+  set_time_limit(2m)
+  play(() => {
+    Cast { ann, cy, sale, sofa, .. } = sofa_for_sale()
+    (promise, since) = (promise_on(sofa, 55), checkpoint())
+    _ = simulate(only: [], () => tasks.map_index(2, i => {
+      if i == 0 { move_truck(ann, sale, 3) } else { _ = cy.post_call(promise) }
+    }))
+
+    wait(10s)
+    expected: List<List<Text>> = if look_at(cy, sofa).my_figure is none {
+      []
+    } else {
+      [[to_wednesday, cut_off, finds_link]]
+    }
+
+    expect letters_to("cy", since) == expected
   })
 }

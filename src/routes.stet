@@ -13,6 +13,7 @@ import ./overview
 import ./people
 import ./photos
 import ./pickups
+import ./plan_mail
 import ./promises
 import ./reset
 import ./sales
@@ -44,6 +45,7 @@ pub fn add(edit router: backend.Router) {
   router.background(() => account_mail.send_codes(database))
   router.background(() => account_mail.send_links(database))
   deal_mail.add_jobs(edit router)
+  plan_mail.add_jobs(edit router)
 }
 
 // Says who sent each request.

@@ -5,6 +5,7 @@ import tzdata
 import server/backend { Now, Tx, User }
 import ../share/money { Currency }
 import ./browsing { SaleHeading, SalePreview }
+import ./plan_mail
 import ./rows { Description, Directions, Sale, Title }
 import ./state { max_sales_per_seller, State }
 
@@ -73,21 +74,23 @@ export mutation start(
 export mutation change(
   user: User,
   edit db: State,
-  now: Now,
+  edit tx: Tx,
   id: Text,
   edited: Edit<SaleDetails>,
 ) -> SaleDetails {
   sale = db.own_sale(user, id)
-  details = edited.over(details_of(user, db, id))
+  was = details_of(user, db, id)
+  details = edited.over(was)
   SaleDetails { title, neighborhood, description, moving_day, directions } = details
   if moving_day != sale.moving_day {
-    if sale.moving_day < sale.today(now) {
+    if sale.moving_day < sale.today(tx.now) {
       fail calls.invalid("This sale is over, so its day can't change.", field: "moving_day")
     }
 
-    check_moving_day(moving_day, sale.today(now))
+    check_moving_day(moving_day, sale.today(tx.now))
   }
 
+  plan_mail.announce(db, edit tx, id, moving_day, directions != was.directions)
   db.put_sale(id, Sale { ..sale, title, neighborhood, description, moving_day }, directions)
   details
 }

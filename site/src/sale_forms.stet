@@ -79,6 +79,10 @@ view EditSale(id: Text) at "/selling/{id}/edit" in Narrow {
     if @draft.moving_day.value() is some(day) and day < @details.moving_day {
       <p class="alert warning">"Promises that aren't reached by the new day won't come due."</p>
     }
+    <small class="muted">
+      "A new moving day is mailed to whoever has a promise waiting or something to pick up. "
+      "Those with something to pick up are told of a new address too."
+    </small>
     <footer>
       <button class="primary">"Save"</button>
       <button type="button" on.click={router.push("/selling/{id}")}>"Cancel"</button>

@@ -1,0 +1,137 @@
+// Mails the people who are counting on a sale when its moving day or its pickup address changes.
+import json { Json }
+import time { Date }
+import zone
+import server/backend { Tx }
+import server/jobs
+import ../share/money { Price }
+import ../share/schedule { Schedule }
+import ./mail_settings
+import ./member_mail
+import ./rows { Sale }
+import ./state { database, State }
+
+// What a new moving day does to a promise.
+type Turn = cut_off | revived(day: Date, price: Price)
+Turn is Json
+
+data TurnedPromise { title: Text, turn: Turn }
+TurnedPromise is Json
+
+// What one change means to one person. It never holds the address, or anyone else's promise.
+data Notice {
+  sale_id: Text,
+  reader_id: Text,
+  new_day: Date?,
+  promises: List<TurnedPromise> = [],
+  has_new_address: Bool = false,
+}
+
+Notice is Json { is_saved = true }
+
+data Notices {}
+
+Notices is jobs.Queue {
+  name = "plan_notices"
+  Value = Notice
+}
+
+pub fn add_jobs(edit router: backend.Router) { router.background(() => send_notices()) }
+
+// Call this in the change that saves the new plans, before it does.
+pub fn announce(db: State, edit tx: Tx, sale_id: Str, moving_day: Date, has_new_address: Bool) {
+  sale = db.sale(sale_id)
+  new_day: Date? = if moving_day == sale.moving_day { none } else { moving_day }
+  if new_day is none and not has_new_address { return }
+
+  var notices = Map<Text, Notice>()
+  for lot in db.lots_in(sale_id, tx.now) {
+    for (reader_id, stake) in lot.stakes() {
+      if stake is :promise(_) and new_day is none { continue }
+      edit notice = notices.get_or_insert(reader_id, Notice { sale_id, reader_id, new_day })
+      match stake {
+        :pickup => notice.has_new_address = has_new_address
+        :promise(figure) => {
+          turn = turn_of(lot.item.schedule, figure, sale.moving_day, moving_day) else continue
+          notice.promises.push(TurnedPromise { title: lot.item.details.title, turn })
+        }
+      }
+    }
+  }
+
+  // They're queued under the seller, so that one who keeps changing plans holds up nobody else's.
+  for _, notice in notices { Notices {}.add(edit tx, sale.seller_id, notice) }
+}
+
+// This isn't given the other promises, so it can't tell anyone whether theirs would win.
+fn turn_of(schedule: Schedule, figure: Price, old_day: Date, new_day: Date) -> Turn? {
+  spec was_reached = schedule.first_day <= old_day and schedule.price_on(old_day) <= figure
+  spec is_reached = schedule.first_day <= new_day and schedule.price_on(new_day) <= figure
+  claim (result is none) == (was_reached == is_reached)
+  claim (result is some(:cut_off)) == (was_reached and not is_reached)
+  claim if result is some(:revived(day, price)) {
+    old_day < day <= new_day
+      and price == schedule.price_on(day)
+      and price <= figure
+      and every earlier: Date {
+        if schedule.first_day <= earlier < day { schedule.price_on(earlier) > figure }
+      }
+  }
+
+  match (schedule.day_reaching(figure, old_day), schedule.day_reaching(figure, new_day)) {
+    (some(_), none) => :cut_off
+    (none, some(day)) => :revived(day, schedule.price_on(day))
+    else => none
+  }
+}
+
+// If the settings are wrong, account_mail.stet logs why, and the notices wait.
+fn send_notices() {
+  mailer = mail_settings.mailer() catch _ { return }
+  site_url = mail_settings.site_url() catch _ { return }
+  Notices {}.run_calls(database, :one_peer, job => {
+    sale = database.state().sales.get(job.value.sale_id) else panic("a sale is never removed")
+    text = wording(job.value, sale, site_url)
+    member_mail.send(
+      mailer,
+      job.value.reader_id,
+      "A change of plans",
+      text,
+      key: job.idempotency_key,
+    )
+  })
+}
+
+fn wording(notice: Notice, sale: Sale, site_url: Href) -> Text {
+  var paragraphs = List<Text>()
+  if notice.new_day is some(day) {
+    paragraphs.push("The truck for {sale.title} now comes on {day_name(day)}.")
+  }
+
+  for promise in notice.promises {
+    paragraphs.push(match promise.turn {
+      :cut_off => "Your promise on {promise.title} is cut off, since the truck now comes before it gets that low."
+      :revived(day, price) => "Your promise on {promise.title} now comes due on {day_name(day)}, at {price} {sale.currency.code}, unless someone gets it first."
+    })
+  }
+
+  link: Href = "{site_url}/finds"
+  if notice.has_new_address {
+    paragraphs.push("The pickup address or times for {sale.title} have changed.")
+    paragraphs.push("See where to pick your things up:\n{link}\n")
+  } else {
+    paragraphs.push("See your finds:\n{link}\n")
+  }
+
+  // Mail that's held up goes out in any order, so this one may be read after a newer one.
+  if notice.new_day is some(day) and day != sale.moving_day {
+    paragraphs.insert(
+      0,
+      "This mail was held up, and the truck has since moved again, to {day_name(sale.moving_day)}.",
+    )
+  }
+
+  paragraphs.join("\n\n")
+}
+
+fn day_name(day: Date) -> Text { zone.format("%A, %B %-d", day.start_of_day()) }
