@@ -1,12 +1,13 @@
 import calls { ExportCall }
 import codec
+import tasks
 import test_tabs { css }
-import server/scenarios { TestClient, anonymous, becomes_true, stored_rows }
-import ./buying { Cast, look_at, purchase_of, sofa_for_sale }
+import server/scenarios { TestClient, anonymous, becomes_true, stored_rows, wait }
+import ./buying { Cast, look_at, purchase_of, sofa_for_sale, yours }
 import ./listing { take_down_of }
 import ./main { play, refusal }
 import ./people { invited }
-import ./promises { promise_on }
+import ./promises { promise_on, withdrawal_of }
 
 // A GIF of one pixel.
 fn tiny_picture() -> List<u8> {
@@ -93,5 +94,90 @@ test "taking an item down frees its photo's space, and leaves no broken picture"
     remover.send(take_down_of(sofa))
     expect stored_rows("kit_files").size == 0
     expect bo.open_tab("/finds").count(css("main img")) == 0
+  })
+}
+
+const photo_is_fixed = "Someone has promised to buy it, so its photo can't be added or replaced."
+
+test "under a promise, a photo can be removed, but not added or replaced"
+    with scenarios, test_tabs {
+  play(() => {
+    Cast { ann, bo, sofa, .. } = sofa_for_sale()
+    add_photo(ann, sofa)
+    bo.send(promise_on(sofa, 70))
+    expect refusal(ann, photo_for(sofa)) == photo_is_fixed
+    tab = ann.open_tab("/items/{sofa}")
+    expect tab.has_text(css(".alert"), "Its photo can be removed, but not added or replaced.")
+    expect not tab.is_visible("Change photo")
+
+    tab.click("Remove photo")
+    expect look_at(bo, sofa).my_figure == 70 and not tab.is_visible("Add a photo")
+    expect refusal(ann, photo_for(sofa)) == photo_is_fixed
+
+    bo.send(withdrawal_of(sofa, 70))
+    expect becomes_true(10s, () => tab.is_visible("Add a photo"))
+    expect refusal(ann, photo_for(sofa)) == ""
+  })
+}
+
+test "a photo that's still on its way when someone promises is refused" with scenarios {
+  play(() => {
+    Cast { ann, bo, sofa, .. } = sofa_for_sale()
+    add_photo(ann, sofa)
+    address = photo_address(sofa)
+    answers = tasks.map_index(2, i => {
+      if i == 0 { return refusal(ann.with_slow_body(3s), photo_for(sofa)) }
+      wait(1s)
+      refusal(bo, promise_on(sofa, 70))
+    })
+
+    expect answers == [photo_is_fixed, ""]
+    expect photo_address(sofa) == address and stored_rows("kit_files").size == 1
+  })
+}
+
+test "nobody buys or promises once the photo isn't the one that they saw" with scenarios {
+  (had_photo, has_photo) = each((false, true), (true, true), (true, false))
+  play(() => {
+    Cast { ann, cy, sofa, .. } = sofa_for_sale()
+    if had_photo { add_photo(ann, sofa) }
+    stale_calls = [purchase_of(sofa), promise_on(sofa, 70)]
+    ann.send(if has_photo { photo_for(sofa) } else { Server.photos.remove(sofa) })
+    for call in stale_calls {
+      expect refusal(cy, call).contains("has changed since you saw it")
+    }
+
+    cy.send(purchase_of(sofa))
+    expect look_at(cy, sofa).standing == yours(1, 100)
+  })
+}
+
+test "a photo that's replaced as a shopper confirms stops their purchase"
+    with scenarios, test_tabs {
+  play(() => {
+    Cast { ann, cy, sofa, .. } = sofa_for_sale()
+    add_photo(ann, sofa)
+    tab = cy.open_tab("/items/{sofa}")
+    tab.click("Buy it now for $100")
+    add_photo(ann, sofa)
+    expect becomes_true(10s, () => tab.attribute(css(".large img"), "src") == photo_address(sofa))
+    tab.click("Buy it")
+    expect look_at(cy, sofa).standing is :for_sale
+
+    tab.click("Buy it now for $100")
+    tab.click("Buy it")
+    expect tab.is_visible("It's yours for $100")
+  })
+}
+
+test "a new photo doesn't stop an item from being taken down" with scenarios, test_tabs {
+  play(() => {
+    Cast { ann, sofa, .. } = sofa_for_sale()
+    tab = invited("di", :staff).0.open_tab("/items/{sofa}")
+    tab.click("Take down")
+    add_photo(ann, sofa)
+    expect becomes_true(10s, () => tab.count(css(".large img")) == 1)
+    tab.click("Take it down")
+    expect tab.is_visible("Nothing has been listed yet.")
   })
 }
