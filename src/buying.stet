@@ -47,3 +47,11 @@ pub spec fn may_accept(user: User, offer: Offer, lot: Lot) -> Bool {
     and offer.schedule == lot.item.schedule
     and offer.price == lot.item.schedule.price_on(lot.today)
 }
+
+// Nothing that's shown of an item can change without changing the offer that a shopper agrees to.
+pub proof fn an_offer_has_all_that_is_shown(seen: Lot, lot: Lot) {
+  require seen.is_for_sale() and lot.is_for_sale()
+  claim if browsing.offer(seen) == browsing.offer(lot) {
+    browsing.shown_item(seen, none) == browsing.shown_item(lot, none)
+  }
+}

@@ -77,6 +77,15 @@ fn terms_stay_once_accepted(before: State, after: State, now: Moment) -> Bool {
   })
 }
 
+fn photos_stay_once_accepted(before: State, after: State, now: Moment) -> Bool {
+  after.items.all_changes(before.items, (id, _, new_item) => {
+    (some(was), some(item)) = (before.find_lot(id, now), new_item) else return true
+    item.photo is none
+      or item.photo == was.item.photo
+      or (was.is_for_sale() and was.promises.is_empty())
+  })
+}
+
 // Nobody could see such a photo or remove it, but it would still count against its seller.
 fn photos_go_with_items(before: State, after: State) -> Bool {
   after.items.all_changes(before.items, (_, _, new_item) => {

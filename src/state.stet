@@ -126,6 +126,12 @@ pub State is saved_state.Stored {
     )
     proved require kept_terms
 
+    kept_photos = tx.keeps_rule(
+      "a photo isn't added or replaced once someone has promised or bought",
+      photos_stay_once_accepted(before, after, tx.now),
+    )
+    proved require kept_photos
+
     kept_no_photo =
       tx.keeps_rule("an item that's taken down keeps no photo", photos_go_with_items(before, after))
     proved require kept_no_photo

@@ -142,9 +142,20 @@ test "wording and prices don't change once someone has promised or bought" {
     == rule
 }
 
-test "an item that's taken down keeps no photo" {
+fn new_photo() -> Photo {
   file = SavedFile { file: attachments.fake_file(), name: "lamp.gif", media_type: "image/gif" }
-  item = Item { ..anns_item(), status: :taken_down, photo: Photo { version: "1", file } }
+  Photo { version: "1", file }
+}
+
+test "a photo isn't added or replaced once someone has promised or bought" {
+  rule = "a photo isn't added or replaced once someone has promised or bought"
+  (id, expected) = each(("lamp", ""), ("sofa", rule), ("desk", rule))
+  photo = new_photo()
+  expect broken_rule("ann", db => _ = db.items.update(id, it => { it.photo = photo })) == expected
+}
+
+test "an item that's taken down keeps no photo" {
+  item = Item { ..anns_item(), status: :taken_down, photo: new_photo() }
   expect broken_rule("ann", db => db.items.put("lamp", item)).contains("keeps no photo")
 }
 
