@@ -4,9 +4,6 @@
 - **Should staff be able to hide an abusive item that has gone?** Here they can only take down what's
   for sale. So if a second account buys it, its words and photo stay public, and its sale stays on
   the first screen until moving day. The alternative is to hide it and leave the deal standing.
-- **May the photo change under a promise?** Here it may, and a purchase from a screen that shows the
-  old photo goes through. So a seller can picture one sofa and then another. The alternative is to
-  fix the photo along with the wording, so that a bad one could only be removed.
 
 ## Rules that must always hold
 Who may see and do what:
@@ -30,13 +27,16 @@ Prices and promises:
   server's clock is later set back.
 - Nobody loses their promise, or their place in line, through another shopper's promise or withdrawal.
 - An item's wording and prices don't change while it has a promise, or once it has gone.
+- Nobody is committed to an item under a photo other than the one that they saw. While it has a
+  promise, or once it has gone, its photo can be removed, but not added or replaced.
 - Nothing is bought, promised or won after moving day.
 
 ## Other rules
 - Days change at midnight in the sale's time zone. Its zone and its currency never change.
 - Moving day is itself a day of the sale, which closes when that day ends.
 - The seller sees how many promises are waiting on an item, and the day and price at which it would
-  go, but no names or figures. A shopper who spots an edit learns that none was waiting just then.
+  go, but no names or figures. A shopper who spots an edit or a new photo learns that none was
+  waiting just then.
 - A promise has to be below today's price, and one that the price will reach by moving day.
 - A shopper has one promise on an item. To change it they withdraw it, and go to the back of the line.
 - Moving day is from today to a year ahead, and can be changed until it has passed. If it's brought
@@ -44,8 +44,10 @@ Prices and promises:
 - The first screen lists a sale while it has an item, until moving day ends. Its link always works.
 - A sale holds up to 300 items. An item's price starts to fall from the day it's listed or edited.
 - An account can ever start 50 sales and list 3,000 items, counting those that are over or taken down.
-- An item has one photo, which the page shrinks and strips of its location. It can be changed while
-  the item is for sale, and removed at any time. A seller may keep 1,000 photos, or 300 MB.
+- An item has one photo, which the page shrinks and strips of its location. It can be removed at any
+  time. A seller may keep 1,000 photos, or 300 MB.
+- A purchase or a promise is refused if the wording, the photo or the prices aren't as the shopper saw
+  them. A promise that the truck has cut off still holds those fixed.
 - An item can be taken down until it's bought, a promise on it is due, or its sale ends. That's final.
   It cancels its waiting promises, and deletes its photo.
 - Nobody can undo a deal, even a no-show's or a stranger's. The seller can list the thing again.

@@ -133,7 +133,7 @@ fn with_onlookers(shoppers: [TestClient]) -> List<TestClient> {
 // Each outsider tries these on an item, and two_worlds compares the answers and the refusals. It
 // makes up calls of its own too, but their arguments seldom get as far.
 fn pry_into(id: Str, outsiders: [TestClient]) {
-  if look_at(anonymous(), id).photo_version is some(version) {
+  if look_at(anonymous(), id).offer.photo_version is some(version) {
     for outsider in outsiders { _ = outsider.get("/photos/{id}/{version}") }
   }
 

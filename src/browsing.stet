@@ -27,14 +27,14 @@ pub data SaleHeading {
 }
 
 // What a shopper agrees to. `price` is today's.
-pub data Offer { id: Text, details: ItemDetails, schedule: Schedule, price: Price }
+pub data Offer { id: Text, details: ItemDetails, photo_version: Text?, schedule: Schedule, price: Price }
 
 pub data Sold { day: Date, price: Price }
 
 // An item's outcome as one person may see it, which doesn't say who else got it.
 pub type Standing = for_sale | yours(Sold) | sold(Sold) | unsold | taken_down
 
-pub data ShownItem { offer: Offer, standing: Standing, my_figure: Price?, photo_version: Text? }
+pub data ShownItem { offer: Offer, standing: Standing, my_figure: Price? }
 pub data SalePage { sale: SaleHeading, items: List<ShownItem>, viewer: Viewer }
 
 pub data ItemPage {
@@ -75,6 +75,7 @@ pub fn offer(lot: Lot) -> Offer {
   Offer {
     id: lot.id,
     details: lot.item.details,
+    photo_version: lot.item.photo?.version,
     schedule: lot.item.schedule,
     price: lot.price_today(),
   }
@@ -93,7 +94,6 @@ pub fn shown_item(lot: Lot, user: User?) -> ShownItem {
     offer: offer(lot),
     standing,
     my_figure: lot.figure_of(user),
-    photo_version: lot.item.photo?.version,
   }
 }
 

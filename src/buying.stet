@@ -29,21 +29,24 @@ export mutation buy(user: User, edit db: State, now: Now, seen: Seen<Offer>) {
   db.add_reminder(lot, lot.today)
 }
 
-// A screen may be out of date, so nobody is held to wording or prices that they haven't seen.
+// A screen may be out of date, so nobody is held to wording, a photo or prices that they haven't
+// seen.
 pub fn accepted_lot(db: State, user: User, now: Moment, seen: Seen<Offer>) -> Lot {
   lot = db.lot_to_shop(user, seen.value.id, now)
   seen.check_unchanged(
     browsing.offer(lot),
-    message: "Its price or description has changed since you saw it. Take another look.",
+    message: "Its price, description or photo has changed since you saw it. Take another look.",
   )
   lot
 }
 
-// It's someone else's, it's still for sale, and the shopper saw its wording and today's price.
+// It's someone else's, it's still for sale, and the shopper saw its wording, its photo and today's
+// price.
 pub spec fn may_accept(user: User, offer: Offer, lot: Lot) -> Bool {
   lot.seller_id != user.id
     and lot.is_for_sale()
     and offer.details == lot.item.details
+    and offer.photo_version == lot.item.photo?.version
     and offer.schedule == lot.item.schedule
     and offer.price == lot.item.schedule.price_on(lot.today)
 }

@@ -86,6 +86,7 @@ export mutation take_down(user: User, edit db: State, now: Now, seen: Seen<Offer
     fail calls.invalid("It's no longer for sale, so it can't be taken down.")
   }
 
-  seen.check_unchanged(browsing.offer(lot))
+  // The photo goes with it, whichever one that is by now.
+  seen.check_unchanged(Offer { ..browsing.offer(lot), photo_version: seen.value.photo_version })
   db.items.put(lot.id, Item { ..lot.item, status: :taken_down, photo: none })
 }

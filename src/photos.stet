@@ -16,6 +16,10 @@ NewPhoto is backend_uploads.Change {
       fail calls.invalid("It's no longer for sale, so it can't be changed.")
     }
 
+    if not lot.may_edit(user) {
+      fail calls.invalid("Someone has promised to buy it, so its photo can't be added or replaced.")
+    }
+
     if not file.is_picture() { fail calls.invalid("That file isn't a picture.") }
     db.items.put(lot.id, Item { ..lot.item, photo: Photo { version: tx.new_id(), file } })
   }
@@ -31,7 +35,8 @@ export mutation set(
   After(NewPhoto { item_id, photo })
 }
 
-// This works even after a sale, since the photo may show more of their home than they meant it to.
+// This works even under a promise or after a sale, since the photo may show more of their home than
+// they meant it to.
 export mutation remove(user: User, edit db: State, now: Now, item_id: Text) {
   lot = db.own_lot(user, item_id, now)
   db.items.put(lot.id, Item { ..lot.item, photo: none })

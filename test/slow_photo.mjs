@@ -94,12 +94,12 @@ async function main() {
   const item = async () => (await inPage(call, "browsing/sale_page", { id })).items[0];
 
   async function keepsPhotoAfter(control, nextScreen) {
-    const before = (await item())?.photo_version;
+    const before = (await item())?.offer.photo_version;
     await inPage(chooseSlowPhoto);
     await click(control);
     await waitFor("the next screen", () => has(nextScreen));
     await inPage(() => finishDecoding());
-    const hasNewPhoto = async () => (await item()).photo_version !== before;
+    const hasNewPhoto = async () => (await item()).offer.photo_version !== before;
     return waitFor("the photo", hasNewPhoto).catch(() => false);
   }
 

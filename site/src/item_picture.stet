@@ -8,7 +8,7 @@ pub view ItemPicture(item: ShownItem) {
   (icon, tint) = drawing_for(item.offer.details.category)
 
   <div class="picture {tint}">
-    if item.photo_version is some(version) {
+    if item.offer.photo_version is some(version) {
       <img src="/photos/{item.offer.id}/{version}" alt="" loading="lazy"/>
     } else {
       <Icon name={icon}/>
@@ -18,7 +18,7 @@ pub view ItemPicture(item: ShownItem) {
 
 // The whole photo, which a shopper can zoom in on to look for scratches.
 pub view LargePicture(item: ShownItem) {
-  if item.photo_version is some(version) {
+  if item.offer.photo_version is some(version) {
     <div class="large">
       <Zoomable label="Photo" fills={true}>
         <img src="/photos/{item.offer.id}/{version}" alt={item.offer.details.title}/>

@@ -30,14 +30,14 @@ pub view PhotoChooser(edit photo: File?) {
 }
 
 // For an item that's listed.
-pub view PhotoTools(item: ShownItem) {
+pub view PhotoTools(item: ShownItem, may_edit: Bool) {
   fn choose(files: List<File>) { send_photo(item.offer.id, files.first() else return) }
 
   <div class="row">
-    if item.standing is :for_sale {
-      <PhotoButton has_photo={item.photo_version is not none} on.files={choose(value)}/>
+    if may_edit {
+      <PhotoButton has_photo={item.offer.photo_version is not none} on.files={choose(value)}/>
     }
-    if item.photo_version is not none {
+    if item.offer.photo_version is not none {
       <button class="ghost" on.click={await Server.photos.remove(item.offer.id)}>
         "Remove photo"
       </button>

@@ -4,7 +4,7 @@ import calls
 import icons { Icon }
 import router
 import widgets/dialog
-import ../../src/browsing { ItemPage }
+import ../../src/browsing { ItemPage, Offer }
 import ../../src/listing
 import ./words
 
@@ -16,7 +16,8 @@ pub view SellerTools(page: ItemPage) {
       } else {
         "The truck now comes before any promise on it is reached. "
       }
-      "Its wording and prices are fixed while anyone is waiting."
+      "Its wording and prices are fixed while anyone is waiting. "
+      "Its photo can be removed, but not added or replaced."
     </p>
   }
   <div class="row">
@@ -30,7 +31,7 @@ pub view SellerTools(page: ItemPage) {
 }
 
 view TakeDownButton(page: ItemPage) {
-  live decision = calls.deciding_on(page.item.offer)
+  live decision = calls.deciding_on(Offer { ..page.item.offer, photo_version: none })
 
   <button
     class="ghost"
