@@ -3,13 +3,14 @@
 import calls { Edit }
 import server/scenarios { Checkpoint, TestClient, checkpoint, kill, start, wait }
 import ../share/money { Money, Price }
-import ./account { joined }
+import ./account { joined, signed_in }
 import ./browsing { Sold, Standing }
 import ./buying { look_at, purchase_of, yours }
 import ./finds
 import ./listing { Listing, list_item, take_down_of }
 import ./main { pass_days, play, refusal }
 import ./overview { Prospect }
+import ./people { set_disabled_by_name }
 import ./pickups
 import ./plan_mail { letters_to }
 import ./promises { promise_on, withdrawal_of }
@@ -35,6 +36,7 @@ type Action =
   | all_promise(Thing, Figure, Figure, Figure)
   | withdraw(Shopper, Thing)
   | buy(Shopper, Thing)
+  | disable_and_enable(Shopper)
   | halve_drop(Thing)
   | take_down_lamp
   | pick_up(Thing)
@@ -149,7 +151,7 @@ data Stage { ann: TestClient, shoppers: List<TestClient>, sale: Text, since: Che
 
 fn dollars(count: Int) -> Price { Money.units(100 * count) }
 
-fn Stage.act(self, edit model: Model, action: Action) {
+fn Stage.act(edit self, edit model: Model, action: Action) {
   match action {
     :promise(_, thing, _) | :withdraw(_, thing) | :buy(_, thing)
       if model.items[Int(thing)].is_down => return
@@ -181,6 +183,16 @@ fn Stage.act(self, edit model: Model, action: Action) {
       edit item = model.items[Int(thing)]
       expect (refusal(@shoppers[Int(shopper)], purchase_of(item.id)) == "") == is_fair
       if is_fair { item.gone = Gone { shopper, day, price: item.price } }
+    }
+    :disable_and_enable(shopper) => {
+      admin = signed_in("admin")
+      for is_disabled in [true, false] { set_disabled_by_name(admin, shopper.name, is_disabled) }
+      @shoppers[Int(shopper)] = signed_in(shopper.name)
+      for thing in Thing.all {
+        if model.is_open(thing) {
+          model.items[Int(thing)].line.retain(it => it.shopper != shopper)
+        }
+      }
     }
     :halve_drop(thing) => {
       is_open = model.is_open(thing)
@@ -248,7 +260,7 @@ fn Stage.change_plans(self, edit model: Model, truck: Truck, has_new_address: Bo
   model.moving_day = day
 }
 
-fn Stage.try_to_undo_deal(self, edit model: Model, thing: Thing) {
+fn Stage.try_to_undo_deal(edit self, edit model: Model, thing: Thing) {
   item = copy model.items[Int(thing)]
   Gone { shopper, day, price } = item.gone else return
   expect look_at(@shoppers[Int(shopper)], item.id).standing == yours(day, dollars(price))
@@ -331,7 +343,7 @@ fn compare(actions: [Action]) {
     }
 
     shoppers = Shopper.all.map(it => joined(it.name))
-    stage = Stage { ann, shoppers, sale, since: checkpoint() }
+    var stage = Stage { ann, shoppers, sale, since: checkpoint() }
     var step = 0
     while step < actions.size or model.today <= model.moving_day {
       stage.act(edit model, actions.get(step) else :next_day)
@@ -385,4 +397,15 @@ test "the server agrees with the model as plans change around buyers and promise
     :next_day,
     :change_plans(:same_day, has_new_address: true),
   ])
+}
+
+test "the server agrees with the model whoever is disabled, on whichever day" with scenarios {
+  set_time_limit(2m)
+  promises: List<Action> = [
+    :all_promise(:sofa, :wednesday, :above_wednesday, :wednesday),
+    :all_promise(:lamp, :thursday, :tuesday, :lowest),
+  ]
+
+  days = List.filled(each(0..3), Action.next_day)
+  compare(promises + days + [:disable_and_enable(each(Shopper.bo, :cy, :di))])
 }
