@@ -14,7 +14,7 @@ Who may see and do what:
 - A shopper can't tell whether anyone else's promise is waiting. Nor can staff.
 - Only the seller and the buyer learn who got an item.
 - Only the seller and their buyers see the pickup address.
-- No mail gives away one of those three secrets.
+- No mail or disabling gives away one of those three secrets.
 
 Prices and promises:
 - A price falls by its daily drop each day, and never goes below its lowest price.
@@ -25,6 +25,7 @@ Prices and promises:
 - Nobody can buy an item or withdraw a promise once a promise on it has come due.
 - Nothing is sold twice: once an item has gone, its buyer and its price never change, even if the
   server's clock is later set back.
+- Disabling an account never changes who got an item, or its price.
 - Nobody loses their promise, or their place in line, through another shopper's promise or withdrawal.
 - An item's wording and prices don't change while it has a promise, or once it has gone.
 - Nobody is committed to an item under a photo other than the one that they saw. While it has a
@@ -51,7 +52,8 @@ Prices and promises:
 - An item can be taken down until it's bought, a promise on it is due, or its sale ends. That's final.
   It cancels its waiting promises, and deletes its photo.
 - Nobody can undo a deal, even a no-show's or a stranger's. The seller can list the thing again.
-- Disabling an account leaves its sales, purchases and promises standing.
+- Disabling an account cancels its promises on everything that's still for sale, and enabling it
+  restores none. Everyone else keeps their order. What it has bought or won stands, as do its sales.
 - No money goes through the app. Buyers pay at pickup, and the seller gets their name and email.
 - The buyer and the seller are mailed when an item goes. Those who missed it aren't.
 - A new moving day is mailed to the sale's buyers who have something still to pick up, and to the

@@ -145,11 +145,19 @@ pub spec fn State.promises_on(self, item_id: Str) -> List<Promise> {
 }
 
 // The item's line is as it was `before`, but without the shopper if it was still for sale.
-pub spec fn State.has_dropped(self, before: State, shopper_id: Str, item_id: Str, now: Moment) -> Bool {
+pub spec fn State.has_dropped(
+  self,
+  before: State,
+  shopper_id: Str,
+  item_id: Str,
+  now: Moment,
+) -> Bool {
   line = before.promises_on(item_id)
-  is_for_sale =
-    item_id.size <= Size.max_items() and before.find_lot(item_id, now) is some(lot) and lot.is_for_sale()
-  @promises_on(item_id) == if is_for_sale { line.filter(it => it.shopper_id != shopper_id) } else { line }
+  is_for_sale = item_id.size <= Size.max_items()
+    and before.find_lot(item_id, now) is some(lot)
+    and lot.is_for_sale()
+  @promises_on(item_id)
+    == if is_for_sale { line.filter(it => it.shopper_id != shopper_id) } else { line }
 }
 
 // The figure of the user's own promise, which is all that a shopper may know of an item's line.

@@ -6,11 +6,12 @@ import ./account { joined, signed_in }
 import ./buying { Cast, look_at, purchase_of, sofa_for_sale }
 import ./listing { list_item, take_down_of }
 import ./main { pass_days, play }
-import ./people { invited }
+import ./people { invited, set_disabled_by_name }
 import ./photos { add_photo, photo_for }
 import ./promises { promise_on, withdrawal_of }
 import ./sales { SaleDetails, move_truck, start_sale }
 import ./pickups
+import ./overview
 
 // This fails if a user can see or change what's another's, or use what's only for staff. It finds
 // each export by itself. Those that are meant for everyone are listed here.
@@ -72,6 +73,24 @@ test "no shopper, visitor, staff or admin can tell that another's promise is wai
     cy.send(promise_on(sofa, 70))
     cy.send(withdrawal_of(sofa, 70))
     cy.send(promise_on(sofa, 55))
+  })
+}
+
+test "staff can't tell whether disabling someone canceled a promise" with scenarios {
+  set_time_limit(10m)
+  two_worlds.run(play, worlds => {
+    Cast { ann, bo, cy, sale, sofa } = sofa_for_sale()
+    add_photo(ann, sofa)
+    outsiders = with_onlookers([cy])
+    promise = promise_on(sofa, 85)
+
+    // Ann sees the promise while it waits, and afterward nobody is left who could tell.
+    _ = worlds.secretly(owner: ann, outsiders: outsiders, () => bo.post_call(promise))
+    _ = ann.send(Server.overview.of_sale(sale))
+    set_disabled_by_name(outsiders[2], "bo", true)
+    _ = list_item(ann, sale, "Lamp")
+    pass_days(1)
+    pry_into(sofa, outsiders)
   })
 }
 

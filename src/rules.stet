@@ -102,11 +102,15 @@ fn promises_close_with_item(before: State, after: State, now: Moment) -> Bool {
 }
 
 // A shopper can join the back of an item's line or leave it, and everyone else keeps their place.
-fn nobody_jumps_the_line(before: State, after: State, user_id: Str) -> Bool {
+// One who is disabled can be taken out of it.
+fn nobody_jumps_the_line(before: State, after: State, user_id: Str, accounts: Members) -> Bool {
   after.promises.all_changes(before.promises, (_, old_line, new_line) => {
     (was, line) = (old_line else [], new_line else [])
     has_joined = line.last()?.shopper_id == user_id and line[..line.size - 1] == was
-    has_joined or line == was.filter(promise => promise.shopper_id != user_id)
+    has_joined or line == was.filter(promise => promise.shopper_id != user_id) or was.any(gone => {
+      accounts.get(gone.shopper_id)?.disabled == true
+        and line == was.filter(promise => promise.shopper_id != gone.shopper_id)
+    })
   })
 }
 

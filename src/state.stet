@@ -12,7 +12,7 @@ import time { Date }
 import server/attachments
 import server/backend { Now, User }
 import server/backend_uploads { SavedFile }
-import server/members
+import server/members { Members }
 import server/saved_state { Tx }
 import server/store
 import ../share/money { Price }
@@ -144,7 +144,7 @@ pub State is saved_state.Stored {
 
     kept_line = tx.keeps_rule(
       "nobody jumps the line, or touches another's promise",
-      nobody_jumps_the_line(before, after, tx.user_id),
+      nobody_jumps_the_line(before, after, tx.user_id, tx.members),
     )
     proved require kept_line
 

@@ -174,6 +174,9 @@ test "nobody jumps the line, or touches another's promise" {
   expect broken_rule("di", db => db.promises.put("sofa", [cy_at_55, bo_at_70, di_at_70])) == rule
   expect broken_rule("di", db => db.promises.put("lamp", [bo_at_70])) == rule
   expect broken_rule(each("ann", "bo"), db => db.promises.remove("sofa")) == rule
+
+  // Bo hasn't been disabled.
+  expect broken_rule("di", role: :admin, db => db.promises.put("sofa", [cy_at_55])) == rule
 }
 
 test "a shopper promises a figure that's still to be reached" {

@@ -19,6 +19,23 @@ pub fn State.remove_promise(edit self, user: User, lot: Lot) {
   @promises.put(lot.id, lot.promises.filter(promise => promise.shopper_id != user.id))
 }
 
+// This has no result and can't fail, so whoever disables an account learns nothing from it.
+pub fn State.cancel_promises(edit self, shopper_id: Str, now: Moment) fails nothing {
+  claim every id: Text { @has_dropped(old self, shopper_id, id, now) }
+  claim identical(self, State { ..old self, promises: @promises })
+
+  for lot in @lots_promised_by(shopper_id, now) {
+    if lot.is_for_sale() {
+      @promises.put(lot.id, lot.promises.filter(promise => promise.shopper_id != shopper_id))
+    }
+  }
+}
+
+fn State.lots_promised_by(self, shopper_id: Str, now: Moment) -> List<Lot> {
+  ids = @promises.all_with_key(it => it.shopper, shopper_id).keys()
+  ids.map(id => @find_lot(id, now) else panic("an item is never removed"))
+}
+
 pub fn State.add_reminder(edit self, lot: Lot, day: Date) {
   @reminders.put((lot.id, day), @sale(lot.item.sale_id).start_of(day))
 }

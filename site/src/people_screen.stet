@@ -11,6 +11,9 @@ view PeopleScreen() at "/people" in Narrow {
   <title>"People"</title>
   <nav><a href="/account">"Back"</a></nav>
   <h1>"People"</h1>
+  <p class="muted">
+    "Disabling someone cancels their waiting promises for good. Their purchases and sales stand."
+  </p>
   <ul class="list">
     for person in @everyone { <PersonRow person={person} is_admin={@is_admin}/> }
   </ul>
