@@ -1,10 +1,18 @@
 // Scenes run the real main on a simulated network, disk and clock.
 import calls { ExportCall }
-import server/scenarios { TestClient }
+import server/members
+import server/rules
+import server/scenarios { TestClient, kill, start }
 import ./account { joined }  // so that stet eval has it
+import ./buying { Cast, look_at, sofa_for_sale, yours }
+import ./listing { list_item }
+import ./promises { promise_on }
 
-// Starts the server and runs a scene. Put any settings that the server needs here, as in "LIMIT=5".
-pub fn play(scene: fn()) {
+// Starts the server and runs a scene.
+pub fn play(scene: fn()) { play_with(main, scene) }
+
+// Put any settings that the server needs here, as in "LIMIT=5".
+fn play_with(program: concurrent fn() -> u8, scene: fn()) {
   settings: [Str] = [
     "ADMIN_EMAIL=admin@example.com",
     "ADMIN_PASSWORD=a-password",
@@ -13,7 +21,7 @@ pub fn play(scene: fn()) {
     "SITE_URL=https://app.example",
   ]
 
-  scenarios.run(main, settings: settings, scene)
+  scenarios.run(program, settings: settings, scene)
 }
 
 pub fn pass_days(count: Int) { scenarios.move_clock(24h * count) }
@@ -22,4 +30,35 @@ pub fn pass_days(count: Int) { scenarios.move_clock(24h * count) }
 pub fn refusal<T: Owned>(client: TestClient, call: ExportCall<T>) -> Text {
   _ = client.send(call) catch error { return error.message }
   ""
+}
+
+// Disables Bo as an earlier release did, which left his promises, and then starts this one.
+fn main_with_bo_disabled() -> u8 {
+  with saved_state.Store = database.open(state.store_options) {
+    database.change(rules.no_caller(), (_, tx) => {
+      bo = tx.members.by_name("bo@example.com") else return
+      members.disable(edit tx, bo.id, members.allowed_by_app(), database)
+    })
+  }
+
+  main()
+}
+
+fn play_after_upgrade(scene: fn()) {
+  play_with(() => main_with_bo_disabled() catch e { panic("it should start: {e}") }, scene)
+}
+
+test "an account that an earlier release disabled loses its waiting promises too" with scenarios {
+  play_after_upgrade(() => {
+    Cast { ann, bo, cy, sale, sofa } = sofa_for_sale()
+    lamp = list_item(ann, sale, "Lamp")
+    bo.send(promise_on(lamp, 85))
+    for shopper in [bo, cy] { shopper.send(promise_on(sofa, 70)) }
+    kill()
+    pass_days(1)
+    start([])
+    pass_days(1)
+    expect look_at(cy, sofa).standing == yours(3, 70)
+    expect look_at(cy, lamp).standing is :sold(sold) and sold.price == 85
+  })
 }
