@@ -54,6 +54,7 @@ Prices and promises:
 - Nobody can undo a deal, even a no-show's or a stranger's. The seller can list the thing again.
 - Disabling an account cancels its promises on everything that's still for sale, and enabling it
   restores none. Everyone else keeps their order. What it has bought or won stands, as do its sales.
+  An account that an earlier release disabled loses its waiting promises when the server starts.
 - No money goes through the app. Buyers pay at pickup, and the seller gets their name and email.
 - The buyer and the seller are mailed when an item goes. Those who missed it aren't.
 - A new moving day is mailed to the sale's buyers who have something still to pick up, and to the

@@ -7,6 +7,7 @@
 import server/backend { After, Staff, Tx }
 import server/members
 import server/password_reset
+import server/rules
 import ./account
 import ./account { UserName }
 import ./account_mail
@@ -24,6 +25,16 @@ pub fn add_first_admin() {
     Role.admin.rank(),
     (draft, admin) => { draft.state.names.insert(admin.id, "Admin") },
   )
+}
+
+// Earlier releases left a disabled account's promises waiting.
+pub fn cancel_promises_of_disabled() {
+  for member in database.members().list().items {
+    if not member.disabled { continue }
+    database.change(rules.no_caller(), (db, tx) => {
+      if tx.members.get(member.id)?.disabled == true { db.cancel_promises(member.id, tx.now) }
+    })
+  }
 }
 
 pub data Person {
