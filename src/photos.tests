@@ -27,7 +27,7 @@ pub fn photo_for(id: Str) -> ExportCall<()> { upload_of(id, tiny_picture()) }
 
 pub fn add_photo(seller: TestClient, id: Str) { seller.send(photo_for(id)) }
 
-fn photo_address(id: Str) -> Text {
+pub fn photo_address(id: Str) -> Text {
   "/photos/{id}/{look_at(anonymous(), id).offer.photo_version else panic("it has no photo")}"
 }
 

@@ -1,0 +1,1 @@
+// Hiding an abusive item that can no longer be taken down.

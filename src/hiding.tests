@@ -1,0 +1,80 @@
+import test_tabs { css, open_tab }
+import server/scenarios { TestClient, anonymous, stored_rows }
+import ./account { signed_in }
+import ./buying { Cast, purchase_of, sofa_for_sale }
+import ./main { pass_days, play, refusal }
+import ./people { invited }
+import ./photos { add_photo, photo_address }
+import ./promises { promise_on }
+import ./browsing
+
+fn hide_by_page(staff: TestClient, id: Str) {
+  tab = staff.open_tab("/items/{id}")
+  tab.click("Hide")
+  tab.click("Hide it")
+  expect tab.is_visible("Nothing has been listed yet.")
+}
+
+const taken_off = "That has been taken off the sale."
+
+test "staff hide what has been bought, and only its buyer and seller keep it"
+    with scenarios, test_tabs {
+  set_time_limit(2m)
+  play(() => {
+    Cast { ann, bo, cy, sale, sofa } = sofa_for_sale()
+    add_photo(ann, sofa)
+    photo = photo_address(sofa)
+    cy.send(promise_on(sofa, 70))
+    bo.send(purchase_of(sofa))
+    (clerk, _) = invited("clerk", :staff)
+    hide_by_page(clerk, sofa)
+
+    for outsider in [anonymous(), cy, clerk, signed_in("admin")] {
+      expect outsider.send(Server.browsing.sale_page(sale)).items.is_empty()
+      expect refusal(outsider, Server.browsing.item_page(sofa)) == taken_off
+    }
+
+    expect anonymous().get(photo).status() == 404 and stored_rows("kit_files").is_empty()
+    expect open_tab("/").is_visible("Nobody is moving just now.")
+    expect cy.open_tab("/finds").texts(css(".list small")) == ["It was taken off the sale"]
+
+    buyer = bo.open_tab("/finds")
+    expect buyer.texts(css(".list .badge")) == ["Yours", "Hidden by staff"]
+    expect buyer.texts(css(".totals dd")) == ["$100"] and buyer.is_visible("12 Elm Street")
+    buyer.click("Sofa")
+    expect buyer.is_visible("It's yours for $100") and buyer.is_visible("12 Elm Street")
+    expect buyer.has_text(css(".alert"), "Staff have hidden this")
+    buyer.visit("/sales/{sale}")
+    expect buyer.texts(css(".items .badge")) == ["Hidden by staff"]
+
+    seller = ann.open_tab("/selling/{sale}")
+    expect seller.is_visible("$100 in all")
+    expect seller.texts(css("tbody .badge")) == ["Hidden by staff", "Sold"]
+    seller.click("Pickups")
+    expect seller.texts(css(".buyers h3")) == ["bo"] and seller.is_visible("Owes $100")
+    seller.click("Sofa")
+    seller.reload()
+    expect seller.is_visible("All picked up")
+    expect refusal(anonymous(), Server.browsing.item_page(sofa)) == taken_off
+  })
+}
+
+test "staff hide what was left when a sale ended" with scenarios, test_tabs {
+  play(() => {
+    Cast { ann, bo, sale, sofa, .. } = sofa_for_sale()
+    add_photo(ann, sofa)
+    photo = photo_address(sofa)
+    pass_days(5)
+    for member in [bo, ann] {
+      expect not member.open_tab("/items/{sofa}").is_visible("Hide")
+    }
+
+    hide_by_page(signed_in("admin"), sofa)
+    expect refusal(anonymous(), Server.browsing.item_page(sofa)) == taken_off
+    expect not anonymous().post_call(Server.browsing.sale_page(sale)).contains("Sofa")
+    expect anonymous().get(photo).status() == 404
+    expect ann.open_tab("/selling/{sale}").texts(css("tbody .badge"))
+      == ["Hidden by staff", "Left over"]
+    expect ann.open_tab("/items/{sofa}").has_text(css(".alert"), "Staff have hidden this")
+  })
+}
