@@ -27,7 +27,13 @@ pub data SaleHeading {
 }
 
 // What a shopper agrees to. `price` is today's.
-pub data Offer { id: Text, details: ItemDetails, photo_version: Text?, schedule: Schedule, price: Price }
+pub data Offer {
+  id: Text,
+  details: ItemDetails,
+  photo_version: Text?,
+  schedule: Schedule,
+  price: Price,
+}
 
 pub data Sold { day: Date, price: Price }
 
@@ -90,11 +96,7 @@ pub fn shown_item(lot: Lot, user: User?) -> ShownItem {
     :taken_down => :taken_down
   }
 
-  ShownItem {
-    offer: offer(lot),
-    standing,
-    my_figure: lot.figure_of(user),
-  }
+  ShownItem { offer: offer(lot), standing, my_figure: lot.figure_of(user) }
 }
 
 pub fn shown_items(db: State, sale_id: Str, user: User?, now: Moment) -> List<ShownItem> {
@@ -135,6 +137,12 @@ pub fn sales_on(
 }
 
 export query sale_page(user: User?, db: State, now: Now, id: Text) -> SalePage by anyone {
+  claim if succeeds {
+    every item in result.items {
+      db.find_lot(item.offer.id, now) is some(lot) and may_see(user, lot)
+    }
+  }
+
   sale = db.sale(id)
   SalePage {
     sale: heading(db, id, sale, now),
@@ -145,7 +153,7 @@ export query sale_page(user: User?, db: State, now: Now, id: Text) -> SalePage b
 
 export query item_page(user: User?, db: State, now: Now, id: Text) -> ItemPage by anyone {
   spec found = db.find_lot(id, now)
-  claim succeeds == (found is some(listed) and listed.item.status is not :taken_down)
+  claim succeeds == (found is some(listed) and may_see(user, listed))
   claim if succeeds and found is some(shown) { is_true_of(result.item, shown, user) }
 
   lot = db.lot(id, now)
@@ -159,6 +167,13 @@ export query item_page(user: User?, db: State, now: Now, id: Text) -> ItemPage b
     may_edit: lot.may_edit(user),
     may_take_down: lot.may_take_down(user),
   }
+}
+
+// Nobody sees what's taken down, and only its seller and its buyer see what's hidden.
+spec fn may_see(user: User?, lot: Lot) -> Bool {
+  is_buyer = lot.outcome() is :sold(deal) and user?.id == deal.buyer_id
+  lot.item.status is not :taken_down
+    and (not lot.item.is_hidden or user?.id == lot.seller_id or is_buyer)
 }
 
 // The price is today's, and the standing is what has become of the item.

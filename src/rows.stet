@@ -50,6 +50,7 @@ pub type Status = listed | bought(Deal) | taken_down
 // `version` is in the photo's address, so that a page notices a new one.
 pub data Photo { version: Text, file: SavedFile }
 
+// Once staff have hidden an item, only its seller and its buyer see it.
 pub data Item {
   sale_id: Text,
   details: ItemDetails,
@@ -57,4 +58,5 @@ pub data Item {
   photo: Photo? = none,
   status: Status = :listed,
   is_picked_up: Bool = false,
-}
+  is_hidden: Bool = false,
+} where not is_hidden or photo is none

@@ -93,6 +93,15 @@ fn photos_go_with_items(before: State, after: State) -> Bool {
   })
 }
 
+// `outcomes_are_final` then keeps its buyer and its price as they were.
+fn only_staff_hide(before: State, after: State, role: Int, now: Moment) -> Bool {
+  after.items.all_changes(before.items, (id, old_item, new_item) => {
+    if old_item?.is_hidden == true { return new_item?.is_hidden == true }
+    if new_item?.is_hidden != true { return true }
+    role >= Role.staff.rank() and before.find_lot(id, now) is some(was) and not was.is_for_sale()
+  })
+}
+
 // ## Promises
 
 fn promises_close_with_item(before: State, after: State, now: Moment) -> Bool {

@@ -136,6 +136,12 @@ pub State is saved_state.Stored {
       tx.keeps_rule("an item that's taken down keeps no photo", photos_go_with_items(before, after))
     proved require kept_no_photo
 
+    kept_hiding = tx.keeps_rule(
+      "only staff hide an item, once it's no longer for sale, and for good",
+      only_staff_hide(before, after, tx.role, tx.now),
+    )
+    proved require kept_hiding
+
     kept_due_promises = tx.keeps_rule(
       "promises aren't made or withdrawn once an item has gone",
       promises_close_with_item(before, after, tx.now),

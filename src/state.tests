@@ -29,11 +29,13 @@ const bo_at_70 = Promise { shopper_id: "bo", figure: 70 }
 const cy_at_55 = Promise { shopper_id: "cy", figure: 55 }
 
 // Nobody wants the lamp, Cy has bought the desk, and Bo's promise on the sofa is due on Wednesday.
+// Staff have hidden the sign.
 fn sample_state() -> State {
   var sample = State {}
   sample.sales.insert("sale", anns_sale())
   for id in ["lamp", "desk", "sofa"] { sample.items.insert(id, anns_item()) }
   set_status(edit sample, "desk", bought("cy", 1, 100))
+  sample.items.insert("sign", Item { ..anns_item(), status: bought("cy", 1, 100), is_hidden: true })
   sample.promises.insert("sofa", [bo_at_70, cy_at_55])
   sample
 }
@@ -159,6 +161,18 @@ test "an item that's taken down keeps no photo" {
   expect broken_rule("ann", db => db.items.put("lamp", item)).contains("keeps no photo")
 }
 
+fn set_hidden(edit db: State, id: Str, is_hidden: Bool) {
+  _ = db.items.update(id, item => { item.is_hidden = is_hidden })
+}
+
+test "only staff hide an item, once it's no longer for sale, and for good" {
+  rule = "only staff hide an item, once it's no longer for sale, and for good"
+  expect broken_rule("ann", role: :staff, db => set_hidden(edit db, "desk", true)) == ""
+  expect broken_rule("ann", db => set_hidden(edit db, "desk", true)) == rule
+  expect broken_rule("ann", role: :staff, db => set_hidden(edit db, "lamp", true)) == rule
+  expect broken_rule("ann", role: :admin, db => set_hidden(edit db, "sign", false)) == rule
+}
+
 test "promises aren't made or withdrawn once an item has gone" {
   rule = "promises aren't made or withdrawn once an item has gone"
   expect broken_rule("bo", day: 2, db => db.promises.put("sofa", [cy_at_55])) == ""
@@ -194,7 +208,7 @@ test "nobody starts too many sales" {
 }
 
 test "nobody lists too many items, counting other sales and what's taken down" {
-  (more, rule) = each((2_997, ""), (2_998, "nobody lists too many items"))
+  (more, rule) = each((2_996, ""), (2_997, "nobody lists too many items"))
   item = Item { ..anns_item(), sale_id: "another", status: :taken_down }
   expect broken_rule("ann", db => {
     db.sales.insert("another", anns_sale())

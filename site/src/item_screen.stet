@@ -30,7 +30,9 @@ view ItemScreen(id: Text) at "/items/{id}" in Wide {
     </hgroup>
     <div class="stack about">
       <LargePicture item={@page.item}/>
-      if @page.viewer is :seller { <PhotoTools item={@page.item} may_edit={@page.may_edit}/> }
+      if @page.viewer is :seller {
+        <PhotoTools item={@page.item} may_edit={@page.may_edit}/>
+      }
       if not @details.description.is_blank() { <p class="as-typed">{@details.description}</p> }
     </div>
     <div class="stack">
