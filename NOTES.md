@@ -1,20 +1,17 @@
 # Notes
 
 ## Open questions
-- **Should staff be able to hide an abusive item that has gone?** Here they can only take down what's
-  for sale. So if a second account buys it, its words and photo stay public, and its sale stays on
-  the first screen until moving day. The alternative is to hide it and leave the deal standing.
 
 ## Rules that must always hold
 Who may see and do what:
 - A visitor may look at every sale and its prices, and do nothing else.
 - Anyone who has signed in may hold a sale, and shop at anyone's but their own.
-- Only its seller changes a sale, or what's listed in it. Staff may take an item down too.
+- Only its seller changes a sale, or what's listed in it. Staff may take an item down or hide it too.
 - Nobody buys, promises or withdraws in someone else's name.
 - A shopper can't tell whether anyone else's promise is waiting. Nor can staff.
 - Only the seller and the buyer learn who got an item.
 - Only the seller and their buyers see the pickup address.
-- No mail or disabling gives away one of those three secrets.
+- No mail, disabling or hiding gives away one of those three secrets.
 
 Prices and promises:
 - A price falls by its daily drop each day, and never goes below its lowest price.
@@ -25,7 +22,7 @@ Prices and promises:
 - Nobody can buy an item or withdraw a promise once a promise on it has come due.
 - Nothing is sold twice: once an item has gone, its buyer and its price never change, even if the
   server's clock is later set back.
-- Disabling an account never changes who got an item, or its price.
+- Disabling an account or hiding an item never changes who got an item, or its price.
 - Nobody loses their promise, or their place in line, through another shopper's promise or withdrawal.
 - An item's wording and prices don't change while it has a promise, or once it has gone.
 - Nobody is committed to an item under a photo other than the one that they saw. While it has a
@@ -42,7 +39,8 @@ Prices and promises:
 - A shopper has one promise on an item. To change it they withdraw it, and go to the back of the line.
 - Moving day is from today to a year ahead, and can be changed until it has passed. If it's brought
   forward, promises that it cuts off don't come due, unless it's put back in time.
-- The first screen lists a sale while it has an item, until moving day ends. Its link always works.
+- The first screen lists a sale while it has an item that isn't hidden or taken down, until moving
+  day ends. Its link always works.
 - A sale holds up to 300 items. An item's price starts to fall from the day it's listed or edited.
 - An account can ever start 50 sales and list 3,000 items, counting those that are over or taken down.
 - An item has one photo, which the page shrinks and strips of its location. It can be removed at any
@@ -51,6 +49,9 @@ Prices and promises:
   them. A promise that the truck has cut off still holds those fixed.
 - An item can be taken down until it's bought, a promise on it is due, or its sale ends. That's final.
   It cancels its waiting promises, and deletes its photo.
+- Staff and admins can hide an item that has gone, or whose sale is over. That's final, and deletes
+  its photo. Its buyer and its seller keep the rest, and see that staff hid it. Everyone else, staff
+  included, sees it as taken down, so someone who had a promise on it still has its name in their finds.
 - Nobody can undo a deal, even a no-show's or a stranger's. The seller can list the thing again.
 - Disabling an account cancels its promises on everything that's still for sale, and enabling it
   restores none. Everyone else keeps their order. What it has bought or won stands, as do its sales.

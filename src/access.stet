@@ -57,8 +57,33 @@ pub fn State.lot_to_edit(self, user: User, id: Str, now: Moment) -> Lot {
 }
 
 // Staff may too, since anyone can join and list anything.
-pub fn Lot.may_take_down(self, user: User?) -> Bool {
-  user is some(person) and (person.id == @seller_id or person.role >= Role.staff.rank())
+pub fn Lot.may_take_down(self, user: User?) -> Bool { user?.id == @seller_id or is_staff(user) }
+
+// What's still for sale is taken down instead.
+pub fn Lot.may_hide(self, user: User?) -> Bool {
+  is_staff(user) and not @item.is_hidden and @outcome() is :sold(_) | :unsold
+}
+
+pub fn State.lot_to_hide(self, user: User, id: Str, now: Moment) -> Lot {
+  if not is_staff(user) { fail calls.forbidden("Only staff can hide an item.") }
+  lot = @lot(id, now)
+  if lot.is_for_sale() {
+    fail calls.invalid("It's still for sale, so take it down instead.")
+  }
+
+  if not lot.may_hide(user) {
+    fail calls.invalid("It has already been hidden or taken down.")
+  }
+
+  lot
+}
+
+fn is_staff(user: User?) -> Bool { user is some(person) and person.role >= Role.staff.rank() }
+
+// To everyone but its seller and its buyer, a hidden item has been taken down.
+pub fn Lot.outcome_for(self, user: User?) -> Outcome {
+  is_kept = not @item.is_hidden or user?.id == @seller_id or @went_to(user)
+  if is_kept { @outcome() } else { :taken_down }
 }
 
 // Anyone may see a photo, unless its item has been taken down.
@@ -92,7 +117,7 @@ pub fn State.lot_to_shop(self, user: User, id: Str, now: Moment) -> Lot {
 }
 
 pub fn Lot.check_for_sale(self, user: User) {
-  match @outcome() {
+  match @outcome_for(user) {
     :for_sale => return
     :sold(deal) if deal.buyer_id == user.id => fail calls.invalid("It's already yours.")
     :sold(_) => fail calls.invalid("Someone else got it first.")

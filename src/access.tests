@@ -164,6 +164,7 @@ fn pry_into(id: Str, outsiders: [TestClient]) {
     withdrawal_of(id, 70),
     purchase_of(id),
     take_down_of(id),
+    Server.hiding.hide(id),
   ]
 
   for attempt in attempts {
@@ -189,7 +190,7 @@ fn set_up_users(name: Str) -> Customer {
   Customer {
     people: [user],
     staff: [copy admin, copy clerk],  // They may see every user's data.
-    staff_only: ["/_calls/people/*"],
+    staff_only: ["/_calls/people/*", "/_calls/hiding/*"],
     refused: [(signed_out, "/_calls/account/is_staff"), (clerk, only_for_admins)],
     leavers: [(leaver, admin.new_call(Server.people.set_disabled(leaver_id, true)))],
   }

@@ -40,7 +40,7 @@ pub data Sold { day: Date, price: Price }
 // An item's outcome as one person may see it, which doesn't say who else got it.
 pub type Standing = for_sale | yours(Sold) | sold(Sold) | unsold | taken_down
 
-pub data ShownItem { offer: Offer, standing: Standing, my_figure: Price? }
+pub data ShownItem { offer: Offer, standing: Standing, my_figure: Price?, is_hidden: Bool }
 pub data SalePage { sale: SaleHeading, items: List<ShownItem>, viewer: Viewer }
 
 pub data ItemPage {
@@ -51,6 +51,7 @@ pub data ItemPage {
   forecast: Forecast?,
   may_edit: Bool,
   may_take_down: Bool,
+  may_hide: Bool,
 }
 
 pub data SalePreview { sale: SaleHeading, left: Int, cheapest: Price?, samples: List<ShownItem> }
@@ -88,7 +89,7 @@ pub fn offer(lot: Lot) -> Offer {
 }
 
 pub fn shown_item(lot: Lot, user: User?) -> ShownItem {
-  standing: Standing = match lot.outcome() {
+  standing: Standing = match lot.outcome_for(user) {
     :for_sale => :for_sale
     :sold(deal) if lot.went_to(user) => :yours(Sold { day: deal.day, price: deal.price })
     :sold(deal) => :sold(Sold { day: deal.day, price: deal.price })
@@ -96,7 +97,7 @@ pub fn shown_item(lot: Lot, user: User?) -> ShownItem {
     :taken_down => :taken_down
   }
 
-  ShownItem { offer: offer(lot), standing, my_figure: lot.figure_of(user) }
+  ShownItem { offer: offer(lot), standing, my_figure: lot.figure_of(user), is_hidden: lot.item.is_hidden and standing is not :taken_down }
 }
 
 pub fn shown_items(db: State, sale_id: Str, user: User?, now: Moment) -> List<ShownItem> {
@@ -131,7 +132,7 @@ pub fn sales_on(
   // The walk starts a day early, since it's still yesterday in some zones.
   recent = sales.all_by(it => it.moving_day).from(time.date(now - 24h))
   recent.page(cursor, sales_per_page, (id, sale) => {
-    has_items = items.count_by(it => it.sale, id) > 0
+    has_items = items.count_by(it => it.public_in_sale, id) > 0
     if has_items and sale.today(now) <= sale.moving_day { some((copy id, copy sale)) } else { none }
   })
 }
@@ -144,9 +145,11 @@ export query sale_page(user: User?, db: State, now: Now, id: Text) -> SalePage b
   }
 
   sale = db.sale(id)
+  var items = shown_items(db, id, user, now)
+  items.retain(item => item.standing is not :taken_down)
   SalePage {
     sale: heading(db, id, sale, now),
-    items: shown_items(db, id, user, now),
+    items,
     viewer: state.viewer(user, sale.seller_id),
   }
 }
@@ -157,7 +160,7 @@ export query item_page(user: User?, db: State, now: Now, id: Text) -> ItemPage b
   claim if succeeds and found is some(shown) { is_true_of(result.item, shown, user) }
 
   lot = db.lot(id, now)
-  if lot.outcome() is :taken_down { fail calls.not_found("That has been taken off the sale.") }
+  if lot.outcome_for(user) is :taken_down { fail calls.not_found("That has been taken off the sale.") }
   ItemPage {
     sale: heading_for(db, lot, now),
     item: shown_item(lot, user),
@@ -166,6 +169,7 @@ export query item_page(user: User?, db: State, now: Now, id: Text) -> ItemPage b
     forecast: lot.forecast(user),
     may_edit: lot.may_edit(user),
     may_take_down: lot.may_take_down(user),
+    may_hide: lot.may_hide(user),
   }
 }
 
@@ -179,6 +183,7 @@ spec fn may_see(user: User?, lot: Lot) -> Bool {
 // The price is today's, and the standing is what has become of the item.
 spec fn is_true_of(shown: ShownItem, lot: Lot, user: User?) -> Bool {
   shown.offer.price == lot.item.schedule.price_on(lot.today)
+    and shown.is_hidden == lot.item.is_hidden
     and match (lot.outcome(), shown.standing) {
       (:sold(deal), :yours(sold) | :sold(sold)) => sold.day == deal.day
         and sold.price == deal.price

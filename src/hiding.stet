@@ -1,1 +1,30 @@
 // Hiding an abusive item that can no longer be taken down.
+import time { Date }
+import server/backend { Now, User }
+import ./rows { Item, Status }
+import ./state { State }
+
+// An item's wording is fixed by now, so staff can't be deciding on an out-of-date screen.
+export mutation hide(user: User, edit db: State, now: Now, id: Text) {
+  spec found = (old db).find_lot(id, now)
+
+  // Whoever got it keeps it at the same price, and nobody else gets it, whatever the clock does.
+  claim if succeeds {
+    found is some(was)
+      and db.find_lot(id, now) is some(after)
+      and after.item.is_hidden
+      and after.item.details == was.item.details
+      and after.item.is_picked_up == was.item.is_picked_up
+      and every day: Date { after.outcome_on(day) == was.outcome() }
+  }
+
+  claim every other: Text {
+    other == id or db.items.row(other) == (old db).items.row(other)
+  }
+
+  lot = db.lot_to_hide(user, id, now)
+
+  // No promise wins a hidden item, so a win that the job hasn't saved yet is saved here.
+  status: Status = if lot.outcome() is :sold(deal) { :bought(deal) } else { lot.item.status }
+  db.items.put(id, Item { ..lot.item, status, photo: none, is_hidden: true })
+}

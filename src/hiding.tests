@@ -1,12 +1,14 @@
 import test_tabs { css, open_tab }
-import server/scenarios { TestClient, anonymous, stored_rows }
+import server/scenarios { TestClient, anonymous, checkpoint, move_clock, stored_rows, wait }
 import ./account { signed_in }
-import ./buying { Cast, purchase_of, sofa_for_sale }
+import ./buying { Cast, purchase_of, look_at, sofa_for_sale, yours }
+import ./listing { list_item, take_down_of }
 import ./main { pass_days, play, refusal }
 import ./people { invited }
 import ./photos { add_photo, photo_address }
-import ./promises { promise_on }
+import ./promises { promise_on, withdrawal_of }
 import ./browsing
+import ./finds
 
 fn hide_by_page(staff: TestClient, id: Str) {
   tab = staff.open_tab("/items/{id}")
@@ -69,6 +71,10 @@ test "staff hide what was left when a sale ended" with scenarios, test_tabs {
       expect not member.open_tab("/items/{sofa}").is_visible("Hide")
     }
 
+    for member in [bo, ann] {
+      expect refusal(member, Server.hiding.hide(sofa)) == "Only staff can hide an item."
+    }
+
     hide_by_page(signed_in("admin"), sofa)
     expect refusal(anonymous(), Server.browsing.item_page(sofa)) == taken_off
     expect not anonymous().post_call(Server.browsing.sale_page(sale)).contains("Sofa")
@@ -76,5 +82,63 @@ test "staff hide what was left when a sale ended" with scenarios, test_tabs {
     expect ann.open_tab("/selling/{sale}").texts(css("tbody .badge"))
       == ["Hidden by staff", "Left over"]
     expect ann.open_tab("/items/{sofa}").has_text(css(".alert"), "Staff have hidden this")
+  })
+}
+
+test "a win that's hidden at the stroke of midnight is still mailed, and stays hidden"
+    with scenarios {
+  play(() => {
+    Cast { bo, sofa, .. } = sofa_for_sale()
+    (admin, since) = (signed_in("admin"), checkpoint())
+    bo.send(promise_on(sofa, 85))
+    expect refusal(admin, Server.hiding.hide(sofa))
+      == "It's still for sale, so take it down instead."
+    move_clock(15h)
+    admin.send(Server.hiding.hide(sofa))
+    wait(1m)
+    expect since.outgoing_calls("MAIL bo@example.com").size == 1
+    expect look_at(bo, sofa).standing == yours(2, 85) and look_at(bo, sofa).is_hidden
+    expect refusal(admin, Server.hiding.hide(sofa)) == "It has already been hidden or taken down."
+  })
+}
+
+test "a clock that's set back doesn't put a hidden item on sale again" with scenarios {
+  play(() => {
+    Cast { bo, sofa, .. } = sofa_for_sale()
+    pass_days(4)
+    purchase = purchase_of(sofa)
+    pass_days(1)
+    signed_in("admin").send(Server.hiding.hide(sofa))
+    pass_days(-1)
+    expect refusal(bo, purchase) == "It has been taken off the sale."
+  })
+}
+
+test "everyone else is refused as if a hidden item had been taken down" with scenarios {
+  is_hidden = each(true, false)
+  play(() => {
+    Cast { bo, cy, sofa, .. } = sofa_for_sale()
+    cy.send(promise_on(sofa, 70))
+    attempts = [purchase_of(sofa), promise_on(sofa, 55), withdrawal_of(sofa, 70)]
+    if is_hidden { bo.send(purchase_of(sofa)) }
+    signed_in("admin").send(if is_hidden { Server.hiding.hide(sofa) } else { take_down_of(sofa) })
+    for call in attempts {
+      expect refusal(cy, call) == "It has been taken off the sale."
+    }
+
+    found = copy cy.send(Server.finds.mine())[0].finds[0].item
+    expect found.standing is :taken_down and not found.is_hidden
+  })
+}
+
+test "the first screen keeps a sale until its last item is hidden or taken down" with scenarios {
+  play(() => {
+    Cast { ann, bo, sale, sofa, .. } = sofa_for_sale()
+    lamp = list_item(ann, sale, "Lamp")
+    bo.send(purchase_of(sofa))
+    signed_in("admin").send(Server.hiding.hide(sofa))
+    expect bo.send(Server.browsing.open_sales(none)).sales.size == 1
+    ann.send(take_down_of(lamp))
+    expect bo.send(Server.browsing.open_sales(none)).sales.is_empty()
   })
 }

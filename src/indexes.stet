@@ -16,6 +16,7 @@ pub SaleIndexes is store.Indexes<Text, Sale> {
 pub data ItemIndexes {
   sale: store.Index<Text>,
   ever_in_sale: store.Index<Text>,
+  public_in_sale: store.Index<Text>,
   buyer: store.Index<Text>,
 }
 
@@ -23,6 +24,7 @@ pub ItemIndexes is store.Indexes<Text, Item> {
   fn add_keys(edit self, _id: Text, item: Item) {
     @ever_in_sale.add(item.sale_id)
     if item.status is not :taken_down { @sale.add(item.sale_id) }
+    if item.status is not :taken_down and not item.is_hidden { @public_in_sale.add(item.sale_id) }
     if item.status is :bought(deal) { @buyer.add(deal.buyer_id) }
   }
 }

@@ -10,7 +10,7 @@ pub type Lot {
   promises: List<Promise>,
 }
 
-// An item is `unsold` once moving day has ended with no buyer.
+// An item is `unsold` once moving day has ended with no buyer. If it's then hidden, it stays so.
 pub type Outcome = for_sale | sold(Deal) | unsold | taken_down
 
 pub fn State.find_lot(self, id: Str, now: Moment) -> Lot? {
@@ -69,13 +69,15 @@ fn State.lot_of(self, id: Str, item: Item, sale: Sale, today: Date) -> Lot {
 pub fn Lot.outcome(self) -> Outcome {
   claim (result is :taken_down) == (@item.status is :taken_down)
   claim if @item.status is :bought(deal) { result == :sold(deal) }
-  claim if @item.status is :listed {
+  claim if @item.status is :listed and @item.is_hidden { result is :unsold }
+  claim if @item.status is :listed and not @item.is_hidden {
     result.deal() == deals.winning_deal(@item.schedule, @promises, min(@today, @moving_day))
   }
 
   match @item.status {
     :taken_down => :taken_down
     :bought(deal) => :sold(deal)
+    :listed if @item.is_hidden => :unsold
     :listed => match deals.winning_deal(@item.schedule, @promises, min(@today, @moving_day)) {
       some(deal) => :sold(deal)
       none => if @today <= @moving_day { :for_sale } else { :unsold }
@@ -93,6 +95,7 @@ pub fn Outcome.deal(self) -> Deal? {
 pub fn Lot.is_for_sale(self) -> Bool {
   claim result
     == (@item.status is :listed
+      and not @item.is_hidden
       and @today <= @moving_day
       and every promise in @promises { not deals.is_due(@item.schedule, promise, @today) })
 

@@ -21,6 +21,7 @@ pub data Line {
   price_today: Money?,
   buyer: Text = "",
   promises: Int = 0,
+  is_hidden: Bool,
 }
 
 pub Line is fields.Fields
@@ -77,6 +78,7 @@ fn line_for(db: State, user: User, lot: Lot) -> Line {
     price: lot.last_price(),
     price_today: if lot.is_for_sale() { lot.price_today() } else { none },
     promises: lot.waiting_count(user),
+    is_hidden: lot.item.is_hidden,
   }
 
   if lot.outcome() is :sold(deal) {
@@ -97,6 +99,7 @@ spec fn comes_true(line: Line, lot: Lot) -> Bool {
   }
 
   has_right_dates
+    and line.is_hidden == lot.item.is_hidden
     and every day: Date { day < lot.today or foretells(line, day, lot.outcome_on(day)) }
 }
 
@@ -105,6 +108,10 @@ spec fn foretells(line: Line, day: Date, outcome: Outcome) -> Bool {
   match line.prospect {
     :sold => went_as_shown
     :promised => if day < line.day { outcome is :for_sale } else { went_as_shown }
-    :may_remain => if day <= line.day { outcome is :for_sale } else { outcome is :unsold }
+    :may_remain => if day <= line.day and not line.is_hidden {
+      outcome is :for_sale
+    } else {
+      outcome is :unsold
+    }
   }
 }

@@ -8,6 +8,7 @@ import ./browsing
 import ./buying
 import ./deal_mail
 import ./finds
+import ./hiding
 import ./listing
 import ./overview
 import ./people
@@ -32,6 +33,7 @@ pub fn add(edit router: backend.Router) {
   browsing.add_routes(edit router)
   buying.add_routes(edit router)
   finds.add_routes(edit router)
+  hiding.add_routes(edit router)
   listing.add_routes(edit router)
   overview.add_routes(edit router)
   people.add_routes(edit router)

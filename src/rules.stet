@@ -30,13 +30,17 @@ fn moving_day_stays_ahead(before: State, after: State, now: Moment) -> Bool {
 
 // ## Items
 
-// All that anyone else can do to an item is buy it or, if they're staff, take it down.
+// All that anyone else can do to an item is buy it or, if they're staff, take it down or hide it.
 fn only_seller_changes_item(before: State, after: State, user_id: Str, role: Int) -> Bool {
   after.items.all_changes(before.items, (_, old_item, new_item) => {
     item = new_item else return false
     is_seller = after.sales.get(item.sale_id)?.seller_id == user_id
     was = old_item else return is_seller
     if is_seller { return item.sale_id == was.sale_id }
+
+    if item.is_hidden and not was.is_hidden {
+      return item == Item { ..was, status: item.status, photo: none, is_hidden: true }
+    }
 
     match item.status {
       :bought(deal) => item == Item { ..was, status: :bought(deal) }

@@ -146,6 +146,7 @@ pub type Managing =
   | open_editor
   | change(Edit<Listing>)
   | take_down(Seen<Offer>)
+  | hide
   | remove_photo
   | tick_off(Bool)
 
@@ -171,6 +172,7 @@ pub fn managing_is_discreet(
     :open_editor => same_reply(one, other, db => listing.to_edit(user, db, now, id))
     :change(edited) => same_reply(one, other, db => listing.change(user, edit db, now, id, edited))
     :take_down(seen) => same_reply(one, other, db => listing.take_down(user, edit db, now, seen))
+    :hide => same_reply(one, other, db => hiding.hide(user, edit db, now, id))
     :remove_photo => same_reply(one, other, db => photos.remove(user, edit db, now, id))
     :tick_off(is_done) =>
       same_reply(one, other, db => pickups.set_picked_up(user, edit db, now, id, is_done))
@@ -184,7 +186,8 @@ proof fn twins_are_shown_alike(lot: Lot, twin: Lot, user: User?) {
   claim identical(browsing.shown_item(lot, user), browsing.shown_item(twin, user))
   claim identical(lot.forecast(user), twin.forecast(user))
   claim lot.may_edit(user) == twin.may_edit(user)
-  claim (lot.outcome() is :taken_down) == (twin.outcome() is :taken_down)
+  claim lot.may_hide(user) == twin.may_hide(user)
+  claim (lot.outcome_for(user) is :taken_down) == (twin.outcome_for(user) is :taken_down)
   claim lot.seller_id == twin.seller_id and lot.item.sale_id == twin.item.sale_id
 }
 

@@ -20,6 +20,7 @@ import ./browsing { Offer }
 import ./buying
 import ./deals { Deal, Promise }
 import ./finds
+import ./hiding
 import ./indexes { ItemIndexes, PromiseIndexes, ReminderIndexes, SaleIndexes }
 import ./listing { Listing }
 import ./photos

@@ -103,6 +103,14 @@ test "only its seller lists or changes an item" {
   expect broken_rule("bo", db => set_status(edit db, "lamp", :taken_down)) == rule
   expect broken_rule("bo", role: :staff, db => set_status(edit db, "lamp", :taken_down)) == ""
   expect broken_rule("bo", role: :staff, db => db.items.put("lamp", cheaper_item())) == rule
+  ticked_off = Item {
+    ..anns_item(),
+    status: bought("cy", 1, 100),
+    is_picked_up: true,
+    is_hidden: true,
+  }
+
+  expect broken_rule("bo", role: :staff, db => db.items.put("desk", ticked_off)) == rule
 }
 
 test "a shopper buys what's still for sale, in their own name, at today's price" {
@@ -167,8 +175,8 @@ fn set_hidden(edit db: State, id: Str, is_hidden: Bool) {
 
 test "only staff hide an item, once it's no longer for sale, and for good" {
   rule = "only staff hide an item, once it's no longer for sale, and for good"
-  expect broken_rule("ann", role: :staff, db => set_hidden(edit db, "desk", true)) == ""
-  expect broken_rule("ann", db => set_hidden(edit db, "desk", true)) == rule
+  expect broken_rule("di", role: :staff, db => set_hidden(edit db, "desk", true)) == ""
+  expect broken_rule(each("ann", "cy"), db => set_hidden(edit db, "desk", true)) == rule
   expect broken_rule("ann", role: :staff, db => set_hidden(edit db, "lamp", true)) == rule
   expect broken_rule("ann", role: :admin, db => set_hidden(edit db, "sign", false)) == rule
 }

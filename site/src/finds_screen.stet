@@ -6,6 +6,7 @@ import ../../src/finds { Find, SaleFinds }
 import ./item_picture { ItemPicture }
 import ./layout { Narrow }
 import ./promise_forms { WithdrawButton }
+import ./staff_tools { HiddenBadge }
 import ./words
 
 view FindsScreen() at "/finds" in Narrow {
@@ -70,6 +71,7 @@ view FindRow(find: Find, sale: SaleHeading) {
         } else {
           <span class="badge">"Missed"</span>
         }
+        if find.item.is_hidden { <HiddenBadge/> }
       </p>
       <small class="muted">
         match waiting_figure {

@@ -11,6 +11,7 @@ import ./price_steps { PriceSteps }
 import ./promise_forms { PromiseForm, WaitingPromise }
 import ./seller_tools { SellerTools }
 import ./sign_in { SignInButton }
+import ./staff_tools { HideButton }
 import ./words
 
 view ItemScreen(id: Text) at "/items/{id}" in Wide {
@@ -41,6 +42,12 @@ view ItemScreen(id: Text) at "/items/{id}" in Wide {
       } else {
         <Ending page={@page}/>
       }
+      if @page.item.is_hidden {
+        <p class="alert warning">
+          "Staff have hidden this, so it has no photo, and only its seller and any buyer can see it."
+        </p>
+      }
+      if @page.may_hide { <div class="row"><HideButton page={@page}/></div> }
     </div>
   </div>
 }

@@ -2,6 +2,7 @@
 import extra/data_table { FilterOption }
 import ../../src/browsing { SaleHeading }
 import ../../src/overview { Line, Overview, Prospect }
+import ./staff_tools { HiddenBadge }
 import ./words
 
 pub view ItemTable(page: Overview) {
@@ -30,7 +31,10 @@ pub view ItemTable(page: Overview) {
 
 view Cell(line: Line, field: Str, sale: SaleHeading) {
   match field {
-    "title" => <a href="/items/{line.id}">{line.title}</a>
+    "title" => {
+      <a href="/items/{line.id}">{line.title}</a>
+      if line.is_hidden { " " <HiddenBadge/> }
+    }
     "prospect" => <span
       class="badge"
       class.success={line.prospect is :sold}

@@ -6,6 +6,7 @@ import ../../share/categories { Category }
 import ../../src/browsing { SaleHeading, ShownItem }
 import ./item_picture { ItemPicture }
 import ./layout { Wide }
+import ./staff_tools { HiddenBadge }
 import ./words
 
 view SaleScreen(
@@ -87,5 +88,6 @@ view ItemCard(item: ShownItem, sale: SaleHeading) {
     if item.standing is :for_sale and item.my_figure is some(figure) {
       <p><span class="badge primary">"You promised {words.money(figure, sale.currency)}"</span></p>
     }
+    if item.is_hidden { <p><HiddenBadge/></p> }
   </li>
 }
