@@ -104,24 +104,34 @@ test "nobody else can tell whose promise won an item" with scenarios {
   two_worlds.run(play, worlds => either_gets_sofa(edit worlds, sofa => promise_on(sofa, 85)))
 }
 
-// Bo gets the sofa in one world, and Cy in the other. Di's promise on it loses in both.
+// Bo gets the sofa and the sign in one world, and Cy in the other. Di's promises lose in both.
 fn either_gets_sofa(edit worlds: Worlds, way_to_get: fn(Str) -> ExportCall<()>) {
   Cast { ann, bo, cy, sale, sofa } = sofa_for_sale()
   add_photo(ann, sofa)
   di = joined("di")
-  di.send(promise_on(sofa, 70))
+  sign = list_item(ann, sale, "Sign")
+  for id in [sofa, sign] { di.send(promise_on(id, 70)) }
   outsiders = with_onlookers([di, joined("ed")])
-  call = way_to_get(sofa)
+  (on_sofa, on_sign) = (way_to_get(sofa), way_to_get(sign))
   _ = worlds.secretly_either(
     owner: ann,
     outsiders: outsiders,
-    () => bo.post_call(call),
-    () => cy.post_call(call),
+    () => {
+      bo.send(on_sign)
+      bo.post_call(on_sofa)
+    },
+    () => {
+      cy.send(on_sign)
+      cy.post_call(on_sofa)
+    },
   )
 
   pass_days(1)
   ann.send(Server.pickups.set_picked_up(sofa, true))
   pry_into(sofa, outsiders)
+
+  // This isn't in pry_into, or there'd be no sold item left to look at.
+  for outsider in outsiders { _ = outsider.post_call(Server.hiding.hide(sign)) }
   pry_into(list_item(ann, sale, "Lamp"), outsiders)
 }
 
@@ -164,7 +174,6 @@ fn pry_into(id: Str, outsiders: [TestClient]) {
     withdrawal_of(id, 70),
     purchase_of(id),
     take_down_of(id),
-    Server.hiding.hide(id),
   ]
 
   for attempt in attempts {

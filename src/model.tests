@@ -7,6 +7,7 @@ import ./account { joined, signed_in }
 import ./browsing { Sold, Standing }
 import ./buying { look_at, purchase_of, yours }
 import ./finds
+import ./hiding
 import ./listing { Listing, list_item, take_down_of }
 import ./main { pass_days, play, refusal }
 import ./overview { Prospect }
@@ -39,6 +40,7 @@ type Action =
   | disable_and_enable(Shopper)
   | halve_drop(Thing)
   | take_down_lamp
+  | hide(Thing)
   | pick_up(Thing)
   | change_plans(Truck, has_new_address: Bool)
   | next_day
@@ -59,6 +61,7 @@ data ModelItem {
   line: List<Waiting> = [],
   gone: Gone? = none,
   is_down: Bool = false,
+  is_hidden: Bool = false,
   is_picked_up: Bool = false,
 }
 
@@ -73,6 +76,8 @@ data Model {
 fn ModelItem.figure_of(self, shopper: Shopper) -> Int? {
   @line.first_where(it => it.shopper == shopper)?.figure
 }
+
+fn ModelItem.is_public(self) -> Bool { not @is_down and not @is_hidden }
 
 fn Model.is_open(self, thing: Thing) -> Bool {
   @items[Int(thing)].gone is none and not @items[Int(thing)].is_down and @today <= @moving_day
@@ -147,14 +152,20 @@ fn Model.letter(self, reader: Shopper, new_day: Int, has_new_address: Bool) -> L
 
 // ## The server beside it
 
-data Stage { ann: TestClient, shoppers: List<TestClient>, sale: Text, since: Checkpoint }
+data Stage {
+  ann: TestClient,
+  admin: TestClient,
+  shoppers: List<TestClient>,
+  sale: Text,
+  since: Checkpoint,
+}
 
 fn dollars(count: Int) -> Price { Money.units(100 * count) }
 
 fn Stage.act(edit self, edit model: Model, action: Action) {
   match action {
     :promise(_, thing, _) | :withdraw(_, thing) | :buy(_, thing)
-      if model.items[Int(thing)].is_down => return
+      if not model.items[Int(thing)].is_public() => return
     :promise(shopper, thing, figure) => {
       (is_open, days_left) = (model.is_open(thing), model.moving_day - model.today)
       edit item = model.items[Int(thing)]
@@ -185,8 +196,7 @@ fn Stage.act(edit self, edit model: Model, action: Action) {
       if is_fair { item.gone = Gone { shopper, day, price: item.price } }
     }
     :disable_and_enable(shopper) => {
-      admin = signed_in("admin")
-      for is_disabled in [true, false] { set_disabled_by_name(admin, shopper.name, is_disabled) }
+      for is_disabled in [true, false] { set_disabled_by_name(@admin, shopper.name, is_disabled) }
       @shoppers[Int(shopper)] = signed_in(shopper.name)
       for thing in Thing.all {
         if model.is_open(thing) {
@@ -206,9 +216,16 @@ fn Stage.act(edit self, edit model: Model, action: Action) {
     :take_down_lamp => {
       is_fair = model.is_open(:lamp)
       edit item = model.items[Int(Thing.lamp)]
-      if item.is_down { return }
+      if not item.is_public() { return }
       expect (refusal(@ann, take_down_of(item.id)) == "") == is_fair
       item.is_down = is_fair
+    }
+    :hide(thing) => {
+      is_open = model.is_open(thing)
+      edit item = model.items[Int(thing)]
+      is_fair = not is_open and item.is_public()
+      expect (refusal(@admin, Server.hiding.hide(item.id)) == "") == is_fair
+      if is_fair { item.is_hidden = true }
     }
     :pick_up(thing) => {
       edit item = model.items[Int(thing)]
@@ -272,7 +289,9 @@ fn Stage.try_to_undo_deal(edit self, edit model: Model, thing: Thing) {
 
 fn Stage.check_shopper(self, model: Model, shopper: Shopper) {
   expected = model.items.map(item => {
-    standing: Standing = if item.gone is some(gone) {
+    standing: Standing = if item.is_hidden and item.gone?.shopper != shopper {
+      :taken_down
+    } else if item.gone is some(gone) {
       sold = Sold { day: march(gone.day), price: dollars(gone.price) }
       if gone.shopper == shopper { :yours(sold) } else { :sold(sold) }
     } else if item.is_down {
@@ -294,6 +313,9 @@ fn Stage.check_shopper(self, model: Model, shopper: Shopper) {
   expect page.sale.moving_day == march(model.moving_day)
   expect page.items.map(it => (it.offer.id, it.standing, it.my_figure))
     == expected.filter(((_, standing, _)) => standing is not :taken_down)
+
+  expect client.send(Server.browsing.open_sales(none)).sales.is_empty()
+    == (model.today > model.moving_day or not model.items.any(it => it.is_public()))
 
   groups = client.send(Server.finds.mine())
   expect groups
@@ -326,6 +348,9 @@ fn Stage.check_seller(self, model: Model) {
   lines = @ann.send(Server.overview.of_sale(@sale)).lines
   expect lines.map(it => (it.prospect, it.day, Price(it.price), it.buyer, it.promises)) == expected
 
+  expect lines.map(it => it.is_hidden)
+    == model.items.filter(it => not it.is_down).map(it => it.is_hidden)
+
   parcels = @ann.send(Server.pickups.of_sale(@sale))
     .flat_map(buyer => buyer.parcels.map(it => (it.id, buyer.name, Price(it.price))))
   expect parcels.sorted() == model.items.filter_map(
@@ -343,7 +368,7 @@ fn compare(actions: [Action]) {
     }
 
     shoppers = Shopper.all.map(it => joined(it.name))
-    var stage = Stage { ann, shoppers, sale, since: checkpoint() }
+    var stage = Stage { ann, admin: signed_in("admin"), shoppers, sale, since: checkpoint() }
     var step = 0
     while step < actions.size or model.today <= model.moving_day {
       stage.act(edit model, actions.get(step) else :next_day)
@@ -408,4 +433,19 @@ test "the server agrees with the model whoever is disabled, on whichever day" wi
 
   days = List.filled(each(0..3), Action.next_day)
   compare(promises + days + [:disable_and_enable(each(Shopper.bo, :cy, :di))])
+}
+
+test "the server agrees with the model once things are hidden" with scenarios {
+  compare([
+    :all_promise(:sofa, :tuesday, :wednesday, :lowest),
+    :hide(:sofa),
+    :next_day,
+    :hide(:sofa),
+    :clock_slips_back,
+    :change_plans(:sooner, has_new_address: true),
+    :pick_up(:sofa),
+    each(Action.take_down_lamp, :buy(:cy, :lamp), :next_day),
+    :next_day,
+    :hide(:lamp),
+  ])
 }
