@@ -97,7 +97,12 @@ pub fn shown_item(lot: Lot, user: User?) -> ShownItem {
     :taken_down => :taken_down
   }
 
-  ShownItem { offer: offer(lot), standing, my_figure: lot.figure_of(user), is_hidden: lot.item.is_hidden and standing is not :taken_down }
+  ShownItem {
+    offer: offer(lot),
+    standing,
+    my_figure: lot.figure_of(user),
+    is_hidden: lot.item.is_hidden and standing is not :taken_down,
+  }
 }
 
 pub fn shown_items(db: State, sale_id: Str, user: User?, now: Moment) -> List<ShownItem> {
@@ -147,11 +152,7 @@ export query sale_page(user: User?, db: State, now: Now, id: Text) -> SalePage b
   sale = db.sale(id)
   var items = shown_items(db, id, user, now)
   items.retain(item => item.standing is not :taken_down)
-  SalePage {
-    sale: heading(db, id, sale, now),
-    items,
-    viewer: state.viewer(user, sale.seller_id),
-  }
+  SalePage { sale: heading(db, id, sale, now), items, viewer: state.viewer(user, sale.seller_id) }
 }
 
 export query item_page(user: User?, db: State, now: Now, id: Text) -> ItemPage by anyone {
@@ -160,7 +161,10 @@ export query item_page(user: User?, db: State, now: Now, id: Text) -> ItemPage b
   claim if succeeds and found is some(shown) { is_true_of(result.item, shown, user) }
 
   lot = db.lot(id, now)
-  if lot.outcome_for(user) is :taken_down { fail calls.not_found("That has been taken off the sale.") }
+  if lot.outcome_for(user) is :taken_down {
+    fail calls.not_found("That has been taken off the sale.")
+  }
+
   ItemPage {
     sale: heading_for(db, lot, now),
     item: shown_item(lot, user),

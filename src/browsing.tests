@@ -1,9 +1,11 @@
 import test_tabs { css, open_tab }
-import server/scenarios { becomes_true }
-import ./account { joined }
+import server/scenarios { anonymous, becomes_true }
+import ./account { joined, signed_in }
+import ./buying { purchase_of }
 import ./listing { list_item }
 import ./main { pass_days, play }
 import ./overview { busy_sale }
+import ./people { id_of }
 import ./sales { start_sale }
 
 test "a visitor sees the prices fall each day, without reloading" with scenarios, test_tabs {
@@ -113,5 +115,25 @@ test "a sale's card shows the first three things that are left, and no promise" 
     expect card.left == 4 and card.cheapest == 20
     expect card.samples.map(it => it.offer.details.title) == ["Sofa", "Lamp", "Rug"]
     expect card.samples.all(it => it.my_figure is none)
+  })
+}
+
+test "a visitor's first screen is the same whoever bought the only item" with scenarios {
+  buyer = each(0, 1, 2, 4, 5, 6)
+  play(() => {
+    names = ["bo", "cy", "di", "ann", "ed", "flo", "gus"]
+    clients = names.map(name => joined(name))
+    ann = clients[3]
+    sale = start_sale(ann)
+    sofa = list_item(ann, sale, "Sofa")
+    card = copy anonymous().send(Server.browsing.open_sales(none)).sales[0]
+
+    // Ids sort in the order that people joined.
+    admin = signed_in("admin")
+    expect (id_of(admin, names[buyer]) < id_of(admin, "ann")) == (buyer < 3)
+    clients[buyer].send(purchase_of(sofa))
+    sold_out = SalePreview { sale: card.sale, left: 0, cheapest: none, samples: [] }
+    expect anonymous().send(Server.browsing.open_sales(none))
+      == OpenSales { sales: [sold_out], next: none }
   })
 }
