@@ -93,6 +93,23 @@ pub fn State.photo(self, item_id: Str, version: Str) -> SavedFile? {
   if item.status is :taken_down or photo.version != version { none } else { photo.file }
 }
 
+// All that may decide whether a sale is on the first screen. Its field is private, so code that's
+// given this in place of the State can't find out who got anything.
+pub type Shelves { items: read store.Table<Text, Item, store.InMemory, ItemIndexes> }
+
+pub fn State.shelves(self) -> Shelves { Shelves { items: @items } }
+
+pub fn Shelves.has_any_in(self, sale_id: Str) -> Bool {
+  claim result == any id: Text {
+    @items.row(id) is some(item)
+      and item.sale_id == sale_id
+      and item.status is not :taken_down
+      and not item.is_hidden
+  }
+
+  @items.count_by(it => it.public_in_sale, sale_id) > 0
+}
+
 // ## Shopping
 
 // What someone is to a sale.

@@ -6,9 +6,9 @@ import server/store
 import ../share/money { Currency, Price }
 import ../share/schedule { Schedule }
 import ./account
-import ./indexes { ItemIndexes, SaleIndexes }
-import ./rows { Item, ItemDetails, Sale }
-import ./state { Forecast, Lot, State, Viewer }
+import ./indexes { SaleIndexes }
+import ./rows { ItemDetails, Sale }
+import ./state { Forecast, Lot, Shelves, State, Viewer }
 
 const sales_per_page = 24
 const samples_per_sale = 3
@@ -123,21 +123,21 @@ pub fn preview(db: State, id: Str, sale: Sale, now: Moment) -> SalePreview {
 // The sales whose truck comes soonest are first. One with nothing listed may have been a mistake,
 // or have been emptied by staff, so it's left out.
 export query open_sales(db: State, now: Now, after: Text?) -> OpenSales by anyone {
-  page = sales_on(db.sales, db.items, now, after else "")
+  page = sales_on(db.sales, db.shelves(), now, after else "")
   OpenSales { sales: page.items.map(((id, sale)) => preview(db, id, sale, now)), next: page.next }
 }
 
-// This takes only the tables that it needs, so no promise can affect which sales are listed.
+// The proof of secrecy can't follow this, so it's given nothing that a secret could affect.
 pub fn sales_on(
   sales: store.Table<Text, Sale, store.InMemory, SaleIndexes>,
-  items: store.Table<Text, Item, store.InMemory, ItemIndexes>,
+  shelves: Shelves,
   now: Moment,
   cursor: Str,
 ) -> store.Page<(Text, Sale)> {
   // The walk starts a day early, since it's still yesterday in some zones.
   recent = sales.all_by(it => it.moving_day).from(time.date(now - 24h))
   recent.page(cursor, sales_per_page, (id, sale) => {
-    has_items = items.count_by(it => it.public_in_sale, id) > 0
+    has_items = shelves.has_any_in(id)
     if has_items and sale.today(now) <= sale.moving_day { some((copy id, copy sale)) } else { none }
   })
 }

@@ -41,22 +41,30 @@ pub fn sale_page_is_discreet(one: State, other: State, user: User?, now: Now, id
 
 // Everyone gets the same first screen, so it has to keep what's secret from a visitor. A proof
 // doesn't know how a changed table is cut into pages, so if the items differ, this takes it as
-// given that the same sales are listed.
+// given that the same sales are listed. The next proof covers all that `sales_on` can ask of them.
 pub fn first_screen_is_discreet(one: State, other: State, now: Now, after: Text?) -> Fact {
   proved require look_alike(one, other, none, now)
   proved require identical(one.items, other.items)
     or identical(
-      browsing.sales_on(one.sales, one.items, now, after else ""),
-      browsing.sales_on(other.sales, other.items, now, after else ""),
+      browsing.sales_on(one.sales, one.shelves(), now, after else ""),
+      browsing.sales_on(other.sales, other.shelves(), now, after else ""),
     )
   claim result
 
-  page = browsing.sales_on(one.sales, one.items, now, after else "")
+  page = browsing.sales_on(one.sales, one.shelves(), now, after else "")
   prove every (id, sale) in page.items { has_same_preview(one, other, now, id, sale) } by {
     previews_are_discreet(one, other, now, id, sale)
   }
 
   same_reply(one, other, db => browsing.open_sales(db, now, after))
+}
+
+pub fn shelves_are_discreet(one: State, other: State, now: Now, sale_id: Text) -> Fact {
+  proved require look_alike(one, other, none, now)
+  claim result
+
+  prove every id: Text { item_looks_alike(one, other, none, now, id) }
+  same_reply(one, other, db => db.shelves().has_any_in(sale_id))
 }
 
 pub proof fn previews_are_discreet(one: State, other: State, now: Moment, id: Str, sale: Sale) {
