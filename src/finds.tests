@@ -71,3 +71,21 @@ test "the sale whose truck comes next is first, and those that are over are last
       == ["March 3", "March 9", "March 2", "March 1"]
   })
 }
+
+test "no screen tells the person who got an item what it tells one who missed it"
+    with scenarios, test_tabs {
+  (is_promised, screen) = (each(false, true), each(0..3))
+  play(() => {
+    Cast { bo, cy, sale, sofa, .. } = sofa_for_sale()
+    cy.send(promise_on(sofa, 55))
+    if is_promised { bo.send(promise_on(sofa, 85)) }
+    pass_days(1)
+    if not is_promised { bo.send(purchase_of(sofa)) }
+    addresses: List<Text> = ["/finds", "/sales/{sale}", "/items/{sofa}"]
+    for (shopper, has_it) in [(bo, true), (cy, false)] {
+      tab = shopper.open_tab(addresses[screen])
+      expect tab.has_text(css("main"), "It's yours") == has_it
+      expect tab.has_text(css("main"), "Went for $85 today") != has_it
+    }
+  })
+}
