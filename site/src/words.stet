@@ -39,7 +39,8 @@ pub fn price_and_day(price: Money, day: Date, sale: SaleHeading) -> Text {
 pub fn outlook(item: ShownItem, sale: SaleHeading) -> Text {
   match item.standing {
     :for_sale => coming_prices(item, sale)
-    :yours(sold) | :sold(sold) => "Went for {price_and_day(sold.price, sold.day, sale)}"
+    :yours(sold) => "It's yours, bought for {price_and_day(sold.price, sold.day, sale)}"
+    :sold(sold) => "Went for {price_and_day(sold.price, sold.day, sale)}"
     :unsold => "The sale ended before it went"
     :taken_down => "It was taken off the sale"
   }
