@@ -10,7 +10,8 @@ pub view HideButton(page: ItemPage) {
     class="ghost"
     on.click={
       question = "Hide {page.item.offer.details.title}?"
-      detail = "Its photo is deleted, and only its seller and any buyer will see it. This can't be undone."
+      detail =
+        "Its photo is deleted, and only its seller and any buyer will see it. This can't be undone."
       if await dialog.confirm(question, detail: detail, accept: "Hide it", is_destructive: true) {
         await Server.hiding.hide(page.item.offer.id)
         router.replace("/sales/{page.sale.id}")
