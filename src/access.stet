@@ -195,11 +195,15 @@ pub spec fn State.has_dropped(
   now: Moment,
 ) -> Bool {
   line = before.promises_on(item_id)
-  is_for_sale = item_id.size <= Size.max_items()
+  is_waiting = (any promise in line { promise.shopper_id == shopper_id })
+    and item_id.size <= Size.max_items()
     and before.find_lot(item_id, now) is some(lot)
     and lot.is_for_sale()
-  @promises_on(item_id)
-    == if is_for_sale { line.filter(it => it.shopper_id != shopper_id) } else { line }
+  if is_waiting {
+    @promises_on(item_id) == line.filter(promise => promise.shopper_id != shopper_id)
+  } else {
+    identical(@promises.row(item_id), before.promises.row(item_id))
+  }
 }
 
 // The figure of the user's own promise, which is all that a shopper may know of an item's line.

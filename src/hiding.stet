@@ -1,12 +1,18 @@
 // Hiding an abusive item that can no longer be taken down.
 import time { Date }
 import server/backend { Now, User }
+import ./roles { Role }
 import ./rows { Item, Status }
 import ./state { State }
 
 // An item's wording is fixed by now, so staff can't be deciding on an out-of-date screen.
 export mutation hide(user: User, edit db: State, now: Now, id: Text) {
   spec found = (old db).find_lot(id, now)
+  claim succeeds
+    == (user.role >= Role.staff.rank()
+      and found is some(wanted)
+      and not wanted.item.is_hidden
+      and wanted.outcome() is :sold(_) | :unsold)
 
   // Whoever got it keeps it at the same price, and nobody else gets it, whatever the clock does.
   claim if succeeds {

@@ -31,9 +31,7 @@ pub fn add_first_admin() {
 pub fn cancel_promises_of_disabled() {
   for member in database.members().list().items {
     if not member.disabled { continue }
-    database.change(rules.no_caller(), (db, tx) => {
-      if tx.members.get(member.id)?.disabled == true { db.cancel_promises(member.id, tx.now) }
-    })
+    database.change(rules.no_caller(), (db, tx) => { db.cancel_promises(tx, member.id) })
   }
 }
 
@@ -114,7 +112,7 @@ export mutation set_disabled(
 
   if is_disabled {
     members.disable(edit tx, id, members.as_staff(staff), database)
-    db.cancel_promises(id, tx.now)
+    db.cancel_promises(tx, id)
   } else {
     members.enable(edit tx, id, members.as_staff(staff), database)
   }

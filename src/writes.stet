@@ -20,20 +20,27 @@ pub fn State.remove_promise(edit self, user: User, lot: Lot) {
 }
 
 // This has no result and can't fail, so whoever disables an account learns nothing from it.
-pub fn State.cancel_promises(edit self, shopper_id: Str, now: Moment) fails nothing {
-  claim every id: Text { @has_dropped(old self, shopper_id, id, now) }
+pub fn State.cancel_promises(edit self, tx: Tx, shopper_id: Str) fails nothing {
+  require tx.members.get(shopper_id)?.disabled == true
+  claim every id: Text { @has_dropped(old self, shopper_id, id, tx.now) }
   claim identical(self, State { ..old self, promises: @promises })
 
-  for lot in @lots_promised_by(shopper_id, now) {
+  ids = @promises.all_with_key(it => it.shopper, shopper_id).keys()
+  for done, id in ids {
+    invariant identical(self, State { ..old self, promises: @promises })
+    invariant every other: Text {
+      if ids[..done].has(other) {
+        @has_dropped(old self, shopper_id, other, tx.now)
+      } else {
+        identical(@promises.row(other), (old @promises).row(other))
+      }
+    }
+
+    lot = @find_lot(id, tx.now) else panic("an item is never removed")
     if lot.is_for_sale() {
-      @promises.put(lot.id, lot.promises.filter(promise => promise.shopper_id != shopper_id))
+      @promises.put(id, lot.promises.filter(promise => promise.shopper_id != shopper_id))
     }
   }
-}
-
-fn State.lots_promised_by(self, shopper_id: Str, now: Moment) -> List<Lot> {
-  ids = @promises.all_with_key(it => it.shopper, shopper_id).keys()
-  ids.map(id => @find_lot(id, now) else panic("an item is never removed"))
 }
 
 pub fn State.add_reminder(edit self, lot: Lot, day: Date) {
