@@ -1,9 +1,11 @@
 #!/usr/bin/env python3
 """Has the built server hold the largest sale that it allows: 300 of the longest items, for a year.
-Its seller then lists all that an account may, which is ten such sales."""
+Its seller then lists all that an account may, which is ten such sales. A shopper promises
+for every item, is mailed when the truck moves, and is disabled."""
 import datetime
 import json
 import os
+import re
 import subprocess
 import time
 import urllib.error
@@ -12,10 +14,12 @@ import uuid
 
 URL = os.environ["URL"]
 LOGIN = {"email": "admin@example.com", "password": "a-long-test-password"}
-browser = urllib.request.build_opener(urllib.request.HTTPCookieProcessor())
+LOG = "server.log"
+admin = urllib.request.build_opener(urllib.request.HTTPCookieProcessor())
+shopper = urllib.request.build_opener(urllib.request.HTTPCookieProcessor())
 
 
-def call(export, **arguments):
+def call(export, browser=admin, **arguments):
     headers = {"content-type": "application/json", "origin": URL, "idempotency-key": uuid.uuid4().hex}
     request = urllib.request.Request(f"{URL}/_calls/{export}", json.dumps(arguments).encode(), headers)
     with browser.open(request, timeout=30) as reply:
@@ -25,10 +29,21 @@ def call(export, **arguments):
 def wait_for_server():
     for _ in range(300):
         try:
-            return browser.open(f"{URL}/healthz", timeout=5).close()
+            return admin.open(f"{URL}/healthz", timeout=5).close()
         except OSError:
             time.sleep(0.1)
     raise SystemExit("The server didn't start.")
+
+
+def wait_for_mail(pattern, count=1):
+    """The server prints its mail. This returns the matches, once there are enough."""
+    for _ in range(300):
+        with open(LOG, encoding="utf-8", errors="replace") as log:
+            found = re.findall(pattern, log.read())
+        if len(found) >= count:
+            return found
+        time.sleep(0.1)
+    raise SystemExit(f"The mail had {len(found)} of {count} matches for {pattern}.")
 
 
 def start_sale():
@@ -63,6 +78,41 @@ def refusal_to_list(sale):
     return ""
 
 
+def join_shopper():
+    account = {"name": "Bo", "email": "bo@example.com", "password": LOGIN["password"]}
+    call("account/join", shopper, code=None, **account)
+    call("account/join", shopper, code=wait_for_mail(r"mail: +(\w{4}-\w{4}-\w{4})")[0], **account)
+
+
+def offers(sale):
+    return [item["offer"] for item in call("browsing/sale_page", id=sale)["items"]]
+
+
+def count_promises(sales):
+    return sum(line["promises"] for sale in sales for line in call("overview/of_sale", id=sale)["lines"])
+
+
+def shop_at(sales):
+    join_shopper()
+    for sale in sales:
+        for offer in offers(sale):
+            call("promises/make", shopper, seen=offer, figure=0.01)
+    assert count_promises(sales) == 3000
+
+    was = call("sales/details_of", id=sales[0])
+    sooner = was | {"moving_day": str(datetime.date.today() + datetime.timedelta(days=7))}
+    call("sales/change", id=sales[0], edited={"was": was, "now": sooner})
+    assert len(wait_for_mail("is cut off", 300)) == 300
+
+    bought = offers(sales[1])[0]
+    call("buying/buy", shopper, seen=bought)
+    call("hiding/hide", id=bought["id"])
+    bo = next(person for person in call("people/list") if person["name"] == "Bo")
+    call("people/set_disabled", id=bo["id"], is_disabled=True)
+    assert count_promises(sales) == 0
+    assert call("pickups/of_sale", id=sales[1])[0]["parcels"][0]["id"] == bought["id"]
+
+
 def main():
     wait_for_server()
     call("account/sign_in", **LOGIN)
@@ -71,20 +121,20 @@ def main():
     assert [line["price"] for line in call("overview/of_sale", id=sale)["lines"]] == [0.01] * 300
     assert call("browsing/open_sales", after=None)["sales"][0]["left"] == 300
 
-    for _ in range(9):
-        start_largest_sale()
+    sales = [sale] + [start_largest_sale() for _ in range(9)]
     assert [card["left"] for card in call("sales/mine")] == [300] * 10
+    shop_at(sales)
 
     # What's taken down is still saved, so it makes no room.
-    offer = call("browsing/sale_page", id=sale)["items"][0]["offer"]
-    call("listing/take_down", seen=offer)
+    call("listing/take_down", seen=offers(sale)[0])
     assert "up to 3000 items" in refusal_to_list(sale)
     assert "up to 3000 items" in refusal_to_list(start_sale())
 
 
 if __name__ == "__main__":
-    settings = {"ADMIN_EMAIL": LOGIN["email"], "ADMIN_PASSWORD": LOGIN["password"]}
-    with subprocess.Popen([os.environ["PROGRAM"]], env=os.environ | settings) as server:
+    settings = {"ADMIN_EMAIL": LOGIN["email"], "ADMIN_PASSWORD": LOGIN["password"], "SMTP": "log"}
+    program, env = [os.environ["PROGRAM"]], os.environ | settings
+    with open(LOG, "w") as log, subprocess.Popen(program, env=env, stderr=log) as server:
         try:
             main()
         finally:
