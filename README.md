@@ -12,58 +12,64 @@ A moving sale where prices fall each day until the truck comes. A seller lists t
 - No mutation or job can break these rules (src/state.stet and src/rules.stet):
   - Nobody buys, promises or withdraws once an item is bought, a promise on it is due, or moving day is over.
   - A purchase is in the caller's own name, at today's price, and not at their own sale.
-  - A shopper can only join the back of an item's line of promises, or leave it.
-  - An item's wording and prices don't change while it has a promise, or once it has gone.
-  - Only its seller changes a sale or an item, except that a shopper can buy an item and staff can take one down.
+  - A shopper can only join the back of an item's line of promises, or leave it. Only a disabled account's promise can be removed by anyone else, and the rest keep their order.
+  - An item's wording and prices don't change while it has a promise, or once it has gone. Nor is its photo added or replaced then.
+  - Only its seller changes a sale or an item, except that a shopper can buy an item and staff can take one down or hide it.
+  - Only staff hide an item, and only once it's no longer for sale. It then stays hidden.
   - An item that's taken down keeps no photo.
   - Nobody starts more than 50 sales.
-- Once an item has gone, no edit, new moving day or later date changes its buyer or its price (those rules, and src/lots.stet).
+- Once an item has gone, no edit, disabling, hiding, new moving day or later date changes its buyer or its price (those rules, and src/lots.stet).
 - The job that mails a win also saves it, and after that no date changes it, even an earlier one (src/deal_mail.stet).
 - No promise wins an item that has been taken down (src/lots.stet).
 - A fair purchase, promise or withdrawal is accepted, and no other is (src/buying.stet and src/promises.stet):
-  - A purchase is fair if the item is someone else's and still for sale, and the shopper saw its wording and prices as they are today. It's then theirs at the price that they saw.
+  - A purchase is fair if the item is someone else's and still for sale, and the shopper saw its wording, photo and prices as they are today. It's then theirs at the price that they saw.
   - A promise also has to be their only one on that item, for a figure that's below today's price and is reached by moving day. It joins the back of the line with that figure.
   - A withdrawal is fair if the item is still for sale, and they have the promise that they name. It removes only theirs.
-- An item's page is sent today's price and what has really become of the item (src/browsing.stet).
+- Disabling an account removes its promises from everything that's still for sale, and changes no other promise, item or sale. Enabling it changes none (src/people.stet).
+- Staff can hide any item that has gone or was left unsold, and no date then changes what became of it (src/hiding.stet).
+- An item's page is sent today's price and what has really become of the item. Neither it nor a sale's page shows a hidden item to anyone but its seller and its buyer (src/browsing.stet).
+- Given the old and the new moving day, it's worked out rightly whether a promise is cut off or revived, and a revived one's day and price (src/plan_mail.stet). Who is mailed, and what the mail says, are only tested.
 - Only its seller gets a sale's overview, which has one line for each item that hasn't been taken down. If nobody acts, every line comes true: what's sold stays sold on that day at that price, what's promised goes on the day and at the price shown, and what may remain is left unsold. Each line counts all of its item's waiting promises (src/overview.stet).
 - Three things are kept from visitors, shoppers, staff and admins alike (src/secrets.stet): other people's promises on someone else's item, who else got such an item, and the pickup address of someone else's sale where they've got nothing. These answers and refusals are the same whatever those are (src/secrecy.stet):
   - an item's page, a sale's page and a shopper's finds;
   - buying, promising and withdrawing;
-  - editing an item, taking it down, removing its photo and ticking it off;
-  - the first screen, with one gap. That a buyer's identity doesn't affect the step that finds its sales is only tested.
+  - editing an item, taking it down, hiding it, removing its photo and ticking it off;
+  - the first screen, with one gap. The proof can't follow the step that finds its sales. All that this step can ask about items is whether a sale has a public one, and that answer is proved to keep the secrets. The step itself is tested, on generated towns that differ in every secret (src/secrecy.tests).
 
 ## Where the proofs stop
 - They take the sale's date as given. A running server saves a win about two seconds after it comes due, and until then, setting its clock back past midnight would reopen it. Setting it back also reopens a sale that has just ended, and a clock that runs fast makes early wins that stand.
-- The terms that they hold still are an item's wording and prices. Its photo, moving day and the pickup address can all change after someone has promised (NOTES.md).
+- The terms that they hold still are an item's wording, photo and prices. After someone has committed, the photo can be removed, and moving day and the pickup address can change (NOTES.md).
 - They trust Stet's store and its sign-in, and say nothing of a call that panics or of how long one takes. They end at the server's answer, and don't cover the page.
 - The ones about secrets compare one reply at a time, from just the calls that are listed above. They wouldn't notice a change that copied a secret to somewhere public, such as a user's name.
 - The rules in src/state.stet are about changes, so they don't vouch for rows that another release saved.
 
 ## What's checked as it runs
-Every change is checked against the rules in src/state.stet before it's saved. Two of them are only checked, and not proved: that only staff can set someone else's name, and that nobody lists more than 3,000 items.
+Every change is checked against the rules in src/state.stet before it's saved. Two of them are only checked, and not proved: that only staff can set someone else's name, and that nobody lists more than 3,000 items. It's also checked that a hidden item has no photo, and that an account is disabled before its promises are canceled.
 
 ## What's only tested
-- That no other route gives away one of the three secrets, and that no write passes one on. src/access.tests plays each scene twice, and compares what's sent to a visitor, other shoppers, staff and an admin.
+- That no other route gives away one of the three secrets, and that no write passes one on, disabling included. src/access.tests plays each scene twice, and compares what's sent to a visitor, other shoppers, staff and an admin.
 - Who may call what, including that a visitor can only look, and that only the seller gets the pickup list.
+- That a change of plans is mailed once to just the right people, and tells each only what concerns them. src/model.tests compares everyone's mail with a plain model.
+- That a hidden item reads as taken down in other people's finds and refusals, and that a start cancels the promises of accounts that are already disabled.
 - That the job runs for each win, at the sale's midnight or when the server next starts.
 - Finding the date from the clock and the time zone, which is tried for a year in every zone.
 - That a fair edit, take-down or new moving day goes through, and that a sale's page, a shopper's finds, the pickup list and the overview's names and today's prices are right. src/model.tests compares those with a plain model, over generated weeks.
 - Starting a sale, listing an item, which sales the first screen lists, and every total and drawing on the screens.
 - Races, screens that are out of date, lost replies, crashes, photos and mail.
 
-A photo's location is removed by the page, so one that's sent to the server some other way keeps it.
+A photo's location is removed by the page, so one that's sent to the server some other way keeps it. A mail can be sent twice if the server dies just as the relay takes it.
 
 ## Finding your way
 src/ is the server, site/ is the page, and share/ is for both. Start with src/deals.stet and src/lots.stet, which work out what became of an item, and src/access.stet, which says who may see and do what.
 
 The page uses Stet's look, data table, zoomable pictures, uploads, icons, dialogs, menus, tabs, toasts and combobox. The price steps are drawn by hand, since Stet has no part for charts. The cropper is left out, since it needs extra/page_photo, which this copy of Stet lacks.
 
-Staff can take down items, invite members and disable them. Admins also give roles, and can demote or disable each other. Neither can see anyone's promises.
+Staff can take down or hide items, invite members and disable them. Admins also give roles, and can demote or disable each other. Neither can see anyone's promises, with one exception at their own sales, which NOTES.md asks about.
 
 ## Putting it online
 Stet's pages are experimental, and `stet doc KNOWN.pages` lists their known bugs.
 
-For a hosting service, run `stet release --verify --target x86_64-linux-gnu` and then `stet deploy docker`, which adds a Dockerfile and out/backup. Ship everything in out/, and give it these settings. `stet doc DEPLOY BACKUPS` has the rest.
+For a hosting service, run `stet release --verify --target x86_64-linux-gnu` and then `stet deploy docker`, which adds a Dockerfile and out/backup. Ship everything in out/, and give it these settings. `stet doc DEPLOY BACKUPS` has the rest. Once an item has been hidden, a release from before hiding won't start on the data.
 - HOST=0.0.0.0 serves other machines, and PORT is 8080 by default. HOSTS lists the names that people call it by, separated by commas, such as notes.example.com or a router's nas.lan or nas.fritz.box. The server refuses any other, apart from an address or a local name such as localhost.
 - STET_BEHIND_PROXY=https says that a proxy in front of it handles TLS. With no proxy, as on a local network, set it to `none`. Passwords and cookies then travel unencrypted.
 - DATA is the folder that it saves in, which has to be on a disk that lasts. After the first start, set DATA_THERE=1, so that it won't start empty if that disk is missing. Back it up with `out/backup --from FOLDER --to NEW_FOLDER`, and never with cp.

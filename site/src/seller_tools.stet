@@ -31,6 +31,7 @@ pub view SellerTools(page: ItemPage) {
 }
 
 view TakeDownButton(page: ItemPage) {
+  // A new photo is no reason to stop, since it goes with the item.
   live decision = calls.deciding_on(Offer { ..page.item.offer, photo_version: none })
 
   <button
