@@ -12,8 +12,7 @@ Who may see and do what:
 - Only its seller changes a sale, or what's listed in it. Staff may take an item down or hide it
   too.
 - Nobody buys, promises or withdraws in someone else's name.
-- A shopper can't tell whether anyone else's promise is waiting. Nor can staff, even by disabling
-  them.
+- A shopper can't tell whether anyone else's promise is waiting. Nor can staff.
 - Only the seller and the buyer learn who got an item.
 - Only the seller and their buyers see the pickup address.
 - No mail, disabling or hiding gives away one of those three secrets, but see the open question.
@@ -54,8 +53,8 @@ Prices and promises:
 - An item has one photo, which the page shrinks and strips of its location. It can be removed at any
   time. A seller may keep 1,000 photos, or 300 MB.
 - A purchase or a promise is refused if the wording, the photo or the prices aren't as the shopper
-  saw them. One that was changed and then changed back counts as seen. A promise that the truck has
-  cut off still holds those fixed.
+  saw them. A change that has been undone doesn't count, as when a photo is added and removed again.
+- A promise that the truck has cut off still keeps an item's wording, photo and prices fixed.
 - An item can be taken down until it's bought, a promise on it is due, or its sale ends. That's
   final. It cancels its waiting promises, and deletes its photo.
 - Staff and admins can hide an item that has gone, or whose sale is over. That's final, and deletes
