@@ -32,6 +32,10 @@ export mutation buy(user: User, edit db: State, now: Now, seen: Seen<Offer>) {
 // A screen may be out of date, so nobody is held to wording, a photo or prices that they haven't
 // seen.
 pub fn accepted_lot(db: State, user: User, now: Moment, seen: Seen<Offer>) -> Lot {
+  spec found = db.find_lot(seen.value.id, now)
+  claim succeeds == (found is some(wanted) and may_accept(user, seen.value, wanted))
+  claim if succeeds { identical(found, some(result)) }
+
   lot = db.lot_to_shop(user, seen.value.id, now)
   seen.check_unchanged(
     browsing.offer(lot),
