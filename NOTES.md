@@ -1,9 +1,10 @@
 # Notes
 
 ## Open questions
-- **Should staff who are selling be able to disable a shopper?** Here they can. A seller sees how
-  many promises are waiting on each item, so if a count falls just then, they can tell whose promise
-  it was. That's only at their own sale. The alternative is to keep staff accounts from selling.
+- **Should someone whose promise ended in one release hear of the next?** Here they don't. An ended
+  promise leaves their finds, as a withdrawn one does. So if a release passes the item straight to
+  someone who stood by, those who didn't get no mail, can't stand by for the new deal, and aren't
+  told if that one is released too. The alternative is to keep them as having missed it.
 
 ## Rules that must always hold
 Who may see and do what:
@@ -11,11 +12,14 @@ Who may see and do what:
 - Anyone who has signed in may hold a sale, and shop at anyone's but their own.
 - Only its seller changes a sale, or what's listed in it. Staff may take an item down or hide it
   too.
-- Nobody buys, promises or withdraws in someone else's name.
+- Nobody buys, promises, withdraws, asks out or stands by in someone else's name.
 - A shopper can't tell whether anyone else's promise is waiting. Nor can staff.
 - Only the seller and the buyer learn who got an item.
 - Only the seller and their buyers see the pickup address.
-- No mail, disabling or hiding gives away one of those three secrets, but see the open question.
+- Only the seller and that buyer learn who asked out or was released.
+- Nobody learns who else is standing by, and only the seller may learn whether anyone is.
+- No mail, disabling, hiding or release gives away one of those secrets. The one exception is that
+  staff who are selling may disable a shopper, and see their own items' counts of promises fall.
 
 Prices and promises:
 - A price falls by its daily drop each day, and never goes below its lowest price.
@@ -24,18 +28,23 @@ Prices and promises:
   same day, the one made first wins, even if a later one named more.
 - Nobody pays more than they promised.
 - Nobody can buy an item or withdraw a promise once a promise on it has come due.
-- Nothing is sold twice: once an item has gone, its buyer and its price never change, even if the
-  server's clock is later set back.
+- An item has one buyer at most, who keeps it at their price until the seller releases it, even if
+  the server's clock is later set back.
+- Only the seller releases a deal, only if it isn't ticked off, and only when its collect-by day has
+  ended, or its buyer is asking out or is disabled. A release is final.
+- A released buyer never buys, promises or wins that item again.
+- Nobody who missed an item is committed to it again unless they chose that, for that very deal.
 - Disabling an account or hiding an item never changes who got an item, or its price.
 - Nobody loses their promise, or their place in line, through another shopper's promise or
   withdrawal.
-- An item's wording and prices don't change while it has a promise, or once it has gone.
+- An item's wording and prices don't change while it has a promise or a buyer.
 - Nobody is committed to an item under a photo other than the one that they saw. While it has a
-  promise, or once it has gone, its photo can be removed, but not added or replaced.
+  promise or a buyer, its photo can be removed, but not added or replaced.
 - Nothing is bought, promised or won after moving day.
 
 ## Other rules
-- Days change at midnight in the sale's time zone. Its zone and its currency never change.
+- Days change at midnight in the sale's time zone. Its zone, its currency and the time that it gives
+  buyers to collect never change.
 - Moving day is itself a day of the sale, which closes when that day ends.
 - The seller sees how many promises are waiting on an item, and the day and price at which it would
   go, but no names or figures. A shopper who spots an edit or a new photo learns that none was
@@ -59,12 +68,12 @@ Prices and promises:
   final. It cancels its waiting promises, and deletes its photo.
 - Staff and admins can hide an item that has gone, or whose sale is over. That's final, and deletes
   its photo. Its buyer and its seller keep the rest, and see that staff hid it. Everyone else, staff
-  included, sees it as taken down, so someone who had a promise on it still has its name in their
-  finds.
-- Nobody can undo a deal, even a no-show's or a stranger's. The seller can list the thing again.
-- Disabling an account cancels its promises on everything that's still for sale, and enabling it
-  restores none. Everyone else keeps their order. What it has bought or won stands, as do its sales.
-  An account that an earlier release disabled loses its waiting promises when the server starts.
+  included, sees it as taken down, so someone who has a promise on it, or was released from it,
+  still has its name in their finds.
+- Disabling an account cancels its promises on everything that's still for sale and ends its
+  standing by, and enabling it restores neither. Everyone else keeps their order. What it has bought
+  or won stands, as do its sales. An account that an earlier version disabled loses its waiting
+  promises when the server starts.
 - No money goes through the app. Buyers pay at pickup, and the seller gets their name and email.
 - The buyer and the seller are mailed when an item goes. Those who missed it aren't.
 - A new moving day is mailed to the sale's buyers who have something still to pick up, and to the
@@ -73,3 +82,32 @@ Prices and promises:
 - A change to the pickup address or times is mailed to just those buyers, as a link to their finds.
 - One saved change sends a person one mail at most, and other changes to a sale send none. A mail
   that's held up until moving day has changed again says so, and gives the latest day.
+
+Collecting and releasing:
+- A sale gives buyers 1 to 14 days to collect, or until moving day, as older sales do. The form
+  suggests 2.
+- A deal's collect-by day is its own day plus those days, or the current moving day if that's sooner.
+  Shoppers see it before they buy or promise, and it's in the buyer's mail and finds.
+- A deal is overdue once that day has ended, unless it's ticked off. Nothing lapses by itself. The
+  pickup list has the day, and puts buyers with something overdue first.
+- A buyer can ask out of something that isn't ticked off, and can take that back. The deal stands
+  meanwhile. The seller is mailed the first time for each deal. A tick hides the request, and it's
+  back if the tick is undone.
+- The pickup list shows who is asking out, and whose account is disabled.
+- The seller confirms a release, of one deal or of all of a buyer's that qualify at that sale. It
+  covers just the deals that she saw, and if any of those no longer qualifies, none is released.
+- Releasing, ticking off, asking out and standing by are refused if the deal is no longer the one
+  that the person saw.
+- A released deal leaves the totals and the pickup list. Its buyer is mailed, sees it as released in
+  their finds, and loses the address unless they have another deal there.
+- Someone whose promise missed can stand by with their old figure, or stop, while the item is
+  another's and the sale is on. No screen shows anyone else that they are, not even the seller's.
+- A released item keeps its link, wording and photo, and costs what it would had it never gone.
+  Promises that stand by wait again in their old order, and the rest end. The first made of those at
+  or above today's price wins at once, at today's price, with the usual mails.
+- Otherwise everyone who missed it is mailed that it's back, and whether their own promise is
+  waiting. If the sale is over or the item is hidden, it's left unsold, all of its promises end, and
+  only the released buyer is mailed.
+- Apart from a win's usual mails, one release sends a person one mail at most.
+- A deal's mails that are still held up when it's released aren't sent. Nor is word of a new address,
+  to someone who no longer has a deal there.
