@@ -3,6 +3,7 @@ import calls
 import time { Date }
 import server/backend { Now, User }
 import server/store
+import ../share/collecting { CollectDays }
 import ../share/money { Currency, Price }
 import ../share/schedule { Schedule }
 import ./account
@@ -24,6 +25,7 @@ pub data SaleHeading {
   zone_name: Text,
   today: Date,
   moving_day: Date,
+  collect_days: CollectDays?,
 }
 
 // What a shopper agrees to. `price` is today's.
@@ -70,6 +72,7 @@ pub fn heading(db: State, id: Str, sale: Sale, now: Moment) -> SaleHeading {
     zone_name: sale.zone_name,
     today: sale.today(now),
     moving_day: sale.moving_day,
+    collect_days: sale.collect_days,
   }
 }
 

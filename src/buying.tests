@@ -2,6 +2,7 @@ import calls { ExportCall }
 import tasks
 import test_tabs { css, open_tab }
 import server/scenarios { TestClient, anonymous, becomes_true, wait }
+import ../share/collecting { CollectDays }
 import ../share/money { Price }
 import ./account { joined, sign_in_by_form }
 import ./browsing { ShownItem, Sold, Standing }
@@ -13,9 +14,9 @@ import ./sales { start_sale }
 // In most scenes Ann is selling a sofa, which costs 100, 85, 70, 55 and 50 from Monday to Friday.
 pub data Cast { ann: TestClient, bo: TestClient, cy: TestClient, sale: Text, sofa: Text }
 
-pub fn sofa_for_sale() -> Cast {
+pub fn sofa_for_sale(collect_days: CollectDays? = none) -> Cast {
   ann = joined("ann")
-  sale = start_sale(ann)
+  sale = start_sale(ann, collect_days: collect_days)
   sofa = list_item(ann, sale, "Sofa")
   Cast { ann, bo: joined("bo"), cy: joined("cy"), sale, sofa }
 }

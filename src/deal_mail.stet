@@ -8,7 +8,7 @@ import server/jobs
 import ./account
 import ./deals { Deal }
 import ./mail_settings { Mailer }
-import ./member_mail
+import ./member_mail { day_name }
 import ./rows { Item }
 import ./state { database, Lot, State }
 
@@ -76,8 +76,9 @@ fn wording(db: State, lot: Lot, deal: Deal, reader_id: Str, site_url: Href) -> (
   }
 
   link: Href = "{site_url}/items/{lot.id}"
+  deadline: Text = "Collect it by {day_name(lot.collect_by(deal))}."
   (
     "It's yours",
-    "You get {terms}.\n\nThe truck comes on {sale.moving_day}. See where to pick it up:\n{link}\n",
+    "You get {terms}.\n\n{deadline}\n\nThe truck comes on {sale.moving_day}. See where to pick it up:\n{link}\n",
   )
 }

@@ -7,6 +7,7 @@ pub type Lot {
   pub readonly seller_id: Text,
   pub readonly today: Date,
   pub readonly moving_day: Date,
+  pub readonly collect_days: CollectDays?,
   promises: List<Promise>,
 }
 
@@ -23,6 +24,7 @@ pub fn State.find_lot(self, id: Str, now: Moment) -> Lot? {
       and lot.seller_id == its_sale.seller_id
       and lot.today == its_sale.today(now)
       and lot.moving_day == its_sale.moving_day
+      and lot.collect_days == its_sale.collect_days
   } else {
     result is none
   }
@@ -63,7 +65,8 @@ spec fn State.has_in_order(self, lots: [Lot], now: Moment) -> Bool {
 
 fn State.lot_of(self, id: Str, item: Item, sale: Sale, today: Date) -> Lot {
   promises = @promises.get(id) else []
-  Lot { id, item, seller_id: sale.seller_id, today, moving_day: sale.moving_day, promises }
+  Sale { seller_id, moving_day, collect_days, .. } = sale
+  Lot { id, item, seller_id, today, moving_day, collect_days, promises }
 }
 
 pub fn Lot.outcome(self) -> Outcome {
@@ -104,6 +107,14 @@ pub fn Lot.is_for_sale(self) -> Bool {
 
 pub fn Lot.price_today(self) -> Price { @item.schedule.price_on(@today) }
 pub fn Lot.last_price(self) -> Price { @item.schedule.price_on(@moving_day) }
+
+pub fn Lot.collect_by(self, deal: Deal) -> Date {
+  collecting.collect_by(deal.day, @collect_days, @moving_day)
+}
+
+pub fn Lot.is_overdue(self, deal: Deal) -> Bool {
+  not @item.is_picked_up and @collect_by(deal) < @today
+}
 
 // The rules say what a change to an item or its promises may do to a deal. This covers the rest:
 // time goes by, or the seller changes moving day as those rules allow.

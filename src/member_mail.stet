@@ -1,6 +1,8 @@
 // Sends a member a mail, from a job.
 import error
 import smtp
+import time { Date }
+import zone
 import server/jobs
 import server/mail
 import ./mail_settings { Mailer }
@@ -20,3 +22,5 @@ pub fn send(mailer: Mailer, reader_id: Str, subject: Text, text: Text, key: Str 
 
   jobs.require_sent(mail.try_send_smtp(mailer.relay, key, message))
 }
+
+pub fn day_name(day: Date) -> Text { zone.format("%A, %B %-d", day.start_of_day()) }

@@ -1,12 +1,21 @@
 // The seller's list of who is coming for what.
 import calls
+import time { Date }
 import server/backend { Now, User }
 import ../share/money { Money }
 import ./account
 import ./rows { Item }
 import ./state { database, State }
 
-pub data Parcel { key id: Text, title: Text, price: Money, is_picked_up: Bool }
+pub data Parcel {
+  key id: Text,
+  title: Text,
+  price: Money,
+  collect_by: Date,
+  is_picked_up: Bool,
+  is_overdue: Bool,
+}
+
 pub data Buyer { key email: Text, name: Text, parcels: List<Parcel> = [] }
 
 // This doesn't take `db`, since it needs the accounts' addresses too.
@@ -16,9 +25,15 @@ export query of_sale(user: User, now: Now, id: Text) -> List<Buyer> {
   var buyers = Map<Text, Buyer>()
   for lot in db.lots_in(id, now) {
     :sold(deal) = lot.outcome() else continue
-    Item { details, is_picked_up, .. } = lot.item
     edit buyer = buyers.get_or_insert(deal.buyer_id, Buyer(db, deal.buyer_id))
-    buyer.parcels.push(Parcel { id: lot.id, title: details.title, price: deal.price, is_picked_up })
+    buyer.parcels.push(Parcel {
+      id: lot.id,
+      title: lot.item.details.title,
+      price: deal.price,
+      collect_by: lot.collect_by(deal),
+      is_picked_up: lot.item.is_picked_up,
+      is_overdue: lot.is_overdue(deal),
+    })
   }
 
   buyers.values()

@@ -1,13 +1,12 @@
 // Mails the people who are counting on a sale when its moving day or its pickup address changes.
 import json { Json }
 import time { Date }
-import zone
 import server/backend { Tx }
 import server/jobs
 import ../share/money { Price }
 import ../share/schedule { Schedule }
 import ./mail_settings
-import ./member_mail
+import ./member_mail { day_name }
 import ./rows { Sale }
 import ./state { database, State }
 
@@ -133,5 +132,3 @@ fn wording(notice: Notice, sale: Sale, site_url: Href) -> Text {
 
   paragraphs.join("\n\n")
 }
-
-fn day_name(day: Date) -> Text { zone.format("%A, %B %-d", day.start_of_day()) }

@@ -4,6 +4,7 @@ import tzdata
 import zone
 import server/backend_uploads { SavedFile }
 import ../share/categories { Category }
+import ../share/collecting { CollectDays }
 import ../share/money { Currency }
 import ../share/schedule { Schedule }
 import ./deals { Deal }
@@ -28,6 +29,7 @@ pub data Sale {
   moving_day: Date,
   zone_name: Text,
   currency: Currency,
+  collect_days: CollectDays? = none,  // With none, buyers have until moving day.
 }
 
 // The date where the sale is, which is the same for every shopper wherever they are.

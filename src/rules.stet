@@ -12,10 +12,12 @@ fn only_seller_changes_sale(before: State, after: State, user_id: Str) -> Bool {
     })
 }
 
-fn zone_and_currency_stay(before: State, after: State) -> Bool {
+fn fixed_settings_stay(before: State, after: State) -> Bool {
   after.sales.all_changes(before.sales, (_, old_sale, new_sale) => {
     (some(was), some(sale)) = (old_sale, new_sale) else return true
-    sale.zone_name == was.zone_name and sale.currency == was.currency
+    sale.zone_name == was.zone_name
+      and sale.currency == was.currency
+      and sale.collect_days == was.collect_days
   })
 }
 

@@ -3,6 +3,7 @@ import calls { Edit }
 import time { Date }
 import tzdata
 import server/backend { Now, Tx, User }
+import ../share/collecting { CollectDays }
 import ../share/money { Currency }
 import ./browsing { SaleHeading, SalePreview }
 import ./plan_mail
@@ -45,6 +46,7 @@ export mutation start(
   details: SaleDetails,
   zone_name: Text,
   currency: Currency,
+  collect_days: CollectDays?,
 ) -> Text {
   if db.sales.count_by(it => it.seller, user.id) >= max_sales_per_seller {
     fail calls.invalid("An account can start up to {max_sales_per_seller} sales.")
@@ -63,6 +65,7 @@ export mutation start(
     moving_day,
     zone_name,
     currency,
+    collect_days,
   }
 
   check_moving_day(moving_day, sale.today(tx.now))

@@ -1,5 +1,6 @@
 import test_tabs { css, open_blank_tab, open_tab }
 import server/scenarios { TestClient, anonymous }
+import ../share/collecting { CollectDays }
 import ./account { joined, sign_in_by_form }
 import ./listing { list_item }
 import ./main { pass_days, play, refusal }
@@ -21,8 +22,9 @@ pub fn start_sale(
   title: Str = "Ann's sale",
   day: Int = 5,
   zone_name: Str = "UTC",
+  collect_days: CollectDays? = none,
 ) -> Text {
-  seller.send(Server.sales.start(sale_details(title, day), zone_name, :usd))
+  seller.send(Server.sales.start(sale_details(title, day), zone_name, :usd, collect_days))
 }
 
 pub fn change_sale(seller: TestClient, sale: Str, changed: fn(SaleDetails) -> SaleDetails) {
@@ -53,7 +55,7 @@ test "a seller starts a sale in their own time zone, and changes its day"
     tab.click("Start the sale")
 
     sale = copy ann.send(Server.sales.mine())[0].sale
-    expect sale.zone_name == "Europe/Lisbon" and sale.currency == :eur
+    expect sale.zone_name == "Europe/Lisbon" and sale.currency == :eur and sale.collect_days == 2
     tab.visit("/selling/{sale.id}/edit")
     expect tab.value("Pickup address and times") == "Rua do Sol 3"
     tab.type("Moving day", "2027-03-02")
@@ -98,11 +100,13 @@ test "the second page of sales starts where the first one ends" with scenarios, 
 test "a sale needs an account, a real time zone and a day within a year" with scenarios {
   play(() => {
     (ann, details) = (joined("ann"), sale_details("Sale", 5))
-    expect anonymous().send(Server.sales.start(details, "UTC", :usd)) fails e
+    expect anonymous().send(Server.sales.start(details, "UTC", :usd, none)) fails e
       and e.kind is :signed_out
-    expect refusal(ann, Server.sales.start(details, "Mars/Olympus", :usd)).contains("time zone")
+    expect refusal(ann, Server.sales.start(details, "Mars/Olympus", :usd, none))
+      .contains("time zone")
     distant = SaleDetails { ..details, moving_day: Date { year: 9999, month: 12, day: 31 } }
-    expect refusal(ann, Server.sales.start(distant, "UTC", :usd)).contains("within the next year")
+    expect refusal(ann, Server.sales.start(distant, "UTC", :usd, none))
+      .contains("within the next year")
   })
 }
 
@@ -125,8 +129,38 @@ test "an account starts 50 sales and no more, even once they're over" with scena
     (ann, bo) = (joined("ann"), joined("bo"))
     for _ in 0..50 { _ = start_sale(ann, day: 1) }
     pass_days(1)
-    another = Server.sales.start(sale_details("One more", 5), "UTC", :usd)
+    another = Server.sales.start(sale_details("One more", 5), "UTC", :usd, none)
     expect refusal(ann, another) == "An account can start up to 50 sales."
     expect refusal(bo, another) == ""
+  })
+}
+
+test "a seller gives buyers some days to collect, or until moving day" with scenarios, test_tabs {
+  (choice, days) = each(("1 day", some(1)), ("14 days", some(14)), ("Until moving day", none))
+  play(() => {
+    ann = joined("ann")
+    tab = ann.open_tab("/new-sale")
+    for field in ["Name of the sale", "Neighborhood or town", "Pickup address and times"] {
+      tab.type(field, "Elmwood")
+    }
+
+    tab.type("Moving day", "2027-03-05")
+    tab.type("Time to collect", choice)
+    tab.click("Start the sale")
+    expect ann.send(Server.sales.mine())[0].sale.collect_days == days
+  })
+}
+
+test "a sale that gives 0 or 15 days to collect is refused" with scenarios {
+  play(() => {
+    ann = joined("ann")
+    details =
+      `{"title":"A","neighborhood":"B","description":"","moving_day":"2027-03-05","directions":"C"}`
+    for (days, is_accepted) in [(0, false), (15, false), (14, true)] {
+      rest: Text = "\"zone_name\":\"UTC\",\"currency\":\"usd\",\"collect_days\":{days}"
+      reply = ann.post("/_calls/sales/start", "\{\"details\":{details},{rest}}")
+      expect reply.contains("Give buyers 1 to 14 days.") != is_accepted
+      expect ann.send(Server.sales.mine()).is_empty() != is_accepted
+    }
   })
 }

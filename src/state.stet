@@ -15,6 +15,7 @@ import server/backend_uploads { SavedFile }
 import server/members { Members }
 import server/saved_state { Tx }
 import server/store
+import ../share/collecting { CollectDays }
 import ../share/money { Price }
 import ./browsing { Offer }
 import ./buying
@@ -91,11 +92,11 @@ pub State is saved_state.Stored {
     )
     proved require kept_sale_owner
 
-    kept_units = tx.keeps_rule(
-      "a sale's time zone and currency never change",
-      zone_and_currency_stay(before, after),
+    kept_settings = tx.keeps_rule(
+      "a sale's time zone, currency and days to collect never change",
+      fixed_settings_stay(before, after),
     )
-    proved require kept_units
+    proved require kept_settings
 
     kept_past = tx.keeps_rule(
       "moving day isn't moved into the past, or out of it",

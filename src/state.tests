@@ -70,9 +70,12 @@ test "only its seller changes a sale, and nobody removes one" {
   expect broken_rule("bo", db => db.directions.put("sale", "Bo's garage")) == rule
 }
 
-test "a sale's time zone and currency never change" {
-  changed =
-    each(Sale { ..anns_sale(), zone_name: "Asia/Tokyo" }, Sale { ..anns_sale(), currency: :eur })
+test "a sale's time zone, currency and days to collect never change" {
+  changed = each(
+    Sale { ..anns_sale(), zone_name: "Asia/Tokyo" },
+    Sale { ..anns_sale(), currency: :eur },
+    Sale { ..anns_sale(), collect_days: 2 },
+  )
   expect broken_rule("ann", db => db.sales.put("sale", changed)).contains("never change")
 }
 

@@ -79,6 +79,9 @@ view FindRow(find: Find, sale: SaleHeading) {
           none => "{words.outlook(find.item, sale)}"
         }
       </small>
+      if standing is :yours(sold) and not find.is_picked_up {
+        <div class="deadline">"Collect by {words.collect_by(sold.day, sale)}"</div>
+      }
     </div>
     if waiting_figure is some(figure) { <WithdrawButton offer={offer} figure={figure}/> }
   </li>

@@ -63,6 +63,7 @@ view ForSale(page: ItemPage) {
       :seller => <a class="button" href="/selling/{sale.id}">"Manage your sale"</a>
     }
   </div>
+  <p class="muted">"Whoever buys it today has to collect it by {words.collect_by(sale.today, sale)}."</p>
   <div class="card stack">
     if page.item.my_figure is some(figure) {
       <WaitingPromise offer={offer} sale={sale} figure={figure}/>
@@ -90,7 +91,7 @@ view BuyButton(offer: Offer, sale: SaleHeading) {
     class="primary"
     on.click={
       question = "Buy {offer.details.title} for {@price}?"
-      detail = "You can't undo this. {sale.seller} gets your name and email, and you pay at pickup."
+      detail = "You can't undo this, and have to collect it by {words.collect_by(sale.today, sale)}. {sale.seller} gets your name and email, and you pay at pickup."
       if await dialog.confirm(question, detail: detail, accept: "Buy it") {
         await Server.buying.buy(@decision.seen)
       }
@@ -107,7 +108,8 @@ view Ending(page: ItemPage) {
       :sold(_) => <h2>"Sold"</h2>
       else => <h2>"No longer for sale"</h2>
     }
-    if page.directions is some(directions) {
+    if page.item.standing is :yours(sold) and page.directions is some(directions) {
+      <p>"Collect it by {words.collect_by(sold.day, page.sale)}."</p>
       <p>"Pay {page.sale.seller} when you pick it up. {words.truck(page.sale)}."</p>
       <p class="directions as-typed"><Icon name={icons.map_pin}/>{directions}</p>
     } else {

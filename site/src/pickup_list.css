@@ -1,3 +1,6 @@
 .buyers { display: grid; grid-template-columns: repeat(auto-fill, minmax(min(22rem, 100%), 1fr)); align-items: start; gap: 1.25rem; margin-top: 1rem }
 h3 { margin: 0 }
 a { overflow-wrap: anywhere }
+li { flex-wrap: wrap; row-gap: .2rem }
+li > label { flex: 1 1 0; overflow-wrap: anywhere }
+.terms { flex: 1 1 100%; white-space: normal }

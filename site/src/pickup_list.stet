@@ -12,13 +12,15 @@ pub view PickupList(buyers: List<Buyer>, sale: SaleHeading) {
   } else {
     <p class="muted">"Tick each thing when it has been paid for and picked up."</p>
     <div class="buyers">
-      for buyer in by_name(buyers) { <BuyerCard buyer={buyer} currency={sale.currency}/> }
+      for buyer in in_order(buyers) { <BuyerCard buyer={buyer} currency={sale.currency}/> }
     </div>
   }
 }
 
-fn by_name(take buyers: List<Buyer>) -> List<Buyer> {
+// Those with something overdue are first, and otherwise they go by name.
+fn in_order(take buyers: List<Buyer>) -> List<Buyer> {
   locale.sort_by(edit buyers, buyer => buyer.name)
+  buyers.sort_by(buyer => not buyer.parcels.any(it => it.is_overdue))
   buyers
 }
 
@@ -57,5 +59,11 @@ view ParcelRow(parcel: Parcel, currency: Currency) {
       {parcel.title}
     </label>
     <span class="number end">{words.money(parcel.price, currency)}</span>
+    if not parcel.is_picked_up {
+      <small class="terms">
+        if parcel.is_overdue { <strong class="danger">"Overdue"</strong> " · " }
+        "Collect by {words.deadline(parcel.collect_by)}"
+      </small>
+    }
   </li>
 }

@@ -23,7 +23,7 @@ pub view PromiseForm(offer: Offer, sale: SaleHeading) {
     amount = @figure else return
     if @due_day is some(day) and day > sale.today {
       terms = words.price_and_day(offer.schedule.price_on(day), day, sale)
-      detail = "You can withdraw until that day begins. If you get it, {sale.seller} is told your name and email."
+      detail = "You can withdraw until that day begins. If you get it, you have to collect it by {words.collect_by(day, sale)}, and {sale.seller} is told your name and email."
       if not await dialog.confirm("Promise to pay {terms}?", detail: detail, accept: "Promise") {
         return
       }
@@ -54,7 +54,8 @@ pub view PromiseForm(offer: Offer, sale: SaleHeading) {
     <p role="status">
       if @due_day is some(day) and day > sale.today {
         price = words.money(offer.schedule.price_on(day), sale.currency)
-        "That's reached {words.on_day(day, sale.today)}, when you'd pay {price}."
+        <span>"That's reached {words.on_day(day, sale.today)}, when you'd pay {price}."</span>
+        " You'd have to collect it by {words.collect_by(day, sale)}."
       }
     </p>
   </form>

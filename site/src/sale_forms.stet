@@ -5,6 +5,7 @@ import locale
 import router
 import text_search
 import widgets/combobox { Option }
+import ../../share/collecting { max_collect_days }
 import ../../share/money { Currency }
 import ../../src/sales { SaleDetails }
 import ./layout { Field, LongField, Narrow, Wide }
@@ -53,8 +54,18 @@ view NewSale() at "/new-sale" in Narrow {
         </select>
       </label>
     </div>
+    <label>
+      "Time to collect"
+      <select name="collect_days" value="2">
+        for days in 1..=max_collect_days {
+          <option value="{days}">{days.with_noun("day", "days")}</option>
+        }
+        <option value="">"Until moving day"</option>
+      </select>
+    </label>
     <small class="muted">
-      "Prices drop at midnight in that time zone. You can't change these two later."
+      "Prices drop at midnight in that time zone. "
+      "If a buyer hasn't come in time, you can release their deal. You can't change these three later."
     </small>
     <footer><button class="primary">"Start the sale"</button></footer>
   </form>

@@ -1,6 +1,7 @@
 // How days and amounts are written.
 import locale
 import time { Date }
+import ../../share/collecting
 import ../../share/money { Currency, Money, Price }
 import ../../src/browsing { Offer, SaleHeading, ShownItem }
 
@@ -18,6 +19,16 @@ pub fn on_day(day: Date, today: Date) -> Text {
     2..=6 => "on {locale.date(day, :weekday)}"
     else => "on {locale.date(day, :month_and_day)}"
   }
+}
+
+// A deadline may be read again tomorrow, so it always names its day, as in "Tuesday, Mar 2".
+pub fn deadline(day: Date) -> Text {
+  "{locale.date(day, :weekday)}, {locale.date(day, :month_and_day)}"
+}
+
+// The deadline for something that's bought or won on `day`.
+pub fn collect_by(day: Date, sale: SaleHeading) -> Text {
+  deadline(collecting.collect_by(day, sale.collect_days, sale.moving_day))
 }
 
 pub fn truck(sale: SaleHeading) -> Text {
