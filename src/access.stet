@@ -125,11 +125,18 @@ pub fn State.lot_to_shop(self, user: User, id: Str, now: Moment) -> Lot {
   // The rules would all hold if every shopper were refused, so this says exactly who is let
   // through.
   claim succeeds
-    == (@find_lot(id, now) is some(found) and found.is_for_sale() and found.seller_id != user.id)
+    == (@find_lot(id, now) is some(found)
+      and found.is_for_sale()
+      and found.seller_id != user.id
+      and not found.has_released(user))
 
   lot = @lot(id, now)
   if lot.seller_id == user.id { fail calls.forbidden("You can't shop at your own sale.") }
   lot.check_for_sale(user)
+  if lot.has_released(user) {
+    fail calls.invalid("You were released from this, so you can't buy it or make a promise on it.")
+  }
+
   lot
 }
 
@@ -177,6 +184,62 @@ pub fn State.directions_for(self, user: User?, lot: Lot) -> Text? {
 
   if not lot.went_to(user) { return none }
   try @directions.get(lot.item.sale_id)
+}
+
+// ## Releases
+
+// A shopper may know this only of themselves.
+pub fn Lot.has_released(self, user: User?) -> Bool {
+  user is some(person) and @released.has(person.id)
+}
+
+// Nobody gets the same item twice, so its buyer says which deal the seller was looking at.
+pub fn Lot.deal_with(self, user: User, buyer_id: Str) -> Deal {
+  if user.id != @seller_id { fail calls.not_found("You have no such item.") }
+  deal = @outcome().deal() else fail calls.invalid("Nobody has bought that.")
+  if deal.buyer_id != buyer_id {
+    fail calls.invalid("It has gone to someone else since you saw it.")
+  }
+
+  deal
+}
+
+// It's false for everyone but the seller.
+pub fn State.may_release(self, user: User, lot: Lot, accounts: Members) -> Bool {
+  :sold(deal) = lot.outcome() else return false
+  user.id == lot.seller_id
+    and not lot.item.is_picked_up
+    and (lot.is_overdue(deal) or accounts.get(deal.buyer_id)?.disabled == true)
+}
+
+// Returns the lots that are named, if every one is still that buyer's and may be released.
+pub fn State.lots_to_release(
+  self,
+  user: User,
+  accounts: Members,
+  named: BuyersDeals,
+  now: Moment,
+) -> List<Lot> {
+  _ = @own_sale(user, named.sale_id)
+  lots = @lots_in(named.sale_id, now).filter(lot => named.item_ids.has(lot.id))
+  if not named.item_ids.all(id => lots.any(lot => lot.id == id)) {
+    fail calls.not_found("You have no such item.")
+  }
+
+  for lot in lots {
+    _ = lot.deal_with(user, named.buyer_id)
+    if not @may_release(user, lot, accounts) {
+      fail calls.invalid(
+        if lot.item.is_picked_up {
+          "{lot.item.details.title} has been picked up, so it can't be released."
+        } else {
+          "Its buyer still has time to collect {lot.item.details.title}."
+        }
+      )
+    }
+  }
+
+  lots
 }
 
 // ## Promises

@@ -9,8 +9,9 @@ import ./main { pass_days, play }
 import ./people { invited, set_disabled_by_name }
 import ./photos { add_photo, photo_for }
 import ./promises { promise_on, withdrawal_of }
+import ./releasing { release_of }
 import ./sales { SaleDetails, move_truck, start_sale }
-import ./pickups
+import ./pickups { tick_of }
 import ./overview
 
 // This fails if a user can see or change what's another's, or use what's only for staff. It finds
@@ -127,7 +128,8 @@ fn either_gets_sofa(edit worlds: Worlds, way_to_get: fn(Str) -> ExportCall<()>) 
   )
 
   pass_days(1)
-  ann.send(Server.pickups.set_picked_up(sofa, true))
+  buyer_id = copy ann.send(Server.pickups.of_sale(sale))[0].id
+  ann.send(Server.pickups.set_picked_up(sofa, buyer_id, true))
   pry_into(sofa, outsiders)
 
   // This isn't in pry_into, or there'd be no sold item left to look at.
@@ -169,7 +171,7 @@ fn pry_into(id: Str, outsiders: [TestClient]) {
   attempts = [
     photo_for(id),
     Server.photos.remove(id),
-    Server.pickups.set_picked_up(id, false),
+    tick_of(id, "bo", is_picked_up: false),
     promise_on(id, 70),
     withdrawal_of(id, 70),
     purchase_of(id),
@@ -210,6 +212,11 @@ fn hold_sale(seller: TestClient, name: Str) {
   add_photo(seller, list_item(seller, sale, "{name}'s lamp"))
   joined("buyer-{name}").send(purchase_of(list_item(seller, sale, "{name}'s desk")))
   seller.send(take_down_of(list_item(seller, sale, "{name}'s vase")))
+
+  (no_show, bed) = (Text("no-show-{name}"), list_item(seller, sale, "{name}'s bed"))
+  joined(no_show).send(purchase_of(bed))
+  set_disabled_by_name(signed_in("admin"), no_show, true)
+  seller.send(release_of(sale, no_show, [bed]))
 }
 
 fn go_shopping(shopper: TestClient, name: Str) {

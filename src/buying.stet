@@ -44,11 +44,12 @@ pub fn accepted_lot(db: State, user: User, now: Moment, seen: Seen<Offer>) -> Lo
   lot
 }
 
-// It's someone else's, it's still for sale, and the shopper saw its wording, its photo and today's
-// price.
+// It's someone else's, it's still for sale, the shopper hasn't been released from it, and they saw
+// its wording, its photo and today's price.
 pub spec fn may_accept(user: User, offer: Offer, lot: Lot) -> Bool {
   lot.seller_id != user.id
     and lot.is_for_sale()
+    and not lot.has_released(user)
     and offer.details == lot.item.details
     and offer.photo_version == lot.item.photo?.version
     and offer.schedule == lot.item.schedule

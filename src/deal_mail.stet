@@ -12,7 +12,7 @@ import ./member_mail { day_name }
 import ./rows { Item }
 import ./state { database, Lot, State }
 
-data Letter { item_id: Text, reader_id: Text }
+data Letter { item_id: Text, reader_id: Text, deal_number: Int = 0 }
 Letter is Json { is_saved = true }
 
 data Letters {}
@@ -42,7 +42,11 @@ fn look_for_deal(edit db: State, edit tx: Tx, reminder: (Text, Date)) {
   db.items.put(item_id, Item { ..lot.item, status: :bought(deal) })
   if deal.day == day {
     for reader_id in [deal.buyer_id, lot.seller_id] {
-      Letters {}.add(edit tx, reader_id, Letter { item_id, reader_id })
+      Letters {}.add(edit tx, reader_id, Letter {
+        item_id,
+        reader_id,
+        deal_number: lot.deal_number(),
+      })
     }
   }
 }
@@ -57,6 +61,10 @@ fn send_letters() {
 fn send(mailer: Mailer, site_url: Href, letter: Letter) {
   db = database.state()
   lot = db.find_lot(letter.item_id, Clock.now()) else panic("an item is never removed")
+
+  // The letter was held up, and its deal has been released meanwhile.
+  if lot.deal_number() != letter.deal_number { return }
+
   deal = lot.outcome().deal() else panic("a deal is saved along with its letters")
   (subject, text) = wording(db, lot, deal, letter.reader_id, site_url)
   member_mail.send(mailer, letter.reader_id, subject, text)

@@ -5,7 +5,7 @@ import ./buying { Cast, purchase_of, sofa_for_sale }
 import ./listing { list_item, take_down_of }
 import ./main { pass_days, play }
 import ./overview { busy_sale }
-import ./pickups
+import ./pickups { tick_of }
 import ./promises { promise_on }
 import ./sales { start_sale }
 
@@ -39,7 +39,7 @@ test "what's been picked up is no longer owed, and only its buyer is told"
     Cast { ann, bo, cy, .. } = busy_sale()
     expect cy.open_tab("/finds").texts(css(".totals dd")) == ["$47.50", "$55"]
     desk = copy cy.send(Server.finds.mine())[0].finds[1].item.offer.id
-    ann.send(Server.pickups.set_picked_up(desk, true))
+    ann.send(tick_of(desk, "cy"))
     expect cy.open_tab("/finds").texts(css(".totals dd")) == ["$7.50", "$55"]
     expect not bo.send(Server.finds.mine())[0].finds.any(find => find.is_picked_up)
   })

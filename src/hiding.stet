@@ -5,7 +5,7 @@ import ./roles { Role }
 import ./rows { Item, Status }
 import ./state { State }
 
-// An item's wording is fixed by now, so staff can't be deciding on an out-of-date screen.
+// An item's wording is fixed while it has a buyer or its sale is over, so this takes only its id.
 export mutation hide(user: User, edit db: State, now: Now, id: Text) {
   spec found = (old db).find_lot(id, now)
   claim succeeds

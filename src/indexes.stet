@@ -42,6 +42,18 @@ pub PromiseIndexes is store.Indexes<Text, List<Promise>> {
   }
 }
 
+pub data ReleaseIndexes { buyer: store.Index<Text> }
+
+pub ReleaseIndexes is store.Indexes<Text, List<Text>> {
+  fn add_keys(edit self, _item_id: Text, buyer_ids: List<Text>) {
+    claim every id: Text {
+      @buyer.has(id) == ((old @buyer).has(id) or buyer_ids.has(id))
+    }
+
+    for buyer_id in buyer_ids { @buyer.add(buyer_id) }
+  }
+}
+
 pub data ReminderIndexes { due: store.Due }
 
 pub ReminderIndexes is store.Indexes<(Text, Date), Moment> {

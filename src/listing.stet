@@ -9,7 +9,7 @@ import ./rows { Item, ItemDetails }
 import ./state { Lot, max_items_per_seller, State }
 
 // A sale is sent to the page whole, so its size needs a limit.
-const max_items = 300
+pub const max_items = 300
 
 // `start` is the price today.
 pub data Listing { details: ItemDetails, start: Price, drop: Price, lowest: Price }

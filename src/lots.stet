@@ -1,4 +1,5 @@
-// A lot is an item together with all that decides its fate: its promises and its sale's dates.
+// A lot is an item together with all that decides its fate: its promises, the buyers who have been
+// released from it, and its sale's dates.
 part of state
 
 pub type Lot {
@@ -9,9 +10,10 @@ pub type Lot {
   pub readonly moving_day: Date,
   pub readonly collect_days: CollectDays?,
   promises: List<Promise>,
+  released: List<Text>,
 }
 
-// An item is `unsold` once moving day has ended with no buyer. If it's then hidden, it stays so.
+// An item with no buyer is `unsold` once moving day has ended, or if it's hidden.
 pub type Outcome = for_sale | sold(Deal) | unsold | taken_down
 
 pub fn State.find_lot(self, id: Str, now: Moment) -> Lot? {
@@ -21,6 +23,7 @@ pub fn State.find_lot(self, id: Str, now: Moment) -> Lot? {
       and lot.id == id
       and lot.item == saved
       and lot.promises == (@promises.row(id) else [])
+      and lot.released == (@releases.row(id) else [])
       and lot.seller_id == its_sale.seller_id
       and lot.today == its_sale.today(now)
       and lot.moving_day == its_sale.moving_day
@@ -65,8 +68,9 @@ spec fn State.has_in_order(self, lots: [Lot], now: Moment) -> Bool {
 
 fn State.lot_of(self, id: Str, item: Item, sale: Sale, today: Date) -> Lot {
   promises = @promises.get(id) else []
+  released = @releases.get(id) else []
   Sale { seller_id, moving_day, collect_days, .. } = sale
-  Lot { id, item, seller_id, today, moving_day, collect_days, promises }
+  Lot { id, item, seller_id, today, moving_day, collect_days, promises, released }
 }
 
 pub fn Lot.outcome(self) -> Outcome {
@@ -107,6 +111,9 @@ pub fn Lot.is_for_sale(self) -> Bool {
 
 pub fn Lot.price_today(self) -> Price { @item.schedule.price_on(@today) }
 pub fn Lot.last_price(self) -> Price { @item.schedule.price_on(@moving_day) }
+
+// This tells an item's deals apart, without saying whose they are. Its first is number 0.
+pub fn Lot.deal_number(self) -> Int { @released.size }
 
 pub fn Lot.collect_by(self, deal: Deal) -> Date {
   collecting.collect_by(deal.day, @collect_days, @moving_day)

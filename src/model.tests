@@ -12,7 +12,7 @@ import ./listing { Listing, list_item, take_down_of }
 import ./main { pass_days, play, refusal }
 import ./overview { Prospect }
 import ./people { set_disabled_by_name }
-import ./pickups
+import ./pickups { tick_of }
 import ./plan_mail { letters_to }
 import ./promises { promise_on, withdrawal_of }
 import ./rows { march }
@@ -230,7 +230,8 @@ fn Stage.act(edit self, edit model: Model, action: Action) {
     :pick_up(thing) => {
       edit item = model.items[Int(thing)]
       is_fair = item.gone is not none
-      expect (refusal(@ann, Server.pickups.set_picked_up(item.id, true)) == "") == is_fair
+      buyer = item.gone?.shopper else :bo
+      expect (refusal(@ann, tick_of(item.id, buyer.name)) == "") == is_fair
       item.is_picked_up = is_fair
     }
     :change_plans(truck, has_new_address) => @change_plans(edit model, truck, has_new_address)

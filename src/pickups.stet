@@ -1,5 +1,4 @@
 // The seller's list of who is coming for what.
-import calls
 import time { Date }
 import server/backend { Now, User }
 import ../share/money { Money }
@@ -16,7 +15,7 @@ pub data Parcel {
   is_overdue: Bool,
 }
 
-pub data Buyer { key email: Text, name: Text, parcels: List<Parcel> = [] }
+pub data Buyer { key id: Text, email: Text, name: Text, parcels: List<Parcel> = [] }
 
 // This doesn't take `db`, since it needs the accounts' addresses too.
 export query of_sale(user: User, now: Now, id: Text) -> List<Buyer> {
@@ -41,11 +40,18 @@ export query of_sale(user: User, now: Now, id: Text) -> List<Buyer> {
 
 fn Buyer.new(db: State, id: Str) -> Buyer {
   email = database.members().get(id)?.name else panic("a buyer's account is never removed")
-  Buyer { email, name: account.name_of(db, id) }
+  Buyer { id, email, name: account.name_of(db, id) }
 }
 
-export mutation set_picked_up(user: User, edit db: State, now: Now, id: Text, is_picked_up: Bool) {
+export mutation set_picked_up(
+  user: User,
+  edit db: State,
+  now: Now,
+  id: Text,
+  buyer_id: Text,
+  is_picked_up: Bool,
+) {
   lot = db.own_lot(user, id, now)
-  if lot.outcome() is not :sold(_) { fail calls.invalid("Nobody has bought that.") }
+  _ = lot.deal_with(user, buyer_id)
   db.items.put(id, Item { ..lot.item, is_picked_up })
 }

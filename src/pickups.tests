@@ -1,11 +1,19 @@
+import calls { ExportCall }
 import test_tabs { css }
 import server/scenarios { checkpoint, wait }
+import ./account { signed_in }
 import ./buying { Cast, purchase_of, sofa_for_sale }
 import ./listing { list_item }
 import ./main { pass_days, play, refusal }
 import ./overview { busy_sale }
+import ./people { id_of }
 import ./plan_mail { letters_to }
 import ./sales { move_truck }
+
+// The call that a pickup list which shows the item as that buyer's would make.
+pub fn tick_of(id: Str, buyer: Str, is_picked_up: Bool = true) -> ExportCall<()> {
+  Server.pickups.set_picked_up(id, id_of(signed_in("admin"), buyer), is_picked_up)
+}
 
 test "the seller sees what each buyer owes, and ticks things off" with scenarios, test_tabs {
   play(() => {
@@ -29,9 +37,9 @@ test "the seller sees what each buyer owes, and ticks things off" with scenarios
 test "only the seller sees the buyers or ticks anything off, and only what's sold" with scenarios {
   play(() => {
     Cast { ann, bo, sale, sofa, .. } = sofa_for_sale()
-    expect refusal(ann, Server.pickups.set_picked_up(sofa, true)) == "Nobody has bought that."
+    expect refusal(ann, tick_of(sofa, "bo")) == "Nobody has bought that."
     bo.send(purchase_of(sofa))
-    expect refusal(bo, Server.pickups.set_picked_up(sofa, true)) == "You have no such item."
+    expect refusal(bo, tick_of(sofa, "bo")) == "You have no such item."
     expect refusal(bo, Server.pickups.of_sale(sale)) == "You have no such sale."
   })
 }

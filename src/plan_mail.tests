@@ -5,7 +5,7 @@ import ./account { joined }
 import ./buying { Cast, look_at, purchase_of, sofa_for_sale, yours }
 import ./listing { list_item }
 import ./main { pass_days, play }
-import ./pickups
+import ./pickups { tick_of }
 import ./promises { promise_on }
 import ./rows { march }
 import ./sales { SaleDetails, change_sale, move_truck }
@@ -17,7 +17,7 @@ fn sale_with_commitments() -> Cast {
   for title in ["Lamp", "Desk"] { bo.send(purchase_of(list_item(ann, sale, title))) }
   vase = list_item(ann, sale, "Vase")
   joined("di").send(purchase_of(vase))
-  ann.send(Server.pickups.set_picked_up(vase, true))
+  ann.send(tick_of(vase, "di"))
   cy.send(promise_on(sofa, 55))
   wait(10s)
   cast

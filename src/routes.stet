@@ -16,6 +16,7 @@ import ./photos
 import ./pickups
 import ./plan_mail
 import ./promises
+import ./releasing
 import ./reset
 import ./sales
 import ./state { database }
@@ -40,6 +41,7 @@ pub fn add(edit router: backend.Router) {
   photos.add_routes(edit router)
   pickups.add_routes(edit router)
   promises.add_routes(edit router)
+  releasing.add_routes(edit router)
   reset.add_routes(edit router)
   sales.add_routes(edit router)
   router.stream("GET /photos/:id/:version", photos.send)

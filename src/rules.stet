@@ -56,13 +56,14 @@ fn only_seller_changes_item(before: State, after: State, user_id: Str, role: Int
 fn purchases_are_fair(before: State, after: State, user_id: Str, now: Moment) -> Bool {
   after.items.all_changes(before.items, (id, old_item, new_item) => {
     some(:bought(deal)) = new_item?.status else return true
-    if old_item?.status == new_item?.status { return true }
+    if old_item?.status == new_item?.status or is_released(before, after, id) { return true }
 
     lot = before.find_lot(id, now) else return false
     if lot.outcome() == :sold(deal) { return true }  // This only saves what a promise has won.
 
     lot.is_for_sale()
       and lot.seller_id != user_id
+      and not lot.released.has(user_id)
       and deal
         == Deal { buyer_id: user_id, day: lot.today, price: lot.item.schedule.price_on(lot.today) }
   })
@@ -71,7 +72,9 @@ fn purchases_are_fair(before: State, after: State, user_id: Str, now: Moment) ->
 fn outcomes_are_final(before: State, after: State, now: Moment) -> Bool {
   after.items.all_changes(before.items, (id, _, _) => {
     was = before.find_lot(id, now) else return true
-    was.is_for_sale() or after.find_lot(id, now)?.outcome() == was.outcome()
+    was.is_for_sale()
+      or is_released(before, after, id)
+      or after.find_lot(id, now)?.outcome() == was.outcome()
   })
 }
 
@@ -112,14 +115,16 @@ fn only_staff_hide(before: State, after: State, role: Int, now: Moment) -> Bool 
 
 fn promises_close_with_item(before: State, after: State, now: Moment) -> Bool {
   after.promises.all_changes(before.promises, (id, _, _) => {
-    before.find_lot(id, now) is some(lot) and lot.is_for_sale()
+    is_released(before, after, id) or (before.find_lot(id, now) is some(lot) and lot.is_for_sale())
   })
 }
 
 // A shopper can join the back of an item's line or leave it, and everyone else keeps their place.
 // One who is disabled can be taken out of it.
 fn nobody_jumps_the_line(before: State, after: State, user_id: Str, accounts: Members) -> Bool {
-  after.promises.all_changes(before.promises, (_, old_line, new_line) => {
+  after.promises.all_changes(before.promises, (id, old_line, new_line) => {
+    if is_released(before, after, id) { return true }
+
     (was, line) = (old_line else [], new_line else [])
     has_joined = line.last()?.shopper_id == user_id and line[..line.size - 1] == was
     has_joined or line == was.filter(promise => promise.shopper_id != user_id) or was.any(gone => {
@@ -136,7 +141,41 @@ fn new_promises_wait(before: State, after: State, now: Moment) -> Bool {
     if line.size <= (old_line?.size else 0) { return true }
 
     (some(lot), some(promise)) = (before.find_lot(id, now), line.last()) else return false
-    promise.shopper_id != lot.seller_id and lot.last_price() <= promise.figure < lot.price_today()
+    promise.shopper_id != lot.seller_id
+      and not lot.released.has(promise.shopper_id)
+      and lot.last_price() <= promise.figure < lot.price_today()
+  })
+}
+
+// ## Releases
+
+// The rules above make an exception of a release, so the next two say all that one may do.
+fn is_released(before: State, after: State, item_id: Str) -> Bool {
+  after.releases.get(item_id) != before.releases.get(item_id)
+}
+
+fn releases_have_grounds(
+  before: State,
+  after: State,
+  user_id: Str,
+  accounts: Members,
+  now: Moment,
+) -> Bool {
+  after.releases.all_changes(before.releases, (id, _, released) => {
+    was = before.find_lot(id, now) else return false
+    :sold(deal) = was.outcome() else return false
+    is_late = collecting.collect_by(deal.day, was.collect_days, was.moving_day) < was.today
+    was.seller_id == user_id
+      and not was.item.is_picked_up
+      and (is_late or accounts.get(deal.buyer_id)?.disabled == true)
+      and released == was.released + [deal.buyer_id]
+  })
+}
+
+fn released_items_go_back(before: State, after: State, now: Moment) -> Bool {
+  after.releases.all_changes(before.releases, (id, _, _) => {
+    (some(was), some(lot)) = (before.find_lot(id, now), after.find_lot(id, now)) else return false
+    lot.promises.is_empty() and lot.item == Item { ..was.item, status: :listed }
   })
 }
 

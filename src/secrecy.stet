@@ -156,7 +156,7 @@ pub type Managing =
   | take_down(Seen<Offer>)
   | hide
   | remove_photo
-  | tick_off(Bool)
+  | tick_off(buyer_id: Text, is_done: Bool)
 
 pub fn managing_is_discreet(
   one: State,
@@ -182,8 +182,8 @@ pub fn managing_is_discreet(
     :take_down(seen) => same_reply(one, other, db => listing.take_down(user, edit db, now, seen))
     :hide => same_reply(one, other, db => hiding.hide(user, edit db, now, id))
     :remove_photo => same_reply(one, other, db => photos.remove(user, edit db, now, id))
-    :tick_off(is_done) =>
-      same_reply(one, other, db => pickups.set_picked_up(user, edit db, now, id, is_done))
+    :tick_off(buyer_id, is_done) =>
+      same_reply(one, other, db => pickups.set_picked_up(user, edit db, now, id, buyer_id, is_done))
   }
 }
 

@@ -22,11 +22,12 @@ import ./buying
 import ./deals { Deal, Promise }
 import ./finds
 import ./hiding
-import ./indexes { ItemIndexes, PromiseIndexes, ReminderIndexes, SaleIndexes }
+import ./indexes { ItemIndexes, PromiseIndexes, ReleaseIndexes, ReminderIndexes, SaleIndexes }
 import ./listing { Listing }
 import ./photos
 import ./pickups
 import ./promises { OwnPromise }
+import ./releasing { BuyersDeals }
 import ./roles { Role }
 import ./rows { Directions, Item, Sale, Status, UserName }
 
@@ -41,6 +42,9 @@ pub type State {
   // Each item's line of promises, in the order they were made. They have no ids, since a gap in
   // the ids that people do see would give one away.
   promises: store.Table<Text, List<Promise>, store.InMemory, PromiseIndexes> = store.Table(),
+
+  // The buyers who have been released from each item, in order.
+  releases: store.Table<Text, List<Text>, store.InMemory, ReleaseIndexes> = store.Table(),
 
   // When to see whether an item has gone, so as to mail its buyer. The key is its id and the day.
   reminders: store.Table<(Text, Date), Moment, store.InMemory, ReminderIndexes> = store.Table(),
@@ -78,7 +82,8 @@ pub State is saved_state.Stored {
   // is saved. A `proved require` shows that no mutation or job ever breaks it.
   fn rules(before: State, after: State, edit tx: Tx) {
     // A new table won't compile until it's listed here, as a reminder to give it rules.
-    State { names: _, sales: _, items: _, directions: _, promises: _, reminders: _ } = after
+    State { names: _, sales: _, items: _, directions: _, promises: _, releases: _, reminders: _ } =
+      after
 
     only_own_name = after.names.all_changes(before.names, (id, _, _) => id == tx.user_id)
     tx.guard_rule(
@@ -117,7 +122,7 @@ pub State is saved_state.Stored {
     proved require kept_purchases
 
     kept_outcomes = tx.keeps_rule(
-      "once an item has gone, its buyer and its price never change",
+      "a buyer keeps an item at their price until they're released",
       outcomes_are_final(before, after, tx.now),
     )
     proved require kept_outcomes
@@ -161,6 +166,18 @@ pub State is saved_state.Stored {
       new_promises_wait(before, after, tx.now),
     )
     proved require kept_figures
+
+    kept_grounds = tx.keeps_rule(
+      "only its seller releases a deal, for good, and only one that has fallen through",
+      releases_have_grounds(before, after, tx.user_id, tx.members, tx.now),
+    )
+    proved require kept_grounds
+
+    kept_returns = tx.keeps_rule(
+      "a released item goes back as it was, and only those who stood by are committed to it",
+      released_items_go_back(before, after, tx.now),
+    )
+    proved require kept_returns
 
     kept_sale_limit =
       tx.keeps_rule("nobody starts too many sales", sales_are_limited(before, after))

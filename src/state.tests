@@ -29,7 +29,7 @@ const bo_at_70 = Promise { shopper_id: "bo", figure: 70 }
 const cy_at_55 = Promise { shopper_id: "cy", figure: 55 }
 
 // Nobody wants the lamp, Cy has bought the desk, and Bo's promise on the sofa is due on Wednesday.
-// Staff have hidden the sign.
+// Staff have hidden the sign. Ed has been released from the lamp.
 fn sample_state() -> State {
   var sample = State {}
   sample.sales.insert("sale", anns_sale())
@@ -37,6 +37,7 @@ fn sample_state() -> State {
   set_status(edit sample, "desk", bought("cy", 1, 100))
   sample.items.insert("sign", Item { ..anns_item(), status: bought("cy", 1, 100), is_hidden: true })
   sample.promises.insert("sofa", [bo_at_70, cy_at_55])
+  sample.releases.insert("lamp", ["ed"])
   sample
 }
 
@@ -135,8 +136,8 @@ test "a job can save a promise's win, but only as it fell out, and once it's due
   expect broken_rule("", day: 4, db => set_status(edit db, "sofa", wrong)) == rule
 }
 
-test "once an item has gone, its buyer and its price never change" {
-  rule = "once an item has gone, its buyer and its price never change"
+test "a buyer keeps an item at their price until they're released" {
+  rule = "a buyer keeps an item at their price until they're released"
   expect broken_rule("ann", day: 2, db => set_status(edit db, "sofa", :taken_down)) == ""
   expect broken_rule("ann", day: 3, db => set_status(edit db, "sofa", :taken_down)) == rule
   expect broken_rule("ann", db => set_status(edit db, "desk", each(:listed, :taken_down))) == rule
@@ -209,6 +210,36 @@ test "a shopper promises a figure that's still to be reached" {
   (shopper_id, figure) = each(("bo", Price(85)), ("bo", Price(49.99)), ("ann", Price(70)))
   expect broken_rule(shopper_id, db => db.promises.put("lamp", [Promise { shopper_id, figure }]))
     == rule
+}
+
+test "a released buyer can't buy the item again, or make a promise on it" {
+  expect broken_rule("ed", db => set_status(edit db, "lamp", bought("ed", 2, 85)))
+    .contains("a shopper buys")
+  promise = Promise { shopper_id: "ed", figure: 70 }
+  expect broken_rule("ed", db => db.promises.put("lamp", [promise])).contains("a shopper promises")
+}
+
+fn release_desk(edit db: State, released: List<Text> = ["cy"]) {
+  set_status(edit db, "desk", :listed)
+  db.releases.put("desk", released)
+}
+
+test "only its seller releases a deal, for good, and only one that has fallen through" {
+  rule = "only its seller releases a deal, for good, and only one that has fallen through"
+  expect broken_rule("ann", day: 6, db => release_desk(edit db)) == ""
+  expect broken_rule("ann", day: 5, db => release_desk(edit db)) == rule
+  expect broken_rule("ann", day: 6, db => release_desk(edit db, released: ["bo"])) == rule
+  expect broken_rule("cy", day: 6, role: :admin, db => db.releases.put("desk", ["cy"])) == rule
+  expect broken_rule("ann", db => db.releases.remove("lamp")) == rule
+}
+
+test "a released item goes back as it was" {
+  rule = "a released item goes back as it was, and only those who stood by are committed to it"
+  status = each(bought("cy", 1, 100), bought("bo", 6, 50), :taken_down)
+  expect broken_rule("ann", day: 6, db => {
+    release_desk(edit db)
+    set_status(edit db, "desk", status)
+  }) == rule
 }
 
 test "nobody starts too many sales" {

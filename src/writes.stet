@@ -43,6 +43,16 @@ pub fn State.cancel_promises(edit self, tx: Tx, shopper_id: Str) fails nothing {
   }
 }
 
+// Ends the deal that each lot has, and puts the item back on sale if it can go back.
+pub fn State.release_all(edit self, lots: [Lot]) {
+  for lot in lots {
+    deal = lot.outcome().deal() else panic("only a deal is released")
+    @releases.put(lot.id, lot.released + [deal.buyer_id])
+    @promises.put(lot.id, [])
+    @items.put(lot.id, Item { ..lot.item, status: :listed })
+  }
+}
+
 pub fn State.add_reminder(edit self, lot: Lot, day: Date) {
   @reminders.put((lot.id, day), @sale(lot.item.sale_id).start_of(day))
 }

@@ -63,7 +63,9 @@ view ForSale(page: ItemPage) {
       :seller => <a class="button" href="/selling/{sale.id}">"Manage your sale"</a>
     }
   </div>
-  <p class="muted">"Whoever buys it today has to collect it by {words.collect_by(sale.today, sale)}."</p>
+  <p class="muted">
+    "Whoever buys it today has to collect it by {words.collect_by(sale.today, sale)}."
+  </p>
   <div class="card stack">
     if page.item.my_figure is some(figure) {
       <WaitingPromise offer={offer} sale={sale} figure={figure}/>

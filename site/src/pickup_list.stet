@@ -40,12 +40,14 @@ view BuyerCard(buyer: Buyer, currency: Currency) {
       }
     </header>
     <ul class="list">
-      for parcel in buyer.parcels { <ParcelRow parcel={parcel} currency={currency}/> }
+      for parcel in buyer.parcels {
+        <ParcelRow parcel={parcel} buyer={buyer} currency={currency}/>
+      }
     </ul>
   </article>
 }
 
-view ParcelRow(parcel: Parcel, currency: Currency) {
+view ParcelRow(parcel: Parcel, buyer: Buyer, currency: Currency) {
   // The tick shows at once, and goes back if it can't be saved.
   live saving = Server.pickups.set_picked_up.pending_for(parcel.id)
 
@@ -54,7 +56,7 @@ view ParcelRow(parcel: Parcel, currency: Currency) {
       <input
         type="checkbox"
         checked={@saving?.is_picked_up else parcel.is_picked_up}
-        on.change={Server.pickups.set_picked_up(parcel.id, checked)}
+        on.change={Server.pickups.set_picked_up(parcel.id, buyer.id, checked)}
       />
       {parcel.title}
     </label>

@@ -1,0 +1,16 @@
+// Ending a deal that has fallen through.
+import calls { Seen }
+import server/backend { Tx, User }
+import ./listing { max_items }
+import ./state { State }
+
+pub type ItemIds = List<Text> where 1 <= it.size <= max_items
+
+// One or more of a buyer's deals at one sale.
+pub data BuyersDeals { sale_id: Text, buyer_id: Text, item_ids: ItemIds }
+
+// It releases just the deals that the seller confirmed, and either all of them or none.
+export mutation release(user: User, edit db: State, edit tx: Tx, seen: Seen<BuyersDeals>) {
+  lots = db.lots_to_release(user, tx.members, seen.value, tx.now)
+  db.release_all(lots)
+}

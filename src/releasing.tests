@@ -1,0 +1,156 @@
+import calls { ExportCall }
+import tasks
+import server/scenarios {
+  TestClient, anonymous, checkpoint, kill, move_clock, set_peer, start, wait,
+}
+import ../share/money { Money }
+import ./account { joined, signed_in }
+import ./buying { Cast, look_at, purchase_of, sofa_for_sale, yours }
+import ./listing { list_item }
+import ./main { pass_days, play, refusal }
+import ./people { id_of, invited, set_disabled_by_name }
+import ./photos { add_photo }
+import ./pickups { tick_of }
+import ./plan_mail { letters_to }
+import ./promises { promise_on }
+import ./sales { start_sale }
+import ./browsing
+import ./finds
+import ./overview
+
+// The call that a pickup list which shows the items as that buyer's would make.
+pub fn release_of(sale: Str, buyer: Str, item_ids: ItemIds) -> ExportCall<()> {
+  buyer_id = id_of(signed_in("admin"), buyer)
+  Server.releasing.release(Seen.of(BuyersDeals { sale_id: sale, buyer_id, item_ids }))
+}
+
+pub fn total_sold(seller: TestClient, sale: Str) -> Money {
+  lines = seller.send(Server.overview.of_sale(sale)).lines
+  lines.filter(line => line.prospect is :sold).sum(line => line.price)
+}
+
+const too_soon = "Its buyer still has time to collect Sofa."
+
+test "only the seller releases an overdue deal, and the item is then for sale to everyone else"
+    with scenarios {
+  play(() => {
+    Cast { ann, bo, cy, sale, sofa } = sofa_for_sale(collect_days: 1)
+    add_photo(ann, sofa)
+    (as_listed, release) = (look_at(bo, sofa).offer, release_of(sale, "bo", [sofa]))
+    bo.send(purchase_of(sofa))
+    pass_days(1)
+    expect refusal(ann, release) == too_soon
+
+    pass_days(1)
+    for other in [bo, invited("clerk", :staff).0, signed_in("admin")] {
+      expect refusal(other, release) == "You have no such sale."
+    }
+
+    expect look_at(bo, sofa).standing == yours(1, 100) and total_sold(ann, sale) == 100
+    ann.send(release)
+    expect look_at(cy, sofa).standing is :for_sale
+    expect look_at(cy, sofa).offer == browsing.Offer { ..as_listed, price: 70 }
+    expect total_sold(ann, sale) == 0 and ann.send(Server.pickups.of_sale(sale)).is_empty()
+    expect bo.send(Server.browsing.item_page(sofa)).directions is none
+    for call in [purchase_of(sofa), promise_on(sofa, 55)] {
+      expect refusal(bo, call).starts_with("You were released from this")
+    }
+
+    since = checkpoint()
+    cy.send(purchase_of(sofa))
+    wait(10s)
+    expect letters_to("cy", since)[0][..2]
+      == ["You get Sofa for 70.00 USD.", "Collect it by Thursday, March 4."]
+    for stale in [release, tick_of(sofa, "bo")] {
+      expect refusal(ann, stale) == "It has gone to someone else since you saw it."
+    }
+  })
+}
+
+test "a release that's allowed only after moving day leaves the item unsold" with scenarios {
+  play(() => {
+    Cast { ann, bo, cy, sale, sofa } = sofa_for_sale()
+    cy.send(promise_on(sofa, 55))
+    bo.send(purchase_of(sofa))
+    pass_days(4)
+    expect refusal(ann, release_of(sale, "bo", [sofa])) == too_soon
+    pass_days(1)
+    ann.send(release_of(sale, "bo", [sofa]))
+    expect look_at(cy, sofa).standing is :unsold
+  })
+}
+
+test "a disabled buyer can be released at once, but not once they're enabled" with scenarios {
+  is_enabled_again = each(false, true)
+  play(() => {
+    Cast { ann, bo, sale, sofa, .. } = sofa_for_sale()
+    bo.send(purchase_of(sofa))
+    set_disabled_by_name(signed_in("admin"), "bo", true)
+    if is_enabled_again { set_disabled_by_name(signed_in("admin"), "bo", false) }
+    expect refusal(ann, release_of(sale, "bo", [sofa]))
+      == if is_enabled_again { too_soon } else { "" }
+  })
+}
+
+test "if one of the deals that are named can't be released, none is" with scenarios {
+  play(() => {
+    Cast { ann, bo, cy, sale, sofa } = sofa_for_sale(collect_days: 1)
+    (lamp, desk, vase) =
+      (list_item(ann, sale, "Lamp"), list_item(ann, sale, "Desk"), list_item(ann, sale, "Vase"))
+    elsewhere = list_item(ann, start_sale(ann, collect_days: 1), "Rug")
+    for id in [sofa, lamp, elsewhere] { bo.send(purchase_of(id)) }
+    cy.send(purchase_of(desk))
+    ann.send(tick_of(lamp, "bo"))
+    pass_days(2)
+    for (other, reason) in [
+      (lamp, "Lamp has been picked up, so it can't be released."),
+      (desk, "It has gone to someone else since you saw it."),
+      (vase, "Nobody has bought that."),
+      (elsewhere, "You have no such item."),
+    ] {
+      expect refusal(ann, release_of(sale, "bo", [sofa, other])) == reason
+    }
+
+    expect total_sold(ann, sale) == 300
+    ann.send(release_of(sale, "bo", [sofa, sofa]))
+    expect total_sold(ann, sale) == 200
+    expect bo.send(Server.finds.mine())[0].directions == "12 Elm Street"
+  })
+}
+
+// ## Between people, and on a bad day
+
+test "if a release races a tick, just one of them goes through" with scenarios {
+  set_time_limit(2m)
+  play(() => {
+    Cast { ann, bo, sale, sofa, .. } = sofa_for_sale(collect_days: 1)
+    bo.send(purchase_of(sofa))
+    pass_days(2)
+    racing = [release_of(sale, "bo", [sofa]), tick_of(sofa, "bo")]
+    replies = simulate(only: [], () => tasks.map_index(2, i => ann.post_call(racing[i])))
+    is_released = replies[0].status() == 200
+    expect is_released != (replies[1].status() == 200)
+    expect look_at(bo, sofa).standing == if is_released { :for_sale } else { yours(1, 100) }
+  })
+}
+
+test "a deal's mail that's held up until it's released is never sent" with scenarios {
+  is_sold_again = each(false, true)
+  play(() => {
+    Cast { ann, bo, cy, sale, sofa } = sofa_for_sale()
+    set_peer("smtp", :down)
+    since = checkpoint()
+    bo.send(purchase_of(sofa))
+    wait(10s)
+    set_disabled_by_name(signed_in("admin"), "bo", true)
+    ann.send(release_of(sale, "bo", [sofa]))
+    if is_sold_again { cy.send(purchase_of(sofa)) }
+    kill()
+    set_peer("smtp", :ok)
+    start([])
+    wait(2m)
+    expect letters_to("bo", since).is_empty()
+    expected: List<Text> = if is_sold_again { ["cy gets Sofa for 100.00 USD."] } else { [] }
+    expect letters_to("ann", since).map(it => copy it[0]) == expected
+  })
+}
