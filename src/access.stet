@@ -150,7 +150,7 @@ pub fn Lot.check_for_sale(self, user: User) {
   }
 }
 
-// What the user has bought or has a promise on, in the order it was listed.
+// What the user has bought, has a promise on or was released from, in the order it was listed.
 pub fn State.lots_wanted_by(self, user: User, now: Moment) -> List<Lot> {
   claim @has_in_order(result, now)
   claim every lot in result { @is_wanted_by(user, lot.id) }
@@ -160,7 +160,9 @@ pub fn State.lots_wanted_by(self, user: User, now: Moment) -> List<Lot> {
 
   bought = @items.all_with_key(it => it.buyer, user.id).keys()
   promised = @promises.all_with_key(it => it.shopper, user.id).keys()
-  ids = (bought + promised.filter(id => not bought.has(id))).sorted()
+  released = @releases.all_with_key(it => it.buyer, user.id).keys()
+  current = bought + promised.filter(id => not bought.has(id))
+  ids = (current + released.filter(id => not current.has(id))).sorted()
   prove every id in ids { @is_wanted_by(user, id) }
   prove every id: Text { not @is_wanted_by(user, id) or ids.has(id) }
   prove every i, id in ids {
@@ -172,6 +174,7 @@ pub fn State.lots_wanted_by(self, user: User, now: Moment) -> List<Lot> {
 
 spec fn State.is_wanted_by(self, user: User, id: Str) -> Bool {
   (@items.row(id)?.status is some(:bought(deal)) and deal.buyer_id == user.id)
+    or (@releases.row(id) else []).has(user.id)
     or any promise in @promises_on(id) { promise.shopper_id == user.id }
 }
 

@@ -42,7 +42,15 @@ pub data Sold { day: Date, price: Price }
 // An item's outcome as one person may see it, which doesn't say who else got it.
 pub type Standing = for_sale | yours(Sold) | sold(Sold) | unsold | taken_down
 
-pub data ShownItem { offer: Offer, standing: Standing, my_figure: Price?, is_hidden: Bool }
+// `is_released` is whether the person who is looking was released from it.
+pub data ShownItem {
+  offer: Offer,
+  standing: Standing,
+  my_figure: Price?,
+  is_released: Bool,
+  is_hidden: Bool,
+}
+
 pub data SalePage { sale: SaleHeading, items: List<ShownItem>, viewer: Viewer }
 
 pub data ItemPage {
@@ -104,6 +112,7 @@ pub fn shown_item(lot: Lot, user: User?) -> ShownItem {
     offer: offer(lot),
     standing,
     my_figure: lot.figure_of(user),
+    is_released: lot.has_released(user),
     is_hidden: lot.item.is_hidden and standing is not :taken_down,
   }
 }

@@ -1,4 +1,4 @@
-// Everything that a shopper has bought or promised to buy.
+// Everything that a shopper has bought, has promised to buy or was released from.
 import time
 import server/backend { Now, User }
 import ./browsing { SaleHeading, ShownItem }

@@ -3,13 +3,11 @@ import calls { Edit, Seen }
 import time { Date }
 import server/backend { Now, Tx, User }
 import ../share/money { Price }
+import ../share/sale_size { max_items }
 import ../share/schedule { Schedule }
 import ./browsing { Offer, SaleHeading }
 import ./rows { Item, ItemDetails }
 import ./state { Lot, max_items_per_seller, State }
-
-// A sale is sent to the page whole, so its size needs a limit.
-pub const max_items = 300
 
 // `start` is the price today.
 pub data Listing { details: ItemDetails, start: Price, drop: Price, lowest: Price }

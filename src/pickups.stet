@@ -1,6 +1,7 @@
 // The seller's list of who is coming for what.
 import time { Date }
 import server/backend { Now, User }
+import server/members { Members }
 import ../share/money { Money }
 import ./account
 import ./rows { Item }
@@ -13,18 +14,25 @@ pub data Parcel {
   collect_by: Date,
   is_picked_up: Bool,
   is_overdue: Bool,
+  may_release: Bool,
 }
 
-pub data Buyer { key id: Text, email: Text, name: Text, parcels: List<Parcel> = [] }
+pub data Buyer {
+  key id: Text,
+  email: Text,
+  name: Text,
+  is_disabled: Bool,
+  parcels: List<Parcel> = [],
+}
 
-// This doesn't take `db`, since it needs the accounts' addresses too.
+// This doesn't take `db`, since it needs the accounts too.
 export query of_sale(user: User, now: Now, id: Text) -> List<Buyer> {
-  db = database.state()
+  (db, accounts) = (database.state(), database.members())
   _ = db.own_sale(user, id)
   var buyers = Map<Text, Buyer>()
   for lot in db.lots_in(id, now) {
     :sold(deal) = lot.outcome() else continue
-    edit buyer = buyers.get_or_insert(deal.buyer_id, Buyer(db, deal.buyer_id))
+    edit buyer = buyers.get_or_insert(deal.buyer_id, Buyer(db, accounts, deal.buyer_id))
     buyer.parcels.push(Parcel {
       id: lot.id,
       title: lot.item.details.title,
@@ -32,15 +40,16 @@ export query of_sale(user: User, now: Now, id: Text) -> List<Buyer> {
       collect_by: lot.collect_by(deal),
       is_picked_up: lot.item.is_picked_up,
       is_overdue: lot.is_overdue(deal),
+      may_release: db.may_release(user, lot, accounts),
     })
   }
 
   buyers.values()
 }
 
-fn Buyer.new(db: State, id: Str) -> Buyer {
-  email = database.members().get(id)?.name else panic("a buyer's account is never removed")
-  Buyer { id, email, name: account.name_of(db, id) }
+fn Buyer.new(db: State, accounts: Members, id: Str) -> Buyer {
+  member = accounts.get(id) else panic("a buyer's account is never removed")
+  Buyer { id, email: member.name, name: account.name_of(db, id), is_disabled: member.disabled }
 }
 
 export mutation set_picked_up(

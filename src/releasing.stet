@@ -1,7 +1,7 @@
 // Ending a deal that has fallen through.
 import calls { Seen }
 import server/backend { Tx, User }
-import ./listing { max_items }
+import ../share/sale_size { max_items }
 import ./state { State }
 
 pub type ItemIds = List<Text> where 1 <= it.size <= max_items

@@ -1,7 +1,8 @@
 import calls { ExportCall }
 import tasks
+import test_tabs { css }
 import server/scenarios {
-  TestClient, anonymous, checkpoint, kill, move_clock, set_peer, start, wait,
+  TestClient, anonymous, becomes_true, checkpoint, kill, move_clock, set_peer, start, wait,
 }
 import ../share/money { Money }
 import ./account { joined, signed_in }
@@ -16,6 +17,7 @@ import ./promises { promise_on }
 import ./sales { start_sale }
 import ./browsing
 import ./finds
+import ./hiding
 import ./overview
 
 // The call that a pickup list which shows the items as that buyer's would make.
@@ -115,6 +117,92 @@ test "if one of the deals that are named can't be released, none is" with scenar
     ann.send(release_of(sale, "bo", [sofa, sofa]))
     expect total_sold(ann, sale) == 200
     expect bo.send(Server.finds.mine())[0].directions == "12 Elm Street"
+  })
+}
+
+// ## On the screens
+
+test "the seller confirms a release, and the buyer then sees it as released"
+    with scenarios, test_tabs {
+  play(() => {
+    Cast { ann, bo, cy, sale, sofa } = sofa_for_sale(collect_days: 1)
+    bo.send(purchase_of(sofa))
+    pass_days(1)
+    expect not ann.open_tab("/selling/{sale}?show=pickups").is_visible("Release bo from Sofa")
+
+    pass_days(1)
+    tab = ann.open_tab("/selling/{sale}?show=pickups")
+    tab.click("Release bo from Sofa")
+    tab.click("Cancel")
+    expect total_sold(ann, sale) == 100
+    tab.click("Release bo from Sofa")
+    tab.click("Release for good")
+    expect tab.is_visible("$0 in all") and tab.count(css(".buyers")) == 0
+
+    buyer = bo.open_tab("/finds")
+    expect buyer.texts(css(".list .badge")) == ["Released"]
+    expect buyer.texts(css(".list small"))
+      == ["ann released you from this, so there's nothing to pay."]
+    expect buyer.count(css(".totals dd")) == 0 and not buyer.is_visible("12 Elm Street")
+    buyer.click("Sofa")
+    expect buyer.has_text(css(".alert"), "You were released from this")
+    expect not buyer.is_visible("Buy it now for $70") and not buyer.is_visible("Make a promise")
+    expect cy.open_tab("/items/{sofa}").is_visible("Buy it now for $70")
+  })
+}
+
+test "one step releases all of a buyer's deals that qualify, and no others"
+    with scenarios, test_tabs {
+  play(() => {
+    Cast { ann, bo, cy, sale, .. } = sofa_for_sale(collect_days: 1)
+    for title in ["Lamp", "Desk", "Vase"] { bo.send(purchase_of(list_item(ann, sale, title))) }
+    cy.send(purchase_of(list_item(ann, sale, "Rug")))
+    pass_days(2)
+    bo.send(purchase_of(list_item(ann, sale, "Bed")))
+    tab = ann.open_tab("/selling/{sale}?show=pickups")
+    tab.click("Desk")
+    tab.click("Release all 2 that qualify from bo")
+    expect tab.has_text(css("dialog"), "They'll no longer owe you $200")
+    tab.click("Release for good")
+    expect tab.texts(css(".buyers label")) == ["Rug", "Desk", "Bed"]
+    expect bo.open_tab("/finds").texts(css(".list .badge"))
+      == ["Picked up", "Yours", "Released", "Released"]
+  })
+}
+
+test "a deal that comes to qualify while the seller is confirming isn't released"
+    with scenarios, test_tabs {
+  play(() => {
+    Cast { ann, bo, sale, sofa, .. } = sofa_for_sale(collect_days: 1)
+    for title in ["Lamp", "Desk"] { bo.send(purchase_of(list_item(ann, sale, title))) }
+    pass_days(1)
+    bo.send(purchase_of(sofa))
+    pass_days(1)
+    tab = ann.open_tab("/selling/{sale}?show=pickups")
+    tab.click("Release all 2 that qualify from bo")
+    pass_days(1)
+    expect becomes_true(10s, () => tab.has_text(css(".buyers"), "Release all 3"))
+    tab.click("Release for good")
+    expect look_at(bo, sofa).standing == yours(2, 85)
+  })
+}
+
+test "a hidden item that's released is left unsold, and stays hidden" with scenarios, test_tabs {
+  play(() => {
+    Cast { ann, bo, cy, sale, sofa } = sofa_for_sale(collect_days: 1)
+    bo.send(purchase_of(sofa))
+    signed_in("admin").send(Server.hiding.hide(sofa))
+    pass_days(2)
+    ann.send(release_of(sale, "bo", [sofa]))
+    expect look_at(ann, sofa).standing is :unsold and look_at(ann, sofa).is_hidden
+    expect ann.open_tab("/items/{sofa}").is_visible("It was left unsold.")
+    expect ann.open_tab("/selling/{sale}").is_visible("Not for sale")
+    for outsider in [bo, cy] {
+      expect refusal(outsider, Server.browsing.item_page(sofa))
+        == "That has been taken off the sale."
+    }
+
+    expect bo.open_tab("/finds").texts(css(".list .badge")) == ["Released"]
   })
 }
 

@@ -1,7 +1,7 @@
 // A shopper's purchases and promises, sale by sale.
 import icons { Icon }
 import ../../share/money { Money }
-import ../../src/browsing { SaleHeading, ShownItem, Standing }
+import ../../src/browsing { SaleHeading, ShownItem }
 import ../../src/finds { Find, SaleFinds }
 import ./item_picture { ItemPicture }
 import ./layout { Narrow }
@@ -32,7 +32,7 @@ view SaleCard(group: SaleFinds) {
       <p>"{sale.seller} · {words.truck(sale)}"</p>
     </hgroup>
     <ul class="list">
-      for find in group.finds.sorted_by(it => place(it.item.standing)) key find.item.offer.id {
+      for find in group.finds.sorted_by(it => place(it.item)) key find.item.offer.id {
         <FindRow find={find} sale={sale}/>
       }
     </ul>
@@ -43,10 +43,12 @@ view SaleCard(group: SaleFinds) {
   </article>
 }
 
-table place(standing: Standing) -> Int {
-  :yours(_) => 0
-  :for_sale => 1
-  else      => 2
+fn place(item: ShownItem) -> Int {
+  match item.standing {
+    :yours(_) => 0
+    :for_sale if not item.is_released => 1
+    else => 2
+  }
 }
 
 view FindRow(find: Find, sale: SaleHeading) {
@@ -68,6 +70,8 @@ view FindRow(find: Find, sale: SaleHeading) {
           <span class="badge success">
             if find.is_picked_up { "Picked up" } else { "Yours" }
           </span>
+        } else if find.item.is_released {
+          <span class="badge">"Released"</span>
         } else {
           <span class="badge">"Missed"</span>
         }
@@ -76,6 +80,8 @@ view FindRow(find: Find, sale: SaleHeading) {
       <small class="muted">
         match waiting_figure {
           some(figure) => "{words.prospect(offer, sale, figure)}"
+          none
+            if find.item.is_released => "{sale.seller} released you from this, so there's nothing to pay."
           none => "{words.outlook(find.item, sale)}"
         }
       </small>

@@ -42,6 +42,11 @@ view ItemScreen(id: Text) at "/items/{id}" in Wide {
       } else {
         <Ending page={@page}/>
       }
+      if @page.item.is_released {
+        <p class="alert">
+          "You were released from this, so you can't buy it or make a promise on it."
+        </p>
+      }
       if @page.item.is_hidden {
         <p class="alert warning">
           "Staff have hidden this, so it has no photo, and only its seller and any buyer can see it."
@@ -59,6 +64,7 @@ view ForSale(page: ItemPage) {
     <p><span class="price-tag">{words.money(offer.price, sale.currency)}</span> " today"</p>
     match page.viewer {
       :visitor => <SignInButton class="primary">"Sign in to shop"</SignInButton>
+      :shopper if page.item.is_released => <span class="badge">"Released"</span>
       :shopper => <BuyButton offer={offer} sale={sale}/>
       :seller => <a class="button" href="/selling/{sale.id}">"Manage your sale"</a>
     }
@@ -71,7 +77,7 @@ view ForSale(page: ItemPage) {
       <WaitingPromise offer={offer} sale={sale} figure={figure}/>
     } else if offer.price == offer.schedule.price_on(sale.moving_day) {
       <h2>"This is as low as it goes"</h2>
-    } else if page.viewer is :shopper {
+    } else if page.viewer is :shopper and not page.item.is_released {
       <PromiseForm offer={offer} sale={sale}/>
     } else {
       <h2>"The price each day"</h2>

@@ -62,6 +62,7 @@ fn outlook(line: Line, sale: SaleHeading) -> Text {
   match line.prospect {
     :sold => "Went to {line.buyer} {day}"
     :promised => "Goes {day} · {promises}"
+    :may_remain if line.is_hidden and sale.today <= sale.moving_day => "Not for sale"
     :may_remain if line.promises > 0 => "{promises} that the truck cuts off"
     :may_remain => if sale.today <= sale.moving_day { "No takers yet" } else { "No takers" }
   }

@@ -3,4 +3,5 @@ h3 { margin: 0 }
 a { overflow-wrap: anywhere }
 li { flex-wrap: wrap; row-gap: .2rem }
 li > label { flex: 1 1 0; overflow-wrap: anywhere }
-.terms { flex: 1 1 100%; white-space: normal }
+.deal { display: flex; flex: 1 1 100%; align-items: center; justify-content: space-between; gap: .6rem }
+.terms { white-space: normal }

@@ -1,9 +1,11 @@
-// Each buyer, with their things for the seller to tick off at the door.
+// Each buyer, with their things for the seller to tick off at the door, or to release.
 import avatar { Avatar }
+import calls
 import locale
-import ../../share/money { Currency }
+import widgets/dialog
 import ../../src/browsing { SaleHeading }
 import ../../src/pickups { Buyer, Parcel }
+import ../../src/releasing { BuyersDeals }
 import ./words
 
 pub view PickupList(buyers: List<Buyer>, sale: SaleHeading) {
@@ -12,7 +14,7 @@ pub view PickupList(buyers: List<Buyer>, sale: SaleHeading) {
   } else {
     <p class="muted">"Tick each thing when it has been paid for and picked up."</p>
     <div class="buyers">
-      for buyer in in_order(buyers) { <BuyerCard buyer={buyer} currency={sale.currency}/> }
+      for buyer in in_order(buyers) { <BuyerCard buyer={buyer} sale={sale}/> }
     </div>
   }
 }
@@ -24,8 +26,9 @@ fn in_order(take buyers: List<Buyer>) -> List<Buyer> {
   buyers
 }
 
-view BuyerCard(buyer: Buyer, currency: Currency) {
+view BuyerCard(buyer: Buyer, sale: SaleHeading) {
   live waiting = buyer.parcels.filter(parcel => not parcel.is_picked_up)
+  live releasable = buyer.parcels.filter(parcel => parcel.may_release)
 
   <article class="card stack">
     <header class="row">
@@ -35,19 +38,25 @@ view BuyerCard(buyer: Buyer, currency: Currency) {
         <span class="badge success end">"All picked up"</span>
       } else {
         <span class="badge warning end">
-          "Owes {words.money(@waiting.sum(it => it.price), currency)}"
+          "Owes {words.money(@waiting.sum(it => it.price), sale.currency)}"
         </span>
       }
     </header>
+    if buyer.is_disabled { <p class="muted">"Staff have disabled this account."</p> }
+    if @releasable.size > 1 {
+      <div>
+        <ReleaseButton parcels={@releasable} buyer={buyer} sale={sale}>
+          "Release all {@releasable.size} that qualify"
+        </ReleaseButton>
+      </div>
+    }
     <ul class="list">
-      for parcel in buyer.parcels {
-        <ParcelRow parcel={parcel} buyer={buyer} currency={currency}/>
-      }
+      for parcel in buyer.parcels { <ParcelRow parcel={parcel} buyer={buyer} sale={sale}/> }
     </ul>
   </article>
 }
 
-view ParcelRow(parcel: Parcel, buyer: Buyer, currency: Currency) {
+view ParcelRow(parcel: Parcel, buyer: Buyer, sale: SaleHeading) {
   // The tick shows at once, and goes back if it can't be saved.
   live saving = Server.pickups.set_picked_up.pending_for(parcel.id)
 
@@ -60,12 +69,59 @@ view ParcelRow(parcel: Parcel, buyer: Buyer, currency: Currency) {
       />
       {parcel.title}
     </label>
-    <span class="number end">{words.money(parcel.price, currency)}</span>
+    <span class="number end">{words.money(parcel.price, sale.currency)}</span>
     if not parcel.is_picked_up {
-      <small class="terms">
-        if parcel.is_overdue { <strong class="danger">"Overdue"</strong> " · " }
-        "Collect by {words.deadline(parcel.collect_by)}"
-      </small>
+      <div class="deal">
+        <small class="terms">
+          if parcel.is_overdue { <strong class="danger">"Overdue"</strong> " · " }
+          "Collect by {words.deadline(parcel.collect_by)}"
+        </small>
+        if parcel.may_release {
+          <ReleaseButton parcels={[parcel]} buyer={buyer} sale={sale}>"Release"</ReleaseButton>
+        }
+      </div>
     }
   </li>
+}
+
+view ReleaseButton(parcels: List<Parcel>, buyer: Buyer, sale: SaleHeading, children: view()) {
+  live decision = calls.deciding_on(BuyersDeals {
+    sale_id: sale.id,
+    buyer_id: buyer.id,
+    item_ids: parcels.map(it => it.id),
+  })
+
+  live things = if parcels is [only] { only.title } else { "{parcels.size} things" }
+
+  <button
+    class="small"
+    aria-label={
+      if parcels.size == 1 {
+        "Release {buyer.name} from {@things}"
+      } else {
+        "Release all {parcels.size} that qualify from {buyer.name}"
+      }
+    }
+    on.click={
+      total = words.money(parcels.sum(it => it.price), sale.currency)
+      fate = if sale.today <= sale.moving_day {
+        "What you release goes back on sale at today's price, unless staff have hidden it."
+      } else {
+        "The sale is over, so what you release is left unsold."
+      }
+
+      detail =
+        "They'll no longer owe you {total}, and are told by mail. {fate} This can't be undone."
+      if await dialog.confirm(
+        "Release {buyer.name} from {@things}?",
+        detail: detail,
+        accept: "Release for good",
+        is_destructive: true,
+      ) {
+        await Server.releasing.release(@decision.seen)
+      }
+    }
+  >
+    children()
+  </button>
 }

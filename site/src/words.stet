@@ -52,6 +52,7 @@ pub fn outlook(item: ShownItem, sale: SaleHeading) -> Text {
     :for_sale => coming_prices(item, sale)
     :yours(sold) => "It's yours, bought for {price_and_day(sold.price, sold.day, sale)}"
     :sold(sold) => "Went for {price_and_day(sold.price, sold.day, sale)}"
+    :unsold if sale.today <= sale.moving_day => "It was left unsold"
     :unsold => "The sale ended before it went"
     :taken_down => "It was taken off the sale"
   }
