@@ -294,6 +294,10 @@ pub fn Lot.stakes(self) -> List<(Text, Stake)> {
   }
 }
 
+// Everyone's promises, waiting or missed. These are secrets too, so main.stet lets only the mail
+// about releases ask.
+pub fn Lot.line(self) -> [Promise] { @promises }
+
 // It's 0 for everyone but the seller.
 pub fn Lot.waiting_count(self, user: User) -> Int {
   if user.id == @seller_id and @is_for_sale() { @promises.size } else { 0 }

@@ -13,11 +13,13 @@ import server/http
 import server/saved_state
 import ./people
 import ./plan_mail
+import ./release_mail
 import ./routes
 import ./state { database }
 
 // No query or other mutation can ask who has promised what.
 claim never uses state.Lot.stakes except [plan_mail.announce]
+claim never uses state.Lot.line except [release_mail.announce]
 
 fn main() {
   system.private_file_modes()  // so that this machine's other users can't read what it saves

@@ -89,8 +89,10 @@ fn send_notices() {
   mailer = mail_settings.mailer() catch _ { return }
   site_url = mail_settings.site_url() catch _ { return }
   Notices {}.run_calls(database, :one_peer, job => {
-    sale = database.state().sales.get(job.value.sale_id) else panic("a sale is never removed")
-    text = wording(job.value, sale, site_url)
+    db = database.state()
+    sale = db.sales.get(job.value.sale_id) else panic("a sale is never removed")
+    notice = still_true(db, job.value, Clock.now()) else return
+    text = wording(notice, sale, site_url)
     member_mail.send(
       mailer,
       job.value.reader_id,
@@ -99,6 +101,14 @@ fn send_notices() {
       key: job.idempotency_key,
     )
   })
+}
+
+// A buyer who was released while the notice was held up has no things to pick up.
+fn still_true(db: State, notice: Notice, now: Moment) -> Notice? {
+  if not notice.has_new_address { return notice }
+  lots = db.lots_in(notice.sale_id, now)
+  if lots.any(lot => lot.outcome().deal()?.buyer_id == notice.reader_id) { return notice }
+  if notice.new_day is none { none } else { Notice { ..notice, has_new_address: false } }
 }
 
 fn wording(notice: Notice, sale: Sale, site_url: Href) -> Text {

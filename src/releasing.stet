@@ -2,6 +2,7 @@
 import calls { Seen }
 import server/backend { Tx, User }
 import ../share/sale_size { max_items }
+import ./release_mail
 import ./state { State }
 
 pub type ItemIds = List<Text> where 1 <= it.size <= max_items
@@ -13,4 +14,5 @@ pub data BuyersDeals { sale_id: Text, buyer_id: Text, item_ids: ItemIds }
 export mutation release(user: User, edit db: State, edit tx: Tx, seen: Seen<BuyersDeals>) {
   lots = db.lots_to_release(user, tx.members, seen.value, tx.now)
   db.release_all(lots)
+  release_mail.announce(db, edit tx, seen.value.sale_id, seen.value.buyer_id, lots)
 }

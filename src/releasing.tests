@@ -237,7 +237,7 @@ test "a deal's mail that's held up until it's released is never sent" with scena
     set_peer("smtp", :ok)
     start([])
     wait(2m)
-    expect letters_to("bo", since).is_empty()
+    expect letters_to("bo", since).map(it => copy it[0]) == ["ann has released you from Sofa."]
     expected: List<Text> = if is_sold_again { ["cy gets Sofa for 100.00 USD."] } else { [] }
     expect letters_to("ann", since).map(it => copy it[0]) == expected
   })

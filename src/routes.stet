@@ -16,6 +16,7 @@ import ./photos
 import ./pickups
 import ./plan_mail
 import ./promises
+import ./release_mail
 import ./releasing
 import ./reset
 import ./sales
@@ -50,6 +51,7 @@ pub fn add(edit router: backend.Router) {
   router.background(() => account_mail.send_links(database))
   deal_mail.add_jobs(edit router)
   plan_mail.add_jobs(edit router)
+  release_mail.add_jobs(edit router)
 }
 
 // Says who sent each request.

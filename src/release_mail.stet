@@ -1,0 +1,111 @@
+// Mails a released buyer, and the people who missed what's now back on sale.
+import json { Json }
+import time { Date }
+import server/backend { Tx }
+import server/jobs
+import ../share/money { Price }
+import ./account
+import ./mail_settings
+import ./member_mail { day_name }
+import ./rows { Sale }
+import ./state { database, Lot, State }
+
+// `price` is the item's on the day of the release, and `figure` is the reader's own.
+data Return { item_id: Text, title: Text, price: Price, figure: Price, is_waiting: Bool }
+Return is Json
+
+type News = released(titles: List<Text>) | back(day: Date, returns: List<Return>)
+News is Json
+
+// It never holds the address, or anything of another shopper's.
+data Notice { sale_id: Text, reader_id: Text, news: News }
+Notice is Json { is_saved = true }
+
+data Notices {}
+
+Notices is jobs.Queue {
+  name = "release_notices"
+  Value = Notice
+}
+
+pub fn add_jobs(edit router: backend.Router) { router.background(() => send_notices()) }
+
+// Call this in the change that releases the buyer, after it has. `lots` are as they were before.
+pub fn announce(db: State, edit tx: Tx, sale_id: Str, buyer_id: Str, lots: [Lot]) {
+  var by_reader = Map<Text, List<Return>>()
+  for was in lots {
+    lot = db.find_lot(was.id, tx.now) else panic("an item is never removed")
+    if not lot.is_for_sale() { continue }
+    waiting = Set.of(lot.line().map(it => copy it.shopper_id))
+    for promise in was.line() {
+      if promise.shopper_id == buyer_id { continue }
+      by_reader.get_or_insert(promise.shopper_id, []).push(Return {
+        item_id: lot.id,
+        title: lot.item.details.title,
+        price: lot.price_today(),
+        figure: promise.figure,
+        is_waiting: waiting.has(promise.shopper_id),
+      })
+    }
+  }
+
+  // They're queued under the seller, so that one with many to send holds up nobody else's.
+  sale = db.sale(sale_id)
+  titles = lots.map(lot => Text(lot.item.details.title))
+  Notices {}.add(edit tx, sale.seller_id, Notice {
+    sale_id,
+    reader_id: buyer_id,
+    news: :released(titles),
+  })
+
+  for reader_id, returns in by_reader {
+    news: News = :back(sale.today(tx.now), returns)
+    Notices {}.add(edit tx, sale.seller_id, Notice { sale_id, reader_id, news })
+  }
+}
+
+// If the settings are wrong, account_mail.stet logs why, and the notices wait.
+fn send_notices() {
+  mailer = mail_settings.mailer() catch _ { return }
+  site_url = mail_settings.site_url() catch _ { return }
+  Notices {}.run_calls(database, :one_peer, job => {
+    (subject, paragraphs) = wording(database.state(), job.value, site_url, Clock.now())
+    text = paragraphs.join("\n\n")
+    member_mail.send(mailer, job.value.reader_id, subject, text, key: job.idempotency_key)
+  })
+}
+
+// Returns a notice's subject and its paragraphs.
+fn wording(db: State, notice: Notice, site_url: Href, now: Moment) -> (Text, List<Text>) {
+  sale = db.sales.get(notice.sale_id) else panic("a sale is never removed")
+  match notice.news {
+    :released(titles) => {
+      seller = account.name_of(db, sale.seller_id)
+      var paragraphs = titles.map(title => Text("{seller} has released you from {title}."))
+      link: Href = "{site_url}/finds"
+      paragraphs.push(
+        "There's nothing to collect or pay for what's been released. See your finds:\n{link}\n"
+      )
+      ("You've been released", paragraphs)
+    }
+    :back(day, returns) => {
+      var paragraphs = returns.map(it => return_wording(db, sale, day, it, now))
+      link: Href = "{site_url}/sales/{notice.sale_id}"
+      paragraphs.push("See the sale:\n{link}\n")
+      ("Back on sale", paragraphs)
+    }
+  }
+}
+
+fn return_wording(db: State, sale: Sale, day: Date, back: Return, now: Moment) -> Text {
+  code = sale.currency.code
+  fate = if back.is_waiting { "is waiting again" } else { "has ended" }
+  var text: Text = "{back.title} is back on sale, at {back.price} {code} on {day_name(day)}. "
+  text.add("Your promise of {back.figure} {code} {fate}.")
+  lot = db.find_lot(back.item_id, now) else panic("an item is never removed")
+  if not lot.is_for_sale() {
+    text.add(" But this mail was held up, and it's no longer for sale.")
+  }
+
+  text
+}

@@ -1,0 +1,132 @@
+import test_tabs
+import server/scenarios { checkpoint, kill, set_peer, start, wait }
+import ./account { joined, signed_in }
+import ./buying { Cast, purchase_of, sofa_for_sale }
+import ./listing { list_item }
+import ./main { pass_days, play }
+import ./people { invited, set_disabled_by_name }
+import ./pickups { tick_of }
+import ./plan_mail { letters_to }
+import ./promises { promise_on }
+import ./releasing { release_of, total_sold }
+import ./rows { march }
+import ./sales { SaleDetails, change_sale }
+import ./browsing
+import ./hiding
+
+const nothing_to_pay: Text = "There's nothing to collect or pay for what's been released. See your finds: https://app.example/finds"
+const released_from_sofa: List<Text> = ["ann has released you from Sofa.", nothing_to_pay]
+
+const sofa_is_back: Text =
+  "Sofa is back on sale, at 70.00 USD on Wednesday, March 3. Your promise of 55.00 USD has ended."
+
+// It's Wednesday. Bo promised for the sofa and then bought it, Cy missed it, and their mail has
+// gone.
+fn overdue_sofa() -> Cast {
+  cast = sofa_for_sale(collect_days: 1)
+  for shopper in [cast.bo, cast.cy] { shopper.send(promise_on(cast.sofa, 55)) }
+  cast.bo.send(purchase_of(cast.sofa))
+  pass_days(2)
+  wait(10s)
+  cast
+}
+
+test "the buyer and whoever missed the item get one mail each, even if the reply is lost"
+    with scenarios, test_tabs {
+  play(() => {
+    Cast { ann, sale, .. } = overdue_sofa()
+    (tab, since) = (ann.open_tab("/selling/{sale}?show=pickups"), checkpoint())
+    tab.click("Release bo from Sofa")
+    tab.set_network(each(:ok, :lost_reply(1), :repeat(5s)), only: "/_calls/releasing/release")
+    tab.click("Release for good")
+    wait(20s)
+    expect letters_to("bo", since) == [released_from_sofa]
+    expect letters_to("cy", since)
+      == [[sofa_is_back, "See the sale: https://app.example/sales/{sale}"]]
+    expect since.outgoing_calls("MAIL").size == 2
+  })
+}
+
+test "only the buyer is mailed if the item is hidden, or the sale is over" with scenarios {
+  play(() => {
+    Cast { ann, sale, sofa, .. } = overdue_sofa()
+    if each(true, false) { signed_in("admin").send(Server.hiding.hide(sofa)) } else { pass_days(3) }
+    since = checkpoint()
+    ann.send(release_of(sale, "bo", [sofa]))
+    wait(10s)
+    expect letters_to("bo", since) == [released_from_sofa]
+    expect since.outgoing_calls("MAIL").size == 1
+  })
+}
+
+test "one step releases 299 of a stranger's 300 things, and mails each person once" with scenarios {
+  set_time_limit(5m)
+  play(() => {
+    Cast { ann, cy, sale, sofa, .. } = sofa_for_sale(collect_days: 1)
+    boxes = List.filled_by(299, number => list_item(ann, sale, "Box {number}"))
+    for id in boxes[..40] { cy.send(promise_on(id, 55)) }
+    ed = joined("ed")
+    for id in [sofa] + boxes { ed.send(purchase_of(id)) }
+    ann.send(tick_of(sofa, "ed"))
+    set_disabled_by_name(invited("clerk", :staff).0, "ed", true)
+    wait(2m)
+
+    since = checkpoint()
+    qualifying = ann.send(Server.pickups.of_sale(sale))[0].parcels.filter(it => it.may_release)
+    ann.send(release_of(sale, "ed", qualifying.map(it => copy it.id)))
+    wait(10s)
+    expect total_sold(ann, sale) == 100
+    expect ann.send(Server.pickups.of_sale(sale))[0].parcels.map(it => copy it.id) == [sofa]
+    items = cy.send(Server.browsing.sale_page(sale)).items
+    expect items.count(it => it.standing is :for_sale and it.offer.price == 100) == 299
+    expect letters_to("cy", since).map(letter => letter.count(it => it.contains("has ended")))
+      == [40]
+    expect letters_to("ed", since).map(letter => letter.count(it => it.contains("released you")))
+      == [299]
+    expect since.outgoing_calls("MAIL").size == 2
+  })
+}
+
+test "a mail that's held up says if the item has gone again" with scenarios {
+  play(() => {
+    Cast { ann, sale, sofa, .. } = overdue_sofa()
+    di = joined("di")
+    set_peer("smtp", :down)
+    since = checkpoint()
+    ann.send(release_of(sale, "bo", [sofa]))
+    di.send(purchase_of(sofa))
+    kill()
+    set_peer("smtp", :ok)
+    start([])
+    wait(2m)
+    expect letters_to("cy", since).map(it => copy it[0])
+      == ["{sofa_is_back} But this mail was held up, and it's no longer for sale."]
+  })
+}
+
+test "a change of address that's held up doesn't tell a released buyer to pick things up"
+    with scenarios {
+  moving_day = each(5, 6)
+  play(() => {
+    Cast { ann, sale, sofa, .. } = overdue_sofa()
+    set_peer("smtp", :down)
+    since = checkpoint()
+    change_sale(ann, sale, it => SaleDetails {
+      ..it,
+      directions: "9 Oak Lane",
+      moving_day: march(moving_day),
+    })
+
+    ann.send(release_of(sale, "bo", [sofa]))
+    kill()
+    set_peer("smtp", :ok)
+    start([])
+    wait(2m)
+    new_day: List<Text> = [
+      "The truck for Ann's sale now comes on Saturday, March 6.",
+      "See your finds: https://app.example/finds",
+    ]
+    expect letters_to("bo", since).sorted()
+      == if moving_day == 5 { [released_from_sofa] } else { [new_day, released_from_sofa] }
+  })
+}
