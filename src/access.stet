@@ -207,12 +207,34 @@ pub fn Lot.deal_with(self, user: User, buyer_id: Str) -> Deal {
   deal
 }
 
+// Whether its buyer is asking out. It's false for everyone but them and the seller.
+pub fn State.has_request(self, user: User, lot: Lot) -> Bool {
+  :sold(deal) = lot.outcome() else return false
+  (user.id == deal.buyer_id or user.id == lot.seller_id)
+    and @requests.get((lot.id, deal.buyer_id)) == true
+}
+
+// Returns the lot if `user` may ask out of it, or take that back. They can have had only one deal
+// on it, so that's the one that they saw.
+pub fn State.lot_to_ask_out_of(self, user: User, id: Str, is_asking: Bool, now: Moment) -> Lot {
+  lot = @lot(id, now)
+  if lot.has_released(user) {
+    fail calls.invalid("You've already been released from that.")
+  }
+
+  if not lot.went_to(user) { fail calls.not_found("That isn't yours.") }
+  if is_asking and lot.item.is_picked_up { fail calls.invalid("You've already picked that up.") }
+  lot
+}
+
 // It's false for everyone but the seller.
 pub fn State.may_release(self, user: User, lot: Lot, accounts: Members) -> Bool {
   :sold(deal) = lot.outcome() else return false
   user.id == lot.seller_id
     and not lot.item.is_picked_up
-    and (lot.is_overdue(deal) or accounts.get(deal.buyer_id)?.disabled == true)
+    and (lot.is_overdue(deal)
+      or @has_request(user, lot)
+      or accounts.get(deal.buyer_id)?.disabled == true)
 }
 
 // Returns the lots that are named, if every one is still that buyer's and may be released.

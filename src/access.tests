@@ -222,4 +222,7 @@ fn hold_sale(seller: TestClient, name: Str) {
 fn go_shopping(shopper: TestClient, name: Str) {
   neighbor = joined("neighbor-{name}")
   shopper.send(promise_on(list_item(neighbor, start_sale(neighbor), "Rug for {name}"), 70))
+  stool = list_item(neighbor, start_sale(neighbor), "Stool for {name}")
+  shopper.send(purchase_of(stool))
+  shopper.send(Server.releasing.set_asking_out(stool, true))
 }

@@ -4,7 +4,7 @@ import server/backend { Now, User }
 import ./browsing { SaleHeading, ShownItem }
 import ./state { Lot, State }
 
-pub data Find { item: ShownItem, is_picked_up: Bool }
+pub data Find { item: ShownItem, is_picked_up: Bool, is_asking_out: Bool }
 
 // `directions` is none until they've bought something there.
 pub data SaleFinds { sale: SaleHeading, finds: List<Find> = [], directions: Text? = none }
@@ -15,9 +15,10 @@ export query mine(user: User, db: State, now: Now) -> List<SaleFinds> {
 
 pub fn single_find(db: State, user: User, now: Moment, lot: Lot) -> SaleFinds {
   is_picked_up = lot.went_to(user) and lot.item.is_picked_up
+  is_asking_out = lot.went_to(user) and db.has_request(user, lot)
   SaleFinds {
     sale: browsing.heading_for(db, lot, now),
-    finds: [Find { item: browsing.shown_item(lot, user), is_picked_up }],
+    finds: [Find { item: browsing.shown_item(lot, user), is_picked_up, is_asking_out }],
     directions: db.directions_for(user, lot),
   }
 }

@@ -14,6 +14,7 @@ pub data Parcel {
   collect_by: Date,
   is_picked_up: Bool,
   is_overdue: Bool,
+  is_asking_out: Bool,
   may_release: Bool,
 }
 
@@ -40,6 +41,7 @@ export query of_sale(user: User, now: Now, id: Text) -> List<Buyer> {
       collect_by: lot.collect_by(deal),
       is_picked_up: lot.item.is_picked_up,
       is_overdue: lot.is_overdue(deal),
+      is_asking_out: db.has_request(user, lot),
       may_release: db.may_release(user, lot, accounts),
     })
   }

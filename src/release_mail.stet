@@ -1,4 +1,5 @@
-// Mails a released buyer, and the people who missed what's now back on sale.
+// Mails a seller whose buyer asks out, a released buyer, and the people who missed what's now back
+// on sale.
 import json { Json }
 import time { Date }
 import server/backend { Tx }
@@ -14,7 +15,11 @@ import ./state { database, Lot, State }
 data Return { item_id: Text, title: Text, price: Price, figure: Price, is_waiting: Bool }
 Return is Json
 
-type News = released(titles: List<Text>) | back(day: Date, returns: List<Return>)
+type News =
+  | asked_out(buyer_id: Text, title: Text)
+  | released(titles: List<Text>)
+  | back(day: Date, returns: List<Return>)
+
 News is Json
 
 // It never holds the address, or anything of another shopper's.
@@ -29,6 +34,16 @@ Notices is jobs.Queue {
 }
 
 pub fn add_jobs(edit router: backend.Router) { router.background(() => send_notices()) }
+
+// It's queued under the buyer, so that one who asks out of a lot holds up nobody else's mail.
+pub fn announce_request(edit tx: Tx, buyer_id: Str, lot: Lot) {
+  news: News = :asked_out(buyer_id, lot.item.details.title)
+  Notices {}.add(edit tx, buyer_id, Notice {
+    sale_id: lot.item.sale_id,
+    reader_id: lot.seller_id,
+    news,
+  })
+}
 
 // Call this in the change that releases the buyer, after it has. `lots` are as they were before.
 pub fn announce(db: State, edit tx: Tx, sale_id: Str, buyer_id: Str, lots: [Lot]) {
@@ -79,6 +94,16 @@ fn send_notices() {
 fn wording(db: State, notice: Notice, site_url: Href, now: Moment) -> (Text, List<Text>) {
   sale = db.sales.get(notice.sale_id) else panic("a sale is never removed")
   match notice.news {
+    :asked_out(buyer_id, title) => {
+      link: Href = "{site_url}/selling/{notice.sale_id}?show=pickups"
+      (
+        "A buyer has asked out",
+        [
+          "{account.name_of(db, buyer_id)} has asked to be released from {title}.",
+          "A deal stands unless you release it. Your pickup list shows who is still asking:\n{link}\n",
+        ],
+      )
+    }
     :released(titles) => {
       seller = account.name_of(db, sale.seller_id)
       var paragraphs = titles.map(title => Text("{seller} has released you from {title}."))

@@ -16,3 +16,16 @@ export mutation release(user: User, edit db: State, edit tx: Tx, seen: Seen<Buye
   db.release_all(lots)
   release_mail.announce(db, edit tx, seen.value.sale_id, seen.value.buyer_id, lots)
 }
+
+// A buyer asks to be released, or takes that back. The deal stands either way.
+export mutation set_asking_out(
+  user: User,
+  edit db: State,
+  edit tx: Tx,
+  item_id: Text,
+  is_asking: Bool,
+) {
+  lot = db.lot_to_ask_out_of(user, item_id, is_asking, tx.now)
+  is_first = db.set_request(user, lot, is_asking)
+  if is_first { release_mail.announce_request(edit tx, user.id, lot) }
+}

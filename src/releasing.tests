@@ -14,6 +14,7 @@ import ./photos { add_photo }
 import ./pickups { tick_of }
 import ./plan_mail { letters_to }
 import ./promises { promise_on }
+import ./rows { march }
 import ./sales { start_sale }
 import ./browsing
 import ./finds
@@ -24,6 +25,10 @@ import ./overview
 pub fn release_of(sale: Str, buyer: Str, item_ids: ItemIds) -> ExportCall<()> {
   buyer_id = id_of(signed_in("admin"), buyer)
   Server.releasing.release(Seen.of(BuyersDeals { sale_id: sale, buyer_id, item_ids }))
+}
+
+pub fn request_on(id: Str, is_asking: Bool = true) -> ExportCall<()> {
+  Server.releasing.set_asking_out(id, is_asking)
 }
 
 pub fn total_sold(seller: TestClient, sale: Str) -> Money {
@@ -117,6 +122,92 @@ test "if one of the deals that are named can't be released, none is" with scenar
     ann.send(release_of(sale, "bo", [sofa, sofa]))
     expect total_sold(ann, sale) == 200
     expect bo.send(Server.finds.mine())[0].directions == "12 Elm Street"
+  })
+}
+
+// ## Asking out
+
+test "a buyer asks out, takes it back and asks again, and the seller is mailed once"
+    with scenarios, test_tabs {
+  play(() => {
+    Cast { ann, bo, sale, sofa, .. } = sofa_for_sale(collect_days: 1)
+    bo.send(promise_on(sofa, 85))
+    pass_days(1)
+    wait(10s)
+    (since, buyer) = (checkpoint(), bo.open_tab("/finds"))
+    seller = ann.open_tab("/selling/{sale}?show=pickups")
+    buyer.click("Ask to be released from Sofa")
+    buyer.click("Ask")
+    expect buyer.has_text(css(".list"), "You've asked to be released.")
+    expect becomes_true(
+      10s,
+      () => seller.texts(css(".terms")) == ["Asks to be released · Collect by Wednesday, Mar 3"],
+    )
+    buyer.click("Take back my request on Sofa")
+    expect becomes_true(10s, () => seller.texts(css(".terms")) == ["Collect by Wednesday, Mar 3"])
+    expect refusal(ann, release_of(sale, "bo", [sofa])) == too_soon
+
+    bo.send(request_on(sofa))
+    wait(10s)
+    expect letters_to("ann", since).map(it => copy it[0])
+      == ["bo has asked to be released from Sofa."]
+    expect look_at(bo, sofa).standing == yours(2, 85)
+    ann.send(release_of(sale, "bo", [sofa]))
+    expect look_at(bo, sofa).standing is :for_sale and look_at(bo, sofa).offer.price == 85
+    pass_days(4)
+    expect look_at(bo, sofa).standing is :unsold
+  })
+}
+
+test "a request is its buyer's alone, and is for one deal" with scenarios {
+  play(() => {
+    Cast { ann, bo, cy, sale, sofa } = sofa_for_sale()
+    expect refusal(bo, request_on(sofa)) == "That isn't yours."
+    bo.send(purchase_of(sofa))
+    for other in [ann, cy, signed_in("admin")] {
+      expect refusal(other, request_on(sofa)) == "That isn't yours."
+    }
+
+    // Taking back what was never asked doesn't use up the mail.
+    since = checkpoint()
+    for is_asking in [false, true] { bo.send(request_on(sofa, is_asking: is_asking)) }
+    ann.send(release_of(sale, "bo", [sofa]))
+    cy.send(purchase_of(sofa))
+    for is_asking in [false, true] {
+      expect refusal(bo, request_on(sofa, is_asking: is_asking))
+        == "You've already been released from that."
+    }
+
+    expect refusal(ann, release_of(sale, "cy", [sofa])) == too_soon
+    cy.send(request_on(sofa))
+    wait(10s)
+    expect letters_to("ann", since).count(it => it[0].contains("has asked")) == 2
+  })
+}
+
+test "what's ticked off can't be asked out of or released" with scenarios, test_tabs {
+  play(() => {
+    Cast { ann, bo, sale, sofa, .. } = sofa_for_sale()
+    bo.send(purchase_of(sofa))
+    bo.send(request_on(sofa))
+    ann.send(tick_of(sofa, "bo"))
+    expect refusal(bo, request_on(sofa)) == "You've already picked that up."
+    expect bo.open_tab("/finds").count(css(".list button")) == 0
+    expect refusal(ann, release_of(sale, "bo", [sofa])).contains("has been picked up")
+    ann.send(tick_of(sofa, "bo", is_picked_up: false))
+    ann.send(release_of(sale, "bo", [sofa]))
+  })
+}
+
+test "an older sale's buyer has until moving day, unless they ask out" with scenarios {
+  play(() => {
+    Cast { ann, bo, sale, sofa, .. } = sofa_for_sale(collect_days: none)
+    bo.send(purchase_of(sofa))
+    pass_days(3)
+    expect ann.send(Server.pickups.of_sale(sale))[0].parcels[0].collect_by == march(5)
+    expect refusal(ann, release_of(sale, "bo", [sofa])) == too_soon
+    bo.send(request_on(sofa))
+    ann.send(release_of(sale, "bo", [sofa]))
   })
 }
 
@@ -216,6 +307,24 @@ test "if a release races a tick, just one of them goes through" with scenarios {
     pass_days(2)
     racing = [release_of(sale, "bo", [sofa]), tick_of(sofa, "bo")]
     replies = simulate(only: [], () => tasks.map_index(2, i => ann.post_call(racing[i])))
+    is_released = replies[0].status() == 200
+    expect is_released != (replies[1].status() == 200)
+    expect look_at(bo, sofa).standing == if is_released { :for_sale } else { yours(1, 100) }
+  })
+}
+
+test "if a release races the buyer's taking back their request, just one goes through"
+    with scenarios {
+  set_time_limit(2m)
+  play(() => {
+    Cast { ann, bo, sale, sofa, .. } = sofa_for_sale()
+    bo.send(purchase_of(sofa))
+    bo.send(request_on(sofa))
+    racing = [
+      ann.new_call(release_of(sale, "bo", [sofa])),
+      bo.new_call(request_on(sofa, is_asking: false)),
+    ]
+    replies = simulate(only: [], () => tasks.map_index(2, i => racing[i].send()))
     is_released = replies[0].status() == 200
     expect is_released != (replies[1].status() == 200)
     expect look_at(bo, sofa).standing == if is_released { :for_sale } else { yours(1, 100) }

@@ -149,6 +149,16 @@ fn new_promises_wait(before: State, after: State, now: Moment) -> Bool {
 
 // ## Releases
 
+// A request is never removed, or the next would be mailed as the first.
+fn only_buyer_asks_out(before: State, after: State, user_id: Str, now: Moment) -> Bool {
+  after.requests.all_changes(before.requests, ((item_id, buyer_id), _, request) => {
+    (some(lot), some(is_asking)) = (before.find_lot(item_id, now), request) else return false
+    buyer_id == user_id
+      and lot.outcome().deal()?.buyer_id == user_id
+      and not (is_asking and lot.item.is_picked_up)
+  })
+}
+
 // The rules above make an exception of a release, so the next two say all that one may do.
 fn is_released(before: State, after: State, item_id: Str) -> Bool {
   after.releases.get(item_id) != before.releases.get(item_id)
@@ -165,9 +175,10 @@ fn releases_have_grounds(
     was = before.find_lot(id, now) else return false
     :sold(deal) = was.outcome() else return false
     is_late = collecting.collect_by(deal.day, was.collect_days, was.moving_day) < was.today
+    is_asking = before.requests.get((id, deal.buyer_id)) == true
     was.seller_id == user_id
       and not was.item.is_picked_up
-      and (is_late or accounts.get(deal.buyer_id)?.disabled == true)
+      and (is_late or is_asking or accounts.get(deal.buyer_id)?.disabled == true)
       and released == was.released + [deal.buyer_id]
   })
 }

@@ -46,6 +46,9 @@ pub type State {
   // The buyers who have been released from each item, in order.
   releases: store.Table<Text, List<Text>, store.InMemory, ReleaseIndexes> = store.Table(),
 
+  // Whether a buyer is asking out, by the item's id and theirs. There's a row once they've asked.
+  requests: store.Table<(Text, Text), Bool> = store.Table(),
+
   // When to see whether an item has gone, so as to mail its buyer. The key is its id and the day.
   reminders: store.Table<(Text, Date), Moment, store.InMemory, ReminderIndexes> = store.Table(),
 }
@@ -82,8 +85,16 @@ pub State is saved_state.Stored {
   // is saved. A `proved require` shows that no mutation or job ever breaks it.
   fn rules(before: State, after: State, edit tx: Tx) {
     // A new table won't compile until it's listed here, as a reminder to give it rules.
-    State { names: _, sales: _, items: _, directions: _, promises: _, releases: _, reminders: _ } =
-      after
+    State {
+      names: _,
+      sales: _,
+      items: _,
+      directions: _,
+      promises: _,
+      releases: _,
+      requests: _,
+      reminders: _,
+    } = after
 
     only_own_name = after.names.all_changes(before.names, (id, _, _) => id == tx.user_id)
     tx.guard_rule(
@@ -166,6 +177,12 @@ pub State is saved_state.Stored {
       new_promises_wait(before, after, tx.now),
     )
     proved require kept_figures
+
+    kept_requests = tx.keeps_rule(
+      "only its buyer asks out of a deal, or takes that back",
+      only_buyer_asks_out(before, after, tx.user_id, tx.now),
+    )
+    proved require kept_requests
 
     kept_grounds = tx.keeps_rule(
       "only its seller releases a deal, for good, and only one that has fallen through",

@@ -38,6 +38,7 @@ fn sample_state() -> State {
   sample.items.insert("sign", Item { ..anns_item(), status: bought("cy", 1, 100), is_hidden: true })
   sample.promises.insert("sofa", [bo_at_70, cy_at_55])
   sample.releases.insert("lamp", ["ed"])
+  sample.requests.insert(("sign", "cy"), false)
   sample
 }
 
@@ -219,6 +220,14 @@ test "a released buyer can't buy the item again, or make a promise on it" {
   expect broken_rule("ed", db => db.promises.put("lamp", [promise])).contains("a shopper promises")
 }
 
+test "only its buyer asks out of a deal, or takes that back" {
+  rule = "only its buyer asks out of a deal, or takes that back"
+  expect broken_rule("cy", db => db.requests.put(("desk", "cy"), true)) == ""
+  expect broken_rule("ann", db => db.requests.put(("desk", "cy"), true)) == rule
+  expect broken_rule("bo", db => db.requests.put((each("desk", "sofa"), "bo"), true)) == rule
+  expect broken_rule("cy", db => db.requests.remove(("sign", "cy"))) == rule
+}
+
 fn release_desk(edit db: State, released: List<Text> = ["cy"]) {
   set_status(edit db, "desk", :listed)
   db.releases.put("desk", released)
@@ -231,6 +240,9 @@ test "only its seller releases a deal, for good, and only one that has fallen th
   expect broken_rule("ann", day: 6, db => release_desk(edit db, released: ["bo"])) == rule
   expect broken_rule("cy", day: 6, role: :admin, db => db.releases.put("desk", ["cy"])) == rule
   expect broken_rule("ann", db => db.releases.remove("lamp")) == rule
+
+  // Cy has taken back his request.
+  expect broken_rule("ann", db => db.releases.put("sign", ["cy"])) == rule
 }
 
 test "a released item goes back as it was" {

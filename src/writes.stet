@@ -43,6 +43,13 @@ pub fn State.cancel_promises(edit self, tx: Tx, shopper_id: Str) fails nothing {
   }
 }
 
+// Returns whether this is the first time that they've asked.
+pub fn State.set_request(edit self, user: User, lot: Lot, is_asking: Bool) -> Bool {
+  has_asked = @requests.has((lot.id, user.id))
+  if is_asking or has_asked { @requests.put((lot.id, user.id), is_asking) }
+  is_asking and not has_asked
+}
+
 // Ends the deal that each lot has, and puts the item back on sale if it can go back.
 pub fn State.release_all(edit self, lots: [Lot]) {
   for lot in lots {

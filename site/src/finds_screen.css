@@ -5,7 +5,7 @@ li { flex-wrap: wrap; align-items: center; gap: .5rem .8rem }
 .about { flex: 1 1 11rem }
 .about p { display: flex; flex-wrap: wrap; align-items: center; gap: .2rem .6rem; font-weight: 600 }
 .about small { white-space: normal }
-.deadline { font-size: .9rem; font-weight: 500 }
+.note { font-size: .9rem; font-weight: 500 }
 li > :global(button) { margin-inline-start: auto }
 .totals { display: grid; grid-template-columns: 1fr auto; align-items: baseline; gap: .3rem; margin: 0 }
 .totals:empty { display: none }

@@ -1,8 +1,10 @@
 // A shopper's purchases and promises, sale by sale.
 import icons { Icon }
+import widgets/dialog
 import ../../share/money { Money }
 import ../../src/browsing { SaleHeading, ShownItem }
 import ../../src/finds { Find, SaleFinds }
+import ../../src/releasing
 import ./item_picture { ItemPicture }
 import ./layout { Narrow }
 import ./promise_forms { WithdrawButton }
@@ -86,11 +88,42 @@ view FindRow(find: Find, sale: SaleHeading) {
         }
       </small>
       if standing is :yours(sold) and not find.is_picked_up {
-        <div class="deadline">"Collect by {words.collect_by(sold.day, sale)}"</div>
+        <div class="note">"Collect by {words.collect_by(sold.day, sale)}"</div>
+        if find.is_asking_out {
+          <div class="note">
+            "You've asked to be released. The deal stands until {sale.seller} agrees."
+          </div>
+        }
       }
     </div>
     if waiting_figure is some(figure) { <WithdrawButton offer={offer} figure={figure}/> }
+    if standing is :yours(_) and not find.is_picked_up { <AskOutButton find={find} sale={sale}/> }
   </li>
+}
+
+view AskOutButton(find: Find, sale: SaleHeading) {
+  (id, title) = (find.item.offer.id, find.item.offer.details.title)
+
+  if find.is_asking_out {
+    <button
+      aria-label="Take back my request on {title}"
+      on.click={await Server.releasing.set_asking_out(id, false)}
+    >
+      "Take back my request"
+    </button>
+  } else {
+    <button
+      aria-label="Ask to be released from {title}"
+      on.click={
+        detail = "The deal stands unless {sale.seller} releases you. If that happens, you can never buy this again."
+        if await dialog.confirm("Ask to be released from {title}?", detail: detail, accept: "Ask") {
+          await Server.releasing.set_asking_out(id, true)
+        }
+      }
+    >
+      "Ask to be released"
+    </button>
+  }
 }
 
 view Totals(group: SaleFinds) {

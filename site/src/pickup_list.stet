@@ -74,6 +74,9 @@ view ParcelRow(parcel: Parcel, buyer: Buyer, sale: SaleHeading) {
       <div class="deal">
         <small class="terms">
           if parcel.is_overdue { <strong class="danger">"Overdue"</strong> " · " }
+          if parcel.is_asking_out {
+            <strong class="warning">"Asks to be released"</strong> " · "
+          }
           "Collect by {words.deadline(parcel.collect_by)}"
         </small>
         if parcel.may_release {
