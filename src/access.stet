@@ -267,6 +267,23 @@ pub fn State.lots_to_release(
   lots
 }
 
+// ## Standing by
+
+// The user's own promise, if they may stand by with it. Whether the item has been picked up makes
+// no difference, since only its buyer and its seller know that.
+pub fn Lot.missed_promise(self, user: User) -> MissedPromise? {
+  if @outcome_for(user) is not :sold(_) or @went_to(user) or @moving_day < @today { return none }
+  MissedPromise { item_id: @id, figure: try @figure_of(user), deal_number: @deal_number() }
+}
+
+pub fn State.is_standing_by(self, user: User, lot: Lot) -> Bool {
+  lot.missed_promise(user) is not none and @stands_by(user.id, lot)
+}
+
+fn State.stands_by(self, shopper_id: Str, lot: Lot) -> Bool {
+  @standbys.get((shopper_id, lot.id)) == lot.deal_number()
+}
+
 // ## Promises
 
 // An item's whole line. Only a claim can call this, so it gives nothing away.

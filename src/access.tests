@@ -11,6 +11,7 @@ import ./photos { add_photo, photo_for }
 import ./promises { promise_on, withdrawal_of }
 import ./releasing { release_of }
 import ./sales { SaleDetails, move_truck, start_sale }
+import ./standing_by { standing_by_on }
 import ./pickups { tick_of }
 import ./overview
 
@@ -225,4 +226,8 @@ fn go_shopping(shopper: TestClient, name: Str) {
   stool = list_item(neighbor, start_sale(neighbor), "Stool for {name}")
   shopper.send(purchase_of(stool))
   shopper.send(Server.releasing.set_asking_out(stool, true))
+  chair = list_item(neighbor, start_sale(neighbor), "Chair for {name}")
+  shopper.send(promise_on(chair, 70))
+  joined("rival-{name}").send(purchase_of(chair))
+  shopper.send(standing_by_on(chair, 70))
 }

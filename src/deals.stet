@@ -51,6 +51,24 @@ pub fn winning_deal(schedule: Schedule, promises: [Promise], last_day: Date) -> 
   best
 }
 
+// The deal that `promises` make as an item comes back on sale. All that are at or above today's
+// price count as reached today, however long ago the price passed them.
+pub fn deal_on_return(schedule: Schedule, promises: [Promise], today: Date) -> Deal? {
+  spec price_today = schedule.price_on(today)
+  claim (result is none) == (every promise in promises { promise.figure < price_today })
+  claim if result is some(deal) {
+    deal.day == today and deal.price == price_today and any place, promise in promises {
+      promise.shopper_id == deal.buyer_id
+        and deal.price <= promise.figure
+        and every ahead in 0..place { promises[ahead].figure < price_today }
+    }
+  }
+
+  price = schedule.price_on(today)
+  first = try promises.first_where(promise => price <= promise.figure)
+  Deal { buyer_id: first.shopper_id, day: today, price }
+}
+
 pub spec fn is_due(schedule: Schedule, promise: Promise, day: Date) -> Bool {
   schedule.first_day <= day and schedule.price_on(day) <= promise.figure
 }

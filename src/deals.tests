@@ -24,3 +24,10 @@ test "a tie goes to whoever promised first, even if someone else named more" {
   promises = [promise("bo", 55), promise("cy", 70), promise("di", 84.99), promise("al", 70)]
   expect winning_deal(sofa, promises, march(5)) == Deal { buyer_id: "cy", day: march(3), price: 70 }
 }
+
+test "when an item comes back, the first promise at or above today's price wins at that price" {
+  promises = [promise("bo", 50), promise("cy", 55), promise("di", 85)]
+  expect deal_on_return(sofa, promises, march(4))
+    == Deal { buyer_id: "cy", day: march(4), price: 55 }
+  expect deal_on_return(sofa, promises, march(1)) is none
+}

@@ -2,9 +2,17 @@
 import time
 import server/backend { Now, User }
 import ./browsing { SaleHeading, ShownItem }
+import ./standing_by { MissedPromise }
 import ./state { Lot, State }
 
-pub data Find { item: ShownItem, is_picked_up: Bool, is_asking_out: Bool }
+// `missed` is none unless they may stand by.
+pub data Find {
+  item: ShownItem,
+  is_picked_up: Bool,
+  is_asking_out: Bool,
+  missed: MissedPromise?,
+  is_standing_by: Bool,
+}
 
 // `directions` is none until they've bought something there.
 pub data SaleFinds { sale: SaleHeading, finds: List<Find> = [], directions: Text? = none }
@@ -14,11 +22,17 @@ export query mine(user: User, db: State, now: Now) -> List<SaleFinds> {
 }
 
 pub fn single_find(db: State, user: User, now: Moment, lot: Lot) -> SaleFinds {
-  is_picked_up = lot.went_to(user) and lot.item.is_picked_up
-  is_asking_out = lot.went_to(user) and db.has_request(user, lot)
+  find = Find {
+    item: browsing.shown_item(lot, user),
+    is_picked_up: lot.went_to(user) and lot.item.is_picked_up,
+    is_asking_out: lot.went_to(user) and db.has_request(user, lot),
+    missed: lot.missed_promise(user),
+    is_standing_by: db.is_standing_by(user, lot),
+  }
+
   SaleFinds {
     sale: browsing.heading_for(db, lot, now),
-    finds: [Find { item: browsing.shown_item(lot, user), is_picked_up, is_asking_out }],
+    finds: [find],
     directions: db.directions_for(user, lot),
   }
 }

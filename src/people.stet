@@ -88,8 +88,8 @@ export mutation set_role(staff: Staff, edit _db: State, edit tx: Tx, id: Text, r
   members.set_role(edit tx, id, role.rank(), members.as_staff(staff), database)
 }
 
-// For someone who has left. They're signed out and can't sign in, and their waiting promises are
-// canceled. What they've bought or won stays, and so do their sales.
+// For someone who has left. They're signed out and can't sign in, their waiting promises are
+// canceled, and they stop standing by. What they've bought or won stays, and so do their sales.
 export mutation set_disabled(
   staff: Staff,
   edit db: State,
@@ -113,6 +113,7 @@ export mutation set_disabled(
   if is_disabled {
     members.disable(edit tx, id, members.as_staff(staff), database)
     db.cancel_promises(tx, id)
+    db.end_standing_by(tx, id)
   } else {
     members.enable(edit tx, id, members.as_staff(staff), database)
   }

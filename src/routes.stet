@@ -20,6 +20,7 @@ import ./release_mail
 import ./releasing
 import ./reset
 import ./sales
+import ./standing_by
 import ./state { database }
 
 // To keep one user from filling the server, add `calls_per_tenant` (`stet doc OVERLOAD`).
@@ -45,6 +46,7 @@ pub fn add(edit router: backend.Router) {
   releasing.add_routes(edit router)
   reset.add_routes(edit router)
   sales.add_routes(edit router)
+  standing_by.add_routes(edit router)
   router.stream("GET /photos/:id/:version", photos.send)
   backend.add_sign_out(edit router, database)
   router.background(() => account_mail.send_codes(database))

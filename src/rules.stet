@@ -159,6 +159,27 @@ fn only_buyer_asks_out(before: State, after: State, user_id: Str, now: Moment) -
   })
 }
 
+// Nobody else can end it either, unless the shopper is disabled.
+fn only_shopper_stands_by(
+  before: State,
+  after: State,
+  user_id: Str,
+  accounts: Members,
+  now: Moment,
+) -> Bool {
+  after.standbys.all_changes(before.standbys, ((shopper_id, item_id), _, choice) => {
+    deal_number =
+      choice else return shopper_id == user_id or accounts.get(shopper_id)?.disabled == true
+    lot = before.find_lot(item_id, now) else return false
+    :sold(deal) = lot.outcome() else return false
+    shopper_id == user_id
+      and deal.buyer_id != user_id
+      and lot.promises.any(promise => promise.shopper_id == user_id)
+      and lot.today <= lot.moving_day
+      and deal_number == lot.released.size
+  })
+}
+
 // The rules above make an exception of a release, so the next two say all that one may do.
 fn is_released(before: State, after: State, item_id: Str) -> Bool {
   after.releases.get(item_id) != before.releases.get(item_id)
@@ -186,8 +207,25 @@ fn releases_have_grounds(
 fn released_items_go_back(before: State, after: State, now: Moment) -> Bool {
   after.releases.all_changes(before.releases, (id, _, _) => {
     (some(was), some(lot)) = (before.find_lot(id, now), after.find_lot(id, now)) else return false
-    lot.promises.is_empty() and lot.item == Item { ..was.item, status: :listed }
+    goes_back(before, was, lot)
   })
+}
+
+// `was` is the lot before its release, and `lot` is the same one after it.
+fn goes_back(before: State, was: Lot, lot: Lot) -> Bool {
+  is_open = was.today <= was.moving_day and not was.item.is_hidden
+  line = was.promises.filter(promise => {
+    is_open
+      and before.standbys.get((promise.shopper_id, was.id)) == was.released.size
+      and not lot.released.has(promise.shopper_id)
+  })
+
+  status: Status = match deals.deal_on_return(was.item.schedule, line, was.today) {
+    some(deal) => :bought(deal)
+    none => :listed
+  }
+
+  lot.promises == line and lot.item == Item { ..was.item, status }
 }
 
 // ## Limits

@@ -30,6 +30,7 @@ import ./promises { OwnPromise }
 import ./releasing { BuyersDeals }
 import ./roles { Role }
 import ./rows { Directions, Item, Sale, Status, UserName }
+import ./standing_by { MissedPromise }
 
 pub type State {
   pub names: store.Table<Text, UserName> = store.Table(),  // by user id
@@ -48,6 +49,10 @@ pub type State {
 
   // Whether a buyer is asking out, by the item's id and theirs. There's a row once they've asked.
   requests: store.Table<(Text, Text), Bool> = store.Table(),
+
+  // Who has chosen to stand by, by their id and the item's. The row is the number of the deal that
+  // they chose it for, so it means nothing once that deal is released.
+  standbys: store.Table<(Text, Text), Int> = store.Table(),
 
   // When to see whether an item has gone, so as to mail its buyer. The key is its id and the day.
   reminders: store.Table<(Text, Date), Moment, store.InMemory, ReminderIndexes> = store.Table(),
@@ -93,6 +98,7 @@ pub State is saved_state.Stored {
       promises: _,
       releases: _,
       requests: _,
+      standbys: _,
       reminders: _,
     } = after
 
@@ -183,6 +189,12 @@ pub State is saved_state.Stored {
       only_buyer_asks_out(before, after, tx.user_id, tx.now),
     )
     proved require kept_requests
+
+    kept_standbys = tx.keeps_rule(
+      "a shopper stands by only for themselves, and for the deal that they missed",
+      only_shopper_stands_by(before, after, tx.user_id, tx.members, tx.now),
+    )
+    proved require kept_standbys
 
     kept_grounds = tx.keeps_rule(
       "only its seller releases a deal, for good, and only one that has fallen through",

@@ -39,6 +39,7 @@ fn sample_state() -> State {
   sample.promises.insert("sofa", [bo_at_70, cy_at_55])
   sample.releases.insert("lamp", ["ed"])
   sample.requests.insert(("sign", "cy"), false)
+  sample.standbys.insert(("di", "desk"), 0)
   sample
 }
 
@@ -226,6 +227,38 @@ test "only its buyer asks out of a deal, or takes that back" {
   expect broken_rule("ann", db => db.requests.put(("desk", "cy"), true)) == rule
   expect broken_rule("bo", db => db.requests.put((each("desk", "sofa"), "bo"), true)) == rule
   expect broken_rule("cy", db => db.requests.remove(("sign", "cy"))) == rule
+}
+
+test "a shopper stands by only for themselves, and for the deal that they missed" {
+  rule = "a shopper stands by only for themselves, and for the deal that they missed"
+  expect broken_rule("cy", day: 3, db => db.standbys.put(("cy", "sofa"), 0)) == ""
+  expect broken_rule("cy", day: each(2, 6), db => db.standbys.put(("cy", "sofa"), 0)) == rule
+  expect broken_rule("cy", day: 3, db => db.standbys.put(("cy", "sofa"), 1)) == rule
+  expect broken_rule("ann", day: 3, db => db.standbys.put(("cy", "sofa"), 0)) == rule
+  shopper_id = each("bo", "di")
+  expect broken_rule(shopper_id, day: 3, db => db.standbys.put((shopper_id, "sofa"), 0)) == rule
+  expect broken_rule("ann", role: :admin, db => db.standbys.remove(("di", "desk"))) == rule
+}
+
+// Cy is released from the desk on Tuesday. Bo and then Di missed it, and only Di is standing by.
+test "only those who stood by are committed to a released item" {
+  (di_at_85, bo_at_85) =
+    (Promise { shopper_id: "di", figure: 85 }, Promise { shopper_id: "bo", figure: 85 })
+  var before = sample_state()
+  before.promises.put("desk", [bo_at_85, di_at_85])
+  (line, status, is_fair): (List<Promise>, Status, Bool) = each(
+    ([di_at_85], bought("di", 2, 85), true),
+    ([di_at_85], bought("di", 1, 100), false),
+    ([di_at_85], :listed, false),
+    ([bo_at_85, di_at_85], bought("bo", 2, 85), false),
+    ([], :listed, false),
+  )
+
+  var after = copy before
+  after.releases.put("desk", ["cy"])
+  after.promises.put("desk", line)
+  set_status(edit after, "desk", status)
+  expect released_items_go_back(before, after, march(2).start_of_day()) == is_fair
 }
 
 fn release_desk(edit db: State, released: List<Text> = ["cy"]) {

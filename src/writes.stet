@@ -52,12 +52,40 @@ pub fn State.set_request(edit self, user: User, lot: Lot, is_asking: Bool) -> Bo
 
 // Ends the deal that each lot has, and puts the item back on sale if it can go back.
 pub fn State.release_all(edit self, lots: [Lot]) {
-  for lot in lots {
-    deal = lot.outcome().deal() else panic("only a deal is released")
-    @releases.put(lot.id, lot.released + [deal.buyer_id])
-    @promises.put(lot.id, [])
-    @items.put(lot.id, Item { ..lot.item, status: :listed })
+  for lot in lots { @release(lot) }
+}
+
+// A promise that waits again still has the reminder for its day, since that's yet to come.
+fn State.release(edit self, lot: Lot) {
+  deal = lot.outcome().deal() else panic("only a deal is released")
+  released = lot.released + [deal.buyer_id]
+  can_go_back = lot.today <= lot.moving_day and not lot.item.is_hidden
+  line = lot.promises.filter(promise => {
+    can_go_back and @stands_by(promise.shopper_id, lot) and not released.has(promise.shopper_id)
+  })
+
+  // This is saved at once, or the line would be taken to have won on an earlier day.
+  win = deals.deal_on_return(lot.item.schedule, line, lot.today)
+  status: Status = if win is some(next) { :bought(next) } else { :listed }
+  @items.put(lot.id, Item { ..lot.item, status })
+  @promises.put(lot.id, line)
+  @releases.put(lot.id, released)
+  if win is not none { @add_reminder(lot, lot.today) }
+}
+
+pub fn State.set_standing_by(edit self, user: User, lot: Lot, is_standing_by: Bool) {
+  if is_standing_by {
+    @standbys.put((user.id, lot.id), lot.deal_number())
+  } else {
+    @standbys.remove((user.id, lot.id))
   }
+}
+
+// Like `cancel_promises`, this tells whoever disables an account nothing.
+pub fn State.end_standing_by(edit self, tx: Tx, shopper_id: Str) fails nothing {
+  require tx.members.get(shopper_id)?.disabled == true
+
+  _ = @standbys.remove_range(:under(shopper_id))
 }
 
 pub fn State.add_reminder(edit self, lot: Lot, day: Date) {

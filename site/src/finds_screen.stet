@@ -1,10 +1,12 @@
 // A shopper's purchases and promises, sale by sale.
+import calls
 import icons { Icon }
 import widgets/dialog
 import ../../share/money { Money }
 import ../../src/browsing { SaleHeading, ShownItem }
 import ../../src/finds { Find, SaleFinds }
 import ../../src/releasing
+import ../../src/standing_by { MissedPromise }
 import ./item_picture { ItemPicture }
 import ./layout { Narrow }
 import ./promise_forms { WithdrawButton }
@@ -74,6 +76,8 @@ view FindRow(find: Find, sale: SaleHeading) {
           </span>
         } else if find.item.is_released {
           <span class="badge">"Released"</span>
+        } else if find.is_standing_by and my_figure is some(figure) {
+          <span class="badge primary">"Standing by at {words.money(figure, sale.currency)}"</span>
         } else {
           <span class="badge">"Missed"</span>
         }
@@ -98,7 +102,41 @@ view FindRow(find: Find, sale: SaleHeading) {
     </div>
     if waiting_figure is some(figure) { <WithdrawButton offer={offer} figure={figure}/> }
     if standing is :yours(_) and not find.is_picked_up { <AskOutButton find={find} sale={sale}/> }
+    if find.missed is some(missed) {
+      <StandByButton find={find} missed={missed} sale={sale}/>
+    }
   </li>
+}
+
+view StandByButton(find: Find, missed: MissedPromise, sale: SaleHeading) {
+  live decision = calls.deciding_on(missed)
+  live title = find.item.offer.details.title
+  live figure = words.money(missed.figure, sale.currency)
+
+  if find.is_standing_by {
+    <button
+      aria-label="Stop standing by for {@title}"
+      on.click={await Server.standing_by.choose(@decision.seen, false)}
+    >
+      "Stop standing by"
+    </button>
+  } else {
+    <button
+      aria-label="Stand by at {@figure} for {@title}"
+      on.click={
+        detail = "If this deal falls through, your promise waits again. If the price is {@figure} or less by then, you may get it at once, and have to collect it {words.time_to_collect(sale)}."
+        if await dialog.confirm(
+          "Stand by for {@title} at {@figure}?",
+          detail: detail,
+          accept: "Stand by",
+        ) {
+          await Server.standing_by.choose(@decision.seen, true)
+        }
+      }
+    >
+      "Stand by at {@figure}"
+    </button>
+  }
 }
 
 view AskOutButton(find: Find, sale: SaleHeading) {

@@ -12,7 +12,8 @@ view PeopleScreen() at "/people" in Narrow {
   <nav><a href="/account">"Back"</a></nav>
   <h1>"People"</h1>
   <p class="muted">
-    "Disabling someone cancels their waiting promises for good. Their purchases and sales stand."
+    "Disabling someone cancels their waiting promises and their standing by, for good. "
+    "Their sales stand, and so do their purchases, unless the seller releases them."
   </p>
   <ul class="list">
     for person in @everyone { <PersonRow person={person} is_admin={@is_admin}/> }

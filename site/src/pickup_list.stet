@@ -108,7 +108,7 @@ view ReleaseButton(parcels: List<Parcel>, buyer: Buyer, sale: SaleHeading, child
     on.click={
       total = words.money(parcels.sum(it => it.price), sale.currency)
       fate = if sale.today <= sale.moving_day {
-        "What you release goes back on sale at today's price, unless staff have hidden it."
+        "What you release goes back on sale at today's price, unless staff have hidden it. Someone who is standing by may get it at once."
       } else {
         "The sale is over, so what you release is left unsold."
       }

@@ -31,6 +31,13 @@ pub fn collect_by(day: Date, sale: SaleHeading) -> Text {
   deadline(collecting.collect_by(day, sale.collect_days, sale.moving_day))
 }
 
+// For a deal whose day isn't known yet.
+pub fn time_to_collect(sale: SaleHeading) -> Text {
+  by_moving_day: Text = "by {deadline(sale.moving_day)}"
+  days = sale.collect_days else return by_moving_day
+  "within {days.with_noun("day", "days")}, and {by_moving_day} at the latest"
+}
+
 pub fn truck(sale: SaleHeading) -> Text {
   verb = if sale.moving_day < sale.today { "came" } else { "comes" }
   "The truck {verb} {on_day(sale.moving_day, sale.today)}"

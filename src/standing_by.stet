@@ -1,0 +1,35 @@
+// Offering a promise that missed again, in case the deal that beat it is released.
+import calls { Seen }
+import server/backend { Now, User }
+import ../share/money { Price }
+import ./state { Lot, State }
+
+// A shopper's old figure, and which deal it missed to.
+pub data MissedPromise { item_id: Text, figure: Price, deal_number: Int }
+
+export mutation choose(
+  user: User,
+  edit db: State,
+  now: Now,
+  seen: Seen<MissedPromise>,
+  is_standing_by: Bool,
+) {
+  lot = db.lot(seen.value.item_id, now)
+  missed = lot.missed_promise(user) else fail calls.invalid(why_not(user, lot))
+  seen.check_unchanged(
+    missed,
+    message: "It has gone to someone else since you saw it. Take another look.",
+  )
+  db.set_standing_by(user, lot, is_standing_by)
+}
+
+// Someone who is too late to stop needs to know what they're now committed to.
+fn why_not(user: User, lot: Lot) -> Text {
+  if lot.figure_of(user) is none { return "You have no promise on that." }
+  match lot.outcome_for(user) {
+    :for_sale => "It's for sale, and your promise is waiting. You can still withdraw it."
+    :taken_down => "It has been taken off the sale."
+    :sold(_) if lot.went_to(user) => "It's already yours."
+    :sold(_) | :unsold => "This sale is over."
+  }
+}
