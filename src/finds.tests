@@ -21,7 +21,7 @@ test "a shopper sees what's theirs, what's waiting and what they missed" with sc
     expect tab.texts(css(".list .badge")) == ["Yours", "Promised at $80", "Missed", "Missed"]
     expect tab.texts(css(".list small")) == [
       "It's yours, bought for $18 today",
-      "It's yours for $70 tomorrow, unless someone gets it first.",
+      "Your promise comes due tomorrow, at $70, unless someone gets it first.",
       "Went for $40 yesterday",
       "It was taken off the sale",
     ]

@@ -79,5 +79,6 @@ fn coming_prices(item: ShownItem, sale: SaleHeading) -> Text {
 pub fn prospect(offer: Offer, sale: SaleHeading, figure: Price) -> Text {
   day = offer.schedule.day_reaching(figure, sale.moving_day)
     else return "The truck now comes before it gets that low."
-  "It's yours for {price_and_day(offer.schedule.price_on(day), day, sale)}, unless someone gets it first."
+  price = money(offer.schedule.price_on(day), sale.currency)
+  "Your promise comes due {on_day(day, sale.today)}, at {price}, unless someone gets it first."
 }
