@@ -106,3 +106,14 @@ test "the pickup list puts overdue buyers first" with scenarios, test_tabs {
     expect tab.texts(css(".buyers h3")) == ["bo", "cy"] and not tab.is_visible("Overdue")
   })
 }
+
+test "on a phone, the pickup list starts in the top half of the screen" with scenarios, test_tabs {
+  play(() => {
+    Cast { ann, sale, .. } = busy_sale()
+    tab = ann.open_tab("/selling/{sale}")
+    tab.resize(390, 800)
+    tabs_at = tab.bounding_box("Pickups").y
+    tab.click("Pickups")
+    expect tab.bounding_box(css(".buyers")).y < 400 and tab.bounding_box("Pickups").y == tabs_at
+  })
+}

@@ -44,22 +44,24 @@ view OverviewScreen(id: Text, edit show: Tab = :items) at "/selling/{id}" in Wid
       "List the things that aren't going with you, and then send people the link."
     </p>
   } else {
-    <Summary page={@page}/>
-    <tabs.Tabs
-      id="lists"
-      aria-label="Lists"
-      items={Tab.all}
-      selected={@show}
-      on.select={@show = value}
-    >
-      view label(choice) { {choice.label} }
-    </tabs.Tabs>
-    <tabs.Panel id="lists">
-      match @show {
-        :items => <ItemTable page={@page}/>
-        :pickups => <PickupList buyers={@buyers} sale={@page.sale}/>
-      }
-    </tabs.Panel>
+    <div class="lists" class.at-the-door={@show is :pickups}>
+      <Summary page={@page}/>
+      <tabs.Tabs
+        id="lists"
+        aria-label="Lists"
+        items={Tab.all}
+        selected={@show}
+        on.select={@show = value}
+      >
+        view label(choice) { {choice.label} }
+      </tabs.Tabs>
+      <tabs.Panel id="lists">
+        match @show {
+          :items => <ItemTable page={@page}/>
+          :pickups => <PickupList buyers={@buyers} sale={@page.sale}/>
+        }
+      </tabs.Panel>
+    </div>
   }
 }
 
@@ -75,7 +77,7 @@ fn copy_link(sale_id: Str) {
 view Summary(page: Overview) {
   live spoken_for = page.lines.count(line => line.prospect != :may_remain)
 
-  <div class="card stack">
+  <div class="card stack summary">
     <h2>
       "{@spoken_for} of {page.lines.size.with_noun("thing", "things")} "
       if @spoken_for == 1 or page.lines.size == 1 { "is spoken for" } else { "are spoken for" }
