@@ -2,6 +2,7 @@
 // shares no code with the server: it counts whole dollars, and hands things over at each midnight.
 import calls { Edit }
 import server/scenarios { Checkpoint, TestClient, checkpoint, kill, start, wait }
+import ../share/collecting { CollectDays }
 import ../share/money { Money, Price }
 import ./account { joined, signed_in }
 import ./browsing { Sold, Standing }
@@ -15,8 +16,10 @@ import ./people { set_disabled_by_name }
 import ./pickups { tick_of }
 import ./plan_mail { letters_to }
 import ./promises { promise_on, withdrawal_of }
+import ./releasing { release_of, request_on }
 import ./rows { march }
 import ./sales { SaleDetails, change_sale, start_sale }
+import ./standing_by { standing_by_on }
 
 type Shopper = bo | cy | di
 type Thing = sofa | lamp
@@ -42,6 +45,11 @@ type Action =
   | take_down_lamp
   | hide(Thing)
   | pick_up(Thing)
+  | ask_out(Shopper, Thing, is_asking: Bool)
+  | stand_by(Shopper, Thing, is_standing_by: Bool)
+  | release(Thing)
+  | release_all(Shopper, while_disabled: Bool)
+  | fall_through(Thing, left_out: Shopper?)
   | change_plans(Truck, has_new_address: Bool)
   | next_day
   | night_with_server_down
@@ -51,8 +59,15 @@ type Actions = List<Action> where it.size <= 12
 
 // ## The model
 
-data Waiting { shopper: Shopper, figure: Int }
-data Gone { shopper: Shopper, day: Int, price: Int }
+data Waiting { shopper: Shopper, figure: Int, is_standing_by: Bool = false }
+
+data Gone {
+  shopper: Shopper,
+  day: Int,
+  price: Int,
+  is_asking: Bool = false,
+  has_asked: Bool = false,
+}
 
 data ModelItem {
   id: Text,
@@ -63,11 +78,17 @@ data ModelItem {
   is_down: Bool = false,
   is_hidden: Bool = false,
   is_picked_up: Bool = false,
+  released: List<Shopper> = [],
 }
 
-// `mail` is what has been sent about changes of plan.
+// `mail` is what shoppers have been sent about changes of plan and releases. `deals` has every deal
+// that there has been, and `requests` is what Ann has been mailed about asking out.
 data Model {
   items: List<ModelItem>,
+  sale: Text,
+  collect_days: Int?,
+  deals: List<(Shopper, Thing, Int)> = [],
+  requests: List<Text> = [],
   today: Int = 1,
   moving_day: Int = 5,
   mail: List<(Shopper, List<Text>)> = [],
@@ -80,19 +101,78 @@ fn ModelItem.figure_of(self, shopper: Shopper) -> Int? {
 fn ModelItem.is_public(self) -> Bool { not @is_down and not @is_hidden }
 
 fn Model.is_open(self, thing: Thing) -> Bool {
-  @items[Int(thing)].gone is none and not @items[Int(thing)].is_down and @today <= @moving_day
+  @items[Int(thing)].gone is none and @items[Int(thing)].is_public() and @today <= @moving_day
+}
+
+fn Model.hand_over(edit self, thing: Thing, shopper: Shopper) {
+  price = @items[Int(thing)].price
+  @items[Int(thing)].gone = Gone { shopper, day: @today, price }
+  @deals.push((shopper, thing, price))
+}
+
+// Hands it to the first in line whose figure is today's price or more.
+fn Model.serve_line(edit self, thing: Thing) {
+  item = copy @items[Int(thing)]
+  @hand_over(thing, item.line.first_where(it => it.figure >= item.price)?.shopper else return)
 }
 
 fn Model.pass_midnight(edit self) {
   @today += 1
-  today = @today
-  if today > @moving_day { return }
-  for edit item in @items {
-    if item.gone is not none or item.is_down { continue }
-    price = max(50, item.price - item.drop)
-    item.price = price
-    shopper = item.line.first_where(it => it.figure >= price)?.shopper else continue
-    item.gone = Gone { shopper, day: today, price }
+  if @today > @moving_day { return }
+  for edit item in @items { item.price = max(50, item.price - item.drop) }
+  for thing in Thing.all {
+    if @is_open(thing) { @serve_line(thing) }
+  }
+}
+
+fn Model.collect_by(self, gone: Gone) -> Int {
+  if @collect_days is some(days) { min(gone.day + days, @moving_day) } else { @moving_day }
+}
+
+fn Model.may_release(self, thing: Thing, is_disabled: Bool = false) -> Bool {
+  item = @items[Int(thing)]
+  gone = item.gone else return false
+  not item.is_picked_up and (@today > @collect_by(gone) or gone.is_asking or is_disabled)
+}
+
+fn Model.may_stand_by(self, shopper: Shopper, item: ModelItem) -> Bool {
+  item.figure_of(shopper) is not none
+    and item.gone is some(gone)
+    and gone.shopper != shopper
+    and item.is_public()
+    and @today <= @moving_day
+}
+
+fn Model.release(edit self, buyer: Shopper, things: [Thing]) {
+  var news = Shopper.all.map(_ => List<Text>())
+  for thing in things {
+    news[Int(buyer)].push("ann has released you from {thing.name}.")
+    was = copy @items[Int(thing)]
+    @items[Int(thing)] = ModelItem { ..was, gone: none, line: [], released: was.released + [buyer] }
+    if not @is_open(thing) { continue }
+
+    for it in was.line.filter(it => it.is_standing_by) {
+      @items[Int(thing)].line.push(Waiting { ..it, is_standing_by: false })
+    }
+
+    @serve_line(thing)
+    if not @is_open(thing) { continue }
+    for it in was.line.filter(it => it.shopper != buyer) {
+      fate = if it.is_standing_by { "is waiting again" } else { "has ended" }
+      news[Int(it.shopper)].push(
+        "{thing.name} is back on sale, at {was.price}.00 USD on {day_name(@today)}. Your promise of {it.figure}.00 USD {fate}."
+      )
+    }
+  }
+
+  for reader in Shopper.all.filter(it => not news[Int(it)].is_empty()) {
+    ending: Text = if reader == buyer {
+      "There's nothing to collect or pay for what's been released. See your finds: https://app.example/finds"
+    } else {
+      "See the sale: https://app.example/sales/{@sale}"
+    }
+
+    @mail.push((reader, news[Int(reader)] + [ending]))
   }
 }
 
@@ -171,6 +251,7 @@ fn Stage.act(edit self, edit model: Model, action: Action) {
       edit item = model.items[Int(thing)]
       is_fair = is_open
         and item.figure_of(shopper) is none
+        and not item.released.has(shopper)
         and max(50, item.price - days_left * item.drop) <= figure.dollars < item.price
       call = promise_on(item.id, dollars(figure.dollars))
       expect (refusal(@shoppers[Int(shopper)], call) == "") == is_fair
@@ -190,19 +271,14 @@ fn Stage.act(edit self, edit model: Model, action: Action) {
       if is_fair { item.line.retain(it => it.shopper != shopper) }
     }
     :buy(shopper, thing) => {
-      (is_fair, day) = (model.is_open(thing), model.today)
-      edit item = model.items[Int(thing)]
+      item = copy model.items[Int(thing)]
+      is_fair = model.is_open(thing) and not item.released.has(shopper)
       expect (refusal(@shoppers[Int(shopper)], purchase_of(item.id)) == "") == is_fair
-      if is_fair { item.gone = Gone { shopper, day, price: item.price } }
+      if is_fair { model.hand_over(thing, shopper) }
     }
     :disable_and_enable(shopper) => {
-      for is_disabled in [true, false] { set_disabled_by_name(@admin, shopper.name, is_disabled) }
-      @shoppers[Int(shopper)] = signed_in(shopper.name)
-      for thing in Thing.all {
-        if model.is_open(thing) {
-          model.items[Int(thing)].line.retain(it => it.shopper != shopper)
-        }
-      }
+      @disable(edit model, shopper)
+      @enable(shopper)
     }
     :halve_drop(thing) => {
       is_open = model.is_open(thing)
@@ -234,6 +310,32 @@ fn Stage.act(edit self, edit model: Model, action: Action) {
       expect (refusal(@ann, tick_of(item.id, buyer.name)) == "") == is_fair
       item.is_picked_up = is_fair
     }
+    :ask_out(shopper, thing, is_asking) => @ask_out(edit model, shopper, thing, is_asking)
+    :stand_by(shopper, thing, is_standing_by) =>
+      @stand_by(edit model, shopper, thing, is_standing_by)
+    :release(thing) => {
+      buyer = model.items[Int(thing)].gone?.shopper else :bo
+      @release(edit model, buyer, [thing], model.may_release(thing))
+    }
+    :release_all(shopper, while_disabled) => {
+      if while_disabled { @disable(edit model, shopper) }
+      things = Thing.all.filter(it => {
+        model.items[Int(it)].gone?.shopper == shopper
+          and model.may_release(it, is_disabled: while_disabled)
+      })
+
+      if not things.is_empty() { @release(edit model, shopper, things, true) }
+      if while_disabled { @enable(shopper) }
+    }
+    :fall_through(thing, left_out) => {
+      buyer = model.items[Int(thing)].gone?.shopper else return
+      for shopper in Shopper.all.filter(it => it != left_out) {
+        @stand_by(edit model, shopper, thing, true)
+      }
+
+      @ask_out(edit model, buyer, thing, true)
+      @act(edit model, :release(thing))
+    }
     :change_plans(truck, has_new_address) => @change_plans(edit model, truck, has_new_address)
     :next_day => {
       pass_days(1)
@@ -251,6 +353,58 @@ fn Stage.act(edit self, edit model: Model, action: Action) {
       pass_days(1)
     }
   }
+}
+
+fn Stage.disable(self, edit model: Model, shopper: Shopper) {
+  set_disabled_by_name(@admin, shopper.name, true)
+  for thing in Thing.all {
+    if model.is_open(thing) {
+      model.items[Int(thing)].line.retain(it => it.shopper != shopper)
+    }
+
+    for edit it in model.items[Int(thing)].line {
+      if it.shopper == shopper { it.is_standing_by = false }
+    }
+  }
+}
+
+fn Stage.enable(edit self, shopper: Shopper) {
+  set_disabled_by_name(@admin, shopper.name, false)
+  @shoppers[Int(shopper)] = signed_in(shopper.name)
+}
+
+fn Stage.ask_out(self, edit model: Model, shopper: Shopper, thing: Thing, is_asking: Bool) {
+  item = copy model.items[Int(thing)]
+  is_fair = item.gone?.shopper == shopper and not (is_asking and item.is_picked_up)
+  expect (refusal(@shoppers[Int(shopper)], request_on(item.id, is_asking: is_asking)) == "")
+    == is_fair
+  (true, some(gone)) = (is_fair, item.gone) else return
+  if is_asking and not gone.has_asked {
+    model.requests.push("{shopper.name} has asked to be released from {thing.name}.")
+  }
+
+  model.items[Int(thing)].gone = Gone { ..gone, is_asking, has_asked: gone.has_asked or is_asking }
+  wait(10s)
+}
+
+fn Stage.stand_by(self, edit model: Model, shopper: Shopper, thing: Thing, is_standing_by: Bool) {
+  item = copy model.items[Int(thing)]
+  figure = dollars(item.figure_of(shopper) else 70)
+  call =
+    standing_by_on(item.id, figure, is_standing_by: is_standing_by, deal_number: item.released.size)
+  is_fair = model.may_stand_by(shopper, item)
+  expect (refusal(@shoppers[Int(shopper)], call) == "") == is_fair
+  for edit it in model.items[Int(thing)].line {
+    if is_fair and it.shopper == shopper { it.is_standing_by = is_standing_by }
+  }
+}
+
+fn Stage.release(self, edit model: Model, buyer: Shopper, things: [Thing], is_fair: Bool) {
+  wait(10s)  // The model's mail is never held up.
+  call = release_of(@sale, buyer.name, things.map(it => copy model.items[Int(it)].id))
+  expect (refusal(@ann, call) == "") == is_fair
+  if is_fair { model.release(buyer, things) }
+  wait(10s)
 }
 
 fn Stage.change_plans(self, edit model: Model, truck: Truck, has_new_address: Bool) {
@@ -280,7 +434,7 @@ fn Stage.change_plans(self, edit model: Model, truck: Truck, has_new_address: Bo
 
 fn Stage.try_to_undo_deal(edit self, edit model: Model, thing: Thing) {
   item = copy model.items[Int(thing)]
-  Gone { shopper, day, price } = item.gone else return
+  Gone { shopper, day, price, .. } = item.gone else return
   expect look_at(@shoppers[Int(shopper)], item.id).standing == yours(day, dollars(price))
   for anyone in Shopper.all {
     @act(edit model, :buy(anyone, thing))
@@ -303,7 +457,7 @@ fn Stage.check_shopper(self, model: Model, shopper: Shopper) {
       :for_sale
     }
 
-    (item.id, standing, item.figure_of(shopper).map(dollars))
+    (item.id, standing, item.figure_of(shopper).map(dollars), item.released.has(shopper))
   })
 
   expect letters_to(shopper.name, @since).filter(it => not it[0].starts_with("You get"))
@@ -312,8 +466,8 @@ fn Stage.check_shopper(self, model: Model, shopper: Shopper) {
   client = @shoppers[Int(shopper)]
   page = client.send(Server.browsing.sale_page(@sale))
   expect page.sale.moving_day == march(model.moving_day)
-  expect page.items.map(it => (it.offer.id, it.standing, it.my_figure))
-    == expected.filter(((_, standing, _)) => standing is not :taken_down)
+  expect page.items.map(it => (it.offer.id, it.standing, it.my_figure, it.is_released))
+    == expected.filter(((_, standing, _, _)) => standing is not :taken_down)
 
   expect client.send(Server.browsing.open_sales(none)).sales.is_empty()
     == (model.today > model.moving_day or not model.items.any(it => it.is_public()))
@@ -321,8 +475,22 @@ fn Stage.check_shopper(self, model: Model, shopper: Shopper) {
   groups = client.send(Server.finds.mine())
   expect groups
       .flat_map(it => it.finds)
-      .map(it => (it.item.offer.id, it.item.standing, it.item.my_figure))
-    == expected.filter(((_, standing, figure)) => standing is :yours(_) or figure is not none)
+      .map(it => (it.item.offer.id, it.item.standing, it.item.my_figure, it.item.is_released))
+    == expected.filter(
+      ((_, standing, figure, is_released)) => standing is :yours(_)
+        or figure is not none
+        or is_released
+    )
+  for find in groups.flat_map(it => it.finds) {
+    item =
+      model.items.first_where(it => it.id == find.item.offer.id) else panic("it's one of the two")
+    may_stand_by = model.may_stand_by(shopper, item)
+    expect (find.missed is not none) == may_stand_by
+    expect find.is_standing_by
+      == (may_stand_by and item.line.any(it => it.shopper == shopper and it.is_standing_by))
+    expect find.is_asking_out == (item.gone?.shopper == shopper and item.gone?.is_asking == true)
+  }
+
   expect groups.any(it => it.directions is not none)
     == model.items.any(it => it.gone?.shopper == shopper)
 }
@@ -345,7 +513,8 @@ fn Stage.check_seller(self, model: Model) {
     (Prospect.sold, day, price, Text(gone.shopper.name), 0)
   })
 
-  expect letters_to("ann", @since).all(it => it[0].contains(" gets "))
+  expect letters_to("ann", @since).map(it => copy it[0]).filter(it => not it.contains(" gets "))
+    == model.requests
   lines = @ann.send(Server.overview.of_sale(@sale)).lines
   expect lines.map(it => (it.prospect, it.day, Price(it.price), it.buyer, it.promises)) == expected
 
@@ -357,15 +526,42 @@ fn Stage.check_seller(self, model: Model) {
   expect parcels.sorted() == model.items.filter_map(
     item => item.gone.map(it => (item.id, Text(it.shopper.name), dollars(it.price)))
   )
+
+  for parcel in @ann.send(Server.pickups.of_sale(@sale)).flat_map(it => it.parcels) {
+    thing = Thing.from_name(parcel.title) else panic("it's one of the two")
+    gone = model.items[Int(thing)].gone else panic("the parcels have been checked")
+    expect parcel.collect_by == march(model.collect_by(gone))
+    expect parcel.is_overdue == (not parcel.is_picked_up and model.today > model.collect_by(gone))
+    expect parcel.is_asking_out == gone.is_asking and parcel.may_release == model.may_release(thing)
+  }
+}
+
+// Each deal has been mailed once to its buyer and once to Ann, whatever became of it.
+fn Stage.check_deal_mail(self, model: Model) {
+  wait(10s)
+  for reader in Shopper.all {
+    expect letters_to(reader.name, @since)
+        .map(it => copy it[0])
+        .filter(it => it.starts_with("You get"))
+        .sorted()
+      == model.deals
+        .filter(it => it.0 == reader)
+        .map(((_, thing, price)) => Text("You get {thing.name} for {price}.00 USD."))
+        .sorted()
+  }
+
+  expect letters_to("ann", @since).count(it => it[0].contains(" gets ")) == model.deals.size
 }
 
 // After the actions, nobody does anything until the truck has gone.
-fn compare(actions: [Action]) {
+fn compare(actions: [Action], collect_days: CollectDays? = 1) {
   play(() => {
     ann = joined("ann")
-    sale = start_sale(ann)
+    sale = start_sale(ann, collect_days: collect_days)
     var model = Model {
       items: Thing.all.map(it => ModelItem { id: list_item(ann, sale, it.name) }),
+      sale,
+      collect_days,
     }
 
     shoppers = Shopper.all.map(it => joined(it.name))
@@ -377,6 +573,8 @@ fn compare(actions: [Action]) {
       stage.check_seller(model)
       step += 1
     }
+
+    stage.check_deal_mail(model)
   })
 }
 
@@ -449,4 +647,47 @@ test "the server agrees with the model once things are hidden" with scenarios {
     :next_day,
     :hide(:lamp),
   ])
+}
+
+// Few generated weeks get as far as a release, so these start with two deals that others missed.
+test "the server agrees with the model once deals have been made" (
+  actions: Actions,
+  has_a_day: Bool,
+) with scenarios {
+  set_time_limit(5m)
+  opening: List<Action> = [
+    :all_promise(:sofa, :wednesday, :tuesday, :tuesday),
+    :all_promise(:lamp, :thursday, :tuesday, :above_wednesday),
+    :next_day,
+    :stand_by(:di, :sofa, true),
+    :stand_by(:bo, :lamp, true),
+    :ask_out(:cy, :sofa, true),
+  ]
+
+  compare(opening + actions, collect_days: if has_a_day { 1 } else { none })
+}
+
+test "the server agrees with the model as deals fall through, on whichever day" with scenarios {
+  set_time_limit(5m)
+  opening: List<Action> = [
+    :all_promise(:sofa, :thursday, :wednesday, :tuesday),
+    :all_promise(:lamp, :lowest, :above_wednesday, :thursday),
+    :buy(:bo, :sofa),
+    :buy(:bo, :lamp),
+    :stand_by(:cy, :sofa, true),
+    :stand_by(:di, :sofa, true),
+    :stand_by(:di, :lamp, true),
+  ]
+
+  compare(
+    opening + List.filled(each(0..6), Action.next_day) + [
+      :release_all(:bo, while_disabled: true),
+      :buy(:bo, :lamp),
+      :next_day,
+      :fall_through(:sofa, left_out: each(none, Shopper.di)),
+      :clock_slips_back,
+      :fall_through(:lamp, left_out: none),
+      :halve_drop(:lamp),
+    ]
+  )
 }
