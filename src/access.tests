@@ -9,10 +9,11 @@ import ./main { pass_days, play }
 import ./people { invited, set_disabled_by_name }
 import ./photos { add_photo, photo_for }
 import ./promises { promise_on, withdrawal_of }
-import ./releasing { release_of }
+import ./releasing { release_of, request_on }
 import ./sales { SaleDetails, move_truck, start_sale }
 import ./standing_by { standing_by_on }
 import ./pickups { tick_of }
+import ./browsing
 import ./overview
 
 // This fails if a user can see or change what's another's, or use what's only for staff. It finds
@@ -138,6 +139,82 @@ fn either_gets_sofa(edit worlds: Worlds, way_to_get: fn(Str) -> ExportCall<()>) 
   pry_into(list_item(ann, sale, "Lamp"), outsiders)
 }
 
+test "nobody else can tell who asked out or was released" with scenarios {
+  set_time_limit(10m)
+  two_worlds.run(play, worlds => {
+    Cast { ann, bo, cy, sale, sofa } = sofa_for_sale()
+    add_photo(ann, sofa)
+    (di, desk) = (joined("di"), list_item(ann, sale, "Desk"))
+    for id in [sofa, desk] { di.send(promise_on(id, 70)) }
+    outsiders = with_onlookers([di])
+    (on_sofa, on_desk) = (purchase_of(sofa), purchase_of(desk))
+    (bos_release, cys_release) = (release_of(sale, "bo", [sofa]), release_of(sale, "cy", [sofa]))
+
+    // Bo is released from the sofa and asks out of the desk. Or Cy is released, and keeps the desk.
+    _ = worlds.secretly_either(
+      owner: ann,
+      outsiders: outsiders,
+      () => {
+        for call in [on_sofa, on_desk, request_on(sofa), request_on(desk)] { bo.send(call) }
+        ann.post_call(bos_release)
+      },
+      () => {
+        for call in [on_sofa, on_desk, request_on(sofa)] { cy.send(call) }
+        ann.post_call(cys_release)
+      },
+    )
+
+    for id in [desk, sofa] { pry_into(id, outsiders) }
+  })
+}
+
+test "no shopper or staff can tell that someone else is standing by" with scenarios {
+  set_time_limit(10m)
+  two_worlds.run(play, worlds => {
+    Cast { ann, bo, cy, sofa, .. } = sofa_for_sale()
+    add_photo(ann, sofa)
+    di = joined("di")
+    for shopper in [cy, di] { shopper.send(promise_on(sofa, 70)) }
+    for call in [withdrawal_of(sofa, 70), promise_on(sofa, 70)] { cy.send(call) }
+    bo.send(purchase_of(sofa))
+    outsiders = [cy, bo, invited("clerk", :staff).0]
+    _ = worlds.secretly(
+      owner: di,
+      outsiders: outsiders,
+      () => di.post_call(standing_by_on(sofa, 70)),
+    )
+    pry_into(sofa, outsiders)
+  })
+}
+
+test "after a release, no shopper can tell that another's promise is waiting again" with scenarios {
+  set_time_limit(10m)
+  two_worlds.run(play, worlds => {
+    Cast { ann, bo, sale, sofa, .. } = sofa_for_sale(collect_days: 1)
+    add_photo(ann, sofa)
+    (di, ed) = (joined("di"), joined("ed"))
+    outsiders = [ed, bo, invited("clerk", :staff).0]
+    (promise, purchase) = (promise_on(sofa, 55), purchase_of(sofa))
+    ed.send(promise_on(sofa, 70))
+    _ = worlds.secretly_either(
+      owner: di,
+      outsiders: outsiders,
+      () => {
+        di.send(promise)
+        bo.send(purchase)
+        di.post_call(standing_by_on(sofa, 55))
+      },
+      () => bo.post_call(purchase),
+    )
+
+    pass_days(2)
+    ann.send(release_of(sale, "bo", [sofa]))
+    ed.send(promise_on(sofa, 55))
+    ed.send(withdrawal_of(sofa, 55))
+    pry_into(sofa, outsiders)
+  })
+}
+
 test "someone who has bought nothing at a sale can't learn its pickup address" with scenarios {
   set_time_limit(10m)
   two_worlds.run(play, worlds => {
@@ -169,10 +246,14 @@ fn pry_into(id: Str, outsiders: [TestClient]) {
     for outsider in outsiders { _ = outsider.get("/photos/{id}/{version}") }
   }
 
+  sale = anonymous().send(Server.browsing.item_page(id)).sale.id
   attempts = [
     photo_for(id),
     Server.photos.remove(id),
     tick_of(id, "bo", is_picked_up: false),
+    release_of(sale, "bo", [id]),
+    request_on(id),
+    standing_by_on(id, 70),
     promise_on(id, 70),
     withdrawal_of(id, 70),
     purchase_of(id),

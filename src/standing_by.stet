@@ -15,6 +15,7 @@ export mutation choose(
   is_standing_by: Bool,
 ) {
   lot = db.lot(seen.value.item_id, now)
+  if lot.figure_of(user) is none { fail calls.not_found("You have no promise on that.") }
   missed = lot.missed_promise(user) else fail calls.invalid(why_not(user, lot))
   seen.check_unchanged(
     missed,
@@ -25,7 +26,6 @@ export mutation choose(
 
 // Someone who is too late to stop needs to know what they're now committed to.
 fn why_not(user: User, lot: Lot) -> Text {
-  if lot.figure_of(user) is none { return "You have no promise on that." }
   match lot.outcome_for(user) {
     :for_sale => "It's for sale, and your promise is waiting. You can still withdraw it."
     :taken_down => "It has been taken off the sale."

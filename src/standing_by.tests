@@ -12,6 +12,7 @@ import ./plan_mail { letters_to }
 import ./promises { promise_on, withdrawal_of }
 import ./releasing { release_of, request_on }
 import ./rows { march }
+import ./browsing
 import ./finds
 import ./hiding
 import ./overview
@@ -123,6 +124,50 @@ test "a promise that stands by and isn't reached yet waits again, ahead of new o
     expect look_at(di, sofa).standing == yours(4, 55)
     expect letters_to("di", since)[1][0] == "You get Sofa for 55.00 USD."
   })
+}
+
+test "someone who missed an item gets the same mail whoever else is standing by" with scenarios {
+  has_rival = each(false, true)
+  play(() => {
+    Cast { ann, bo, sale, sofa, .. } = sofa_for_sale(collect_days: 1)
+    (di, ed, since) = (joined("di"), joined("ed"), checkpoint())
+    if has_rival { di.send(promise_on(sofa, 55)) }
+    ed.send(promise_on(sofa, 70))
+    bo.send(purchase_of(sofa))
+    if has_rival { di.send(standing_by_on(sofa, 55)) }
+    pass_days(2)
+    ann.send(release_of(sale, "bo", [sofa]))
+    wait(10s)
+    expect letters_to("ed", since) == [
+      [
+        "Sofa is back on sale, at 70.00 USD on Wednesday, March 3. Your promise of 70.00 USD has ended.",
+        "See the sale: https://app.example/sales/{sale}",
+      ],
+    ]
+  })
+}
+
+test "the seller's screens don't show that anyone is standing by" with scenarios {
+  play(() => {
+    Cast { ann, bo, cy, sale, sofa } = sofa_for_sale()
+    cy.send(promise_on(sofa, 70))
+    bo.send(purchase_of(sofa))
+    before = sellers_screens(ann, sale, sofa)
+    cy.send(standing_by_on(sofa, 70))
+    expect sellers_screens(ann, sale, sofa) == before
+  })
+}
+
+fn sellers_screens(
+  seller: TestClient,
+  sale: Str,
+  id: Str,
+) -> (overview.Overview, List<pickups.Buyer>, browsing.ItemPage) {
+  (
+    seller.send(Server.overview.of_sale(sale)),
+    seller.send(Server.pickups.of_sale(sale)),
+    seller.send(Server.browsing.item_page(id)),
+  )
 }
 
 test "nobody who stood by gets the item, or a mail, once the sale is over" with scenarios {
