@@ -245,6 +245,15 @@ pub fn State.lots_to_release(
   named: BuyersDeals,
   now: Moment,
 ) -> List<Lot> {
+  claim succeeds == @can_release_all(user, accounts, named, now)
+  claim if succeeds {
+    @has_in_order(result, now)
+      and (every lot in result { named.item_ids.has(lot.id) })
+      and every id in named.item_ids {
+        any lot in result { lot.id == id }
+      }
+  }
+
   _ = @own_sale(user, named.sale_id)
   lots = @lots_in(named.sale_id, now).filter(lot => named.item_ids.has(lot.id))
   if not named.item_ids.all(id => lots.any(lot => lot.id == id)) {
@@ -267,7 +276,46 @@ pub fn State.lots_to_release(
   lots
 }
 
+// It's the user's sale, and each item that's named is in it and is that buyer's. None is ticked
+// off, and each is past its day, or its buyer is asking out or is disabled.
+pub spec fn State.can_release_all(
+  self,
+  user: User,
+  accounts: Members,
+  named: BuyersDeals,
+  now: Moment,
+) -> Bool {
+  @sales.row(named.sale_id)?.seller_id == user.id and every id in named.item_ids {
+    @find_lot(id, now) is some(lot)
+      and lot.item.sale_id == named.sale_id
+      and lot.outcome() is :sold(deal)
+      and deal.buyer_id == named.buyer_id
+      and not lot.item.is_picked_up
+      and (collecting.collect_by(deal.day, lot.collect_days, lot.moving_day) < lot.today
+        or @is_asking_out(id, deal.buyer_id)
+        or accounts.get(deal.buyer_id)?.disabled == true)
+  }
+}
+
+// Only a claim can call these, so they give nothing away.
+pub spec fn State.released_from(self, item_id: Str) -> List<Text> { @releases.row(item_id) else [] }
+
+pub spec fn State.is_asking_out(self, item_id: Str, buyer_id: Str) -> Bool {
+  @requests.row((item_id, buyer_id)) == true
+}
+
+pub spec fn State.has_same_lot(self, before: State, item_id: Str) -> Bool {
+  identical(@items.row(item_id), before.items.row(item_id))
+    and identical(@promises.row(item_id), before.promises.row(item_id))
+    and identical(@releases.row(item_id), before.releases.row(item_id))
+}
+
 // ## Standing by
+
+// The number of the deal that the shopper chose to stand by for, if any.
+pub spec fn State.choice_of(self, shopper_id: Str, item_id: Str) -> Int? {
+  @standbys.row((shopper_id, item_id))
+}
 
 // The user's own promise, if they may stand by with it. Whether the item has been picked up makes
 // no difference, since only its buyer and its seller know that.

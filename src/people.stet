@@ -108,6 +108,20 @@ export mutation set_disabled(
     }
   }
 
+  // They stand by for nothing, and everyone else's choices are as they were.
+  claim if succeeds {
+    every shopper_id: Text {
+      every item_id: Text {
+        db.choice_of(shopper_id, item_id)
+          == if is_disabled and shopper_id == id {
+            none
+          } else {
+            (old db).choice_of(shopper_id, item_id)
+          }
+      }
+    }
+  }
+
   claim identical(db.items, (old db).items) and identical(db.sales, (old db).sales)
 
   if is_disabled {

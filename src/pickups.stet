@@ -62,6 +62,11 @@ export mutation set_picked_up(
   buyer_id: Text,
   is_picked_up: Bool,
 ) {
+  claim succeeds
+    == ((old db).find_lot(id, now) is some(wanted)
+      and wanted.seller_id == user.id
+      and wanted.outcome().deal()?.buyer_id == buyer_id)
+
   lot = db.own_lot(user, id, now)
   _ = lot.deal_with(user, buyer_id)
   db.items.put(id, Item { ..lot.item, is_picked_up })

@@ -65,7 +65,7 @@ pub fn announce(db: State, edit tx: Tx, sale_id: Str, buyer_id: Str, lots: [Lot]
   }
 
   // They're queued under the seller, so that one with many to send holds up nobody else's.
-  sale = db.sale(sale_id)
+  sale = db.sales.get(sale_id) else panic("a sale is never removed")
   titles = lots.map(lot => Text(lot.item.details.title))
   Notices {}.add(edit tx, sale.seller_id, Notice {
     sale_id,

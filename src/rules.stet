@@ -228,6 +228,39 @@ fn goes_back(before: State, was: Lot, lot: Lot) -> Bool {
   lot.promises == line and lot.item == Item { ..was.item, status }
 }
 
+// What that rule means for the people who missed the item.
+pub proof fn a_release_traps_nobody(before: State, was: Lot, lot: Lot) {
+  require identical(lot, Lot {
+    ..was,
+    item: lot.item,
+    promises: lot.promises,
+    released: lot.released,
+  })
+
+  require goes_back(before, was, lot)
+
+  spec is_open = was.today <= was.moving_day and not was.item.is_hidden
+
+  // Whoever is still committed made that very promise, chose to stand by, and wasn't released.
+  claim every promise in lot.promises {
+    was.promises.has(promise)
+      and before.choice_of(promise.shopper_id, was.id) == was.deal_number()
+      and not lot.released.has(promise.shopper_id)
+  }
+
+  // If one of them gets it, that's today, at today's price, and for no more than they promised.
+  claim if lot.outcome() is :sold(deal) {
+    is_open
+      and deal.day == was.today
+      and deal.price == was.item.schedule.price_on(was.today)
+      and any promise in lot.promises {
+        promise.shopper_id == deal.buyer_id and deal.price <= promise.figure
+      }
+  } else {
+    lot.outcome() == if is_open { :for_sale } else { :unsold }
+  }
+}
+
 // ## Limits
 
 fn sales_are_limited(before: State, after: State) -> Bool {

@@ -149,6 +149,60 @@ pub fn withdrawing_is_discreet(
   same_reply(one, other, db => promises.withdraw(user, edit db, now, seen))
 }
 
+pub fn standing_by_is_discreet(
+  one: State,
+  other: State,
+  user: User,
+  now: Now,
+  seen: Seen<MissedPromise>,
+  is_standing_by: Bool,
+) -> Fact {
+  proved require look_alike(one, other, user, now)
+  claim result
+
+  prove item_looks_alike(one, other, user, now, seen.value.item_id)
+  same_reply(one, other, db => standing_by.choose(user, edit db, now, seen, is_standing_by))
+}
+
+pub fn asking_out_is_discreet(
+  one: State,
+  other: State,
+  user: User,
+  tx: Tx,
+  id: Text,
+  is_asking: Bool,
+) -> Fact {
+  proved require look_alike(one, other, user, tx.now)
+  claim result
+
+  prove item_looks_alike(one, other, user, tx.now, id)
+  same_reply(one, other, db => {
+    var own_tx = copy tx
+
+    // allow(lost-edit): only the reply is wanted
+    releasing.set_asking_out(user, edit db, edit own_tx, id, is_asking)
+  })
+}
+
+pub fn releasing_is_discreet(
+  one: State,
+  other: State,
+  user: User,
+  tx: Tx,
+  seen: Seen<BuyersDeals>,
+) -> Fact {
+  proved require look_alike(one, other, user, tx.now)
+  proved require one.sales.row(seen.value.sale_id)?.seller_id != user.id
+  claim result
+
+  same_reply(one, other, db => {
+    var own_tx = copy tx
+
+    // allow(lost-edit): only the reply is wanted
+    releasing.release(user, edit db, edit own_tx, seen)
+  })
+}
+
 // These are meant for its seller or for staff, but anyone can send them.
 pub type Managing =
   | open_editor
@@ -288,5 +342,7 @@ proof fn twins_are_found_alike(
 
   twins_are_shown_alike(lot, twin, user)
   prove lot.went_to(user) == twin.went_to(user)
+  prove choices_look_alike(one, other, user, lot.id)
+  prove identical(lot.missed_promise(user), twin.missed_promise(user))
   prove identical(one.directions_for(user, lot), other.directions_for(user, twin))
 }

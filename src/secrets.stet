@@ -10,6 +10,7 @@ spec fn look_alike(one: State, other: State, user: User?, now: Moment) -> Bool {
   identical(one.names, other.names)
     and identical(one.sales, other.sales)
     and (every id: Text { item_looks_alike(one, other, user, now, id) })
+    and (every id: Text { choices_look_alike(one, other, user, id) })
     and every sale_id: Text {
       one.directions.row(sale_id) == other.directions.row(sale_id)
         or is_stranger(one, user, now, sale_id)
@@ -19,6 +20,7 @@ spec fn look_alike(one: State, other: State, user: User?, now: Moment) -> Bool {
 // A proof's text has no limit, so this tests the size of an id before it passes one to code.
 spec fn item_looks_alike(one: State, other: State, user: User?, now: Moment, id: Str) -> Bool {
   is_same_item = identical(one.items.row(id), other.items.row(id))
+    and identical(one.released_from(id), other.released_from(id))
   if is_same_item and identical(one.promises_on(id), other.promises_on(id)) { return true }
 
   id.size <= Size.max_items()
@@ -27,14 +29,26 @@ spec fn item_looks_alike(one: State, other: State, user: User?, now: Moment, id:
     and lots_look_alike(lot, twin, user)
 }
 
+// Anyone else may or may not be standing by for the item, or asking out of it. Its seller does see
+// who is asking, but only through the pickup list and a release, which aren't compared for her.
+spec fn choices_look_alike(one: State, other: State, user: User?, id: Str) -> Bool {
+  person = user else return true
+  one.choice_of(person.id, id) == other.choice_of(person.id, id)
+    and one.is_asking_out(id, person.id) == other.is_asking_out(id, person.id)
+}
+
 // Unless it's the user's own item, other people's promises may differ in any way that leaves the
-// outcome alone. If it went to someone else, then who that was may differ too, and how they got it.
+// outcome alone, and so may who else was released. If it went to someone else, then who that was
+// may differ too, and how they got it.
 spec fn lots_look_alike(lot: Lot, twin: Lot, user: User?) -> Bool {
   if user?.id == lot.seller_id { return identical(lot, twin) }
 
   item = Item { ..lot.item, status: twin.item.status }
-  identical(twin, Lot { ..lot, item, promises: twin.promises })
+  identical(twin, Lot { ..lot, item, promises: twin.promises, released: twin.released })
     and own_promise(lot, user) == own_promise(twin, user)
+    and lot.released.size == twin.released.size
+    and (user is some(person) and lot.released.has(person.id))
+      == (user is some(person) and twin.released.has(person.id))
     and if lot.outcome() is :sold(deal) and user?.id != deal.buyer_id {
       twin.outcome() is :sold(other)
         and user?.id != other.buyer_id
@@ -59,7 +73,7 @@ spec fn is_stranger(db: State, user: User?, now: Moment, sale_id: Str) -> Bool {
   }
 }
 
-// ## The three secrets
+// ## The secrets
 // If `look_alike` were too strict, the proofs that use it would say nothing. So each of these
 // changes one of the secrets in NOTES.md, and proves that the state still looks the same.
 
@@ -120,5 +134,42 @@ pub fn hides_pickup_address(
 
   spec before = db
   db.directions.put(sale_id, address)
+  proof_only(look_alike(before, db, user, now))
+}
+
+// Puts as many other people in place of those who were released from someone else's item.
+pub fn hides_who_was_released(
+  edit db: State,
+  user: User?,
+  now: Moment,
+  lot: Lot,
+  others: List<Text>,
+) -> Fact {
+  proved require identical(db.find_lot(lot.id, now), some(lot)) and user?.id != lot.seller_id
+  proved require others.size == lot.released.size
+  proved require if user is some(person) { others.has(person.id) == lot.released.has(person.id) }
+  claim result
+
+  spec before = db
+  db.releases.put(lot.id, others)
+  proof_only(look_alike(before, db, user, now))
+}
+
+// Changes whether someone else is asking out of an item, and whether they're standing by for it.
+pub fn hides_others_choices(
+  edit db: State,
+  user: User?,
+  now: Moment,
+  item_id: Text,
+  shopper_id: Text,
+  is_asking: Bool,
+  deal_number: Int,
+) -> Fact {
+  proved require user?.id != shopper_id
+  claim result
+
+  spec before = db
+  db.requests.put((item_id, shopper_id), is_asking)
+  db.standbys.put((shopper_id, item_id), deal_number)
   proof_only(look_alike(before, db, user, now))
 }

@@ -14,6 +14,23 @@ export mutation choose(
   seen: Seen<MissedPromise>,
   is_standing_by: Bool,
 ) {
+  spec id = seen.value.item_id
+  claim succeeds
+    == ((old db).find_lot(id, now) is some(wanted)
+      and wanted.outcome() is :sold(deal)
+      and deal.buyer_id != user.id
+      and (not wanted.item.is_hidden or wanted.seller_id == user.id)
+      and wanted.today <= wanted.moving_day
+      and (old db).promises_on(id).first_where(it => it.shopper_id == user.id)?.figure
+        == seen.value.figure
+      and (old db).released_from(id).size == seen.value.deal_number)
+
+  claim if succeeds {
+    db.choice_of(user.id, id) == if is_standing_by { some(seen.value.deal_number) } else { none }
+  }
+
+  claim every other: Text { db.has_same_lot(old db, other) }
+
   lot = db.lot(seen.value.item_id, now)
   if lot.figure_of(user) is none { fail calls.not_found("You have no promise on that.") }
   missed = lot.missed_promise(user) else fail calls.invalid(why_not(user, lot))

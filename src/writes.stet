@@ -51,12 +51,53 @@ pub fn State.set_request(edit self, user: User, lot: Lot, is_asking: Bool) -> Bo
 }
 
 // Ends the deal that each lot has, and puts the item back on sale if it can go back.
-pub fn State.release_all(edit self, lots: [Lot]) {
-  for lot in lots { @release(lot) }
+pub fn State.release_all(edit self, lots: [Lot], now: Moment) fails nothing {
+  proved require @has_in_order(lots, now)
+  claim every lot in lots { @has_ended_deal(old self, lot) }
+  claim every id: Text {
+    (any lot in lots { lot.id == id }) or @has_same_lot(old self, id)
+  }
+
+  claim @changes_only_lots(old self)
+
+  for done, lot in lots {
+    invariant @changes_only_lots(old self)
+
+    invariant every i in 0..done { @has_ended_deal(old self, lots[i]) }
+    invariant every id: Text {
+      (any i in 0..done { lots[i].id == id }) or @has_same_lot(old self, id)
+    }
+
+    @release(lot)
+  }
+}
+
+spec fn State.changes_only_lots(self, before: State) -> Bool {
+  identical(self, State {
+    ..before,
+    items: @items,
+    promises: @promises,
+    releases: @releases,
+    reminders: @reminders,
+  })
+}
+
+// `was` is the lot as it was `before`, and its rows are now what the rules ask of a release.
+spec fn State.has_ended_deal(self, before: State, was: Lot) -> Bool {
+  was.outcome() is :sold(deal)
+    and @releases.row(was.id) is some(released)
+    and @promises.row(was.id) is some(line)
+    and @items.row(was.id) is some(item)
+    and released == was.released + [deal.buyer_id]
+    and goes_back(before, was, Lot { ..was, item, promises: line, released })
 }
 
 // A promise that waits again still has the reminder for its day, since that's yet to come.
 fn State.release(edit self, lot: Lot) {
+  claim @has_ended_deal(old self, lot)
+  claim every id: Text { id == lot.id or @has_same_lot(old self, id) }
+  claim @changes_only_lots(old self)
+
   deal = lot.outcome().deal() else panic("only a deal is released")
   released = lot.released + [deal.buyer_id]
   can_go_back = lot.today <= lot.moving_day and not lot.item.is_hidden
@@ -89,7 +130,8 @@ pub fn State.end_standing_by(edit self, tx: Tx, shopper_id: Str) fails nothing {
 }
 
 pub fn State.add_reminder(edit self, lot: Lot, day: Date) {
-  @reminders.put((lot.id, day), @sale(lot.item.sale_id).start_of(day))
+  sale = @sales.get(lot.item.sale_id) else panic("a sale is never removed")
+  @reminders.put((lot.id, day), sale.start_of(day))
 }
 
 pub fn State.remove_reminder(edit self, item_id: Str, day: Date) {
