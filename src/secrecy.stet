@@ -63,7 +63,6 @@ pub fn shelves_are_discreet(one: State, other: State, now: Now, sale_id: Text) -
   proved require look_alike(one, other, none, now)
   claim result
 
-  prove every id: Text { item_looks_alike(one, other, none, now, id) }
   same_reply(one, other, db => db.shelves().has_any_in(sale_id))
 }
 
@@ -257,8 +256,6 @@ proof fn same_items_are_listed(one: State, other: State, user: User?, now: Momen
   require look_alike(one, other, user, now)
   claim every id: Text {
     one.is_listed_in(id, sale_id) == other.is_listed_in(id, sale_id)
-  } by {
-    prove item_looks_alike(one, other, user, now, id)
   }
 }
 

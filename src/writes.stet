@@ -27,7 +27,6 @@ pub fn State.cancel_promises(edit self, tx: Tx, shopper_id: Str) fails nothing {
 
   ids = @promises.all_with_key(it => it.shopper, shopper_id).keys()
   for done, id in ids {
-    invariant identical(self, State { ..old self, promises: @promises })
     invariant every other: Text {
       if ids[..done].has(other) {
         @has_dropped(old self, shopper_id, other, tx.now)
@@ -61,8 +60,6 @@ pub fn State.release_all(edit self, lots: [Lot], now: Moment) fails nothing {
   claim @changes_only_lots(old self)
 
   for done, lot in lots {
-    invariant @changes_only_lots(old self)
-
     invariant every i in 0..done { @has_ended_deal(old self, lots[i]) }
     invariant every id: Text {
       (any i in 0..done { lots[i].id == id }) or @has_same_lot(old self, id)
