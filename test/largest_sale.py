@@ -1,7 +1,8 @@
 #!/usr/bin/env python3
 """Has the built server hold the largest sale that it allows: 300 of the longest items, for a year.
 Its seller then lists all that an account may, which is ten such sales. A shopper promises
-for every item, is mailed when the truck moves, and is disabled."""
+for every item, is mailed when the truck moves, and is disabled. A stranger then buys a whole
+sale, and is released from all of it in one step."""
 import datetime
 import json
 import os
@@ -15,8 +16,8 @@ import uuid
 URL = os.environ["URL"]
 LOGIN = {"email": "admin@example.com", "password": "a-long-test-password"}
 LOG = "server.log"
+CODE = r"mail: +(\w{4}-\w{4}-\w{4})"
 admin = urllib.request.build_opener(urllib.request.HTTPCookieProcessor())
-shopper = urllib.request.build_opener(urllib.request.HTTPCookieProcessor())
 
 
 def call(export, browser=admin, **arguments):
@@ -78,10 +79,18 @@ def refusal_to_list(sale):
     return ""
 
 
-def join_shopper():
-    account = {"name": "Bo", "email": "bo@example.com", "password": LOGIN["password"]}
+def join_shopper(name):
+    shopper = urllib.request.build_opener(urllib.request.HTTPCookieProcessor())
+    account = {"name": name, "email": f"{name.lower()}@example.com", "password": LOGIN["password"]}
+    earlier = len(wait_for_mail(CODE, 0))
     call("account/join", shopper, code=None, **account)
-    call("account/join", shopper, code=wait_for_mail(r"mail: +(\w{4}-\w{4}-\w{4})")[0], **account)
+    call("account/join", shopper, code=wait_for_mail(CODE, earlier + 1)[-1], **account)
+    return shopper
+
+
+def disable(name):
+    person = next(person for person in call("people/list") if person["name"] == name)
+    call("people/set_disabled", id=person["id"], is_disabled=True)
 
 
 def offers(sale):
@@ -93,7 +102,7 @@ def count_promises(sales):
 
 
 def shop_at(sales):
-    join_shopper()
+    shopper = join_shopper("Bo")
     for sale in sales:
         for offer in offers(sale):
             call("promises/make", shopper, seen=offer, figure=0.01)
@@ -107,10 +116,27 @@ def shop_at(sales):
     bought = offers(sales[1])[0]
     call("buying/buy", shopper, seen=bought)
     call("hiding/hide", id=bought["id"])
-    bo = next(person for person in call("people/list") if person["name"] == "Bo")
-    call("people/set_disabled", id=bo["id"], is_disabled=True)
+    disable("Bo")
     assert count_promises(sales) == 0
     assert call("pickups/of_sale", id=sales[1])[0]["parcels"][0]["id"] == bought["id"]
+
+
+def release_a_whole_sale(sale):
+    hopeful, stranger = join_shopper("Cy"), join_shopper("Ed")
+    for offer in offers(sale):
+        call("promises/make", hopeful, seen=offer, figure=0.01)
+        call("buying/buy", stranger, seen=offer)
+        call("releasing/set_asking_out", stranger, item_id=offer["id"], is_asking=True)
+    for find in call("finds/mine", hopeful)[0]["finds"][:200]:
+        call("standing_by/choose", hopeful, seen=find["missed"], is_standing_by=True)
+
+    [buyer] = call("pickups/of_sale", id=sale)
+    item_ids = [parcel["id"] for parcel in buyer["parcels"] if parcel["may_release"]]
+    call("releasing/release", seen={"sale_id": sale, "buyer_id": buyer["id"], "item_ids": item_ids})
+    assert call("pickups/of_sale", id=sale) == []
+    assert count_promises([sale]) == 200
+    for words, count in [("has released you", 300), ("is waiting again", 200), ("has ended", 100)]:
+        assert len(wait_for_mail(words, count)) == count
 
 
 def main():
@@ -124,6 +150,7 @@ def main():
     sales = [sale] + [start_largest_sale() for _ in range(9)]
     assert [card["left"] for card in call("sales/mine")] == [300] * 10
     shop_at(sales)
+    release_a_whole_sale(sales[2])
 
     # What's taken down is still saved, so it makes no room.
     call("listing/take_down", seen=offers(sale)[0])
