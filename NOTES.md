@@ -93,7 +93,8 @@ Collecting and releasing:
 - A buyer can ask out of something that isn't ticked off, and can take that back. The deal stands
   meanwhile. The seller is mailed the first time for each deal. A tick hides the request, and it's
   back if the tick is undone.
-- The pickup list shows who is asking out, and whose account is disabled.
+- The pickup list shows who is asking out, and whose account is disabled. On a phone it comes before
+  the sale's summary.
 - The seller confirms a release, of one deal or of all of a buyer's that qualify at that sale. It
   covers just the deals that she saw, and if any of those no longer qualifies, none is released.
 - Releasing, ticking off, asking out and standing by are refused if the deal is no longer the one
@@ -104,10 +105,12 @@ Collecting and releasing:
   another's and the sale is on. No screen shows anyone else that they are, not even the seller's.
 - A released item keeps its link, wording and photo, and costs what it would had it never gone.
   Promises that stand by wait again in their old order, and the rest end. The first made of those at
-  or above today's price wins at once, at today's price, with the usual mails.
+  or above today's price wins at once, at today's price, with the usual mails. Anyone who sees the
+  item go straight to a new buyer can guess that somebody had stood by, but not who.
 - Otherwise everyone who missed it is mailed that it's back, and whether their own promise is
   waiting. If the sale is over or the item is hidden, it's left unsold, all of its promises end, and
   only the released buyer is mailed.
 - Apart from a win's usual mails, one release sends a person one mail at most.
 - A deal's mails that are still held up when it's released aren't sent. Nor is word of a new address,
-  to someone who no longer has a deal there.
+  to someone who no longer has a deal there. A held-up mail that an item is back says if it's no
+  longer for sale.
