@@ -86,8 +86,8 @@ Prices and promises:
 Collecting and releasing:
 - A sale gives buyers 1 to 14 days to collect, or until moving day, as older sales do. The form
   suggests 2.
-- A deal's collect-by day is its own day plus those days, or the current moving day if that's sooner.
-  Shoppers see it before they buy or promise, and it's in the buyer's mail and finds.
+- A deal's collect-by day is its own day plus those days, or the current moving day if that's
+  sooner. Shoppers see it before they buy or promise, and it's in the buyer's mail and finds.
 - A deal is overdue once that day has ended, unless it's ticked off. Nothing lapses by itself. The
   pickup list has the day, and puts buyers with something overdue first.
 - A buyer can ask out of something that isn't ticked off, and can take that back. The deal stands
@@ -111,6 +111,6 @@ Collecting and releasing:
   waiting. If the sale is over or the item is hidden, it's left unsold, all of its promises end, and
   only the released buyer is mailed.
 - Apart from a win's usual mails, one release sends a person one mail at most.
-- A deal's mails that are still held up when it's released aren't sent. Nor is word of a new address,
-  to someone who no longer has a deal there. A held-up mail that an item is back says if it's no
-  longer for sale.
+- A deal's mails that are still held up when it's released aren't sent. Nor is word of a new
+  address, to someone who no longer has a deal there. A held-up mail that an item is back says if
+  it's no longer for sale.
