@@ -1,10 +1,12 @@
 # Notes
 
 ## Open questions
-- **Should someone whose promise ended in one release hear of the next?** Here they don't. An ended
-  promise leaves their finds, as a withdrawn one does. So if a release passes the item straight to
-  someone who stood by, those who didn't get no mail, can't stand by for the new deal, and aren't
-  told if that one is released too. The alternative is to keep them as having missed it.
+- **Should the evening's notice go only to whoever is first in line?** The ticket mails those who
+  are "set to win". But a shopper whose promise comes due tomorrow, and who got no notice, would
+  then know that someone else's is waiting ahead of theirs, which a rule below forbids. So everyone
+  whose promise comes due tomorrow gets the same notice, which says "unless someone gets it first".
+  That also warns the next in line, who wins if the first withdraws that evening. Mailing only the
+  first would mean giving up that rule.
 
 ## Rules that must always hold
 Who may see and do what:
@@ -41,6 +43,8 @@ Prices and promises:
 - Nobody is committed to an item under a photo other than the one that they saw. While it has a
   promise or a buyer, its photo can be removed, but not added or replaced.
 - Nothing is bought, promised or won after moving day.
+- A notice never changes who gets an item, on what day or at what price.
+- No notice is sent once it's too late to withdraw.
 
 ## Other rules
 - Days change at midnight in the sale's time zone. Its zone, its currency and the time that it gives
@@ -110,7 +114,23 @@ Collecting and releasing:
 - Otherwise everyone who missed it is mailed that it's back, and whether their own promise is
   waiting. If the sale is over or the item is hidden, it's left unsold, all of its promises end, and
   only the released buyer is mailed.
+- A promise that ends in a release leaves its maker's finds. They can't stand by for a later deal,
+  and don't hear if that's released too.
 - Apart from a win's usual mails, one release sends a person one mail at most.
 - A deal's mails that are still held up when it's released aren't sent. Nor is word of a new
   address, to someone who no longer has a deal there. A held-up mail that an item is back says if
   it's no longer for sale.
+
+The evening's notice:
+- At 6 pm in a sale's time zone, each shopper with a waiting promise there that comes due tomorrow
+  gets one mail, wherever they are in line. The seller gets none.
+- It names each such item, with the day, the price that they'd pay and its collect-by day. It says
+  that they can withdraw until midnight, names the zone and links to their finds. It has no address.
+- A promise has to have been waiting since before six. One that's made, made afresh, put back by a
+  release or revived by a new moving day after that gets no notice that evening.
+- If the server is down at six, the notice goes when it next starts, if that's before midnight.
+- A notice that's held up leaves out any promise that has since stopped waiting or been cut off,
+  even if it's now waiting again, and gives the collect-by days as they now are. It isn't sent if
+  that leaves nothing, or once midnight has passed.
+- A promise that an earlier version saved gets its notice too. It counts as made before six, since
+  that version didn't record the time.
