@@ -385,6 +385,23 @@ pub fn Lot.stakes(self) -> List<(Text, Stake)> {
 // about releases ask.
 pub fn Lot.line(self) -> [Promise] { @promises }
 
+// Everyone who is owed notice that their promise comes due on `day`. These are secrets too, so
+// main.stet lets only the evening's mail ask this and the next.
+pub fn Lot.shoppers_owed_notice(self, day: Date) -> List<Text> {
+  if not @is_for_sale() { return [] }
+  @promises.filter(it => @comes_due_on(it.figure, day)).map(it => copy it.shopper_id)
+}
+
+// Their place in line makes no difference, or a notice would tell them of the other promises.
+pub fn Lot.owes_notice(self, shopper_id: Str, day: Date) -> Bool {
+  @is_for_sale()
+    and @promises.any(it => it.shopper_id == shopper_id and @comes_due_on(it.figure, day))
+}
+
+fn Lot.comes_due_on(self, figure: Price, day: Date) -> Bool {
+  @item.schedule.day_reaching(figure, @moving_day) == day
+}
+
 // It's 0 for everyone but the seller.
 pub fn Lot.waiting_count(self, user: User) -> Int {
   if user.id == @seller_id and @is_for_sale() { @promises.size } else { 0 }

@@ -59,3 +59,9 @@ pub data ReminderIndexes { due: store.Due }
 pub ReminderIndexes is store.Indexes<(Text, Date), Moment> {
   fn add_keys(edit self, _key: (Text, Date), due: Moment) { @due.add(due) }
 }
+
+pub data EveningIndexes { due: store.Due }
+
+pub EveningIndexes is store.Indexes<Text, Moment> {
+  fn add_keys(edit self, _sale_id: Text, due: Moment) { @due.add(due) }
+}

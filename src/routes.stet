@@ -7,6 +7,7 @@ import ./account_mail
 import ./browsing
 import ./buying
 import ./deal_mail
+import ./evening_mail
 import ./finds
 import ./hiding
 import ./listing
@@ -52,6 +53,7 @@ pub fn add(edit router: backend.Router) {
   router.background(() => account_mail.send_codes(database))
   router.background(() => account_mail.send_links(database))
   deal_mail.add_jobs(edit router)
+  evening_mail.add_jobs(edit router)
   plan_mail.add_jobs(edit router)
   release_mail.add_jobs(edit router)
 }

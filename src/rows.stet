@@ -37,6 +37,16 @@ pub fn Sale.today(self, now: Moment) -> Date { local_date(@zone_name, now) }
 
 pub fn Sale.start_of(self, day: Date) -> Moment { load_zone(@zone_name).start_of_day(day) }
 
+// When shoppers are told of the promises that come due the day after `day`.
+pub fn Sale.evening_of(self, day: Date) -> Moment { six_pm(load_zone(@zone_name), day) }
+
+fn six_pm(rules: zone.Zone, day: Date) -> Moment {
+  six = time.TimeOfDay { hour: 18, minute: 0, second: 0, ms: 0 }
+  match rules.to_moment(zone.LocalTime { date: day, time: six }) {
+    :unique(moment) | :ambiguous(moment, _) | :skipped(_, moment) => moment
+  }
+}
+
 fn local_date(zone_name: Str, now: Moment) -> Date { load_zone(zone_name).to_local(now).date }
 
 fn load_zone(name: Str) -> zone.Zone {

@@ -21,3 +21,16 @@ test "in every zone, a day starts when its reminder is due, and no clock change 
     }
   }
 }
+
+// Where the clocks change in the evening, six o'clock isn't six hours before midnight.
+test "in every zone, each evening begins at six by the local clock" {
+  set_time_limit(2m)
+  for name in tzdata.names() {
+    rules = load_zone(name)
+    for days in 0..366 {
+      day = march(1).plus_days(days) else panic("that's within a year")
+      local = rules.to_local(six_pm(rules, day))
+      expect local.date == day and local.time.ms_since_midnight() == 18h.ms()
+    }
+  }
+}

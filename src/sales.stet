@@ -70,6 +70,7 @@ export mutation start(
 
   check_moving_day(moving_day, sale.today(tx.now))
   id = tx.new_id()
+  db.set_evening(id, sale, sale.today(tx.now))
   db.add_sale(id, sale, directions)
   id
 }

@@ -22,7 +22,7 @@ import ./buying
 import ./deals { Deal, Promise }
 import ./finds
 import ./hiding
-import ./indexes { ItemIndexes, PromiseIndexes, ReleaseIndexes, ReminderIndexes, SaleIndexes }
+import ./indexes { EveningIndexes, ItemIndexes, PromiseIndexes, ReleaseIndexes, ReminderIndexes, SaleIndexes }
 import ./listing { Listing }
 import ./photos
 import ./pickups
@@ -56,6 +56,9 @@ pub type State {
 
   // When to see whether an item has gone, so as to mail its buyer. The key is its id and the day.
   reminders: store.Table<(Text, Date), Moment, store.InMemory, ReminderIndexes> = store.Table(),
+
+  // When each sale that's still on next gives notice of tomorrow's promises, by its id.
+  evenings: store.Table<Text, Moment, store.InMemory, EveningIndexes> = store.Table(),
 }
 
 pub State is store.Tables
@@ -100,6 +103,7 @@ pub State is saved_state.Stored {
       requests: _,
       standbys: _,
       reminders: _,
+      evenings: _,
     } = after
 
     only_own_name = after.names.all_changes(before.names, (id, _, _) => id == tx.user_id)

@@ -136,3 +136,10 @@ pub fn State.remove_reminder(edit self, item_id: Str, day: Date) {
 }
 
 pub fn State.reminder_times(self) -> store.Times<(Text, Date)> { @reminders.times(it => it.due) }
+
+pub fn State.set_evening(edit self, sale_id: Str, sale: Sale, day: Date) {
+  @evenings.put(sale_id, sale.evening_of(day))
+}
+
+pub fn State.remove_evening(edit self, sale_id: Str) { @evenings.remove(sale_id) }
+pub fn State.evening_times(self) -> store.Times<Text> { @evenings.times(it => it.due) }

@@ -1,0 +1,187 @@
+import server/scenarios { Checkpoint, checkpoint, kill, move_clock, start, wait }
+import ../share/money { Money }
+import ./account { signed_in }
+import ./buying { Cast, look_at, purchase_of, sofa_for_sale, yours }
+import ./listing { list_item, take_down_of }
+import ./main { play }
+import ./people { set_disabled_by_name }
+import ./plan_mail { letters_to }
+import ./promises { promise_on, withdrawal_of }
+import ./rows { march }
+import ./sales { move_truck, start_sale }
+import ./standing_by { standing_by_on }
+
+const monday = 1
+const tuesday = 2
+const wednesday = 3
+const thursday = 4
+const friday = 5
+
+// Sets the clock to a time in UTC, and gives the server no time to notice.
+fn jump_to(day: Int, time_of_day: Duration) {
+  move_clock(Duration.from_ms((march(day).start_of_day() + time_of_day).ms() - checkpoint().at))
+}
+
+// Lets time go by until then, stopping at each hour for the server to do what's due.
+fn run_until(day: Int, time_of_day: Duration) {
+  until = (march(day).start_of_day() + time_of_day).ms()
+  while checkpoint().at < until {
+    now_ms = checkpoint().at
+    move_clock(Duration.from_ms(min(until - now_ms, 1h.ms() - now_ms % 1h.ms())))
+    wait(5s)
+  }
+}
+
+fn line(title: Str, day: Int, dollars: Int, collect_by: Int) -> Text {
+  "Your promise on {title} comes due on {day_name(march(day))}, at {dollars}.00 USD, unless someone gets it first. If you get it, collect it by {day_name(march(collect_by))}."
+}
+
+// What each notice that they've been sent says of its items.
+fn notices_to(name: Str, since: Checkpoint) -> List<List<Text>> {
+  letters_to(name, since)
+    .filter(letter => letter.any(it => it.starts_with("You can still withdraw")))
+    .map(letter => letter.filter(it => it.starts_with("Your promise")))
+}
+
+test "a shopper gets notice at six, and then wins as usual" with scenarios {
+  play(() => {
+    Cast { bo, sofa, .. } = sofa_for_sale(collect_days: 1)
+    since = checkpoint()
+    bo.send(promise_on(sofa, 75))
+    run_until(tuesday, 17h + 59m)
+    expect since.outgoing_calls("MAIL").is_empty()
+    run_until(tuesday, 18h)
+    expect letters_to("bo", since) == [
+      [
+        "Your promise on Sofa comes due on Wednesday, March 3, at 70.00 USD, unless someone gets it first. If you get it, collect it by Thursday, March 4.",
+        "You can still withdraw until midnight tonight, UTC time.",
+        "See your finds: https://app.example/finds",
+      ],
+    ]
+    run_until(tuesday, 23h + 59m)
+    expect since.outgoing_calls("MAIL").map(it => it.header("subject")) == ["Coming due tomorrow"]
+
+    night = checkpoint()
+    run_until(friday, 24h)
+    expect look_at(bo, sofa).standing == yours(wednesday, 70)
+    expect letters_to("bo", night).map(it => copy it[0]) == ["You get Sofa for 70.00 USD."]
+    expect letters_to("ann", night).map(it => copy it[0]) == ["bo gets Sofa for 70.00 USD."]
+  })
+}
+
+test "one notice names all that's due tomorrow, and there's time to withdraw" with scenarios {
+  play(() => {
+    Cast { ann, bo, sale, sofa, .. } = sofa_for_sale(collect_days: 1)
+    (lamp, desk) = (list_item(ann, sale, "Lamp"), list_item(ann, sale, "Desk"))
+    since = checkpoint()
+    for call in [promise_on(sofa, 70), promise_on(lamp, 70), promise_on(desk, 50)] { bo.send(call) }
+    run_until(tuesday, 23h)
+    first = [line("Sofa", wednesday, 70, thursday), line("Lamp", wednesday, 70, thursday)]
+    expect notices_to("bo", since) == [first]
+    bo.send(withdrawal_of(lamp, 70))
+
+    run_until(thursday, 17h)
+    expect look_at(bo, sofa).standing == yours(wednesday, 70)
+    expect look_at(bo, lamp).standing is :for_sale
+    expect notices_to("bo", since) == [first]
+    run_until(thursday, 18h)
+    expect notices_to("bo", since) == [first, [line("Desk", friday, 50, friday)]]
+  })
+}
+
+test "there's no notice of a promise that has stopped waiting" with scenarios {
+  play(() => {
+    Cast { ann, bo, cy, sale, sofa } = sofa_for_sale(collect_days: 1)
+    (lamp, desk) = (list_item(ann, sale, "Lamp"), list_item(ann, sale, "Desk"))
+    since = checkpoint()
+    for id in [sofa, lamp, desk] { bo.send(promise_on(id, 85)) }
+    cy.send(promise_on(desk, 85))
+    run_until(monday, 12h)
+    cy.send(purchase_of(sofa))
+    bo.send(standing_by_on(sofa, 85))
+    ann.send(take_down_of(lamp))
+    bo.send(withdrawal_of(desk, 85))
+    set_disabled_by_name(signed_in("admin"), "cy", true)
+    run_until(friday, 24h)
+    expect letters_to("bo", since).is_empty() and notices_to("cy", since).is_empty()
+  })
+}
+
+test "a notice goes by the truck's new day" with scenarios {
+  (moving_day, expected): (Int, List<List<Text>>) =
+    each((wednesday, []), (thursday, [[line("Sofa", thursday, 55, thursday)]]))
+  play(() => {
+    Cast { ann, bo, sale, sofa, .. } = sofa_for_sale(collect_days: 1)
+    since = checkpoint()
+    bo.send(promise_on(sofa, 55))
+    run_until(tuesday, 9h)
+    move_truck(ann, sale, moving_day)
+    run_until(wednesday, 17h)
+    expect notices_to("bo", since).is_empty()
+    run_until(wednesday, 18h)
+    expect notices_to("bo", since) == expected
+    run_until(friday, 24h)
+    expect notices_to("bo", since) == expected
+  })
+}
+
+test "a sale that's put off late on moving day goes on giving notice" with scenarios {
+  play(() => {
+    Cast { ann, bo, sale, sofa, .. } = sofa_for_sale()
+    since = checkpoint()
+    bo.send(promise_on(sofa, 70))
+    move_truck(ann, sale, monday)
+    run_until(monday, 23h)
+    move_truck(ann, sale, friday)
+    run_until(tuesday, 18h)
+    expect notices_to("bo", since) == [[line("Sofa", wednesday, 70, friday)]]
+  })
+}
+
+test "each sale gives notice at its own six o'clock, and not of a later promise" with scenarios {
+  play(() => {
+    Cast { ann, bo, cy, sofa, .. } = sofa_for_sale()
+    sale = start_sale(ann, zone_name: "America/Los_Angeles", collect_days: 1)
+    (futon, lamp) = (list_item(ann, sale, "Futon"), list_item(ann, sale, "Lamp"))
+    since = checkpoint()
+    for id in [sofa, futon] { bo.send(promise_on(id, 85)) }
+    run_until(tuesday, 1h + 59m)
+    expect notices_to("bo", since) == [[line("Sofa", tuesday, 85, friday)]]
+
+    evening = checkpoint()
+    run_until(tuesday, 2h)
+    expect letters_to("bo", evening) == [
+      [
+        line("Futon", tuesday, 85, wednesday),
+        "You can still withdraw until midnight tonight, America/Los Angeles time.",
+        "See your finds: https://app.example/finds",
+      ],
+    ]
+
+    run_until(tuesday, 3h)
+    cy.send(promise_on(lamp, 85))
+    run_until(tuesday, 9h)
+    expect notices_to("cy", since).is_empty()
+    expect look_at(cy, lamp).standing == yours(tuesday, 85)
+  })
+}
+
+test "a notice is the same whether another's promise is ahead, behind or not there" with scenarios {
+  (is_cy_first, cys_figure) = each((true, 70), (true, 80), (true, 55), (false, 70))
+  play(() => {
+    Cast { bo, cy, sofa, .. } = sofa_for_sale(collect_days: 1)
+    (bos, cys) = (promise_on(sofa, 70), promise_on(sofa, Money.units(100 * cys_figure)))
+    if is_cy_first { cy.send(cys) }
+    bo.send(bos)
+    if not is_cy_first { cy.send(cys) }
+    since = checkpoint()
+    run_until(tuesday, 23h)
+    expect letters_to("bo", since) == [
+      [
+        line("Sofa", wednesday, 70, thursday),
+        "You can still withdraw until midnight tonight, UTC time.",
+        "See your finds: https://app.example/finds",
+      ],
+    ]
+  })
+}
