@@ -385,21 +385,23 @@ pub fn Lot.stakes(self) -> List<(Text, Stake)> {
 // about releases ask.
 pub fn Lot.line(self) -> [Promise] { @promises }
 
-// Everyone who is owed notice that their promise comes due on `day`. These are secrets too, so
-// main.stet lets only the evening's mail ask this and the next.
-pub fn Lot.shoppers_owed_notice(self, day: Date) -> List<Text> {
-  if not @is_for_sale() { return [] }
-  @promises.filter(it => @comes_due_on(it.figure, day)).map(it => copy it.shopper_id)
+// Everyone who has been waiting since before `evening` with a promise that comes due on `day`. These
+// are secrets too, so main.stet lets only the evening's mail ask this and the next.
+pub fn State.shoppers_owed_notice(self, lot: Lot, evening: Moment, day: Date) -> List<Text> {
+  if not lot.is_for_sale() { return [] }
+  lot.promises.filter(it => @earns_notice(lot, it, evening, day)).map(it => copy it.shopper_id)
 }
 
 // Their place in line makes no difference, or a notice would tell them of the other promises.
-pub fn Lot.owes_notice(self, shopper_id: Str, day: Date) -> Bool {
-  @is_for_sale()
-    and @promises.any(it => it.shopper_id == shopper_id and @comes_due_on(it.figure, day))
+pub fn State.owes_notice(self, shopper_id: Str, lot: Lot, evening: Moment, day: Date) -> Bool {
+  lot.is_for_sale()
+    and lot.promises.any(it => it.shopper_id == shopper_id and @earns_notice(lot, it, evening, day))
 }
 
-fn Lot.comes_due_on(self, figure: Price, day: Date) -> Bool {
-  @item.schedule.day_reaching(figure, @moving_day) == day
+fn State.earns_notice(self, lot: Lot, promise: Promise, evening: Moment, day: Date) -> Bool {
+  if lot.item.schedule.day_reaching(promise.figure, lot.moving_day) != day { return false }
+  since = @waiting_since.get((lot.id, promise.shopper_id)) else return true
+  since < evening
 }
 
 // It's 0 for everyone but the seller.

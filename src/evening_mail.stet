@@ -10,8 +10,8 @@ import ./member_mail { day_name }
 import ./rows { Sale }
 import ./state { database, Lot, State }
 
-// At six, the reader's promises on these items were to come due on `day`.
-data Notice { sale_id: Text, reader_id: Text, day: Date, item_ids: List<Text> }
+// At `evening`, the reader's promises on these items were to come due on `day`.
+data Notice { sale_id: Text, reader_id: Text, evening: Moment, day: Date, item_ids: List<Text> }
 Notice is Json { is_saved = true }
 
 data Notices {}
@@ -31,19 +31,22 @@ pub fn add_jobs(edit router: backend.Router) {
 pub fn announce(edit db: State, edit tx: Tx, sale_id: Str) {
   sale = db.sales.get(sale_id) else panic("a sale is never removed")
   today = sale.today(tx.now)
+  evening = sale.evening_of(today)
   if sale.moving_day < today { return db.remove_evening(sale_id) }
-  if tx.now < sale.evening_of(today) { return db.set_evening(sale_id, sale, today) }
+  if tx.now < evening { return db.set_evening(sale_id, sale, today) }
 
   day = today.plus_days(1) else panic("the calendar doesn't end during a sale")
   db.set_evening(sale_id, sale, day)
   var by_reader = Map<Text, List<Text>>()
   for lot in db.lots_in(sale_id, tx.now) {
-    for id in lot.shoppers_owed_notice(day) { by_reader.get_or_insert(id, []).push(lot.id) }
+    for id in db.shoppers_owed_notice(lot, evening, day) {
+      by_reader.get_or_insert(id, []).push(lot.id)
+    }
   }
 
   // They're queued under the seller, so that one with many to send holds up nobody else's.
   for reader_id, item_ids in by_reader {
-    Notices {}.add(edit tx, sale.seller_id, Notice { sale_id, reader_id, day, item_ids })
+    Notices {}.add(edit tx, sale.seller_id, Notice { sale_id, reader_id, evening, day, item_ids })
   }
 }
 
@@ -67,7 +70,7 @@ fn send_notices() {
 pub fn wording(db: State, notice: Notice, site_url: Href, now: Moment) -> Text? {
   lots = notice.item_ids
     .map(id => db.find_lot(id, now) else panic("an item is never removed"))
-    .filter(lot => lot.owes_notice(notice.reader_id, notice.day))
+    .filter(lot => db.owes_notice(notice.reader_id, lot, notice.evening, notice.day))
   if lots.is_empty() { return none }
 
   sale = db.sales.get(notice.sale_id) else panic("a sale is never removed")

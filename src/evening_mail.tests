@@ -1,4 +1,5 @@
-import server/scenarios { Checkpoint, checkpoint, kill, move_clock, start, wait }
+import tasks
+import server/scenarios { Checkpoint, checkpoint, kill, move_clock, set_peer, start, wait }
 import ../share/money { Money }
 import ./account { signed_in }
 import ./buying { Cast, look_at, purchase_of, sofa_for_sale, yours }
@@ -7,6 +8,7 @@ import ./main { play }
 import ./people { set_disabled_by_name }
 import ./plan_mail { letters_to }
 import ./promises { promise_on, withdrawal_of }
+import ./releasing { release_of, request_on }
 import ./rows { march }
 import ./sales { move_truck, start_sale }
 import ./standing_by { standing_by_on }
@@ -183,5 +185,127 @@ test "a notice is the same whether another's promise is ahead, behind or not the
         "See your finds: https://app.example/finds",
       ],
     ]
+  })
+}
+
+test "a promise that waits again after a release gets notice only if that was before six"
+    with scenarios {
+  (released_at, expected): (Duration, List<List<Text>>) =
+    each((12h, [[line("Sofa", thursday, 55, friday)]]), (19h, []))
+  play(() => {
+    Cast { ann, bo, cy, sale, sofa } = sofa_for_sale(collect_days: 1)
+    since = checkpoint()
+    bo.send(promise_on(sofa, 55))
+    cy.send(purchase_of(sofa))
+    bo.send(standing_by_on(sofa, 55))
+    run_until(wednesday, released_at)
+    ann.send(release_of(sale, "cy", [sofa]))
+    run_until(thursday, 1h)
+    expect letters_to("bo", since)[0][0].starts_with("Sofa is back on sale")
+    expect notices_to("bo", since) == expected
+    expect look_at(bo, sofa).standing == yours(thursday, 55)
+  })
+}
+
+// The server takes a moment to notice that it's six, and so does one that has just started.
+test "promises that race the notice just after six aren't in it" with scenarios {
+  play(() => {
+    Cast { ann, bo, cy, sale, sofa } = sofa_for_sale(collect_days: 1)
+    lamp = list_item(ann, sale, "Lamp")
+    bo.send(promise_on(sofa, 85))
+    (promise, since) = (promise_on(lamp, 85), checkpoint())
+    jump_to(monday, 18h + 1ms)
+    shoppers = [bo, cy]
+    _ = tasks.map_index(2, i => shoppers[i].send(promise))
+    wait(1m)
+    expect notices_to("bo", since) == [[line("Sofa", tuesday, 85, wednesday)]]
+    expect since.outgoing_calls("MAIL").size == 1
+  })
+}
+
+// It's 6:30 on Tuesday, and no mail has gone out since five. Bo's promises on the sofa and the lamp
+// come due tomorrow. Returns the lamp too.
+fn held_up_evening() -> (Cast, Text) {
+  cast = sofa_for_sale(collect_days: 1)
+  lamp = list_item(cast.ann, cast.sale, "Lamp")
+  for id in [cast.sofa, lamp] { cast.bo.send(promise_on(id, 70)) }
+  run_until(tuesday, 17h)
+  set_peer("smtp", :down)
+  run_until(tuesday, 18h + 30m)
+  (cast, lamp)
+}
+
+fn let_mail_out(day: Int, time_of_day: Duration) {
+  run_until(day, time_of_day)
+  set_peer("smtp", :ok)
+  wait(30m)
+}
+
+type Mishap = bought | withdrawn | taken_down | made_afresh | bought_and_released
+
+test "a notice that's held up leaves out what has stopped waiting, even for a moment"
+    with scenarios {
+  set_time_limit(2m)
+  mishap = each(Mishap.bought, :withdrawn, :taken_down, :made_afresh, :bought_and_released)
+  play(() => {
+    (Cast { ann, bo, cy, sale, .. }, lamp) = held_up_evening()
+    since = checkpoint()
+    match mishap {
+      :bought => cy.send(purchase_of(lamp))
+      :withdrawn => bo.send(withdrawal_of(lamp, 70))
+      :taken_down => ann.send(take_down_of(lamp))
+      :made_afresh => {
+        bo.send(withdrawal_of(lamp, 70))
+        bo.send(promise_on(lamp, 70))
+      }
+      :bought_and_released => {
+        for call in [purchase_of(lamp), request_on(lamp)] { cy.send(call) }
+        bo.send(standing_by_on(lamp, 70))
+        ann.send(release_of(sale, "cy", [lamp]))
+      }
+    }
+
+    let_mail_out(tuesday, 19h)
+    expect notices_to("bo", since) == [[line("Sofa", wednesday, 70, thursday)]]
+  })
+}
+
+test "a notice that's held up goes by the truck, and is dropped if it was ever cut off"
+    with scenarios {
+  (moving_days, collect_by): (List<Int>, Int?) = each(
+    ([tuesday], none),
+    ([tuesday, friday], none),
+    ([wednesday], wednesday),
+    ([wednesday, friday], thursday),
+  )
+
+  play(() => {
+    (Cast { ann, sale, .. }, _) = held_up_evening()
+    since = checkpoint()
+    for day in moving_days { move_truck(ann, sale, day) }
+    let_mail_out(tuesday, 19h)
+    expect notices_to("bo", since) == match collect_by {
+      some(day) => [[line("Sofa", wednesday, 70, day), line("Lamp", wednesday, 70, day)]]
+      none => []
+    }
+
+    expect letters_to("bo", since).count(letter => letter.any(it => it.starts_with("The truck")))
+      == moving_days.size
+  })
+}
+
+test "a rival who comes or goes while a notice is held up makes no difference to it"
+    with scenarios {
+  play(() => {
+    (Cast { cy, sofa, .. }, lamp) = held_up_evening()
+    since = checkpoint()
+    for call in [promise_on(sofa, 80), promise_on(lamp, 70), withdrawal_of(lamp, 70)] {
+      cy.send(call)
+    }
+
+    let_mail_out(tuesday, 19h)
+    expect notices_to("bo", since)
+      == [[line("Sofa", wednesday, 70, thursday), line("Lamp", wednesday, 70, thursday)]]
+    expect since.outgoing_calls("MAIL").size == 1
   })
 }

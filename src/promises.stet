@@ -39,7 +39,7 @@ export mutation make(user: User, edit db: State, now: Now, seen: Seen<Offer>, fi
 
   due_day = lot.item.schedule.day_reaching(figure, lot.moving_day)
     else fail calls.invalid("It won't get that low before the truck comes.", field: "figure")
-  db.add_promise(user, lot, figure)
+  db.add_promise(user, lot, figure, now)
   db.add_reminder(lot, due_day)
 }
 

@@ -95,6 +95,7 @@ export mutation change(
   }
 
   plan_mail.announce(db, edit tx, id, moving_day, directions != was.directions)
+  if moving_day > sale.moving_day { db.revive_promises(id, moving_day, tx.now) }
   db.put_sale(id, Sale { ..sale, title, neighborhood, description, moving_day }, directions)
   details
 }

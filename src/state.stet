@@ -44,6 +44,10 @@ pub type State {
   // the ids that people do see would give one away.
   promises: store.Table<Text, List<Promise>, store.InMemory, PromiseIndexes> = store.Table(),
 
+  // When each promise last started waiting, by the item's id and the shopper's. There's no row for
+  // one that has waited since before these were saved.
+  waiting_since: store.Table<(Text, Text), Moment> = store.Table(),
+
   // The buyers who have been released from each item, in order.
   releases: store.Table<Text, List<Text>, store.InMemory, ReleaseIndexes> = store.Table(),
 
@@ -99,6 +103,7 @@ pub State is saved_state.Stored {
       items: _,
       directions: _,
       promises: _,
+      waiting_since: _,
       releases: _,
       requests: _,
       standbys: _,

@@ -11,8 +11,26 @@ pub fn State.put_sale(edit self, id: Str, take sale: Sale, take directions: Dire
   @directions.put(id, directions)
 }
 
-pub fn State.add_promise(edit self, user: User, lot: Lot, figure: Price) {
+pub fn State.add_promise(edit self, user: User, lot: Lot, figure: Price, now: Moment) {
   @promises.put(lot.id, lot.promises + [Promise { shopper_id: user.id, figure }])
+  @waiting_since.put((lot.id, user.id), now)
+}
+
+// Call this in the change that saves a later moving day, before it does. The promises that the old
+// day cut off start waiting again.
+pub fn State.revive_promises(edit self, sale_id: Str, moving_day: Date, now: Moment) {
+  for lot in @lots_in(sale_id, now) {
+    if not lot.is_for_sale() { continue }
+    revived = lot.promises.filter(promise => {
+      lot.item.schedule.price_on(moving_day) <= promise.figure < lot.last_price()
+    })
+
+    @start_waiting(lot.id, revived, now)
+  }
+}
+
+fn State.start_waiting(edit self, item_id: Str, line: [Promise], now: Moment) {
+  for promise in line { @waiting_since.put((item_id, promise.shopper_id), now) }
 }
 
 pub fn State.remove_promise(edit self, user: User, lot: Lot) {
@@ -65,7 +83,7 @@ pub fn State.release_all(edit self, lots: [Lot], now: Moment) fails nothing {
       (any i in 0..done { lots[i].id == id }) or @has_same_lot(old self, id)
     }
 
-    @release(lot)
+    @release(lot, now)
   }
 }
 
@@ -74,6 +92,7 @@ spec fn State.changes_only_lots(self, before: State) -> Bool {
     ..before,
     items: @items,
     promises: @promises,
+    waiting_since: @waiting_since,
     releases: @releases,
     reminders: @reminders,
   })
@@ -90,7 +109,7 @@ spec fn State.has_ended_deal(self, before: State, was: Lot) -> Bool {
 }
 
 // A promise that waits again still has the reminder for its day, since that's yet to come.
-fn State.release(edit self, lot: Lot) {
+fn State.release(edit self, lot: Lot, now: Moment) {
   claim @has_ended_deal(old self, lot)
   claim every id: Text { id == lot.id or @has_same_lot(old self, id) }
   claim @changes_only_lots(old self)
@@ -107,6 +126,7 @@ fn State.release(edit self, lot: Lot) {
   status: Status = if win is some(next) { :bought(next) } else { :listed }
   @items.put(lot.id, Item { ..lot.item, status })
   @promises.put(lot.id, line)
+  @start_waiting(lot.id, line, now)
   @releases.put(lot.id, released)
   if win is not none { @add_reminder(lot, lot.today) }
 }
