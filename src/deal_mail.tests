@@ -62,7 +62,9 @@ test "a promise that came due while the server was down wins at its own day's pr
 }
 
 test "a win is mailed at midnight where the sale is, and to nobody else" with scenarios {
-  (zone_name, until_midnight) = each(("Asia/Tokyo", 6h), ("America/Los_Angeles", 23h))
+  // It's already past six in Tokyo, so promises there get no notice.
+  (zone_name, until_midnight, notices) =
+    each(("Asia/Tokyo", 6h, 0), ("America/Los_Angeles", 23h, 2))
   play(() => {
     Cast { ann, bo, cy, .. } = sofa_for_sale()
     futon = list_item(ann, start_sale(ann, zone_name: zone_name), "Futon")
@@ -70,10 +72,13 @@ test "a win is mailed at midnight where the sale is, and to nobody else" with sc
     for shopper in [bo, cy] { shopper.send(promise_on(futon, 85)) }
     move_clock(until_midnight - 5m)
     wait(2m)
-    expect since.outgoing_calls("MAIL").is_empty()
+    expect since.outgoing_calls("MAIL").map(it => it.header("subject"))
+      == List.filled(notices, Text("Coming due tomorrow"))
+
+    night = checkpoint()
     wait(5m)
-    expect mail_to("bo", since) == ["You get Futon for 85.00 USD."]
-    expect mail_to("ann", since) == ["bo gets Futon for 85.00 USD."]
-    expect since.outgoing_calls("MAIL").size == 2
+    expect mail_to("bo", night) == ["You get Futon for 85.00 USD."]
+    expect mail_to("ann", night) == ["bo gets Futon for 85.00 USD."]
+    expect night.outgoing_calls("MAIL").size == 2
   })
 }

@@ -56,13 +56,10 @@ fn send_notices() {
   site_url = mail_settings.site_url() catch _ { return }
   Notices {}.run_calls(database, :one_peer, job => {
     text = wording(database.state(), job.value, site_url, Clock.now()) else return
-    member_mail.send(
-      mailer,
-      job.value.reader_id,
-      "Coming due tomorrow",
-      text,
-      key: job.idempotency_key,
-    )
+    subject = "Coming due tomorrow"
+    member_mail.send_if(mailer, job.value.reader_id, subject, text, job.idempotency_key, () => {
+      wording(database.state(), job.value, site_url, Clock.now()) == text
+    })
   })
 }
 

@@ -1,5 +1,7 @@
 import tasks
-import server/scenarios { Checkpoint, checkpoint, kill, move_clock, set_peer, start, wait }
+import server/scenarios {
+  Checkpoint, checkpoint, kill, listen_at, move_clock, set_peer, start, wait, write_bytes,
+}
 import ../share/money { Money }
 import ./account { signed_in }
 import ./buying { Cast, look_at, purchase_of, sofa_for_sale, yours }
@@ -307,5 +309,40 @@ test "a rival who comes or goes while a notice is held up makes no difference to
     expect notices_to("bo", since)
       == [[line("Sofa", wednesday, 70, thursday), line("Lamp", wednesday, 70, thursday)]]
     expect since.outgoing_calls("MAIL").size == 1
+  })
+}
+
+test "a notice that's held up until midnight isn't sent" with scenarios {
+  play(() => {
+    _ = held_up_evening()
+    since = checkpoint()
+    let_mail_out(wednesday, 1m)
+    expect letters_to("bo", since).map(it => copy it[0]).sorted()
+      == ["You get Lamp for 70.00 USD.", "You get Sofa for 70.00 USD."]
+  })
+}
+
+// The test plays the relay, which keeps the server waiting for its greeting. A relay delivers a
+// mail only once it has the closing dot.
+test "a relay that's slow to answer gets a notice only while it's still true" with scenarios {
+  (greets_at, is_bought, is_sent) =
+    each((23h + 59m, false, true), (23h + 59m, true, false), (24h, false, false))
+  play(() => {
+    Cast { bo, cy, sofa, .. } = sofa_for_sale()
+    bo.send(promise_on(sofa, 85))
+    listen_at("relay", 2525)
+    start(["SMTP=127.0.0.1:2525"])
+    jump_to(monday, 23h + 58m)
+    wait(5s)
+    jump_to(monday, greets_at)
+    if is_bought { cy.send(purchase_of(sofa)) }
+
+    var heard = List<u8>()
+    for reply in ["220 ready", "250 hello", "250 sender", "250 reader", "354 go on"] {
+      heard.extend(write_bytes("relay", "{reply}\r\n", 2s).bytes())
+    }
+
+    expect heard.contains("RCPT TO:<bo@example.com>") and heard.contains("DATA\r\n")
+    expect heard.ends_with("\r\n.\r\n") == is_sent
   })
 }
