@@ -4,6 +4,7 @@ import json { Json }
 import time { Date }
 import server/backend { Tx }
 import server/jobs
+import server/rules
 import ../share/collecting
 import ./mail_settings
 import ./member_mail { day_name }
@@ -24,6 +25,18 @@ Notices is jobs.Queue {
 pub fn add_jobs(edit router: backend.Router) {
   router.background(() => jobs.when_due(database, db => db.evening_times(), announce))
   router.background(() => send_notices())
+}
+
+// Earlier releases gave a sale no evenings. One that has them keeps its place, so that a restart
+// sends no second notice.
+pub fn add_missing_evenings() {
+  database.change(rules.no_caller(), (db, tx) => {
+    // The walk starts a day early, since it's still yesterday in some zones.
+    recent = db.sales.all_by(it => it.moving_day).from(time.date(tx.now - 24h)).to_list()
+    for (id, sale) in recent {
+      if not db.has_evening(id) { db.set_evening(id, sale, sale.today(tx.now)) }
+    }
+  })
 }
 
 // This may run days late, so it goes by the clock. Moving day has an evening too, since the seller

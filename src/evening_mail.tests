@@ -6,7 +6,7 @@ import ../share/money { Money }
 import ./account { signed_in }
 import ./buying { Cast, look_at, purchase_of, sofa_for_sale, yours }
 import ./listing { list_item, take_down_of }
-import ./main { play }
+import ./main { play, play_across_upgrade }
 import ./people { set_disabled_by_name }
 import ./plan_mail { letters_to }
 import ./promises { promise_on, withdrawal_of }
@@ -344,5 +344,74 @@ test "a relay that's slow to answer gets a notice only while it's still true" wi
 
     expect heard.contains("RCPT TO:<bo@example.com>") and heard.contains("DATA\r\n")
     expect heard.ends_with("\r\n.\r\n") == is_sent
+  })
+}
+
+test "a server that was down at six gives notice when it starts, once, and not after midnight"
+    with scenarios {
+  saved_by = each("old", "new")
+  (back_on, back_at, is_in_time) =
+    each((tuesday, 17h + 30m, true), (tuesday, 21h, true), (wednesday, 9h, false))
+  play_across_upgrade(() => {
+    Cast { bo, sofa, .. } = sofa_for_sale(collect_days: 1)
+    since = checkpoint()
+    bo.send(promise_on(sofa, 70))
+    run_until(tuesday, 17h)
+    kill()
+    jump_to(back_on, back_at)
+    start(["SAVED_BY={saved_by}"])
+    wait(10s)
+    expect notices_to("bo", since).size == if back_at == 21h { 1 } else { 0 }
+
+    run_until(back_on, 22h)
+    start(["SAVED_BY=new"])
+    run_until(wednesday, 23h)
+    notices: List<Text> = if is_in_time { [line("Sofa", wednesday, 70, thursday)] } else { [] }
+    expect letters_to("bo", since).map(it => copy it[0])
+      == notices + ["You get Sofa for 70.00 USD."]
+  })
+}
+
+test "a server that was down for days gives only this evening's notice" with scenarios {
+  back_at = each(9h, 21h)
+  play(() => {
+    Cast { ann, bo, sale, sofa, .. } = sofa_for_sale(collect_days: 1)
+    since = checkpoint()
+    bo.send(promise_on(sofa, 85))
+    bo.send(promise_on(list_item(ann, sale, "Lamp"), 55))
+    kill()
+    jump_to(wednesday, back_at)
+    start([])
+    wait(10s)
+    expect notices_to("bo", since).is_empty() == (back_at < 18h)
+    run_until(wednesday, 23h)
+    expect notices_to("bo", since) == [[line("Lamp", thursday, 55, friday)]]
+  })
+}
+
+test "an old sale gets its evenings even if its last day has ended in UTC" with scenarios {
+  play_across_upgrade(() => {
+    Cast { ann, bo, .. } = sofa_for_sale()
+    sale = start_sale(ann, zone_name: "America/Los_Angeles")
+    bo.send(promise_on(list_item(ann, sale, "Futon"), 70))
+    move_truck(ann, sale, monday)
+    run_until(tuesday, 7h)
+    start(["SAVED_BY=old"])
+    since = checkpoint()
+    move_truck(ann, sale, friday)
+    run_until(wednesday, 2h)
+    expect notices_to("bo", since) == [[line("Futon", wednesday, 70, friday)]]
+  })
+}
+
+test "a clock that's set back brings no second notice" with scenarios {
+  play(() => {
+    Cast { bo, sofa, .. } = sofa_for_sale(collect_days: 1)
+    since = checkpoint()
+    bo.send(promise_on(sofa, 70))
+    run_until(tuesday, 19h)
+    jump_to(each(monday, tuesday), 17h)
+    run_until(tuesday, 23h)
+    expect notices_to("bo", since) == [[line("Sofa", wednesday, 70, thursday)]]
   })
 }

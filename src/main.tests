@@ -48,6 +48,21 @@ fn play_after_upgrade(scene: fn()) {
   play_with(() => main_with_bo_disabled() catch e { panic("it should start: {e}") }, scene)
 }
 
+// Start this with SAVED_BY=old to have it find the data as an earlier release left it.
+fn main_without_evenings() -> u8 {
+  if Env.get("SAVED_BY") == "old" {
+    with saved_state.Store = database.open(state.store_options) {
+      database.change(rules.no_caller(), (db, _) => state.forget_evenings(edit db))
+    }
+  }
+
+  main()
+}
+
+pub fn play_across_upgrade(scene: fn()) {
+  play_with(() => main_without_evenings() catch e { panic("it should start: {e}") }, scene)
+}
+
 test "an account that an earlier release disabled loses its waiting promises too" with scenarios {
   play_after_upgrade(() => {
     Cast { ann, bo, cy, sale, sofa } = sofa_for_sale()

@@ -43,6 +43,12 @@ fn sample_state() -> State {
   sample
 }
 
+// Leaves the data as a release from before the evening's notice would have saved it.
+pub fn forget_evenings(edit db: State) {
+  for id in db.evenings.all().keys() { db.evenings.remove(id) }
+  for key in db.waiting_since.all().keys() { db.waiting_since.remove(key) }
+}
+
 // Makes an edit as `user_id` on a day in March, and returns the first rule that it breaks, or "".
 fn broken_rule(
   user_id: Str,
