@@ -1,7 +1,7 @@
 // Plays generated weeks against the real server and against a plain model of NOTES.md. The model
 // shares no code with the server: it counts whole dollars, and hands things over at each midnight.
 import calls { Edit }
-import server/scenarios { Checkpoint, TestClient, checkpoint, kill, start, wait }
+import server/scenarios { Checkpoint, TestClient, checkpoint, kill, move_clock, start, wait }
 import ../share/collecting { CollectDays }
 import ../share/money { Money, Price }
 import ./account { joined, signed_in }
@@ -51,6 +51,8 @@ type Action =
   | release_all(Shopper, while_disabled: Bool)
   | fall_through(Thing, left_out: Shopper?)
   | change_plans(Truck, has_new_address: Bool)
+  | evening
+  | evening_with_server_down
   | next_day
   | night_with_server_down
   | clock_slips_back
@@ -81,7 +83,7 @@ data ModelItem {
   released: List<Shopper> = [],
 }
 
-// `mail` is what shoppers have been sent about changes of plan and releases. `deals` has every deal
+// `mail` is what shoppers have been sent, other than about their deals. `deals` has every deal
 // that there has been, and `requests` is what Ann has been mailed about asking out.
 data Model {
   items: List<ModelItem>,
@@ -90,6 +92,7 @@ data Model {
   deals: List<(Shopper, Thing, Int)> = [],
   requests: List<Text> = [],
   today: Int = 1,
+  is_evening: Bool = false,
   moving_day: Int = 5,
   mail: List<(Shopper, List<Text>)> = [],
 }
@@ -118,10 +121,35 @@ fn Model.serve_line(edit self, thing: Thing) {
 
 fn Model.pass_midnight(edit self) {
   @today += 1
+  @is_evening = false
   if @today > @moving_day { return }
   for edit item in @items { item.price = max(50, item.price - item.drop) }
   for thing in Thing.all {
     if @is_open(thing) { @serve_line(thing) }
+  }
+}
+
+// Nobody's notice depends on who else is in line.
+fn Model.pass_six(edit self) {
+  @is_evening = true
+  if @today >= @moving_day { return }
+  for reader in Shopper.all {
+    var letter = List<Text>()
+    for thing in Thing.all.filter(it => @is_open(it)) {
+      item = @items[Int(thing)]
+      (day, price) = (@today + 1, max(50, item.price - item.drop))
+      figure = item.figure_of(reader) else continue
+      if figure < price { continue }
+      deadline = @collect_by(Gone { shopper: reader, day, price })
+      letter.push(
+        "Your promise on {thing.name} comes due on {day_name(day)}, at {price}.00 USD, unless someone gets it first. If you get it, collect it by {day_name(deadline)}."
+      )
+    }
+
+    if letter.is_empty() { continue }
+    letter.push("You can still withdraw until midnight tonight, UTC time.")
+    letter.push("See your finds: https://app.example/finds")
+    @mail.push((reader, letter))
   }
 }
 
@@ -337,13 +365,28 @@ fn Stage.act(edit self, edit model: Model, action: Action) {
       @act(edit model, :release(thing))
     }
     :change_plans(truck, has_new_address) => @change_plans(edit model, truck, has_new_address)
+    :evening | :evening_with_server_down if model.is_evening => return
+    :evening => {
+      move_clock(9h)
+      wait(10s)
+      model.pass_six()
+    }
+    :evening_with_server_down => {
+      kill()
+      move_clock(9h)
+      start([])
+      wait(10s)
+      model.pass_six()
+    }
     :next_day => {
-      pass_days(1)
+      @act(edit model, :evening)
+      move_clock(15h)
       model.pass_midnight()
     }
     :night_with_server_down => {
       kill()
-      @act(edit model, :next_day)
+      move_clock(if model.is_evening { 15h } else { 24h })
+      model.pass_midnight()
       start([])
     }
     :clock_slips_back => {
@@ -690,4 +733,24 @@ test "the server agrees with the model as deals fall through, on whichever day" 
       :halve_drop(:lamp),
     ]
   )
+}
+
+test "the server agrees with the model as promises come and go around six o'clock" with scenarios {
+  set_time_limit(2m)
+  evening = each(Action.evening, :evening_with_server_down)
+  change = each(
+    Action.fall_through(:sofa, left_out: none),
+    :change_plans(:sooner, has_new_address: false),
+    :promise(:di, :lamp, :wednesday),
+    :withdraw(:bo, :lamp),
+  )
+
+  opening: List<Action> = [
+    :all_promise(:sofa, :wednesday, :above_wednesday, :thursday),
+    :all_promise(:lamp, :wednesday, :wednesday, :too_low),
+    :buy(:di, :sofa),
+    :next_day,
+  ]
+
+  compare(opening + if each(true, false) { [change, evening] } else { [evening, change] })
 }
