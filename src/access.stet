@@ -385,25 +385,6 @@ pub fn Lot.stakes(self) -> List<(Text, Stake)> {
 // about releases ask.
 pub fn Lot.line(self) -> [Promise] { @promises }
 
-// Everyone who has been waiting since before `evening` with a promise that comes due on `day`. These
-// are secrets too, so main.stet lets only the evening's mail ask this and the next.
-pub fn State.shoppers_owed_notice(self, lot: Lot, evening: Moment, day: Date) -> List<Text> {
-  if not lot.is_for_sale() { return [] }
-  lot.promises.filter(it => @earns_notice(lot, it, evening, day)).map(it => copy it.shopper_id)
-}
-
-// Their place in line makes no difference, or a notice would tell them of the other promises.
-pub fn State.owes_notice(self, shopper_id: Str, lot: Lot, evening: Moment, day: Date) -> Bool {
-  lot.is_for_sale()
-    and lot.promises.any(it => it.shopper_id == shopper_id and @earns_notice(lot, it, evening, day))
-}
-
-fn State.earns_notice(self, lot: Lot, promise: Promise, evening: Moment, day: Date) -> Bool {
-  if lot.item.schedule.day_reaching(promise.figure, lot.moving_day) != day { return false }
-  since = @waiting_since.get((lot.id, promise.shopper_id)) else return true
-  since < evening
-}
-
 // It's 0 for everyone but the seller.
 pub fn Lot.waiting_count(self, user: User) -> Int {
   if user.id == @seller_id and @is_for_sale() { @promises.size } else { 0 }
@@ -419,4 +400,66 @@ pub fn Lot.forecast(self, user: User?) -> Forecast? {
   if user?.id != @seller_id or not @is_for_sale() { return none }
   deal = try deals.winning_deal(@item.schedule, @promises, @moving_day)
   Forecast { day: deal.day, price: deal.price }
+}
+
+// ## The evening's notice
+
+// Everyone who has waited since before `evening` with a promise that comes due on `day`. These are
+// secrets, so main.stet lets only the evening's mail call this or `owes_notice`.
+pub fn State.shoppers_owed_notice(self, lot: Lot, evening: Moment, day: Date) -> List<Text> {
+  claim every id: Text {
+    result.has(id) == any promise in lot.promises {
+      promise.shopper_id == id and @deserves_notice(lot, promise, evening, day)
+    }
+  }
+
+  // Nobody who was waiting at six is left out and then wins.
+  claim if lot.is_for_sale() and lot.outcome_on(day) is :sold(deal) and deal.day == day {
+    result.has(deal.buyer_id) or not @has_waited(lot.id, deal.buyer_id, evening)
+  }
+
+  if not lot.is_for_sale() { return [] }
+  lot.promises.filter(it => @earns_notice(lot, it, evening, day)).map(it => copy it.shopper_id)
+}
+
+// Their place in line makes no difference, or a notice would tell them of the other promises.
+pub fn State.owes_notice(self, shopper_id: Str, lot: Lot, evening: Moment, day: Date) -> Bool {
+  claim result
+    == (lot.promises.first_where(it => it.shopper_id == shopper_id) is some(own)
+      and @deserves_notice(lot, own, evening, day))
+
+  promise = lot.promises.first_where(it => it.shopper_id == shopper_id) else return false
+  lot.is_for_sale() and @earns_notice(lot, promise, evening, day)
+}
+
+fn State.earns_notice(self, lot: Lot, promise: Promise, evening: Moment, day: Date) -> Bool {
+  if lot.item.schedule.day_reaching(promise.figure, lot.moving_day) != day { return false }
+  since = @waiting_since.get((lot.id, promise.shopper_id)) else return true
+  since < evening
+}
+
+// The promise is still waiting, the truck hasn't cut it off, and `day` is the first that reaches
+// it.
+spec fn State.deserves_notice(
+  self,
+  lot: Lot,
+  promise: Promise,
+  evening: Moment,
+  day: Date,
+) -> Bool {
+  lot.is_for_sale()
+    and @has_waited(lot.id, promise.shopper_id, evening)
+    and day <= lot.moving_day
+    and deals.is_due(lot.item.schedule, promise, day)
+    and every earlier: Date {
+      if earlier < day { not deals.is_due(lot.item.schedule, promise, earlier) }
+    }
+}
+
+spec fn State.has_waited(self, item_id: Str, shopper_id: Str, evening: Moment) -> Bool {
+  if @start_of_wait(item_id, shopper_id) is some(since) { since < evening } else { true }
+}
+
+pub spec fn State.start_of_wait(self, item_id: Str, shopper_id: Str) -> Moment? {
+  @waiting_since.row((item_id, shopper_id))
 }

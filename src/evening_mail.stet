@@ -9,11 +9,11 @@ import ../share/collecting
 import ./mail_settings
 import ./member_mail { day_name }
 import ./rows { Sale }
-import ./state { database, Lot, State }
+import ./state { database, State }
 
 // At `evening`, the reader's promises on these items were to come due on `day`.
-data Notice { sale_id: Text, reader_id: Text, evening: Moment, day: Date, item_ids: List<Text> }
-Notice is Json { is_saved = true }
+pub data Notice { sale_id: Text, reader_id: Text, evening: Moment, day: Date, item_ids: List<Text> }
+pub Notice is Json { is_saved = true }
 
 data Notices {}
 
@@ -42,6 +42,9 @@ pub fn add_missing_evenings() {
 // This may run days late, so it goes by the clock. Moving day has an evening too, since the seller
 // can put the truck off until that day ends.
 pub fn announce(edit db: State, edit tx: Tx, sale_id: Str) {
+  // So a notice never changes who gets an item, on what day or at what price.
+  claim db.changes_only_evenings(old db)
+
   sale = db.sales.get(sale_id) else panic("a sale is never removed")
   today = sale.today(tx.now)
   evening = sale.evening_of(today)
@@ -78,13 +81,20 @@ fn send_notices() {
 
 // The notice may have been held up, so this says only what's true `now`. It's none if nothing is.
 pub fn wording(db: State, notice: Notice, site_url: Href, now: Moment) -> Text? {
-  lots = notice.item_ids
-    .map(id => db.find_lot(id, now) else panic("an item is never removed"))
-    .filter(lot => db.owes_notice(notice.reader_id, lot, notice.evening, notice.day))
-  if lots.is_empty() { return none }
+  // There's nothing to send once the day has come, or if the reader has nothing left to withdraw.
+  claim if result is not none {
+    any id in notice.item_ids {
+      db.find_lot(id, now) is some(lot)
+        and lot.today < notice.day
+        and lot.is_for_sale()
+        and any promise in db.promises_on(id) { promise.shopper_id == notice.reader_id }
+    }
+  }
 
   sale = db.sales.get(notice.sale_id) else panic("a sale is never removed")
-  var paragraphs = lots.map(lot => item_wording(lot, sale, notice.day))
+  var paragraphs = items_wording(db, notice, sale, now).filter_map(it => copy it)
+  if paragraphs.is_empty() { return none }
+
   zone_name = sale.zone_name.replace("_", " ")
   link: Href = "{site_url}/finds"
   paragraphs.push("You can still withdraw until midnight tonight, {zone_name} time.")
@@ -92,7 +102,16 @@ pub fn wording(db: State, notice: Notice, site_url: Href, now: Moment) -> Text? 
   paragraphs.join("\n\n")
 }
 
-fn item_wording(lot: Lot, sale: Sale, day: Date) -> Text {
+// A paragraph for each item, or none if the reader's promise is no longer owed this notice.
+pub fn items_wording(db: State, notice: Notice, sale: Sale, now: Moment) -> List<Text?> {
+  notice.item_ids.map(id => item_wording(db, notice, sale, id, now))
+}
+
+pub fn item_wording(db: State, notice: Notice, sale: Sale, id: Str, now: Moment) -> Text? {
+  Notice { reader_id, evening, day, .. } = notice
+  lot = db.find_lot(id, now) else panic("an item is never removed")
+  if not db.owes_notice(reader_id, lot, evening, day) { return none }
+
   price: Text = "{lot.item.schedule.price_on(day)} {sale.currency.code}"
   deadline = collecting.collect_by(day, sale.collect_days, sale.moving_day)
   "Your promise on {lot.item.details.title} comes due on {day_name(day)}, at {price}, unless someone gets it first. If you get it, collect it by {day_name(deadline)}."

@@ -22,7 +22,7 @@ import ./state { database }
 claim never uses state.Lot.stakes except [plan_mail.announce]
 claim never uses state.Lot.line except [release_mail.announce]
 claim never uses state.State.shoppers_owed_notice except [evening_mail.announce]
-claim never uses state.State.owes_notice except [evening_mail.wording]
+claim never uses state.State.owes_notice except [evening_mail.item_wording]
 
 fn main() {
   system.private_file_modes()  // so that this machine's other users can't read what it saves

@@ -25,6 +25,20 @@ export mutation make(user: User, edit db: State, now: Now, seen: Seen<Offer>, fi
     db.promises_on(id) == line + [Promise { shopper_id: user.id, figure }]
   }
 
+  // Its wait starts now, and no other does, so it costs nobody else their notice.
+  claim if succeeds {
+    every item_id: Text {
+      every shopper_id: Text {
+        db.start_of_wait(item_id, shopper_id)
+          == if item_id == id and shopper_id == user.id {
+            some(now)
+          } else {
+            (old db).start_of_wait(item_id, shopper_id)
+          }
+      }
+    }
+  }
+
   claim if succeeds { db.find_lot(id, now) is some(after) and after.is_for_sale() }
   claim changes_only_line(old db, db, id)
 

@@ -240,6 +240,38 @@ pub fn managing_is_discreet(
   }
 }
 
+// ## Mail
+
+// Whether a notice is sent, and what it says, tell its reader nothing of anyone else's promise.
+pub fn notice_is_discreet(
+  one: State,
+  other: State,
+  user: User,
+  now: Moment,
+  notice: Notice,
+  site_url: Href,
+) -> Fact {
+  proved require look_alike(one, other, user, now) and notice.reader_id == user.id
+  proved require every id in notice.item_ids {
+    one.start_of_wait(id, user.id) == other.start_of_wait(id, user.id)
+  }
+
+  claim result
+
+  if one.sales.get(notice.sale_id) is some(sale) {
+    prove every id in notice.item_ids { is_same_wording(one, other, now, notice, sale, id) } by {
+      twins_are_worded_alike(one, other, user, now, notice, sale, id)
+    }
+
+    prove if evening_mail.items_wording(one, notice, sale, now) returns first
+        and evening_mail.items_wording(other, notice, sale, now) returns second {
+      identical(first, second)
+    }
+  }
+
+  same_reply(one, other, db => evening_mail.wording(db, notice, site_url, now))
+}
+
 // ## Lemmas
 
 proof fn twins_are_shown_alike(lot: Lot, twin: Lot, user: User?) {
@@ -342,4 +374,36 @@ proof fn twins_are_found_alike(
   prove choices_look_alike(one, other, user, lot.id)
   prove identical(lot.missed_promise(user), twin.missed_promise(user))
   prove identical(one.directions_for(user, lot), other.directions_for(user, twin))
+}
+
+spec fn is_same_wording(
+  one: State,
+  other: State,
+  now: Moment,
+  notice: Notice,
+  sale: Sale,
+  id: Str,
+) -> Bool {
+  if evening_mail.item_wording(one, notice, sale, id, now) returns first
+      and evening_mail.item_wording(other, notice, sale, id, now) returns second {
+    identical(first, second)
+  }
+}
+
+proof fn twins_are_worded_alike(
+  one: State,
+  other: State,
+  user: User,
+  now: Moment,
+  notice: Notice,
+  sale: Sale,
+  id: Str,
+) {
+  require look_alike(one, other, user, now)
+    and notice.reader_id == user.id
+    and id.size <= Size.max_items()
+  require one.start_of_wait(id, user.id) == other.start_of_wait(id, user.id)
+  claim is_same_wording(one, other, now, notice, sale, id)
+
+  prove item_looks_alike(one, other, user, now, id)
 }

@@ -20,9 +20,12 @@ import ../share/money { Price }
 import ./browsing { Offer }
 import ./buying
 import ./deals { Deal, Promise }
+import ./evening_mail { Notice }
 import ./finds
 import ./hiding
-import ./indexes { EveningIndexes, ItemIndexes, PromiseIndexes, ReleaseIndexes, ReminderIndexes, SaleIndexes }
+import ./indexes {
+  EveningIndexes, ItemIndexes, PromiseIndexes, ReleaseIndexes, ReminderIndexes, SaleIndexes,
+}
 import ./listing { Listing }
 import ./photos
 import ./pickups

@@ -164,3 +164,7 @@ pub fn State.set_evening(edit self, sale_id: Str, sale: Sale, day: Date) {
 pub fn State.remove_evening(edit self, sale_id: Str) { @evenings.remove(sale_id) }
 pub fn State.has_evening(self, sale_id: Str) -> Bool { @evenings.has(sale_id) }
 pub fn State.evening_times(self) -> store.Times<Text> { @evenings.times(it => it.due) }
+
+pub spec fn State.changes_only_evenings(self, before: State) -> Bool {
+  identical(self, State { ..before, evenings: @evenings })
+}
