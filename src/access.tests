@@ -1,6 +1,6 @@
 import calls { Edit, ExportCall }
 import server/access_test { Customer }
-import server/scenarios { TestClient, anonymous }
+import server/scenarios { TestClient, anonymous, move_clock, wait }
 import server/two_worlds { Worlds }
 import ./account { joined, signed_in }
 import ./buying { Cast, look_at, purchase_of, sofa_for_sale }
@@ -76,6 +76,11 @@ test "no shopper, visitor, staff or admin can tell that another's promise is wai
     cy.send(promise_on(sofa, 70))
     cy.send(withdrawal_of(sofa, 70))
     cy.send(promise_on(sofa, 55))
+
+    // Nor may Bo's notice, at six.
+    move_clock(10h)
+    wait(10s)
+    _ = list_item(ann, sale, "Rug")
   })
 }
 

@@ -415,3 +415,17 @@ test "a clock that's set back brings no second notice" with scenarios {
     expect notices_to("bo", since) == [[line("Sofa", wednesday, 70, thursday)]]
   })
 }
+
+test "one notice can name a whole sale, with the longest names" with scenarios {
+  set_time_limit(5m)
+  play(() => {
+    Cast { ann, bo, sale, sofa, .. } = sofa_for_sale(collect_days: 1)
+    titles = List.filled_by(299, number => Text("{"📦".repeat(77)}{number.zero_pad(3)}"))
+    for id in [sofa] + titles.map(it => list_item(ann, sale, it)) { bo.send(promise_on(id, 85)) }
+    since = checkpoint()
+    run_until(monday, 18h)
+    expect notices_to("bo", since) == [
+      [line("Sofa", tuesday, 85, wednesday)] + titles.map(it => line(it, tuesday, 85, wednesday)),
+    ]
+  })
+}
