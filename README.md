@@ -1,6 +1,6 @@
 # Everything Goes by Friday
 
-A moving sale where prices fall each day until the truck comes. A seller lists things with a price, a daily drop and a lowest price. Shoppers buy at today's price, or leave a hidden promise to buy when it falls to their figure. The seller sees what's sold, what's promised and what may remain, and ticks things off at pickup. If a buyer doesn't come in time, asks out or is disabled, the seller can release the deal, and those who missed the item can stand by for that. Anyone can browse, and anyone who joins can shop or sell. NOTES.md has the rules.
+A moving sale where prices fall each day until the truck comes. A seller lists things with a price, a daily drop and a lowest price. Shoppers buy at today's price, or leave a hidden promise to buy when it falls to their figure. They're mailed the evening before it comes due, while they can still withdraw. The seller sees what's sold, what's promised and what may remain, and ticks things off at pickup. If a buyer doesn't come in time, asks out or is disabled, the seller can release the deal, and those who missed the item can stand by for that. Anyone can browse, and anyone who joins can shop or sell. NOTES.md has the rules.
 
     stet run --watch    # serves it at http://127.0.0.1:8081, and prints the mail, such as your code to join
     stet test           # runs the tests, which need Node 22.15 or later, and Chromium
@@ -36,11 +36,14 @@ A moving sale where prices fall each day until the truck comes. A seller lists t
 - Staff can hide any item that has gone or was left unsold, and no date then changes what became of it (src/hiding.stet).
 - An item's page is sent today's price and what has really become of the item. Neither it nor a sale's page shows a hidden item to anyone but its seller and its buyer (src/browsing.stet).
 - Given the old and the new moving day, it's worked out rightly whether a promise is cut off or revived, and a revived one's day and price (src/plan_mail.stet). Who is mailed, and what the mail says, are only tested.
+- Given an item, six o'clock and the next day, a promise is owed a notice just when it's still waiting, comes due on that day, and isn't recorded as having started to wait at six or later. Whoever would win it that day is owed one, unless they started that late (src/access.stet). Making a promise records when its own wait began, and changes no other's (src/promises.stet). That a release or a new moving day records it too is only tested.
+- The job at six changes no item, promise or sale. A notice has no text to send once its day has come, or if its reader has no promise still waiting on any of its items (src/evening_mail.stet).
 - Only its seller gets a sale's overview, which has one line for each item that hasn't been taken down. If nobody acts, every line comes true: what's sold stays sold on that day at that price, what's promised goes on the day and at the price shown, and what may remain is left unsold. Each line counts all of its item's waiting promises (src/overview.stet).
 - These are kept from visitors, shoppers, staff and admins alike (src/secrets.stet): other people's promises on someone else's item, who else got such an item or was released from it, whether anyone else is asking out or standing by, and the pickup address of someone else's sale where they've got nothing. These answers and refusals are the same whatever those are (src/secrecy.stet):
   - an item's page, a sale's page and a shopper's finds;
   - buying, promising, withdrawing, asking out and standing by;
   - trying to release a deal at someone else's sale;
+  - what a queued notice says, and whether it's dropped. Queuing one for everyone who is owed it is only tested;
   - editing an item, taking it down, hiding it, removing its photo and ticking it off;
   - the first screen, with one gap. The proof can't follow the step that finds its sales. All that this step can ask about items is whether a sale has a public one, and that answer is proved to keep the secrets. The step itself is tested, on generated towns that differ in every secret (src/secrecy.tests).
 
@@ -59,14 +62,15 @@ Every change is checked against the rules in src/state.stet before it's saved. T
 - Who may call what, including that a visitor can only look, and that only the seller gets the pickup list.
 - That a change of plans is mailed once to just the right people, and tells each only what concerns them. src/model.tests compares everyone's mail with a plain model.
 - Who is mailed about a request or a release, and what they're told, which the model covers too. That a mail which is held up doesn't tell a released buyer that the item is theirs.
+- That the evening's notice goes once to each shopper who is owed it, at the sale's six o'clock or when the server next starts, for older promises too. What it says, which the model covers, and that it's checked again just as the relay takes it.
 - That a hidden item reads as taken down in other people's finds and refusals, and that a start cancels the promises of accounts that are already disabled.
 - That the job runs for each win, at the sale's midnight or when the server next starts.
-- Finding the date from the clock and the time zone, which is tried for a year in every zone.
+- Finding the date and six o'clock from the clock and the time zone, which is tried for a year in every zone.
 - That a fair edit, take-down or new moving day goes through, and that a sale's page, a shopper's finds, the pickup list, with what it shows as overdue or asked out of, and the overview's names and today's prices are right. src/model.tests compares those with a plain model, over generated weeks.
 - Starting a sale, listing an item, which sales the first screen lists, and every total and drawing on the screens.
 - Races, screens that are out of date, lost replies, crashes, photos and mail.
 
-A photo's location is removed by the page, so one that's sent to the server some other way keeps it. A mail can be sent twice if the server dies just as the relay takes it, and one that the relay is already taking when its deal is released still arrives.
+A photo's location is removed by the page, so one that's sent to the server some other way keeps it. A mail can be sent twice if the server dies just as the relay takes it, and one that the relay is already taking when its deal is released still arrives. A notice that the relay has taken before midnight may reach its reader later.
 
 ## Finding your way
 src/ is the server, site/ is the page, and share/ is for both. Start with src/deals.stet and src/lots.stet, which work out what became of an item, and src/access.stet, which says who may see and do what.
@@ -78,7 +82,7 @@ Staff can take down or hide items, invite members and disable them. Admins also 
 ## Putting it online
 Stet's pages are experimental, and `stet doc KNOWN.pages` lists their known bugs.
 
-For a hosting service, run `stet release --verify --target x86_64-linux-gnu` and then `stet deploy docker`, which adds a Dockerfile and out/backup. Ship everything in out/, and give it these settings. `stet doc DEPLOY BACKUPS` has the rest. Once an item has been hidden, a version from before hiding won't start on the data. The same goes for one from before releasing, once a sale has days to collect, or anyone has asked out, stood by or been released.
+For a hosting service, run `stet release --verify --target x86_64-linux-gnu` and then `stet deploy docker`, which adds a Dockerfile and out/backup. Ship everything in out/, and give it these settings. `stet doc DEPLOY BACKUPS` has the rest. Once an item has been hidden, a version from before hiding won't start on the data. The same goes for one from before releasing, once a sale has days to collect, or anyone has asked out, stood by or been released, and for one from before the evening's notice, once this version has had a sale that's still on.
 - HOST=0.0.0.0 serves other machines, and PORT is 8080 by default. HOSTS lists the names that people call it by, separated by commas, such as notes.example.com or a router's nas.lan or nas.fritz.box. The server refuses any other, apart from an address or a local name such as localhost.
 - STET_BEHIND_PROXY=https says that a proxy in front of it handles TLS. With no proxy, as on a local network, set it to `none`. Passwords and cookies then travel unencrypted.
 - DATA is the folder that it saves in, which has to be on a disk that lasts. After the first start, set DATA_THERE=1, so that it won't start empty if that disk is missing. Back it up with `out/backup --from FOLDER --to NEW_FOLDER`, and never with cp.
