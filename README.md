@@ -10,10 +10,10 @@ A moving sale where prices fall each day until the truck comes. A seller lists t
 - A price falls by its drop each day, and stops at its lowest price (share/schedule.stet).
 - The promise that's reached on the earliest day wins, at that day's price, and a tie goes to whoever promised first. The winner never pays more than they promised (src/deals.stet).
 - A deal's collect-by day is its own day plus the days that the sale gives, or moving day if that's sooner (share/collecting.stet).
-- No mutation or job can break these rules (src/state.stet and src/rules.stet):
+- No call or background job can break these rules (src/state.stet and src/rules.stet):
   - Nobody buys, promises or withdraws while an item has a buyer or a promise that's due, or once moving day is over.
   - A purchase is in the caller's own name, at today's price, and not at their own sale.
-  - A shopper can only join the back of an item's line of promises, or leave it. Short of a release, only a disabled account's promise can be removed by anyone else, and the rest keep their order.
+  - A shopper can only join the back of an item's line of promises, or leave it. Nobody else can take them out of it, unless their account is disabled or a deal on the item is released, and the rest keep their order.
   - An item's wording and prices don't change while it has a promise or a buyer. Nor is its photo added or replaced then.
   - Only its seller changes a sale or an item, except that a shopper can buy an item and staff can take one down or hide it.
   - Only staff hide an item, and only once it's no longer for sale. It then stays hidden.
@@ -21,35 +21,46 @@ A moving sale where prices fall each day until the truck comes. A seller lists t
   - Nobody starts more than 50 sales, and the days that a sale gives to collect never change.
   - Only the seller releases a deal, only if it isn't ticked off, and only when its collect-by day has ended or its buyer is asking out or is disabled. That can't be undone, and that buyer can't buy the item or make a promise on it again.
   - Only its buyer asks out of a deal, or takes that back. A shopper stands by only for themselves, and for the deal that the item has just then.
-  - A released item keeps its wording, photo and prices. Just the promises that stood by for that deal wait again, in their old order, and never a released buyer's. The first that's at or above today's price wins at once, at today's price. Otherwise it's for sale. If the sale is over or the item is hidden, it's left unsold.
+  - A released item keeps its wording, photo and prices. The only promises that wait again are those that stood by for that deal, in their old order, and never a released buyer's.
+  - The first of those that's at or above today's price wins at once, at today's price. If there's none, the item is for sale again. But if the sale is over or the item is hidden, it's left unsold.
 - Until a deal is released, no edit, disabling, hiding, new moving day or later date changes its buyer or its price (those rules, and src/lots.stet).
-- The job that mails a win also saves it, and after that no date changes it, even an earlier one (src/deal_mail.stet).
+- Once the job that mails a win has run, the win is saved, and setting the clock back can't undo it (src/deal_mail.stet).
 - No promise wins an item that has been taken down (src/lots.stet).
 - A fair purchase, promise or withdrawal is accepted, and no other is (src/buying.stet and src/promises.stet):
   - A purchase is fair if the item is someone else's and still for sale, the shopper hasn't been released from it, and they saw its wording, photo and prices as they are today. It's then theirs at the price that they saw.
   - A promise also has to be their only one on that item, for a figure that's below today's price and is reached by moving day. It joins the back of the line with that figure.
   - A withdrawal is fair if the item is still for sale, and they have the promise that they name. It removes only theirs.
 - A release goes through just when each deal that it names is still that buyer's and may be released. It releases all of those, and touches no other item (src/releasing.stet).
-- A tick goes through just when it's the seller's, and names the item's present buyer (src/pickups.stet).
-- A buyer can always ask out of what isn't ticked off, or take that back. Someone whose promise missed can stand by or stop just when the sale is on, the item isn't hidden, and the deal and their figure are the ones that they saw. Neither changes any deal or promise (src/releasing.stet and src/standing_by.stet).
-- Disabling an account removes its promises from everything that's still for sale and ends its standing by, and changes no other promise, choice to stand by, item or sale. Enabling it changes none (src/people.stet).
+- Ticking an item off as picked up is accepted just when its seller does it, and names its present buyer (src/pickups.stet). That the tick is then saved is only tested.
+- A buyer can always ask out of what isn't ticked off, or take that back. That changes no deal or promise (src/releasing.stet).
+- Someone whose promise missed can stand by, or stop, just when the sale is on, the item isn't hidden, and the deal and their figure are the ones that they saw. That changes no deal or promise either (src/standing_by.stet).
+- Disabling an account cancels its promises on everything that's still for sale, and ends its standing by. It changes no item or sale, and nobody else's promises or standing by. Enabling it again restores nothing (src/people.stet).
 - Staff can hide any item that has gone or was left unsold, and no date then changes what became of it (src/hiding.stet).
 - An item's page is sent today's price and what has really become of the item. Neither it nor a sale's page shows a hidden item to anyone but its seller and its buyer (src/browsing.stet).
-- Given the old and the new moving day, it's worked out rightly whether a promise is cut off or revived, and a revived one's day and price (src/plan_mail.stet). Who is mailed, and what the mail says, are only tested.
-- Given an item, six o'clock and the next day, a promise is owed a notice just when it's still waiting, comes due on that day, and isn't recorded as having started to wait at six or later. Whoever would win it that day is owed one, unless they started that late (src/access.stet). Making a promise records when its own wait began, and changes no other's (src/promises.stet). That a release or a new moving day records it too is only tested.
-- The job at six changes no item, promise or sale. A notice has no text to send once its day has come, or if its reader has no promise still waiting on any of its items (src/evening_mail.stet).
+- When moving day changes, the app works out correctly whether that cuts a promise off or revives it, and a revived one's day and price (src/plan_mail.stet). Who is mailed, and what the mail says, are only tested.
+- These parts of the evening's notice are proved (src/access.stet, src/promises.stet and src/evening_mail.stet). That it's sent, to whom and when, and which items it names, are only tested.
+  - A promise is owed a notice just when it's still waiting, comes due the next day, and hasn't started waiting at six or later. So whoever would win the next day is owed one, unless they started that late.
+  - Making a promise starts its own wait, and nobody else's. That a release or a new moving day restarts a wait, and that nothing else does, is only tested.
+  - Queuing the notices changes no item, promise or sale.
+  - A notice has nothing to say once the day that it warns of has come, or once its reader has no promise waiting on any of its items.
 - Only its seller gets a sale's overview, which has one line for each item that hasn't been taken down. If nobody acts, every line comes true: what's sold stays sold on that day at that price, what's promised goes on the day and at the price shown, and what may remain is left unsold. Each line counts all of its item's waiting promises (src/overview.stet).
-- These are kept from visitors, shoppers, staff and admins alike (src/secrets.stet): other people's promises on someone else's item, who else got such an item or was released from it, whether anyone else is asking out or standing by, and the pickup address of someone else's sale where they've got nothing. These answers and refusals are the same whatever those are (src/secrecy.stet):
+- At someone else's sale, these are secret, even from staff and admins (src/secrets.stet):
+  - other people's promises;
+  - who else got an item, or was released from it;
+  - whether anyone else is asking out or standing by;
+  - the pickup address, until you've bought or won something there.
+- None of the following gives those away, since its answer or refusal is the same whatever they are (src/secrecy.stet):
   - an item's page, a sale's page and a shopper's finds;
   - buying, promising, withdrawing, asking out and standing by;
   - trying to release a deal at someone else's sale;
-  - what a queued notice says, and whether it's dropped. Queuing one for everyone who is owed it is only tested;
+  - what an evening's notice says once it's queued, and whether it's dropped. The other mails are only tested;
   - editing an item, taking it down, hiding it, removing its photo and ticking it off;
-  - the first screen, with one gap. The proof can't follow the step that finds its sales. All that this step can ask about items is whether a sale has a public one, and that answer is proved to keep the secrets. The step itself is tested, on generated towns that differ in every secret (src/secrecy.tests).
+  - what the first screen says of each sale. Choosing which sales it lists is only tested (src/secrecy.tests), though the one thing that it can ask about their items is proved to keep the secrets.
 
 ## Where the proofs stop
-- They take the sale's date as given. A running server saves a win about two seconds after it comes due, and until then, setting its clock back past midnight would reopen it. Setting it back also reopens a sale that has just ended, and a clock that runs fast makes early wins that stand.
-- The terms that they hold still are an item's wording, photo and prices. After someone has committed, the photo can be removed, and moving day and the pickup address can change (NOTES.md).
+- They trust the server's clock, and take the sale's date as given. A running server saves a win about two seconds after it comes due, and until then, setting its clock back past midnight would reopen it. Setting it back also reopens a sale that has just ended, and a clock that runs fast makes early wins that stand, and can skip evenings' notices.
+- They fix only an item's wording, photo and prices for a shopper, and the photo can still be removed. Moving day, and with it the collect-by day, can change after they've committed, or even while they're confirming. So can the pickup address (NOTES.md).
+- They keep a shopper's place in line, but until their promise comes due, someone can buy the item, its seller or staff can take it down, or an earlier truck can cut the promise off.
 - They trust Stet's store and its sign-in, and say nothing of a call that panics or of how long one takes. They end at the server's answer, and don't cover the page.
 - The ones about secrets compare one reply at a time, from just the calls that are listed above. They wouldn't notice a change that copied a secret to somewhere public, such as a user's name. They don't hide that an item was released or how often, and someone who sees it go straight to a new buyer can guess that somebody had stood by.
 - The rules in src/state.stet are about changes, so they don't vouch for rows that another release saved.
