@@ -77,3 +77,69 @@ I saw each of these. The rules allow them, or README.md names the gap, but they 
   count fall. That also cancels the promise.
 - **The open question in NOTES.md is still open.** The second in line got the same notice as the
   first. I agree that mailing only the first would give away that another promise is waiting.
+
+## 2027-01-08, a second look, at 8bfc3e1
+
+I looked where the review above didn't, and found one more bug, which is small. I saw no wrong
+winner or price, no lost data and no leaked secret. The code hasn't changed, so the three bugs above
+still stand.
+
+### What I tried
+- **Upgrades:** data saved by four earlier versions, each built from its own commit, with mail still
+  queued. Every deal, promise and mail came through, and the older promise got its notice. Those
+  versions then refused to start on the data, as README.md says.
+- **Long lines:** 300 shoppers each promised on all 300 items of one sale. At a real six o'clock each
+  got one notice. Moving the truck, disabling, releasing all 300 and a restart after a kill each took
+  under a second.
+- **Photos:** turned, huge and very thin ones through Chromium, several queued behind one that fails,
+  SVG and script, the limit of 1,000, and 200 races between a new photo and a promise.
+- **Accounts and the data folder:** inviting a member or a higher rank, joining with an invited
+  address, a second server on the same folder, and a saved file that's cut short.
+- **The page:** whether its live updates give away a promise, going offline, Back with a question
+  open, a slow save during a confirmation, two tabs editing one sale, reloading a half-filled form,
+  long names on a phone, and random clicking.
+- **Not tried:** `stet deploy docker`, its backup and `stet release --verify`'s check, since this
+  copy of Stet lacks the tools for them.
+
+The sofa and the week are as above, and Ann gives buyers 1 day.
+
+### Bug
+1. **A promise can be made with no question asked, and no day, price or collect-by day shown.**
+   - Input: the truck comes on Tuesday. Bo types $55 for the sofa, which won't get that low. Ann
+     moves the truck to Friday, and he clicks "Make a promise" before his page has caught up. To
+     keep it behind in a scene, use `tab.set_network(:lost_request(50), only: "live")`.
+   - Right: he's refused, or is asked "Promise to pay $55 on Thursday?" like anyone else. NOTES.md
+     says that shoppers see the collect-by day before they buy or promise.
+   - Seen: the one click makes the promise, and on Thursday the sofa is his. He never saw when he'd
+     have to collect it, or that Ann would get his name and email. The page does then show the
+     promise, so he can withdraw it. Unlike bug 2 above, no question is open when the truck moves.
+
+### For the owner to decide
+I saw each of these too. They're in addition to the list above, and the worst are first.
+- **Standing by outlasts the date that the shopper agreed to.** Bo confirms that he'd collect "by
+  Friday, Mar 5 at the latest". Ann moves the truck to March 31, which isn't mailed to those who
+  stand by. She releases the sofa on March 26, and the first that he hears is that it's his, to
+  collect by the next day.
+- **One click on "Disable" cancels someone's promises for good.** It asks no question, and the list
+  has no search. Enabled again five seconds later, Bo had no mail and nothing in his finds.
+- **Nobody is told when an item that they've been warned about is taken down.** Bo gets his notice
+  at six, and Ann takes the sofa down at seven. He gets no other mail, and may hire a van for nothing.
+- **Staff can't remove a sale's own words.** Ann puts abuse in her sale's name and description,
+  which she can do even once it's over. Staff have no way to change or hide those, and its link
+  still shows them after she's disabled.
+- **A seller can flood a buyer with mail.** Moving the truck back and forth 200 times sent Bo 200
+  mails, each with the sale's name, which she chooses. He has no way to stop them.
+- **A release can do something other than what its question says.** Ann opens it just before moving
+  day ends, and confirms just after. It still says that the sofa "goes back on sale", but it's left
+  unsold, for good.
+- **"Remove photo" asks no question,** even under a promise, when no photo can be put back.
+- **A cut-off promise stops the seller from cutting her price.** Bo promises $50, and the truck
+  moves to Wednesday. With less time to sell, Ann can't steepen the drop unless she takes the sofa
+  down and lists it again.
+- **A buyer keeps seeing the address, and every later change to it.** Bo's only purchase was ticked
+  off, and 400 days later his finds had the new address that Ann had saved after that.
+- **A photo that fails doesn't say whose it was, or always why.** Each is listed as "photo.jpg". A
+  seller's 1,001st is refused with "This site has no room to save that. Please try again later",
+  though the limit is her own and waiting won't help.
+- **The seller's search doesn't go by what the table shows.** "Wednesday" misses a row that says
+  "Goes on Wednesday", and "$1,000" misses one with that price. "2027" finds every row.
