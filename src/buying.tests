@@ -9,7 +9,7 @@ import ./browsing { ShownItem, Sold, Standing }
 import ./listing { list_item }
 import ./main { pass_days, play, refusal }
 import ./rows { march }
-import ./sales { start_sale }
+import ./sales { move_truck, start_sale }
 
 // In most scenes Ann is selling a sofa, which costs 100, 85, 70, 55 and 50 from Monday to Friday.
 pub data Cast { ann: TestClient, bo: TestClient, cy: TestClient, sale: Text, sofa: Text }
@@ -29,6 +29,8 @@ pub fn look_at(shopper: TestClient, id: Str) -> ShownItem {
 pub fn purchase_of(id: Str) -> ExportCall<()> {
   Server.buying.buy(Seen.of(look_at(anonymous(), id).offer))
 }
+
+pub const new_moving_day = "Moving day has changed since you saw it. Take another look."
 
 pub fn yours(day: Int, price: Price) -> Standing { :yours(Sold { day: march(day), price }) }
 
@@ -140,5 +142,30 @@ test "a buyer whose reply is lost isn't told that they were too late" with scena
     tab.click("Buy it")
     wait(20s)
     expect tab.is_visible("It's yours for $100") and not tab.has_text(css("body"), "already")
+  })
+}
+
+test "a purchase is refused if the truck moves while it's being confirmed, unless it moves back"
+    with scenarios, test_tabs {
+  moves_back = each(false, true)
+  play(() => {
+    Cast { ann, bo, sale, sofa, .. } = sofa_for_sale()
+    tab = bo.open_tab("/items/{sofa}")
+    tab.click("Buy it now for $100")
+    expect tab.has_text(css("dialog"), "collect it by Friday, Mar 5")
+    move_truck(ann, sale, 1)
+    wait(10s)
+    if moves_back { move_truck(ann, sale, 5) }
+    wait(10s)
+    tab.click("Buy it")
+    if not moves_back {
+      expect look_at(bo, sofa).standing is :for_sale
+      expect tab.has_text(css("body"), new_moving_day)
+      tab.click("Buy it now for $100")
+      expect tab.has_text(css("dialog"), "collect it by Monday, Mar 1")
+      tab.click("Buy it")
+    }
+
+    expect look_at(bo, sofa).standing == yours(1, 100)
   })
 }

@@ -3,9 +3,9 @@ import tasks
 import test_tabs { css }
 import server/scenarios { anonymous, becomes_true, kill, move_clock, start, wait }
 import ./account { joined }
-import ./buying { Cast, look_at, purchase_of, sofa_for_sale, yours }
+import ./buying { Cast, look_at, new_moving_day, purchase_of, sofa_for_sale, yours }
 import ./listing { list_item }
-import ./main { pass_days, play, refusal }
+import ./main { fall_behind, pass_days, play, refusal }
 import ./overview
 import ./sales { move_truck, start_sale }
 
@@ -148,6 +148,47 @@ test "a withdrawal that's sent before midnight but arrives after it is too late"
     move_clock(15s)
     expect becomes_true(10s, () => tab.has_text(css("body"), "Your promise has come due"))
     expect look_at(bo, sofa).standing == yours(2, 85)
+  })
+}
+
+// With the truck coming today, the form is gone by the time that he confirms.
+test "a promise is refused if the truck moves while it's being confirmed"
+    with scenarios, test_tabs {
+  day = each(2, 1)
+  play(() => {
+    Cast { ann, bo, sale, sofa, .. } = sofa_for_sale()
+    tab = bo.open_tab("/items/{sofa}")
+    tab.type("I'll buy it when it falls to", "85")
+    tab.click("Make a promise")
+    expect tab.has_text(css("dialog"), "collect it by Friday, Mar 5")
+    move_truck(ann, sale, day)
+    wait(10s)
+    tab.click("Promise")
+    expect look_at(bo, sofa).my_figure is none
+    expect tab.has_text(css("body"), new_moving_day)
+  })
+}
+
+test "a page that hasn't heard of a later truck makes no promise without asking"
+    with scenarios, test_tabs {
+  play(() => {
+    Cast { ann, bo, sale, sofa, .. } = sofa_for_sale()
+    move_truck(ann, sale, 2)
+    tab = bo.open_tab("/items/{sofa}")
+    tab.type("I'll buy it when it falls to", "55")
+    fall_behind(tab)
+    move_truck(ann, sale, 5)
+    expect tab.has_text(css("main"), "The truck comes tomorrow")
+    tab.click("Make a promise")
+    expect look_at(bo, sofa).my_figure is none
+    expect tab.has_text(css("body"), new_moving_day)
+
+    tab.set_network(:ok)
+    expect becomes_true(1m, () => tab.has_text(css("main"), "The truck comes on Friday"))
+    tab.click("Make a promise")
+    expect tab.is_visible("Promise to pay $55 on Thursday?")
+    tab.click("Promise")
+    expect look_at(bo, sofa).my_figure == 55
   })
 }
 

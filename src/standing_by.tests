@@ -3,15 +3,16 @@ import tasks
 import test_tabs { css }
 import server/scenarios { TestClient, checkpoint, wait }
 import ./account { joined, signed_in }
-import ./buying { Cast, look_at, purchase_of, sofa_for_sale, yours }
-import ./listing { Listing }
-import ./main { pass_days, play, refusal }
+import ./buying { Cast, look_at, new_moving_day, purchase_of, sofa_for_sale, yours }
+import ./listing { Listing, list_item }
+import ./main { fall_behind, pass_days, play, refusal }
 import ./people { id_of, set_disabled_by_name }
 import ./pickups { tick_of }
 import ./plan_mail { letters_to }
 import ./promises { promise_on, withdrawal_of }
 import ./releasing { release_of, request_on }
 import ./rows { march }
+import ./sales { move_truck }
 import ./browsing
 import ./finds
 import ./hiding
@@ -257,6 +258,39 @@ test "only someone whose promise missed stands by, and with the figure that they
 }
 
 // ## Between people
+
+test "a truck that has moved stops a shopper from standing by, but not from backing out"
+    with scenarios, test_tabs {
+  play(() => {
+    Cast { ann, bo, cy, sale, sofa } = sofa_for_sale()
+    lamp = list_item(ann, sale, "Lamp")
+    for id in [sofa, lamp] { bo.send(promise_on(id, 55)) }
+    cy.send(purchase_of(sofa))
+    tab = bo.open_tab("/finds")
+    tab.click("Stand by at $55 for Sofa")
+    move_truck(ann, sale, 6)
+    wait(10s)
+    tab.click("Stand by")
+    expect not only_find(bo).is_standing_by
+    expect tab.has_text(css("body"), new_moving_day)
+    tab.click("Stand by at $55 for Sofa")
+    expect tab.has_text(css("dialog"), "collect it by Saturday, Mar 6")
+    tab.click("Stand by")
+    expect only_find(bo).is_standing_by
+
+    // A page catches up when it saves, so he has one for each.
+    tabs = [tab, bo.open_tab("/finds")]
+    for it in tabs { fall_behind(it) }
+    move_truck(ann, sale, 7)
+    expect tabs[0].has_text(css("main"), "The truck comes on Saturday")
+    tabs[0].click("Stop standing by for Sofa")
+    expect not only_find(bo).is_standing_by
+    expect tabs[1].has_text(css("main"), "The truck comes on Saturday")
+    tabs[1].click("Withdraw my promise on Lamp")
+    tabs[1].click("Withdraw it")
+    expect look_at(bo, lamp).my_figure is none
+  })
+}
 
 test "whoever stops standing by as the deal is released is told if they were too late"
     with scenarios {
