@@ -1,15 +1,16 @@
 // Buying at today's price.
 import calls { Seen }
+import time { Date }
 import server/backend { Now, User }
 import ./browsing { Offer }
 import ./deals { Deal }
 import ./rows { Item }
 import ./state { Lot, State }
 
-export mutation buy(user: User, edit db: State, now: Now, seen: Seen<Offer>) {
+export mutation buy(user: User, edit db: State, now: Now, seen: Seen<Offer>, moving_day: Seen<Date>) {
   spec id = seen.value.id
   spec found = (old db).find_lot(id, now)
-  claim succeeds == (found is some(wanted) and may_accept(user, seen.value, wanted))
+  claim succeeds == (found is some(wanted) and may_accept(user, seen.value, wanted) and moving_day.value == wanted.moving_day)
 
   // It's theirs at the price that they saw, and no other item or promise changes.
   claim if succeeds and found is some(was) {

@@ -1,6 +1,7 @@
 // Making and withdrawing a promise. No answer or refusal here depends on anyone else's waiting
 // ones.
 import calls { Seen }
+import time { Date }
 import server/backend { Now, User }
 import ../share/money { Price }
 import ./browsing { Offer }
@@ -10,12 +11,13 @@ import ./state { State }
 
 pub data OwnPromise { item_id: Text, figure: Price }
 
-export mutation make(user: User, edit db: State, now: Now, seen: Seen<Offer>, figure: Price) {
+export mutation make(user: User, edit db: State, now: Now, seen: Seen<Offer>, moving_day: Seen<Date>, figure: Price) {
   spec id = seen.value.id
   spec line = (old db).promises_on(id)
   claim succeeds
     == ((old db).find_lot(id, now) is some(wanted)
       and buying.may_accept(user, seen.value, wanted)
+      and moving_day.value == wanted.moving_day
       and wanted.item.schedule.price_on(wanted.moving_day) <= figure
       and figure < seen.value.price
       and every promise in line { promise.shopper_id != user.id })

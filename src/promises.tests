@@ -11,7 +11,8 @@ import ./sales { move_truck, start_sale }
 
 // The call that a page which was opened just now would make.
 pub fn promise_on(id: Str, figure: Price) -> ExportCall<()> {
-  Server.promises.make(Seen.of(look_at(anonymous(), id).offer), figure)
+  page = anonymous().send(Server.browsing.item_page(id))
+  Server.promises.make(Seen.of(page.item.offer), Seen.of(page.sale.moving_day), figure)
 }
 
 pub fn withdrawal_of(id: Str, figure: Price) -> ExportCall<()> {

@@ -102,12 +102,13 @@ pub fn buying_is_discreet(
   user: User,
   now: Now,
   seen: Seen<Offer>,
+  moving_day: Seen<Date>,
 ) -> Fact {
   proved require look_alike(one, other, user, now)
   claim result
 
   prove item_looks_alike(one, other, user, now, seen.value.id)
-  same_reply(one, other, db => buying.buy(user, edit db, now, seen))
+  same_reply(one, other, db => buying.buy(user, edit db, now, seen, moving_day))
 }
 
 pub fn promising_is_discreet(
@@ -116,6 +117,7 @@ pub fn promising_is_discreet(
   user: User,
   now: Now,
   seen: Seen<Offer>,
+  moving_day: Seen<Date>,
   figure: Price,
 ) -> Fact {
   proved require look_alike(one, other, user, now)
@@ -131,7 +133,7 @@ pub fn promising_is_discreet(
       and lot.moving_day == twin.moving_day
   }
 
-  same_reply(one, other, db => promises.make(user, edit db, now, seen, figure))
+  same_reply(one, other, db => promises.make(user, edit db, now, seen, moving_day, figure))
 }
 
 pub fn withdrawing_is_discreet(
@@ -154,13 +156,14 @@ pub fn standing_by_is_discreet(
   user: User,
   now: Now,
   seen: Seen<MissedPromise>,
+  moving_day: Seen<Date>,
   is_standing_by: Bool,
 ) -> Fact {
   proved require look_alike(one, other, user, now)
   claim result
 
   prove item_looks_alike(one, other, user, now, seen.value.item_id)
-  same_reply(one, other, db => standing_by.choose(user, edit db, now, seen, is_standing_by))
+  same_reply(one, other, db => standing_by.choose(user, edit db, now, seen, moving_day, is_standing_by))
 }
 
 pub fn asking_out_is_discreet(

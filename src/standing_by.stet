@@ -1,5 +1,6 @@
 // Offering a promise that missed again, in case the deal that beat it is released.
 import calls { Seen }
+import time { Date }
 import server/backend { Now, User }
 import ../share/money { Price }
 import ./state { Lot, State }
@@ -12,6 +13,7 @@ export mutation choose(
   edit db: State,
   now: Now,
   seen: Seen<MissedPromise>,
+  moving_day: Seen<Date>,
   is_standing_by: Bool,
 ) {
   spec id = seen.value.item_id
@@ -21,6 +23,7 @@ export mutation choose(
       and deal.buyer_id != user.id
       and (not wanted.item.is_hidden or wanted.seller_id == user.id)
       and wanted.today <= wanted.moving_day
+      and (not is_standing_by or moving_day.value == wanted.moving_day)
       and (old db).promises_on(id).first_where(it => it.shopper_id == user.id)?.figure
         == seen.value.figure
       and (old db).released_from(id).size == seen.value.deal_number)

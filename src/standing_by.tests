@@ -24,9 +24,11 @@ pub fn standing_by_on(
   figure: Price,
   is_standing_by: Bool = true,
   deal_number: Int = 0,
+  moving_day: Int = 5,
 ) -> ExportCall<()> {
   Server.standing_by.choose(
     Seen.of(MissedPromise { item_id: id, figure, deal_number }),
+    Seen.of(march(moving_day)),
     is_standing_by,
   )
 }

@@ -97,6 +97,10 @@ def offers(sale):
     return [item["offer"] for item in call("browsing/sale_page", id=sale)["items"]]
 
 
+def moving_day(sale):
+    return call("sales/details_of", id=sale)["moving_day"]
+
+
 def count_promises(sales):
     return sum(line["promises"] for sale in sales for line in call("overview/of_sale", id=sale)["lines"])
 
@@ -104,8 +108,9 @@ def count_promises(sales):
 def shop_at(sales):
     shopper = join_shopper("Bo")
     for sale in sales:
+        day = moving_day(sale)
         for offer in offers(sale):
-            call("promises/make", shopper, seen=offer, figure=0.01)
+            call("promises/make", shopper, seen=offer, moving_day=day, figure=0.01)
     assert count_promises(sales) == 3000
 
     was = call("sales/details_of", id=sales[0])
@@ -114,7 +119,7 @@ def shop_at(sales):
     assert len(wait_for_mail("is cut off", 300)) == 300
 
     bought = offers(sales[1])[0]
-    call("buying/buy", shopper, seen=bought)
+    call("buying/buy", shopper, seen=bought, moving_day=moving_day(sales[1]))
     call("hiding/hide", id=bought["id"])
     disable("Bo")
     assert count_promises(sales) == 0
@@ -123,12 +128,13 @@ def shop_at(sales):
 
 def release_a_whole_sale(sale):
     hopeful, stranger = join_shopper("Cy"), join_shopper("Ed")
+    day = moving_day(sale)
     for offer in offers(sale):
-        call("promises/make", hopeful, seen=offer, figure=0.01)
-        call("buying/buy", stranger, seen=offer)
+        call("promises/make", hopeful, seen=offer, moving_day=day, figure=0.01)
+        call("buying/buy", stranger, seen=offer, moving_day=day)
         call("releasing/set_asking_out", stranger, item_id=offer["id"], is_asking=True)
     for find in call("finds/mine", hopeful)[0]["finds"][:200]:
-        call("standing_by/choose", hopeful, seen=find["missed"], is_standing_by=True)
+        call("standing_by/choose", hopeful, seen=find["missed"], moving_day=day, is_standing_by=True)
 
     [buyer] = call("pickups/of_sale", id=sale)
     item_ids = [parcel["id"] for parcel in buyer["parcels"] if parcel["may_release"]]

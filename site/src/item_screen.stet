@@ -1,5 +1,5 @@
 // One item, and what the person who is looking can do about it.
-import calls
+import calls { Seen }
 import icons { Icon }
 import widgets/dialog
 import ../../src/browsing { ItemPage, Offer, SaleHeading }
@@ -98,10 +98,11 @@ view BuyButton(offer: Offer, sale: SaleHeading) {
   <button
     class="primary"
     on.click={
+      moving_day = Seen.of(sale.moving_day)  // The page may hear of another while it asks.
       question = "Buy {offer.details.title} for {@price}?"
       detail = "You can't undo this, and have to collect it by {words.collect_by(sale.today, sale)}. {sale.seller} gets your name and email, and you pay at pickup."
       if await dialog.confirm(question, detail: detail, accept: "Buy it") {
-        await Server.buying.buy(@decision.seen)
+        await Server.buying.buy(@decision.seen, moving_day)
       }
     }
   >

@@ -1,5 +1,5 @@
 // Making a promise, and withdrawing one.
-import calls
+import calls { Seen }
 import icons { Icon }
 import widgets/dialog
 import ../../share/money { Price }
@@ -21,6 +21,7 @@ pub view PromiseForm(offer: Offer, sale: SaleHeading) {
   // A figure that's out of range needs no question, since the server refuses it and says why.
   fn promise() {
     amount = @figure else return
+    moving_day = Seen.of(sale.moving_day)  // The page may hear of another while it asks.
     if @due_day is some(day) and day > sale.today {
       terms = words.price_and_day(offer.schedule.price_on(day), day, sale)
       detail = "You can withdraw until that day begins. If you get it, you have to collect it by {words.collect_by(day, sale)}, and {sale.seller} is told your name and email."
@@ -29,7 +30,7 @@ pub view PromiseForm(offer: Offer, sale: SaleHeading) {
       }
     }
 
-    await Server.promises.make(@decision.seen, amount)
+    await Server.promises.make(@decision.seen, moving_day, amount)
   }
 
   <hgroup><h2>"Or wait for your price"</h2><p>"Pick a day, or type a figure."</p></hgroup>

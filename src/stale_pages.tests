@@ -1,0 +1,92 @@
+// Pages that are left open, with a question showing, while what they show is changed.
+import test_tabs { BrowserTab, css }
+import server/scenarios { TestClient, wait }
+import ./buying { Cast, look_at, new_moving_day, purchase_of, sofa_for_sale }
+import ./finds
+import ./listing { list_item }
+import ./main { fall_behind, play }
+import ./promises { promise_on }
+import ./sales { move_truck }
+import ./standing_by { standing_by_on }
+import ./browsing
+
+// ## Moving day
+
+table Decision | commits: Bool | last_click: Str {
+  buy          | true          | "Buy it"
+  promise      | true          | "Promise"
+  stand_by     | true          | "Stand by"
+  withdraw     | false         | "Withdraw it"
+  stop         | false         | "Stop standing by for stop"
+  take_down    | false         | "Take it down"
+}
+
+// Lists an item that's named after the decision, and takes a page to just before its last click.
+fn prepare(cast: Cast, decision: Decision) -> (Text, BrowserTab) {
+  Cast { ann, bo, cy, sale, .. } = cast
+  id = list_item(ann, sale, decision.name)
+  if decision is :stand_by | :withdraw | :stop { bo.send(promise_on(id, 85)) }
+  if decision is :stand_by | :stop { cy.send(purchase_of(id)) }
+  if decision is :stop { bo.send(standing_by_on(id, 85)) }
+
+  tab = match decision {
+    :stand_by | :stop => bo.open_tab("/finds")
+    :take_down => ann.open_tab("/items/{id}")
+    else => bo.open_tab("/items/{id}")
+  }
+
+  match decision {
+    :buy => tab.click("Buy it now for $100")
+    :promise => {
+      tab.click("$85 tomorrow")
+      tab.click("Make a promise")
+    }
+    :stand_by => tab.click("Stand by at $85 for stand_by")
+    :withdraw => tab.click("Withdraw my promise on withdraw")
+    :stop => expect tab.is_visible(decision.last_click)
+    :take_down => tab.click("Take down")
+  }
+
+  (id, tab)
+}
+
+fn is_done(bo: TestClient, decision: Decision, id: Str) -> Bool {
+  finds = bo.send(Server.finds.mine()).flat_map(it => it.finds)
+  is_standing_by = finds.any(it => it.item.offer.id == id and it.is_standing_by)
+  match decision {
+    :buy => look_at(bo, id).standing is :yours(_)
+    :promise => look_at(bo, id).my_figure is not none
+    :stand_by => is_standing_by
+    :withdraw => look_at(bo, id).my_figure is none
+    :stop => not is_standing_by
+    :take_down => bo.post_call(Server.browsing.item_page(id)).status() == 404
+  }
+}
+
+// Every page shows Friday when its question is asked.
+test "a new moving day refuses each commitment, and nothing else, unless it has been undone"
+    with scenarios, test_tabs {
+  set_time_limit(5m)
+  moves: List<Int> = each([1], [3], [7], [1, 5], [7, 5])
+  is_behind = each(false, true)
+  play(() => {
+    cast = sofa_for_sale()
+    pages = Decision.all.map(it => prepare(cast, it))
+    for (_, tab) in pages {
+      if is_behind { fall_behind(tab) }
+    }
+
+    for day in moves {
+      move_truck(cast.ann, cast.sale, day)
+      wait(2s)
+    }
+
+    for i, decision in Decision.all {
+      (id, tab) = pages[i]
+      is_refused = decision.commits and moves.last() != 5
+      tab.click(decision.last_click)
+      expect is_done(cast.bo, decision, id) != is_refused
+      expect tab.has_text(css("body"), new_moving_day) == is_refused
+    }
+  })
+}
