@@ -42,6 +42,7 @@ Prices and promises:
 - An item's wording and prices don't change while it has a promise or a buyer.
 - Nobody is committed to an item under a photo other than the one that they saw. While it has a
   promise or a buyer, its photo can be removed, but not added or replaced.
+- Nobody buys, promises or stands by under a moving day other than the one that they saw.
 - Nothing is bought, promised or won after moving day.
 - A notice never changes who gets an item, on what day or at what price.
 - No notice is sent once it's too late to withdraw.
@@ -67,6 +68,9 @@ Prices and promises:
   time. A seller may keep 1,000 photos, or 300 MB.
 - A purchase or a promise is refused if the wording, the photo or the prices aren't as the shopper
   saw them. A change that has been undone doesn't count, as when a photo is added and removed again.
+- A purchase, a promise or standing by is also refused if moving day isn't the one that the page
+  showed when it asked, and the shopper is told to take another look. Again, a change that has been
+  undone doesn't count. Nothing else is refused for this, so they can always back out.
 - A promise that the truck has cut off still keeps an item's wording, photo and prices fixed.
 - An item can be taken down until it's bought, a promise on it is due, or its sale ends. That's
   final. It cancels its waiting promises, and deletes its photo.

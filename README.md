@@ -27,13 +27,13 @@ A moving sale where prices fall each day until the truck comes. A seller lists t
 - Once the job that mails a win has run, the win is saved, and setting the clock back can't undo it (src/deal_mail.stet).
 - No promise wins an item that has been taken down (src/lots.stet).
 - A fair purchase, promise or withdrawal is accepted, and no other is (src/buying.stet and src/promises.stet):
-  - A purchase is fair if the item is someone else's and still for sale, the shopper hasn't been released from it, and they saw its wording, photo and prices as they are today. It's then theirs at the price that they saw.
+  - A purchase is fair if the item is someone else's and still for sale, the shopper hasn't been released from it, and they saw its wording, its photo, its prices and moving day as they are today. It's then theirs at the price that they saw.
   - A promise also has to be their only one on that item, for a figure that's below today's price and is reached by moving day. It joins the back of the line with that figure.
   - A withdrawal is fair if the item is still for sale, and they have the promise that they name. It removes only theirs.
 - A release goes through just when each deal that it names is still that buyer's and may be released. It releases all of those, and touches no other item (src/releasing.stet).
 - Ticking an item off as picked up is accepted just when its seller does it, and names its present buyer (src/pickups.stet). That the tick is then saved is only tested.
 - A buyer can always ask out of what isn't ticked off, or take that back. That changes no deal or promise (src/releasing.stet).
-- Someone whose promise missed can stand by, or stop, just when the sale is on, the item isn't hidden, and the deal and their figure are the ones that they saw. That changes no deal or promise either (src/standing_by.stet).
+- Someone whose promise missed can stand by, or stop, just when the sale is on, the item isn't hidden, and the deal and their figure are the ones that they saw. To stand by, but not to stop, they also have to have seen moving day as it is. That changes no deal or promise either (src/standing_by.stet).
 - Disabling an account cancels its promises on everything that's still for sale, and ends its standing by. It changes no item or sale, and nobody else's promises or standing by. Enabling it again restores nothing (src/people.stet).
 - Staff can hide any item that has gone or was left unsold, and no date then changes what became of it (src/hiding.stet).
 - An item's page is sent today's price and what has really become of the item. Neither it nor a sale's page shows a hidden item to anyone but its seller and its buyer (src/browsing.stet).
@@ -59,7 +59,7 @@ A moving sale where prices fall each day until the truck comes. A seller lists t
 
 ## Where the proofs stop
 - They trust the server's clock, and take the sale's date as given. A running server saves a win about two seconds after it comes due, and until then, setting its clock back past midnight would reopen it. Setting it back also reopens a sale that has just ended, and a clock that runs fast makes early wins that stand, and can skip evenings' notices.
-- They fix only an item's wording, photo and prices for a shopper, and the photo can still be removed. Moving day, and with it the collect-by day, can change after they've committed, or even while they're confirming. So can the pickup address (NOTES.md).
+- Once a shopper has committed, only the item's wording, photo and prices are fixed, and the photo can still be removed. Moving day, and with it the collect-by day, can change afterward. So can the pickup address (NOTES.md).
 - They keep a shopper's place in line, but until their promise comes due, someone can buy the item, its seller or staff can take it down, or an earlier truck can cut the promise off.
 - They trust Stet's store and its sign-in, and say nothing of a call that panics or of how long one takes. They end at the server's answer, and don't cover the page.
 - The ones about secrets compare one reply at a time, from just the calls that are listed above. They wouldn't notice a change that copied a secret to somewhere public, such as a user's name. They don't hide that an item was released or how often, and someone who sees it go straight to a new buyer can guess that somebody had stood by.
@@ -79,6 +79,7 @@ Every change is checked against the rules in src/state.stet before it's saved. T
 - Finding the date and six o'clock from the clock and the time zone, which is tried for a year in every zone.
 - That a fair edit, take-down or new moving day goes through, and that a sale's page, a shopper's finds, the pickup list, with what it shows as overdue or asked out of, and the overview's names and today's prices are right. src/model.tests compares those with a plain model, over generated weeks.
 - Starting a sale, listing an item, which sales the first screen lists, and every total and drawing on the screens.
+- That what the page sends as seen is what it showed when it asked (src/stale_pages.tests).
 - Races, screens that are out of date, lost replies, crashes, photos and mail.
 
 A photo's location is removed by the page, so one that's sent to the server some other way keeps it. A mail can be sent twice if the server dies just as the relay takes it, and one that the relay is already taking when its deal is released still arrives. A notice that the relay has taken before midnight may reach its reader later.

@@ -28,7 +28,7 @@ pub fn look_at(shopper: TestClient, id: Str) -> ShownItem {
 // The call that a page which was opened just now would make.
 pub fn purchase_of(id: Str) -> ExportCall<()> {
   page = anonymous().send(Server.browsing.item_page(id))
-  Server.buying.buy(Seen.of(page.item.offer), Seen.of(page.sale.moving_day))
+  Server.buying.buy(Seen.of(page.item.offer), page.sale.moving_day)
 }
 
 pub const new_moving_day = "Moving day has changed since you saw it. Take another look."
@@ -76,7 +76,7 @@ test "nobody buys what has been sold, or what's their own" with scenarios {
 test "a purchase is refused at any price but today's" with scenarios {
   play(() => {
     Cast { bo, sofa, .. } = sofa_for_sale()
-    made_up = Server.buying.buy(Seen.of(Offer { ..look_at(bo, sofa).offer, price: 1 }), Seen.of(march(5)))
+    made_up = Server.buying.buy(Seen.of(Offer { ..look_at(bo, sofa).offer, price: 1 }), march(5))
     from_monday = purchase_of(sofa)
     pass_days(1)
     for call in [made_up, from_monday] { expect refusal(bo, call).contains("has changed") }

@@ -1,6 +1,5 @@
 // Scenes run the real main on a simulated network, disk and clock.
 import calls { ExportCall }
-import test_tabs { BrowserTab }
 import server/members
 import server/rules
 import server/scenarios { TestClient, kill, start }
@@ -26,9 +25,6 @@ fn play_with(program: concurrent fn() -> u8, scene: fn()) {
 }
 
 pub fn pass_days(count: Int) { scenarios.move_clock(24h * count) }
-
-// The page stops hearing of other people's changes, though its own calls still get through.
-pub fn fall_behind(tab: BrowserTab) { tab.set_network(:lost_request(50), only: "live") }
 
 // What the person is told when their call is refused, or "" if it isn't.
 pub fn refusal<T: Owned>(client: TestClient, call: ExportCall<T>) -> Text {

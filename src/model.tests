@@ -433,8 +433,13 @@ fn Stage.ask_out(self, edit model: Model, shopper: Shopper, thing: Thing, is_ask
 fn Stage.stand_by(self, edit model: Model, shopper: Shopper, thing: Thing, is_standing_by: Bool) {
   item = copy model.items[Int(thing)]
   figure = dollars(item.figure_of(shopper) else 70)
-  call =
-    standing_by_on(item.id, figure, is_standing_by: is_standing_by, deal_number: item.released.size, moving_day: model.moving_day)
+  call = standing_by_on(
+    item.id,
+    figure,
+    is_standing_by: is_standing_by,
+    deal_number: item.released.size,
+    moving_day: model.moving_day,
+  )
   is_fair = model.may_stand_by(shopper, item)
   expect (refusal(@shoppers[Int(shopper)], call) == "") == is_fair
   for edit it in model.items[Int(thing)].line {

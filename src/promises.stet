@@ -11,13 +11,19 @@ import ./state { State }
 
 pub data OwnPromise { item_id: Text, figure: Price }
 
-export mutation make(user: User, edit db: State, now: Now, seen: Seen<Offer>, moving_day: Seen<Date>, figure: Price) {
+export mutation make(
+  user: User,
+  edit db: State,
+  now: Now,
+  seen: Seen<Offer>,
+  moving_day: Date,
+  figure: Price,
+) {
   spec id = seen.value.id
   spec line = (old db).promises_on(id)
   claim succeeds
     == ((old db).find_lot(id, now) is some(wanted)
-      and buying.may_accept(user, seen.value, wanted)
-      and moving_day.value == wanted.moving_day
+      and buying.may_accept(user, seen.value, moving_day, wanted)
       and wanted.item.schedule.price_on(wanted.moving_day) <= figure
       and figure < seen.value.price
       and every promise in line { promise.shopper_id != user.id })
@@ -44,7 +50,7 @@ export mutation make(user: User, edit db: State, now: Now, seen: Seen<Offer>, mo
   claim if succeeds { db.find_lot(id, now) is some(after) and after.is_for_sale() }
   claim changes_only_line(old db, db, id)
 
-  lot = buying.accepted_lot(db, user, now, seen)
+  lot = buying.accepted_lot(db, user, now, seen, moving_day)
   if lot.figure_of(user) is not none {
     fail calls.invalid("You already have a promise on this. Withdraw it to make another.")
   }

@@ -5,14 +5,14 @@ import server/scenarios { anonymous, becomes_true, kill, move_clock, start, wait
 import ./account { joined }
 import ./buying { Cast, look_at, new_moving_day, purchase_of, sofa_for_sale, yours }
 import ./listing { list_item }
-import ./main { fall_behind, pass_days, play, refusal }
+import ./main { pass_days, play, refusal }
 import ./overview
 import ./sales { move_truck, start_sale }
 
 // The call that a page which was opened just now would make.
 pub fn promise_on(id: Str, figure: Price) -> ExportCall<()> {
   page = anonymous().send(Server.browsing.item_page(id))
-  Server.promises.make(Seen.of(page.item.offer), Seen.of(page.sale.moving_day), figure)
+  Server.promises.make(Seen.of(page.item.offer), page.sale.moving_day, figure)
 }
 
 pub fn withdrawal_of(id: Str, figure: Price) -> ExportCall<()> {
@@ -177,7 +177,6 @@ test "a page that hasn't heard of a later truck makes no promise without asking"
     move_truck(ann, sale, 2)
     tab = bo.open_tab("/items/{sofa}")
     tab.type("I'll buy it when it falls to", "55")
-    fall_behind(tab)
     move_truck(ann, sale, 5)
     expect tab.has_text(css("main"), "The truck comes tomorrow")
     tab.click("Make a promise")

@@ -102,7 +102,7 @@ pub fn buying_is_discreet(
   user: User,
   now: Now,
   seen: Seen<Offer>,
-  moving_day: Seen<Date>,
+  moving_day: Date,
 ) -> Fact {
   proved require look_alike(one, other, user, now)
   claim result
@@ -117,7 +117,7 @@ pub fn promising_is_discreet(
   user: User,
   now: Now,
   seen: Seen<Offer>,
-  moving_day: Seen<Date>,
+  moving_day: Date,
   figure: Price,
 ) -> Fact {
   proved require look_alike(one, other, user, now)
@@ -156,14 +156,18 @@ pub fn standing_by_is_discreet(
   user: User,
   now: Now,
   seen: Seen<MissedPromise>,
-  moving_day: Seen<Date>,
+  moving_day: Date,
   is_standing_by: Bool,
 ) -> Fact {
   proved require look_alike(one, other, user, now)
   claim result
 
   prove item_looks_alike(one, other, user, now, seen.value.item_id)
-  same_reply(one, other, db => standing_by.choose(user, edit db, now, seen, moving_day, is_standing_by))
+  same_reply(
+    one,
+    other,
+    db => standing_by.choose(user, edit db, now, seen, moving_day, is_standing_by),
+  )
 }
 
 pub fn asking_out_is_discreet(

@@ -4,7 +4,7 @@ import server/scenarios { TestClient, wait }
 import ./buying { Cast, look_at, new_moving_day, purchase_of, sofa_for_sale }
 import ./finds
 import ./listing { list_item }
-import ./main { fall_behind, play }
+import ./main { play }
 import ./promises { promise_on }
 import ./sales { move_truck }
 import ./standing_by { standing_by_on }
@@ -71,22 +71,21 @@ test "a new moving day refuses each commitment, and nothing else, unless it has 
   is_behind = each(false, true)
   play(() => {
     cast = sofa_for_sale()
-    pages = Decision.all.map(it => prepare(cast, it))
-    for (_, tab) in pages {
-      if is_behind { fall_behind(tab) }
-    }
+    for decision in Decision.all {
+      (id, tab) = prepare(cast, decision)
+      for day in moves {
+        move_truck(cast.ann, cast.sale, day)
+        if not is_behind { wait(5s) }
+      }
 
-    for day in moves {
-      move_truck(cast.ann, cast.sale, day)
-      wait(2s)
-    }
-
-    for i, decision in Decision.all {
-      (id, tab) = pages[i]
-      is_refused = decision.commits and moves.last() != 5
+      has_moved = moves.last() != 5
+      expect tab.has_text(css("main"), "comes on Friday") == (is_behind or not has_moved)
       tab.click(decision.last_click)
+      is_refused = decision.commits and has_moved
       expect is_done(cast.bo, decision, id) != is_refused
       expect tab.has_text(css("body"), new_moving_day) == is_refused
+      tab.close()
+      move_truck(cast.ann, cast.sale, 5)
     }
   })
 }

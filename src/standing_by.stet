@@ -3,6 +3,7 @@ import calls { Seen }
 import time { Date }
 import server/backend { Now, User }
 import ../share/money { Price }
+import ./buying
 import ./state { Lot, State }
 
 // A shopper's old figure, and which deal it missed to.
@@ -13,7 +14,7 @@ export mutation choose(
   edit db: State,
   now: Now,
   seen: Seen<MissedPromise>,
-  moving_day: Seen<Date>,
+  moving_day: Date,
   is_standing_by: Bool,
 ) {
   spec id = seen.value.item_id
@@ -23,7 +24,7 @@ export mutation choose(
       and deal.buyer_id != user.id
       and (not wanted.item.is_hidden or wanted.seller_id == user.id)
       and wanted.today <= wanted.moving_day
-      and (not is_standing_by or moving_day.value == wanted.moving_day)
+      and (not is_standing_by or moving_day == wanted.moving_day)
       and (old db).promises_on(id).first_where(it => it.shopper_id == user.id)?.figure
         == seen.value.figure
       and (old db).released_from(id).size == seen.value.deal_number)
@@ -41,6 +42,7 @@ export mutation choose(
     missed,
     message: "It has gone to someone else since you saw it. Take another look.",
   )
+  if is_standing_by { buying.check_moving_day(moving_day, lot) }
   db.set_standing_by(user, lot, is_standing_by)
 }
 

@@ -5,7 +5,7 @@ import server/scenarios { TestClient, checkpoint, wait }
 import ./account { joined, signed_in }
 import ./buying { Cast, look_at, new_moving_day, purchase_of, sofa_for_sale, yours }
 import ./listing { Listing, list_item }
-import ./main { fall_behind, pass_days, play, refusal }
+import ./main { pass_days, play, refusal }
 import ./people { id_of, set_disabled_by_name }
 import ./pickups { tick_of }
 import ./plan_mail { letters_to }
@@ -28,7 +28,7 @@ pub fn standing_by_on(
 ) -> ExportCall<()> {
   Server.standing_by.choose(
     Seen.of(MissedPromise { item_id: id, figure, deal_number }),
-    Seen.of(march(moving_day)),
+    march(moving_day),
     is_standing_by,
   )
 }
@@ -280,16 +280,15 @@ test "a truck that has moved stops a shopper from standing by, but not from back
     tab.click("Stand by")
     expect only_find(bo).is_standing_by
 
-    // A page catches up when it saves, so he has one for each.
-    tabs = [tab, bo.open_tab("/finds")]
-    for it in tabs { fall_behind(it) }
+    // A page takes a moment to hear of a change, and catches up when it saves.
     move_truck(ann, sale, 7)
-    expect tabs[0].has_text(css("main"), "The truck comes on Saturday")
-    tabs[0].click("Stop standing by for Sofa")
+    expect tab.has_text(css("main"), "The truck comes on Saturday")
+    tab.click("Stop standing by for Sofa")
     expect not only_find(bo).is_standing_by
-    expect tabs[1].has_text(css("main"), "The truck comes on Saturday")
-    tabs[1].click("Withdraw my promise on Lamp")
-    tabs[1].click("Withdraw it")
+    tab.click("Withdraw my promise on Lamp")
+    move_truck(ann, sale, 6)
+    expect tab.has_text(css("main"), "The truck comes on Sunday")
+    tab.click("Withdraw it")
     expect look_at(bo, lamp).my_figure is none
   })
 }

@@ -1,5 +1,5 @@
 // A shopper's purchases and promises, sale by sale.
-import calls { Seen }
+import calls
 import icons { Icon }
 import widgets/dialog
 import ../../share/money { Money }
@@ -116,7 +116,7 @@ view StandByButton(find: Find, missed: MissedPromise, sale: SaleHeading) {
   if find.is_standing_by {
     <button
       aria-label="Stop standing by for {@title}"
-      on.click={await Server.standing_by.choose(@decision.seen, Seen.of(sale.moving_day), false)}
+      on.click={await Server.standing_by.choose(@decision.seen, sale.moving_day, false)}
     >
       "Stop standing by"
     </button>
@@ -124,7 +124,7 @@ view StandByButton(find: Find, missed: MissedPromise, sale: SaleHeading) {
     <button
       aria-label="Stand by at {@figure} for {@title}"
       on.click={
-        moving_day = Seen.of(sale.moving_day)  // The page may hear of another while it asks.
+        moving_day = sale.moving_day  // The page may hear of another while it asks.
         detail = "If this deal falls through, your promise waits again. If the price is {@figure} or less by then, you may get it at once, and have to collect it {words.time_to_collect(sale)}."
         if await dialog.confirm(
           "Stand by for {@title} at {@figure}?",

@@ -1,5 +1,5 @@
 // One item, and what the person who is looking can do about it.
-import calls { Seen }
+import calls
 import icons { Icon }
 import widgets/dialog
 import ../../src/browsing { ItemPage, Offer, SaleHeading }
@@ -75,10 +75,10 @@ view ForSale(page: ItemPage) {
   <div class="card stack">
     if page.item.my_figure is some(figure) {
       <WaitingPromise offer={offer} sale={sale} figure={figure}/>
-    } else if offer.price == offer.schedule.price_on(sale.moving_day) {
-      <h2>"This is as low as it goes"</h2>
     } else if page.viewer is :shopper and not page.item.is_released {
       <PromiseForm offer={offer} sale={sale}/>
+    } else if offer.price == offer.schedule.price_on(sale.moving_day) {
+      <h2>"This is as low as it goes"</h2>
     } else {
       <h2>"The price each day"</h2>
       <PriceSteps schedule={offer.schedule} sale={sale}/>
@@ -98,7 +98,7 @@ view BuyButton(offer: Offer, sale: SaleHeading) {
   <button
     class="primary"
     on.click={
-      moving_day = Seen.of(sale.moving_day)  // The page may hear of another while it asks.
+      moving_day = sale.moving_day  // The page may hear of another while it asks.
       question = "Buy {offer.details.title} for {@price}?"
       detail = "You can't undo this, and have to collect it by {words.collect_by(sale.today, sale)}. {sale.seller} gets your name and email, and you pay at pickup."
       if await dialog.confirm(question, detail: detail, accept: "Buy it") {

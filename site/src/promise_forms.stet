@@ -1,6 +1,7 @@
 // Making a promise, and withdrawing one.
-import calls { Seen }
+import calls
 import icons { Icon }
+import time { Date }
 import widgets/dialog
 import ../../share/money { Price }
 import ../../src/browsing { Offer, SaleHeading }
@@ -21,16 +22,25 @@ pub view PromiseForm(offer: Offer, sale: SaleHeading) {
   // A figure that's out of range needs no question, since the server refuses it and says why.
   fn promise() {
     amount = @figure else return
-    moving_day = Seen.of(sale.moving_day)  // The page may hear of another while it asks.
-    if @due_day is some(day) and day > sale.today {
-      terms = words.price_and_day(offer.schedule.price_on(day), day, sale)
-      detail = "You can withdraw until that day begins. If you get it, you have to collect it by {words.collect_by(day, sale)}, and {sale.seller} is told your name and email."
-      if not await dialog.confirm("Promise to pay {terms}?", detail: detail, accept: "Promise") {
-        return
-      }
-    }
+    if @due_day is some(day) and day > sale.today { return ask(amount, day) }
+    await Server.promises.make(@decision.seen, sale.moving_day, amount)
+  }
 
-    await Server.promises.make(@decision.seen, moving_day, amount)
+  action ask(amount: Price, day: Date) {
+    skip if running
+
+    moving_day = sale.moving_day  // The page may hear of another while it asks.
+    terms = words.price_and_day(offer.schedule.price_on(day), day, sale)
+    detail = "You can withdraw until that day begins. If you get it, you have to collect it by {words.collect_by(day, sale)}, and {sale.seller} is told your name and email."
+    if await dialog.confirm("Promise to pay {terms}?", detail: detail, accept: "Promise") {
+      await Server.promises.make(@decision.seen, moving_day, amount)
+    }
+  }
+
+  // The form stays while it's asking, or an earlier truck would take its question away unanswered.
+  if offer.price == offer.schedule.price_on(sale.moving_day) and not ask.running {
+    <h2>"This is as low as it goes"</h2>
+    return
   }
 
   <hgroup><h2>"Or wait for your price"</h2><p>"Pick a day, or type a figure."</p></hgroup>
