@@ -1,14 +1,17 @@
 import tasks
 import test_tabs
 import server/scenarios { Checkpoint, checkpoint, kill, set_peer, start, wait }
-import ./account { joined }
+import ./account { joined, signed_in }
 import ./buying { Cast, look_at, purchase_of, sofa_for_sale, yours }
+import ./hiding
 import ./listing { list_item }
 import ./main { pass_days, play }
 import ./pickups { tick_of }
 import ./promises { promise_on }
+import ./releasing { release_of }
 import ./rows { march }
 import ./sales { SaleDetails, change_sale, move_truck }
+import ./standing_by { standing_by_on }
 
 // Bo has bought the lamp and the desk, Di has picked up the vase, and Cy promises 55 for the sofa.
 fn sale_with_commitments() -> Cast {
@@ -150,5 +153,59 @@ test "whoever commits as the truck is moved is mailed, if they were first" with 
     }
 
     expect letters_to("cy", since) == expected
+  })
+}
+
+// ## Standing by
+
+const for_sofa: Text = "You're standing by for Sofa."
+const can_stop: Text = "If that no longer suits you, you can stop standing by in your finds."
+
+test "someone who stands by is mailed a new moving day, but not a new address" with scenarios {
+  play(() => {
+    Cast { ann, bo, cy, sale, sofa } = sofa_for_sale(collect_days: 1)
+    for shopper in [bo, joined("di")] { shopper.send(promise_on(sofa, 55)) }
+    cy.send(purchase_of(sofa))
+    bo.send(standing_by_on(sofa, 55))
+    wait(10s)
+
+    first = checkpoint()
+    change_sale(ann, sale, it => SaleDetails { ..it, directions: "9 Oak Lane" })
+    wait(10s)
+    expect letters_to("cy", first).size == 1 and first.outgoing_calls("MAIL").size == 1
+
+    second = checkpoint()
+    move_truck(ann, sale, 31)
+    wait(10s)
+    later: Text = "The truck for Ann's sale now comes on Wednesday, March 31."
+    expect letters_to("bo", second) == [[later, for_sofa, can_stop, finds_link]]
+    expect letters_to("di", second).is_empty()
+
+    bo.send(standing_by_on(sofa, 55, is_standing_by: false))
+    pass_days(25)
+    ann.send(release_of(sale, "cy", [sofa]))
+    expect look_at(bo, sofa).standing is :for_sale and look_at(bo, sofa).offer.price == 50
+  })
+}
+
+type Fate = untouched | ticked_off | hidden
+
+test "one mail has all that a shopper stands by for or has promised, as their finds show it"
+    with scenarios {
+  fate = each(Fate.untouched, :ticked_off, :hidden)
+  play(() => {
+    Cast { ann, bo, cy, sale, sofa } = sofa_for_sale()
+    for id in [sofa, list_item(ann, sale, "Lamp")] { bo.send(promise_on(id, 55)) }
+    cy.send(purchase_of(sofa))
+    bo.send(standing_by_on(sofa, 55))
+    if fate is :ticked_off { ann.send(tick_of(sofa, "cy")) }
+    if fate is :hidden { signed_in("admin").send(Server.hiding.hide(sofa)) }
+
+    since = checkpoint()
+    move_truck(ann, sale, 3)
+    wait(10s)
+    of_sofa: List<Text> = if fate is :hidden { [] } else { [for_sofa, can_stop] }
+    expect letters_to("bo", since)
+      == [[to_wednesday, cut_off.replace("Sofa", "Lamp")] + of_sofa + [finds_link]]
   })
 }
