@@ -171,6 +171,10 @@ fn Model.may_stand_by(self, shopper: Shopper, item: ModelItem) -> Bool {
     and @today <= @moving_day
 }
 
+fn Model.is_standing_by(self, shopper: Shopper, item: ModelItem) -> Bool {
+  @may_stand_by(shopper, item) and item.line.any(it => it.shopper == shopper and it.is_standing_by)
+}
+
 fn Model.release(edit self, buyer: Shopper, things: [Thing]) {
   var news = Shopper.all.map(_ => List<Text>())
   for thing in things {
@@ -229,8 +233,9 @@ fn day_name(day: Int) -> Text {
 fn Model.letter(self, reader: Shopper, new_day: Int, has_new_address: Bool) -> List<Text>? {
   is_coming = @items.any(it => it.gone?.shopper == reader and not it.is_picked_up)
   is_waiting = Thing.all.any(it => @is_open(it) and @items[Int(it)].figure_of(reader) is not none)
+  hoped_for = Thing.all.filter(it => @is_standing_by(reader, @items[Int(it)]))
   var letter = List<Text>()
-  if new_day != @moving_day and (is_coming or is_waiting) {
+  if new_day != @moving_day and (is_coming or is_waiting or not hoped_for.is_empty()) {
     letter.push("The truck for Ann's sale now comes on {day_name(new_day)}.")
   }
 
@@ -246,6 +251,11 @@ fn Model.letter(self, reader: Shopper, new_day: Int, has_new_address: Bool) -> L
       )
       else => continue
     }
+  }
+
+  if new_day != @moving_day and not hoped_for.is_empty() {
+    for thing in hoped_for { letter.push("You're standing by for {thing.name}.") }
+    letter.push("If that no longer suits you, you can stop standing by in your finds.")
   }
 
   if has_new_address and is_coming {
@@ -532,10 +542,8 @@ fn Stage.check_shopper(self, model: Model, shopper: Shopper) {
   for find in groups.flat_map(it => it.finds) {
     item =
       model.items.first_where(it => it.id == find.item.offer.id) else panic("it's one of the two")
-    may_stand_by = model.may_stand_by(shopper, item)
-    expect (find.missed is not none) == may_stand_by
-    expect find.is_standing_by
-      == (may_stand_by and item.line.any(it => it.shopper == shopper and it.is_standing_by))
+    expect (find.missed is not none) == model.may_stand_by(shopper, item)
+    expect find.is_standing_by == model.is_standing_by(shopper, item)
     expect find.is_asking_out == (item.gone?.shopper == shopper and item.gone?.is_asking == true)
   }
 
@@ -738,6 +746,30 @@ test "the server agrees with the model as deals fall through, on whichever day" 
       :halve_drop(:lamp),
     ]
   )
+}
+
+test "the server agrees with the model as plans change around those who stand by" with scenarios {
+  set_time_limit(2m)
+  compare([
+    :all_promise(:sofa, :thursday, :thursday, :lowest),
+    :all_promise(:lamp, :thursday, :lowest, :too_low),
+    :buy(:cy, :sofa),
+    :stand_by(:bo, :sofa, true),
+    :stand_by(:di, :sofa, true),
+    each(
+      Action.pick_up(:sofa),
+      :hide(:sofa),
+      :stand_by(:di, :sofa, false),
+      :disable_and_enable(:di),
+      :fall_through(:sofa, left_out: :cy),
+      :buy(:di, :lamp),
+    ),
+    :stand_by(:bo, :lamp, true),
+    :change_plans(:same_day, has_new_address: true),
+    :change_plans(:sooner, has_new_address: true),
+    :buy(:bo, :sofa),
+    :change_plans(:later, has_new_address: false),
+  ])
 }
 
 test "the server agrees with the model as promises come and go around six o'clock" with scenarios {
