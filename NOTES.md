@@ -87,7 +87,12 @@ Prices and promises:
 - A new moving day is mailed to the sale's buyers who have something still to pick up, and to the
   shoppers with a promise on something still for sale. The mail names each of the reader's own
   promises that the change cuts off or revives, with a revived one's day and price.
-- A change to the pickup address or times is mailed to just those buyers, as a link to their finds.
+- A new moving day is also mailed to everyone whose finds show them as standing by there. The mail
+  names each such item, and says that they can stop in their finds. If it's held up, it leaves out
+  what they no longer stand by for. If that was their only reason to be told, it isn't sent, unless
+  a release has since put their promise back or given them the item.
+- A change to the pickup address or times is mailed to just the buyers who have something still to
+  pick up, as a link to their finds.
 - One saved change sends a person one mail at most, and other changes to a sale send none. A mail
   that's held up until moving day has changed again says so, and gives the latest day.
 

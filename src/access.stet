@@ -369,16 +369,32 @@ pub fn Lot.figure_of(self, user: User?) -> Price? {
 }
 
 // Why someone needs to hear of a change to a sale's plans.
-pub type Stake = pickup | promise(figure: Price)
+pub type Stake = pickup | promise(figure: Price) | standing_by
 
 // Everyone who is counting on the item, by their id. These are secrets, so main.stet lets only the
 // mail about plans ask.
-pub fn Lot.stakes(self) -> List<(Text, Stake)> {
-  match @outcome() {
-    :for_sale => @promises.map(it => (it.shopper_id, Stake.promise(it.figure)))
-    :sold(deal) if not @item.is_picked_up => [(deal.buyer_id, :pickup)]
-    else => []
+pub fn State.stakes_in(self, lot: Lot) -> List<(Text, Stake)> {
+  // They're just the shoppers whose finds show them as standing by, so they learn nothing new.
+  claim every user: User {
+    user.id == lot.seller_id
+      or (any stake in result { stake.0 == user.id and stake.1 is :standing_by })
+        == @is_standing_by(user, lot)
   }
+
+  if lot.is_for_sale() {
+    return lot.promises.map(it => (it.shopper_id, Stake.promise(it.figure)))
+  }
+
+  :sold(deal) = lot.outcome() else return []
+  var stakes = List<(Text, Stake)>()
+  if not lot.item.is_hidden and lot.today <= lot.moving_day {
+    stakes = lot.promises
+      .filter(it => it.shopper_id != deal.buyer_id and @stands_by(it.shopper_id, lot))
+      .map(it => (it.shopper_id, Stake.standing_by))
+  }
+
+  if not lot.item.is_picked_up { stakes.push((deal.buyer_id, :pickup)) }
+  stakes
 }
 
 // Everyone's promises, waiting or missed. These are secrets too, so main.stet lets only the mail

@@ -176,7 +176,7 @@ test "nobody else can tell who asked out or was released" with scenarios {
 test "no shopper or staff can tell that someone else is standing by" with scenarios {
   set_time_limit(10m)
   two_worlds.run(play, worlds => {
-    Cast { ann, bo, cy, sofa, .. } = sofa_for_sale()
+    Cast { ann, bo, cy, sale, sofa } = sofa_for_sale()
     add_photo(ann, sofa)
     di = joined("di")
     for shopper in [cy, di] { shopper.send(promise_on(sofa, 70)) }
@@ -189,6 +189,12 @@ test "no shopper or staff can tell that someone else is standing by" with scenar
       () => di.post_call(standing_by_on(sofa, 70)),
     )
     pry_into(sofa, outsiders)
+
+    // Nor may the next id, after Di is mailed a new moving day, or a refusal for the old one.
+    move_truck(ann, sale, 6)
+    wait(10s)
+    _ = list_item(ann, sale, "Lamp")
+    for outsider in outsiders { _ = outsider.post_call(standing_by_on(sofa, 70)) }
   })
 }
 

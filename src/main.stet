@@ -19,7 +19,7 @@ import ./routes
 import ./state { database }
 
 // No query or other mutation can ask who has promised what.
-claim never uses state.Lot.stakes except [plan_mail.announce]
+claim never uses state.State.stakes_in except [plan_mail.announce, plan_mail.own_stake]
 claim never uses state.Lot.line except [release_mail.announce]
 claim never uses state.State.shoppers_owed_notice except [evening_mail.announce]
 claim never uses state.State.owes_notice except [evening_mail.item_wording]

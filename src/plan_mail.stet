@@ -7,8 +7,7 @@ import ../share/money { Price }
 import ../share/schedule { Schedule }
 import ./mail_settings
 import ./member_mail { day_name }
-import ./rows { Sale }
-import ./state { database, State }
+import ./state { database, Stake, State }
 
 // What a new moving day does to a promise.
 type Turn = cut_off | revived(day: Date, price: Price)
@@ -18,12 +17,15 @@ data TurnedPromise { title: Text, turn: Turn }
 TurnedPromise is Json
 
 // What one change means to one person. It never holds the address, or anyone else's promise.
+// `standing_by_ids` are the items that they stood by for, which may be their only stake in it.
 data Notice {
   sale_id: Text,
   reader_id: Text,
   new_day: Date?,
   promises: List<TurnedPromise> = [],
   has_new_address: Bool = false,
+  standing_by_ids: List<Text> = [],
+  is_only_standing_by: Bool = false,
 }
 
 Notice is Json { is_saved = true }
@@ -45,11 +47,14 @@ pub fn announce(db: State, edit tx: Tx, sale_id: Str, moving_day: Date, has_new_
 
   var notices = Map<Text, Notice>()
   for lot in db.lots_in(sale_id, tx.now) {
-    for (reader_id, stake) in lot.stakes() {
-      if stake is :promise(_) and new_day is none { continue }
-      edit notice = notices.get_or_insert(reader_id, Notice { sale_id, reader_id, new_day })
+    for (reader_id, stake) in db.stakes_in(lot) {
+      if stake is not :pickup and new_day is none { continue }
+      blank = Notice { sale_id, reader_id, new_day, is_only_standing_by: true }
+      edit notice = notices.get_or_insert(reader_id, blank)
+      if stake is not :standing_by { notice.is_only_standing_by = false }
       match stake {
         :pickup => notice.has_new_address = has_new_address
+        :standing_by => notice.standing_by_ids.push(lot.id)
         :promise(figure) => {
           turn = turn_of(lot.item.schedule, figure, sale.moving_day, moving_day) else continue
           notice.promises.push(TurnedPromise { title: lot.item.details.title, turn })
@@ -90,28 +95,35 @@ fn send_notices() {
   site_url = mail_settings.site_url() catch _ { return }
   Notices {}.run_calls(database, :one_peer, job => {
     db = database.state()
-    sale = db.sales.get(job.value.sale_id) else panic("a sale is never removed")
     notice = still_true(db, job.value, Clock.now()) else return
-    text = wording(notice, sale, site_url)
-    member_mail.send(
-      mailer,
-      job.value.reader_id,
-      "A change of plans",
-      text,
-      key: job.idempotency_key,
-    )
+    (subject, text) = ("A change of plans", wording(db, notice, site_url))
+    member_mail.send_if(mailer, notice.reader_id, subject, text, job.idempotency_key, () => {
+      still_true(database.state(), job.value, Clock.now()) == notice
+    })
   })
 }
 
-// A buyer who was released while the notice was held up has no things to pick up.
-fn still_true(db: State, notice: Notice, now: Moment) -> Notice? {
+// The notice may have been held up, so this leaves out what has stopped concerning its reader.
+fn still_true(db: State, take notice: Notice, now: Moment) -> Notice? {
+  // If a release has since committed them to an item, they still need to hear of the day.
+  stakes = notice.standing_by_ids.map(id => (copy id, own_stake(db, notice.reader_id, id, now)))
+  if notice.is_only_standing_by and stakes.all(it => it.1 is none) { return none }
+  notice.standing_by_ids = stakes.filter(it => it.1 is some(:standing_by)).map(it => copy it.0)
+
+  // A buyer who has been released has no things to pick up.
   if not notice.has_new_address { return notice }
   lots = db.lots_in(notice.sale_id, now)
   if lots.any(lot => lot.outcome().deal()?.buyer_id == notice.reader_id) { return notice }
   if notice.new_day is none { none } else { Notice { ..notice, has_new_address: false } }
 }
 
-fn wording(notice: Notice, sale: Sale, site_url: Href) -> Text {
+fn own_stake(db: State, reader_id: Str, item_id: Str, now: Moment) -> Stake? {
+  lot = db.find_lot(item_id, now) else panic("an item is never removed")
+  db.stakes_in(lot).first_where(it => it.0 == reader_id)?.1
+}
+
+fn wording(db: State, notice: Notice, site_url: Href) -> Text {
+  sale = db.sales.get(notice.sale_id) else panic("a sale is never removed")
   var paragraphs = List<Text>()
   if notice.new_day is some(day) {
     paragraphs.push("The truck for {sale.title} now comes on {day_name(day)}.")
@@ -122,6 +134,15 @@ fn wording(notice: Notice, sale: Sale, site_url: Href) -> Text {
       :cut_off => "Your promise on {promise.title} is cut off, since the truck now comes before it gets that low."
       :revived(day, price) => "Your promise on {promise.title} now comes due on {day_name(day)}, at {price} {sale.currency.code}, unless someone gets it first."
     })
+  }
+
+  for id in notice.standing_by_ids {
+    item = db.items.get(id) else panic("an item is never removed")
+    paragraphs.push("You're standing by for {item.details.title}.")
+  }
+
+  if not notice.standing_by_ids.is_empty() {
+    paragraphs.push("If that no longer suits you, you can stop standing by in your finds.")
   }
 
   link: Href = "{site_url}/finds"

@@ -6,9 +6,10 @@ import ./buying { Cast, look_at, purchase_of, sofa_for_sale, yours }
 import ./hiding
 import ./listing { list_item }
 import ./main { pass_days, play }
+import ./people { set_disabled_by_name }
 import ./pickups { tick_of }
 import ./promises { promise_on }
-import ./releasing { release_of }
+import ./releasing { release_of, request_on }
 import ./rows { march }
 import ./sales { SaleDetails, change_sale, move_truck }
 import ./standing_by { standing_by_on }
@@ -207,5 +208,68 @@ test "one mail has all that a shopper stands by for or has promised, as their fi
     of_sofa: List<Text> = if fate is :hidden { [] } else { [for_sofa, can_stop] }
     expect letters_to("bo", since)
       == [[to_wednesday, cut_off.replace("Sofa", "Lamp")] + of_sofa + [finds_link]]
+  })
+}
+
+type Meanwhile = stopped | hidden | disabled | sale_ended | waiting_again | won
+
+test "a mail that's held up leaves out what its reader no longer stands by for" with scenarios {
+  set_time_limit(2m)
+  meanwhile = each(Meanwhile.stopped, :hidden, :disabled, :sale_ended, :waiting_again, :won)
+  has_lamp = each(false, true)
+  play(() => {
+    Cast { ann, bo, cy, sale, sofa } = sofa_for_sale()
+    for id in if has_lamp { [sofa, list_item(ann, sale, "Lamp")].list() } else { [sofa].list() } {
+      bo.send(promise_on(id, 85))
+      cy.send(purchase_of(id))
+      bo.send(standing_by_on(id, 85))
+    }
+
+    wait(10s)
+    set_peer("smtp", :down)
+    since = checkpoint()
+    move_truck(ann, sale, 2)
+    match meanwhile {
+      :stopped => bo.send(standing_by_on(sofa, 85, is_standing_by: false))
+      :hidden => signed_in("admin").send(Server.hiding.hide(sofa))
+      :disabled => set_disabled_by_name(signed_in("admin"), "bo", true)
+      :sale_ended => pass_days(2)
+      :waiting_again | :won => {
+        if meanwhile is :won { pass_days(1) }
+        cy.send(request_on(sofa))
+        ann.send(release_of(sale, "cy", [sofa]))
+      }
+    }
+
+    kill()
+    set_peer("smtp", :ok)
+    start([])
+    wait(2m)
+    to_tuesday: Text = "The truck for Ann's sale now comes on Tuesday, March 2."
+    expected: List<List<Text>> = match meanwhile {
+      :disabled | :sale_ended => []
+      _ if has_lamp => [[to_tuesday, "You're standing by for Lamp.", can_stop, finds_link]]
+      :stopped | :hidden => []
+      :waiting_again | :won => [[to_tuesday, finds_link]]
+    }
+
+    expect letters_to("bo", since).filter(it => it[0] == to_tuesday) == expected
+  })
+}
+
+test "someone with a promise waiting is still told of the day once they've stopped standing by"
+    with scenarios {
+  play(() => {
+    Cast { ann, bo, cy, sale, sofa } = sofa_for_sale()
+    for id in [sofa, list_item(ann, sale, "Lamp")] { bo.send(promise_on(id, 55)) }
+    cy.send(purchase_of(sofa))
+    bo.send(standing_by_on(sofa, 55))
+    set_peer("smtp", :down)
+    since = checkpoint()
+    move_truck(ann, sale, 4)
+    bo.send(standing_by_on(sofa, 55, is_standing_by: false))
+    set_peer("smtp", :ok)
+    wait(30m)
+    expect letters_to("bo", since) == [[to_thursday, finds_link]]
   })
 }

@@ -91,7 +91,7 @@ view EditSale(id: Text) at "/selling/{id}/edit" in Narrow {
       <p class="alert warning">"Promises that aren't reached by the new day won't come due."</p>
     }
     <small class="muted">
-      "A new moving day is mailed to whoever has a promise waiting or something to pick up. "
+      "A new moving day is mailed to whoever has a promise waiting, is standing by or has something to pick up. "
       "Those with something to pick up are told of a new address too."
     </small>
     <footer>
