@@ -1,4 +1,5 @@
 import tasks
+import test_tabs { css }
 import server/scenarios {
   Checkpoint, checkpoint, kill, listen_at, move_clock, set_peer, start, wait, write_bytes,
 }
@@ -12,7 +13,7 @@ import ./plan_mail { letters_to }
 import ./promises { promise_on, withdrawal_of }
 import ./releasing { release_of, request_on }
 import ./rows { march }
-import ./sales { move_truck, start_sale }
+import ./sales { move_truck, start_sale, start_sale_by_form }
 import ./standing_by { standing_by_on }
 
 const monday = 1
@@ -167,6 +168,48 @@ test "each sale gives notice at its own six o'clock, and not of a later promise"
     run_until(tuesday, 9h)
     expect notices_to("cy", since).is_empty()
     expect look_at(cy, lamp).standing == yours(tuesday, 85)
+  })
+}
+
+test "a sale in GMT-5 runs five hours behind GMT" with scenarios, test_tabs {
+  withdraws = each(false, true)
+  play(() => {
+    Cast { ann, bo, .. } = sofa_for_sale()
+    (sale, matches) = start_sale_by_form(ann, "GMT-5")
+    expect matches.size == 1
+    futon = list_item(ann, sale, "Futon")
+    since = checkpoint()
+    bo.send(promise_on(futon, 85))
+    run_until(monday, 22h + 59m)
+    expect letters_to("bo", since).is_empty()
+    run_until(monday, 23h)
+    expect letters_to("bo", since).map(it => copy it[1])
+      == ["You can still withdraw until midnight tonight, GMT-5 time."]
+
+    run_until(tuesday, 4h + 59m)
+    if withdraws { bo.send(withdrawal_of(futon, 85)) }
+    expect look_at(bo, futon).standing is :for_sale
+    run_until(tuesday, 5h)
+    expect look_at(bo, futon).standing == if withdraws { :for_sale } else { yours(tuesday, 85) }
+  })
+}
+
+// The form used to save this zone for someone who typed "GMT-5".
+test "a sale in Etc/GMT-5 keeps its midnight, and is called GMT+5" with scenarios, test_tabs {
+  play(() => {
+    Cast { ann, bo, .. } = sofa_for_sale()
+    sale = start_sale(ann, zone_name: "Etc/GMT-5")
+    futon = list_item(ann, sale, "Futon")
+    expect bo.open_tab("/sales/{sale}").is_visible("Prices drop at midnight, GMT+5 time")
+    expect bo.open_tab("/items/{futon}").has_text(css("main"), "at midnight, GMT+5 time.")
+    since = checkpoint()
+    bo.send(promise_on(futon, 85))
+    run_until(monday, 18h + 59m)
+    expect letters_to("bo", since).map(it => copy it[1])
+      == ["You can still withdraw until midnight tonight, GMT+5 time."]
+    expect look_at(bo, futon).standing is :for_sale
+    run_until(monday, 19h)
+    expect look_at(bo, futon).standing == yours(tuesday, 85)
   })
 }
 

@@ -27,6 +27,23 @@ pub fn start_sale(
   seller.send(Server.sales.start(sale_details(title, day), zone_name, :usd, collect_days))
 }
 
+// Types a zone in the form and takes its first match. Returns the sale's id, and all the matches.
+pub fn start_sale_by_form(seller: TestClient, typed_zone: Str) -> (Text, List<Text>) {
+  tab = seller.open_tab("/new-sale")
+  for field in ["Name of the sale", "Neighborhood or town", "Pickup address and times"] {
+    tab.type(field, "Elmwood")
+  }
+
+  tab.type("Moving day", "2027-03-05")
+  tab.type("Time zone", typed_zone)
+  matches = tab.texts(css("[role=option]"))
+  tab.click(css("[role=option]", text: matches[0]))
+  tab.click("Start the sale")
+  id = Text(tab.address().cut_last('/').1 else panic("it has gone to the new sale"))
+  tab.close()
+  (id, matches)
+}
+
 pub fn change_sale(seller: TestClient, sale: Str, changed: fn(SaleDetails) -> SaleDetails) {
   was = seller.send(Server.sales.details_of(sale))
   _ = seller.send(Server.sales.change(sale, Edit.of(was, changed(was))))
