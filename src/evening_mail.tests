@@ -1,5 +1,6 @@
 import tasks
 import test_tabs { css }
+import tzdata
 import server/scenarios {
   Checkpoint, checkpoint, kill, listen_at, move_clock, set_peer, start, wait, write_bytes,
 }
@@ -210,6 +211,56 @@ test "a sale in Etc/GMT-5 keeps its midnight, and is called GMT+5" with scenario
     expect look_at(bo, futon).standing is :for_sale
     run_until(monday, 19h)
     expect look_at(bo, futon).standing == yours(tuesday, 85)
+  })
+}
+
+// The hours in a text such as "at midnight, GMT-5 time", as a reader would take them.
+fn offset_named_in(text: Str) -> Int? {
+  text.words().list().filter_map(word => word.cut_text("GMT").1?.to_int()).first()
+}
+
+fn hours_ahead_of_gmt(zone_name: Str) -> Int {
+  rules = tzdata.load(zone_name) else panic("the server has accepted it")
+  (march(monday).start_of_day() - rules.start_of_day(march(monday))).ms() / 1h.ms()
+}
+
+test "each offset that the form offers starts a sale that runs at that offset"
+    with scenarios, test_tabs {
+  set_time_limit(5m)
+  play(() => {
+    Cast { ann, .. } = sofa_for_sale()
+    for label in start_sale_by_form(ann, "GMT").1 {
+      hours = offset_named_in(label) else continue
+      (sale, _) = start_sale_by_form(ann, label)
+      expect hours_ahead_of_gmt(ann.send(Server.sales.heading_of(sale)).zone_name) == hours
+    }
+  })
+}
+
+test "in every zone that's named by an offset, the pages and the notice name the true one"
+    with scenarios, test_tabs {
+  set_time_limit(5m)
+  play(() => {
+    Cast { ann, bo, .. } = sofa_for_sale()
+    names = tzdata.names().filter(it => offset_named_in(it) is not none)
+    (tab, since) = (bo.open_tab("/"), checkpoint())
+    for name in names {
+      sale = start_sale(ann, zone_name: name)
+      id = list_item(ann, sale, "Box {hours_ahead_of_gmt(name)}")
+      bo.send(promise_on(id, 70))
+      for address in ["/sales/{sale}", "/items/{id}"] {
+        tab.visit(address)
+        expect offset_named_in(tab.texts(css("main"))[0]) == hours_ahead_of_gmt(name)
+      }
+    }
+
+    tab.close()
+    run_until(thursday, 0h)
+    notices = letters_to("bo", since).filter(it => it[0].starts_with("Your promise"))
+    expect notices.size == names.size
+    for notice in notices {
+      expect offset_named_in(notice[1]) is some(hours) and notice[0].contains("Box {hours} ")
+    }
   })
 }
 
