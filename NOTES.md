@@ -50,6 +50,8 @@ Prices and promises:
 ## Other rules
 - Days change at midnight in the sale's time zone. Its zone, its currency and the time that it gives
   buyers to collect never change.
+- Where the form, a page or a mail names a zone by an offset, a minus means behind GMT and a plus
+  ahead. So the tz database's Etc/GMT-5 is called GMT+5, at older sales too.
 - Moving day is itself a day of the sale, which closes when that day ends.
 - The seller sees how many promises are waiting on an item, and the day and price at which it would
   go, but no names or figures. A shopper who spots an edit or a new photo learns that none was

@@ -76,7 +76,7 @@ Every change is checked against the rules in src/state.stet before it's saved. T
 - That the evening's notice goes once to each shopper who is owed it, at the sale's six o'clock or when the server next starts, for older promises too. What it says, which the model covers, and that it's checked again just as the relay takes it.
 - That a hidden item reads as taken down in other people's finds and refusals, and that a start cancels the promises of accounts that are already disabled.
 - That the job runs for each win, at the sale's midnight or when the server next starts.
-- Finding the date and six o'clock from the clock and the time zone, which is tried for a year in every zone.
+- Finding the date and six o'clock from the clock and the time zone, which is tried for a year in every zone. That each offset in the form, the pages and the notice is the true one.
 - That a fair edit, take-down or new moving day goes through, and that a sale's page, a shopper's finds, the pickup list, with what it shows as overdue or asked out of, and the overview's names and today's prices are right. src/model.tests compares those with a plain model, over generated weeks.
 - Starting a sale, listing an item, which sales the first screen lists, and every total and drawing on the screens.
 - That what the page sends as seen is what it showed when it asked (src/stale_pages.tests).

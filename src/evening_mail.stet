@@ -6,6 +6,7 @@ import server/backend { Tx }
 import server/jobs
 import server/rules
 import ../share/collecting
+import ../share/zones
 import ./mail_settings
 import ./member_mail { day_name }
 import ./rows { Sale }
@@ -95,9 +96,9 @@ pub fn wording(db: State, notice: Notice, site_url: Href, now: Moment) -> Text? 
   var paragraphs = items_wording(db, notice, sale, now).filter_map(it => copy it)
   if paragraphs.is_empty() { return none }
 
-  zone_name = sale.zone_name.replace("_", " ")
+  zone_label = zones.label(sale.zone_name)
   link: Href = "{site_url}/finds"
-  paragraphs.push("You can still withdraw until midnight tonight, {zone_name} time.")
+  paragraphs.push("You can still withdraw until midnight tonight, {zone_label} time.")
   paragraphs.push("See your finds:\n{link}\n")
   paragraphs.join("\n\n")
 }

@@ -7,6 +7,7 @@ import text_search
 import widgets/combobox { Option }
 import ../../share/collecting { max_collect_days }
 import ../../share/money { Currency }
+import ../../share/zones
 import ../../src/sales { SaleDetails }
 import ./layout { Field, LongField, Narrow, Wide }
 import ./sale_card { SaleCard }
@@ -142,4 +143,4 @@ view ZoneField(names: List<Text>) {
   </div>
 }
 
-fn zone_option(name: Text) -> Option { Option { value: name, label: name.replace("_", " ") } }
+fn zone_option(name: Text) -> Option { Option { value: name, label: zones.label(name) } }

@@ -3,6 +3,7 @@ import locale
 import time { Date }
 import ../../share/collecting
 import ../../share/money { Currency, Money, Price }
+import ../../share/zones
 import ../../src/browsing { Offer, SaleHeading, ShownItem }
 
 // Whole amounts have no cents, as on a tag.
@@ -44,8 +45,8 @@ pub fn truck(sale: SaleHeading) -> Text {
 }
 
 pub fn drop_time(sale: SaleHeading) -> Text {
-  place = sale.zone_name.cut_last('/').1 else sale.zone_name
-  "Prices drop at midnight, {place.replace("_", " ")} time"
+  label = zones.label(sale.zone_name)
+  "Prices drop at midnight, {label.cut_last('/').1 else label} time"
 }
 
 // For example, "$50 on Friday".
