@@ -1,12 +1,14 @@
+import calls { Edit }
 import test_tabs { css, open_tab }
 import server/scenarios { TestClient, anonymous, checkpoint, move_clock, stored_rows, wait }
 import ./account { signed_in }
 import ./buying { Cast, purchase_of, look_at, sofa_for_sale, yours }
-import ./listing { list_item, take_down_of }
+import ./listing { Listing, list_item, take_down_of }
 import ./main { pass_days, play, refusal }
 import ./people { invited }
 import ./photos { add_photo, photo_address }
 import ./promises { promise_on, withdrawal_of }
+import ./releasing { release_of, request_on }
 import ./browsing
 import ./finds
 
@@ -17,6 +19,7 @@ fn hide_by_page(staff: TestClient, id: Str) {
   expect tab.is_visible("Nothing has been listed yet.")
 }
 
+pub const new_look = "Its wording or photo has changed since you saw it. Take another look."
 const taken_off = "That has been taken off the sale."
 
 test "staff hide what has been bought, and only its buyer and seller keep it"
@@ -140,5 +143,39 @@ test "the first screen keeps a sale until its last item is hidden or taken down"
     expect bo.send(Server.browsing.open_sales(none)).sales.size == 1
     ann.send(take_down_of(lamp))
     expect bo.send(Server.browsing.open_sales(none)).sales.is_empty()
+  })
+}
+
+type Makeover = renamed | new_photo | untouched
+
+test "staff can't hide what was given a new name or photo while they were being asked"
+    with scenarios, test_tabs {
+  makeover = each(Makeover.renamed, :new_photo, :untouched)
+  play(() => {
+    Cast { ann, bo, cy, sale, sofa } = sofa_for_sale()
+    add_photo(ann, sofa)
+    bo.send(purchase_of(sofa))
+    tab = invited("clerk", :staff).0.open_tab("/items/{sofa}")
+    tab.click("Hide")
+    expect tab.is_visible("Hide Sofa?")
+
+    bo.send(request_on(sofa))
+    ann.send(release_of(sale, "bo", [sofa]))
+    title: Text = if makeover is :renamed { "Green couch" } else { "Sofa" }
+    was = ann.send(Server.listing.to_edit(sofa)).listing
+    listing = Listing { ..was, details: rows.ItemDetails { ..was.details, title } }
+    _ = ann.send(Server.listing.change(sofa, Edit.of(was, listing)))
+    if makeover is :new_photo { add_photo(ann, sofa) }
+    cy.send(purchase_of(sofa))
+
+    tab.click("Hide it")
+    if makeover is not :untouched {
+      expect not look_at(cy, sofa).is_hidden and tab.has_text(css("body"), new_look)
+      tab.click("Hide")
+      expect tab.is_visible("Hide {title}?")
+      tab.click("Hide it")
+    }
+
+    expect look_at(cy, sofa).is_hidden
   })
 }
