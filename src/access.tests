@@ -4,6 +4,7 @@ import server/scenarios { TestClient, anonymous, move_clock, wait }
 import server/two_worlds { Worlds }
 import ./account { joined, signed_in }
 import ./buying { Cast, look_at, purchase_of, sofa_for_sale }
+import ./hiding { hiding_of }
 import ./listing { list_item, take_down_of }
 import ./main { pass_days, play }
 import ./people { invited, set_disabled_by_name }
@@ -140,7 +141,8 @@ fn either_gets_sofa(edit worlds: Worlds, way_to_get: fn(Str) -> ExportCall<()>) 
   pry_into(sofa, outsiders)
 
   // This isn't in pry_into, or there'd be no sold item left to look at.
-  for outsider in outsiders { _ = outsider.post_call(Server.hiding.hide(sign)) }
+  hiding = hiding_of(sign)
+  for outsider in outsiders { _ = outsider.post_call(hiding) }
   pry_into(list_item(ann, sale, "Lamp"), outsiders)
 }
 

@@ -1,17 +1,23 @@
 // Hiding an abusive item that can no longer be taken down.
+import calls { Seen }
 import time { Date }
 import server/backend { Now, User }
 import ./roles { Role }
-import ./rows { Item, Status }
+import ./rows { Item, ItemDetails, Status }
 import ./state { State }
 
-// An item's wording is fixed while it has a buyer or its sale is over, so this takes only its id.
-export mutation hide(user: User, edit db: State, now: Now, id: Text) {
+// What staff judge an item by. Its buyer and its price are no part of that.
+pub data Appearance { id: Text, details: ItemDetails, photo_version: Text? }
+
+export mutation hide(user: User, edit db: State, now: Now, seen: Seen<Appearance>) {
+  spec id = seen.value.id
   spec found = (old db).find_lot(id, now)
   claim succeeds
     == (user.role >= Role.staff.rank()
       and found is some(wanted)
       and not wanted.item.is_hidden
+      and wanted.item.details == seen.value.details
+      and wanted.item.photo?.version == seen.value.photo_version
       and wanted.outcome() is :sold(_) | :unsold)
 
   // Whoever got it keeps it at the same price, and nobody else gets it, whatever the clock does.
@@ -28,9 +34,9 @@ export mutation hide(user: User, edit db: State, now: Now, id: Text) {
     other == id or db.items.row(other) == (old db).items.row(other)
   }
 
-  lot = db.lot_to_hide(user, id, now)
+  lot = db.lot_to_hide(user, seen.value.id, now)
 
   // No promise wins a hidden item, so a win that the job hasn't saved yet is saved here.
   status: Status = if lot.outcome() is :sold(deal) { :bought(deal) } else { lot.item.status }
-  db.items.put(id, Item { ..lot.item, status, photo: none, is_hidden: true })
+  db.items.put(lot.id, Item { ..lot.item, status, photo: none, is_hidden: true })
 }

@@ -1,4 +1,4 @@
-import calls { Edit }
+import calls { Edit, ExportCall }
 import test_tabs { css, open_tab }
 import server/scenarios { TestClient, anonymous, checkpoint, move_clock, stored_rows, wait }
 import ./account { signed_in }
@@ -11,6 +11,12 @@ import ./promises { promise_on, withdrawal_of }
 import ./releasing { release_of, request_on }
 import ./browsing
 import ./finds
+
+// The call that a page which was opened just now would make.
+pub fn hiding_of(id: Str) -> ExportCall<()> {
+  browsing.Offer { details, photo_version, .. } = look_at(anonymous(), id).offer
+  Server.hiding.hide(Seen.of(Appearance { id, details, photo_version }))
+}
 
 fn hide_by_page(staff: TestClient, id: Str) {
   tab = staff.open_tab("/items/{id}")
@@ -75,7 +81,7 @@ test "staff hide what was left when a sale ended" with scenarios, test_tabs {
     }
 
     for member in [bo, ann] {
-      expect refusal(member, Server.hiding.hide(sofa)) == "Only staff can hide an item."
+      expect refusal(member, hiding_of(sofa)) == "Only staff can hide an item."
     }
 
     hide_by_page(signed_in("admin"), sofa)
@@ -94,14 +100,14 @@ test "a win that's hidden at the stroke of midnight is still mailed, and stays h
     Cast { bo, sofa, .. } = sofa_for_sale()
     (admin, since) = (signed_in("admin"), checkpoint())
     bo.send(promise_on(sofa, 85))
-    expect refusal(admin, Server.hiding.hide(sofa))
-      == "It's still for sale, so take it down instead."
+    expect refusal(admin, hiding_of(sofa)) == "It's still for sale, so take it down instead."
     move_clock(15h)
-    admin.send(Server.hiding.hide(sofa))
+    hiding = hiding_of(sofa)
+    admin.send(hiding)
     wait(1m)
     expect since.outgoing_calls("MAIL bo@example.com").size == 1
     expect look_at(bo, sofa).standing == yours(2, 85) and look_at(bo, sofa).is_hidden
-    expect refusal(admin, Server.hiding.hide(sofa)) == "It has already been hidden or taken down."
+    expect refusal(admin, hiding) == "It has already been hidden or taken down."
   })
 }
 
@@ -111,7 +117,7 @@ test "a clock that's set back doesn't put a hidden item on sale again" with scen
     pass_days(4)
     purchase = purchase_of(sofa)
     pass_days(1)
-    signed_in("admin").send(Server.hiding.hide(sofa))
+    signed_in("admin").send(hiding_of(sofa))
     pass_days(-1)
     expect refusal(bo, purchase) == "It has been taken off the sale."
   })
@@ -124,7 +130,7 @@ test "everyone else is refused as if a hidden item had been taken down" with sce
     cy.send(promise_on(sofa, 70))
     attempts = [purchase_of(sofa), promise_on(sofa, 55), withdrawal_of(sofa, 70)]
     if is_hidden { bo.send(purchase_of(sofa)) }
-    signed_in("admin").send(if is_hidden { Server.hiding.hide(sofa) } else { take_down_of(sofa) })
+    signed_in("admin").send(if is_hidden { hiding_of(sofa) } else { take_down_of(sofa) })
     for call in attempts {
       expect refusal(cy, call) == "It has been taken off the sale."
     }
@@ -139,7 +145,7 @@ test "the first screen keeps a sale until its last item is hidden or taken down"
     Cast { ann, bo, sale, sofa, .. } = sofa_for_sale()
     lamp = list_item(ann, sale, "Lamp")
     bo.send(purchase_of(sofa))
-    signed_in("admin").send(Server.hiding.hide(sofa))
+    signed_in("admin").send(hiding_of(sofa))
     expect bo.send(Server.browsing.open_sales(none)).sales.size == 1
     ann.send(take_down_of(lamp))
     expect bo.send(Server.browsing.open_sales(none)).sales.is_empty()

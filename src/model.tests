@@ -1,6 +1,6 @@
 // Plays generated weeks against the real server and against a plain model of NOTES.md. The model
 // shares no code with the server: it counts whole dollars, and hands things over at each midnight.
-import calls { Edit }
+import calls { Edit, Seen }
 import server/scenarios { Checkpoint, TestClient, checkpoint, kill, move_clock, start, wait }
 import ../share/collecting { CollectDays }
 import ../share/money { Money, Price }
@@ -8,7 +8,7 @@ import ./account { joined, signed_in }
 import ./browsing { Sold, Standing }
 import ./buying { look_at, purchase_of, yours }
 import ./finds
-import ./hiding
+import ./hiding { Appearance }
 import ./listing { Listing, list_item, take_down_of }
 import ./main { pass_days, play, refusal }
 import ./overview { Prospect }
@@ -338,7 +338,9 @@ fn Stage.act(edit self, edit model: Model, action: Action) {
       is_open = model.is_open(thing)
       edit item = model.items[Int(thing)]
       is_fair = not is_open and item.is_public()
-      expect (refusal(@admin, Server.hiding.hide(item.id)) == "") == is_fair
+      details = @ann.send(Server.listing.to_edit(item.id)).listing.details
+      seen = Seen.of(Appearance { id: item.id, details, photo_version: none })
+      expect (refusal(@admin, Server.hiding.hide(seen)) == "") == is_fair
       if is_fair { item.is_hidden = true }
     }
     :pick_up(thing) => {

@@ -3,7 +3,7 @@ import test_tabs
 import server/scenarios { Checkpoint, checkpoint, kill, set_peer, start, wait }
 import ./account { joined, signed_in }
 import ./buying { Cast, look_at, purchase_of, sofa_for_sale, yours }
-import ./hiding
+import ./hiding { hiding_of }
 import ./listing { list_item }
 import ./main { pass_days, play }
 import ./people { set_disabled_by_name }
@@ -200,7 +200,7 @@ test "one mail has all that a shopper stands by for or has promised, as their fi
     cy.send(purchase_of(sofa))
     bo.send(standing_by_on(sofa, 55))
     if fate is :ticked_off { ann.send(tick_of(sofa, "cy")) }
-    if fate is :hidden { signed_in("admin").send(Server.hiding.hide(sofa)) }
+    if fate is :hidden { signed_in("admin").send(hiding_of(sofa)) }
 
     since = checkpoint()
     move_truck(ann, sale, 3)
@@ -231,7 +231,7 @@ test "a mail that's held up leaves out what its reader no longer stands by for" 
     move_truck(ann, sale, 2)
     match meanwhile {
       :stopped => bo.send(standing_by_on(sofa, 85, is_standing_by: false))
-      :hidden => signed_in("admin").send(Server.hiding.hide(sofa))
+      :hidden => signed_in("admin").send(hiding_of(sofa))
       :disabled => set_disabled_by_name(signed_in("admin"), "bo", true)
       :sale_ended => pass_days(2)
       :waiting_again | :won => {

@@ -12,7 +12,7 @@ import ./releasing { release_of, total_sold }
 import ./rows { march }
 import ./sales { SaleDetails, change_sale }
 import ./browsing
-import ./hiding
+import ./hiding { hiding_of }
 
 const nothing_to_pay: Text = "There's nothing to collect or pay for what's been released. See your finds: https://app.example/finds"
 const released_from_sofa: List<Text> = ["ann has released you from Sofa.", nothing_to_pay]
@@ -50,7 +50,7 @@ test "the buyer and whoever missed the item get one mail each, even if the reply
 test "only the buyer is mailed if the item is hidden, or the sale is over" with scenarios {
   play(() => {
     Cast { ann, sale, sofa, .. } = overdue_sofa()
-    if each(true, false) { signed_in("admin").send(Server.hiding.hide(sofa)) } else { pass_days(3) }
+    if each(true, false) { signed_in("admin").send(hiding_of(sofa)) } else { pass_days(3) }
     since = checkpoint()
     ann.send(release_of(sale, "bo", [sofa]))
     wait(10s)

@@ -18,7 +18,7 @@ import ./rows { march }
 import ./sales { start_sale }
 import ./browsing
 import ./finds
-import ./hiding
+import ./hiding { hiding_of }
 import ./overview
 
 // The call that a pickup list which shows the items as that buyer's would make.
@@ -282,7 +282,7 @@ test "a hidden item that's released is left unsold, and stays hidden" with scena
   play(() => {
     Cast { ann, bo, cy, sale, sofa } = sofa_for_sale(collect_days: 1)
     bo.send(purchase_of(sofa))
-    signed_in("admin").send(Server.hiding.hide(sofa))
+    signed_in("admin").send(hiding_of(sofa))
     pass_days(2)
     ann.send(release_of(sale, "bo", [sofa]))
     expect look_at(ann, sofa).standing is :unsold and look_at(ann, sofa).is_hidden

@@ -214,7 +214,7 @@ pub type Managing =
   | open_editor
   | change(Edit<Listing>)
   | take_down(Seen<Offer>)
-  | hide
+  | hide(Seen<Appearance>)
   | remove_photo
   | tick_off(buyer_id: Text, is_done: Bool)
 
@@ -229,18 +229,18 @@ pub fn managing_is_discreet(
   proved require look_alike(one, other, user, now)
   claim result
 
-  prove item_looks_alike(
-    one,
-    other,
-    user,
-    now,
-    if call is :take_down(seen) { seen.value.id } else { id },
-  )
+  spec item_id = match call {
+    :take_down(seen) => seen.value.id
+    :hide(seen) => seen.value.id
+    else => id
+  }
+
+  prove item_looks_alike(one, other, user, now, item_id)
   match call {
     :open_editor => same_reply(one, other, db => listing.to_edit(user, db, now, id))
     :change(edited) => same_reply(one, other, db => listing.change(user, edit db, now, id, edited))
     :take_down(seen) => same_reply(one, other, db => listing.take_down(user, edit db, now, seen))
-    :hide => same_reply(one, other, db => hiding.hide(user, edit db, now, id))
+    :hide(seen) => same_reply(one, other, db => hiding.hide(user, edit db, now, seen))
     :remove_photo => same_reply(one, other, db => photos.remove(user, edit db, now, id))
     :tick_off(buyer_id, is_done) =>
       same_reply(one, other, db => pickups.set_picked_up(user, edit db, now, id, buyer_id, is_done))

@@ -1,11 +1,16 @@
 // Pages that are left open, with a question showing, while what they show is changed.
+import calls { Edit }
 import test_tabs { BrowserTab, css }
 import server/scenarios { TestClient, wait }
 import ./buying { Cast, look_at, new_moving_day, purchase_of, sofa_for_sale }
 import ./finds
-import ./listing { list_item }
+import ./hiding { new_look }
+import ./listing { Listing, list_item }
 import ./main { play }
+import ./people { invited }
+import ./photos { add_photo }
 import ./promises { promise_on }
+import ./releasing { release_of, request_on }
 import ./sales { move_truck }
 import ./standing_by { standing_by_on }
 import ./browsing
@@ -86,6 +91,70 @@ test "a new moving day refuses each commitment, and nothing else, unless it has 
       expect tab.has_text(css("body"), new_moving_day) == is_refused
       tab.close()
       move_truck(cast.ann, cast.sale, 5)
+    }
+  })
+}
+
+// ## Hiding
+
+// All that a seller can do to an item once it's back on sale.
+table Change    | shows: Bool {
+  title         | true
+  description   | true
+  category      | true
+  new_photo     | true
+  photo_removed | true
+  price         | false
+  nothing       | false
+}
+
+fn make_change(ann: TestClient, id: Str, change: Change) {
+  was = ann.send(Server.listing.to_edit(id)).listing
+  var listing = copy was
+  match change {
+    :title => listing.details.title = "Green couch"
+    :description => listing.details.description = "As good as new."
+    :category => listing.details.category = :garden
+    :price => listing.start = 90
+    :new_photo => return add_photo(ann, id)
+    :photo_removed => return ann.send(Server.photos.remove(id))
+    :nothing => return
+  }
+
+  _ = ann.send(Server.listing.change(id, Edit.of(was, listing)))
+}
+
+test "staff hide a resold item just when its wording and photo are as they saw them"
+    with scenarios, test_tabs {
+  set_time_limit(5m)
+  is_behind = each(false, true)
+  play(() => {
+    Cast { ann, bo, cy, sale, .. } = sofa_for_sale()
+    (clerk, _) = invited("clerk", :staff)
+    for change in Change.all {
+      id = list_item(ann, sale, "Couch")
+      add_photo(ann, id)
+      for call in [purchase_of(id), request_on(id)] { bo.send(call) }
+      tab = clerk.open_tab("/items/{id}")
+      tab.click("Hide")
+
+      ann.send(release_of(sale, "bo", [id]))
+      make_change(ann, id, change)
+      if not is_behind { wait(5s) }
+      expect tab.is_visible("Sold") == is_behind
+      cy.send(purchase_of(id))
+      if not is_behind { wait(5s) }
+
+      tab.click("Hide it")
+      expect look_at(cy, id).is_hidden != change.shows
+      expect tab.has_text(css("body"), new_look) == change.shows
+      if change.shows {
+        tab.click("Hide")
+        tab.click("Hide it")
+        expect look_at(cy, id).is_hidden
+      }
+
+      tab.close()
     }
   })
 }

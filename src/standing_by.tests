@@ -15,7 +15,7 @@ import ./rows { march }
 import ./sales { move_truck }
 import ./browsing
 import ./finds
-import ./hiding
+import ./hiding { hiding_of }
 import ./overview
 
 // The call that a page which shows that promise would make.
@@ -204,7 +204,7 @@ test "disabling ends standing by for good, and nobody gets what's hidden" with s
     for is_disabled in [true, false] { set_disabled_by_name(admin, "cy", is_disabled) }
     expect not only_find(signed_in("cy")).is_standing_by
     if is_hidden {
-      admin.send(Server.hiding.hide(sofa))
+      admin.send(hiding_of(sofa))
       expect refusal(di, standing_by_on(sofa, 70)) == "It has been taken off the sale."
     }
 

@@ -22,7 +22,7 @@ import ./buying
 import ./deals { Deal, Promise }
 import ./evening_mail { Notice }
 import ./finds
-import ./hiding
+import ./hiding { Appearance }
 import ./indexes {
   EveningIndexes, ItemIndexes, PromiseIndexes, ReleaseIndexes, ReminderIndexes, SaleIndexes,
 }

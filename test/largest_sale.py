@@ -120,7 +120,7 @@ def shop_at(sales):
 
     bought = offers(sales[1])[0]
     call("buying/buy", shopper, seen=bought, moving_day=moving_day(sales[1]))
-    call("hiding/hide", id=bought["id"])
+    call("hiding/hide", seen={"id": bought["id"], "details": bought["details"]})
     disable("Bo")
     assert count_promises(sales) == 0
     assert call("pickups/of_sale", id=sales[1])[0]["parcels"][0]["id"] == bought["id"]

@@ -1,11 +1,14 @@
 // Hiding an item, and telling its seller and its buyer that it's hidden.
+import calls
 import icons { Icon }
 import router
 import widgets/dialog
-import ../../src/browsing { ItemPage }
-import ../../src/hiding
+import ../../src/browsing { ItemPage, Offer }
+import ../../src/hiding { Appearance }
 
 pub view HideButton(page: ItemPage) {
+  live decision = calls.deciding_on(appearance(page.item.offer))
+
   <button
     class="ghost"
     on.click={
@@ -13,13 +16,17 @@ pub view HideButton(page: ItemPage) {
       detail =
         "Its photo is deleted, and only its seller and any buyer will see it. This can't be undone."
       if await dialog.confirm(question, detail: detail, accept: "Hide it", is_destructive: true) {
-        await Server.hiding.hide(page.item.offer.id)
+        await Server.hiding.hide(@decision.seen)
         router.replace("/sales/{page.sale.id}")
       }
     }
   >
     <Icon name={icons.eye_off}/>"Hide"
   </button>
+}
+
+fn appearance(offer: Offer) -> Appearance {
+  Appearance { id: offer.id, details: offer.details, photo_version: offer.photo_version }
 }
 
 pub view HiddenBadge() { <span class="badge warning">"Hidden by staff"</span> }
