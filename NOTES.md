@@ -42,6 +42,7 @@ Prices and promises:
 - An item's wording and prices don't change while it has a promise or a buyer.
 - Nobody is committed to an item under a photo other than the one that they saw. While it has a
   promise or a buyer, its photo can be removed, but not added or replaced.
+- Staff never hide a wording or a photo other than the one that they saw.
 - Nobody buys, promises or stands by under a moving day other than the one that they saw.
 - Nothing is bought, promised or won after moving day.
 - A notice never changes who gets an item, on what day or at what price.
@@ -80,6 +81,8 @@ Prices and promises:
   its photo. Its buyer and its seller keep the rest, and see that staff hid it. Everyone else, staff
   included, sees it as taken down, so someone who has a promise on it, or was released from it,
   still has its name in their finds.
+- Hiding is refused if the item's name, description, category or photo isn't as staff saw it, even
+  if the photo was only removed, and they're told to look again. A new buyer or price doesn't count.
 - Disabling an account cancels its promises on everything that's still for sale and ends its
   standing by, and enabling it restores neither. Everyone else keeps their order. What it has bought
   or won stands, as do its sales. An account that an earlier version disabled loses its waiting

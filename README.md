@@ -35,7 +35,7 @@ A moving sale where prices fall each day until the truck comes. A seller lists t
 - A buyer can always ask out of what isn't ticked off, or take that back. That changes no deal or promise (src/releasing.stet).
 - Someone whose promise missed can stand by, or stop, just when the sale is on, the item isn't hidden, and the deal and their figure are the ones that they saw. To stand by, but not to stop, they also have to have seen moving day as it is. That changes no deal or promise either (src/standing_by.stet).
 - Disabling an account cancels its promises on everything that's still for sale, and ends its standing by. It changes no item or sale, and nobody else's promises or standing by. Enabling it again restores nothing (src/people.stet).
-- Staff can hide any item that has gone or was left unsold, and no date then changes what became of it (src/hiding.stet).
+- Staff can hide an item that has gone or was left unsold just when its wording and photo are the ones that they saw, whoever has it now and at whatever price. No date then changes what became of it (src/hiding.stet).
 - An item's page is sent today's price and what has really become of the item. Neither it nor a sale's page shows a hidden item to anyone but its seller and its buyer (src/browsing.stet).
 - When moving day changes, the app works out correctly whether that cuts a promise off or revives it, and a revived one's day and price (src/plan_mail.stet). The shoppers that it finds to be standing by for an item are just those whose finds show that (src/access.stet). Who is then mailed, and what the mail says, are only tested.
 - These parts of the evening's notice are proved (src/access.stet, src/promises.stet and src/evening_mail.stet). That it's sent, to whom and when, and which items it names, are only tested.

@@ -64,15 +64,20 @@ pub fn Lot.may_hide(self, user: User?) -> Bool {
   is_staff(user) and not @item.is_hidden and @outcome() is :sold(_) | :unsold
 }
 
-pub fn State.lot_to_hide(self, user: User, id: Str, now: Moment) -> Lot {
+pub fn State.lot_to_hide(self, user: User, seen: Seen<Appearance>, now: Moment) -> Lot {
   if not is_staff(user) { fail calls.forbidden("Only staff can hide an item.") }
-  lot = @lot(id, now)
-  if lot.is_for_sale() {
-    fail calls.invalid("It's still for sale, so take it down instead.")
+  lot = @lot(seen.value.id, now)
+  if lot.item.is_hidden or lot.item.status is :taken_down {
+    fail calls.invalid("It has already been hidden or taken down.")
   }
 
+  // It may have been released, changed and sold again since they saw it.
+  seen.check_unchanged(
+    Appearance { id: lot.id, details: lot.item.details, photo_version: lot.item.photo?.version },
+    message: "Its wording or photo has changed since you saw it. Take another look.",
+  )
   if not lot.may_hide(user) {
-    fail calls.invalid("It has already been hidden or taken down.")
+    fail calls.invalid("It's still for sale, so take it down instead.")
   }
 
   lot

@@ -34,7 +34,7 @@ export mutation hide(user: User, edit db: State, now: Now, seen: Seen<Appearance
     other == id or db.items.row(other) == (old db).items.row(other)
   }
 
-  lot = db.lot_to_hide(user, seen.value.id, now)
+  lot = db.lot_to_hide(user, seen, now)
 
   // No promise wins a hidden item, so a win that the job hasn't saved yet is saved here.
   status: Status = if lot.outcome() is :sold(deal) { :bought(deal) } else { lot.item.status }

@@ -185,3 +185,14 @@ test "staff can't hide what was given a new name or photo while they were being 
     expect look_at(cy, sofa).is_hidden
   })
 }
+
+test "staff aren't told to take down something that they haven't seen" with scenarios {
+  play(() => {
+    Cast { ann, bo, sale, sofa, .. } = sofa_for_sale()
+    for call in [purchase_of(sofa), request_on(sofa)] { bo.send(call) }
+    hiding = hiding_of(sofa)
+    ann.send(release_of(sale, "bo", [sofa]))
+    add_photo(ann, sofa)
+    expect refusal(signed_in("admin"), hiding) == new_look
+  })
+}

@@ -128,6 +128,9 @@ test "staff hide a resold item just when its wording and photo are as they saw t
     with scenarios, test_tabs {
   set_time_limit(5m)
   is_behind = each(false, true)
+
+  // A page that has heard of the change refuses by itself.
+  refusal = if is_behind { new_look } else { "has changed since you opened it. Please check it" }
   play(() => {
     Cast { ann, bo, cy, sale, .. } = sofa_for_sale()
     (clerk, _) = invited("clerk", :staff)
@@ -147,7 +150,7 @@ test "staff hide a resold item just when its wording and photo are as they saw t
 
       tab.click("Hide it")
       expect look_at(cy, id).is_hidden != change.shows
-      expect tab.has_text(css("body"), new_look) == change.shows
+      expect tab.has_text(css("body"), refusal) == change.shows
       if change.shows {
         tab.click("Hide")
         tab.click("Hide it")

@@ -52,7 +52,7 @@ view ItemScreen(id: Text) at "/items/{id}" in Wide {
           "Staff have hidden this, so it has no photo, and only its seller and any buyer can see it."
         </p>
       }
-      if @page.may_hide { <div class="row"><HideButton page={@page}/></div> }
+      <HideButton page={@page}/>
     </div>
   </div>
 }

@@ -9,20 +9,24 @@ import ../../src/hiding { Appearance }
 pub view HideButton(page: ItemPage) {
   live decision = calls.deciding_on(appearance(page.item.offer))
 
-  <button
-    class="ghost"
-    on.click={
-      question = "Hide {page.item.offer.details.title}?"
-      detail =
-        "Its photo is deleted, and only its seller and any buyer will see it. This can't be undone."
-      if await dialog.confirm(question, detail: detail, accept: "Hide it", is_destructive: true) {
-        await Server.hiding.hide(@decision.seen)
-        router.replace("/sales/{page.sale.id}")
-      }
+  action ask() {
+    skip if running
+
+    question = "Hide {page.item.offer.details.title}?"
+    detail =
+      "Its photo is deleted, and only its seller and any buyer will see it. This can't be undone."
+    if await dialog.confirm(question, detail: detail, accept: "Hide it", is_destructive: true) {
+      await Server.hiding.hide(@decision.seen)
+      router.replace("/sales/{page.sale.id}")
     }
-  >
-    <Icon name={icons.eye_off}/>"Hide"
-  </button>
+  }
+
+  // The button stays while it's asking, or a release would take its question away unanswered.
+  if page.may_hide or ask.running {
+    <div class="row">
+      <button class="ghost" on.click={ask()}><Icon name={icons.eye_off}/>"Hide"</button>
+    </div>
+  }
 }
 
 fn appearance(offer: Offer) -> Appearance {
