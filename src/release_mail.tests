@@ -8,7 +8,7 @@ import ./people { invited, set_disabled_by_name }
 import ./pickups { tick_of }
 import ./plan_mail { letters_to }
 import ./promises { promise_on }
-import ./releasing { release_of, total_sold }
+import ./releasing { release_of, request_on, total_sold }
 import ./rows { march }
 import ./sales { SaleDetails, change_sale }
 import ./browsing
@@ -128,5 +128,25 @@ test "a change of address that's held up doesn't tell a released buyer to pick t
     ]
     expect letters_to("bo", since).sorted()
       == if moving_day == 5 { [released_from_sofa] } else { [new_day, released_from_sofa] }
+  })
+}
+
+test "a request that's held up isn't mailed once its deal is released" with scenarios {
+  takes_back = each(false, true)
+  play(() => {
+    Cast { ann, bo, sale, sofa, .. } = sofa_for_sale()
+    lamp = list_item(ann, sale, "Lamp")
+    for id in [sofa, lamp] { bo.send(purchase_of(id)) }
+    wait(10s)
+    set_peer("smtp", :down)
+    since = checkpoint()
+    for id in [sofa, lamp] { bo.send(request_on(id)) }
+    if takes_back { bo.send(request_on(lamp, is_asking: false)) }
+    ann.send(release_of(sale, "bo", [sofa]))
+    set_peer("smtp", :ok)
+    wait(30m)
+    expect letters_to("ann", since).map(it => copy it[0])
+      == ["bo has asked to be released from Lamp."]
+    expect letters_to("bo", since) == [released_from_sofa]
   })
 }
