@@ -1,9 +1,9 @@
 import test_tabs
-import server/scenarios { checkpoint, kill, set_peer, start, wait }
+import server/scenarios { checkpoint, kill, listen_at, set_peer, start, wait, write_bytes }
 import ./account { joined, signed_in }
 import ./buying { Cast, purchase_of, sofa_for_sale }
 import ./listing { list_item }
-import ./main { pass_days, play }
+import ./main { pass_days, play, refusal }
 import ./people { invited, set_disabled_by_name }
 import ./pickups { tick_of }
 import ./plan_mail { letters_to }
@@ -148,5 +148,101 @@ test "a request that's held up isn't mailed once its deal is released" with scen
     expect letters_to("ann", since).map(it => copy it[0])
       == ["bo has asked to be released from Lamp."]
     expect letters_to("bo", since) == [released_from_sofa]
+  })
+}
+
+// ## No mail about a deal outlives it
+
+type Chair = first | second
+type Step = ask_out(Chair) | take_back(Chair) | release(Chair) | resell(Chair)
+type Steps = List<Step> where it.size <= 10
+
+// `buyer` is none once the deal has been released.
+data Seat { id: Text, buyer: Text?, has_asked: Bool = false }
+
+// The chairs have the same name, so a mail can't go by that.
+fn hold_mail_during(steps: [Step]) {
+  play(() => {
+    Cast { ann, bo, cy, sale, .. } = sofa_for_sale()
+    set_peer("smtp", :down)
+    since = checkpoint()
+    var seats = Chair.all.map(_ => Seat { id: list_item(ann, sale, "Chair"), buyer: "bo" })
+    for seat in seats { bo.send(purchase_of(seat.id)) }
+    for step in steps {
+      wait(5s)
+      :ask_out(chair) | :take_back(chair) | :release(chair) | :resell(chair) = step
+      edit seat = seats[Int(chair)]
+      buyer = if seat.buyer == "cy" { cy } else { bo }
+      call = match step {
+        :ask_out(_) => request_on(seat.id)
+        :take_back(_) => request_on(seat.id, is_asking: false)
+        :release(_) => release_of(sale, seat.buyer else "bo", [seat.id])
+        :resell(_) => purchase_of(seat.id)
+      }
+
+      match step {
+        :ask_out(_) if refusal(buyer, call) == "" => seat.has_asked = true
+        :take_back(_) => _ = refusal(buyer, call)
+        :release(_) if refusal(ann, call) == "" => seat = Seat { id: seat.id, buyer: none }
+        :resell(_) if refusal(cy, call) == "" => seat.buyer = "cy"
+        else => continue
+      }
+    }
+
+    kill()
+    set_peer("smtp", :ok)
+    start([])
+    wait(2m)
+    var expected = List<Text>()
+    for seat in seats {
+      buyer = seat.buyer else continue
+      expected.push("{buyer} gets Chair for 100.00 USD.")
+      if seat.has_asked {
+        expected.push("{buyer} has asked to be released from Chair.")
+      }
+    }
+
+    expect letters_to("ann", since).map(it => copy it[0]).sorted() == expected.sorted()
+    for name in ["bo", "cy"] {
+      expect letters_to(name, since).count(it => it[0].starts_with("You get"))
+        == seats.count(it => it.buyer == name)
+    }
+  })
+}
+
+test "once mail goes again, it tells of just the deals that stand" (steps: Steps) with scenarios {
+  set_time_limit(2m)
+  hold_mail_during([Step.ask_out(:first)].list() + steps)
+}
+
+test "a request isn't mailed on account of a later deal, or of an item with the same name"
+    with scenarios {
+  later: List<Step> =
+    each([Step.ask_out(:second)], [:resell(:first)], [:resell(:first), :ask_out(:first)])
+  hold_mail_during([Step.ask_out(:first), :release(:first)].list() + later)
+}
+
+// The test plays the relay, which keeps the server waiting for its greeting. A relay delivers a
+// mail only once it has the closing dot.
+test "a relay that's slow to answer gets a deal's mail only while the deal stands" with scenarios {
+  (is_request, is_released) = (each(true, false), each(true, false))
+  play(() => {
+    Cast { ann, bo, sale, sofa, .. } = sofa_for_sale(collect_days: 1)
+    if is_request { bo.send(purchase_of(sofa)) }
+    wait(10s)
+    listen_at("relay", 2525)
+    start(["SMTP=127.0.0.1:2525"])
+    if not is_request { bo.send(purchase_of(sofa)) }
+    wait(3s)
+    bo.send(request_on(sofa))
+    wait(3s)
+    if is_released { ann.send(release_of(sale, "bo", [sofa])) }
+
+    var heard = List<u8>()
+    for reply in ["220 ready", "250 hello", "250 sender", "250 reader", "354 go on"] {
+      heard.extend(write_bytes("relay", "{reply}\r\n", 2s).bytes())
+    }
+
+    expect heard.contains("DATA\r\n") and heard.ends_with("\r\n.\r\n") != is_released
   })
 }
