@@ -131,9 +131,10 @@ Collecting and releasing:
 - A promise that ends in a release leaves its maker's finds. They can't stand by for a later deal,
   and don't hear if that's released too.
 - Apart from a win's usual mails, one release sends a person one mail at most.
-- A deal's mails that are still held up when it's released aren't sent. Nor is word of a new
-  address, to someone who no longer has a deal there. A held-up mail that an item is back says if
-  it's no longer for sale.
+- A deal's mails that are still held up when it's released aren't sent, and that includes its
+  buyer's request to be released. Nor is word of a new address, to someone who no longer has a deal
+  there. A request whose deal stands is mailed even if it has been taken back. A held-up mail that
+  an item is back says if it's no longer for sale.
 
 The evening's notice:
 - At 6 pm in a sale's time zone, each shopper with a waiting promise there that comes due tomorrow

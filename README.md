@@ -72,7 +72,7 @@ Every change is checked against the rules in src/state.stet before it's saved. T
 - That no other route gives away one of the secrets, and that no write passes one on, disabling and releasing included. src/access.tests plays each scene twice, and compares what's sent to outsiders: other shoppers and staff, and in most scenes a visitor and an admin. That the seller's overview and pickup list don't show who is standing by has one plain test.
 - Who may call what, including that a visitor can only look, and that only the seller gets the pickup list.
 - That a change of plans is mailed once to just the right people, and tells each only what concerns them. src/model.tests compares everyone's mail with a plain model.
-- Who is mailed about a request or a release, and what they're told, which the model covers too. That a mail which is held up doesn't tell a released buyer that the item is theirs.
+- Who is mailed about a request or a release, and what they're told, which the model covers too. That a mail which is held up doesn't tell anyone of a deal or a request once that deal is released, or name what its reader no longer stands by for.
 - That the evening's notice goes once to each shopper who is owed it, at the sale's six o'clock or when the server next starts, for older promises too. What it says, which the model covers, and that it's checked again just as the relay takes it.
 - That a hidden item reads as taken down in other people's finds and refusals, and that a start cancels the promises of accounts that are already disabled.
 - That the job runs for each win, at the sale's midnight or when the server next starts.
@@ -82,7 +82,7 @@ Every change is checked against the rules in src/state.stet before it's saved. T
 - That what the page sends as seen is what it showed when it asked (src/stale_pages.tests).
 - Races, screens that are out of date, lost replies, crashes, photos and mail.
 
-A photo's location is removed by the page, so one that's sent to the server some other way keeps it. A mail can be sent twice if the server dies just as the relay takes it, and one that the relay is already taking when its deal is released still arrives. A notice that the relay has taken before midnight may reach its reader later.
+A photo's location is removed by the page, so one that's sent to the server some other way keeps it. A mail can be sent twice if the server dies just as the relay takes it, and one that the relay has already taken when its deal is released still arrives. A notice that the relay has taken before midnight may reach its reader later.
 
 ## Finding your way
 src/ is the server, site/ is the page, and share/ is for both. Start with src/deals.stet and src/lots.stet, which work out what became of an item, and src/access.stet, which says who may see and do what.

@@ -219,6 +219,12 @@ pub fn State.has_request(self, user: User, lot: Lot) -> Bool {
     and @requests.get((lot.id, deal.buyer_id)) == true
 }
 
+// Whether the lot is still theirs, and they've asked out of it, even if they then took that back.
+// That's a secret, so main.stet lets only the mail about a request ask.
+pub fn State.has_ever_asked_out(self, buyer_id: Str, lot: Lot) -> Bool {
+  lot.outcome().deal()?.buyer_id == buyer_id and @requests.has((lot.id, buyer_id))
+}
+
 // Returns the lot if `user` may ask out of it, or take that back. They can have had only one deal
 // on it, so that's the one that they saw.
 pub fn State.lot_to_ask_out_of(self, user: User, id: Str, is_asking: Bool, now: Moment) -> Lot {

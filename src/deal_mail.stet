@@ -67,7 +67,9 @@ fn send(mailer: Mailer, site_url: Href, letter: Letter) {
 
   deal = lot.outcome().deal() else panic("a deal is saved along with its letters")
   (subject, text) = wording(db, lot, deal, letter.reader_id, site_url)
-  member_mail.send(mailer, letter.reader_id, subject, text)
+  member_mail.send_if(mailer, letter.reader_id, subject, text, "", () => {
+    database.state().find_lot(letter.item_id, Clock.now())?.deal_number() == letter.deal_number
+  })
 }
 
 // Returns a letter's subject and its text.

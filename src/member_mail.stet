@@ -8,15 +8,9 @@ import server/mail
 import ./mail_settings { Mailer }
 import ./state { database }
 
-// A mailbox can hide a second mail that has the same `key`.
-pub fn send(mailer: Mailer, reader_id: Str, subject: Text, text: Text, key: Str = "") {
-  jobs.require_sent(
-    mail.try_send_smtp(mailer.relay, key, message(mailer, reader_id, subject, text))
-  )
-}
-
 // A relay can be slow, so this asks `is_still_true` just before the mail's last line. If it isn't,
-// the relay discards the mail, and the job is tried again.
+// the relay discards the mail, and the job is tried again. A mailbox can hide a second mail that
+// has the same `key`.
 pub fn send_if(
   mailer: Mailer,
   reader_id: Str,

@@ -22,8 +22,9 @@ type News =
 
 News is Json
 
-// It never holds the address, or anything of another shopper's.
-data Notice { sale_id: Text, reader_id: Text, news: News }
+// It never holds the address, or anything of another shopper's. `item_id` is what a request is
+// about, unless an earlier version queued it.
+data Notice { sale_id: Text, reader_id: Text, news: News, item_id: Text? = none }
 Notice is Json { is_saved = true }
 
 data Notices {}
@@ -42,6 +43,7 @@ pub fn announce_request(edit tx: Tx, buyer_id: Str, lot: Lot) {
     sale_id: lot.item.sale_id,
     reader_id: lot.seller_id,
     news,
+    item_id: lot.id,
   })
 }
 
@@ -84,10 +86,24 @@ fn send_notices() {
   mailer = mail_settings.mailer() catch _ { return }
   site_url = mail_settings.site_url() catch _ { return }
   Notices {}.run_calls(database, :one_peer, job => {
+    if not is_still_wanted(database.state(), job.value, Clock.now()) { return }
     (subject, paragraphs) = wording(database.state(), job.value, site_url, Clock.now())
     text = paragraphs.join("\n\n")
-    member_mail.send(mailer, job.value.reader_id, subject, text, key: job.idempotency_key)
+    member_mail.send_if(mailer, job.value.reader_id, subject, text, job.idempotency_key, () => {
+      is_still_wanted(database.state(), job.value, Clock.now())
+    })
   })
+}
+
+// A request may have been held up until its deal was released.
+fn is_still_wanted(db: State, notice: Notice, now: Moment) -> Bool {
+  :asked_out(buyer_id, title) = notice.news else return true
+  lots: List<Lot> = match notice.item_id {
+    some(id) => [db.find_lot(id, now) else panic("an item is never removed")]
+    none => db.lots_in(notice.sale_id, now).filter(lot => lot.item.details.title == title)
+  }
+
+  lots.any(lot => db.has_ever_asked_out(buyer_id, lot))
 }
 
 // Returns a notice's subject and its paragraphs.

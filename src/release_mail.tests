@@ -246,3 +246,16 @@ test "a relay that's slow to answer gets a deal's mail only while the deal stand
     expect heard.contains("DATA\r\n") and heard.ends_with("\r\n.\r\n") != is_released
   })
 }
+
+// Cy has the desk and the sign, which have the same name, and has asked out of only the sign.
+test "a request that an earlier version queued, with no item's id, is dropped too" {
+  (title, is_released) = each(("Thing", false), ("Thing", true), ("Sofa", false))
+  var db = state.sample_state()
+  if is_released {
+    _ = db.items.update("sign", item => { item.status = :listed })
+  }
+
+  notice = Notice { sale_id: "sale", reader_id: "ann", news: :asked_out("cy", title) }
+  expect is_still_wanted(db, notice, march(2).start_of_day())
+    == (title == "Thing" and not is_released)
+}

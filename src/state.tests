@@ -30,7 +30,7 @@ const cy_at_55 = Promise { shopper_id: "cy", figure: 55 }
 
 // Nobody wants the lamp, Cy has bought the desk, and Bo's promise on the sofa is due on Wednesday.
 // Staff have hidden the sign. Ed has been released from the lamp.
-fn sample_state() -> State {
+pub fn sample_state() -> State {
   var sample = State {}
   sample.sales.insert("sale", anns_sale())
   for id in ["lamp", "desk", "sofa"] { sample.items.insert(id, anns_item()) }
