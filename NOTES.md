@@ -1,12 +1,7 @@
 # Notes
 
 ## Open questions
-- **Should the evening's notice go only to whoever is first in line?** The ticket mails those who
-  are "set to win". But a shopper whose promise comes due tomorrow, and who got no notice, would
-  then know that someone else's is waiting ahead of theirs, which a rule below forbids. So everyone
-  whose promise comes due tomorrow gets the same notice, which says "unless someone gets it first".
-  That also warns the next in line, who wins if the first withdraws that evening. Mailing only the
-  first would mean giving up that rule.
+None.
 
 ## Rules that must always hold
 Who may see and do what:
@@ -20,8 +15,8 @@ Who may see and do what:
 - Only the seller and their buyers see the pickup address.
 - Only the seller and that buyer learn who asked out or was released.
 - Nobody learns who else is standing by, and only the seller may learn whether anyone is.
-- No mail, disabling, hiding or release gives away one of those secrets. The one exception is that
-  staff who are selling may disable a shopper, and see their own items' counts of promises fall.
+- No mail, refusal, disabling, hiding or release gives away one of those secrets. The one exception
+  is that staff who are selling may disable a shopper, and see their items' counts of promises fall.
 
 Prices and promises:
 - A price falls by its daily drop each day, and never goes below its lowest price.
