@@ -2,7 +2,7 @@
 """Has the built server hold the largest sale that it allows: 300 of the longest items, for a year.
 Its seller then lists all that an account may, which is ten such sales. A shopper promises
 for every item, is mailed when the truck moves, and is disabled. A stranger then buys a whole
-sale, and is released from all of it in one step."""
+sale, its truck moves while someone stands by, and he's released from all of it in one step."""
 import datetime
 import json
 import os
@@ -101,6 +101,12 @@ def moving_day(sale):
     return call("sales/details_of", id=sale)["moving_day"]
 
 
+def move_truck(sale, days_from_now):
+    was = call("sales/details_of", id=sale)
+    moved = was | {"moving_day": str(datetime.date.today() + datetime.timedelta(days=days_from_now))}
+    call("sales/change", id=sale, edited={"was": was, "now": moved})
+
+
 def count_promises(sales):
     return sum(line["promises"] for sale in sales for line in call("overview/of_sale", id=sale)["lines"])
 
@@ -113,9 +119,7 @@ def shop_at(sales):
             call("promises/make", shopper, seen=offer, moving_day=day, figure=0.01)
     assert count_promises(sales) == 3000
 
-    was = call("sales/details_of", id=sales[0])
-    sooner = was | {"moving_day": str(datetime.date.today() + datetime.timedelta(days=7))}
-    call("sales/change", id=sales[0], edited={"was": was, "now": sooner})
+    move_truck(sales[0], 7)
     assert len(wait_for_mail("is cut off", 300)) == 300
 
     bought = offers(sales[1])[0]
@@ -133,8 +137,13 @@ def release_a_whole_sale(sale):
         call("promises/make", hopeful, seen=offer, moving_day=day, figure=0.01)
         call("buying/buy", stranger, seen=offer, moving_day=day)
         call("releasing/set_asking_out", stranger, item_id=offer["id"], is_asking=True)
-    for find in call("finds/mine", hopeful)[0]["finds"][:200]:
-        call("standing_by/choose", hopeful, seen=find["missed"], moving_day=day, is_standing_by=True)
+    missed = [find["missed"] for find in call("finds/mine", hopeful)[0]["finds"]]
+    for promise in missed:
+        call("standing_by/choose", hopeful, seen=promise, moving_day=day, is_standing_by=True)
+    move_truck(sale, 363)
+    assert len(wait_for_mail("standing by for", 300)) == 300
+    for promise in missed[200:]:
+        call("standing_by/choose", hopeful, seen=promise, moving_day=day, is_standing_by=False)
 
     [buyer] = call("pickups/of_sale", id=sale)
     item_ids = [parcel["id"] for parcel in buyer["parcels"] if parcel["may_release"]]
