@@ -48,6 +48,7 @@ test "only staff can tell what a member's email address is" with scenarios {
     lamp = list_item(admin, start_sale(admin), "Lamp")
     add_photo(admin, lamp)
     pry_into(lamp, [bo, anonymous()])
+    try_to_hide(lamp, [bo, anonymous()])
   })
 }
 
@@ -91,15 +92,22 @@ test "staff can't tell whether disabling someone canceled a promise" with scenar
     Cast { ann, bo, cy, sale, sofa } = sofa_for_sale()
     add_photo(ann, sofa)
     outsiders = with_onlookers([cy])
-    promise = promise_on(sofa, 85)
+    sign = list_item(ann, sale, "Sign")
+    (on_sofa, on_sign) = (promise_on(sofa, 85), promise_on(sign, 85))
 
-    // Ann sees the promise while it waits, and afterward nobody is left who could tell.
-    _ = worlds.secretly(owner: ann, outsiders: outsiders, () => bo.post_call(promise))
+    // Ann sees the promises while they wait, and afterward nobody is left who could tell.
+    _ = worlds.secretly(owner: ann, outsiders: outsiders, () => {
+      bo.send(on_sign)
+      bo.post_call(on_sofa)
+    })
+
     _ = ann.send(Server.overview.of_sale(sale))
     set_disabled_by_name(outsiders[2], "bo", true)
     _ = list_item(ann, sale, "Lamp")
     pass_days(1)
     pry_into(sofa, outsiders)
+    cy.send(purchase_of(sign))
+    try_to_hide(sign, outsiders)
   })
 }
 
@@ -140,9 +148,7 @@ fn either_gets_sofa(edit worlds: Worlds, way_to_get: fn(Str) -> ExportCall<()>) 
   ann.send(Server.pickups.set_picked_up(sofa, buyer_id, true))
   pry_into(sofa, outsiders)
 
-  // This isn't in pry_into, or there'd be no sold item left to look at.
-  hiding = hiding_of(sign)
-  for outsider in outsiders { _ = outsider.post_call(hiding) }
+  try_to_hide(sign, outsiders)
   pry_into(list_item(ann, sale, "Lamp"), outsiders)
 }
 
@@ -184,13 +190,17 @@ test "no shopper or staff can tell that someone else is standing by" with scenar
     for shopper in [cy, di] { shopper.send(promise_on(sofa, 70)) }
     for call in [withdrawal_of(sofa, 70), promise_on(sofa, 70)] { cy.send(call) }
     bo.send(purchase_of(sofa))
+    sign = list_item(ann, sale, "Sign")
+    di.send(promise_on(sign, 70))
+    bo.send(purchase_of(sign))
     outsiders = [cy, bo, invited("clerk", :staff).0]
-    _ = worlds.secretly(
-      owner: di,
-      outsiders: outsiders,
-      () => di.post_call(standing_by_on(sofa, 70)),
-    )
+    _ = worlds.secretly(owner: di, outsiders: outsiders, () => {
+      di.send(standing_by_on(sign, 70))
+      di.post_call(standing_by_on(sofa, 70))
+    })
+
     pry_into(sofa, outsiders)
+    try_to_hide(sign, outsiders)
 
     // Nor may the next id, after Di is mailed a new moving day, or a refusal for the old one.
     move_truck(ann, sale, 6)
@@ -224,7 +234,11 @@ test "after a release, no shopper can tell that another's promise is waiting aga
     ann.send(release_of(sale, "bo", [sofa]))
     ed.send(promise_on(sofa, 55))
     ed.send(withdrawal_of(sofa, 55))
+    try_to_hide(sofa, outsiders)  // It's for sale, so they're refused.
     pry_into(sofa, outsiders)
+    sign = list_item(ann, sale, "Sign")
+    ed.send(purchase_of(sign))
+    try_to_hide(sign, outsiders)
   })
 }
 
@@ -276,6 +290,12 @@ fn pry_into(id: Str, outsiders: [TestClient]) {
   for attempt in attempts {
     for outsider in outsiders { _ = outsider.post_call(attempt) }
   }
+}
+
+// This isn't in pry_into, or there'd be no sold item left to look at.
+fn try_to_hide(id: Str, outsiders: [TestClient]) {
+  hiding = hiding_of(id)
+  for outsider in outsiders { _ = outsider.post_call(hiding) }
 }
 
 // List what a lower role may use after `except`, so that a route that's added later is refused too.
