@@ -2,20 +2,21 @@ import calls { Edit, ExportCall }
 import server/access_test { Customer }
 import server/scenarios { TestClient, anonymous, move_clock, wait }
 import server/two_worlds { Worlds }
-import ./account { joined, signed_in }
+import ./browsing
 import ./buying { Cast, look_at, purchase_of, sofa_for_sale }
 import ./hiding { hiding_of }
 import ./listing { list_item, take_down_of }
-import ./main { pass_days, play }
-import ./people { invited, set_disabled_by_name }
+import ./main { play }
+import ./overview
+import ./people
 import ./photos { add_photo, photo_for }
+import ./pickups { tick_of }
 import ./promises { promise_on, withdrawal_of }
 import ./releasing { release_of, request_on }
 import ./sales { SaleDetails, move_truck, start_sale }
 import ./standing_by { standing_by_on }
-import ./pickups { tick_of }
-import ./browsing
-import ./overview
+import ./helpers/accounts { invited, joined, set_disabled_by_name, signed_in }
+import ./helpers/calendar { pass_days }
 
 // This fails if a user can see or change what's another's, or use what's only for staff. It finds
 // each export by itself. Those that are meant for everyone are listed here.

@@ -1,12 +1,12 @@
 import test_tabs { css, open_tab }
 import server/scenarios { anonymous, becomes_true }
-import ./account { joined, signed_in }
 import ./buying { purchase_of }
 import ./listing { list_item }
-import ./main { pass_days, play }
+import ./main { play }
 import ./overview { busy_sale }
-import ./people { id_of }
 import ./sales { start_sale }
+import ./helpers/accounts { id_of, joined, signed_in }
+import ./helpers/calendar { pass_days }
 
 test "a visitor sees the prices fall each day, without reloading" with scenarios, test_tabs {
   play(() => {

@@ -4,12 +4,12 @@ import test_tabs { css, open_tab }
 import server/scenarios { TestClient, anonymous, becomes_true, wait }
 import ../share/collecting { CollectDays }
 import ../share/money { Price }
-import ./account { joined, sign_in_by_form }
 import ./browsing { ShownItem, Sold, Standing }
 import ./listing { list_item }
-import ./main { pass_days, play, refusal }
-import ./rows { march }
+import ./main { play }
 import ./sales { move_truck, start_sale }
+import ./helpers/accounts { joined, refusal, sign_in_by_form }
+import ./helpers/calendar { march, pass_days }
 
 // In most scenes Ann is selling a sofa, which costs 100, 85, 70, 55 and 50 from Monday to Friday.
 pub data Cast { ann: TestClient, bo: TestClient, cy: TestClient, sale: Text, sofa: Text }

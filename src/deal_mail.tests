@@ -1,9 +1,10 @@
 import server/scenarios { Checkpoint, checkpoint, kill, move_clock, start, wait }
 import ./buying { Cast, purchase_of, sofa_for_sale }
 import ./listing { list_item }
-import ./main { pass_days, play }
+import ./main { play }
 import ./promises { promise_on, withdrawal_of }
 import ./sales { start_sale }
+import ./helpers/calendar { pass_days }
 
 // The first line of each mail that they've been sent.
 fn mail_to(name: Str, since: Checkpoint) -> List<Text> {

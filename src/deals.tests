@@ -1,4 +1,4 @@
-import ./rows { march }
+import ./helpers/calendar { march }
 
 // From Monday to Friday it costs 100, 85, 70, 55 and 50.
 const sofa = Schedule { first_day: march(1), start: 100, drop: 15, lowest: 50 }

@@ -2,40 +2,20 @@ import tasks
 import test_tabs { css }
 import tzdata
 import server/scenarios {
-  Checkpoint, checkpoint, kill, listen_at, move_clock, set_peer, start, wait, write_bytes,
+  Checkpoint, checkpoint, kill, listen_at, set_peer, start, wait, write_bytes,
 }
 import ../share/money { Money }
-import ./account { signed_in }
 import ./buying { Cast, look_at, purchase_of, sofa_for_sale, yours }
 import ./listing { list_item, take_down_of }
 import ./main { play, play_across_upgrade }
-import ./people { set_disabled_by_name }
 import ./plan_mail { letters_to }
 import ./promises { promise_on, withdrawal_of }
 import ./releasing { release_of, request_on }
-import ./rows { march }
 import ./sales { move_truck, start_sale, start_sale_by_form }
 import ./standing_by { standing_by_on }
-
-const monday = 1
-const tuesday = 2
-const wednesday = 3
-const thursday = 4
-const friday = 5
-
-// Sets the clock to a time in UTC, and gives the server no time to notice.
-fn jump_to(day: Int, time_of_day: Duration) {
-  move_clock(Duration.from_ms((march(day).start_of_day() + time_of_day).ms() - checkpoint().at))
-}
-
-// Lets time go by until then, stopping at each hour for the server to do what's due.
-fn run_until(day: Int, time_of_day: Duration) {
-  until = (march(day).start_of_day() + time_of_day).ms()
-  while checkpoint().at < until {
-    now_ms = checkpoint().at
-    move_clock(Duration.from_ms(min(until - now_ms, 1h.ms() - now_ms % 1h.ms())))
-    wait(5s)
-  }
+import ./helpers/accounts { set_disabled_by_name, signed_in }
+import ./helpers/calendar {
+  friday, jump_to, march, monday, run_until, thursday, tuesday, wednesday,
 }
 
 fn line(title: Str, day: Int, dollars: Int, collect_by: Int) -> Text {

@@ -1,13 +1,14 @@
 import test_tabs { css }
 import server/scenarios
-import ./account { joined }
 import ./buying { Cast, purchase_of, sofa_for_sale }
 import ./listing { list_item, take_down_of }
-import ./main { pass_days, play }
+import ./main { play }
 import ./overview { busy_sale }
 import ./pickups { tick_of }
 import ./promises { promise_on }
 import ./sales { start_sale }
+import ./helpers/accounts { joined }
+import ./helpers/calendar { pass_days }
 
 test "a shopper sees what's theirs, what's waiting and what they missed" with scenarios, test_tabs {
   play(() => {

@@ -1,16 +1,16 @@
 import calls { Edit, ExportCall }
 import test_tabs { css, open_tab }
 import server/scenarios { TestClient, anonymous, checkpoint, move_clock, stored_rows, wait }
-import ./account { signed_in }
-import ./buying { Cast, purchase_of, look_at, sofa_for_sale, yours }
+import ./browsing
+import ./buying { Cast, look_at, purchase_of, sofa_for_sale, yours }
+import ./finds
 import ./listing { Listing, list_item, take_down_of }
-import ./main { pass_days, play, refusal }
-import ./people { invited }
+import ./main { play }
 import ./photos { add_photo, photo_address }
 import ./promises { promise_on, withdrawal_of }
 import ./releasing { release_of, request_on }
-import ./browsing
-import ./finds
+import ./helpers/accounts { invited, refusal, signed_in }
+import ./helpers/calendar { pass_days }
 
 // The call that a page which was opened just now would make.
 pub fn hiding_of(id: Str) -> ExportCall<()> {

@@ -3,12 +3,12 @@ import tasks
 import test_tabs { css }
 import server/scenarios { TestClient, anonymous }
 import ../share/categories { Category }
-import ./account { joined }
 import ./buying { Cast, look_at, purchase_of, sofa_for_sale }
-import ./main { pass_days, play, refusal }
-import ./people { invited }
+import ./main { play }
 import ./promises { promise_on }
 import ./sales { start_sale }
+import ./helpers/accounts { invited, joined, refusal }
+import ./helpers/calendar { pass_days }
 
 // From Monday to Friday it costs 100, 85, 70, 55 and 50.
 fn usual_listing(title: Str) -> Listing {

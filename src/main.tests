@@ -1,12 +1,12 @@
 // Scenes run the real main on a simulated network, disk and clock.
-import calls { ExportCall }
 import server/members
 import server/rules
-import server/scenarios { TestClient, kill, start }
-import ./account { joined }  // so that stet eval has it
+import server/scenarios { kill, start }
 import ./buying { Cast, look_at, sofa_for_sale, yours }
 import ./listing { list_item }
 import ./promises { promise_on }
+import ./helpers/accounts { joined }  // so that stet eval has it
+import ./helpers/calendar { pass_days }
 
 // Starts the server and runs a scene.
 pub fn play(scene: fn()) { play_with(main, scene) }
@@ -22,14 +22,6 @@ fn play_with(program: concurrent fn() -> u8, scene: fn()) {
   ]
 
   scenarios.run(program, settings: settings, scene)
-}
-
-pub fn pass_days(count: Int) { scenarios.move_clock(24h * count) }
-
-// What the person is told when their call is refused, or "" if it isn't.
-pub fn refusal<T: Owned>(client: TestClient, call: ExportCall<T>) -> Text {
-  _ = client.send(call) catch error { return error.message }
-  ""
 }
 
 // Disables Bo as an earlier release did, which left his promises, and then starts this one.

@@ -4,22 +4,21 @@ import calls { Edit, Seen }
 import server/scenarios { Checkpoint, TestClient, checkpoint, kill, move_clock, start, wait }
 import ../share/collecting { CollectDays }
 import ../share/money { Money, Price }
-import ./account { joined, signed_in }
 import ./browsing { Sold, Standing }
 import ./buying { look_at, purchase_of, yours }
 import ./finds
 import ./hiding { Appearance }
 import ./listing { Listing, list_item, take_down_of }
-import ./main { pass_days, play, refusal }
+import ./main { play }
 import ./overview { Prospect }
-import ./people { set_disabled_by_name }
 import ./pickups { tick_of }
 import ./plan_mail { letters_to }
 import ./promises { promise_on, withdrawal_of }
 import ./releasing { release_of, request_on }
-import ./rows { march }
 import ./sales { SaleDetails, change_sale, start_sale }
 import ./standing_by { standing_by_on }
+import ./helpers/accounts { joined, refusal, set_disabled_by_name, signed_in }
+import ./helpers/calendar { march, pass_days }
 
 type Shopper = bo | cy | di
 type Thing = sofa | lamp

@@ -1,11 +1,12 @@
 import test_tabs { BrowserTab, css }
 import server/scenarios { becomes_true }
-import ./account { joined, signed_in }
 import ./buying { Cast, purchase_of, sofa_for_sale }
 import ./listing { list_item }
-import ./main { pass_days, play, refusal }
+import ./main { play }
 import ./promises { promise_on, withdrawal_of }
 import ./sales { move_truck, start_sale }
+import ./helpers/accounts { joined, refusal, signed_in }
+import ./helpers/calendar { pass_days }
 
 // It's Tuesday. Cy has bought the desk for 40 and won the kettle for 7.50, and Bo has bought the
 // mirror for 18. Two promises are waiting on the sofa, and nobody wants the lamp or the rug.

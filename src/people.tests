@@ -1,28 +1,15 @@
 import tasks
-import test_tabs { open_tab }
-import server/scenarios { TestClient, anonymous, checkpoint }
-import ./account { joined, mailed_code, signed_in }
+import test_tabs
+import server/scenarios { anonymous, checkpoint }
 import ./buying { Cast, look_at, purchase_of, sofa_for_sale, yours }
 import ./listing { list_item }
-import ./main { pass_days, play }
+import ./main { play }
 import ./people
-import ./promises { promise_on }
 import ./reset
-import ./roles { Role }
+import ./promises { promise_on }
 import ./sales { move_truck, start_sale }
-
-// Returns someone whom the admin has invited, and their account's id.
-pub fn invited(name: Str, role: Role = :member) -> (TestClient, Text) {
-  (admin, since) = (signed_in("admin"), checkpoint())
-  admin.send(Server.people.invite(name, "{name}@example.com", role))
-  anonymous().send(Server.reset.set_password(mailed_code(name, since), "a-password"))
-  (signed_in(name), id_of(admin, name))
-}
-
-pub fn id_of(staff: TestClient, name: Str) -> Text {
-  everyone = staff.send(Server.people.list())
-  copy (everyone.first_where(it => it.email == "{name}@example.com") else panic("not listed")).id
-}
+import ./helpers/accounts { id_of, invited, joined, mailed_code, set_disabled_by_name, signed_in }
+import ./helpers/calendar { pass_days }
 
 test "an admin invites someone as staff, demotes them, and disables them"
     with scenarios, test_tabs {
@@ -65,10 +52,6 @@ test "an admin can disable another, even the first, but not themselves" with sce
 }
 
 // ## Disabling a shopper
-
-pub fn set_disabled_by_name(staff: TestClient, name: Str, is_disabled: Bool) {
-  staff.send(Server.people.set_disabled(id_of(staff, name), is_disabled))
-}
 
 test "disabling cancels a promise for good, unless it has already won" with scenarios {
   is_disabled_in_time = each(true, false)

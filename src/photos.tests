@@ -5,9 +5,9 @@ import test_tabs { css }
 import server/scenarios { TestClient, anonymous, becomes_true, stored_rows, wait }
 import ./buying { Cast, look_at, purchase_of, sofa_for_sale, yours }
 import ./listing { take_down_of }
-import ./main { play, refusal }
-import ./people { invited }
+import ./main { play }
 import ./promises { promise_on, withdrawal_of }
+import ./helpers/accounts { invited, refusal }
 
 // A GIF of one pixel.
 fn tiny_picture() -> List<u8> {

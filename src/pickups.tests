@@ -1,14 +1,14 @@
 import calls { ExportCall }
 import test_tabs { css }
 import server/scenarios { checkpoint, wait }
-import ./account { signed_in }
 import ./buying { Cast, purchase_of, sofa_for_sale }
 import ./listing { list_item }
-import ./main { pass_days, play, refusal }
+import ./main { play }
 import ./overview { busy_sale }
-import ./people { id_of }
 import ./plan_mail { letters_to }
 import ./sales { move_truck }
+import ./helpers/accounts { id_of, refusal, signed_in }
+import ./helpers/calendar { pass_days }
 
 // The call that a pickup list which shows the item as that buyer's would make.
 pub fn tick_of(id: Str, buyer: Str, is_picked_up: Bool = true) -> ExportCall<()> {

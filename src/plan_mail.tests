@@ -1,18 +1,17 @@
 import tasks
 import test_tabs
 import server/scenarios { Checkpoint, checkpoint, kill, set_peer, start, wait }
-import ./account { joined, signed_in }
 import ./buying { Cast, look_at, purchase_of, sofa_for_sale, yours }
 import ./hiding { hiding_of }
 import ./listing { list_item }
-import ./main { pass_days, play }
-import ./people { set_disabled_by_name }
+import ./main { play }
 import ./pickups { tick_of }
 import ./promises { promise_on }
 import ./releasing { release_of, request_on }
-import ./rows { march }
 import ./sales { SaleDetails, change_sale, move_truck }
 import ./standing_by { standing_by_on }
+import ./helpers/accounts { joined, set_disabled_by_name, signed_in }
+import ./helpers/calendar { march, pass_days }
 
 // Bo has bought the lamp and the desk, Di has picked up the vase, and Cy promises 55 for the sofa.
 fn sale_with_commitments() -> Cast {

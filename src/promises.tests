@@ -2,12 +2,13 @@ import calls { ExportCall }
 import tasks
 import test_tabs { css }
 import server/scenarios { anonymous, becomes_true, kill, move_clock, start, wait }
-import ./account { joined }
 import ./buying { Cast, look_at, new_moving_day, purchase_of, sofa_for_sale, yours }
 import ./listing { list_item }
-import ./main { pass_days, play, refusal }
+import ./main { play }
 import ./overview
 import ./sales { move_truck, start_sale }
+import ./helpers/accounts { joined, refusal }
+import ./helpers/calendar { pass_days }
 
 // The call that a page which was opened just now would make.
 pub fn promise_on(id: Str, figure: Price) -> ExportCall<()> {

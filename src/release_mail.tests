@@ -1,18 +1,17 @@
 import test_tabs
 import server/scenarios { checkpoint, kill, listen_at, set_peer, start, wait, write_bytes }
-import ./account { joined, signed_in }
+import ./browsing
 import ./buying { Cast, purchase_of, sofa_for_sale }
+import ./hiding { hiding_of }
 import ./listing { list_item }
-import ./main { pass_days, play, refusal }
-import ./people { invited, set_disabled_by_name }
+import ./main { play }
 import ./pickups { tick_of }
 import ./plan_mail { letters_to }
 import ./promises { promise_on }
 import ./releasing { release_of, request_on, total_sold }
-import ./rows { march }
 import ./sales { SaleDetails, change_sale }
-import ./browsing
-import ./hiding { hiding_of }
+import ./helpers/accounts { invited, joined, refusal, set_disabled_by_name, signed_in }
+import ./helpers/calendar { march, pass_days }
 
 const nothing_to_pay: Text = "There's nothing to collect or pay for what's been released. See your finds: https://app.example/finds"
 const released_from_sofa: List<Text> = ["ann has released you from Sofa.", nothing_to_pay]

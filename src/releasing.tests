@@ -1,25 +1,22 @@
 import calls { ExportCall }
 import tasks
 import test_tabs { css }
-import server/scenarios {
-  TestClient, anonymous, becomes_true, checkpoint, kill, move_clock, set_peer, start, wait,
-}
+import server/scenarios { TestClient, becomes_true, checkpoint, kill, set_peer, start, wait }
 import ../share/money { Money }
-import ./account { joined, signed_in }
+import ./browsing
 import ./buying { Cast, look_at, purchase_of, sofa_for_sale, yours }
+import ./finds
+import ./hiding { hiding_of }
 import ./listing { list_item }
-import ./main { pass_days, play, refusal }
-import ./people { id_of, invited, set_disabled_by_name }
+import ./main { play }
+import ./overview
 import ./photos { add_photo }
 import ./pickups { tick_of }
 import ./plan_mail { letters_to }
 import ./promises { promise_on }
-import ./rows { march }
 import ./sales { start_sale }
-import ./browsing
-import ./finds
-import ./hiding { hiding_of }
-import ./overview
+import ./helpers/accounts { id_of, invited, refusal, set_disabled_by_name, signed_in }
+import ./helpers/calendar { march, pass_days }
 
 // The call that a pickup list which shows the items as that buyer's would make.
 pub fn release_of(sale: Str, buyer: Str, item_ids: ItemIds) -> ExportCall<()> {

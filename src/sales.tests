@@ -1,10 +1,10 @@
 import test_tabs { css, open_blank_tab, open_tab }
 import server/scenarios { TestClient, anonymous }
 import ../share/collecting { CollectDays }
-import ./account { joined, sign_in_by_form }
 import ./listing { list_item }
-import ./main { pass_days, play, refusal }
-import ./rows { march }
+import ./main { play }
+import ./helpers/accounts { joined, refusal, sign_in_by_form }
+import ./helpers/calendar { march, pass_days }
 
 fn sale_details(title: Str, day: Int) -> SaleDetails {
   SaleDetails {

@@ -2,7 +2,8 @@
 // towns that differ in every secret.
 import random
 import ../share/schedule { Schedule }
-import ./rows { ItemDetails, march }
+import ./rows { ItemDetails }
+import ./helpers/calendar { march }
 
 // It's Wednesday. `seed` decides all that a visitor may know, and `secret_seed` decides the rest.
 fn town(seed: Int, secret_seed: Int) -> State {

@@ -2,18 +2,18 @@
 import calls { Edit }
 import test_tabs { BrowserTab, css }
 import server/scenarios { TestClient, wait }
+import ./browsing
 import ./buying { Cast, look_at, new_moving_day, purchase_of, sofa_for_sale }
 import ./finds
 import ./hiding { new_look }
-import ./listing { Listing, list_item }
+import ./listing { list_item }
 import ./main { play }
-import ./people { invited }
 import ./photos { add_photo }
 import ./promises { promise_on }
 import ./releasing { release_of, request_on }
 import ./sales { move_truck }
 import ./standing_by { standing_by_on }
-import ./browsing
+import ./helpers/accounts { invited }
 
 // ## Moving day
 

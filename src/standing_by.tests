@@ -2,21 +2,21 @@ import calls { ExportCall }
 import tasks
 import test_tabs { css }
 import server/scenarios { TestClient, checkpoint, wait }
-import ./account { joined, signed_in }
-import ./buying { Cast, look_at, new_moving_day, purchase_of, sofa_for_sale, yours }
-import ./listing { Listing, list_item }
-import ./main { pass_days, play, refusal }
-import ./people { id_of, set_disabled_by_name }
-import ./pickups { tick_of }
-import ./plan_mail { letters_to }
-import ./promises { promise_on, withdrawal_of }
-import ./releasing { release_of, request_on }
-import ./rows { march }
-import ./sales { move_truck }
 import ./browsing
+import ./buying { Cast, look_at, new_moving_day, purchase_of, sofa_for_sale, yours }
 import ./finds
 import ./hiding { hiding_of }
+import ./listing { Listing, list_item }
+import ./main { play }
 import ./overview
+import ./people
+import ./pickups { tick_of }
+import ./plan_mail { letters_to }
+import ./promises { promise_on }
+import ./releasing { release_of, request_on }
+import ./sales { move_truck }
+import ./helpers/accounts { id_of, joined, refusal, set_disabled_by_name, signed_in }
+import ./helpers/calendar { march, pass_days }
 
 // The call that a page which shows that promise would make.
 pub fn standing_by_on(
