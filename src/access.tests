@@ -3,20 +3,23 @@ import server/access_test { Customer }
 import server/scenarios { TestClient, anonymous, move_clock, wait }
 import server/two_worlds { Worlds }
 import ./browsing
-import ./buying { Cast, look_at, purchase_of, sofa_for_sale }
-import ./hiding { hiding_of }
-import ./listing { list_item, take_down_of }
 import ./main { play }
 import ./overview
 import ./people
-import ./photos { add_photo, photo_for }
-import ./pickups { tick_of }
-import ./promises { promise_on, withdrawal_of }
-import ./releasing { release_of, request_on }
-import ./sales { SaleDetails, move_truck, start_sale }
-import ./standing_by { standing_by_on }
+import ./photos
+import ./pickups
+import ./releasing
+import ./sales { SaleDetails }
 import ./helpers/accounts { invited, joined, set_disabled_by_name, signed_in }
 import ./helpers/calendar { pass_days }
+import ./helpers/cast { Cast, sofa_for_sale }
+import ./helpers/selling {
+  add_photo, hiding_of, list_item, move_truck, photo_for, release_of, start_sale, take_down_of,
+  tick_of,
+}
+import ./helpers/shopping {
+  look_at, promise_on, purchase_of, request_on, standing_by_on, withdrawal_of,
+}
 
 // This fails if a user can see or change what's another's, or use what's only for staff. It finds
 // each export by itself. Those that are meant for everyone are listed here.

@@ -1,12 +1,11 @@
 import test_tabs { css, open_tab }
 import server/scenarios { anonymous, becomes_true }
-import ./buying { purchase_of }
-import ./listing { list_item }
 import ./main { play }
-import ./overview { busy_sale }
-import ./sales { start_sale }
 import ./helpers/accounts { id_of, joined, signed_in }
 import ./helpers/calendar { pass_days }
+import ./helpers/cast { busy_sale }
+import ./helpers/selling { list_item, start_sale }
+import ./helpers/shopping { purchase_of }
 
 test "a visitor sees the prices fall each day, without reloading" with scenarios, test_tabs {
   play(() => {

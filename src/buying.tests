@@ -1,39 +1,13 @@
-import calls { ExportCall }
 import tasks
 import test_tabs { css, open_tab }
-import server/scenarios { TestClient, anonymous, becomes_true, wait }
-import ../share/collecting { CollectDays }
-import ../share/money { Price }
-import ./browsing { ShownItem, Sold, Standing }
-import ./listing { list_item }
+import server/scenarios { anonymous, becomes_true, wait }
+import ./browsing { Sold }
 import ./main { play }
-import ./sales { move_truck, start_sale }
 import ./helpers/accounts { joined, refusal, sign_in_by_form }
 import ./helpers/calendar { march, pass_days }
-
-// In most scenes Ann is selling a sofa, which costs 100, 85, 70, 55 and 50 from Monday to Friday.
-pub data Cast { ann: TestClient, bo: TestClient, cy: TestClient, sale: Text, sofa: Text }
-
-pub fn sofa_for_sale(collect_days: CollectDays? = none) -> Cast {
-  ann = joined("ann")
-  sale = start_sale(ann, collect_days: collect_days)
-  sofa = list_item(ann, sale, "Sofa")
-  Cast { ann, bo: joined("bo"), cy: joined("cy"), sale, sofa }
-}
-
-pub fn look_at(shopper: TestClient, id: Str) -> ShownItem {
-  shopper.send(Server.browsing.item_page(id)).item
-}
-
-// The call that a page which was opened just now would make.
-pub fn purchase_of(id: Str) -> ExportCall<()> {
-  page = anonymous().send(Server.browsing.item_page(id))
-  Server.buying.buy(Seen.of(page.item.offer), page.sale.moving_day)
-}
-
-pub const new_moving_day = "Moving day has changed since you saw it. Take another look."
-
-pub fn yours(day: Int, price: Price) -> Standing { :yours(Sold { day: march(day), price }) }
+import ./helpers/cast { Cast, sofa_for_sale }
+import ./helpers/selling { list_item, move_truck }
+import ./helpers/shopping { look_at, new_moving_day, purchase_of, yours }
 
 test "a visitor signs in where they are, and buys at today's price" with scenarios, test_tabs {
   play(() => {

@@ -1,10 +1,9 @@
 import server/scenarios { Checkpoint, checkpoint, kill, move_clock, start, wait }
-import ./buying { Cast, purchase_of, sofa_for_sale }
-import ./listing { list_item }
 import ./main { play }
-import ./promises { promise_on, withdrawal_of }
-import ./sales { start_sale }
 import ./helpers/calendar { pass_days }
+import ./helpers/cast { Cast, sofa_for_sale }
+import ./helpers/selling { list_item, start_sale }
+import ./helpers/shopping { promise_on, purchase_of, withdrawal_of }
 
 // The first line of each mail that they've been sent.
 fn mail_to(name: Str, since: Checkpoint) -> List<Text> {

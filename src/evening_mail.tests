@@ -5,17 +5,19 @@ import server/scenarios {
   Checkpoint, checkpoint, kill, listen_at, set_peer, start, wait, write_bytes,
 }
 import ../share/money { Money }
-import ./buying { Cast, look_at, purchase_of, sofa_for_sale, yours }
-import ./listing { list_item, take_down_of }
 import ./main { play, play_across_upgrade }
-import ./plan_mail { letters_to }
-import ./promises { promise_on, withdrawal_of }
-import ./releasing { release_of, request_on }
-import ./sales { move_truck, start_sale, start_sale_by_form }
-import ./standing_by { standing_by_on }
+import ./sales
 import ./helpers/accounts { set_disabled_by_name, signed_in }
 import ./helpers/calendar {
   friday, jump_to, march, monday, run_until, thursday, tuesday, wednesday,
+}
+import ./helpers/cast { Cast, sofa_for_sale }
+import ./helpers/mailbox { letters_to }
+import ./helpers/selling {
+  list_item, move_truck, release_of, start_sale, start_sale_by_form, take_down_of,
+}
+import ./helpers/shopping {
+  look_at, promise_on, purchase_of, request_on, standing_by_on, withdrawal_of, yours,
 }
 
 fn line(title: Str, day: Int, dollars: Int, collect_by: Int) -> Text {

@@ -1,14 +1,11 @@
 import test_tabs { css }
 import server/scenarios
-import ./buying { Cast, purchase_of, sofa_for_sale }
-import ./listing { list_item, take_down_of }
 import ./main { play }
-import ./overview { busy_sale }
-import ./pickups { tick_of }
-import ./promises { promise_on }
-import ./sales { start_sale }
 import ./helpers/accounts { joined }
 import ./helpers/calendar { pass_days }
+import ./helpers/cast { Cast, busy_sale, sofa_for_sale }
+import ./helpers/selling { list_item, start_sale, take_down_of, tick_of }
+import ./helpers/shopping { promise_on, purchase_of }
 
 test "a shopper sees what's theirs, what's waiting and what they missed" with scenarios, test_tabs {
   play(() => {

@@ -1,22 +1,17 @@
-import calls { Edit, ExportCall }
+import calls { Edit }
 import test_tabs { css, open_tab }
 import server/scenarios { TestClient, anonymous, checkpoint, move_clock, stored_rows, wait }
 import ./browsing
-import ./buying { Cast, look_at, purchase_of, sofa_for_sale, yours }
 import ./finds
-import ./listing { Listing, list_item, take_down_of }
+import ./listing { Listing }
 import ./main { play }
-import ./photos { add_photo, photo_address }
-import ./promises { promise_on, withdrawal_of }
-import ./releasing { release_of, request_on }
 import ./helpers/accounts { invited, refusal, signed_in }
 import ./helpers/calendar { pass_days }
-
-// The call that a page which was opened just now would make.
-pub fn hiding_of(id: Str) -> ExportCall<()> {
-  browsing.Offer { details, photo_version, .. } = look_at(anonymous(), id).offer
-  Server.hiding.hide(Seen.of(Appearance { id, details, photo_version }))
+import ./helpers/cast { Cast, sofa_for_sale }
+import ./helpers/selling {
+  add_photo, hiding_of, list_item, new_look, photo_address, release_of, take_down_of,
 }
+import ./helpers/shopping { look_at, promise_on, purchase_of, request_on, withdrawal_of, yours }
 
 fn hide_by_page(staff: TestClient, id: Str) {
   tab = staff.open_tab("/items/{id}")
@@ -25,7 +20,6 @@ fn hide_by_page(staff: TestClient, id: Str) {
   expect tab.is_visible("Nothing has been listed yet.")
 }
 
-pub const new_look = "Its wording or photo has changed since you saw it. Take another look."
 const taken_off = "That has been taken off the sale."
 
 test "staff hide what has been bought, and only its buyer and seller keep it"

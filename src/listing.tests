@@ -1,35 +1,16 @@
-import calls { ExportCall }
 import tasks
 import test_tabs { css }
-import server/scenarios { TestClient, anonymous }
-import ../share/categories { Category }
-import ./buying { Cast, look_at, purchase_of, sofa_for_sale }
+import server/scenarios
 import ./main { play }
-import ./promises { promise_on }
-import ./sales { start_sale }
 import ./helpers/accounts { invited, joined, refusal }
 import ./helpers/calendar { pass_days }
+import ./helpers/cast { Cast, sofa_for_sale }
+import ./helpers/selling { list_item, start_sale, take_down_of }
+import ./helpers/shopping { look_at, promise_on, purchase_of }
 
 // From Monday to Friday it costs 100, 85, 70, 55 and 50.
 fn usual_listing(title: Str) -> Listing {
   Listing { details: ItemDetails { title, description: "" }, start: 100, drop: 15, lowest: 50 }
-}
-
-// Returns the new item's id. `prices` are its start, its drop and its lowest.
-pub fn list_item(
-  seller: TestClient,
-  sale: Str,
-  title: Str,
-  prices: (Price, Price, Price) = (100, 15, 50),
-  category: Category = :furniture,
-) -> Text {
-  (start, drop, lowest) = prices
-  details = ItemDetails { title, description: "", category }
-  seller.send(Server.listing.add(sale, Listing { details, start, drop, lowest }))
-}
-
-pub fn take_down_of(id: Str) -> ExportCall<()> {
-  Server.listing.take_down(Seen.of(look_at(anonymous(), id).offer))
 }
 
 test "a seller sees each day's price as they list an item" with scenarios, test_tabs {

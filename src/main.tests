@@ -2,11 +2,11 @@
 import server/members
 import server/rules
 import server/scenarios { kill, start }
-import ./buying { Cast, look_at, sofa_for_sale, yours }
-import ./listing { list_item }
-import ./promises { promise_on }
 import ./helpers/accounts { joined }  // so that stet eval has it
 import ./helpers/calendar { pass_days }
+import ./helpers/cast { Cast, sofa_for_sale }
+import ./helpers/selling { list_item }
+import ./helpers/shopping { look_at, promise_on, yours }
 
 // Starts the server and runs a scene.
 pub fn play(scene: fn()) { play_with(main, scene) }

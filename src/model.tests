@@ -5,20 +5,20 @@ import server/scenarios { Checkpoint, TestClient, checkpoint, kill, move_clock, 
 import ../share/collecting { CollectDays }
 import ../share/money { Money, Price }
 import ./browsing { Sold, Standing }
-import ./buying { look_at, purchase_of, yours }
 import ./finds
 import ./hiding { Appearance }
-import ./listing { Listing, list_item, take_down_of }
+import ./listing { Listing }
 import ./main { play }
 import ./overview { Prospect }
-import ./pickups { tick_of }
-import ./plan_mail { letters_to }
-import ./promises { promise_on, withdrawal_of }
-import ./releasing { release_of, request_on }
-import ./sales { SaleDetails, change_sale, start_sale }
-import ./standing_by { standing_by_on }
+import ./pickups
+import ./sales { SaleDetails }
 import ./helpers/accounts { joined, refusal, set_disabled_by_name, signed_in }
 import ./helpers/calendar { march, pass_days }
+import ./helpers/mailbox { letters_to }
+import ./helpers/selling { change_sale, list_item, release_of, start_sale, take_down_of, tick_of }
+import ./helpers/shopping {
+  look_at, promise_on, purchase_of, request_on, standing_by_on, withdrawal_of, yours,
+}
 
 type Shopper = bo | cy | di
 type Thing = sofa | lamp

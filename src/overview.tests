@@ -1,31 +1,11 @@
 import test_tabs { BrowserTab, css }
 import server/scenarios { becomes_true }
-import ./buying { Cast, purchase_of, sofa_for_sale }
-import ./listing { list_item }
 import ./main { play }
-import ./promises { promise_on, withdrawal_of }
-import ./sales { move_truck, start_sale }
 import ./helpers/accounts { joined, refusal, signed_in }
 import ./helpers/calendar { pass_days }
-
-// It's Tuesday. Cy has bought the desk for 40 and won the kettle for 7.50, and Bo has bought the
-// mirror for 18. Two promises are waiting on the sofa, and nobody wants the lamp or the rug.
-pub fn busy_sale() -> Cast {
-  cast = sofa_for_sale()
-  Cast { ann, bo, cy, sale, sofa } = cast
-  cy.send(promise_on(sofa, 55))
-  bo.send(promise_on(sofa, 80))
-  desk = list_item(ann, sale, "Desk", prices: (40, 5, 10))
-  bo.send(promise_on(desk, 30))
-  cy.send(purchase_of(desk))
-  cy.send(promise_on(list_item(ann, sale, "Kettle", prices: (10, 2.50, 1)), 9))
-  mirror = list_item(ann, sale, "Mirror", prices: (20, 2, 5))
-  _ = list_item(ann, sale, "Lamp", prices: (30, 1, 5))
-  _ = list_item(ann, sale, "Rug", prices: (60, 20, 15))
-  pass_days(1)
-  bo.send(purchase_of(mirror))
-  cast
-}
+import ./helpers/cast { Cast, busy_sale, sofa_for_sale }
+import ./helpers/selling { move_truck, start_sale }
+import ./helpers/shopping { promise_on, withdrawal_of }
 
 fn column(tab: BrowserTab, number: Int) -> List<Text> {
   tab.texts(css("tbody tr > :nth-child({number})"))

@@ -1,15 +1,14 @@
 import tasks
 import test_tabs
 import server/scenarios { anonymous, checkpoint }
-import ./buying { Cast, look_at, purchase_of, sofa_for_sale, yours }
-import ./listing { list_item }
 import ./main { play }
 import ./people
 import ./reset
-import ./promises { promise_on }
-import ./sales { move_truck, start_sale }
 import ./helpers/accounts { id_of, invited, joined, mailed_code, set_disabled_by_name, signed_in }
 import ./helpers/calendar { pass_days }
+import ./helpers/cast { Cast, sofa_for_sale }
+import ./helpers/selling { list_item, move_truck, start_sale }
+import ./helpers/shopping { look_at, promise_on, purchase_of, yours }
 
 test "an admin invites someone as staff, demotes them, and disables them"
     with scenarios, test_tabs {

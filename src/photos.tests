@@ -1,35 +1,13 @@
-import calls { ExportCall }
-import codec
 import tasks
 import test_tabs { css }
-import server/scenarios { TestClient, anonymous, becomes_true, stored_rows, wait }
-import ./buying { Cast, look_at, purchase_of, sofa_for_sale, yours }
-import ./listing { take_down_of }
+import server/scenarios { anonymous, becomes_true, stored_rows, wait }
 import ./main { play }
-import ./promises { promise_on, withdrawal_of }
 import ./helpers/accounts { invited, refusal }
-
-// A GIF of one pixel.
-fn tiny_picture() -> List<u8> {
-  codec.from_base64("R0lGODlhAQABAIAAAAAAAP///yH5BAEAAAAALAAAAAABAAEAAAIBRAA7")
-    else panic("that's base64")
+import ./helpers/cast { Cast, sofa_for_sale }
+import ./helpers/selling {
+  add_photo, photo_address, photo_for, take_down_of, tiny_picture, upload_of,
 }
-
-fn upload_of(id: Str, bytes: [u8]) -> ExportCall<()> {
-  Server.photos.set(id, calls.Upload {
-    client_file_name: "a.gif",
-    client_content_type: "image/gif",
-    bytes,
-  })
-}
-
-pub fn photo_for(id: Str) -> ExportCall<()> { upload_of(id, tiny_picture()) }
-
-pub fn add_photo(seller: TestClient, id: Str) { seller.send(photo_for(id)) }
-
-pub fn photo_address(id: Str) -> Text {
-  "/photos/{id}/{look_at(anonymous(), id).offer.photo_version else panic("it has no photo")}"
-}
+import ./helpers/shopping { look_at, promise_on, purchase_of, withdrawal_of, yours }
 
 test "a photo goes up with a new item, without what the camera wrote in it"
     with scenarios, test_tabs {

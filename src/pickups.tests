@@ -1,19 +1,12 @@
-import calls { ExportCall }
 import test_tabs { css }
 import server/scenarios { checkpoint, wait }
-import ./buying { Cast, purchase_of, sofa_for_sale }
-import ./listing { list_item }
 import ./main { play }
-import ./overview { busy_sale }
-import ./plan_mail { letters_to }
-import ./sales { move_truck }
-import ./helpers/accounts { id_of, refusal, signed_in }
+import ./helpers/accounts { refusal }
 import ./helpers/calendar { pass_days }
-
-// The call that a pickup list which shows the item as that buyer's would make.
-pub fn tick_of(id: Str, buyer: Str, is_picked_up: Bool = true) -> ExportCall<()> {
-  Server.pickups.set_picked_up(id, id_of(signed_in("admin"), buyer), is_picked_up)
-}
+import ./helpers/cast { Cast, busy_sale, sofa_for_sale }
+import ./helpers/mailbox { letters_to }
+import ./helpers/selling { list_item, move_truck, tick_of }
+import ./helpers/shopping { purchase_of }
 
 test "the seller sees what each buyer owes, and ticks things off" with scenarios, test_tabs {
   play(() => {

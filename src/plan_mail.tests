@@ -1,17 +1,14 @@
 import tasks
 import test_tabs
-import server/scenarios { Checkpoint, checkpoint, kill, set_peer, start, wait }
-import ./buying { Cast, look_at, purchase_of, sofa_for_sale, yours }
-import ./hiding { hiding_of }
-import ./listing { list_item }
+import server/scenarios { checkpoint, kill, set_peer, start, wait }
 import ./main { play }
-import ./pickups { tick_of }
-import ./promises { promise_on }
-import ./releasing { release_of, request_on }
-import ./sales { SaleDetails, change_sale, move_truck }
-import ./standing_by { standing_by_on }
+import ./sales { SaleDetails }
 import ./helpers/accounts { joined, set_disabled_by_name, signed_in }
 import ./helpers/calendar { march, pass_days }
+import ./helpers/cast { Cast, sofa_for_sale }
+import ./helpers/mailbox { letters_to }
+import ./helpers/selling { change_sale, hiding_of, list_item, move_truck, release_of, tick_of }
+import ./helpers/shopping { look_at, promise_on, purchase_of, request_on, standing_by_on, yours }
 
 // Bo has bought the lamp and the desk, Di has picked up the vase, and Cy promises 55 for the sofa.
 fn sale_with_commitments() -> Cast {
@@ -24,14 +21,6 @@ fn sale_with_commitments() -> Cast {
   cy.send(promise_on(sofa, 55))
   wait(10s)
   cast
-}
-
-// The paragraphs of each mail that they've been sent, with no line breaks.
-pub fn letters_to(name: Str, since: Checkpoint) -> List<List<Text>> {
-  since.outgoing_calls("MAIL {name}@example.com").map(it => {
-    text = it.body.replace("\r", "")
-    text.trim().split_text("\n\n").list().map(paragraph => paragraph.replace("\n", " "))
-  })
 }
 
 const to_wednesday: Text = "The truck for Ann's sale now comes on Wednesday, March 3."

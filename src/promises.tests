@@ -1,24 +1,13 @@
-import calls { ExportCall }
 import tasks
 import test_tabs { css }
 import server/scenarios { anonymous, becomes_true, kill, move_clock, start, wait }
-import ./buying { Cast, look_at, new_moving_day, purchase_of, sofa_for_sale, yours }
-import ./listing { list_item }
 import ./main { play }
 import ./overview
-import ./sales { move_truck, start_sale }
 import ./helpers/accounts { joined, refusal }
 import ./helpers/calendar { pass_days }
-
-// The call that a page which was opened just now would make.
-pub fn promise_on(id: Str, figure: Price) -> ExportCall<()> {
-  page = anonymous().send(Server.browsing.item_page(id))
-  Server.promises.make(Seen.of(page.item.offer), page.sale.moving_day, figure)
-}
-
-pub fn withdrawal_of(id: Str, figure: Price) -> ExportCall<()> {
-  Server.promises.withdraw(Seen.of(OwnPromise { item_id: id, figure }))
-}
+import ./helpers/cast { Cast, sofa_for_sale }
+import ./helpers/selling { list_item, move_truck, start_sale }
+import ./helpers/shopping { look_at, new_moving_day, promise_on, purchase_of, withdrawal_of, yours }
 
 test "a shopper types a figure, and wins at the price on the day it's reached"
     with scenarios, test_tabs {

@@ -1,17 +1,15 @@
 import test_tabs
 import server/scenarios { checkpoint, kill, listen_at, set_peer, start, wait, write_bytes }
 import ./browsing
-import ./buying { Cast, purchase_of, sofa_for_sale }
-import ./hiding { hiding_of }
-import ./listing { list_item }
 import ./main { play }
-import ./pickups { tick_of }
-import ./plan_mail { letters_to }
-import ./promises { promise_on }
-import ./releasing { release_of, request_on, total_sold }
-import ./sales { SaleDetails, change_sale }
+import ./pickups
+import ./sales { SaleDetails }
 import ./helpers/accounts { invited, joined, refusal, set_disabled_by_name, signed_in }
 import ./helpers/calendar { march, pass_days }
+import ./helpers/cast { Cast, sofa_for_sale }
+import ./helpers/mailbox { letters_to }
+import ./helpers/selling { change_sale, hiding_of, list_item, release_of, tick_of, total_sold }
+import ./helpers/shopping { promise_on, purchase_of, request_on }
 
 const nothing_to_pay: Text = "There's nothing to collect or pay for what's been released. See your finds: https://app.example/finds"
 const released_from_sofa: List<Text> = ["ann has released you from Sofa.", nothing_to_pay]

@@ -1,37 +1,18 @@
-import calls { ExportCall }
 import tasks
 import test_tabs { css }
-import server/scenarios { TestClient, becomes_true, checkpoint, kill, set_peer, start, wait }
-import ../share/money { Money }
+import server/scenarios { becomes_true, checkpoint, kill, set_peer, start, wait }
 import ./browsing
-import ./buying { Cast, look_at, purchase_of, sofa_for_sale, yours }
 import ./finds
-import ./hiding { hiding_of }
-import ./listing { list_item }
 import ./main { play }
-import ./overview
-import ./photos { add_photo }
-import ./pickups { tick_of }
-import ./plan_mail { letters_to }
-import ./promises { promise_on }
-import ./sales { start_sale }
-import ./helpers/accounts { id_of, invited, refusal, set_disabled_by_name, signed_in }
+import ./pickups
+import ./helpers/accounts { invited, refusal, set_disabled_by_name, signed_in }
 import ./helpers/calendar { march, pass_days }
-
-// The call that a pickup list which shows the items as that buyer's would make.
-pub fn release_of(sale: Str, buyer: Str, item_ids: ItemIds) -> ExportCall<()> {
-  buyer_id = id_of(signed_in("admin"), buyer)
-  Server.releasing.release(Seen.of(BuyersDeals { sale_id: sale, buyer_id, item_ids }))
+import ./helpers/cast { Cast, sofa_for_sale }
+import ./helpers/mailbox { letters_to }
+import ./helpers/selling {
+  add_photo, hiding_of, list_item, release_of, start_sale, tick_of, total_sold,
 }
-
-pub fn request_on(id: Str, is_asking: Bool = true) -> ExportCall<()> {
-  Server.releasing.set_asking_out(id, is_asking)
-}
-
-pub fn total_sold(seller: TestClient, sale: Str) -> Money {
-  lines = seller.send(Server.overview.of_sale(sale)).lines
-  lines.filter(line => line.prospect is :sold).sum(line => line.price)
-}
+import ./helpers/shopping { look_at, promise_on, purchase_of, request_on, yours }
 
 const too_soon = "Its buyer still has time to collect Sofa."
 

@@ -1,57 +1,9 @@
 import test_tabs { css, open_blank_tab, open_tab }
-import server/scenarios { TestClient, anonymous }
-import ../share/collecting { CollectDays }
-import ./listing { list_item }
+import server/scenarios { anonymous }
 import ./main { play }
 import ./helpers/accounts { joined, refusal, sign_in_by_form }
-import ./helpers/calendar { march, pass_days }
-
-fn sale_details(title: Str, day: Int) -> SaleDetails {
-  SaleDetails {
-    title,
-    neighborhood: "Elmwood",
-    description: "",
-    moving_day: march(day),
-    directions: "12 Elm Street",
-  }
-}
-
-// Starts a sale, and returns its id. The truck comes on Friday, unless `day` says otherwise.
-pub fn start_sale(
-  seller: TestClient,
-  title: Str = "Ann's sale",
-  day: Int = 5,
-  zone_name: Str = "UTC",
-  collect_days: CollectDays? = none,
-) -> Text {
-  seller.send(Server.sales.start(sale_details(title, day), zone_name, :usd, collect_days))
-}
-
-// Types a zone in the form and takes its first match. Returns the sale's id, and all the matches.
-pub fn start_sale_by_form(seller: TestClient, typed_zone: Str) -> (Text, List<Text>) {
-  tab = seller.open_tab("/new-sale")
-  for field in ["Name of the sale", "Neighborhood or town", "Pickup address and times"] {
-    tab.type(field, "Elmwood")
-  }
-
-  tab.type("Moving day", "2027-03-05")
-  tab.type("Time zone", typed_zone)
-  matches = tab.texts(css("[role=option]"))
-  tab.click(css("[role=option]", text: matches[0]))
-  tab.click("Start the sale")
-  id = Text(tab.address().cut_last('/').1 else panic("it has gone to the new sale"))
-  tab.close()
-  (id, matches)
-}
-
-pub fn change_sale(seller: TestClient, sale: Str, changed: fn(SaleDetails) -> SaleDetails) {
-  was = seller.send(Server.sales.details_of(sale))
-  _ = seller.send(Server.sales.change(sale, Edit.of(was, changed(was))))
-}
-
-pub fn move_truck(seller: TestClient, sale: Str, day: Int) {
-  change_sale(seller, sale, it => SaleDetails { ..it, moving_day: march(day) })
-}
+import ./helpers/calendar { pass_days }
+import ./helpers/selling { list_item, move_truck, sale_details, start_sale }
 
 test "a seller starts a sale in their own time zone, and changes its day"
     with scenarios, test_tabs {

@@ -3,17 +3,16 @@ import calls { Edit }
 import test_tabs { BrowserTab, css }
 import server/scenarios { TestClient, wait }
 import ./browsing
-import ./buying { Cast, look_at, new_moving_day, purchase_of, sofa_for_sale }
 import ./finds
-import ./hiding { new_look }
-import ./listing { list_item }
+import ./listing
 import ./main { play }
-import ./photos { add_photo }
-import ./promises { promise_on }
-import ./releasing { release_of, request_on }
-import ./sales { move_truck }
-import ./standing_by { standing_by_on }
+import ./photos
 import ./helpers/accounts { invited }
+import ./helpers/cast { Cast, sofa_for_sale }
+import ./helpers/selling { add_photo, list_item, move_truck, new_look, release_of }
+import ./helpers/shopping {
+  look_at, new_moving_day, promise_on, purchase_of, request_on, standing_by_on,
+}
 
 // ## Moving day
 

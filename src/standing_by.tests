@@ -1,36 +1,21 @@
-import calls { ExportCall }
+import calls
 import tasks
 import test_tabs { css }
 import server/scenarios { TestClient, checkpoint, wait }
 import ./browsing
-import ./buying { Cast, look_at, new_moving_day, purchase_of, sofa_for_sale, yours }
 import ./finds
-import ./hiding { hiding_of }
-import ./listing { Listing, list_item }
+import ./listing { Listing }
 import ./main { play }
 import ./overview
 import ./people
-import ./pickups { tick_of }
-import ./plan_mail { letters_to }
-import ./promises { promise_on }
-import ./releasing { release_of, request_on }
-import ./sales { move_truck }
+import ./pickups
 import ./helpers/accounts { id_of, joined, refusal, set_disabled_by_name, signed_in }
 import ./helpers/calendar { march, pass_days }
-
-// The call that a page which shows that promise would make.
-pub fn standing_by_on(
-  id: Str,
-  figure: Price,
-  is_standing_by: Bool = true,
-  deal_number: Int = 0,
-  moving_day: Int = 5,
-) -> ExportCall<()> {
-  Server.standing_by.choose(
-    Seen.of(MissedPromise { item_id: id, figure, deal_number }),
-    march(moving_day),
-    is_standing_by,
-  )
+import ./helpers/cast { Cast, sofa_for_sale }
+import ./helpers/mailbox { letters_to }
+import ./helpers/selling { hiding_of, list_item, move_truck, release_of, tick_of }
+import ./helpers/shopping {
+  look_at, new_moving_day, promise_on, purchase_of, request_on, standing_by_on, yours,
 }
 
 fn only_find(shopper: TestClient) -> finds.Find {
