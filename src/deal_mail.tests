@@ -1,14 +1,10 @@
-import server/scenarios { Checkpoint, checkpoint, kill, move_clock, start, wait }
+import server/scenarios { checkpoint, kill, move_clock, start, wait }
 import ./main { play }
 import ./helpers/calendar { pass_days }
 import ./helpers/cast { Cast, sofa_for_sale }
+import ./helpers/mailbox { openings_to }
 import ./helpers/selling { list_item, start_sale }
 import ./helpers/shopping { promise_on, purchase_of, withdrawal_of }
-
-// The first line of each mail that they've been sent.
-fn mail_to(name: Str, since: Checkpoint) -> List<Text> {
-  since.outgoing_calls("MAIL {name}@example.com").map(it => Text(it.body.lines()[0]))
-}
 
 fn sleep_through(nights: Int) {
   for _ in 0..nights {
@@ -26,9 +22,9 @@ test "the winner and the seller are mailed once, when the promise comes due" wit
     sleep_through(1)
     expect since.outgoing_calls("MAIL").is_empty()
     sleep_through(each(1, 4))
-    expect mail_to("bo", since) == ["You get Sofa for 70.00 USD."]
-    expect mail_to("ann", since) == ["bo gets Sofa for 70.00 USD."]
-    expect mail_to("cy", since).is_empty()
+    expect openings_to("bo", since) == ["You get Sofa for 70.00 USD."]
+    expect openings_to("ann", since) == ["bo gets Sofa for 70.00 USD."]
+    expect openings_to("cy", since).is_empty()
   })
 }
 
@@ -41,9 +37,9 @@ test "a purchase is mailed, even on the day that a withdrawn promise was for" wi
     sleep_through(1)
     cy.send(purchase_of(sofa))
     wait(1m)
-    expect mail_to("cy", since) == ["You get Sofa for 85.00 USD."]
-    expect mail_to("ann", since) == ["cy gets Sofa for 85.00 USD."]
-    expect mail_to("bo", since).is_empty()
+    expect openings_to("cy", since) == ["You get Sofa for 85.00 USD."]
+    expect openings_to("ann", since) == ["cy gets Sofa for 85.00 USD."]
+    expect openings_to("bo", since).is_empty()
   })
 }
 
@@ -57,7 +53,7 @@ test "a promise that came due while the server was down wins at its own day's pr
     pass_days(3)
     start([])
     wait(1m)
-    expect mail_to("bo", since) == ["You get Sofa for 85.00 USD."]
+    expect openings_to("bo", since) == ["You get Sofa for 85.00 USD."]
   })
 }
 
@@ -77,8 +73,8 @@ test "a win is mailed at midnight where the sale is, and to nobody else" with sc
 
     night = checkpoint()
     wait(5m)
-    expect mail_to("bo", night) == ["You get Futon for 85.00 USD."]
-    expect mail_to("ann", night) == ["bo gets Futon for 85.00 USD."]
+    expect openings_to("bo", night) == ["You get Futon for 85.00 USD."]
+    expect openings_to("ann", night) == ["bo gets Futon for 85.00 USD."]
     expect night.outgoing_calls("MAIL").size == 2
   })
 }

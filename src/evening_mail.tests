@@ -1,9 +1,7 @@
 import tasks
 import test_tabs { css }
 import tzdata
-import server/scenarios {
-  Checkpoint, checkpoint, kill, listen_at, set_peer, start, wait, write_bytes,
-}
+import server/scenarios { Checkpoint, checkpoint, kill, start, wait }
 import ../share/money { Money }
 import ./main { play, play_across_upgrade }
 import ./sales
@@ -12,7 +10,9 @@ import ./helpers/calendar {
   friday, jump_to, march, monday, run_until, thursday, tuesday, wednesday,
 }
 import ./helpers/cast { Cast, sofa_for_sale }
-import ./helpers/mailbox { letters_to }
+import ./helpers/mailbox {
+  answer_as_slow_relay, hold_mail, let_mail_out, letters_to, openings_to, use_slow_relay,
+}
 import ./helpers/selling {
   list_item, move_truck, release_of, start_sale, start_sale_by_form, take_down_of,
 }
@@ -52,8 +52,8 @@ test "a shopper gets notice at six, and then wins as usual" with scenarios {
     night = checkpoint()
     run_until(friday, 24h)
     expect look_at(bo, sofa).standing == yours(wednesday, 70)
-    expect letters_to("bo", night).map(it => copy it[0]) == ["You get Sofa for 70.00 USD."]
-    expect letters_to("ann", night).map(it => copy it[0]) == ["bo gets Sofa for 70.00 USD."]
+    expect openings_to("bo", night) == ["You get Sofa for 70.00 USD."]
+    expect openings_to("ann", night) == ["bo gets Sofa for 70.00 USD."]
   })
 }
 
@@ -308,15 +308,9 @@ fn held_up_evening() -> (Cast, Text) {
   lamp = list_item(cast.ann, cast.sale, "Lamp")
   for id in [cast.sofa, lamp] { cast.bo.send(promise_on(id, 70)) }
   run_until(tuesday, 17h)
-  set_peer("smtp", :down)
+  hold_mail()
   run_until(tuesday, 18h + 30m)
   (cast, lamp)
-}
-
-fn let_mail_out(day: Int, time_of_day: Duration) {
-  run_until(day, time_of_day)
-  set_peer("smtp", :ok)
-  wait(30m)
 }
 
 type Mishap = bought | withdrawn | taken_down | made_afresh | bought_and_released
@@ -343,7 +337,8 @@ test "a notice that's held up leaves out what has stopped waiting, even for a mo
       }
     }
 
-    let_mail_out(tuesday, 19h)
+    run_until(tuesday, 19h)
+    let_mail_out()
     expect notices_to("bo", since) == [[line("Sofa", wednesday, 70, thursday)]]
   })
 }
@@ -361,7 +356,8 @@ test "a notice that's held up goes by the truck, and is dropped if it was ever c
     (Cast { ann, sale, .. }, _) = held_up_evening()
     since = checkpoint()
     for day in moving_days { move_truck(ann, sale, day) }
-    let_mail_out(tuesday, 19h)
+    run_until(tuesday, 19h)
+    let_mail_out()
     expect notices_to("bo", since) == match collect_by {
       some(day) => [[line("Sofa", wednesday, 70, day), line("Lamp", wednesday, 70, day)]]
       none => []
@@ -381,7 +377,8 @@ test "a rival who comes or goes while a notice is held up makes no difference to
       cy.send(call)
     }
 
-    let_mail_out(tuesday, 19h)
+    run_until(tuesday, 19h)
+    let_mail_out()
     expect notices_to("bo", since)
       == [[line("Sofa", wednesday, 70, thursday), line("Lamp", wednesday, 70, thursday)]]
     expect since.outgoing_calls("MAIL").size == 1
@@ -392,34 +389,27 @@ test "a notice that's held up until midnight isn't sent" with scenarios {
   play(() => {
     _ = held_up_evening()
     since = checkpoint()
-    let_mail_out(wednesday, 1m)
-    expect letters_to("bo", since).map(it => copy it[0]).sorted()
+    run_until(wednesday, 1m)
+    let_mail_out()
+    expect openings_to("bo", since).sorted()
       == ["You get Lamp for 70.00 USD.", "You get Sofa for 70.00 USD."]
   })
 }
 
-// The test plays the relay, which keeps the server waiting for its greeting. A relay delivers a
-// mail only once it has the closing dot.
 test "a relay that's slow to answer gets a notice only while it's still true" with scenarios {
   (greets_at, is_bought, is_sent) =
     each((23h + 59m, false, true), (23h + 59m, true, false), (24h, false, false))
   play(() => {
     Cast { bo, cy, sofa, .. } = sofa_for_sale()
     bo.send(promise_on(sofa, 85))
-    listen_at("relay", 2525)
-    start(["SMTP=127.0.0.1:2525"])
+    use_slow_relay()
     jump_to(monday, 23h + 58m)
     wait(5s)
     jump_to(monday, greets_at)
     if is_bought { cy.send(purchase_of(sofa)) }
 
-    var heard = List<u8>()
-    for reply in ["220 ready", "250 hello", "250 sender", "250 reader", "354 go on"] {
-      heard.extend(write_bytes("relay", "{reply}\r\n", 2s).bytes())
-    }
-
-    expect heard.contains("RCPT TO:<bo@example.com>") and heard.contains("DATA\r\n")
-    expect heard.ends_with("\r\n.\r\n") == is_sent
+    handover = answer_as_slow_relay()
+    expect handover.heard.contains("RCPT TO:<bo@example.com>") and handover.is_delivered == is_sent
   })
 }
 
@@ -443,8 +433,7 @@ test "a server that was down at six gives notice when it starts, once, and not a
     start(["SAVED_BY=new"])
     run_until(wednesday, 23h)
     notices: List<Text> = if is_in_time { [line("Sofa", wednesday, 70, thursday)] } else { [] }
-    expect letters_to("bo", since).map(it => copy it[0])
-      == notices + ["You get Sofa for 70.00 USD."]
+    expect openings_to("bo", since) == notices + ["You get Sofa for 70.00 USD."]
   })
 }
 

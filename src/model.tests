@@ -14,7 +14,7 @@ import ./pickups
 import ./sales { SaleDetails }
 import ./helpers/accounts { joined, refusal, set_disabled_by_name, signed_in }
 import ./helpers/calendar { march, pass_days }
-import ./helpers/mailbox { letters_to }
+import ./helpers/mailbox { letters_to, openings_to }
 import ./helpers/selling { change_sale, list_item, release_of, start_sale, take_down_of, tick_of }
 import ./helpers/shopping {
   look_at, promise_on, purchase_of, request_on, standing_by_on, withdrawal_of, yours,
@@ -570,8 +570,7 @@ fn Stage.check_seller(self, model: Model) {
     (Prospect.sold, day, price, Text(gone.shopper.name), 0)
   })
 
-  expect letters_to("ann", @since).map(it => copy it[0]).filter(it => not it.contains(" gets "))
-    == model.requests
+  expect openings_to("ann", @since).filter(it => not it.contains(" gets ")) == model.requests
   lines = @ann.send(Server.overview.of_sale(@sale)).lines
   expect lines.map(it => (it.prospect, it.day, Price(it.price), it.buyer, it.promises)) == expected
 
@@ -597,10 +596,7 @@ fn Stage.check_seller(self, model: Model) {
 fn Stage.check_deal_mail(self, model: Model) {
   wait(10s)
   for reader in Shopper.all {
-    expect letters_to(reader.name, @since)
-        .map(it => copy it[0])
-        .filter(it => it.starts_with("You get"))
-        .sorted()
+    expect openings_to(reader.name, @since).filter(it => it.starts_with("You get")).sorted()
       == model.deals
         .filter(it => it.0 == reader)
         .map(((_, thing, price)) => Text("You get {thing.name} for {price}.00 USD."))

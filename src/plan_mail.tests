@@ -1,12 +1,12 @@
 import tasks
 import test_tabs
-import server/scenarios { checkpoint, kill, set_peer, start, wait }
+import server/scenarios { checkpoint, wait }
 import ./main { play }
 import ./sales { SaleDetails }
 import ./helpers/accounts { joined, set_disabled_by_name, signed_in }
 import ./helpers/calendar { march, pass_days }
 import ./helpers/cast { Cast, sofa_for_sale }
-import ./helpers/mailbox { letters_to }
+import ./helpers/mailbox { hold_mail, let_mail_out, let_mail_out_by_restart, letters_to }
 import ./helpers/selling { change_sale, hiding_of, list_item, move_truck, release_of, tick_of }
 import ./helpers/shopping { look_at, promise_on, purchase_of, request_on, standing_by_on, yours }
 
@@ -98,14 +98,11 @@ test "a mail that's held up outlasts a restart, and says if the day has changed 
     with scenarios {
   play(() => {
     Cast { ann, sale, .. } = sale_with_commitments()
-    set_peer("smtp", :down)
+    hold_mail()
     since = checkpoint()
     for day in [3, 5] { move_truck(ann, sale, day) }
     wait(10s)
-    kill()
-    set_peer("smtp", :ok)
-    start([])
-    wait(2m)
+    let_mail_out_by_restart()
     warning: Text =
       "This mail was held up, and the truck has since moved again, to Friday, March 5."
     expect letters_to("cy", since).sorted()
@@ -214,7 +211,7 @@ test "a mail that's held up leaves out what its reader no longer stands by for" 
     }
 
     wait(10s)
-    set_peer("smtp", :down)
+    hold_mail()
     since = checkpoint()
     move_truck(ann, sale, 2)
     match meanwhile {
@@ -229,10 +226,7 @@ test "a mail that's held up leaves out what its reader no longer stands by for" 
       }
     }
 
-    kill()
-    set_peer("smtp", :ok)
-    start([])
-    wait(2m)
+    let_mail_out_by_restart()
     to_tuesday: Text = "The truck for Ann's sale now comes on Tuesday, March 2."
     expected: List<List<Text>> = match meanwhile {
       :disabled | :sale_ended => []
@@ -252,12 +246,11 @@ test "someone with a promise waiting is still told of the day once they've stopp
     for id in [sofa, list_item(ann, sale, "Lamp")] { bo.send(promise_on(id, 55)) }
     cy.send(purchase_of(sofa))
     bo.send(standing_by_on(sofa, 55))
-    set_peer("smtp", :down)
+    hold_mail()
     since = checkpoint()
     move_truck(ann, sale, 4)
     bo.send(standing_by_on(sofa, 55, is_standing_by: false))
-    set_peer("smtp", :ok)
-    wait(30m)
+    let_mail_out()
     expect letters_to("bo", since) == [[to_thursday, finds_link]]
   })
 }

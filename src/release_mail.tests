@@ -1,5 +1,5 @@
 import test_tabs
-import server/scenarios { checkpoint, kill, listen_at, set_peer, start, wait, write_bytes }
+import server/scenarios { checkpoint, wait }
 import ./browsing
 import ./main { play }
 import ./pickups
@@ -7,7 +7,10 @@ import ./sales { SaleDetails }
 import ./helpers/accounts { invited, joined, refusal, set_disabled_by_name, signed_in }
 import ./helpers/calendar { march, pass_days }
 import ./helpers/cast { Cast, sofa_for_sale }
-import ./helpers/mailbox { letters_to }
+import ./helpers/mailbox {
+  answer_as_slow_relay, hold_mail, let_mail_out, let_mail_out_by_restart, letters_to, openings_to,
+  use_slow_relay,
+}
 import ./helpers/selling { change_sale, hiding_of, list_item, release_of, tick_of, total_sold }
 import ./helpers/shopping { promise_on, purchase_of, request_on }
 
@@ -88,15 +91,12 @@ test "a mail that's held up says if the item has gone again" with scenarios {
   play(() => {
     Cast { ann, sale, sofa, .. } = overdue_sofa()
     di = joined("di")
-    set_peer("smtp", :down)
+    hold_mail()
     since = checkpoint()
     ann.send(release_of(sale, "bo", [sofa]))
     di.send(purchase_of(sofa))
-    kill()
-    set_peer("smtp", :ok)
-    start([])
-    wait(2m)
-    expect letters_to("cy", since).map(it => copy it[0])
+    let_mail_out_by_restart()
+    expect openings_to("cy", since)
       == ["{sofa_is_back} But this mail was held up, and it's no longer for sale."]
   })
 }
@@ -106,7 +106,7 @@ test "a change of address that's held up doesn't tell a released buyer to pick t
   moving_day = each(5, 6)
   play(() => {
     Cast { ann, sale, sofa, .. } = overdue_sofa()
-    set_peer("smtp", :down)
+    hold_mail()
     since = checkpoint()
     change_sale(ann, sale, it => SaleDetails {
       ..it,
@@ -115,10 +115,7 @@ test "a change of address that's held up doesn't tell a released buyer to pick t
     })
 
     ann.send(release_of(sale, "bo", [sofa]))
-    kill()
-    set_peer("smtp", :ok)
-    start([])
-    wait(2m)
+    let_mail_out_by_restart()
     new_day: List<Text> = [
       "The truck for Ann's sale now comes on Saturday, March 6.",
       "See your finds: https://app.example/finds",
@@ -135,15 +132,13 @@ test "a request that's held up isn't mailed once its deal is released" with scen
     lamp = list_item(ann, sale, "Lamp")
     for id in [sofa, lamp] { bo.send(purchase_of(id)) }
     wait(10s)
-    set_peer("smtp", :down)
+    hold_mail()
     since = checkpoint()
     for id in [sofa, lamp] { bo.send(request_on(id)) }
     if takes_back { bo.send(request_on(lamp, is_asking: false)) }
     ann.send(release_of(sale, "bo", [sofa]))
-    set_peer("smtp", :ok)
-    wait(30m)
-    expect letters_to("ann", since).map(it => copy it[0])
-      == ["bo has asked to be released from Lamp."]
+    let_mail_out()
+    expect openings_to("ann", since) == ["bo has asked to be released from Lamp."]
     expect letters_to("bo", since) == [released_from_sofa]
   })
 }
@@ -161,7 +156,7 @@ data Seat { id: Text, buyer: Text?, has_asked: Bool = false }
 fn hold_mail_during(steps: [Step]) {
   play(() => {
     Cast { ann, bo, cy, sale, .. } = sofa_for_sale()
-    set_peer("smtp", :down)
+    hold_mail()
     since = checkpoint()
     var seats = Chair.all.map(_ => Seat { id: list_item(ann, sale, "Chair"), buyer: "bo" })
     for seat in seats { bo.send(purchase_of(seat.id)) }
@@ -186,10 +181,7 @@ fn hold_mail_during(steps: [Step]) {
       }
     }
 
-    kill()
-    set_peer("smtp", :ok)
-    start([])
-    wait(2m)
+    let_mail_out_by_restart()
     var expected = List<Text>()
     for seat in seats {
       buyer = seat.buyer else continue
@@ -199,7 +191,7 @@ fn hold_mail_during(steps: [Step]) {
       }
     }
 
-    expect letters_to("ann", since).map(it => copy it[0]).sorted() == expected.sorted()
+    expect openings_to("ann", since).sorted() == expected.sorted()
     for name in ["bo", "cy"] {
       expect letters_to(name, since).count(it => it[0].starts_with("You get"))
         == seats.count(it => it.buyer == name)
@@ -219,28 +211,20 @@ test "a request isn't mailed on account of a later deal, or of an item with the 
   hold_mail_during([Step.ask_out(:first), :release(:first)].list() + later)
 }
 
-// The test plays the relay, which keeps the server waiting for its greeting. A relay delivers a
-// mail only once it has the closing dot.
 test "a relay that's slow to answer gets a deal's mail only while the deal stands" with scenarios {
   (is_request, is_released) = (each(true, false), each(true, false))
   play(() => {
     Cast { ann, bo, sale, sofa, .. } = sofa_for_sale(collect_days: 1)
     if is_request { bo.send(purchase_of(sofa)) }
     wait(10s)
-    listen_at("relay", 2525)
-    start(["SMTP=127.0.0.1:2525"])
+    use_slow_relay()
     if not is_request { bo.send(purchase_of(sofa)) }
     wait(3s)
     bo.send(request_on(sofa))
     wait(3s)
     if is_released { ann.send(release_of(sale, "bo", [sofa])) }
 
-    var heard = List<u8>()
-    for reply in ["220 ready", "250 hello", "250 sender", "250 reader", "354 go on"] {
-      heard.extend(write_bytes("relay", "{reply}\r\n", 2s).bytes())
-    }
-
-    expect heard.contains("DATA\r\n") and heard.ends_with("\r\n.\r\n") != is_released
+    expect answer_as_slow_relay().is_delivered != is_released
   })
 }
 

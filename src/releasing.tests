@@ -1,6 +1,6 @@
 import tasks
 import test_tabs { css }
-import server/scenarios { becomes_true, checkpoint, kill, set_peer, start, wait }
+import server/scenarios { becomes_true, checkpoint, wait }
 import ./browsing
 import ./finds
 import ./main { play }
@@ -8,7 +8,7 @@ import ./pickups
 import ./helpers/accounts { invited, refusal, set_disabled_by_name, signed_in }
 import ./helpers/calendar { march, pass_days }
 import ./helpers/cast { Cast, sofa_for_sale }
-import ./helpers/mailbox { letters_to }
+import ./helpers/mailbox { hold_mail, let_mail_out_by_restart, letters_to, openings_to }
 import ./helpers/selling {
   add_photo, hiding_of, list_item, release_of, start_sale, tick_of, total_sold,
 }
@@ -127,8 +127,7 @@ test "a buyer asks out, takes it back and asks again, and the seller is mailed o
 
     bo.send(request_on(sofa))
     wait(10s)
-    expect letters_to("ann", since).map(it => copy it[0])
-      == ["bo has asked to be released from Sofa."]
+    expect openings_to("ann", since) == ["bo has asked to be released from Sofa."]
     expect look_at(bo, sofa).standing == yours(2, 85)
     ann.send(release_of(sale, "bo", [sofa]))
     expect look_at(bo, sofa).standing is :for_sale and look_at(bo, sofa).offer.price == 85
@@ -313,19 +312,16 @@ test "a deal's mail that's held up until it's released is never sent" with scena
   is_sold_again = each(false, true)
   play(() => {
     Cast { ann, bo, cy, sale, sofa } = sofa_for_sale()
-    set_peer("smtp", :down)
+    hold_mail()
     since = checkpoint()
     bo.send(purchase_of(sofa))
     wait(10s)
     set_disabled_by_name(signed_in("admin"), "bo", true)
     ann.send(release_of(sale, "bo", [sofa]))
     if is_sold_again { cy.send(purchase_of(sofa)) }
-    kill()
-    set_peer("smtp", :ok)
-    start([])
-    wait(2m)
-    expect letters_to("bo", since).map(it => copy it[0]) == ["ann has released you from Sofa."]
+    let_mail_out_by_restart()
+    expect openings_to("bo", since) == ["ann has released you from Sofa."]
     expected: List<Text> = if is_sold_again { ["cy gets Sofa for 100.00 USD."] } else { [] }
-    expect letters_to("ann", since).map(it => copy it[0]) == expected
+    expect openings_to("ann", since) == expected
   })
 }

@@ -12,7 +12,7 @@ import ./pickups
 import ./helpers/accounts { id_of, joined, refusal, set_disabled_by_name, signed_in }
 import ./helpers/calendar { march, pass_days }
 import ./helpers/cast { Cast, sofa_for_sale }
-import ./helpers/mailbox { letters_to }
+import ./helpers/mailbox { letters_to, openings_to }
 import ./helpers/selling { hiding_of, list_item, move_truck, release_of, tick_of }
 import ./helpers/shopping {
   look_at, new_moving_day, promise_on, purchase_of, request_on, standing_by_on, yours,
@@ -68,8 +68,7 @@ test "the first made of the promises that stand by and are reached wins at once"
     wait(10s)
     expect letters_to(winner, since).map(it => it[..2].list())
       == [["You get Sofa for {price}.00 USD.", "Collect it by {deadline}."]]
-    expect letters_to("ann", since).map(it => copy it[0])
-      == ["{winner} gets Sofa for {price}.00 USD."]
+    expect openings_to("ann", since) == ["{winner} gets Sofa for {price}.00 USD."]
     expect letters_to("bo", since).size == 1 and since.outgoing_calls("MAIL").size == 3
     for stale in [release_of(sale, "bo", [sofa]), tick_of(sofa, "bo")] {
       expect refusal(ann, stale) == "It has gone to someone else since you saw it."
