@@ -198,9 +198,10 @@ test "no shopper or staff can tell that someone else is standing by" with scenar
     di.send(promise_on(sign, 70))
     bo.send(purchase_of(sign))
     outsiders = [cy, bo, invited("clerk", :staff).0]
+    (for_sign, for_sofa) = (standing_by_on(sign, 70), standing_by_on(sofa, 70))
     _ = worlds.secretly(owner: di, outsiders: outsiders, () => {
-      di.send(standing_by_on(sign, 70))
-      di.post_call(standing_by_on(sofa, 70))
+      di.send(for_sign)
+      di.post_call(for_sofa)
     })
 
     pry_into(sofa, outsiders)
@@ -210,7 +211,7 @@ test "no shopper or staff can tell that someone else is standing by" with scenar
     move_truck(ann, sale, 6)
     wait(10s)
     _ = list_item(ann, sale, "Lamp")
-    for outsider in outsiders { _ = outsider.post_call(standing_by_on(sofa, 70)) }
+    for outsider in outsiders { _ = outsider.post_call(for_sofa) }
   })
 }
 
@@ -221,7 +222,8 @@ test "after a release, no shopper can tell that another's promise is waiting aga
     add_photo(ann, sofa)
     (di, ed) = (joined("di"), joined("ed"))
     outsiders = [ed, bo, invited("clerk", :staff).0]
-    (promise, purchase) = (promise_on(sofa, 55), purchase_of(sofa))
+    (promise, purchase, standby) =
+      (promise_on(sofa, 55), purchase_of(sofa), standing_by_on(sofa, 55))
     ed.send(promise_on(sofa, 70))
     _ = worlds.secretly_either(
       owner: di,
@@ -229,7 +231,7 @@ test "after a release, no shopper can tell that another's promise is waiting aga
       () => {
         di.send(promise)
         bo.send(purchase)
-        di.post_call(standing_by_on(sofa, 55))
+        di.post_call(standby)
       },
       () => bo.post_call(purchase),
     )

@@ -1,15 +1,13 @@
-import calls { Edit }
 import test_tabs { css, open_tab }
 import server/scenarios { TestClient, anonymous, checkpoint, move_clock, stored_rows, wait }
 import ./browsing
 import ./finds
-import ./listing { Listing }
 import ./main { play }
 import ./helpers/accounts { invited, refusal, signed_in }
 import ./helpers/calendar { pass_days }
 import ./helpers/cast { Cast, sofa_for_sale }
 import ./helpers/selling {
-  add_photo, hiding_of, list_item, new_look, photo_address, release_of, take_down_of,
+  add_photo, hiding_of, list_item, new_look, photo_address, release_of, renaming_of, take_down_of,
 }
 import ./helpers/shopping { look_at, promise_on, purchase_of, request_on, withdrawal_of, yours }
 
@@ -162,9 +160,7 @@ test "staff can't hide what was given a new name or photo while they were being 
     bo.send(request_on(sofa))
     ann.send(release_of(sale, "bo", [sofa]))
     title: Text = if makeover is :renamed { "Green couch" } else { "Sofa" }
-    was = ann.send(Server.listing.to_edit(sofa)).listing
-    listing = Listing { ..was, details: rows.ItemDetails { ..was.details, title } }
-    _ = ann.send(Server.listing.change(sofa, Edit.of(was, listing)))
+    _ = ann.send(renaming_of(ann, sofa, title))
     if makeover is :new_photo { add_photo(ann, sofa) }
     cy.send(purchase_of(sofa))
 

@@ -5,7 +5,7 @@ import ./main { play }
 import ./helpers/accounts { invited, joined, refusal }
 import ./helpers/calendar { pass_days }
 import ./helpers/cast { Cast, sofa_for_sale }
-import ./helpers/selling { list_item, start_sale, take_down_of }
+import ./helpers/selling { list_item, renaming_of, start_sale, take_down_of }
 import ./helpers/shopping { look_at, promise_on, purchase_of }
 
 // From Monday to Friday it costs 100, 85, 70, 55 and 50.
@@ -74,7 +74,7 @@ test "a new lowest price carries on from today's price" with scenarios, test_tab
 test "an item can't be changed by a shopper, or once it's promised" with scenarios, test_tabs {
   play(() => {
     Cast { ann, bo, sofa, .. } = sofa_for_sale()
-    switch = Server.listing.change(sofa, Edit.of(usual_listing("Sofa"), usual_listing("Cushion")))
+    switch = renaming_of(ann, sofa, "Cushion")
     expect refusal(bo, switch) == "You have no such item."
     bo.send(promise_on(sofa, 80))
     expect refusal(ann, switch) == "Someone has promised to buy it, so it can't be changed."
@@ -89,9 +89,7 @@ test "nobody buys or promises an item that has changed since they saw it" with s
   play(() => {
     Cast { ann, bo, sofa, .. } = sofa_for_sale()
     stale_calls = [purchase_of(sofa), promise_on(sofa, 70)]
-    _ = ann.send(
-      Server.listing.change(sofa, Edit.of(usual_listing("Sofa"), usual_listing("Cushion")))
-    )
+    _ = ann.send(renaming_of(ann, sofa, "Cushion"))
     for call in stale_calls {
       expect refusal(bo, call).contains("has changed since you saw it")
     }
@@ -102,7 +100,7 @@ test "if an edit races a promise or a purchase, just one of them goes through" w
   set_time_limit(2m)
   play(() => {
     Cast { ann, bo, sofa, .. } = sofa_for_sale()
-    switch = Server.listing.change(sofa, Edit.of(usual_listing("Sofa"), usual_listing("Cushion")))
+    switch = renaming_of(ann, sofa, "Cushion")
     shopping = if each(true, false) { promise_on(sofa, 70) } else { purchase_of(sofa) }
     replies = simulate(only: [], () => tasks.map_index(2, i => if i == 0 {
       ann.post_call(switch)

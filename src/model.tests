@@ -1,24 +1,25 @@
 // Plays generated weeks against the real server and against a plain model of NOTES.md. The model
 // shares no code with the server: it counts whole dollars, and hands things over at each midnight.
-import calls { Edit, Seen }
+import calls { Seen }
 import server/scenarios { Checkpoint, TestClient, checkpoint, kill, move_clock, start, wait }
 import ../share/collecting { CollectDays }
 import ../share/money { Money, Price }
 import ./browsing { Sold, Standing }
 import ./finds
 import ./hiding { Appearance }
-import ./listing { Listing }
+import ./listing
 import ./main { play }
 import ./overview { Prospect }
 import ./pickups
 import ./sales { SaleDetails }
+import ./standing_by { MissedPromise }
 import ./helpers/accounts { joined, refusal, set_disabled_by_name, signed_in }
 import ./helpers/calendar { march, pass_days }
 import ./helpers/mailbox { letters_to, openings_to }
-import ./helpers/selling { change_sale, list_item, release_of, start_sale, take_down_of, tick_of }
-import ./helpers/shopping {
-  look_at, promise_on, purchase_of, request_on, standing_by_on, withdrawal_of, yours,
+import ./helpers/selling {
+  change_sale, edit_of, list_item, release_of, start_sale, take_down_of, tick_of,
 }
+import ./helpers/shopping { look_at, promise_on, purchase_of, request_on, withdrawal_of, yours }
 
 type Shopper = bo | cy | di
 type Thing = sofa | lamp
@@ -321,9 +322,8 @@ fn Stage.act(edit self, edit model: Model, action: Action) {
       is_open = model.is_open(thing)
       edit item = model.items[Int(thing)]
       is_fair = is_open and item.line.is_empty()
-      was = @ann.send(Server.listing.to_edit(item.id)).listing
-      edited = Edit.of(was, Listing { ..was, drop: dollars(item.drop / 2) })
-      expect (refusal(@ann, Server.listing.change(item.id, edited)) == "") == is_fair
+      call = edit_of(@ann, item.id, listing => { listing.drop = dollars(item.drop / 2) })
+      expect (refusal(@ann, call) == "") == is_fair
       if is_fair { item.drop /= 2 }
     }
     :take_down_lamp => {
@@ -444,13 +444,10 @@ fn Stage.ask_out(self, edit model: Model, shopper: Shopper, thing: Thing, is_ask
 fn Stage.stand_by(self, edit model: Model, shopper: Shopper, thing: Thing, is_standing_by: Bool) {
   item = copy model.items[Int(thing)]
   figure = dollars(item.figure_of(shopper) else 70)
-  call = standing_by_on(
-    item.id,
-    figure,
-    is_standing_by: is_standing_by,
-    deal_number: item.released.size,
-    moving_day: model.moving_day,
-  )
+
+  // This goes by the model, since the item may no longer have a page.
+  seen = Seen.of(MissedPromise { item_id: item.id, figure, deal_number: item.released.size })
+  call = Server.standing_by.choose(seen, march(model.moving_day), is_standing_by)
   is_fair = model.may_stand_by(shopper, item)
   expect (refusal(@shoppers[Int(shopper)], call) == "") == is_fair
   for edit it in model.items[Int(thing)].line {

@@ -160,14 +160,14 @@ test "someone who stands by is mailed a new moving day, but not a new address" w
     wait(10s)
     expect letters_to("cy", first).size == 1 and first.outgoing_calls("MAIL").size == 1
 
-    second = checkpoint()
+    (second, stopping) = (checkpoint(), standing_by_on(sofa, 55, is_standing_by: false))
     move_truck(ann, sale, 31)
     wait(10s)
     later: Text = "The truck for Ann's sale now comes on Wednesday, March 31."
     expect letters_to("bo", second) == [[later, for_sofa, can_stop, finds_link]]
     expect letters_to("di", second).is_empty()
 
-    bo.send(standing_by_on(sofa, 55, is_standing_by: false))
+    bo.send(stopping)
     pass_days(25)
     ann.send(release_of(sale, "cy", [sofa]))
     expect look_at(bo, sofa).standing is :for_sale and look_at(bo, sofa).offer.price == 50

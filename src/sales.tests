@@ -3,7 +3,7 @@ import server/scenarios { anonymous }
 import ./main { play }
 import ./helpers/accounts { joined, refusal, sign_in_by_form }
 import ./helpers/calendar { pass_days }
-import ./helpers/selling { list_item, move_truck, sale_details, start_sale }
+import ./helpers/selling { filled_sale_form, list_item, move_truck, sale_details, start_sale }
 
 test "a seller starts a sale in their own time zone, and changes its day"
     with scenarios, test_tabs {
@@ -108,12 +108,7 @@ test "a seller gives buyers some days to collect, or until moving day" with scen
   (choice, days) = each(("1 day", some(1)), ("14 days", some(14)), ("Until moving day", none))
   play(() => {
     ann = joined("ann")
-    tab = ann.open_tab("/new-sale")
-    for field in ["Name of the sale", "Neighborhood or town", "Pickup address and times"] {
-      tab.type(field, "Elmwood")
-    }
-
-    tab.type("Moving day", "2027-03-05")
+    tab = filled_sale_form(ann)
     tab.type("Time to collect", choice)
     tab.click("Start the sale")
     expect ann.send(Server.sales.mine())[0].sale.collect_days == days

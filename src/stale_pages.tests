@@ -1,15 +1,15 @@
 // Pages that are left open, with a question showing, while what they show is changed.
-import calls { Edit }
 import test_tabs { BrowserTab, css }
 import server/scenarios { TestClient, wait }
 import ./browsing
 import ./finds
-import ./listing
 import ./main { play }
 import ./photos
 import ./helpers/accounts { invited }
 import ./helpers/cast { Cast, sofa_for_sale }
-import ./helpers/selling { add_photo, list_item, move_truck, new_look, release_of }
+import ./helpers/selling {
+  add_photo, edit_of, list_item, move_truck, new_look, release_of, renaming_of,
+}
 import ./helpers/shopping {
   look_at, new_moving_day, promise_on, purchase_of, request_on, standing_by_on,
 }
@@ -108,19 +108,15 @@ table Change    | shows: Bool {
 }
 
 fn make_change(ann: TestClient, id: Str, change: Change) {
-  was = ann.send(Server.listing.to_edit(id)).listing
-  var listing = copy was
   match change {
-    :title => listing.details.title = "Green couch"
-    :description => listing.details.description = "As good as new."
-    :category => listing.details.category = :garden
-    :price => listing.start = 90
-    :new_photo => return add_photo(ann, id)
-    :photo_removed => return ann.send(Server.photos.remove(id))
+    :title => _ = ann.send(renaming_of(ann, id, "Green couch"))
+    :description => _ = ann.send(edit_of(ann, id, it => { it.details.description = "Like new." }))
+    :category => _ = ann.send(edit_of(ann, id, it => { it.details.category = :garden }))
+    :price => _ = ann.send(edit_of(ann, id, it => { it.start = 90 }))
+    :new_photo => add_photo(ann, id)
+    :photo_removed => ann.send(Server.photos.remove(id))
     :nothing => return
   }
-
-  _ = ann.send(Server.listing.change(id, Edit.of(was, listing)))
 }
 
 test "staff hide a resold item just when its wording and photo are as they saw them"

@@ -1,10 +1,8 @@
-import calls
 import tasks
 import test_tabs { css }
 import server/scenarios { TestClient, checkpoint, wait }
 import ./browsing
 import ./finds
-import ./listing { Listing }
 import ./main { play }
 import ./overview
 import ./people
@@ -13,7 +11,7 @@ import ./helpers/accounts { id_of, joined, refusal, set_disabled_by_name, signed
 import ./helpers/calendar { march, pass_days }
 import ./helpers/cast { Cast, sofa_for_sale }
 import ./helpers/mailbox { letters_to, openings_to }
-import ./helpers/selling { hiding_of, list_item, move_truck, release_of, tick_of }
+import ./helpers/selling { edit_of, hiding_of, list_item, move_truck, release_of, tick_of }
 import ./helpers/shopping {
   look_at, new_moving_day, promise_on, purchase_of, request_on, standing_by_on, yours,
 }
@@ -99,8 +97,7 @@ test "a promise that stands by and isn't reached yet waits again, ahead of new o
       and line.day == march(4)
       and line.price == 55
       and line.price_today == 70
-    was = ann.send(Server.listing.to_edit(sofa)).listing
-    expect refusal(ann, Server.listing.change(sofa, calls.Edit.of(was, Listing { ..was, drop: 1 })))
+    expect refusal(ann, edit_of(ann, sofa, listing => { listing.drop = 1 }))
       .contains("Someone has promised")
     expect letters_to("di", since)[0][0].ends_with("Your promise of 55.00 USD is waiting again.")
     expect letters_to("ed", since)[0][0].ends_with("Your promise of 70.00 USD has ended.")
@@ -188,8 +185,9 @@ test "disabling ends standing by for good, and nobody gets what's hidden" with s
     for is_disabled in [true, false] { set_disabled_by_name(admin, "cy", is_disabled) }
     expect not only_find(signed_in("cy")).is_standing_by
     if is_hidden {
+      stale = standing_by_on(sofa, 70)
       admin.send(hiding_of(sofa))
-      expect refusal(di, standing_by_on(sofa, 70)) == "It has been taken off the sale."
+      expect refusal(di, stale) == "It has been taken off the sale."
     }
 
     pass_days(2)

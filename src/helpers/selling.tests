@@ -2,7 +2,7 @@
 // only prepares it, so that a test can send it late, or as someone else.
 import calls { Edit, ExportCall, Seen }
 import codec
-import test_tabs { css }
+import test_tabs { BrowserTab, css }
 import server/scenarios { TestClient, anonymous }
 import ../../share/categories { Category }
 import ../../share/collecting { CollectDays }
@@ -43,14 +43,20 @@ pub fn start_sale(
   seller.send(Server.sales.start(sale_details(title, day), zone_name, :usd, collect_days))
 }
 
-// Types a zone in the form and takes its first match. Returns the sale's id, and all the matches.
-pub fn start_sale_by_form(seller: TestClient, typed_zone: Str) -> (Text, List<Text>) {
+// Opens the form that starts a sale, and fills in what it requires. The truck comes on Friday.
+pub fn filled_sale_form(seller: TestClient) -> BrowserTab {
   tab = seller.open_tab("/new-sale")
   for field in ["Name of the sale", "Neighborhood or town", "Pickup address and times"] {
     tab.type(field, "Elmwood")
   }
 
   tab.type("Moving day", "2027-03-05")
+  tab
+}
+
+// Types a zone in the form and takes its first match. Returns the sale's id, and all the matches.
+pub fn start_sale_by_form(seller: TestClient, typed_zone: Str) -> (Text, List<Text>) {
+  tab = filled_sale_form(seller)
   tab.type("Time zone", typed_zone)
   matches = tab.texts(css("[role=option]"))
   tab.click(css("[role=option]", text: matches[0]))
@@ -82,6 +88,18 @@ pub fn list_item(
   (start, drop, lowest) = prices
   details = ItemDetails { title, description: "", category }
   seller.send(Server.listing.add(sale, Listing { details, start, drop, lowest }))
+}
+
+// The call that the seller's form would make, if it was opened just now and `change` was typed.
+pub fn edit_of(seller: TestClient, id: Str, change: fn(edit Listing)) -> ExportCall<Listing> {
+  was = seller.send(Server.listing.to_edit(id)).listing
+  var listing = copy was
+  change(edit listing)
+  Server.listing.change(id, Edit.of(was, listing))
+}
+
+pub fn renaming_of(seller: TestClient, id: Str, title: Str) -> ExportCall<Listing> {
+  edit_of(seller, id, listing => { listing.details.title = title })
 }
 
 pub fn take_down_of(id: Str) -> ExportCall<()> {

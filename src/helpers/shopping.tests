@@ -1,9 +1,9 @@
-// What a shopper sees and does in a scene. A helper that returns an ExportCall only prepares it, so
-// that a test can send it late, or as someone else.
+// What a shopper sees and does in a scene. A helper that returns an ExportCall only prepares it, as
+// a page that was opened just now would, so that a test can send it late, or as someone else.
 import calls { ExportCall, Seen }
 import server/scenarios { TestClient, anonymous }
 import ../../share/money { Price }
-import ../browsing { ShownItem, Sold, Standing }
+import ../browsing { ItemPage, ShownItem, Sold, Standing }
 import ../buying
 import ../promises { OwnPromise }
 import ../releasing
@@ -16,15 +16,15 @@ pub fn look_at(shopper: TestClient, id: Str) -> ShownItem {
 
 pub fn yours(day: Int, price: Price) -> Standing { :yours(Sold { day: march(day), price }) }
 
-// The call that a page which was opened just now would make.
+fn public_page(id: Str) -> ItemPage { anonymous().send(Server.browsing.item_page(id)) }
+
 pub fn purchase_of(id: Str) -> ExportCall<()> {
-  page = anonymous().send(Server.browsing.item_page(id))
+  page = public_page(id)
   Server.buying.buy(Seen.of(page.item.offer), page.sale.moving_day)
 }
 
-// The call that a page which was opened just now would make.
 pub fn promise_on(id: Str, figure: Price) -> ExportCall<()> {
-  page = anonymous().send(Server.browsing.item_page(id))
+  page = public_page(id)
   Server.promises.make(Seen.of(page.item.offer), page.sale.moving_day, figure)
 }
 
@@ -32,19 +32,14 @@ pub fn withdrawal_of(id: Str, figure: Price) -> ExportCall<()> {
   Server.promises.withdraw(Seen.of(OwnPromise { item_id: id, figure }))
 }
 
-// The call that a page which shows that promise would make.
 pub fn standing_by_on(
   id: Str,
   figure: Price,
   is_standing_by: Bool = true,
   deal_number: Int = 0,
-  moving_day: Int = 5,
 ) -> ExportCall<()> {
-  Server.standing_by.choose(
-    Seen.of(MissedPromise { item_id: id, figure, deal_number }),
-    march(moving_day),
-    is_standing_by,
-  )
+  missed = MissedPromise { item_id: id, figure, deal_number }
+  Server.standing_by.choose(Seen.of(missed), public_page(id).sale.moving_day, is_standing_by)
 }
 
 pub fn request_on(id: Str, is_asking: Bool = true) -> ExportCall<()> {
