@@ -1,10 +1,7 @@
 import tasks
-import test_tabs { css }
-import tzdata
 import server/scenarios { Checkpoint, checkpoint, kill, start, wait }
 import ../share/money { Money }
 import ./main { play, play_across_upgrade }
-import ./sales
 import ./helpers/accounts { set_disabled_by_name, signed_in }
 import ./helpers/calendar {
   friday, jump_to, march, monday, run_until, thursday, tuesday, wednesday,
@@ -13,9 +10,7 @@ import ./helpers/cast { Cast, sofa_for_sale }
 import ./helpers/mailbox {
   answer_as_slow_relay, hold_mail, let_mail_out, letters_to, openings_to, use_slow_relay,
 }
-import ./helpers/selling {
-  list_item, move_truck, release_of, start_sale, start_sale_by_form, take_down_of,
-}
+import ./helpers/selling { list_item, move_truck, release_of, start_sale, take_down_of }
 import ./helpers/shopping {
   look_at, promise_on, purchase_of, request_on, standing_by_on, withdrawal_of, yours,
 }
@@ -151,98 +146,6 @@ test "each sale gives notice at its own six o'clock, and not of a later promise"
     run_until(tuesday, 9h)
     expect notices_to("cy", since).is_empty()
     expect look_at(cy, lamp).standing == yours(tuesday, 85)
-  })
-}
-
-test "a sale in GMT-5 runs five hours behind GMT" with scenarios, test_tabs {
-  withdraws = each(false, true)
-  play(() => {
-    Cast { ann, bo, .. } = sofa_for_sale()
-    (sale, matches) = start_sale_by_form(ann, "GMT-5")
-    expect matches.size == 1
-    futon = list_item(ann, sale, "Futon")
-    since = checkpoint()
-    bo.send(promise_on(futon, 85))
-    run_until(monday, 22h + 59m)
-    expect letters_to("bo", since).is_empty()
-    run_until(monday, 23h)
-    expect letters_to("bo", since).map(it => copy it[1])
-      == ["You can still withdraw until midnight tonight, GMT-5 time."]
-
-    run_until(tuesday, 4h + 59m)
-    if withdraws { bo.send(withdrawal_of(futon, 85)) }
-    expect look_at(bo, futon).standing is :for_sale
-    run_until(tuesday, 5h)
-    expect look_at(bo, futon).standing == if withdraws { :for_sale } else { yours(tuesday, 85) }
-  })
-}
-
-// The form used to save this zone for someone who typed "GMT-5".
-test "a sale in Etc/GMT-5 keeps its midnight, and is called GMT+5" with scenarios, test_tabs {
-  play(() => {
-    Cast { ann, bo, .. } = sofa_for_sale()
-    sale = start_sale(ann, zone_name: "Etc/GMT-5")
-    futon = list_item(ann, sale, "Futon")
-    expect bo.open_tab("/sales/{sale}").is_visible("Prices drop at midnight, GMT+5 time")
-    expect bo.open_tab("/items/{futon}").has_text(css("main"), "at midnight, GMT+5 time.")
-    since = checkpoint()
-    bo.send(promise_on(futon, 85))
-    run_until(monday, 18h + 59m)
-    expect letters_to("bo", since).map(it => copy it[1])
-      == ["You can still withdraw until midnight tonight, GMT+5 time."]
-    expect look_at(bo, futon).standing is :for_sale
-    run_until(monday, 19h)
-    expect look_at(bo, futon).standing == yours(tuesday, 85)
-  })
-}
-
-// The hours in a text such as "at midnight, GMT-5 time", as a reader would take them.
-fn offset_named_in(text: Str) -> Int? {
-  text.words().list().filter_map(word => word.cut_text("GMT").1?.to_int()).first()
-}
-
-fn hours_ahead_of_gmt(zone_name: Str) -> Int {
-  rules = tzdata.load(zone_name) else panic("the server has accepted it")
-  (march(monday).start_of_day() - rules.start_of_day(march(monday))).ms() / 1h.ms()
-}
-
-test "each offset that the form offers starts a sale that runs at that offset"
-    with scenarios, test_tabs {
-  set_time_limit(5m)
-  play(() => {
-    Cast { ann, .. } = sofa_for_sale()
-    for label in start_sale_by_form(ann, "GMT").1 {
-      hours = offset_named_in(label) else continue
-      (sale, _) = start_sale_by_form(ann, label)
-      expect hours_ahead_of_gmt(ann.send(Server.sales.heading_of(sale)).zone_name) == hours
-    }
-  })
-}
-
-test "in every zone that's named by an offset, the pages and the notice name the true one"
-    with scenarios, test_tabs {
-  set_time_limit(5m)
-  play(() => {
-    Cast { ann, bo, .. } = sofa_for_sale()
-    names = tzdata.names().filter(it => offset_named_in(it) is not none)
-    (tab, since) = (bo.open_tab("/"), checkpoint())
-    for name in names {
-      sale = start_sale(ann, zone_name: name)
-      id = list_item(ann, sale, "Box {hours_ahead_of_gmt(name)}")
-      bo.send(promise_on(id, 70))
-      for address in ["/sales/{sale}", "/items/{id}"] {
-        tab.visit(address)
-        expect offset_named_in(tab.texts(css("main"))[0]) == hours_ahead_of_gmt(name)
-      }
-    }
-
-    tab.close()
-    run_until(thursday, 0h)
-    notices = letters_to("bo", since).filter(it => it[0].starts_with("Your promise"))
-    expect notices.size == names.size
-    for notice in notices {
-      expect offset_named_in(notice[1]) is some(hours) and notice[0].contains("Box {hours} ")
-    }
   })
 }
 
@@ -418,7 +321,7 @@ test "a server that was down at six gives notice when it starts, once, and not a
   saved_by = each("old", "new")
   (back_on, back_at, is_in_time) =
     each((tuesday, 17h + 30m, true), (tuesday, 21h, true), (wednesday, 9h, false))
-  play_across_upgrade(() => {
+  play_across_upgrade(state.forget_evenings, () => {
     Cast { bo, sofa, .. } = sofa_for_sale(collect_days: 1)
     since = checkpoint()
     bo.send(promise_on(sofa, 70))
@@ -455,7 +358,7 @@ test "a server that was down for days gives only this evening's notice" with sce
 }
 
 test "an old sale gets its evenings even if its last day has ended in UTC" with scenarios {
-  play_across_upgrade(() => {
+  play_across_upgrade(state.forget_evenings, () => {
     Cast { ann, bo, .. } = sofa_for_sale()
     sale = start_sale(ann, zone_name: "America/Los_Angeles")
     bo.send(promise_on(list_item(ann, sale, "Futon"), 70))

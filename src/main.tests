@@ -1,7 +1,10 @@
 // Scenes run the real main on a simulated network, disk and clock.
+import error
 import server/members
 import server/rules
+import server/saved_state { Tx }
 import server/scenarios { kill, start }
+import ./state { State }
 import ./helpers/accounts { joined }  // so that stet eval has it
 import ./helpers/calendar { pass_days }
 import ./helpers/cast { Cast, sofa_for_sale }
@@ -11,7 +14,22 @@ import ./helpers/shopping { look_at, promise_on, yours }
 // Starts the server and runs a scene.
 pub fn play(scene: fn()) { play_with(main, scene) }
 
-// Put any settings that the server needs here, as in "LIMIT=5".
+// In this scene, `start(["SAVED_BY=old"])` first makes the change that's given, so that the server
+// finds its data as an earlier version would have left it.
+pub fn play_across_upgrade(make_old: pure fn(edit State, edit Tx) fails error.Error, scene: fn()) {
+  play_with(() => main_after(make_old) catch e { panic("it should start: {e}") }, scene)
+}
+
+fn main_after(make_old: pure fn(edit State, edit Tx) fails error.Error) -> u8 {
+  if Env.get("SAVED_BY") == "old" {
+    with saved_state.Store = database.open(state.store_options) {
+      database.change(rules.no_caller(), (db, tx) => make_old(edit db, edit tx))
+    }
+  }
+
+  main()
+}
+
 fn play_with(program: concurrent fn() -> u8, scene: fn()) {
   settings: [Str] = [
     "ADMIN_EMAIL=admin@example.com",
@@ -24,46 +42,21 @@ fn play_with(program: concurrent fn() -> u8, scene: fn()) {
   scenarios.run(program, settings: settings, scene)
 }
 
-// Disables Bo as an earlier release did, which left his promises, and then starts this one.
-fn main_with_bo_disabled() -> u8 {
-  with saved_state.Store = database.open(state.store_options) {
-    database.change(rules.no_caller(), (_, tx) => {
-      bo = tx.members.by_name("bo@example.com") else return
-      members.disable(edit tx, bo.id, members.allowed_by_app(), database)
-    })
-  }
-
-  main()
+// An earlier version disabled an account, and left its promises waiting.
+fn disable_bo_only(edit _db: State, edit tx: Tx) {
+  bo = tx.members.by_name("bo@example.com") else panic("he has joined")
+  members.disable(edit tx, bo.id, members.allowed_by_app(), database)
 }
 
-fn play_after_upgrade(scene: fn()) {
-  play_with(() => main_with_bo_disabled() catch e { panic("it should start: {e}") }, scene)
-}
-
-// Start this with SAVED_BY=old to have it find the data as an earlier release left it.
-fn main_without_evenings() -> u8 {
-  if Env.get("SAVED_BY") == "old" {
-    with saved_state.Store = database.open(state.store_options) {
-      database.change(rules.no_caller(), (db, _) => state.forget_evenings(edit db))
-    }
-  }
-
-  main()
-}
-
-pub fn play_across_upgrade(scene: fn()) {
-  play_with(() => main_without_evenings() catch e { panic("it should start: {e}") }, scene)
-}
-
-test "an account that an earlier release disabled loses its waiting promises too" with scenarios {
-  play_after_upgrade(() => {
+test "an account that an earlier version disabled loses its waiting promises too" with scenarios {
+  play_across_upgrade(disable_bo_only, () => {
     Cast { ann, bo, cy, sale, sofa } = sofa_for_sale()
     lamp = list_item(ann, sale, "Lamp")
     bo.send(promise_on(lamp, 85))
     for shopper in [bo, cy] { shopper.send(promise_on(sofa, 70)) }
     kill()
     pass_days(1)
-    start([])
+    start(["SAVED_BY=old"])
     pass_days(1)
     expect look_at(cy, sofa).standing == yours(3, 70)
     expect look_at(cy, lamp).standing is :sold(sold) and sold.price == 85

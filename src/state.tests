@@ -44,8 +44,8 @@ pub fn sample_state() -> State {
   sample
 }
 
-// Leaves the data as a release from before the evening's notice would have saved it.
-pub fn forget_evenings(edit db: State) {
+// Leaves the data as a version from before the evening's notice would have saved it.
+pub fn forget_evenings(edit db: State, edit _tx: Tx) {
   for id in db.evenings.all().keys() { db.evenings.remove(id) }
   for key in db.waiting_since.all().keys() { db.waiting_since.remove(key) }
 }
