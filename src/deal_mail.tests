@@ -1,8 +1,9 @@
 import server/scenarios { checkpoint, kill, move_clock, start, wait }
 import ./main { play }
+import ./helpers/accounts { joined }
 import ./helpers/calendar { pass_days }
 import ./helpers/cast { Cast, sofa_for_sale }
-import ./helpers/mailbox { openings_to }
+import ./helpers/mailbox { letters_to, openings_to, subjects_to }
 import ./helpers/selling { list_item, start_sale }
 import ./helpers/shopping { promise_on, purchase_of, withdrawal_of }
 
@@ -11,6 +12,29 @@ fn sleep_through(nights: Int) {
     pass_days(1)
     wait(2m)
   }
+}
+
+test "a purchase's two mails give its price in the sale's currency, and each has its own link"
+    with scenarios {
+  play(() => {
+    (ann, bo) = (joined("ann"), joined("bo"))
+    sale = start_sale(ann, collect_days: 2, currency: :eur)
+    (sofa, since) = (list_item(ann, sale, "Sofa"), checkpoint())
+    bo.send(purchase_of(sofa))
+    wait(10s)
+    expect subjects_to("bo", since) == ["It's yours"]
+    expect letters_to("bo", since)[0] == [
+      "You get Sofa for 100.00 EUR.",
+      "Collect it by Wednesday, March 3.",
+      "The truck comes on 2027-03-05. See where to pick it up: https://app.example/items/{sofa}",
+    ]
+
+    expect subjects_to("ann", since) == ["You've sold something"]
+    expect letters_to("ann", since)[0] == [
+      "bo gets Sofa for 100.00 EUR.",
+      "See who is coming for what: https://app.example/selling/{sale}?show=pickups",
+    ]
+  })
 }
 
 test "the winner and the seller are mailed once, when the promise comes due" with scenarios {

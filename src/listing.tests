@@ -143,3 +143,16 @@ test "a shopper can't take an item down, and nor can its seller once a promise i
     expect refusal(ann, take_down_of(sofa)) == "It's no longer for sale, so it can't be taken down."
   })
 }
+
+test "staff can't take an item down under a name that they didn't see" with scenarios {
+  play(() => {
+    Cast { ann, bo, sofa, .. } = sofa_for_sale()
+    ((clerk, _), stale) = (invited("clerk", :staff), take_down_of(sofa))
+    _ = ann.send(renaming_of(ann, sofa, "Green couch"))
+    expect clerk.send(stale) fails e and e.code == "changed_elsewhere"
+    expect look_at(bo, sofa).standing is :for_sale
+
+    clerk.send(take_down_of(sofa))
+    expect refusal(bo, Server.browsing.item_page(sofa)) == "That has been taken off the sale."
+  })
+}

@@ -1,5 +1,6 @@
 // Scenes run the real main on a simulated network, disk and clock.
 import error
+import server/marks
 import server/members
 import server/rules
 import server/saved_state { Tx }
@@ -16,11 +17,14 @@ pub fn play(scene: fn()) { play_with(main, scene) }
 
 // In this scene, `start(["SAVED_BY=old"])` first makes the change that's given, so that the server
 // finds its data as an earlier version would have left it.
-pub fn play_across_upgrade(make_old: pure fn(edit State, edit Tx) fails error.Error, scene: fn()) {
+pub fn play_across_upgrade(
+  make_old: pure fn(edit State, edit Tx) fails error.Error allowing marks.Rows,
+  scene: fn(),
+) {
   play_with(() => main_after(make_old) catch e { panic("it should start: {e}") }, scene)
 }
 
-fn main_after(make_old: pure fn(edit State, edit Tx) fails error.Error) -> u8 {
+fn main_after(make_old: pure fn(edit State, edit Tx) fails error.Error allowing marks.Rows) -> u8 {
   if Env.get("SAVED_BY") == "old" {
     with saved_state.Store = database.open(state.store_options) {
       database.change(rules.no_caller(), (db, tx) => make_old(edit db, edit tx))

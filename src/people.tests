@@ -50,6 +50,22 @@ test "an admin can disable another, even the first, but not themselves" with sce
   })
 }
 
+test "an invitation that's deleted frees its address, but an account can't be deleted"
+    with scenarios {
+  play(() => {
+    (admin, since) = (signed_in("admin"), checkpoint())
+    admin.send(Server.people.invite("di", "di@example.com", :member))
+    code = mailed_code("di", since)
+    admin.send(Server.people.withdraw(id_of(admin, "di")))
+    expect admin.send(Server.people.list()).map(it => copy it.email) == ["admin@example.com"]
+    expect anonymous().send(Server.reset.set_password(code, "a-password")) fails _
+
+    di = joined("di")
+    expect admin.send(Server.people.withdraw(id_of(admin, "di"))) fails _
+    expect di.send(Server.account.my_name()) == "di"
+  })
+}
+
 // ## Disabling a shopper
 
 test "disabling cancels a promise for good, unless it has already won" with scenarios {

@@ -1,6 +1,7 @@
 import tasks
 import test_tabs
 import server/scenarios { checkpoint, wait }
+import ./finds
 import ./main { play }
 import ./sales { SaleDetails }
 import ./helpers/accounts { joined, set_disabled_by_name, signed_in }
@@ -171,6 +172,24 @@ test "someone who stands by is mailed a new moving day, but not a new address" w
     pass_days(25)
     ann.send(release_of(sale, "cy", [sofa]))
     expect look_at(bo, sofa).standing is :for_sale and look_at(bo, sofa).offer.price == 50
+  })
+}
+
+test "once a sale is over, a new address is still mailed, and only to its buyer" with scenarios {
+  play(() => {
+    Cast { ann, bo, cy, sale, sofa } = sofa_for_sale()
+    cy.send(promise_on(sofa, 55))
+    bo.send(purchase_of(sofa))
+    cy.send(standing_by_on(sofa, 55))
+    pass_days(5)
+    wait(10s)
+
+    since = checkpoint()
+    change_sale(ann, sale, it => SaleDetails { ..it, directions: "9 Oak Lane" })
+    wait(10s)
+    expect letters_to("bo", since) == [[new_address, address_link]]
+    expect since.outgoing_calls("MAIL").size == 1
+    expect bo.send(Server.finds.mine())[0].directions == "9 Oak Lane"
   })
 }
 

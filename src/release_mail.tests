@@ -5,13 +5,15 @@ import ./main { play }
 import ./pickups
 import ./sales { SaleDetails }
 import ./helpers/accounts { invited, joined, refusal, set_disabled_by_name, signed_in }
-import ./helpers/calendar { march, pass_days }
+import ./helpers/calendar { march, pass_days, thursday }
 import ./helpers/cast { Cast, sofa_for_sale }
 import ./helpers/mailbox {
   answer_as_slow_relay, hold_mail, let_mail_out, let_mail_out_by_restart, letters_to, openings_to,
-  use_slow_relay,
+  subjects_to, use_slow_relay,
 }
-import ./helpers/selling { change_sale, hiding_of, list_item, release_of, tick_of, total_sold }
+import ./helpers/selling {
+  change_sale, hiding_of, list_item, move_truck, release_of, tick_of, total_sold,
+}
 import ./helpers/shopping { promise_on, purchase_of, request_on }
 
 const nothing_to_pay: Text = "There's nothing to collect or pay for what's been released. See your finds: https://app.example/finds"
@@ -44,6 +46,30 @@ test "the buyer and whoever missed the item get one mail each, even if the reply
     expect letters_to("cy", since)
       == [[sofa_is_back, "See the sale: https://app.example/sales/{sale}"]]
     expect since.outgoing_calls("MAIL").size == 2
+  })
+}
+
+test "a new moving day, a request and a release each have their own subject" with scenarios {
+  play(() => {
+    Cast { ann, bo, cy, sale, sofa } = sofa_for_sale()
+    cy.send(promise_on(sofa, 55))
+    bo.send(purchase_of(sofa))
+    wait(10s)
+
+    since = checkpoint()
+    move_truck(ann, sale, thursday)
+    wait(10s)
+    bo.send(request_on(sofa))
+    wait(10s)
+    ann.send(release_of(sale, "bo", [sofa]))
+    wait(10s)
+    expect subjects_to("bo", since) == ["A change of plans", "You've been released"]
+    expect subjects_to("cy", since) == ["Back on sale"]
+    expect subjects_to("ann", since) == ["A buyer has asked out"]
+    expect letters_to("ann", since)[0] == [
+      "bo has asked to be released from Sofa.",
+      "A deal stands unless you release it. Your pickup list shows who is still asking: https://app.example/selling/{sale}?show=pickups",
+    ]
   })
 }
 
@@ -140,6 +166,20 @@ test "a request that's held up isn't mailed once its deal is released" with scen
     let_mail_out()
     expect openings_to("ann", since) == ["bo has asked to be released from Lamp."]
     expect letters_to("bo", since) == [released_from_sofa]
+  })
+}
+
+test "a request that's held up is still mailed once its item is ticked off" with scenarios {
+  play(() => {
+    Cast { ann, bo, sofa, .. } = sofa_for_sale()
+    bo.send(purchase_of(sofa))
+    wait(10s)
+    hold_mail()
+    since = checkpoint()
+    bo.send(request_on(sofa))
+    ann.send(tick_of(sofa, "bo"))
+    let_mail_out()
+    expect openings_to("ann", since) == ["bo has asked to be released from Sofa."]
   })
 }
 

@@ -14,6 +14,10 @@ pub fn openings_to(name: Str, since: Checkpoint) -> List<Text> {
   letters_to(name, since).map(letter => copy letter[0])
 }
 
+pub fn subjects_to(name: Str, since: Checkpoint) -> List<Text> {
+  since.outgoing_calls("MAIL {name}@example.com").map(it => it.header("subject"))
+}
+
 // ## Held-up mail
 
 pub fn hold_mail() { set_peer("smtp", :down) }

@@ -6,7 +6,7 @@ import test_tabs { BrowserTab, css }
 import server/scenarios { TestClient, anonymous }
 import ../../share/categories { Category }
 import ../../share/collecting { CollectDays }
-import ../../share/money { Money, Price }
+import ../../share/money { Currency, Money, Price }
 import ../browsing
 import ../hiding { Appearance }
 import ../listing { Listing }
@@ -39,8 +39,9 @@ pub fn start_sale(
   day: Int = 5,
   zone_name: Str = "UTC",
   collect_days: CollectDays? = none,
+  currency: Currency = :usd,
 ) -> Text {
-  seller.send(Server.sales.start(sale_details(title, day), zone_name, :usd, collect_days))
+  seller.send(Server.sales.start(sale_details(title, day), zone_name, currency, collect_days))
 }
 
 // Opens the form that starts a sale, and fills in what it requires. The truck comes on Friday.
