@@ -174,7 +174,7 @@ pub fn State.lots_wanted_by(self, user: User, now: Moment) -> List<Lot> {
     every j in 0..i { ids[j] < id }
   }
 
-  ids.map(id => @find_lot(id, now) else panic("an item is never removed"))
+  ids.map(id => @known_lot(id, now))
 }
 
 spec fn State.is_wanted_by(self, user: User, id: Str) -> Bool {

@@ -85,8 +85,7 @@ pub fn heading(db: State, id: Str, sale: Sale, now: Moment) -> SaleHeading {
 }
 
 pub fn heading_for(db: State, lot: Lot, now: Moment) -> SaleHeading {
-  sale = db.sales.get(lot.item.sale_id) else panic("a sale is never removed")
-  heading(db, lot.item.sale_id, sale, now)
+  heading(db, lot.item.sale_id, db.known_sale(lot.item.sale_id), now)
 }
 
 pub fn offer(lot: Lot) -> Offer {

@@ -37,7 +37,7 @@ fn look_for_deal(edit db: State, edit tx: Tx, reminder: (Text, Date)) {
 
   (item_id, day) = reminder
   db.remove_reminder(item_id, day)
-  lot = db.find_lot(item_id, tx.now) else panic("an item is never removed")
+  lot = db.known_lot(item_id, tx.now)
   :sold(deal) = lot.outcome() else return
   db.items.put(item_id, Item { ..lot.item, status: :bought(deal) })
   if deal.day == day {
@@ -60,7 +60,7 @@ fn send_letters() {
 
 fn send(mailer: Mailer, site_url: Href, letter: Letter) {
   db = database.state()
-  lot = db.find_lot(letter.item_id, Clock.now()) else panic("an item is never removed")
+  lot = db.known_lot(letter.item_id, Clock.now())
 
   // The letter was held up, and its deal has been released meanwhile.
   if lot.deal_number() != letter.deal_number { return }
@@ -74,7 +74,7 @@ fn send(mailer: Mailer, site_url: Href, letter: Letter) {
 
 // Returns a letter's subject and its text.
 fn wording(db: State, lot: Lot, deal: Deal, reader_id: Str, site_url: Href) -> (Text, Text) {
-  sale = db.sales.get(lot.item.sale_id) else panic("a sale is never removed")
+  sale = db.known_sale(lot.item.sale_id)
   terms: Text = "{lot.item.details.title} for {deal.price} {sale.currency.code}"
   if reader_id == lot.seller_id {
     link: Href = "{site_url}/selling/{lot.item.sale_id}?show=pickups"

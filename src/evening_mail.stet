@@ -46,7 +46,7 @@ pub fn announce(edit db: State, edit tx: Tx, sale_id: Str) {
   // So a notice never changes who gets an item, on what day or at what price.
   claim db.changes_only_evenings(old db)
 
-  sale = db.sales.get(sale_id) else panic("a sale is never removed")
+  sale = db.known_sale(sale_id)
   today = sale.today(tx.now)
   evening = sale.evening_of(today)
   if sale.moving_day < today { return db.remove_evening(sale_id) }
@@ -92,7 +92,7 @@ pub fn wording(db: State, notice: Notice, site_url: Href, now: Moment) -> Text? 
     }
   }
 
-  sale = db.sales.get(notice.sale_id) else panic("a sale is never removed")
+  sale = db.known_sale(notice.sale_id)
   var paragraphs = items_wording(db, notice, sale, now).filter_map(it => copy it)
   if paragraphs.is_empty() { return none }
 
@@ -110,7 +110,7 @@ pub fn items_wording(db: State, notice: Notice, sale: Sale, now: Moment) -> List
 
 pub fn item_wording(db: State, notice: Notice, sale: Sale, id: Str, now: Moment) -> Text? {
   Notice { reader_id, evening, day, .. } = notice
-  lot = db.find_lot(id, now) else panic("an item is never removed")
+  lot = db.known_lot(id, now)
   if not db.owes_notice(reader_id, lot, evening, day) { return none }
 
   price: Text = "{lot.item.schedule.price_on(day)} {sale.currency.code}"

@@ -41,6 +41,19 @@ pub fn State.lot(self, id: Str, now: Moment) -> Lot {
   @find_lot(id, now) else fail calls.not_found("There's no such item.")
 }
 
+// These three are for an id that the server saved or has already found, and not for a caller's.
+pub fn State.known_lot(self, id: Str, now: Moment) -> Lot {
+  @find_lot(id, now) else panic("an item is never removed")
+}
+
+pub fn State.known_item(self, id: Str) -> Item {
+  @items.get(id) else panic("an item is never removed")
+}
+
+pub fn State.known_sale(self, id: Str) -> Sale {
+  @sales.get(id) else panic("a sale is never removed")
+}
+
 // A sale's items in the order they were listed, without those that were taken down.
 pub fn State.lots_in(self, sale_id: Str, now: Moment) -> List<Lot> {
   claim @has_in_order(result, now)
@@ -49,7 +62,7 @@ pub fn State.lots_in(self, sale_id: Str, now: Moment) -> List<Lot> {
     not @is_listed_in(id, sale_id) or any lot in result { lot.id == id }
   }
 
-  sale = @sales.get(sale_id) else panic("every caller has found the sale")
+  sale = @known_sale(sale_id)
   today = sale.today(now)
   listed = @items.all_with_key(it => it.sale, sale_id).to_list()
   listed.map(((id, item)) => @lot_of(id, item, sale, today))

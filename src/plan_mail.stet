@@ -118,12 +118,12 @@ fn still_true(db: State, take notice: Notice, now: Moment) -> Notice? {
 }
 
 fn own_stake(db: State, reader_id: Str, item_id: Str, now: Moment) -> Stake? {
-  lot = db.find_lot(item_id, now) else panic("an item is never removed")
+  lot = db.known_lot(item_id, now)
   db.stakes_in(lot).first_where(it => it.0 == reader_id)?.1
 }
 
 fn wording(db: State, notice: Notice, site_url: Href) -> Text {
-  sale = db.sales.get(notice.sale_id) else panic("a sale is never removed")
+  sale = db.known_sale(notice.sale_id)
   var paragraphs = List<Text>()
   if notice.new_day is some(day) {
     paragraphs.push("The truck for {sale.title} now comes on {day_name(day)}.")
@@ -137,8 +137,7 @@ fn wording(db: State, notice: Notice, site_url: Href) -> Text {
   }
 
   for id in notice.standing_by_ids {
-    item = db.items.get(id) else panic("an item is never removed")
-    paragraphs.push("You're standing by for {item.details.title}.")
+    paragraphs.push("You're standing by for {db.known_item(id).details.title}.")
   }
 
   if not notice.standing_by_ids.is_empty() {

@@ -51,7 +51,7 @@ pub fn announce_request(edit tx: Tx, buyer_id: Str, lot: Lot) {
 pub fn announce(db: State, edit tx: Tx, sale_id: Str, buyer_id: Str, lots: [Lot]) {
   var by_reader = Map<Text, List<Return>>()
   for was in lots {
-    lot = db.find_lot(was.id, tx.now) else panic("an item is never removed")
+    lot = db.known_lot(was.id, tx.now)
     if not lot.is_for_sale() { continue }
     waiting = Set.of(lot.line().map(it => copy it.shopper_id))
     for promise in was.line() {
@@ -67,7 +67,7 @@ pub fn announce(db: State, edit tx: Tx, sale_id: Str, buyer_id: Str, lots: [Lot]
   }
 
   // They're queued under the seller, so that one with many to send holds up nobody else's.
-  sale = db.sales.get(sale_id) else panic("a sale is never removed")
+  sale = db.known_sale(sale_id)
   titles = lots.map(lot => Text(lot.item.details.title))
   Notices {}.add(edit tx, sale.seller_id, Notice {
     sale_id,
@@ -99,7 +99,7 @@ fn send_notices() {
 fn is_still_wanted(db: State, notice: Notice, now: Moment) -> Bool {
   :asked_out(buyer_id, title) = notice.news else return true
   lots: List<Lot> = match notice.item_id {
-    some(id) => [db.find_lot(id, now) else panic("an item is never removed")]
+    some(id) => [db.known_lot(id, now)]
     none => db.lots_in(notice.sale_id, now).filter(lot => lot.item.details.title == title)
   }
 
@@ -108,7 +108,7 @@ fn is_still_wanted(db: State, notice: Notice, now: Moment) -> Bool {
 
 // Returns a notice's subject and its paragraphs.
 fn wording(db: State, notice: Notice, site_url: Href, now: Moment) -> (Text, List<Text>) {
-  sale = db.sales.get(notice.sale_id) else panic("a sale is never removed")
+  sale = db.known_sale(notice.sale_id)
   match notice.news {
     :asked_out(buyer_id, title) => {
       link: Href = "{site_url}/selling/{notice.sale_id}?show=pickups"
@@ -143,7 +143,7 @@ fn return_wording(db: State, sale: Sale, day: Date, back: Return, now: Moment) -
   fate = if back.is_waiting { "is waiting again" } else { "has ended" }
   var text: Text = "{back.title} is back on sale, at {back.price} {code} on {day_name(day)}. "
   text.add("Your promise of {back.figure} {code} {fate}.")
-  lot = db.find_lot(back.item_id, now) else panic("an item is never removed")
+  lot = db.known_lot(back.item_id, now)
   if not lot.is_for_sale() {
     text.add(" But this mail was held up, and it's no longer for sale.")
   }

@@ -53,7 +53,7 @@ pub fn State.cancel_promises(edit self, tx: Tx, shopper_id: Str) fails nothing {
       }
     }
 
-    lot = @find_lot(id, tx.now) else panic("an item is never removed")
+    lot = @known_lot(id, tx.now)
     if lot.is_for_sale() {
       @promises.put(id, lot.promises.filter(promise => promise.shopper_id != shopper_id))
     }
@@ -147,7 +147,7 @@ pub fn State.end_standing_by(edit self, tx: Tx, shopper_id: Str) fails nothing {
 }
 
 pub fn State.add_reminder(edit self, lot: Lot, day: Date) {
-  sale = @sales.get(lot.item.sale_id) else panic("a sale is never removed")
+  sale = @known_sale(lot.item.sale_id)
   @reminders.put((lot.id, day), sale.start_of(day))
 }
 
