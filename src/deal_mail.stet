@@ -6,11 +6,9 @@ import time { Date }
 import server/backend { Tx }
 import server/jobs
 import ./account
-import ./deals { Deal }
-import ./mail_settings { Mailer }
-import ./member_mail { day_name }
+import ./member_mail { day_name, Message }
 import ./rows { Item }
-import ./state { database, Lot, State }
+import ./state { database, State }
 
 data Letter { item_id: Text, reader_id: Text, deal_number: Int = 0 }
 Letter is Json { is_saved = true }
@@ -24,7 +22,9 @@ Letters is jobs.Queue {
 
 pub fn add_jobs(edit router: backend.Router) {
   router.background(() => jobs.when_due(database, db => db.reminder_times(), look_for_deal))
-  router.background(() => send_letters())
+
+  // A second try may give another collect-by day, which a mailbox mustn't hide as a copy.
+  router.background(() => member_mail.send_queued(Letters {}, still_true, wording, has_key: false))
 }
 
 // An item may have reminders for several days, so only the one for the deal's own day mails.
@@ -51,44 +51,36 @@ fn look_for_deal(edit db: State, edit tx: Tx, reminder: (Text, Date)) {
   }
 }
 
-// If the settings are wrong, account_mail.stet logs why, and the letters wait.
-fn send_letters() {
-  mailer = mail_settings.mailer() catch _ { return }
-  site_url = mail_settings.site_url() catch _ { return }
-  Letters {}.run_calls(database, :one_peer, job => send(mailer, site_url, job.value))
+// The letter may have been held up until its deal was released.
+fn still_true(db: State, letter: Letter, now: Moment) -> Letter? {
+  if db.known_lot(letter.item_id, now).deal_number() == letter.deal_number { letter } else { none }
 }
 
-fn send(mailer: Mailer, site_url: Href, letter: Letter) {
-  db = database.state()
-  lot = db.known_lot(letter.item_id, Clock.now())
-
-  // The letter was held up, and its deal has been released meanwhile.
-  if lot.deal_number() != letter.deal_number { return }
-
+fn wording(db: State, letter: Letter, site_url: Href, now: Moment) -> Message {
+  lot = db.known_lot(letter.item_id, now)
   deal = lot.outcome().deal() else panic("a deal is saved along with its letters")
-  (subject, text) = wording(db, lot, deal, letter.reader_id, site_url)
-  member_mail.send_if(mailer, letter.reader_id, subject, text, "", () => {
-    database.state().find_lot(letter.item_id, Clock.now())?.deal_number() == letter.deal_number
-  })
-}
-
-// Returns a letter's subject and its text.
-fn wording(db: State, lot: Lot, deal: Deal, reader_id: Str, site_url: Href) -> (Text, Text) {
   sale = db.known_sale(lot.item.sale_id)
   terms: Text = "{lot.item.details.title} for {deal.price} {sale.currency.code}"
-  if reader_id == lot.seller_id {
+  if letter.reader_id == lot.seller_id {
     link: Href = "{site_url}/selling/{lot.item.sale_id}?show=pickups"
-    buyer = account.name_of(db, deal.buyer_id)
-    return (
-      "You've sold something",
-      "{buyer} gets {terms}.\n\nSee who is coming for what:\n{link}\n",
-    )
+    return Message {
+      reader_id: letter.reader_id,
+      subject: "You've sold something",
+      paragraphs: [
+        "{account.name_of(db, deal.buyer_id)} gets {terms}.",
+        "See who is coming for what:\n{link}\n",
+      ],
+    }
   }
 
   link: Href = "{site_url}/items/{lot.id}"
-  deadline: Text = "Collect it by {day_name(lot.collect_by(deal))}."
-  (
-    "It's yours",
-    "You get {terms}.\n\n{deadline}\n\nThe truck comes on {sale.moving_day}. See where to pick it up:\n{link}\n",
-  )
+  Message {
+    reader_id: letter.reader_id,
+    subject: "It's yours",
+    paragraphs: [
+      "You get {terms}.",
+      "Collect it by {day_name(lot.collect_by(deal))}.",
+      "The truck comes on {sale.moving_day}. See where to pick it up:\n{link}\n",
+    ],
+  }
 }

@@ -7,8 +7,7 @@ import server/jobs
 import server/rules
 import ../share/collecting
 import ../share/zones
-import ./mail_settings
-import ./member_mail { day_name }
+import ./member_mail { day_name, Message }
 import ./rows { Sale }
 import ./state { database, State }
 
@@ -25,7 +24,7 @@ Notices is jobs.Queue {
 
 pub fn add_jobs(edit router: backend.Router) {
   router.background(() => jobs.when_due(database, db => db.evening_times(), announce))
-  router.background(() => send_notices())
+  router.background(() => member_mail.send_queued(Notices {}, still_true, wording))
 }
 
 // Earlier releases gave a sale no evenings. One that has them keeps its place, so that a restart
@@ -67,21 +66,11 @@ pub fn announce(edit db: State, edit tx: Tx, sale_id: Str) {
   }
 }
 
-// If the settings are wrong, account_mail.stet logs why, and the notices wait.
-fn send_notices() {
-  mailer = mail_settings.mailer() catch _ { return }
-  site_url = mail_settings.site_url() catch _ { return }
-  Notices {}.run_calls(database, :one_peer, job => {
-    text = wording(database.state(), job.value, site_url, Clock.now()) else return
-    subject = "Coming due tomorrow"
-    member_mail.send_if(mailer, job.value.reader_id, subject, text, job.idempotency_key, () => {
-      wording(database.state(), job.value, site_url, Clock.now()) == text
-    })
-  })
-}
+// What a notice has left to say, with a paragraph for each item.
+pub data Warning { sale_id: Text, reader_id: Text, paragraphs: List<Text> }
 
 // The notice may have been held up, so this says only what's true `now`. It's none if nothing is.
-pub fn wording(db: State, notice: Notice, site_url: Href, now: Moment) -> Text? {
+pub fn still_true(db: State, notice: Notice, now: Moment) -> Warning? {
   // There's nothing to send once the day has come, or if the reader has nothing left to withdraw.
   claim if result is not none {
     any id in notice.item_ids {
@@ -93,14 +82,18 @@ pub fn wording(db: State, notice: Notice, site_url: Href, now: Moment) -> Text? 
   }
 
   sale = db.known_sale(notice.sale_id)
-  var paragraphs = items_wording(db, notice, sale, now).filter_map(it => copy it)
+  paragraphs = items_wording(db, notice, sale, now).filter_map(it => copy it)
   if paragraphs.is_empty() { return none }
+  Warning { sale_id: notice.sale_id, reader_id: notice.reader_id, paragraphs }
+}
 
-  zone_label = zones.label(sale.zone_name)
+pub fn wording(db: State, warning: Warning, site_url: Href, _now: Moment) -> Message {
+  zone_label = zones.label(db.known_sale(warning.sale_id).zone_name)
   link: Href = "{site_url}/finds"
+  var paragraphs = copy warning.paragraphs
   paragraphs.push("You can still withdraw until midnight tonight, {zone_label} time.")
   paragraphs.push("See your finds:\n{link}\n")
-  paragraphs.join("\n\n")
+  Message { reader_id: warning.reader_id, subject: "Coming due tomorrow", paragraphs }
 }
 
 // A paragraph for each item, or none if the reader's promise is no longer owed this notice.

@@ -5,9 +5,8 @@ import server/backend { Tx }
 import server/jobs
 import ../share/money { Price }
 import ../share/schedule { Schedule }
-import ./mail_settings
-import ./member_mail { day_name }
-import ./state { database, Stake, State }
+import ./member_mail { day_name, Message }
+import ./state { Stake, State }
 
 // What a new moving day does to a promise.
 type Turn = cut_off | revived(day: Date, price: Price)
@@ -37,7 +36,9 @@ Notices is jobs.Queue {
   Value = Notice
 }
 
-pub fn add_jobs(edit router: backend.Router) { router.background(() => send_notices()) }
+pub fn add_jobs(edit router: backend.Router) {
+  router.background(() => member_mail.send_queued(Notices {}, still_true, wording))
+}
 
 // Call this in the change that saves the new plans, before it does.
 pub fn announce(db: State, edit tx: Tx, sale_id: Str, moving_day: Date, has_new_address: Bool) {
@@ -89,22 +90,10 @@ fn turn_of(schedule: Schedule, figure: Price, old_day: Date, new_day: Date) -> T
   }
 }
 
-// If the settings are wrong, account_mail.stet logs why, and the notices wait.
-fn send_notices() {
-  mailer = mail_settings.mailer() catch _ { return }
-  site_url = mail_settings.site_url() catch _ { return }
-  Notices {}.run_calls(database, :one_peer, job => {
-    db = database.state()
-    notice = still_true(db, job.value, Clock.now()) else return
-    (subject, text) = ("A change of plans", wording(db, notice, site_url))
-    member_mail.send_if(mailer, notice.reader_id, subject, text, job.idempotency_key, () => {
-      still_true(database.state(), job.value, Clock.now()) == notice
-    })
-  })
-}
-
 // The notice may have been held up, so this leaves out what has stopped concerning its reader.
-fn still_true(db: State, take notice: Notice, now: Moment) -> Notice? {
+fn still_true(db: State, queued: Notice, now: Moment) -> Notice? {
+  var notice = copy queued
+
   // If a release has since committed them to an item, they still need to hear of the day.
   stakes = notice.standing_by_ids.map(id => (copy id, own_stake(db, notice.reader_id, id, now)))
   if notice.is_only_standing_by and stakes.all(it => it.1 is none) { return none }
@@ -122,7 +111,7 @@ fn own_stake(db: State, reader_id: Str, item_id: Str, now: Moment) -> Stake? {
   db.stakes_in(lot).first_where(it => it.0 == reader_id)?.1
 }
 
-fn wording(db: State, notice: Notice, site_url: Href) -> Text {
+fn wording(db: State, notice: Notice, site_url: Href, _now: Moment) -> Message {
   sale = db.known_sale(notice.sale_id)
   var paragraphs = List<Text>()
   if notice.new_day is some(day) {
@@ -160,5 +149,5 @@ fn wording(db: State, notice: Notice, site_url: Href) -> Text {
     )
   }
 
-  paragraphs.join("\n\n")
+  Message { reader_id: notice.reader_id, subject: "A change of plans", paragraphs }
 }

@@ -6,10 +6,9 @@ import server/backend { Tx }
 import server/jobs
 import ../share/money { Price }
 import ./account
-import ./mail_settings
-import ./member_mail { day_name }
+import ./member_mail { day_name, Message }
 import ./rows { Sale }
-import ./state { database, Lot, State }
+import ./state { Lot, State }
 
 // `price` is the item's on the day of the release, and `figure` is the reader's own.
 data Return { item_id: Text, title: Text, price: Price, figure: Price, is_waiting: Bool }
@@ -34,7 +33,9 @@ Notices is jobs.Queue {
   Value = Notice
 }
 
-pub fn add_jobs(edit router: backend.Router) { router.background(() => send_notices()) }
+pub fn add_jobs(edit router: backend.Router) {
+  router.background(() => member_mail.send_queued(Notices {}, still_true, wording))
+}
 
 // It's queued under the buyer, so that one who asks out of a lot holds up nobody else's mail.
 pub fn announce_request(edit tx: Tx, buyer_id: Str, lot: Lot) {
@@ -81,21 +82,11 @@ pub fn announce(db: State, edit tx: Tx, sale_id: Str, buyer_id: Str, lots: [Lot]
   }
 }
 
-// If the settings are wrong, account_mail.stet logs why, and the notices wait.
-fn send_notices() {
-  mailer = mail_settings.mailer() catch _ { return }
-  site_url = mail_settings.site_url() catch _ { return }
-  Notices {}.run_calls(database, :one_peer, job => {
-    if not is_still_wanted(database.state(), job.value, Clock.now()) { return }
-    (subject, paragraphs) = wording(database.state(), job.value, site_url, Clock.now())
-    text = paragraphs.join("\n\n")
-    member_mail.send_if(mailer, job.value.reader_id, subject, text, job.idempotency_key, () => {
-      is_still_wanted(database.state(), job.value, Clock.now())
-    })
-  })
+// A request may have been held up until its deal was released.
+fn still_true(db: State, notice: Notice, now: Moment) -> Notice? {
+  if is_still_wanted(db, notice, now) { notice } else { none }
 }
 
-// A request may have been held up until its deal was released.
 fn is_still_wanted(db: State, notice: Notice, now: Moment) -> Bool {
   :asked_out(buyer_id, title) = notice.news else return true
   lots: List<Lot> = match notice.item_id {
@@ -106,10 +97,9 @@ fn is_still_wanted(db: State, notice: Notice, now: Moment) -> Bool {
   lots.any(lot => db.has_ever_asked_out(buyer_id, lot))
 }
 
-// Returns a notice's subject and its paragraphs.
-fn wording(db: State, notice: Notice, site_url: Href, now: Moment) -> (Text, List<Text>) {
+fn wording(db: State, notice: Notice, site_url: Href, now: Moment) -> Message {
   sale = db.known_sale(notice.sale_id)
-  match notice.news {
+  (subject, paragraphs): (Text, List<Text>) = match notice.news {
     :asked_out(buyer_id, title) => {
       link: Href = "{site_url}/selling/{notice.sale_id}?show=pickups"
       (
@@ -122,20 +112,22 @@ fn wording(db: State, notice: Notice, site_url: Href, now: Moment) -> (Text, Lis
     }
     :released(titles) => {
       seller = account.name_of(db, sale.seller_id)
-      var paragraphs = titles.map(title => Text("{seller} has released you from {title}."))
+      var lines = titles.map(title => Text("{seller} has released you from {title}."))
       link: Href = "{site_url}/finds"
-      paragraphs.push(
+      lines.push(
         "There's nothing to collect or pay for what's been released. See your finds:\n{link}\n"
       )
-      ("You've been released", paragraphs)
+      ("You've been released", lines)
     }
     :back(day, returns) => {
-      var paragraphs = returns.map(it => return_wording(db, sale, day, it, now))
+      var lines = returns.map(it => return_wording(db, sale, day, it, now))
       link: Href = "{site_url}/sales/{notice.sale_id}"
-      paragraphs.push("See the sale:\n{link}\n")
-      ("Back on sale", paragraphs)
+      lines.push("See the sale:\n{link}\n")
+      ("Back on sale", lines)
     }
   }
+
+  Message { reader_id: notice.reader_id, subject, paragraphs }
 }
 
 fn return_wording(db: State, sale: Sale, day: Date, back: Return, now: Moment) -> Text {

@@ -276,7 +276,10 @@ pub fn notice_is_discreet(
     }
   }
 
-  same_reply(one, other, db => evening_mail.wording(db, notice, site_url, now))
+  same_reply(one, other, db => {
+    warning = try evening_mail.still_true(db, notice, now)
+    some(evening_mail.wording(db, warning, site_url, now))
+  })
 }
 
 // ## Lemmas
