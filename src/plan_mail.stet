@@ -16,8 +16,9 @@ data TurnedPromise { title: Text, turn: Turn }
 TurnedPromise is Json
 
 // What one change means to one person. It never holds the address, or anyone else's promise.
-// `standing_by_ids` are the items that they stood by for, which may be their only stake in it.
-data Notice {
+// `standing_by_ids` are the items that they stood by for, and `is_only_standing_by` says that they
+// had no promise waiting there, and nothing to pick up.
+data Letter {
   sale_id: Text,
   reader_id: Text,
   new_day: Date?,
@@ -27,17 +28,17 @@ data Notice {
   is_only_standing_by: Bool = false,
 }
 
-Notice is Json { is_saved = true }
+Letter is Json { is_saved = true }
 
-data Notices {}
+data Letters {}
 
-Notices is jobs.Queue {
-  name = "plan_notices"
-  Value = Notice
+Letters is jobs.Queue {
+  name = "plan_notices"  // Queued mail is saved under this, so it can't change.
+  Value = Letter
 }
 
 pub fn add_jobs(edit router: backend.Router) {
-  router.background(() => member_mail.send_queued(Notices {}, still_true, wording))
+  router.background(() => member_mail.send_queued(Letters {}, still_true, wording))
 }
 
 // Call this in the change that saves the new plans, before it does.
@@ -46,26 +47,28 @@ pub fn announce(db: State, edit tx: Tx, sale_id: Str, moving_day: Date, has_new_
   new_day: Date? = if moving_day == sale.moving_day { none } else { moving_day }
   if new_day is none and not has_new_address { return }
 
-  var notices = Map<Text, Notice>()
+  var letters = Map<Text, Letter>(), committed = Set<Text>()
   for lot in db.lots_in(sale_id, tx.now) {
     for (reader_id, stake) in db.stakes_in(lot) {
       if stake is not :pickup and new_day is none { continue }
-      blank = Notice { sale_id, reader_id, new_day, is_only_standing_by: true }
-      edit notice = notices.get_or_insert(reader_id, blank)
-      if stake is not :standing_by { notice.is_only_standing_by = false }
+      if stake is not :standing_by { committed.add(reader_id) }
+      edit letter = letters.get_or_insert(reader_id, Letter { sale_id, reader_id, new_day })
       match stake {
-        :pickup => notice.has_new_address = has_new_address
-        :standing_by => notice.standing_by_ids.push(lot.id)
+        :pickup => letter.has_new_address = has_new_address
+        :standing_by => letter.standing_by_ids.push(lot.id)
         :promise(figure) => {
           turn = turn_of(lot.item.schedule, figure, sale.moving_day, moving_day) else continue
-          notice.promises.push(TurnedPromise { title: lot.item.details.title, turn })
+          letter.promises.push(TurnedPromise { title: lot.item.details.title, turn })
         }
       }
     }
   }
 
   // They're queued under the seller, so that one who keeps changing plans holds up nobody else's.
-  for _, notice in notices { Notices {}.add(edit tx, sale.seller_id, notice) }
+  for reader_id, letter in take letters {
+    is_only_standing_by = not committed.has(reader_id)
+    Letters {}.add(edit tx, sale.seller_id, Letter { ..letter, is_only_standing_by })
+  }
 }
 
 // This isn't given the other promises, so it can't tell anyone whether theirs would win.
@@ -90,20 +93,26 @@ fn turn_of(schedule: Schedule, figure: Price, old_day: Date, new_day: Date) -> T
   }
 }
 
-// The notice may have been held up, so this leaves out what has stopped concerning its reader.
-fn still_true(db: State, queued: Notice, now: Moment) -> Notice? {
-  var notice = copy queued
+// The letter may have been held up, so this leaves out what has stopped concerning its reader.
+fn still_true(db: State, letter: Letter, now: Moment) -> Letter? {
+  recheck_address(db, try recheck_standing_by(db, letter, now), now)
+}
 
-  // If a release has since committed them to an item, they still need to hear of the day.
-  stakes = notice.standing_by_ids.map(id => (copy id, own_stake(db, notice.reader_id, id, now)))
-  if notice.is_only_standing_by and stakes.all(it => it.1 is none) { return none }
-  notice.standing_by_ids = stakes.filter(it => it.1 is some(:standing_by)).map(it => copy it.0)
+// Leaves out what they no longer stand by for. If a release has since committed them to one of
+// those items, they still need to hear of the day.
+fn recheck_standing_by(db: State, letter: Letter, now: Moment) -> Letter? {
+  stakes = letter.standing_by_ids.map(id => (copy id, own_stake(db, letter.reader_id, id, now)))
+  if letter.is_only_standing_by and stakes.all(it => it.1 is none) { return none }
+  standing_by_ids = stakes.filter(it => it.1 is some(:standing_by)).map(it => copy it.0)
+  Letter { ..letter, standing_by_ids }
+}
 
-  // A buyer who has been released has no things to pick up.
-  if not notice.has_new_address { return notice }
-  lots = db.lots_in(notice.sale_id, now)
-  if lots.any(lot => lot.outcome().deal()?.buyer_id == notice.reader_id) { return notice }
-  if notice.new_day is none { none } else { Notice { ..notice, has_new_address: false } }
+// Leaves out the new address if they've been released, and so have nothing there to pick up.
+fn recheck_address(db: State, take letter: Letter, now: Moment) -> Letter? {
+  if not letter.has_new_address { return letter }
+  lots = db.lots_in(letter.sale_id, now)
+  if lots.any(lot => lot.outcome().deal()?.buyer_id == letter.reader_id) { return letter }
+  if letter.new_day is none { none } else { Letter { ..letter, has_new_address: false } }
 }
 
 fn own_stake(db: State, reader_id: Str, item_id: Str, now: Moment) -> Stake? {
@@ -111,30 +120,30 @@ fn own_stake(db: State, reader_id: Str, item_id: Str, now: Moment) -> Stake? {
   db.stakes_in(lot).first_where(it => it.0 == reader_id)?.1
 }
 
-fn wording(db: State, notice: Notice, site_url: Href, _now: Moment) -> Message {
-  sale = db.known_sale(notice.sale_id)
+fn wording(db: State, letter: Letter, site_url: Href, _now: Moment) -> Message {
+  sale = db.known_sale(letter.sale_id)
   var paragraphs = List<Text>()
-  if notice.new_day is some(day) {
+  if letter.new_day is some(day) {
     paragraphs.push("The truck for {sale.title} now comes on {day_name(day)}.")
   }
 
-  for promise in notice.promises {
+  for promise in letter.promises {
     paragraphs.push(match promise.turn {
       :cut_off => "Your promise on {promise.title} is cut off, since the truck now comes before it gets that low."
       :revived(day, price) => "Your promise on {promise.title} now comes due on {day_name(day)}, at {price} {sale.currency.code}, unless someone gets it first."
     })
   }
 
-  for id in notice.standing_by_ids {
+  for id in letter.standing_by_ids {
     paragraphs.push("You're standing by for {db.known_item(id).details.title}.")
   }
 
-  if not notice.standing_by_ids.is_empty() {
+  if not letter.standing_by_ids.is_empty() {
     paragraphs.push("If that no longer suits you, you can stop standing by in your finds.")
   }
 
   link: Href = "{site_url}/finds"
-  if notice.has_new_address {
+  if letter.has_new_address {
     paragraphs.push("The pickup address or times for {sale.title} have changed.")
     paragraphs.push("See where to pick your things up:\n{link}\n")
   } else {
@@ -142,12 +151,12 @@ fn wording(db: State, notice: Notice, site_url: Href, _now: Moment) -> Message {
   }
 
   // Mail that's held up goes out in any order, so this one may be read after a newer one.
-  if notice.new_day is some(day) and day != sale.moving_day {
+  if letter.new_day is some(day) and day != sale.moving_day {
     paragraphs.insert(
       0,
       "This mail was held up, and the truck has since moved again, to {day_name(sale.moving_day)}.",
     )
   }
 
-  Message { reader_id: notice.reader_id, subject: "A change of plans", paragraphs }
+  Message { reader_id: letter.reader_id, subject: "A change of plans", paragraphs }
 }

@@ -23,24 +23,24 @@ News is Json
 
 // It never holds the address, or anything of another shopper's. `item_id` is what a request is
 // about, unless an earlier version queued it.
-data Notice { sale_id: Text, reader_id: Text, news: News, item_id: Text? = none }
-Notice is Json { is_saved = true }
+data Letter { sale_id: Text, reader_id: Text, news: News, item_id: Text? = none }
+Letter is Json { is_saved = true }
 
-data Notices {}
+data Letters {}
 
-Notices is jobs.Queue {
-  name = "release_notices"
-  Value = Notice
+Letters is jobs.Queue {
+  name = "release_notices"  // Queued mail is saved under this, so it can't change.
+  Value = Letter
 }
 
 pub fn add_jobs(edit router: backend.Router) {
-  router.background(() => member_mail.send_queued(Notices {}, still_true, wording))
+  router.background(() => member_mail.send_queued(Letters {}, still_true, wording))
 }
 
 // It's queued under the buyer, so that one who asks out of a lot holds up nobody else's mail.
 pub fn announce_request(edit tx: Tx, buyer_id: Str, lot: Lot) {
   news: News = :asked_out(buyer_id, lot.item.details.title)
-  Notices {}.add(edit tx, buyer_id, Notice {
+  Letters {}.add(edit tx, buyer_id, Letter {
     sale_id: lot.item.sale_id,
     reader_id: lot.seller_id,
     news,
@@ -70,7 +70,7 @@ pub fn announce(db: State, edit tx: Tx, sale_id: Str, buyer_id: Str, lots: [Lot]
   // They're queued under the seller, so that one with many to send holds up nobody else's.
   sale = db.known_sale(sale_id)
   titles = lots.map(lot => Text(lot.item.details.title))
-  Notices {}.add(edit tx, sale.seller_id, Notice {
+  Letters {}.add(edit tx, sale.seller_id, Letter {
     sale_id,
     reader_id: buyer_id,
     news: :released(titles),
@@ -78,30 +78,30 @@ pub fn announce(db: State, edit tx: Tx, sale_id: Str, buyer_id: Str, lots: [Lot]
 
   for reader_id, returns in by_reader {
     news: News = :back(sale.today(tx.now), returns)
-    Notices {}.add(edit tx, sale.seller_id, Notice { sale_id, reader_id, news })
+    Letters {}.add(edit tx, sale.seller_id, Letter { sale_id, reader_id, news })
   }
 }
 
 // A request may have been held up until its deal was released.
-fn still_true(db: State, notice: Notice, now: Moment) -> Notice? {
-  if is_still_wanted(db, notice, now) { notice } else { none }
+fn still_true(db: State, letter: Letter, now: Moment) -> Letter? {
+  if is_still_wanted(db, letter, now) { letter } else { none }
 }
 
-fn is_still_wanted(db: State, notice: Notice, now: Moment) -> Bool {
-  :asked_out(buyer_id, title) = notice.news else return true
-  lots: List<Lot> = match notice.item_id {
+fn is_still_wanted(db: State, letter: Letter, now: Moment) -> Bool {
+  :asked_out(buyer_id, title) = letter.news else return true
+  lots: List<Lot> = match letter.item_id {
     some(id) => [db.known_lot(id, now)]
-    none => db.lots_in(notice.sale_id, now).filter(lot => lot.item.details.title == title)
+    none => db.lots_in(letter.sale_id, now).filter(lot => lot.item.details.title == title)
   }
 
   lots.any(lot => db.has_ever_asked_out(buyer_id, lot))
 }
 
-fn wording(db: State, notice: Notice, site_url: Href, now: Moment) -> Message {
-  sale = db.known_sale(notice.sale_id)
-  (subject, paragraphs): (Text, List<Text>) = match notice.news {
+fn wording(db: State, letter: Letter, site_url: Href, now: Moment) -> Message {
+  sale = db.known_sale(letter.sale_id)
+  (subject, paragraphs): (Text, List<Text>) = match letter.news {
     :asked_out(buyer_id, title) => {
-      link: Href = "{site_url}/selling/{notice.sale_id}?show=pickups"
+      link: Href = "{site_url}/selling/{letter.sale_id}?show=pickups"
       (
         "A buyer has asked out",
         [
@@ -121,13 +121,13 @@ fn wording(db: State, notice: Notice, site_url: Href, now: Moment) -> Message {
     }
     :back(day, returns) => {
       var lines = returns.map(it => return_wording(db, sale, day, it, now))
-      link: Href = "{site_url}/sales/{notice.sale_id}"
+      link: Href = "{site_url}/sales/{letter.sale_id}"
       lines.push("See the sale:\n{link}\n")
       ("Back on sale", lines)
     }
   }
 
-  Message { reader_id: notice.reader_id, subject, paragraphs }
+  Message { reader_id: letter.reader_id, subject, paragraphs }
 }
 
 fn return_wording(db: State, sale: Sale, day: Date, back: Return, now: Moment) -> Text {

@@ -276,7 +276,7 @@ test "a request that an earlier version queued, with no item's id, is dropped to
     _ = db.items.update("sign", item => { item.status = :listed })
   }
 
-  notice = Notice { sale_id: "sale", reader_id: "ann", news: :asked_out("cy", title) }
-  expect is_still_wanted(db, notice, march(2).start_of_day())
+  letter = Letter { sale_id: "sale", reader_id: "ann", news: :asked_out("cy", title) }
+  expect is_still_wanted(db, letter, march(2).start_of_day())
     == (title == "Thing" and not is_released)
 }
