@@ -94,7 +94,7 @@ Staff can take down or hide items, invite members and disable them. Admins also 
 ## Putting it online
 Stet's pages are experimental, and `stet doc KNOWN.pages` lists their known bugs.
 
-For a hosting service, run `stet release --verify --target x86_64-linux-gnu` and then `stet deploy docker`, which adds a Dockerfile and out/backup. Ship everything in out/, and give it these settings. `stet doc DEPLOY BACKUPS` has the rest. Once an item has been hidden, a version from before hiding won't start on the data. The same goes for one from before releasing, once a sale has days to collect, or anyone has asked out, stood by or been released, and for one from before the evening's notice, once this version has had a sale that's still on. One from before those who stand by were mailed a new moving day does start, but leaves unsent the mail about plans and requests that this version has queued.
+For a hosting service, run `stet release --verify --target x86_64-linux-gnu` and then `stet deploy docker`, which adds a Dockerfile and out/backup. Ship everything in out/, and give it these settings. `stet doc DEPLOY BACKUPS` has the rest. Once an item has been hidden, a version from before hiding won't start on the data. The same goes for one from before releasing, once a sale has days to collect, or anyone has asked out, stood by or been released, and for one from before the evening's notice, once this version has had a sale that's still on. One from before those who stand by were mailed a new moving day does start, but leaves unsent the mail about plans that this version has queued. Any earlier version leaves this one's mail about requests and releases unsent.
 - HOST=0.0.0.0 serves other machines, and PORT is 8080 by default. HOSTS lists the names that people call it by, separated by commas, such as notes.example.com or a router's nas.lan or nas.fritz.box. The server refuses any other, apart from an address or a local name such as localhost.
 - STET_BEHIND_PROXY=https says that a proxy in front of it handles TLS. With no proxy, as on a local network, set it to `none`. Passwords and cookies then travel unencrypted.
 - DATA is the folder that it saves in, which has to be on a disk that lasts. After the first start, set DATA_THERE=1, so that it won't start empty if that disk is missing. Back it up with `out/backup --from FOLDER --to NEW_FOLDER`, and never with cp.

@@ -21,7 +21,7 @@ import ./state { database }
 // No query or other mutation can ask who has promised, stood by or asked out.
 claim never uses state.State.stakes_in except [plan_mail.announce, plan_mail.own_stake]
 claim never uses state.Lot.line except [release_mail.announce]
-claim never uses state.State.has_ever_asked_out except [release_mail.is_still_wanted]
+claim never uses state.State.has_ever_asked_out except [release_mail.deal_stands]
 claim never uses state.State.shoppers_owed_notice except [evening_mail.announce]
 claim never uses state.State.owes_notice except [evening_mail.item_wording]
 

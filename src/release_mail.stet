@@ -14,17 +14,25 @@ import ./state { Lot, State }
 data Return { item_id: Text, title: Text, price: Price, figure: Price, is_waiting: Bool }
 Return is Json
 
+// `item_id` is none if the request was queued by a version that didn't save it.
+data Request { buyer_id: Text, item_id: Text?, title: Text }
+Request is Json
+
 type News =
-  | asked_out(buyer_id: Text, title: Text)
+  | asked_out(Request)
   | released(titles: List<Text>)
   | back(day: Date, returns: List<Return>)
 
 News is Json
 
-// It never holds the address, or anything of another shopper's. `item_id` is what a request is
-// about, unless an earlier version queued it.
-data Letter { sale_id: Text, reader_id: Text, news: News, item_id: Text? = none }
-Letter is Json { is_saved = true }
+// It never holds the address, or anything of another shopper's.
+data Letter { sale_id: Text, reader_id: Text, news: News }
+
+Letter is Json {
+  is_saved = true
+  version = 2
+  fn upgrade(take old: LetterV1) -> Letter { old.upgraded() }
+}
 
 data Letters {}
 
@@ -39,12 +47,11 @@ pub fn add_jobs(edit router: backend.Router) {
 
 // It's queued under the buyer, so that one who asks out of a lot holds up nobody else's mail.
 pub fn announce_request(edit tx: Tx, buyer_id: Str, lot: Lot) {
-  news: News = :asked_out(buyer_id, lot.item.details.title)
+  request = Request { buyer_id, item_id: lot.id, title: lot.item.details.title }
   Letters {}.add(edit tx, buyer_id, Letter {
     sale_id: lot.item.sale_id,
     reader_id: lot.seller_id,
-    news,
-    item_id: lot.id,
+    news: :asked_out(request),
   })
 }
 
@@ -84,50 +91,48 @@ pub fn announce(db: State, edit tx: Tx, sale_id: Str, buyer_id: Str, lots: [Lot]
 
 // A request may have been held up until its deal was released.
 fn still_true(db: State, letter: Letter, now: Moment) -> Letter? {
-  if is_still_wanted(db, letter, now) { letter } else { none }
+  :asked_out(request) = letter.news else return letter
+  if deal_stands(db, letter.sale_id, request, now) { letter } else { none }
 }
 
-fn is_still_wanted(db: State, letter: Letter, now: Moment) -> Bool {
-  :asked_out(buyer_id, title) = letter.news else return true
-  lots: List<Lot> = match letter.item_id {
+fn deal_stands(db: State, sale_id: Str, request: Request, now: Moment) -> Bool {
+  lots: List<Lot> = match request.item_id {
     some(id) => [db.known_lot(id, now)]
-    none => db.lots_in(letter.sale_id, now).filter(lot => lot.item.details.title == title)
+    none => db.lots_in(sale_id, now).filter(lot => lot.item.details.title == request.title)
   }
 
-  lots.any(lot => db.has_ever_asked_out(buyer_id, lot))
+  lots.any(lot => db.has_ever_asked_out(request.buyer_id, lot))
 }
 
 fn wording(db: State, letter: Letter, site_url: Href, now: Moment) -> Message {
-  sale = db.known_sale(letter.sale_id)
-  (subject, paragraphs): (Text, List<Text>) = match letter.news {
-    :asked_out(buyer_id, title) => {
-      link: Href = "{site_url}/selling/{letter.sale_id}?show=pickups"
-      (
-        "A buyer has asked out",
-        [
-          "{account.name_of(db, buyer_id)} has asked to be released from {title}.",
-          "A deal stands unless you release it. Your pickup list shows who is still asking:\n{link}\n",
-        ],
-      )
+  Letter { sale_id, reader_id, news } = letter
+  sale = db.known_sale(sale_id)
+  match news {
+    :asked_out(request) => {
+      link: Href = "{site_url}/selling/{sale_id}?show=pickups"
+      paragraphs: List<Text> = [
+        "{account.name_of(db, request.buyer_id)} has asked to be released from {request.title}.",
+        "A deal stands unless you release it. Your pickup list shows who is still asking:\n{link}\n",
+      ]
+
+      Message { reader_id, subject: "A buyer has asked out", paragraphs }
     }
     :released(titles) => {
       seller = account.name_of(db, sale.seller_id)
-      var lines = titles.map(title => Text("{seller} has released you from {title}."))
+      var paragraphs = titles.map(title => Text("{seller} has released you from {title}."))
       link: Href = "{site_url}/finds"
-      lines.push(
+      paragraphs.push(
         "There's nothing to collect or pay for what's been released. See your finds:\n{link}\n"
       )
-      ("You've been released", lines)
+      Message { reader_id, subject: "You've been released", paragraphs }
     }
     :back(day, returns) => {
-      var lines = returns.map(it => return_wording(db, sale, day, it, now))
-      link: Href = "{site_url}/sales/{letter.sale_id}"
-      lines.push("See the sale:\n{link}\n")
-      ("Back on sale", lines)
+      var paragraphs = returns.map(it => return_wording(db, sale, day, it, now))
+      link: Href = "{site_url}/sales/{sale_id}"
+      paragraphs.push("See the sale:\n{link}\n")
+      Message { reader_id, subject: "Back on sale", paragraphs }
     }
   }
-
-  Message { reader_id: letter.reader_id, subject, paragraphs }
 }
 
 fn return_wording(db: State, sale: Sale, day: Date, back: Return, now: Moment) -> Text {
@@ -141,4 +146,26 @@ fn return_wording(db: State, sale: Sale, day: Date, back: Return, now: Moment) -
   }
 
   text
+}
+
+// ## What earlier versions queued
+
+data LetterV1 { sale_id: Text, reader_id: Text, news: NewsV1, item_id: Text? = none }
+LetterV1 is Json
+
+type NewsV1 =
+  | asked_out(buyer_id: Text, title: Text)
+  | released(titles: List<Text>)
+  | back(day: Date, returns: List<Return>)
+
+NewsV1 is Json
+
+fn LetterV1.upgraded(self) -> Letter {
+  news: News = match @news {
+    :asked_out(buyer_id, title) => :asked_out(Request { buyer_id, item_id: @item_id, title })
+    :released(titles) => :released(titles)
+    :back(day, returns) => :back(day, returns)
+  }
+
+  Letter { sale_id: @sale_id, reader_id: @reader_id, news }
 }

@@ -276,7 +276,20 @@ test "a request that an earlier version queued, with no item's id, is dropped to
     _ = db.items.update("sign", item => { item.status = :listed })
   }
 
-  letter = Letter { sale_id: "sale", reader_id: "ann", news: :asked_out("cy", title) }
-  expect is_still_wanted(db, letter, march(2).start_of_day())
+  letter = json.decode_saved<Letter>(
+    json.fill(`{"sale_id":"sale","reader_id":"ann","news":{"asked_out":["cy",?]}}`, title)
+  )
+  expect (still_true(db, letter, march(2).start_of_day()) is not none)
     == (title == "Thing" and not is_released)
+}
+
+test "a request that an earlier version queued with its item's id still goes by that" {
+  (id, has_asked) = each(("sign", true), ("desk", false))
+  saved = json.fill(
+    `{"sale_id":"sale","reader_id":"ann","news":{"asked_out":["cy","Thing"]},"item_id":?}`,
+    id,
+  )
+  letter = json.decode_saved<Letter>(saved)
+  expect (still_true(state.sample_state(), letter, march(2).start_of_day()) is not none)
+    == has_asked
 }
