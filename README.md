@@ -37,8 +37,8 @@ A moving sale where prices fall each day until the truck comes. A seller lists t
 - Disabling an account cancels its promises on everything that's still for sale, and ends its standing by. It changes no item or sale, and nobody else's promises or standing by. Enabling it again restores nothing (src/people.stet).
 - Staff can hide an item that has gone or was left unsold just when its wording and photo are the ones that they saw, whoever has it now and at whatever price. No date then changes what became of it (src/hiding.stet).
 - An item's page is sent today's price and what has really become of the item. Neither it nor a sale's page shows a hidden item to anyone but its seller and its buyer (src/browsing.stet).
-- When moving day changes, the app works out correctly whether that cuts a promise off or revives it, and a revived one's day and price (src/plan_mail.stet). The shoppers that it finds to be standing by for an item are just those whose finds show that (src/access.stet). Who is then mailed, and what the mail says, are only tested.
-- These parts of the evening's notice are proved (src/access.stet, src/promises.stet and src/evening_mail.stet). That it's sent, to whom and when, and which items it names, are only tested.
+- When moving day changes, the app works out correctly whether that cuts a promise off or revives it, and a revived one's day and price (src/plan_mail.stet). The shoppers that it finds to be standing by for an item are just those whose finds show that (src/audiences.stet). Who is then mailed, and what the mail says, are only tested.
+- These parts of the evening's notice are proved (src/audiences.stet, src/promises.stet and src/evening_mail.stet). That it's sent, to whom and when, and which items it names, are only tested.
   - A promise is owed a notice just when it's still waiting, comes due the next day, and hasn't started waiting at six or later. So whoever would win the next day is owed one, unless they started that late.
   - Making a promise starts its own wait, and nobody else's. That a release or a new moving day restarts a wait, and that nothing else does, is only tested.
   - Queuing the notices changes no item, promise or sale.

@@ -27,12 +27,6 @@ pub fn State.own_directions(self, user: User, sale_id: Str) -> Directions {
 
 // ## Items
 
-// This includes what's sold or taken down, and the sales that are over.
-pub fn State.count_ever_listed(self, seller_id: Str) -> Int {
-  sale_ids = @sales.all_with_key(it => it.seller, seller_id).keys()
-  sale_ids.sum(id => @items.count_by(it => it.ever_in_sale, id))
-}
-
 pub fn State.own_lot(self, user: User, id: Str, now: Moment) -> Lot {
   if @find_lot(id, now) is some(lot) and lot.seller_id == user.id { return lot }
   fail calls.not_found("You have no such item.")
@@ -177,12 +171,6 @@ pub fn State.lots_wanted_by(self, user: User, now: Moment) -> List<Lot> {
   ids.map(id => @known_lot(id, now))
 }
 
-spec fn State.is_wanted_by(self, user: User, id: Str) -> Bool {
-  (@items.row(id)?.status is some(:bought(deal)) and deal.buyer_id == user.id)
-    or (@releases.row(id) else []).has(user.id)
-    or any promise in @promises_on(id) { promise.shopper_id == user.id }
-}
-
 pub fn Lot.went_to(self, user: User?) -> Bool {
   @outcome() is :sold(deal) and user?.id == deal.buyer_id
 }
@@ -217,12 +205,6 @@ pub fn State.has_request(self, user: User, lot: Lot) -> Bool {
   :sold(deal) = lot.outcome() else return false
   (user.id == deal.buyer_id or user.id == lot.seller_id)
     and @requests.get((lot.id, deal.buyer_id)) == true
-}
-
-// Whether the lot is still theirs, and they've asked out of it, even if they then took that back.
-// That's a secret, so main.stet lets only the mail about a request ask.
-pub fn State.has_ever_asked_out(self, buyer_id: Str, lot: Lot) -> Bool {
-  lot.outcome().deal()?.buyer_id == buyer_id and @requests.has((lot.id, buyer_id))
 }
 
 // Returns the lot if `user` may ask out of it, or take that back. They can have had only one deal
@@ -287,46 +269,7 @@ pub fn State.lots_to_release(
   lots
 }
 
-// It's the user's sale, and each item that's named is in it and is that buyer's. None is ticked
-// off, and each is past its day, or its buyer is asking out or is disabled.
-pub spec fn State.can_release_all(
-  self,
-  user: User,
-  accounts: Members,
-  named: BuyersDeals,
-  now: Moment,
-) -> Bool {
-  @sales.row(named.sale_id)?.seller_id == user.id and every id in named.item_ids {
-    @find_lot(id, now) is some(lot)
-      and lot.item.sale_id == named.sale_id
-      and lot.outcome() is :sold(deal)
-      and deal.buyer_id == named.buyer_id
-      and not lot.item.is_picked_up
-      and (collecting.collect_by(deal.day, lot.collect_days, lot.moving_day) < lot.today
-        or @is_asking_out(id, deal.buyer_id)
-        or accounts.get(deal.buyer_id)?.disabled == true)
-  }
-}
-
-// Only a claim can call these, so they give nothing away.
-pub spec fn State.released_from(self, item_id: Str) -> List<Text> { @releases.row(item_id) else [] }
-
-pub spec fn State.is_asking_out(self, item_id: Str, buyer_id: Str) -> Bool {
-  @requests.row((item_id, buyer_id)) == true
-}
-
-pub spec fn State.has_same_lot(self, before: State, item_id: Str) -> Bool {
-  identical(@items.row(item_id), before.items.row(item_id))
-    and identical(@promises.row(item_id), before.promises.row(item_id))
-    and identical(@releases.row(item_id), before.releases.row(item_id))
-}
-
 // ## Standing by
-
-// The number of the deal that the shopper chose to stand by for, if any.
-pub spec fn State.choice_of(self, shopper_id: Str, item_id: Str) -> Int? {
-  @standbys.row((shopper_id, item_id))
-}
 
 // The user's own promise, if they may stand by with it. Whether the item has been picked up makes
 // no difference, since only its buyer and its seller know that.
@@ -339,36 +282,7 @@ pub fn State.is_standing_by(self, user: User, lot: Lot) -> Bool {
   lot.missed_promise(user) is not none and @stands_by(user.id, lot)
 }
 
-fn State.stands_by(self, shopper_id: Str, lot: Lot) -> Bool {
-  @standbys.get((shopper_id, lot.id)) == lot.deal_number()
-}
-
 // ## Promises
-
-// An item's whole line. Only a claim can call this, so it gives nothing away.
-pub spec fn State.promises_on(self, item_id: Str) -> List<Promise> {
-  @promises.row(item_id) else []
-}
-
-// The item's line is as it was `before`, but without the shopper if it was still for sale.
-pub spec fn State.has_dropped(
-  self,
-  before: State,
-  shopper_id: Str,
-  item_id: Str,
-  now: Moment,
-) -> Bool {
-  line = before.promises_on(item_id)
-  is_waiting = (any promise in line { promise.shopper_id == shopper_id })
-    and item_id.size <= Size.max_items()
-    and before.find_lot(item_id, now) is some(lot)
-    and lot.is_for_sale()
-  if is_waiting {
-    @promises_on(item_id) == line.filter(promise => promise.shopper_id != shopper_id)
-  } else {
-    identical(@promises.row(item_id), before.promises.row(item_id))
-  }
-}
 
 // The figure of the user's own promise, which is all that a shopper may know of an item's line.
 pub fn Lot.figure_of(self, user: User?) -> Price? {
@@ -379,114 +293,14 @@ pub fn Lot.figure_of(self, user: User?) -> Price? {
   @promises.first_where(promise => user?.id == promise.shopper_id)?.figure
 }
 
-// Why someone needs to hear of a change to a sale's plans.
-pub type Stake = pickup | promise(figure: Price) | standing_by
-
-// Everyone who is counting on the item, by their id. These are secrets, so main.stet lets only the
-// mail about plans ask.
-pub fn State.stakes_in(self, lot: Lot) -> List<(Text, Stake)> {
-  // They're just the shoppers whose finds show them as standing by, so they learn nothing new.
-  claim every user: User {
-    user.id == lot.seller_id
-      or (any stake in result { stake.0 == user.id and stake.1 is :standing_by })
-        == @is_standing_by(user, lot)
-  }
-
-  if lot.is_for_sale() {
-    return lot.promises.map(it => (it.shopper_id, Stake.promise(it.figure)))
-  }
-
-  :sold(deal) = lot.outcome() else return []
-  var stakes = List<(Text, Stake)>()
-  if not lot.item.is_hidden and lot.today <= lot.moving_day {
-    stakes = lot.promises
-      .filter(it => it.shopper_id != deal.buyer_id and @stands_by(it.shopper_id, lot))
-      .map(it => (it.shopper_id, Stake.standing_by))
-  }
-
-  if not lot.item.is_picked_up { stakes.push((deal.buyer_id, :pickup)) }
-  stakes
-}
-
-// Everyone's promises, waiting or missed. These are secrets too, so main.stet lets only the mail
-// about releases ask.
-pub fn Lot.line(self) -> [Promise] { @promises }
-
 // It's 0 for everyone but the seller.
 pub fn Lot.waiting_count(self, user: User) -> Int {
   if user.id == @seller_id and @is_for_sale() { @promises.size } else { 0 }
 }
 
-// When an item will go and for how much, if nothing changes.
-pub data Forecast { day: Date, price: Price }
-
-// It's none if no promise will be reached in time.
+// It's none for everyone but the seller.
 pub fn Lot.forecast(self, user: User?) -> Forecast? {
   claim if result is not none { user?.id == @seller_id }
 
-  if user?.id != @seller_id or not @is_for_sale() { return none }
-  deal = try deals.winning_deal(@item.schedule, @promises, @moving_day)
-  Forecast { day: deal.day, price: deal.price }
-}
-
-// ## The evening's notice
-
-// Everyone who has waited since before `evening` with a promise that comes due on `day`. These are
-// secrets, so main.stet lets only the evening's mail call this or `owes_notice`.
-pub fn State.shoppers_owed_notice(self, lot: Lot, evening: Moment, day: Date) -> List<Text> {
-  claim every id: Text {
-    result.has(id) == any promise in lot.promises {
-      promise.shopper_id == id and @deserves_notice(lot, promise, evening, day)
-    }
-  }
-
-  // Nobody who was waiting at six is left out and then wins.
-  claim if lot.is_for_sale() and lot.outcome_on(day) is :sold(deal) and deal.day == day {
-    result.has(deal.buyer_id) or not @has_waited(lot.id, deal.buyer_id, evening)
-  }
-
-  if not lot.is_for_sale() { return [] }
-  lot.promises.filter(it => @earns_notice(lot, it, evening, day)).map(it => copy it.shopper_id)
-}
-
-// Their place in line makes no difference, or a notice would tell them of the other promises.
-pub fn State.owes_notice(self, shopper_id: Str, lot: Lot, evening: Moment, day: Date) -> Bool {
-  claim result
-    == (lot.promises.first_where(it => it.shopper_id == shopper_id) is some(own)
-      and @deserves_notice(lot, own, evening, day))
-
-  promise = lot.promises.first_where(it => it.shopper_id == shopper_id) else return false
-  lot.is_for_sale() and @earns_notice(lot, promise, evening, day)
-}
-
-fn State.earns_notice(self, lot: Lot, promise: Promise, evening: Moment, day: Date) -> Bool {
-  if lot.item.schedule.day_reaching(promise.figure, lot.moving_day) != day { return false }
-  since = @waiting_since.get((lot.id, promise.shopper_id)) else return true
-  since < evening
-}
-
-// The promise is still waiting, the truck hasn't cut it off, and `day` is the first that reaches
-// it.
-spec fn State.deserves_notice(
-  self,
-  lot: Lot,
-  promise: Promise,
-  evening: Moment,
-  day: Date,
-) -> Bool {
-  lot.is_for_sale()
-    and @has_waited(lot.id, promise.shopper_id, evening)
-    and day <= lot.moving_day
-    and deals.is_due(lot.item.schedule, promise, day)
-    and every earlier: Date {
-      if earlier < day { not deals.is_due(lot.item.schedule, promise, earlier) }
-    }
-}
-
-spec fn State.has_waited(self, item_id: Str, shopper_id: Str, evening: Moment) -> Bool {
-  if @start_of_wait(item_id, shopper_id) is some(since) { since < evening } else { true }
-}
-
-pub spec fn State.start_of_wait(self, item_id: Str, shopper_id: Str) -> Moment? {
-  @waiting_since.row((item_id, shopper_id))
+  if user?.id == @seller_id { @secret_forecast() } else { none }
 }

@@ -68,6 +68,12 @@ pub fn State.lots_in(self, sale_id: Str, now: Moment) -> List<Lot> {
   listed.map(((id, item)) => @lot_of(id, item, sale, today))
 }
 
+// This includes what's sold or taken down, and the sales that are over.
+pub fn State.count_ever_listed(self, seller_id: Str) -> Int {
+  sale_ids = @sales.all_with_key(it => it.seller, seller_id).keys()
+  sale_ids.sum(id => @items.count_by(it => it.ever_in_sale, id))
+}
+
 pub spec fn State.is_listed_in(self, item_id: Str, sale_id: Str) -> Bool {
   @items.row(item_id) is some(item) and item.sale_id == sale_id and item.status is not :taken_down
 }
@@ -122,11 +128,26 @@ pub fn Lot.is_for_sale(self) -> Bool {
   @outcome() is :for_sale
 }
 
+// When an item will go and for how much, if nothing changes.
+pub data Forecast { day: Date, price: Price }
+
+// It's none if no promise will be reached in time. Other modules have to ask `Lot.forecast`.
+fn Lot.secret_forecast(self) -> Forecast? {
+  if not @is_for_sale() { return none }
+  deal = try deals.winning_deal(@item.schedule, @promises, @moving_day)
+  Forecast { day: deal.day, price: deal.price }
+}
+
 pub fn Lot.price_today(self) -> Price { @item.schedule.price_on(@today) }
 pub fn Lot.last_price(self) -> Price { @item.schedule.price_on(@moving_day) }
 
 // This tells an item's deals apart, without saying whose they are. Its first is number 0.
 pub fn Lot.deal_number(self) -> Int { @released.size }
+
+// A choice to stand by counts only for the deal that it was made for.
+fn State.stands_by(self, shopper_id: Str, lot: Lot) -> Bool {
+  @standbys.get((shopper_id, lot.id)) == lot.deal_number()
+}
 
 pub fn Lot.collect_by(self, deal: Deal) -> Date {
   collecting.collect_by(deal.day, @collect_days, @moving_day)

@@ -18,7 +18,7 @@ import ./release_mail
 import ./routes
 import ./state { database }
 
-// No query or other mutation can ask who has promised, stood by or asked out.
+// No query or other mutation can ask who has promised, stood by or asked out (audiences.stet).
 claim never uses state.State.stakes_in except [plan_mail.announce, plan_mail.own_stake]
 claim never uses state.Lot.line except [release_mail.announce]
 claim never uses state.State.has_ever_asked_out except [release_mail.deal_stands]

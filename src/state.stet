@@ -1,10 +1,12 @@
 // The server's tables, and the rules that every change to them follows. access.stet says
 // who may see and do what.
 part access
+part audiences
 part lots
 part rules
 part secrecy
 part secrets
+part specs
 part writes
 
 import calls { Edit, Seen }
@@ -40,7 +42,8 @@ pub type State {
   pub sales: store.Table<Text, Sale, store.InMemory, SaleIndexes> = store.Table(),
   pub items: store.Table<Text, Item, store.InMemory, ItemIndexes> = store.Table(),
 
-  // What follows is private, so other modules can only read it through access.stet.
+  // What follows is private, so other modules can only read it through access.stet, and the mail
+  // through audiences.stet.
   directions: store.Table<Text, Directions> = store.Table(),  // by sale id
 
   // Each item's line of promises, in the order they were made. They have no ids, since a gap in
