@@ -274,7 +274,7 @@ pub fn State.lots_to_release(
 // The user's own promise, if they may stand by with it. Whether the item has been picked up makes
 // no difference, since only its buyer and its seller know that.
 pub fn Lot.missed_promise(self, user: User) -> MissedPromise? {
-  if @outcome_for(user) is not :sold(_) or @went_to(user) or @moving_day < @today { return none }
+  if @outcome_for(user) is not :sold(_) or @went_to(user) or @is_sale_over() { return none }
   MissedPromise { item_id: @id, figure: try @figure_of(user), deal_number: @deal_number() }
 }
 

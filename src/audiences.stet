@@ -22,7 +22,7 @@ pub fn State.stakes_in(self, lot: Lot) -> List<(Text, Stake)> {
 
   :sold(deal) = lot.outcome() else return []
   var stakes = List<(Text, Stake)>()
-  if not lot.item.is_hidden and lot.today <= lot.moving_day {
+  if not lot.item.is_hidden and not lot.is_sale_over() {
     stakes = lot.promises
       .filter(it => it.shopper_id != deal.buyer_id and @stands_by(it.shopper_id, lot))
       .map(it => (it.shopper_id, Stake.standing_by))

@@ -3,8 +3,8 @@ import calls
 import time { Date }
 import server/backend { Now, User }
 import server/store
-import ../share/collecting { CollectDays }
-import ../share/money { Currency, Price }
+import ../share/money { Price }
+import ../share/sale_heading { SaleHeading }
 import ../share/schedule { Schedule }
 import ./account
 import ./indexes { SaleIndexes }
@@ -13,20 +13,6 @@ import ./state { Forecast, Lot, Shelves, State, Viewer }
 
 const sales_per_page = 24
 const samples_per_sale = 3
-
-// `today` is the date where the sale is.
-pub data SaleHeading {
-  id: Text,
-  title: Text,
-  seller: Text,
-  neighborhood: Text,
-  description: Text,
-  currency: Currency,
-  zone_name: Text,
-  today: Date,
-  moving_day: Date,
-  collect_days: CollectDays?,
-}
 
 // What a shopper agrees to. `price` is today's.
 pub data Offer {
@@ -145,11 +131,10 @@ pub fn sales_on(
   now: Moment,
   cursor: Str,
 ) -> store.Page<(Text, Sale)> {
-  // The walk starts a day early, since it's still yesterday in some zones.
-  recent = sales.all_by(it => it.moving_day).from(time.date(now - 24h))
+  recent = sales.all_by(it => it.moving_day).from(rows.earliest_today(now))
   recent.page(cursor, sales_per_page, (id, sale) => {
-    has_items = shelves.has_any_in(id)
-    if has_items and sale.today(now) <= sale.moving_day { some((copy id, copy sale)) } else { none }
+    is_listed = shelves.has_any_in(id) and not sale.is_over_on(sale.today(now))
+    if is_listed { some((copy id, copy sale)) } else { none }
   })
 }
 

@@ -31,8 +31,7 @@ pub fn add_jobs(edit router: backend.Router) {
 // sends no second notice.
 pub fn add_missing_evenings() {
   database.change(rules.no_caller(), (db, tx) => {
-    // The walk starts a day early, since it's still yesterday in some zones.
-    recent = db.sales.all_by(it => it.moving_day).from(time.date(tx.now - 24h)).to_list()
+    recent = db.sales.all_by(it => it.moving_day).from(rows.earliest_today(tx.now)).to_list()
     for (id, sale) in recent {
       if not db.has_evening(id) { db.set_evening(id, sale, sale.today(tx.now)) }
     }
@@ -48,7 +47,7 @@ pub fn announce(edit db: State, edit tx: Tx, sale_id: Str) {
   sale = db.known_sale(sale_id)
   today = sale.today(tx.now)
   evening = sale.evening_of(today)
-  if sale.moving_day < today { return db.remove_evening(sale_id) }
+  if sale.is_over_on(today) { return db.remove_evening(sale_id) }
   if tx.now < evening { return db.set_evening(sale_id, sale, today) }
 
   day = today.plus_days(1) else panic("the calendar doesn't end during a sale")

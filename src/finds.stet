@@ -1,7 +1,8 @@
 // Everything that a shopper has bought, has promised to buy or was released from.
 import time
 import server/backend { Now, User }
-import ./browsing { SaleHeading, ShownItem }
+import ../share/sale_heading { SaleHeading }
+import ./browsing { ShownItem }
 import ./standing_by { MissedPromise }
 import ./state { Lot, State }
 
@@ -48,7 +49,6 @@ fn merged(take singles: List<SaleFinds>) -> List<SaleFinds> {
   }
 
   groups.values().sorted_by(group => {
-    days_left = time.days_between(group.sale.today, group.sale.moving_day)
-    (days_left < 0, days_left.abs())
+    (group.sale.is_over(), time.days_between(group.sale.today, group.sale.moving_day).abs())
   })
 }

@@ -3,9 +3,10 @@ import calls { Edit, Seen }
 import time { Date }
 import server/backend { Now, Tx, User }
 import ../share/money { Price }
+import ../share/sale_heading { SaleHeading }
 import ../share/sale_size { max_items }
 import ../share/schedule { Schedule }
-import ./browsing { Offer, SaleHeading }
+import ./browsing { Offer }
 import ./rows { Item, ItemDetails }
 import ./state { Lot, max_items_per_seller, State }
 
@@ -36,7 +37,7 @@ export mutation add(
 ) -> Text {
   sale = db.own_sale(user, sale_id)
   today = sale.today(tx.now)
-  if sale.moving_day < today {
+  if sale.is_over_on(today) {
     fail calls.invalid("This sale is over. Start another to list more.")
   }
 

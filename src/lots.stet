@@ -106,7 +106,7 @@ pub fn Lot.outcome(self) -> Outcome {
     :listed if @item.is_hidden => :unsold
     :listed => match deals.winning_deal(@item.schedule, @promises, min(@today, @moving_day)) {
       some(deal) => :sold(deal)
-      none => if @today <= @moving_day { :for_sale } else { :unsold }
+      none => if @is_sale_over() { :unsold } else { :for_sale }
     }
   }
 }
@@ -138,6 +138,7 @@ fn Lot.secret_forecast(self) -> Forecast? {
   Forecast { day: deal.day, price: deal.price }
 }
 
+pub fn Lot.is_sale_over(self) -> Bool { closing.is_over(@moving_day, @today) }
 pub fn Lot.price_today(self) -> Price { @item.schedule.price_on(@today) }
 pub fn Lot.last_price(self) -> Price { @item.schedule.price_on(@moving_day) }
 

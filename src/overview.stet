@@ -3,8 +3,9 @@ import fields
 import time { Date }
 import server/backend { Now, User }
 import ../share/money { Money }
+import ../share/sale_heading { SaleHeading }
 import ./account
-import ./browsing { SaleHeading }
+import ./browsing
 import ./state { Lot, Outcome, State }
 
 // An item is `promised` if a waiting promise will come due by moving day.

@@ -4,6 +4,7 @@ import tzdata
 import zone
 import server/backend_uploads { SavedFile }
 import ../share/categories { Category }
+import ../share/closing
 import ../share/collecting { CollectDays }
 import ../share/money { Currency }
 import ../share/schedule { Schedule }
@@ -34,6 +35,12 @@ pub data Sale {
 
 // The date where the sale is, which is the same for every shopper wherever they are.
 pub fn Sale.today(self, now: Moment) -> Date { local_date(@zone_name, now) }
+
+pub fn Sale.is_over_on(self, day: Date) -> Bool { closing.is_over(@moving_day, day) }
+
+// Every sale that's still on has a moving day from this date on. It's a day early, since it's still
+// yesterday in some zones.
+pub fn earliest_today(now: Moment) -> Date { time.date(now - 24h) }
 
 pub fn Sale.start_of(self, day: Date) -> Moment { load_zone(@zone_name).start_of_day(day) }
 

@@ -5,7 +5,8 @@ import tzdata
 import server/backend { Now, Tx, User }
 import ../share/collecting { CollectDays }
 import ../share/money { Currency }
-import ./browsing { SaleHeading, SalePreview }
+import ../share/sale_heading { SaleHeading }
+import ./browsing { SalePreview }
 import ./plan_mail
 import ./rows { Description, Directions, Sale, Title }
 import ./state { max_sales_per_seller, State }
@@ -87,7 +88,7 @@ export mutation change(
   details = edited.over(was)
   SaleDetails { title, neighborhood, description, moving_day, directions } = details
   if moving_day != sale.moving_day {
-    if sale.moving_day < sale.today(tx.now) {
+    if sale.is_over_on(sale.today(tx.now)) {
       fail calls.invalid("This sale is over, so its day can't change.", field: "moving_day")
     }
 

@@ -17,6 +17,7 @@ import server/backend_uploads { SavedFile }
 import server/members { Members }
 import server/saved_state { Tx }
 import server/store
+import ../share/closing
 import ../share/collecting { CollectDays }
 import ../share/money { Price }
 import ./browsing { Offer }

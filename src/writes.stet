@@ -116,7 +116,7 @@ fn State.release(edit self, lot: Lot, now: Moment) {
 
   deal = lot.outcome().deal() else panic("only a deal is released")
   released = lot.released + [deal.buyer_id]
-  can_go_back = lot.today <= lot.moving_day and not lot.item.is_hidden
+  can_go_back = not lot.is_sale_over() and not lot.item.is_hidden
   line = lot.promises.filter(promise => {
     can_go_back and @stands_by(promise.shopper_id, lot) and not released.has(promise.shopper_id)
   })

@@ -3,7 +3,8 @@ import calls
 import icons { Icon }
 import widgets/dialog
 import ../../share/money { Money }
-import ../../src/browsing { SaleHeading, ShownItem }
+import ../../share/sale_heading { SaleHeading }
+import ../../src/browsing { ShownItem }
 import ../../src/finds { Find, SaleFinds }
 import ../../src/releasing
 import ../../src/standing_by { MissedPromise }

@@ -2,7 +2,8 @@
 import calls
 import icons { Icon }
 import widgets/dialog
-import ../../src/browsing { ItemPage, Offer, SaleHeading }
+import ../../share/sale_heading { SaleHeading }
+import ../../src/browsing { ItemPage, Offer }
 import ../../src/buying
 import ./item_picture { LargePicture }
 import ./layout { Wide }

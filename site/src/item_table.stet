@@ -1,6 +1,6 @@
 // The seller's table of their items. What may remain comes first, since that needs attention.
 import extra/data_table { FilterOption }
-import ../../src/browsing { SaleHeading }
+import ../../share/sale_heading { SaleHeading }
 import ../../src/overview { Line, Overview, Prospect }
 import ./staff_tools { HiddenBadge }
 import ./words
@@ -52,7 +52,7 @@ pub fn label(prospect: Prospect, sale: SaleHeading) -> Text {
   match prospect {
     :sold => "Sold"
     :promised => "Promised"
-    :may_remain => if sale.today <= sale.moving_day { "May remain" } else { "Left over" }
+    :may_remain => if sale.is_over() { "Left over" } else { "May remain" }
   }
 }
 
@@ -62,8 +62,8 @@ fn outlook(line: Line, sale: SaleHeading) -> Text {
   match line.prospect {
     :sold => "Went to {line.buyer} {day}"
     :promised => "Goes {day} · {promises}"
-    :may_remain if line.is_hidden and sale.today <= sale.moving_day => "Not for sale"
+    :may_remain if line.is_hidden and not sale.is_over() => "Not for sale"
     :may_remain if line.promises > 0 => "{promises} that the truck cuts off"
-    :may_remain => if sale.today <= sale.moving_day { "No takers yet" } else { "No takers" }
+    :may_remain => if sale.is_over() { "No takers" } else { "No takers yet" }
   }
 }

@@ -3,8 +3,8 @@ import editing { Draft }
 import router
 import ../../share/categories { Category }
 import ../../share/money { Price }
+import ../../share/sale_heading { SaleHeading }
 import ../../share/schedule { Schedule }
-import ../../src/browsing { SaleHeading }
 import ../../src/listing { Listing }
 import ../../src/sales
 import ./layout { Field, LongField, Narrow }

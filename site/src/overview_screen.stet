@@ -31,7 +31,7 @@ view OverviewScreen(id: Text, edit show: Tab = :items) at "/selling/{id}" in Wid
         <Icon name={icons.link}/>"Copy link"
       </button>
       <a class="button ghost" href="/selling/{id}/edit"><Icon name={icons.pencil}/>"Edit sale"</a>
-      if @page.sale.today <= @page.sale.moving_day {
+      if not @page.sale.is_over() {
         <a class="button primary" href="/selling/{id}/add">
           <Icon name={icons.plus}/>"List an item"
         </a>

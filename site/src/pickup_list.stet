@@ -3,7 +3,7 @@ import avatar { Avatar }
 import calls
 import locale
 import widgets/dialog
-import ../../src/browsing { SaleHeading }
+import ../../share/sale_heading { SaleHeading }
 import ../../src/pickups { Buyer, Parcel }
 import ../../src/releasing { BuyersDeals }
 import ./words
@@ -107,10 +107,10 @@ view ReleaseButton(parcels: List<Parcel>, buyer: Buyer, sale: SaleHeading, child
     }
     on.click={
       total = words.money(parcels.sum(it => it.price), sale.currency)
-      fate = if sale.today <= sale.moving_day {
-        "What you release goes back on sale at today's price, unless staff have hidden it. Someone who is standing by may get it at once."
-      } else {
+      fate = if sale.is_over() {
         "The sale is over, so what you release is left unsold."
+      } else {
+        "What you release goes back on sale at today's price, unless staff have hidden it. Someone who is standing by may get it at once."
       }
 
       detail =

@@ -2,8 +2,8 @@
 import locale
 import time { Date }
 import ../../share/money { Price }
+import ../../share/sale_heading { SaleHeading }
 import ../../share/schedule { Schedule }
-import ../../src/browsing { SaleHeading }
 import ./words
 
 // The stairs end where the price stops falling. With `can_pick`, each later step is a button.

@@ -3,7 +3,8 @@ import icons { Icon }
 import locale
 import text_search
 import ../../share/categories { Category }
-import ../../src/browsing { SaleHeading, ShownItem }
+import ../../share/sale_heading { SaleHeading }
+import ../../src/browsing { ShownItem }
 import ./item_picture { ItemPicture }
 import ./layout { Wide }
 import ./staff_tools { HiddenBadge }

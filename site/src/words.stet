@@ -3,8 +3,9 @@ import locale
 import time { Date }
 import ../../share/collecting
 import ../../share/money { Currency, Money, Price }
+import ../../share/sale_heading { SaleHeading }
 import ../../share/zones
-import ../../src/browsing { Offer, SaleHeading, ShownItem }
+import ../../src/browsing { Offer, ShownItem }
 
 // Whole amounts have no cents, as on a tag.
 pub fn money(amount: Money, currency: Currency) -> Text {
@@ -40,7 +41,7 @@ pub fn time_to_collect(sale: SaleHeading) -> Text {
 }
 
 pub fn truck(sale: SaleHeading) -> Text {
-  verb = if sale.moving_day < sale.today { "came" } else { "comes" }
+  verb = if sale.is_over() { "came" } else { "comes" }
   "The truck {verb} {on_day(sale.moving_day, sale.today)}"
 }
 
@@ -60,8 +61,8 @@ pub fn outlook(item: ShownItem, sale: SaleHeading) -> Text {
     :for_sale => coming_prices(item, sale)
     :yours(sold) => "It's yours, bought for {price_and_day(sold.price, sold.day, sale)}"
     :sold(sold) => "Went for {price_and_day(sold.price, sold.day, sale)}"
-    :unsold if sale.today <= sale.moving_day => "It was left unsold"
-    :unsold => "The sale ended before it went"
+    :unsold if sale.is_over() => "The sale ended before it went"
+    :unsold => "It was left unsold"
     :taken_down => "It was taken off the sale"
   }
 }
