@@ -37,14 +37,21 @@ pub fn Lot.may_edit(self, user: User?) -> Bool {
   user?.id == @seller_id and @is_for_sale() and @promises.is_empty()
 }
 
-pub fn State.lot_to_edit(self, user: User, id: Str, now: Moment) -> Lot {
+// `if_promised` ends the refusal that says so.
+pub fn State.lot_to_edit(
+  self,
+  user: User,
+  id: Str,
+  now: Moment,
+  if_promised: Str = "it can't be changed",
+) -> Lot {
   lot = @own_lot(user, id, now)
   if not lot.is_for_sale() {
     fail calls.invalid("It's no longer for sale, so it can't be changed.")
   }
 
   if not lot.may_edit(user) {
-    fail calls.invalid("Someone has promised to buy it, so it can't be changed.")
+    fail calls.invalid("Someone has promised to buy it, so {if_promised}.")
   }
 
   lot
@@ -67,7 +74,7 @@ pub fn State.lot_to_hide(self, user: User, seen: Seen<Appearance>, now: Moment) 
 
   // It may have been released, changed and sold again since they saw it.
   seen.check_unchanged(
-    Appearance { id: lot.id, details: lot.item.details, photo_version: lot.item.photo?.version },
+    browsing.offer(lot).appearance(),
     message: "Its wording or photo has changed since you saw it. Take another look.",
   )
   if not lot.may_hide(user) {

@@ -4,24 +4,15 @@ import time { Date }
 import server/backend { Now, User }
 import server/store
 import ../share/money { Price }
+import ../share/offers { Offer }
 import ../share/sale_heading { SaleHeading }
-import ../share/schedule { Schedule }
 import ./account
 import ./indexes { SaleIndexes }
-import ./rows { ItemDetails, Sale }
+import ./rows { Sale }
 import ./state { Forecast, Lot, Shelves, State, Viewer }
 
 const sales_per_page = 24
 const samples_per_sale = 3
-
-// What a shopper agrees to. `price` is today's.
-pub data Offer {
-  id: Text,
-  details: ItemDetails,
-  photo_version: Text?,
-  schedule: Schedule,
-  price: Price,
-}
 
 pub data Sold { day: Date, price: Price }
 

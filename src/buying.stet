@@ -2,7 +2,8 @@
 import calls { Seen }
 import time { Date }
 import server/backend { Now, User }
-import ./browsing { Offer }
+import ../share/offers { Offer }
+import ./browsing
 import ./deals { Deal }
 import ./rows { Item }
 import ./state { Lot, State }

@@ -2,12 +2,10 @@
 import calls { Seen }
 import time { Date }
 import server/backend { Now, User }
+import ../share/offers { Appearance }
 import ./roles { Role }
-import ./rows { Item, ItemDetails, Status }
+import ./rows { Item, Status }
 import ./state { State }
-
-// What staff judge an item by. Its buyer and its price are no part of that.
-pub data Appearance { id: Text, details: ItemDetails, photo_version: Text? }
 
 export mutation hide(user: User, edit db: State, now: Now, seen: Seen<Appearance>) {
   spec id = seen.value.id

@@ -3,11 +3,13 @@ import calls { Edit, Seen }
 import time { Date }
 import server/backend { Now, Tx, User }
 import ../share/money { Price }
+import ../share/offers { Offer }
 import ../share/sale_heading { SaleHeading }
 import ../share/sale_size { max_items }
 import ../share/schedule { Schedule }
-import ./browsing { Offer }
-import ./rows { Item, ItemDetails }
+import ../share/wording { ItemDetails }
+import ./browsing
+import ./rows { Item }
 import ./state { Lot, max_items_per_seller, State }
 
 // `start` is the price today.

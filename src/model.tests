@@ -4,9 +4,10 @@ import calls { Seen }
 import server/scenarios { Checkpoint, TestClient, checkpoint, kill, move_clock, start, wait }
 import ../share/collecting { CollectDays }
 import ../share/money { Money, Price }
+import ../share/offers { Appearance }
 import ./browsing { Sold, Standing }
 import ./finds
-import ./hiding { Appearance }
+import ./hiding
 import ./listing
 import ./main { play }
 import ./overview { Prospect }

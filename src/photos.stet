@@ -11,15 +11,12 @@ data NewPhoto { item_id: Text, photo: calls.Upload<2_000_000> }
 
 NewPhoto is backend_uploads.Change {
   fn save(self, user: User, edit db: State, edit tx: Tx, file: SavedFile) {
-    lot = db.own_lot(user, @item_id, tx.now)
-    if not lot.is_for_sale() {
-      fail calls.invalid("It's no longer for sale, so it can't be changed.")
-    }
-
-    if not lot.may_edit(user) {
-      fail calls.invalid("Someone has promised to buy it, so its photo can't be added or replaced.")
-    }
-
+    lot = db.lot_to_edit(
+      user,
+      @item_id,
+      tx.now,
+      if_promised: "its photo can't be added or replaced",
+    )
     if not file.is_picture() { fail calls.invalid("That file isn't a picture.") }
     db.items.put(lot.id, Item { ..lot.item, photo: Photo { version: tx.new_id(), file } })
   }

@@ -4,7 +4,7 @@ import calls { Seen }
 import time { Date }
 import server/backend { Now, User }
 import ../share/money { Price }
-import ./browsing { Offer }
+import ../share/offers { Offer }
 import ./buying
 import ./deals { Promise }
 import ./state { State }

@@ -1,6 +1,7 @@
 import tasks
 import test_tabs { css }
 import server/scenarios { becomes_true, checkpoint, wait }
+import ../share/offers { Offer }
 import ./browsing
 import ./finds
 import ./main { play }
@@ -34,7 +35,7 @@ test "only the seller releases an overdue deal, and the item is then for sale to
     expect look_at(bo, sofa).standing == yours(1, 100) and total_sold(ann, sale) == 100
     ann.send(release)
     expect look_at(cy, sofa).standing is :for_sale
-    expect look_at(cy, sofa).offer == browsing.Offer { ..as_listed, price: 70 }
+    expect look_at(cy, sofa).offer == Offer { ..as_listed, price: 70 }
     expect total_sold(ann, sale) == 0 and ann.send(Server.pickups.of_sale(sale)).is_empty()
     expect bo.send(Server.browsing.item_page(sofa)).directions is none
     for call in [purchase_of(sofa), promise_on(sofa, 55)] {

@@ -3,20 +3,15 @@ import time { Date }
 import tzdata
 import zone
 import server/backend_uploads { SavedFile }
-import ../share/categories { Category }
 import ../share/closing
 import ../share/collecting { CollectDays }
 import ../share/money { Currency }
 import ../share/schedule { Schedule }
+import ../share/wording { Description, ItemDetails, Title }
 import ./deals { Deal }
 
 pub type UserName = Text
   where not it.is_blank() and it.char_count() <= 100, "Enter a name of up to 100 characters."
-
-pub type Title = Text
-  where not it.is_blank() and it.char_count() <= 80, "Enter a name of up to 80 characters."
-
-pub type Description = Text where it.char_count() <= 1_000, "Keep this to 1,000 characters."
 
 // Where and when buyers pick things up.
 pub type Directions = Text
@@ -59,8 +54,6 @@ fn local_date(zone_name: Str, now: Moment) -> Date { load_zone(zone_name).to_loc
 fn load_zone(name: Str) -> zone.Zone {
   tzdata.load(name) else panic("a sale's zone is checked when it starts")
 }
-
-pub data ItemDetails { title: Title, description: Description, category: Category = :furniture }
 
 // An item that a promise has won stays `listed` until a job saves it as `bought`, so ask
 // `Lot.outcome` what became of one.

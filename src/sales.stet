@@ -6,9 +6,10 @@ import server/backend { Now, Tx, User }
 import ../share/collecting { CollectDays }
 import ../share/money { Currency }
 import ../share/sale_heading { SaleHeading }
+import ../share/wording { Description, Title }
 import ./browsing { SalePreview }
 import ./plan_mail
-import ./rows { Description, Directions, Sale, Title }
+import ./rows { Directions, Sale }
 import ./state { max_sales_per_seller, State }
 
 const max_days_ahead = 365

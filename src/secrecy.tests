@@ -2,7 +2,7 @@
 // towns that differ in every secret.
 import random
 import ../share/schedule { Schedule }
-import ./rows { ItemDetails }
+import ../share/wording { ItemDetails }
 import ./helpers/calendar { march }
 
 // It's Wednesday. `seed` decides all that a visitor may know, and `secret_seed` decides the rest.

@@ -20,12 +20,13 @@ import server/store
 import ../share/closing
 import ../share/collecting { CollectDays }
 import ../share/money { Price }
-import ./browsing { Offer }
+import ../share/offers { Appearance, Offer }
+import ./browsing
 import ./buying
 import ./deals { Deal, Promise }
 import ./evening_mail { Notice }
 import ./finds
-import ./hiding { Appearance }
+import ./hiding
 import ./indexes {
   EveningIndexes, ItemIndexes, PromiseIndexes, ReleaseIndexes, ReminderIndexes, SaleIndexes,
 }

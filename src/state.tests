@@ -1,7 +1,8 @@
 // These tests break each rule on purpose. The mutations never do, so nothing else would notice if
 // a rule were weakened or removed.
 import ../share/schedule { Schedule }
-import ./rows { ItemDetails, Photo, Status }
+import ../share/wording { ItemDetails }
+import ./rows { Photo, Status }
 import ./helpers/calendar { march }
 
 // Ann's truck comes on Friday, March 5.

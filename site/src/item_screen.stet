@@ -2,8 +2,9 @@
 import calls
 import icons { Icon }
 import widgets/dialog
+import ../../share/offers { Offer }
 import ../../share/sale_heading { SaleHeading }
-import ../../src/browsing { ItemPage, Offer }
+import ../../src/browsing { ItemPage }
 import ../../src/buying
 import ./item_picture { LargePicture }
 import ./layout { Wide }

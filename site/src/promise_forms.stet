@@ -4,8 +4,8 @@ import icons { Icon }
 import time { Date }
 import widgets/dialog
 import ../../share/money { Price }
+import ../../share/offers { Offer }
 import ../../share/sale_heading { SaleHeading }
-import ../../src/browsing { Offer }
 import ../../src/promises { OwnPromise }
 import ./layout { Field }
 import ./price_steps { PriceSteps }

@@ -4,7 +4,8 @@ import calls
 import icons { Icon }
 import router
 import widgets/dialog
-import ../../src/browsing { ItemPage, Offer }
+import ../../share/offers { Offer }
+import ../../src/browsing { ItemPage }
 import ../../src/listing
 import ./words
 

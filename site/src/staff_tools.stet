@@ -3,11 +3,11 @@ import calls
 import icons { Icon }
 import router
 import widgets/dialog
-import ../../src/browsing { ItemPage, Offer }
-import ../../src/hiding { Appearance }
+import ../../src/browsing { ItemPage }
+import ../../src/hiding
 
 pub view HideButton(page: ItemPage) {
-  live decision = calls.deciding_on(appearance(page.item.offer))
+  live decision = calls.deciding_on(page.item.offer.appearance())
 
   action ask() {
     skip if running
@@ -27,10 +27,6 @@ pub view HideButton(page: ItemPage) {
       <button class="ghost" on.click={ask()}><Icon name={icons.eye_off}/>"Hide"</button>
     </div>
   }
-}
-
-fn appearance(offer: Offer) -> Appearance {
-  Appearance { id: offer.id, details: offer.details, photo_version: offer.photo_version }
 }
 
 pub view HiddenBadge() { <span class="badge warning">"Hidden by staff"</span> }

@@ -3,9 +3,10 @@ import locale
 import time { Date }
 import ../../share/collecting
 import ../../share/money { Currency, Money, Price }
+import ../../share/offers { Offer }
 import ../../share/sale_heading { SaleHeading }
 import ../../share/zones
-import ../../src/browsing { Offer, ShownItem }
+import ../../src/browsing { ShownItem }
 
 // Whole amounts have no cents, as on a tag.
 pub fn money(amount: Money, currency: Currency) -> Text {

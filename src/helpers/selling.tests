@@ -7,14 +7,13 @@ import server/scenarios { TestClient, anonymous }
 import ../../share/categories { Category }
 import ../../share/collecting { CollectDays }
 import ../../share/money { Currency, Money, Price }
-import ../browsing
-import ../hiding { Appearance }
+import ../../share/wording { ItemDetails }
+import ../hiding
 import ../listing { Listing }
 import ../overview
 import ../photos
 import ../pickups
 import ../releasing { BuyersDeals, ItemIds }
-import ../rows { ItemDetails }
 import ../sales { SaleDetails }
 import ./accounts { id_of, signed_in }
 import ./calendar { march }
@@ -109,8 +108,7 @@ pub fn take_down_of(id: Str) -> ExportCall<()> {
 
 // The call that a page which was opened just now would make.
 pub fn hiding_of(id: Str) -> ExportCall<()> {
-  browsing.Offer { details, photo_version, .. } = look_at(anonymous(), id).offer
-  Server.hiding.hide(Seen.of(Appearance { id, details, photo_version }))
+  Server.hiding.hide(Seen.of(look_at(anonymous(), id).offer.appearance()))
 }
 
 pub const new_look = "Its wording or photo has changed since you saw it. Take another look."
