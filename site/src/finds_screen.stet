@@ -2,9 +2,9 @@
 import calls
 import icons { Icon }
 import widgets/dialog
-import ../../share/money { Money }
+import ../../share/money { Money, Price }
 import ../../share/sale_heading { SaleHeading }
-import ../../src/browsing { ShownItem }
+import ../../src/browsing { ShownItem, Sold }
 import ../../src/finds { Find, SaleFinds }
 import ../../src/releasing
 import ../../src/standing_by { MissedPromise }
@@ -37,7 +37,7 @@ view SaleCard(group: SaleFinds) {
       <p>"{sale.seller} · {words.truck(sale)}"</p>
     </hgroup>
     <ul class="list">
-      for find in group.finds.sorted_by(it => place(it.item)) key find.item.offer.id {
+      for find in group.finds.sorted_by(it => stage_of(it).place()) key find.item.offer.id {
         <FindRow find={find} sale={sale}/>
       }
     </ul>
@@ -48,51 +48,61 @@ view SaleCard(group: SaleFinds) {
   </article>
 }
 
-fn place(item: ShownItem) -> Int {
-  match item.standing {
-    :yours(_) => 0
-    :for_sale if not item.is_released => 1
-    else => 2
+// Where a shopper stands with one find. Its place, badge, caption and button all go by this.
+type Stage =
+  | to_collect(Sold)
+  | picked_up
+  | promised(figure: Price)
+  | released
+  | may_stand_by(MissedPromise)
+  | missed
+
+fn stage_of(find: Find) -> Stage {
+  match (find.item.standing, find.item.my_figure, find.missed) {
+    (:yours(_), _, _) if find.is_picked_up => :picked_up
+    (:yours(sold), _, _) => :to_collect(sold)
+    (:for_sale, some(figure), _) => :promised(figure)
+    (_, _, some(missed)) => :may_stand_by(missed)
+    else => if find.item.is_released { :released } else { :missed }
+  }
+}
+
+fn Stage.place(self) -> Int {
+  match self {
+    :to_collect(_) | :picked_up => 0
+    :promised(_) => 1
+    :released | :may_stand_by(_) | :missed => 2
   }
 }
 
 view FindRow(find: Find, sale: SaleHeading) {
-  ShownItem { offer, standing, my_figure, .. } = find.item
-  waiting_figure = if standing is :for_sale { my_figure } else { none }
+  (offer, stage) = (find.item.offer, stage_of(find))
 
   <li>
     <div class="thumbnail"><ItemPicture item={find.item}/></div>
     <div class="about">
       <p>
-        if standing is :taken_down {
+        if find.item.standing is :taken_down {
           {offer.details.title}
         } else {
           <a href="/items/{offer.id}">{offer.details.title}</a>
         }
-        if waiting_figure is some(figure) {
-          <span class="badge primary">"Promised at {words.money(figure, sale.currency)}"</span>
-        } else if standing is :yours(_) {
-          <span class="badge success">
-            if find.is_picked_up { "Picked up" } else { "Yours" }
+        match stage {
+          :to_collect(_) => <span class="badge success">"Yours"</span>
+          :picked_up => <span class="badge success">"Picked up"</span>
+          :promised(figure) => <span class="badge primary">
+            "Promised at {words.money(figure, sale.currency)}"
           </span>
-        } else if find.item.is_released {
-          <span class="badge">"Released"</span>
-        } else if find.is_standing_by and my_figure is some(figure) {
-          <span class="badge primary">"Standing by at {words.money(figure, sale.currency)}"</span>
-        } else {
-          <span class="badge">"Missed"</span>
+          :released => <span class="badge">"Released"</span>
+          :may_stand_by(missed) if find.is_standing_by => <span class="badge primary">
+            "Standing by at {words.money(missed.figure, sale.currency)}"
+          </span>
+          :may_stand_by(_) | :missed => <span class="badge">"Missed"</span>
         }
         if find.item.is_hidden { <HiddenBadge/> }
       </p>
-      <small class="muted">
-        match waiting_figure {
-          some(figure) => "{words.prospect(offer, sale, figure)}"
-          none
-            if find.item.is_released => "{sale.seller} released you from this, so there's nothing to pay."
-          none => "{words.outlook(find.item, sale)}"
-        }
-      </small>
-      if standing is :yours(sold) and not find.is_picked_up {
+      <small class="muted">{caption(stage, find.item, sale)}</small>
+      if stage is :to_collect(sold) {
         <div class="note">"Collect by {words.collect_by(sold.day, sale)}"</div>
         if find.is_asking_out {
           <div class="note">
@@ -101,12 +111,21 @@ view FindRow(find: Find, sale: SaleHeading) {
         }
       }
     </div>
-    if waiting_figure is some(figure) { <WithdrawButton offer={offer} figure={figure}/> }
-    if standing is :yours(_) and not find.is_picked_up { <AskOutButton find={find} sale={sale}/> }
-    if find.missed is some(missed) {
-      <StandByButton find={find} missed={missed} sale={sale}/>
+    match stage {
+      :to_collect(_) => <AskOutButton find={find} sale={sale}/>
+      :promised(figure) => <WithdrawButton offer={offer} figure={figure}/>
+      :may_stand_by(missed) => <StandByButton find={find} missed={missed} sale={sale}/>
+      :picked_up | :released | :missed => {}
     }
   </li>
+}
+
+fn caption(stage: Stage, item: ShownItem, sale: SaleHeading) -> Text {
+  match stage {
+    :promised(figure) => words.prospect(item.offer, sale, figure)
+    :released => "{sale.seller} released you from this, so there's nothing to pay."
+    else => words.outlook(item, sale)
+  }
 }
 
 view StandByButton(find: Find, missed: MissedPromise, sale: SaleHeading) {
@@ -168,7 +187,7 @@ view AskOutButton(find: Find, sale: SaleHeading) {
 
 view Totals(group: SaleFinds) {
   owed = group.finds.filter_map(amount_owed)
-  promised = group.finds.filter_map(find => amount_promised(find.item, group.sale))
+  promised = group.finds.filter_map(find => amount_promised(find, group.sale))
 
   <dl class="totals">
     if not owed.is_empty() {
@@ -183,11 +202,11 @@ view Totals(group: SaleFinds) {
 }
 
 fn amount_owed(find: Find) -> Money? {
-  if find.item.standing is :yours(sold) and not find.is_picked_up { sold.price } else { none }
+  if stage_of(find) is :to_collect(sold) { sold.price } else { none }
 }
 
-fn amount_promised(item: ShownItem, sale: SaleHeading) -> Money? {
-  if item.standing is not :for_sale { return none }
-  schedule = item.offer.schedule
-  schedule.price_on(try schedule.day_reaching(try item.my_figure, sale.moving_day))
+fn amount_promised(find: Find, sale: SaleHeading) -> Money? {
+  :promised(figure) = stage_of(find) else return none
+  schedule = find.item.offer.schedule
+  schedule.price_on(try schedule.day_reaching(figure, sale.moving_day))
 }
