@@ -43,6 +43,18 @@ test "a shopper picks a day's price, and then withdraws" with scenarios, test_ta
   })
 }
 
+test "a figure that's out of range is refused at its field, with no question"
+    with scenarios, test_tabs {
+  (figure, reason) = each(("100", "It's already down to that"), ("49", "It won't get that low"))
+  play(() => {
+    Cast { bo, sofa, .. } = sofa_for_sale()
+    tab = bo.open_tab("/items/{sofa}")
+    tab.type("I'll buy it when it falls to", figure)
+    tab.click("Make a promise")
+    expect tab.has_text(css(".figure-row"), reason) and not tab.is_visible("Promise")
+  })
+}
+
 test "nobody buys, promises or withdraws once a promise has come due" with scenarios {
   play(() => {
     Cast { bo, cy, sofa, .. } = sofa_for_sale()

@@ -8,6 +8,7 @@ import ../../src/browsing { ShownItem, Sold }
 import ../../src/finds { Find, SaleFinds }
 import ../../src/releasing
 import ../../src/standing_by { MissedPromise }
+import ./committing
 import ./item_picture { ItemPicture }
 import ./layout { Narrow }
 import ./promise_forms { WithdrawButton }
@@ -144,13 +145,9 @@ view StandByButton(find: Find, missed: MissedPromise, sale: SaleHeading) {
     <button
       aria-label="Stand by at {@figure} for {@title}"
       on.click={
-        moving_day = sale.moving_day  // The page may hear of another while it asks.
+        question = "Stand by for {@title} at {@figure}?"
         detail = "If this deal falls through, your promise waits again. If the price is {@figure} or less by then, you may get it at once, and have to collect it {words.time_to_collect(sale)}."
-        if await dialog.confirm(
-          "Stand by for {@title} at {@figure}?",
-          detail: detail,
-          accept: "Stand by",
-        ) {
+        if await committing.confirm(sale, question, detail, "Stand by") is some(moving_day) {
           await Server.standing_by.choose(@decision.seen, moving_day, true)
         }
       }

@@ -1,11 +1,11 @@
 // One item, and what the person who is looking can do about it.
 import calls
 import icons { Icon }
-import widgets/dialog
 import ../../share/offers { Offer }
 import ../../share/sale_heading { SaleHeading }
 import ../../src/browsing { ItemPage }
 import ../../src/buying
+import ./committing
 import ./item_picture { LargePicture }
 import ./layout { Wide }
 import ./photo_tools { PhotoTools }
@@ -100,10 +100,9 @@ view BuyButton(offer: Offer, sale: SaleHeading) {
   <button
     class="primary"
     on.click={
-      moving_day = sale.moving_day  // The page may hear of another while it asks.
       question = "Buy {offer.details.title} for {@price}?"
       detail = "You can't undo this, and have to collect it by {words.collect_by(sale.today, sale)}. {sale.seller} gets your name and email, and you pay at pickup."
-      if await dialog.confirm(question, detail: detail, accept: "Buy it") {
+      if await committing.confirm(sale, question, detail, "Buy it") is some(moving_day) {
         await Server.buying.buy(@decision.seen, moving_day)
       }
     }

@@ -7,6 +7,7 @@ import ../../share/money { Price }
 import ../../share/offers { Offer }
 import ../../share/sale_heading { SaleHeading }
 import ../../src/promises { OwnPromise }
+import ./committing
 import ./layout { Field }
 import ./price_steps { PriceSteps }
 import ./words
@@ -20,21 +21,27 @@ pub view PromiseForm(offer: Offer, sale: SaleHeading) {
     none
   }
 
-  // A figure that's out of range needs no question, since the server refuses it and says why.
-  fn promise() {
+  fn send(amount: Price, moving_day: Date) {
+    await Server.promises.make(@decision.seen, moving_day, amount)
+  }
+
+  // A figure that's out of range needs no question, since the server refuses it and says why. The
+  // form has to await that itself, or the reason wouldn't be shown at the field.
+  fn submit() {
     amount = @figure else return
-    if @due_day is some(day) and day > sale.today { return ask(amount, day) }
-    await Server.promises.make(@decision.seen, sale.moving_day, amount)
+    match @due_day {
+      some(day) if day > sale.today => ask(amount, day)
+      else => await send(amount, sale.moving_day)
+    }
   }
 
   action ask(amount: Price, day: Date) {
     skip if running
 
-    moving_day = sale.moving_day  // The page may hear of another while it asks.
-    terms = words.price_and_day(offer.schedule.price_on(day), day, sale)
+    question = "Promise to pay {words.price_and_day(offer.schedule.price_on(day), day, sale)}?"
     detail = "You can withdraw until that day begins. If you get it, you have to collect it by {words.collect_by(day, sale)}, and {sale.seller} is told your name and email."
-    if await dialog.confirm("Promise to pay {terms}?", detail: detail, accept: "Promise") {
-      await Server.promises.make(@decision.seen, moving_day, amount)
+    if await committing.confirm(sale, question, detail, "Promise") is some(moving_day) {
+      await send(amount, moving_day)
     }
   }
 
@@ -52,7 +59,7 @@ pub view PromiseForm(offer: Offer, sale: SaleHeading) {
     can_pick={true}
     on.pick={@figure = value}
   />
-  <form on.submit={await promise()}>
+  <form on.submit={await submit()}>
     <div class="figure-row">
       <Field
         label="I'll buy it when it falls to"
