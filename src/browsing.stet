@@ -1,5 +1,6 @@
 // What anyone may look at, without signing in.
 import calls
+import json { Json }
 import time { Date }
 import server/backend { Now, User }
 import server/store
@@ -17,16 +18,19 @@ const samples_per_sale = 3
 pub data Sold { day: Date, price: Price }
 
 // An item's outcome as one person may see it, which doesn't say who else got it.
-pub type Standing = for_sale | yours(Sold) | sold(Sold) | unsold | taken_down
+pub type ShownOutcome = for_sale | yours(Sold) | sold(Sold) | unsold | taken_down
 
 // `is_released` is whether the person who is looking was released from it.
 pub data ShownItem {
   offer: Offer,
-  standing: Standing,
+  outcome: ShownOutcome,
   my_figure: Price?,
   is_released: Bool,
   is_hidden: Bool,
 }
+
+// A page that was opened under an earlier version still reads the field by this name.
+pub ShownItem is Json { outcome as "standing" }
 
 pub data SalePage { sale: SaleHeading, items: List<ShownItem>, viewer: Viewer }
 
@@ -76,7 +80,7 @@ pub fn offer(lot: Lot) -> Offer {
 }
 
 pub fn shown_item(lot: Lot, user: User?) -> ShownItem {
-  standing: Standing = match lot.outcome_for(user) {
+  outcome: ShownOutcome = match lot.outcome_for(user) {
     :for_sale => :for_sale
     :sold(deal) if lot.went_to(user) => :yours(Sold { day: deal.day, price: deal.price })
     :sold(deal) => :sold(Sold { day: deal.day, price: deal.price })
@@ -86,10 +90,10 @@ pub fn shown_item(lot: Lot, user: User?) -> ShownItem {
 
   ShownItem {
     offer: offer(lot),
-    standing,
+    outcome,
     my_figure: lot.figure_of(user),
     is_released: lot.has_released(user),
-    is_hidden: lot.item.is_hidden and standing is not :taken_down,
+    is_hidden: lot.item.is_hidden and outcome is not :taken_down,
   }
 }
 
@@ -99,7 +103,7 @@ pub fn shown_items(db: State, sale_id: Str, user: User?, now: Moment) -> List<Sh
 
 pub fn preview(db: State, id: Str, sale: Sale, now: Moment) -> SalePreview {
   var left = shown_items(db, id, none, now)
-  left.retain(item => item.standing is :for_sale)
+  left.retain(item => item.outcome is :for_sale)
   SalePreview {
     sale: heading(db, id, sale, now),
     left: left.size,
@@ -138,7 +142,7 @@ export query sale_page(user: User?, db: State, now: Now, id: Text) -> SalePage b
 
   sale = db.sale(id)
   var items = shown_items(db, id, user, now)
-  items.retain(item => item.standing is not :taken_down)
+  items.retain(item => item.outcome is not :taken_down)
   SalePage { sale: heading(db, id, sale, now), items, viewer: state.viewer(user, sale.seller_id) }
 }
 
@@ -171,14 +175,14 @@ spec fn may_see(user: User?, lot: Lot) -> Bool {
     and (not lot.item.is_hidden or user?.id == lot.seller_id or is_buyer)
 }
 
-// The price is today's, and the standing is what has become of the item.
+// The price is today's, and the outcome is what has become of the item.
 spec fn is_true_of(shown: ShownItem, lot: Lot, user: User?) -> Bool {
   shown.offer.price == lot.item.schedule.price_on(lot.today)
     and shown.is_hidden == lot.item.is_hidden
-    and match (lot.outcome(), shown.standing) {
+    and match (lot.outcome(), shown.outcome) {
       (:sold(deal), :yours(sold) | :sold(sold)) => sold.day == deal.day
         and sold.price == deal.price
-        and (shown.standing is :yours(_)) == (user?.id == deal.buyer_id)
+        and (shown.outcome is :yours(_)) == (user?.id == deal.buyer_id)
       (:for_sale, :for_sale) | (:unsold, :unsold) => true
       else => false
     }

@@ -49,12 +49,12 @@ pub fn accepted_lot(
     browsing.offer(lot),
     message: "Its price, description or photo has changed since you saw it. Take another look.",
   )
-  check_moving_day(moving_day, lot)
+  check_seen_moving_day(moving_day, lot)
   lot
 }
 
 // Moving day decides when a shopper has to collect, and which figures will be reached.
-pub fn check_moving_day(seen: Date, lot: Lot) {
+pub fn check_seen_moving_day(seen: Date, lot: Lot) {
   if seen != lot.moving_day {
     fail calls.invalid("Moving day has changed since you saw it. Take another look.")
   }

@@ -24,11 +24,11 @@ test "a visitor signs in where they are, and buys at today's price" with scenari
 
     tab.click("Buy it now for $85")
     tab.click("Cancel")
-    expect look_at(bo, sofa).standing is :for_sale
+    expect look_at(bo, sofa).outcome is :for_sale
     tab.click("Buy it now for $85")
     tab.click("Buy it")
     expect tab.is_visible("It's yours for $85")
-    expect look_at(cy, sofa).standing == :sold(Sold { day: march(2), price: 85 })
+    expect look_at(cy, sofa).outcome == :sold(Sold { day: march(2), price: 85 })
     expect open_tab("/").is_visible("Nothing for sale just now")
   })
 }
@@ -43,7 +43,7 @@ test "nobody buys what has been sold, or what's their own" with scenarios {
     expect refusal(bo, purchase) == "It's already yours."
     expect refusal(cy, purchase) == "Someone else got it first."
     pass_days(9)
-    expect look_at(bo, sofa).standing == yours(1, 100)
+    expect look_at(bo, sofa).outcome == yours(1, 100)
   })
 }
 
@@ -90,7 +90,7 @@ test "five people race to buy, and only the one who's told so has it" with scena
     expect replies.count(reply => reply.contains("Someone else got it first.")) == 4
     expect replies.count(reply => reply.status() == 200) == 1
     for i, shopper in shoppers {
-      expect (look_at(shopper, sofa).standing == yours(1, 100)) == (replies[i].status() == 200)
+      expect (look_at(shopper, sofa).outcome == yours(1, 100)) == (replies[i].status() == 200)
     }
   })
 }
@@ -134,13 +134,13 @@ test "a purchase is refused if the truck moves while it's being confirmed, unles
     wait(10s)
     tab.click("Buy it")
     if not moves_back {
-      expect look_at(bo, sofa).standing is :for_sale
+      expect look_at(bo, sofa).outcome is :for_sale
       expect tab.has_text(css("body"), new_moving_day)
       tab.click("Buy it now for $100")
       expect tab.has_text(css("dialog"), "collect it by Monday, Mar 1")
       tab.click("Buy it")
     }
 
-    expect look_at(bo, sofa).standing == yours(1, 100)
+    expect look_at(bo, sofa).outcome == yours(1, 100)
   })
 }

@@ -46,7 +46,7 @@ test "a shopper gets notice at six, and then wins as usual" with scenarios {
 
     night = checkpoint()
     run_until(friday, 24h)
-    expect look_at(bo, sofa).standing == yours(wednesday, 70)
+    expect look_at(bo, sofa).outcome == yours(wednesday, 70)
     expect openings_to("bo", night) == ["You get Sofa for 70.00 USD."]
     expect openings_to("ann", night) == ["bo gets Sofa for 70.00 USD."]
   })
@@ -64,8 +64,8 @@ test "one notice names all that's due tomorrow, and there's time to withdraw" wi
     bo.send(withdrawal_of(lamp, 70))
 
     run_until(thursday, 17h)
-    expect look_at(bo, sofa).standing == yours(wednesday, 70)
-    expect look_at(bo, lamp).standing is :for_sale
+    expect look_at(bo, sofa).outcome == yours(wednesday, 70)
+    expect look_at(bo, lamp).outcome is :for_sale
     expect notices_to("bo", since) == [first]
     run_until(thursday, 18h)
     expect notices_to("bo", since) == [first, [line("Desk", friday, 50, friday)]]
@@ -145,7 +145,7 @@ test "each sale gives notice at its own six o'clock, and not of a later promise"
     cy.send(promise_on(lamp, 85))
     run_until(tuesday, 9h)
     expect notices_to("cy", since).is_empty()
-    expect look_at(cy, lamp).standing == yours(tuesday, 85)
+    expect look_at(cy, lamp).outcome == yours(tuesday, 85)
   })
 }
 
@@ -184,7 +184,7 @@ test "a promise that waits again after a release gets notice only if that was be
     run_until(thursday, 1h)
     expect letters_to("bo", since)[0][0].starts_with("Sofa is back on sale")
     expect notices_to("bo", since) == expected
-    expect look_at(bo, sofa).standing == yours(thursday, 55)
+    expect look_at(bo, sofa).outcome == yours(thursday, 55)
   })
 }
 

@@ -98,7 +98,7 @@ test "a win that's hidden at the stroke of midnight is still mailed, and stays h
     admin.send(hiding)
     wait(1m)
     expect since.outgoing_calls("MAIL bo@example.com").size == 1
-    expect look_at(bo, sofa).standing == yours(2, 85) and look_at(bo, sofa).is_hidden
+    expect look_at(bo, sofa).outcome == yours(2, 85) and look_at(bo, sofa).is_hidden
     expect refusal(admin, hiding) == "It has already been hidden or taken down."
   })
 }
@@ -128,7 +128,7 @@ test "everyone else is refused as if a hidden item had been taken down" with sce
     }
 
     found = copy cy.send(Server.finds.mine())[0].finds[0].item
-    expect found.standing is :taken_down and not found.is_hidden
+    expect found.outcome is :taken_down and not found.is_hidden
   })
 }
 

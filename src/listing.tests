@@ -113,7 +113,7 @@ test "if an edit races a promise or a purchase, just one of them goes through" w
     pass_days(2)
     seen = look_at(bo, sofa)
     expect seen.offer.details.title == if is_edited { "Cushion" } else { "Sofa" }
-    expect (seen.standing is :yours(_)) == is_accepted
+    expect (seen.outcome is :yours(_)) == is_accepted
   })
 }
 
@@ -150,7 +150,7 @@ test "staff can't take an item down under a name that they didn't see" with scen
     ((clerk, _), stale) = (invited("clerk", :staff), take_down_of(sofa))
     _ = ann.send(renaming_of(ann, sofa, "Green couch"))
     expect clerk.send(stale) fails e and e.code == "changed_elsewhere"
-    expect look_at(bo, sofa).standing is :for_sale
+    expect look_at(bo, sofa).outcome is :for_sale
 
     clerk.send(take_down_of(sofa))
     expect refusal(bo, Server.browsing.item_page(sofa)) == "That has been taken off the sale."

@@ -62,7 +62,7 @@ test "an account that an earlier version disabled loses its waiting promises too
     pass_days(1)
     start(["SAVED_BY=old"])
     pass_days(1)
-    expect look_at(cy, sofa).standing == yours(3, 70)
-    expect look_at(cy, lamp).standing is :sold(sold) and sold.price == 85
+    expect look_at(cy, sofa).outcome == yours(3, 70)
+    expect look_at(cy, lamp).outcome is :sold(sold) and sold.price == 85
   })
 }

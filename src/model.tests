@@ -5,7 +5,7 @@ import server/scenarios { Checkpoint, TestClient, checkpoint, kill, move_clock, 
 import ../share/collecting { CollectDays }
 import ../share/money { Money, Price }
 import ../share/offers { Appearance }
-import ./browsing { Sold, Standing }
+import ./browsing { Sold, ShownOutcome }
 import ./finds
 import ./hiding
 import ./listing
@@ -492,7 +492,7 @@ fn Stage.change_plans(self, edit model: Model, truck: Truck, has_new_address: Bo
 fn Stage.try_to_undo_deal(edit self, edit model: Model, thing: Thing) {
   item = copy model.items[Int(thing)]
   Gone { shopper, day, price, .. } = item.gone else return
-  expect look_at(@shoppers[Int(shopper)], item.id).standing == yours(day, dollars(price))
+  expect look_at(@shoppers[Int(shopper)], item.id).outcome == yours(day, dollars(price))
   for anyone in Shopper.all {
     @act(edit model, :buy(anyone, thing))
     @act(edit model, :withdraw(anyone, thing))
@@ -501,7 +501,7 @@ fn Stage.try_to_undo_deal(edit self, edit model: Model, thing: Thing) {
 
 fn Stage.check_shopper(self, model: Model, shopper: Shopper) {
   expected = model.items.map(item => {
-    standing: Standing = if item.is_hidden and item.gone?.shopper != shopper {
+    outcome: ShownOutcome = if item.is_hidden and item.gone?.shopper != shopper {
       :taken_down
     } else if item.gone is some(gone) {
       sold = Sold { day: march(gone.day), price: dollars(gone.price) }
@@ -514,7 +514,7 @@ fn Stage.check_shopper(self, model: Model, shopper: Shopper) {
       :for_sale
     }
 
-    (item.id, standing, item.figure_of(shopper).map(dollars), item.released.has(shopper))
+    (item.id, outcome, item.figure_of(shopper).map(dollars), item.released.has(shopper))
   })
 
   expect letters_to(shopper.name, @since).filter(it => not it[0].starts_with("You get"))
@@ -523,8 +523,8 @@ fn Stage.check_shopper(self, model: Model, shopper: Shopper) {
   client = @shoppers[Int(shopper)]
   page = client.send(Server.browsing.sale_page(@sale))
   expect page.sale.moving_day == march(model.moving_day)
-  expect page.items.map(it => (it.offer.id, it.standing, it.my_figure, it.is_released))
-    == expected.filter(((_, standing, _, _)) => standing is not :taken_down)
+  expect page.items.map(it => (it.offer.id, it.outcome, it.my_figure, it.is_released))
+    == expected.filter(((_, outcome, _, _)) => outcome is not :taken_down)
 
   expect client.send(Server.browsing.open_sales(none)).sales.is_empty()
     == (model.today > model.moving_day or not model.items.any(it => it.is_public()))
@@ -532,9 +532,9 @@ fn Stage.check_shopper(self, model: Model, shopper: Shopper) {
   groups = client.send(Server.finds.mine())
   expect groups
       .flat_map(it => it.finds)
-      .map(it => (it.item.offer.id, it.item.standing, it.item.my_figure, it.item.is_released))
+      .map(it => (it.item.offer.id, it.item.outcome, it.item.my_figure, it.item.is_released))
     == expected.filter(
-      ((_, standing, figure, is_released)) => standing is :yours(_)
+      ((_, outcome, figure, is_released)) => outcome is :yours(_)
         or figure is not none
         or is_released
     )

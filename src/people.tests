@@ -83,12 +83,12 @@ test "disabling cancels a promise for good, unless it has already won" with scen
     ed = signed_in("ed")
     if is_disabled_in_time {
       seen = look_at(ed, sofa)
-      expect seen.standing is :for_sale and seen.offer.price == 85 and seen.my_figure is none
+      expect seen.outcome is :for_sale and seen.offer.price == 85 and seen.my_figure is none
       pass_days(1)
-      expect look_at(cy, sofa).standing == yours(3, 70)
+      expect look_at(cy, sofa).outcome == yours(3, 70)
     } else {
       pass_days(1)
-      expect look_at(ed, sofa).standing == yours(2, 85)
+      expect look_at(ed, sofa).outcome == yours(2, 85)
     }
   })
 }
@@ -108,10 +108,10 @@ test "disabling cancels promises at every sale, and leaves purchases and their o
     set_disabled_by_name(signed_in("admin"), "bo", true)
     move_truck(ann, sale, 5)
     pass_days(3)
-    expect [sofa, rug].all(id => look_at(cy, id).standing is :for_sale)
-    expect look_at(cy, bike).standing == yours(4, 55)
+    expect [sofa, rug].all(id => look_at(cy, id).outcome is :for_sale)
+    expect look_at(cy, bike).outcome == yours(4, 55)
     set_disabled_by_name(signed_in("admin"), "bo", false)
-    expect look_at(signed_in("bo"), lamp).standing == yours(1, 100)
+    expect look_at(signed_in("bo"), lamp).outcome == yours(1, 100)
   })
 }
 
@@ -128,6 +128,6 @@ test "a promise that races its maker's disabling never wins" with scenarios {
     replies = simulate(only: [], () => tasks.map_index(2, i => calls[i].send()))
     expect replies[1].status() == 200
     pass_days(1)
-    expect look_at(cy, sofa).standing is :for_sale
+    expect look_at(cy, sofa).outcome is :for_sale
   })
 }

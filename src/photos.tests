@@ -126,7 +126,7 @@ test "nobody buys or promises once the photo isn't the one that they saw" with s
     }
 
     cy.send(purchase_of(sofa))
-    expect look_at(cy, sofa).standing == yours(1, 100)
+    expect look_at(cy, sofa).outcome == yours(1, 100)
   })
 }
 
@@ -140,7 +140,7 @@ test "a photo that's replaced as a shopper confirms stops their purchase"
     add_photo(ann, sofa)
     expect becomes_true(10s, () => tab.attribute(css(".large img"), "src") == photo_address(sofa))
     tab.click("Buy it")
-    expect look_at(cy, sofa).standing is :for_sale
+    expect look_at(cy, sofa).outcome is :for_sale
 
     tab.click("Buy it now for $100")
     tab.click("Buy it")

@@ -55,7 +55,7 @@ test "a new moving day is mailed, with each promise that it cuts off or revives"
     expect tuesday.outgoing_calls("MAIL").size == 2
 
     pass_days(2)
-    expect look_at(cy, sofa).standing == yours(4, 55)
+    expect look_at(cy, sofa).outcome == yours(4, 55)
   })
 }
 
@@ -171,7 +171,7 @@ test "someone who stands by is mailed a new moving day, but not a new address" w
     bo.send(stopping)
     pass_days(25)
     ann.send(release_of(sale, "cy", [sofa]))
-    expect look_at(bo, sofa).standing is :for_sale and look_at(bo, sofa).offer.price == 50
+    expect look_at(bo, sofa).outcome is :for_sale and look_at(bo, sofa).offer.price == 50
   })
 }
 

@@ -39,7 +39,7 @@ test "a shopper picks a day's price, and then withdraws" with scenarios, test_ta
     tab.click("Withdraw my promise on Sofa")
     tab.click("Withdraw it")
     pass_days(4)
-    expect look_at(bo, sofa).standing is :for_sale and look_at(bo, sofa).my_figure is none
+    expect look_at(bo, sofa).outcome is :for_sale and look_at(bo, sofa).my_figure is none
   })
 }
 
@@ -68,7 +68,7 @@ test "nobody buys, promises or withdraws once a promise has come due" with scena
     }
 
     pass_days(9)
-    expect look_at(bo, sofa).standing == yours(2, 85)
+    expect look_at(bo, sofa).outcome == yours(2, 85)
   })
 }
 
@@ -79,7 +79,7 @@ test "a purchase beats a promise that's still waiting" with scenarios {
     pass_days(1)
     cy.send(purchase_of(sofa))
     pass_days(1)
-    expect look_at(cy, sofa).standing == yours(2, 85)
+    expect look_at(cy, sofa).outcome == yours(2, 85)
   })
 }
 
@@ -96,7 +96,7 @@ test "a tie goes to whoever promised first, unless they withdrew and promised ag
     }
 
     pass_days(2)
-    expect look_at(if starts_over { cy } else { bo }, sofa).standing == yours(3, 70)
+    expect look_at(if starts_over { cy } else { bo }, sofa).outcome == yours(3, 70)
   })
 }
 
@@ -132,7 +132,7 @@ test "an earlier truck cuts a promise off, unless it's put back in time" with sc
     is_put_back = each(false, true)
     if is_put_back { move_truck(ann, sale, 4) }
     pass_days(5)
-    expect look_at(bo, sofa).standing == if is_put_back { yours(4, 55) } else { :unsold }
+    expect look_at(bo, sofa).outcome == if is_put_back { yours(4, 55) } else { :unsold }
   })
 }
 
@@ -150,7 +150,7 @@ test "a withdrawal that's sent before midnight but arrives after it is too late"
     tab.click("Withdraw it")
     move_clock(15s)
     expect becomes_true(10s, () => tab.has_text(css("body"), "Your promise has come due"))
-    expect look_at(bo, sofa).standing == yours(2, 85)
+    expect look_at(bo, sofa).outcome == yours(2, 85)
   })
 }
 
@@ -200,9 +200,9 @@ test "a promise comes due at midnight where the sale is" with scenarios {
     futon = list_item(ann, start_sale(ann, zone_name: "Asia/Tokyo"), "Futon")
     bo.send(promise_on(futon, 85))
     move_clock(6h - 1m)
-    expect look_at(bo, futon).standing is :for_sale
+    expect look_at(bo, futon).outcome is :for_sale
     move_clock(1m)
-    expect look_at(bo, futon).standing == yours(2, 85)
+    expect look_at(bo, futon).outcome == yours(2, 85)
   })
 }
 
@@ -219,7 +219,7 @@ test "a win stands if the server's clock is then set back past midnight" with sc
     if restarts { start([]) }
     expect refusal(cy, purchase_of(sofa)) == "Someone else got it first."
     expect refusal(bo, withdrawal_of(sofa, 85)).contains("Your promise has come due")
-    expect look_at(bo, sofa).standing == yours(2, 85)
+    expect look_at(bo, sofa).outcome == yours(2, 85)
   })
 }
 
@@ -232,7 +232,7 @@ test "promises that are made at once are all kept, and just one wins" with scena
     pass_days(1)
     seen = shoppers.map(shopper => look_at(shopper, sofa))
     expect seen.all(item => item.my_figure == 85)
-    expect seen.count(item => item.standing == yours(2, 85)) == 1
+    expect seen.count(item => item.outcome == yours(2, 85)) == 1
   })
 }
 

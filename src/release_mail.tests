@@ -104,7 +104,7 @@ test "one step releases 299 of a stranger's 300 things, and mails each person on
     expect total_sold(ann, sale) == 100
     expect ann.send(Server.pickups.of_sale(sale))[0].parcels.map(it => copy it.id) == [sofa]
     items = cy.send(Server.browsing.sale_page(sale)).items
-    expect items.count(it => it.standing is :for_sale and it.offer.price == 100) == 299
+    expect items.count(it => it.outcome is :for_sale and it.offer.price == 100) == 299
     expect letters_to("cy", since).map(letter => letter.count(it => it.contains("has ended")))
       == [40]
     expect letters_to("ed", since).map(letter => letter.count(it => it.contains("released you")))

@@ -32,9 +32,9 @@ test "only the seller releases an overdue deal, and the item is then for sale to
       expect refusal(other, release) == "You have no such sale."
     }
 
-    expect look_at(bo, sofa).standing == yours(1, 100) and total_sold(ann, sale) == 100
+    expect look_at(bo, sofa).outcome == yours(1, 100) and total_sold(ann, sale) == 100
     ann.send(release)
-    expect look_at(cy, sofa).standing is :for_sale
+    expect look_at(cy, sofa).outcome is :for_sale
     expect look_at(cy, sofa).offer == Offer { ..as_listed, price: 70 }
     expect total_sold(ann, sale) == 0 and ann.send(Server.pickups.of_sale(sale)).is_empty()
     expect bo.send(Server.browsing.item_page(sofa)).directions is none
@@ -62,7 +62,7 @@ test "a release that's allowed only after moving day leaves the item unsold" wit
     expect refusal(ann, release_of(sale, "bo", [sofa])) == too_soon
     pass_days(1)
     ann.send(release_of(sale, "bo", [sofa]))
-    expect look_at(cy, sofa).standing is :unsold
+    expect look_at(cy, sofa).outcome is :unsold
   })
 }
 
@@ -129,11 +129,11 @@ test "a buyer asks out, takes it back and asks again, and the seller is mailed o
     bo.send(request_on(sofa))
     wait(10s)
     expect openings_to("ann", since) == ["bo has asked to be released from Sofa."]
-    expect look_at(bo, sofa).standing == yours(2, 85)
+    expect look_at(bo, sofa).outcome == yours(2, 85)
     ann.send(release_of(sale, "bo", [sofa]))
-    expect look_at(bo, sofa).standing is :for_sale and look_at(bo, sofa).offer.price == 85
+    expect look_at(bo, sofa).outcome is :for_sale and look_at(bo, sofa).offer.price == 85
     pass_days(4)
-    expect look_at(bo, sofa).standing is :unsold
+    expect look_at(bo, sofa).outcome is :unsold
   })
 }
 
@@ -252,7 +252,7 @@ test "a deal that comes to qualify while the seller is confirming isn't released
     pass_days(1)
     expect becomes_true(10s, () => tab.has_text(css(".buyers"), "Release all 3"))
     tab.click("Release for good")
-    expect look_at(bo, sofa).standing == yours(2, 85)
+    expect look_at(bo, sofa).outcome == yours(2, 85)
   })
 }
 
@@ -263,7 +263,7 @@ test "a hidden item that's released is left unsold, and stays hidden" with scena
     signed_in("admin").send(hiding_of(sofa))
     pass_days(2)
     ann.send(release_of(sale, "bo", [sofa]))
-    expect look_at(ann, sofa).standing is :unsold and look_at(ann, sofa).is_hidden
+    expect look_at(ann, sofa).outcome is :unsold and look_at(ann, sofa).is_hidden
     expect ann.open_tab("/items/{sofa}").is_visible("It was left unsold.")
     expect ann.open_tab("/selling/{sale}").is_visible("Not for sale")
     for outsider in [bo, cy] {
@@ -287,7 +287,7 @@ test "if a release races a tick, just one of them goes through" with scenarios {
     replies = simulate(only: [], () => tasks.map_index(2, i => ann.post_call(racing[i])))
     is_released = replies[0].status() == 200
     expect is_released != (replies[1].status() == 200)
-    expect look_at(bo, sofa).standing == if is_released { :for_sale } else { yours(1, 100) }
+    expect look_at(bo, sofa).outcome == if is_released { :for_sale } else { yours(1, 100) }
   })
 }
 
@@ -305,7 +305,7 @@ test "if a release races the buyer's taking back their request, just one goes th
     replies = simulate(only: [], () => tasks.map_index(2, i => racing[i].send()))
     is_released = replies[0].status() == 200
     expect is_released != (replies[1].status() == 200)
-    expect look_at(bo, sofa).standing == if is_released { :for_sale } else { yours(1, 100) }
+    expect look_at(bo, sofa).outcome == if is_released { :for_sale } else { yours(1, 100) }
   })
 }
 

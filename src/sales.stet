@@ -70,7 +70,7 @@ export mutation start(
     collect_days,
   }
 
-  check_moving_day(moving_day, sale.today(tx.now))
+  check_day_in_range(moving_day, sale.today(tx.now))
   id = tx.new_id()
   db.set_evening(id, sale, sale.today(tx.now))
   db.add_sale(id, sale, directions)
@@ -93,7 +93,7 @@ export mutation change(
       fail calls.invalid("This sale is over, so its day can't change.", field: "moving_day")
     }
 
-    check_moving_day(moving_day, sale.today(tx.now))
+    check_day_in_range(moving_day, sale.today(tx.now))
   }
 
   plan_mail.announce(db, edit tx, id, moving_day, directions != was.directions)
@@ -102,7 +102,7 @@ export mutation change(
   details
 }
 
-fn check_moving_day(day: Date, today: Date) {
+fn check_day_in_range(day: Date, today: Date) {
   if day < today {
     fail calls.invalid("That day has already passed.", field: "moving_day")
   }

@@ -58,7 +58,7 @@ fn is_done(bo: TestClient, decision: Decision, id: Str) -> Bool {
   finds = bo.send(Server.finds.mine()).flat_map(it => it.finds)
   is_standing_by = finds.any(it => it.item.offer.id == id and it.is_standing_by)
   match decision {
-    :buy => look_at(bo, id).standing is :yours(_)
+    :buy => look_at(bo, id).outcome is :yours(_)
     :promise => look_at(bo, id).my_figure is not none
     :stand_by => is_standing_by
     :withdraw => look_at(bo, id).my_figure is none

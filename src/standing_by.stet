@@ -42,7 +42,7 @@ export mutation choose(
     missed,
     message: "It has gone to someone else since you saw it. Take another look.",
   )
-  if is_standing_by { buying.check_moving_day(moving_day, lot) }
+  if is_standing_by { buying.check_seen_moving_day(moving_day, lot) }
   db.set_standing_by(user, lot, is_standing_by)
 }
 

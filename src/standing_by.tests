@@ -41,7 +41,7 @@ test "a shopper stands by in their finds, and can stop" with scenarios, test_tab
 
     pass_days(2)
     ann.send(release_of(sale, "bo", [sofa]))
-    expect look_at(cy, sofa).standing == if stops { :for_sale } else { yours(3, 70) }
+    expect look_at(cy, sofa).outcome == if stops { :for_sale } else { yours(3, 70) }
   })
 }
 
@@ -105,7 +105,7 @@ test "a promise that stands by and isn't reached yet waits again, ahead of new o
     ed.send(promise_on(sofa, 55))
     pass_days(1)
     wait(10s)
-    expect look_at(di, sofa).standing == yours(4, 55)
+    expect look_at(di, sofa).outcome == yours(4, 55)
     expect letters_to("di", since)[1][0] == "You get Sofa for 55.00 USD."
   })
 }
@@ -170,7 +170,7 @@ test "nobody who stood by gets the item, or a mail, once the sale is over" with 
     since = checkpoint()
     ann.send(release_of(sale, "bo", [sofa]))
     wait(10s)
-    expect look_at(cy, sofa).standing is :unsold and letters_to("cy", since).is_empty()
+    expect look_at(cy, sofa).outcome is :unsold and letters_to("cy", since).is_empty()
   })
 }
 
@@ -193,9 +193,9 @@ test "disabling ends standing by for good, and nobody gets what's hidden" with s
     pass_days(2)
     ann.send(release_of(sale, "bo", [sofa]))
     if is_hidden {
-      expect look_at(ann, sofa).standing is :unsold and look_at(ann, sofa).is_hidden
+      expect look_at(ann, sofa).outcome is :unsold and look_at(ann, sofa).is_hidden
     } else {
-      expect look_at(di, sofa).standing == yours(3, 70)
+      expect look_at(di, sofa).outcome == yours(3, 70)
     }
   })
 }
@@ -211,13 +211,13 @@ test "a choice lasts for one deal, even if the next is on the same day at the sa
     for shopper in [cy, di] { shopper.send(standing_by_on(sofa, 85)) }
     bo.send(request_on(sofa))
     ann.send(release_of(sale, "bo", [sofa]))
-    expect look_at(cy, sofa).standing == yours(2, 85) and not only_find(di).is_standing_by
+    expect look_at(cy, sofa).outcome == yours(2, 85) and not only_find(di).is_standing_by
     expect di.send(standing_by_on(sofa, 85)) fails e and e.code == "changed_elsewhere"
     if chooses_again { di.send(standing_by_on(sofa, 85, deal_number: 1)) }
 
     cy.send(request_on(sofa))
     ann.send(release_of(sale, "cy", [sofa]))
-    expect look_at(di, sofa).standing == if chooses_again { yours(2, 85) } else { :for_sale }
+    expect look_at(di, sofa).outcome == if chooses_again { yours(2, 85) } else { :for_sale }
   })
 }
 
@@ -294,7 +294,7 @@ test "whoever stops standing by as the deal is released is told if they were too
     has_stopped = replies[1].status() == 200
     expect replies[0].status() == 200 and has_stopped != replies[1].contains(too_late)
     pass_days(1)
-    expect (look_at(cy, sofa).standing is :for_sale) == has_stopped
+    expect (look_at(cy, sofa).outcome is :for_sale) == has_stopped
   })
 }
 
@@ -314,6 +314,6 @@ test "standing by that races the shopper's disabling never wins" with scenarios 
     expect replies[1].status() == 200
     pass_days(2)
     ann.send(release_of(sale, "bo", [sofa]))
-    expect look_at(ann, sofa).standing is :for_sale
+    expect look_at(ann, sofa).outcome is :for_sale
   })
 }

@@ -1,10 +1,11 @@
-// Mail that an earlier version queued still goes out. Its queues' names and its JSON are written
-// out here, so that a change to the server's own can't change them too.
+// An earlier version's queued mail and open pages still work. The names and the JSON that they use
+// are written out here, so that a change to the server's own can't change them too.
 import json
 import server/jobs
 import server/saved_state { Tx }
 import server/scenarios { checkpoint, kill, start }
-import ./main { play_across_upgrade }
+import ./browsing
+import ./main { play, play_across_upgrade }
 import ./state { State }
 import ./helpers/accounts { joined }
 import ./helpers/calendar { monday, run_until, thursday }
@@ -93,5 +94,12 @@ test "held-up mail of every kind outlasts a restart, and an upgrade" with scenar
     expect subjects_to("cy", since) == ["Back on sale"]
     expect subjects_to("di", since).sorted() == ["A change of plans", "Coming due tomorrow"]
     expect since.outgoing_calls("MAIL").size == 8
+  })
+}
+
+test "an item's outcome is sent under the name that an open page knows" with scenarios {
+  play(() => {
+    Cast { bo, sofa, .. } = sofa_for_sale()
+    expect bo.post_call(Server.browsing.item_page(sofa)).contains(`"standing":"for_sale"`)
   })
 }

@@ -27,9 +27,9 @@ test "a sale in GMT-5 runs five hours behind GMT" with scenarios, test_tabs {
 
     run_until(tuesday, 4h + 59m)
     if withdraws { bo.send(withdrawal_of(futon, 85)) }
-    expect look_at(bo, futon).standing is :for_sale
+    expect look_at(bo, futon).outcome is :for_sale
     run_until(tuesday, 5h)
-    expect look_at(bo, futon).standing == if withdraws { :for_sale } else { yours(tuesday, 85) }
+    expect look_at(bo, futon).outcome == if withdraws { :for_sale } else { yours(tuesday, 85) }
   })
 }
 
@@ -46,9 +46,9 @@ test "a sale in Etc/GMT-5 keeps its midnight, and is called GMT+5" with scenario
     run_until(monday, 18h + 59m)
     expect letters_to("bo", since).map(it => copy it[1])
       == ["You can still withdraw until midnight tonight, GMT+5 time."]
-    expect look_at(bo, futon).standing is :for_sale
+    expect look_at(bo, futon).outcome is :for_sale
     run_until(monday, 19h)
-    expect look_at(bo, futon).standing == yours(tuesday, 85)
+    expect look_at(bo, futon).outcome == yours(tuesday, 85)
   })
 }
 

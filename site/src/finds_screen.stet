@@ -26,10 +26,10 @@ view FindsScreen() at "/finds" in Narrow {
       <a class="button" href="/">"See the sales"</a>
     </div>
   }
-  for group in @groups key group.sale.id { <SaleCard group={group}/> }
+  for group in @groups key group.sale.id { <FindsAtSale group={group}/> }
 }
 
-view SaleCard(group: SaleFinds) {
+view FindsAtSale(group: SaleFinds) {
   sale = group.sale
 
   <article class="card stack">
@@ -59,7 +59,7 @@ type Stage =
   | missed
 
 fn stage_of(find: Find) -> Stage {
-  match (find.item.standing, find.item.my_figure, find.missed) {
+  match (find.item.outcome, find.item.my_figure, find.missed) {
     (:yours(_), _, _) if find.is_picked_up => :picked_up
     (:yours(sold), _, _) => :to_collect(sold)
     (:for_sale, some(figure), _) => :promised(figure)
@@ -83,7 +83,7 @@ view FindRow(find: Find, sale: SaleHeading) {
     <div class="thumbnail"><ItemPicture item={find.item}/></div>
     <div class="about">
       <p>
-        if find.item.standing is :taken_down {
+        if find.item.outcome is :taken_down {
           {offer.details.title}
         } else {
           <a href="/items/{offer.id}">{offer.details.title}</a>

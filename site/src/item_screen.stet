@@ -39,7 +39,7 @@ view ItemScreen(id: Text) at "/items/{id}" in Wide {
       if not @details.description.is_blank() { <p class="as-typed">{@details.description}</p> }
     </div>
     <div class="stack">
-      if @page.item.standing is :for_sale {
+      if @page.item.outcome is :for_sale {
         <ForSale page={@page}/>
       } else {
         <Ending page={@page}/>
@@ -112,13 +112,13 @@ view BuyButton(offer: Offer, sale: SaleHeading) {
 }
 
 view Ending(page: ItemPage) {
-  <div class="card stack ending" class.won={page.item.standing is :yours(_)}>
-    match page.item.standing {
+  <div class="card stack ending" class.won={page.item.outcome is :yours(_)}>
+    match page.item.outcome {
       :yours(sold) => <h2>"It's yours for {words.money(sold.price, page.sale.currency)}"</h2>
       :sold(_) => <h2>"Sold"</h2>
       else => <h2>"No longer for sale"</h2>
     }
-    if page.item.standing is :yours(sold) and page.directions is some(directions) {
+    if page.item.outcome is :yours(sold) and page.directions is some(directions) {
       <p>"Collect it by {words.collect_by(sold.day, page.sale)}."</p>
       <p>"Pay {page.sale.seller} when you pick it up. {words.truck(page.sale)}."</p>
       <p class="directions as-typed"><Icon name={icons.map_pin}/>{directions}</p>

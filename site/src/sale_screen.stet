@@ -20,7 +20,7 @@ view SaleScreen(
     Category.all.filter(it => @page.items.any(item => item.offer.details.category == it))
   live shown = @page.items
     .filter(item => is_match(item, @search, @category))
-    .sorted_by(item => item.standing is not :for_sale)
+    .sorted_by(item => item.outcome is not :for_sale)
 
   <title>{@page.sale.title}</title>
   <SaleBanner sale={@page.sale}>
@@ -74,9 +74,9 @@ view SaleBanner(sale: SaleHeading, children: view()) {
 }
 
 view ItemCard(item: ShownItem, sale: SaleHeading) {
-  <li class="tile" class.gone={item.standing is :sold(_) | :unsold}>
+  <li class="tile" class.gone={item.outcome is :sold(_) | :unsold}>
     <ItemPicture item={item}/>
-    match item.standing {
+    match item.outcome {
       :for_sale => <span class="price-tag corner">
         {words.money(item.offer.price, sale.currency)}
       </span>
@@ -86,7 +86,7 @@ view ItemCard(item: ShownItem, sale: SaleHeading) {
     }
     <h3><a href="/items/{item.offer.id}">{item.offer.details.title}</a></h3>
     <small class="muted">{words.outlook(item, sale)}</small>
-    if item.standing is :for_sale and item.my_figure is some(figure) {
+    if item.outcome is :for_sale and item.my_figure is some(figure) {
       <p><span class="badge primary">"You promised {words.money(figure, sale.currency)}"</span></p>
     }
     if item.is_hidden { <p><HiddenBadge/></p> }

@@ -58,7 +58,7 @@ pub fn price_and_day(price: Money, day: Date, sale: SaleHeading) -> Text {
 
 // Where an item's price goes from here, or else how it ended.
 pub fn outlook(item: ShownItem, sale: SaleHeading) -> Text {
-  match item.standing {
+  match item.outcome {
     :for_sale => coming_prices(item, sale)
     :yours(sold) => "It's yours, bought for {price_and_day(sold.price, sold.day, sale)}"
     :sold(sold) => "Went for {price_and_day(sold.price, sold.day, sale)}"

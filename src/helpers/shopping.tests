@@ -3,7 +3,7 @@
 import calls { ExportCall, Seen }
 import server/scenarios { TestClient, anonymous }
 import ../../share/money { Price }
-import ../browsing { ItemPage, ShownItem, Sold, Standing }
+import ../browsing { ItemPage, ShownItem, Sold, ShownOutcome }
 import ../buying
 import ../promises { OwnPromise }
 import ../releasing
@@ -14,7 +14,7 @@ pub fn look_at(shopper: TestClient, id: Str) -> ShownItem {
   shopper.send(Server.browsing.item_page(id)).item
 }
 
-pub fn yours(day: Int, price: Price) -> Standing { :yours(Sold { day: march(day), price }) }
+pub fn yours(day: Int, price: Price) -> ShownOutcome { :yours(Sold { day: march(day), price }) }
 
 fn public_page(id: Str) -> ItemPage { anonymous().send(Server.browsing.item_page(id)) }
 
