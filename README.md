@@ -63,7 +63,7 @@ A moving sale where prices fall each day until the truck comes. A seller lists t
 - They keep a shopper's place in line, but until their promise comes due, someone can buy the item, its seller or staff can take it down, or an earlier truck can cut the promise off.
 - They trust Stet's store and its sign-in, and say nothing of a call that panics or of how long one takes. They end at the server's answer, and don't cover the page.
 - The ones about secrets compare one reply at a time, from just the calls that are listed above. They wouldn't notice a change that copied a secret to somewhere public, such as a user's name. They don't hide that an item was released or how often, and someone who sees it go straight to a new buyer can guess that somebody had stood by.
-- The rules in src/state.stet are about changes, so they don't vouch for rows that another release saved.
+- The rules in src/state.stet are about changes, so they don't vouch for rows that another version saved.
 
 ## What's checked as it runs
 Every change is checked against the rules in src/state.stet before it's saved. Two of them are only checked, and not proved: that only staff can set someone else's name, and that nobody lists more than 3,000 items. It's also checked that a hidden item has no photo, and that an account is disabled before its promises are canceled or its standing by is ended.

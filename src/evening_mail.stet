@@ -27,7 +27,7 @@ pub fn add_jobs(edit router: backend.Router) {
   router.background(() => member_mail.send_queued(Notices {}, still_true, wording))
 }
 
-// Earlier releases gave a sale no evenings. One that has them keeps its place, so that a restart
+// Earlier versions gave a sale no evenings. One that has them keeps its place, so that a restart
 // sends no second notice.
 pub fn add_missing_evenings() {
   database.change(rules.no_caller(), (db, tx) => {

@@ -27,7 +27,7 @@ pub fn add_first_admin() {
   )
 }
 
-// Earlier releases left a disabled account's promises waiting.
+// Earlier versions left a disabled account's promises waiting.
 pub fn cancel_promises_of_disabled() {
   for member in database.members().list().items {
     if not member.disabled { continue }

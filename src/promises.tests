@@ -154,7 +154,7 @@ test "a withdrawal that's sent before midnight but arrives after it is too late"
   })
 }
 
-// With the truck coming today, the form is gone by the time that he confirms.
+// A truck that comes today leaves no price to wait for, but the form stays until he has answered.
 test "a promise is refused if the truck moves while it's being confirmed"
     with scenarios, test_tabs {
   day = each(2, 1)
@@ -185,7 +185,6 @@ test "a page that hasn't heard of a later truck makes no promise without asking"
     expect look_at(bo, sofa).my_figure is none
     expect tab.has_text(css("body"), new_moving_day)
 
-    tab.set_network(:ok)
     expect becomes_true(1m, () => tab.has_text(css("main"), "The truck comes on Friday"))
     tab.click("Make a promise")
     expect tab.is_visible("Promise to pay $55 on Thursday?")

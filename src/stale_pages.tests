@@ -1,4 +1,8 @@
 // Pages that are left open, with a question showing, while what they show is changed.
+//
+// A page takes a moment to hear of a change, and a scene's clock hardly moves unless it waits. So
+// with `is_behind` a test answers at once, and otherwise it waits for the page to catch up. Either
+// way, it first checks what the page shows.
 import test_tabs { BrowserTab, css }
 import server/scenarios { TestClient, wait }
 import ./browsing
