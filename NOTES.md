@@ -34,6 +34,7 @@ Prices and promises:
   - to buy or promise, the item's wording, photo and prices, and moving day;
   - to stand by, the deal and moving day;
   - to release, tick off or ask out, the deal;
+  - to take an item down, its wording and prices;
   - to hide an item, its name, description, category and photo, even if that was only removed.
 
 Deals:
@@ -53,28 +54,24 @@ Sales and items:
   buyers to collect never change.
 - Where the form, a page or a mail names a zone by an offset, a minus means behind GMT and a plus
   ahead. So the tz database's Etc/GMT-5 is called GMT+5.
-- Moving day is from today to a year ahead. It's itself a day of the sale, and can be changed until
-  it ends. If it's brought forward, promises that it cuts off don't come due, unless it's put back
-  in time.
+- Moving day is itself a day of the sale. Until it ends, it can be changed, but not to a day that
+  has passed. Promises that it cuts off don't come due, unless it's put back in time.
 - The first screen lists a sale while it has an item that isn't hidden or taken down, until moving
   day ends. Its link works even when it isn't listed.
-- A sale holds up to 300 items. An account can ever start 50 sales and list 3,000 items, counting
-  those that are over or taken down.
 - An item's price starts to fall from the day it's listed or edited.
-- An item has one photo, which the page shrinks and strips of its location. A seller may keep 1,000
-  photos, or 300 MB.
+- The page shrinks a photo before it's sent. Its seller can remove it at any time.
 - An item can be taken down until it's bought, a promise on it is due, or its sale ends. That's
   final. It cancels its waiting promises, and deletes its photo.
 - Staff and admins can hide an item that has gone, or whose sale is over. That's final, and deletes
   its photo. Its buyer and its seller keep the rest, and see that staff hid it. Everyone else, staff
   included, sees it as taken down, so someone who has a promise on it, or was released from it,
   still has its name in their finds.
-- No money goes through the app. Buyers pay at pickup, and the seller gets their name and email.
+- The seller gets each buyer's name and email.
 
-Promises:
+Promises and accounts:
 - A promise has to be below today's price, and one that the price will reach by moving day.
 - A shopper has one promise on an item. To change it they withdraw it, and go to the back of the
-  line.
+  line. Withdrawing, or ending standing by, goes through whichever moving day their page showed.
 - The seller sees how many promises are waiting on an item, and the day and price at which it would
   go, but no names or figures. A shopper who spots an edit or a new photo learns that none was
   waiting just then.
@@ -83,6 +80,7 @@ Promises:
 - Disabling an account cancels its promises on everything that's still for sale and ends its
   standing by, and enabling it restores neither. An account that an earlier version disabled loses
   its waiting promises when the server starts.
+- An invitation can be deleted until it's used, which frees its address. An account can't be.
 
 Collecting and releasing:
 - A sale gives buyers 1 to 14 days to collect, or until moving day. The form suggests 2.
@@ -116,6 +114,7 @@ Mail:
 - A release is mailed to its buyer. If the item is then for sale, everyone who missed it is mailed
   that it's back, and whether their own promise is waiting.
 - One change to a sale, or one release, sends a person one mail at most, apart from a win's.
+- While the settings for mail are wrong, mail waits and nobody can join.
 - A mail that's held up goes by how things stand when it's sent:
   - A deal's mails, and its buyer's request, aren't sent once it's released. Until then the request
     is, even if it has been taken back or ticked off.

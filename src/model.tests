@@ -5,7 +5,7 @@ import server/scenarios { Checkpoint, TestClient, checkpoint, kill, move_clock, 
 import ../share/collecting { CollectDays }
 import ../share/money { Money, Price }
 import ../share/offers { Appearance }
-import ./browsing { Sold, ShownOutcome }
+import ./browsing { ShownOutcome, Sold }
 import ./finds
 import ./hiding
 import ./listing

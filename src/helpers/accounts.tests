@@ -63,7 +63,7 @@ pub fn join_by_form(tab: BrowserTab, name: Str) {
   }
 
   tab.click("Create an account")
-  tab.type("Email", "{name}@example.com")
+  tab.type("Email", "{name.lower_ascii()}@example.com")
   tab.type("Name", name)
   tab.type("Password", "a-password")
   since = checkpoint()

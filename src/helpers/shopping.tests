@@ -3,7 +3,7 @@
 import calls { ExportCall, Seen }
 import server/scenarios { TestClient, anonymous }
 import ../../share/money { Price }
-import ../browsing { ItemPage, ShownItem, Sold, ShownOutcome }
+import ../browsing { ItemPage, ShownItem, ShownOutcome, Sold }
 import ../buying
 import ../promises { OwnPromise }
 import ../releasing
