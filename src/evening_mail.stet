@@ -101,6 +101,14 @@ pub fn items_wording(db: State, notice: Notice, sale: Sale, now: Moment) -> List
 }
 
 pub fn item_wording(db: State, notice: Notice, sale: Sale, id: Str, now: Moment) -> Text? {
+  // This is the claim of `still_true` for one item, which makes that one quick to prove.
+  claim if result is not none {
+    db.find_lot(id, now) is some(found)
+      and found.today < notice.day
+      and found.is_for_sale()
+      and any promise in db.promises_on(id) { promise.shopper_id == notice.reader_id }
+  }
+
   Notice { reader_id, evening, day, .. } = notice
   lot = db.known_lot(id, now)
   if not db.owes_notice(reader_id, lot, evening, day) { return none }
